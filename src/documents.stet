@@ -1,0 +1,17 @@
+// Invoices and credit notes. Each range is part of its type, so it's checked once, where a value is
+// read from a request or from the disk.
+import time
+
+// Small enough that a client's open documents add up in an Int, and that JavaScript reads it
+// exactly.
+pub const max_cents = 10_000_000_000_000
+
+pub type Cents = Int where 1 <= it <= max_cents
+
+// The id of a client, a customer, a document or a payment. Ids are compared byte for byte.
+pub type Id = Text where 1 <= it.size <= 64
+
+pub type Kind = invoice | credit_note
+
+// What a client has issued to one of its customers. `id` is the number that's printed on it.
+pub data Document { id: Id, kind: Kind = :invoice, customer: Id, date: time.Date, cents: Cents }

@@ -1,0 +1,37 @@
+// invoices --listen HOST:PORT [--data DIR]
+//
+// A server that searches for the invoices behind lump payments. README.md has the protocol.
+import cli
+import net
+import system
+import tasks
+import server/listener
+import server/saved_state
+import ./state { database }
+import ./talk
+
+data Options is cli.Cli {
+  listen: net.Address,  // where the accountants' software connects
+  data: cli.File?,      // the folder that holds the books (data by default)
+}
+
+fn main() {
+  system.private_file_modes()  // so that this machine's other users can't read the books
+  options = cli.read<Options>("invoices")
+  folder: Path = options.data?.path() else "data"
+  with saved_state.Store = database.open_in(folder) {
+    database.upkeep().run(() => serve(options.listen))
+  }
+}
+
+fn serve(address: net.Address) {
+  has_listened = listener.serve(
+    address.host,
+    address.port,
+    talk.options,
+    port => Console.line("listening on {address.line_with_port(port)}"),
+    connection => talk.handle_connection(edit connection),
+    talk.send_goodbye,
+  )
+  if not has_listened { tasks.quit(1) }
+}
