@@ -3,8 +3,9 @@ import json { Json }
 import ./documents { Document, Id }
 import ./refusal { Refusal }
 
-pub type Request = add(Add)
+pub type Request = hello(Hello) | add(Add)
 
+pub data Hello { token: Text }
 pub data Add { client: Id, documents: List<Document> }
 
 pub Request is Json { tag = :member("type") }

@@ -1,10 +1,11 @@
 // Why a request was refused. A refused request changes nothing.
 
 pub type Code =
-  | bad_request  // The line isn't a request, or one of its values is out of range.
-  | conflict     // The id is already in use for something different.
-  | over_quota   // There's no room for more.
-  | unavailable  // The change couldn't be saved, and may be tried again.
+  | bad_request   // The line isn't a request, or one of its values is out of range.
+  | unauthorized  // The first request wasn't `hello` with a good token.
+  | conflict      // The id is already in use for something different.
+  | over_quota    // There's no room for more.
+  | unavailable   // The change couldn't be saved, and may be tried again.
 
 pub data Refusal { code: Code, message: Text }
 

@@ -4,11 +4,18 @@ import server/store
 import ./documents { Document, Id }
 import ./refusal { Refusal }
 
-pub data Quotas { open_per_client: Size = 10_000 }
+// One client's documents. Two accountants may use the same name for a client, and share nothing.
+pub data Book { accountant: Text, client: Id }
+
+type RowKey = (Text, Id, Id)
+
+fn Book.key(self, id: Id) -> RowKey { (@accountant, @client, id) }
+
+pub data Quotas { open_per_client: Size = 10_000, documents_per_accountant: Size = 1_000_000 }
 
 data Entry { document: Document }
 
-pub type State { entries: store.Table<(Id, Id), Entry> = store.Table() }
+pub type State { entries: store.Table<RowKey, Entry> = store.Table() }
 
 pub State is store.Tables
 
@@ -19,9 +26,9 @@ pub State is saved_state.Stored {
 }
 
 // Adds the documents that are new. Sending one again does nothing, so a retry is safe.
-pub fn State.add(edit self, client: Id, documents: [Document], quotas: Quotas = Quotas {}) {
+pub fn State.add(edit self, book: Book, documents: [Document], quotas: Quotas = Quotas {}) {
   for document in documents {
-    key = (client, document.id)
+    key = book.key(document.id)
     if @entries.get(key) is some(known) {
       if known.document != document {
         fail Refusal(:conflict, "{document.id} was already added with other details")
@@ -31,7 +38,11 @@ pub fn State.add(edit self, client: Id, documents: [Document], quotas: Quotas = 
     }
   }
 
-  if @entries.count_under(client) > quotas.open_per_client {
+  if @entries.count_under((book.accountant, book.client)) > quotas.open_per_client {
     fail Refusal(:over_quota, "a client may have {quotas.open_per_client} open documents")
+  }
+
+  if @entries.count_under(book.accountant) > quotas.documents_per_accountant {
+    fail Refusal(:over_quota, "an accountant may have {quotas.documents_per_accountant} documents")
   }
 }

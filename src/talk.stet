@@ -2,12 +2,15 @@
 import error
 import net
 import tasks
+import server/auth_throttle
+import server/config
 import server/listener
 import server/rules
 import ./protocol { Message, Request }
 import ./refusal { Refusal }
-import ./state { database }
+import ./state { Book, database }
 
+const max_hello_size = 1 << 10
 const max_line_size = 1 << 20
 
 pub const options: listener.Options = listener.Options {
@@ -16,16 +19,33 @@ pub const options: listener.Options = listener.Options {
   files_per_connection: 0,
 }
 
-pub fn handle_connection(edit connection: listener.Connection) {
+pub fn handle_connection(edit connection: listener.Connection, tokens: config.Tokens) {
+  connection.mark_idle()
+  first_line = connection.read_line(max_hello_size)
+  accountant = sign_in(connection.socket, first_line, tokens) catch refusal {
+    return connection.send(protocol.encode([:error(refusal)]))
+  }
+
+  connection.send(protocol.encode([:ok]))
   loop {
     connection.mark_idle()
     line = connection.read_line(max_line_size)
-    connection.send(protocol.encode([reply_to(line)]))
+    connection.send(protocol.encode([reply_to(accountant, line)]))
   }
 }
 
-fn reply_to(line: [u8]) -> Message {
-  carry_out(protocol.parse(line)) catch e {
+// Returns the accountant's name.
+fn sign_in(socket: net.Conn, line: [u8], tokens: config.Tokens) -> Text {
+  :hello(hello) = protocol.parse(line) else fail Refusal(:unauthorized, "send hello first")
+  match auth_throttle.verify_token_text(socket, hello.token, tokens) {
+    :valid(accountant) => accountant
+    :invalid => fail Refusal(:unauthorized, "the token is wrong")
+    :try_later => fail Refusal(:unavailable, "the token can't be checked now")
+  }
+}
+
+fn reply_to(accountant: Str, line: [u8]) -> Message {
+  carry_out(accountant, protocol.parse(line)) catch e {
     match e {
       Refusal(refusal) => return :error(refusal)
       error.Error(failure) => {
@@ -41,10 +61,13 @@ fn reply_to(line: [u8]) -> Message {
   :ok
 }
 
-fn carry_out(request: Request) {
+fn carry_out(accountant: Str, request: Request) {
   match request {
-    :add(add) =>
-      database.change(rules.no_caller(), (state, _) => state.add(add.client, add.documents))
+    :hello(_) => fail Refusal(:bad_request, "this connection is already signed in")
+    :add(add) => {
+      book = Book { accountant, client: add.client }
+      database.change(rules.no_caller(), (state, _) => state.add(book, add.documents))
+    }
   }
 }
 

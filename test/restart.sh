@@ -6,10 +6,12 @@ trap 'kill "$pid" 2> /dev/null || true' EXIT
 
 # Starts the server, and connects to it as file descriptor 3.
 start_server() {
-  "$PROGRAM" --listen "127.0.0.1:$PORT" > ready &
+  TOKENS=ann:0123456789abcdef "$PROGRAM" --listen "127.0.0.1:$PORT" > ready &
   pid=$!
   read -r -t 30 _ <&4
   exec 3<> "/dev/tcp/127.0.0.1/$PORT"
+  send '{"type":"hello","token":"0123456789abcdef"}'
+  expect '"ok"'
 }
 
 send() { printf '%s\n' "$1" >&3; }

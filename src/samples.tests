@@ -1,0 +1,11 @@
+// Sample values that the tests share.
+import time
+import ./documents { Cents, Document, Id }
+
+pub fn day(number: Int) -> time.Date {
+  time.Date { year: 2027, month: 1, day: 1 }.plus_days(number) else panic("that's a date")
+}
+
+pub fn invoice(id: Id, cents: Cents, on: Int = 0, customer: Id = "Globex") -> Document {
+  Document { id, customer, date: day(on), cents }
+}
