@@ -15,3 +15,13 @@ pub type Kind = invoice | credit_note
 
 // What a client has issued to one of its customers. `id` is the number that's printed on it.
 pub data Document { id: Id, kind: Kind = :invoice, customer: Id, date: time.Date, cents: Cents }
+
+// What a document adds to a payment.
+pub type SignedCents = Int where -max_cents <= it <= max_cents
+
+pub fn Document.signed_cents(self) -> SignedCents {
+  match @kind {
+    :invoice => @cents
+    :credit_note => -@cents
+  }
+}

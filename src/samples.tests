@@ -9,3 +9,7 @@ pub fn day(number: Int) -> time.Date {
 pub fn invoice(id: Id, cents: Cents, on: Int = 0, customer: Id = "Globex") -> Document {
   Document { id, customer, date: day(on), cents }
 }
+
+pub fn credit_note(id: Id, cents: Cents, on: Int = 0, customer: Id = "Globex") -> Document {
+  Document { ..invoice(id, cents, on, customer), kind: :credit_note }
+}
