@@ -1,5 +1,5 @@
-// Invoices and credit notes. Each range is part of its type, so it's checked once, where a value is
-// read from a request or from the disk.
+// Invoices, credit notes and payments. Each range is part of its type, so it's checked once, where
+// a value is read from a request or from the disk.
 import time
 
 // Small enough that a client's open documents add up in an Int, and that JavaScript reads it
@@ -24,4 +24,16 @@ pub fn Document.signed_cents(self) -> SignedCents {
     :invoice => @cents
     :credit_note => -@cents
   }
+}
+
+pub type Fee = Int where 0 <= it <= max_cents
+pub type ReferenceText = Text where it.size <= 1_000
+
+pub data Payment {
+  id: Id,
+  date: time.Date,
+  cents: Cents,
+  reference: ReferenceText = "",
+  customer: Id? = none,  // who paid, if that's known
+  max_fee: Fee = 0,      // the most that a bank or the payer may have taken off
 }

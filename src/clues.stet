@@ -1,0 +1,41 @@
+// What a payment says about the documents behind it: which are plausible, and how obvious.
+//
+// A combination's *doubt* adds up all that it leaves unexplained, so the lowest is the most
+// obvious. Exactly the documents in the reference, with no fee, have a doubt of 0.
+import time
+import ./documents { Document, Payment }
+import ./reference { Reference }
+import ./subsets { Cost }
+
+// A fee lets many more sums match by chance, so it counts for as much as two more invoices.
+pub const fee_doubt = 4
+
+const recent_days = 90
+
+// Whether a document is expected in the combination, and the doubt that's added by going against
+// that.
+pub data Expectation { is_included: Bool, doubt: Cost }
+
+pub type Clues { pub readonly payment: Payment, reference: Reference }
+
+pub fn Clues.new(payment: Payment) -> Clues {
+  Clues { payment, reference: Reference(payment.reference) }
+}
+
+// A document that's dated after the payment is plausible only if the payer already knew its number.
+pub fn Clues.allow(self, document: Document) -> Bool {
+  if @payment.customer is some(payer) and payer != document.customer { return false }
+  document.date <= @payment.date or @reference.mention(document) is :whole_id | :number
+}
+
+pub fn Clues.expectation(self, document: Document) -> Expectation {
+  match @reference.mention(document) {
+    :whole_id => Expectation { is_included: true, doubt: 4 }
+    :number => Expectation { is_included: true, doubt: 3 }
+    :fragment => Expectation { is_included: true, doubt: 1 }
+    :absent => {
+      is_recent = time.days_between(document.date, @payment.date) <= recent_days
+      Expectation { is_included: false, doubt: if is_recent { 2 } else { 3 } }
+    }
+  }
+}

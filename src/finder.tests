@@ -1,0 +1,68 @@
+import random
+import ./model
+import ./samples { credit_note, day, invoice, payment_of }
+
+fn find(documents: [Document], payment: Payment, count: Int) -> List<Match> {
+  var finder = Finder(Clues(payment), documents), found = List<Match>()
+  while found.size < count and not finder.is_exhausted() {
+    var steps = 7
+    if finder.next(edit steps) is some(next) { found.push(next) }
+  }
+
+  found
+}
+
+fn first_matches(documents: [Document], payment: Payment, count: Int = 10) -> List<Text> {
+  find(documents, payment, count).map(found => found.combination.ids().join(" "))
+}
+
+// The table in README.md.
+fn model_doubt(chosen: [Document], documents: [Document], payment: Payment) -> Int {
+  left_out = documents.count(it => {
+    model.is_mentioned(it, payment)
+      and it.customer == (payment.customer else it.customer)
+      and not chosen.has(it)
+  })
+
+  unmentioned = chosen.filter(it => not model.is_mentioned(it, payment))
+  put_in = unmentioned.sum(it => if it.date >= day(10) { 2 } else { 3 })
+  4 * left_out + put_in + if model.fee_for(chosen, payment) > 0 { 4 } else { 0 }
+}
+
+test "it finds just what brute force does, in order of doubt" (seed: u32) {
+  var rng = random.new(seed)
+  documents = model.random_documents(edit rng)
+  for _ in 0..5 {
+    payment = model.random_payment(edit rng)
+    found = find(documents, payment, 1_000)
+    expected = model.all_matches(documents, payment)
+      .map(chosen => (model_doubt(chosen, documents, payment), model.ids_of(chosen)))
+    expect found.map(it => it.doubt).is_sorted()
+    expect found.map(it => (it.doubt, it.combination.ids())).sorted() == expected.sorted()
+  }
+}
+
+test "what the reference mentions comes first, then one invoice, and old ones after recent ones" {
+  documents = [
+    invoice("INV-1001", 900, on: 0),
+    invoice("INV-1041", 200, on: 60),
+    invoice("INV-1042", 900, on: 70),
+    invoice("INV-1043", 750, on: 80),
+    credit_note("CN-7", 50, on: 90),
+  ]
+  expect first_matches(documents, payment_of(900, "inv 1041/43"))
+    == ["CN-7 INV-1041 INV-1043", "INV-1042", "INV-1001"]
+  expect first_matches(documents, payment_of(900))
+    == ["INV-1042", "INV-1001", "CN-7 INV-1041 INV-1043"]
+}
+
+test "of recent invoices for the same amount, the oldest comes first" {
+  documents = [invoice("A", 99, on: 90), invoice("B", 99, on: 30), invoice("C", 99, on: 60)]
+  expect first_matches(documents, payment_of(99)) == ["B", "C", "A"]
+}
+
+test "an invoice that's dated after the payment needs more than a fragment" {
+  documents = [invoice("INV-1041", 99, on: 2_000_000)]
+  expect first_matches(documents, payment_of(99, "41")).is_empty()
+  expect first_matches(documents, payment_of(99, "1041")) == ["INV-1041"]
+}
