@@ -10,6 +10,9 @@ import ./subsets { Cost }
 // A fee lets many more sums match by chance, so it counts for as much as two more invoices.
 pub const fee_doubt = 4
 
+// The most that a run of consecutive documents adds for those that the reference doesn't mention.
+pub const run_doubt = 3
+
 const recent_days = 90
 
 // Whether a document is expected in the combination, and the doubt that's added by going against

@@ -25,8 +25,22 @@ fn model_doubt(chosen: [Document], documents: [Document], payment: Payment) -> I
   })
 
   unmentioned = chosen.filter(it => not model.is_mentioned(it, payment))
-  put_in = unmentioned.sum(it => if it.date >= day(10) { 2 } else { 3 })
+  var put_in = unmentioned.sum(it => if it.date >= day(10) { 2 } else { 3 })
+  if is_run(chosen, documents, payment) { put_in = min(put_in, 3) }
   4 * left_out + put_in + if model.fee_for(chosen, payment) > 0 { 4 } else { 0 }
+}
+
+fn is_run(chosen: [Document], documents: [Document], payment: Payment) -> Bool {
+  owed = documents
+    .filter(it => it.customer == chosen[0].customer)
+    .filter(it => it.date <= payment.date or model.is_mentioned(it, payment))
+    .sorted_by(it => it.date)
+  start = owed.find_where(it => chosen.has(it)) else panic("a match has a document")
+  closest = List
+    .filled_by(owed.size - start, i => copy owed[start..start + i + 1])
+    .filter(run => model.fee_for(run, payment) >= 0)
+    .sorted_by(run => model.fee_for(run, payment))
+  closest.first() is some(run) and model.ids_of(run) == model.ids_of(chosen)
 }
 
 test "it finds just what brute force does, in order of doubt" (seed: u32) {
@@ -65,4 +79,17 @@ test "an invoice that's dated after the payment needs more than a fragment" {
   documents = [invoice("INV-1041", 99, on: 2_000_000)]
   expect first_matches(documents, payment_of(99, "41")).is_empty()
   expect first_matches(documents, payment_of(99, "1041")) == ["INV-1041"]
+}
+
+test "a statement of forty invoices and a credit note is found among a hundred" {
+  var rng = random.new(1), documents = List<Document>()
+  for on in 0..100 {
+    documents.push(invoice("I{on}", 10_000 + rng.below(900_000), on))
+  }
+
+  documents.insert(70, credit_note("C", 4_321, on: 69))
+  statement = documents[30..71]
+  fee = each(0, 15)
+  payment = Payment { ..payment_of(statement.sum(it => it.signed_cents()) - fee), max_fee: 20 }
+  expect first_matches(documents, payment, 1) == [model.ids_of(statement).join(" ")]
 }
