@@ -32,11 +32,11 @@ type Source = walk(Walk) | run(Run)
 
 fn comes_first(a: Lead, b: Lead) -> Bool { a.rank() < b.rank() }
 
-// In a tie, runs go first, since they're already found, and older ones before newer.
-fn Lead.rank(self) -> (Int, Int, Int, Int) {
+// In a tie, runs go first, since they're already found: shorter ones, and then older ones.
+fn Lead.rank(self) -> (Int, Int, Int, Int, Int) {
   match @source {
-    :run(run) => (@doubt, 0, @customer, run.start)
-    :walk(_) => (@doubt, 1, @customer, 0)
+    :run(run) => (@doubt, 0, run.end - run.start, @customer, run.start)
+    :walk(_) => (@doubt, 1, 0, @customer, 0)
   }
 }
 

@@ -93,3 +93,8 @@ test "a statement of forty invoices and a credit note is found among a hundred" 
   payment = Payment { ..payment_of(statement.sum(it => it.signed_cents()) - fee), max_fee: 20 }
   expect first_matches(documents, payment, 1) == [model.ids_of(statement).join(" ")]
 }
+
+test "one old invoice comes before a run of two" {
+  documents = [invoice("A", 100), invoice("B", 200), invoice("C", 300)]
+  expect first_matches(documents, payment_of(300)) == ["C", "A B"]
+}
