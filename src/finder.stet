@@ -115,6 +115,8 @@ pub data Match { combination: Combination, doubt: Int }
 // Whether `next` has given every match that there is.
 pub fn Finder.is_exhausted(self) -> Bool { @leads.is_empty() }
 
+pub fn Finder.has_given(self, combination: Combination) -> Bool { @given.has(combination) }
+
 // Returns the next match, or none if it runs out of `steps` or is exhausted.
 pub fn Finder.next(edit self, edit steps: Int) -> Match? {
   while steps > 0 {
@@ -124,7 +126,7 @@ pub fn Finder.next(edit self, edit steps: Int) -> Match? {
     lines = @follow(lead, edit steps) else continue
     steps -= lines.size
     combination = Combination.of(lines, @paid) else panic("a lead's documents cover the payment")
-    if @given.has(combination) { continue }
+    if @has_given(combination) { continue }
     @given.push(combination)
     return Match { combination, doubt }
   }

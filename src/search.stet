@@ -1,7 +1,7 @@
 // The search for one payment: the suggestions that stand, and what may be said about them.
 import ./clues { Clues }
 import ./combination { Combination }
-import ./documents { Document, Payment }
+import ./documents { Document, Id, Payment }
 import ./finder { Finder, Match }
 
 pub type SuggestionLimit = Int where 1 <= it <= 1_000
@@ -18,7 +18,14 @@ pub type Status =
 pub data Suggestion { number: Int, doubt: Int, combination: Combination }
 
 // What the accountant has to be told.
-pub type Event = suggested(Suggestion) | status(Status)
+pub type Event = suggested(Suggestion) | withdrawn(number: Int, reason: Reason) | status(Status)
+
+pub type Reason =
+  | document_gone  // One of its documents is no longer open.
+  | outranked      // A more obvious match needed its place.
+
+// How a client's open documents have changed. One whose details changed is in both lists.
+pub data Changes { removed: List<Document> = [], added: List<Document> = [] }
 
 type Phase = waiting | running(Finder) | finished | too_many | gave_up
 
@@ -28,7 +35,7 @@ pub type Search {
   max_steps: Int,
   phase: Phase = :waiting,
   pub readonly steps_taken: Int = 0,
-  pub readonly standing: List<Suggestion> = [],
+  pub readonly standing: List<Suggestion> = [],  // in order of doubt
   last_number: Int = 0,
 }
 
@@ -65,7 +72,13 @@ pub fn Search.advance(edit self, documents: [Document], steps: Int) -> List<Even
 }
 
 fn Search.suggest(edit self, found: Match) -> List<Event> {
-  if @standing.size >= @max_suggestions { return @stop(:too_many) }
+  if @standing.any(it => it.combination == found.combination) { return [] }
+
+  var events = List<Event>()
+  if @standing.size >= @max_suggestions {
+    outranked = @last_leftover() else return @stop(:too_many)
+    events.push(:withdrawn(@standing.remove(outranked).number, :outranked))
+  }
 
   @last_number += 1
   suggestion = Suggestion {
@@ -74,11 +87,40 @@ fn Search.suggest(edit self, found: Match) -> List<Event> {
     combination: found.combination,
   }
 
-  @standing.push(suggestion)
-  [:suggested(suggestion)]
+  @standing.insert(@standing.partition_point(it => it.doubt <= found.doubt), suggestion)
+  events.push(:suggested(suggestion))
+  events
+}
+
+// The last suggestion that's left from before the search began again, and hasn't been found since.
+fn Search.last_leftover(self) -> Int? {
+  :running(finder) = @phase else return none
+  @standing.find_last_where(it => not finder.has_given(it.combination))
 }
 
 fn Search.stop(edit self, take phase: Phase) -> List<Event> {
   @phase = phase
   [:status(@status())]
+}
+
+// Withdraws the suggestions that use a document that has gone, and begins again if the changes
+// could lead to others.
+pub fn Search.adjust(edit self, changes: Changes) -> List<Event> {
+  status_before = @status()
+  gone = Set.of(changes.removed.map(document => document.id))
+  var events = @standing
+    .filter(it => it.combination.uses_any(gone))
+    .map(it => Event.withdrawn(it.number, :document_gone))
+  @standing.retain(it => not it.combination.uses_any(gone))
+
+  // Taking documents away makes no new match, so a finished search still knows them all.
+  has_gained = changes.added.any(document => @clues.allow(document))
+  has_lost = changes.removed.any(document => @clues.allow(document))
+  if has_gained or (has_lost and @phase is not :finished) {
+    @phase = :waiting
+    @steps_taken = 0
+  }
+
+  if @status() != status_before { events.push(:status(@status())) }
+  events
 }

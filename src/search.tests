@@ -1,3 +1,5 @@
+import random
+import ./model
 import ./samples { invoice, payment_of }
 
 const plenty = 1_000_000
@@ -5,6 +7,7 @@ const plenty = 1_000_000
 fn describe(events: [Event]) -> List<Text> {
   events.map(event => match event {
     :suggested(it) => "{it.number}: {it.combination.ids().join(" ")}"
+    :withdrawn(number, reason) => "{number} {reason.name}"
     :status(status) => "{status.name}"
   })
 }
@@ -34,4 +37,73 @@ test "a lone suggestion isn't called unique if the search stopped at a limit" {
 
   var hurried = Search(payment_of(200, "B"), 9, max_steps: 3)
   expect hurried.run(three_invoices()) == ["1: B", "gave_up"]
+}
+
+test "a finished search becomes unique when its other match is taken" {
+  var search = Search(payment_of(300), 9, plenty)
+  _ = search.run(three_invoices())
+  expect describe(search.adjust(Changes { removed: [invoice("A", 100)] }))
+    == ["2 document_gone", "unique"]
+  expect describe(search.adjust(Changes { removed: [invoice("C", 300)] }))
+    == ["1 document_gone", "no_match"]
+}
+
+test "a new invoice takes back a verdict, unless it couldn't be part of the payment" {
+  var search = Search(payment_of(200), 9, plenty)
+  _ = search.run(three_invoices())
+  expect search.adjust(Changes { added: [invoice("L", 200, on: 101)] }).is_empty()
+  expect describe(search.adjust(Changes { added: [invoice("D", 200)] })) == ["searching"]
+  expect search.run(three_invoices() + [invoice("D", 200)]) == ["2: D", "ambiguous"]
+}
+
+test "a full search makes room for the invoice that its reference names" {
+  var search = Search(payment_of(300, "D"), 2, plenty)
+  _ = search.run(three_invoices())
+  _ = search.adjust(Changes { added: [invoice("D", 300)] })
+  expect search.run(three_invoices() + [invoice("D", 300)]) == ["2 outranked", "3: D", "too_many"]
+}
+
+// What the accountant's software knows, from the events alone.
+data Screen { shown: Map<Int, List<Id>> = Map(), status: Status = :searching }
+
+fn Screen.show(edit self, events: [Event]) {
+  for event in events {
+    match event {
+      :suggested(it) => @shown[it.number] = it.combination.ids()
+      :withdrawn(number, _) => expect @shown.swap_remove(number) is not none
+      :status(status) => @status = status
+    }
+  }
+}
+
+fn Screen.check(self, open: [Document], payment: Payment) {
+  matches = model.all_matches(open, payment).map(it => model.ids_of(it))
+  expect @shown.all((_, ids) => matches.has(ids))
+  expect Set.of(@shown.values()).size == @shown.size
+  expect match @status {
+    :no_match => matches.size == 0
+    :unique => matches.size == 1 and @shown.size == 1
+    :ambiguous => matches.size > 1 and @shown.size == matches.size
+    :too_many => matches.size > @shown.size
+    :searching | :gave_up => true
+  }
+}
+
+test "as documents come and go, the screen is never wrong" (seed: u32) {
+  var rng = random.new(seed), screen = Screen {}
+  var open = model.random_documents(edit rng)
+  payment = model.random_payment(edit rng)
+  var search = Search(payment, 1 + rng.below(5), 20 + rng.below(2_000))
+  for _ in 0..8 {
+    for _ in 0..rng.below(80) { screen.show(search.advance(open, 1 + rng.below(30))) }
+    screen.check(open, payment)
+
+    // This adds a document, replaces one or removes one.
+    document = model.random_document(edit rng, rng.below(9))
+    var changes = Changes { removed: open.filter(it => it.id == document.id) }
+    if rng.below(2) == 0 { changes.added.push(document) }
+    open = open.filter(it => it.id != document.id) + changes.added
+    screen.show(search.adjust(changes))
+    screen.check(open, payment)
+  }
 }
