@@ -42,6 +42,7 @@ fn Lead.rank(self) -> (Int, Int, Int, Int, Int) {
 
 pub type Finder {
   paid: Cents,
+  pub readonly candidate_count: Size,
   customers: List<List<Candidate>>,  // Each customer's candidates, oldest first.
   leads: Heap<Lead>,
   given: List<Combination> = [],  // A run is found by a walk too, and mustn't be given twice.
@@ -69,7 +70,12 @@ pub fn Finder.new(clues: Clues, documents: [Document]) -> Finder {
     leads.append(run_leads(customer, candidates, clues.payment, all_mentioned))
   }
 
-  Finder { paid: clues.payment.cents, customers, leads: Heap.of(leads, comes_first) }
+  Finder {
+    paid: clues.payment.cents,
+    candidate_count: plausible.size,
+    customers,
+    leads: Heap.of(leads, comes_first),
+  }
 }
 
 // One walk for the combinations with no fee, and one for those with a fee.

@@ -3,6 +3,7 @@
 pub type Code =
   | bad_request   // The line isn't a request, or one of its values is out of range.
   | unauthorized  // The first request wasn't `hello` with a good token.
+  | not_found     // There's no such search or document.
   | conflict      // The id is already in use for something different.
   | over_quota    // There's no room for more.
   | unavailable   // The change couldn't be saved, and may be tried again.

@@ -56,6 +56,12 @@ pub fn Search.status(self) -> Status {
   }
 }
 
+pub fn Search.is_running(self) -> Bool { @phase is :running(_) }
+
+pub fn Search.candidates_held(self) -> Size {
+  if @phase is :running(finder) { finder.candidate_count } else { 0 }
+}
+
 // Works until it finds a match or has taken about `steps`. `documents` are the client's open ones.
 pub fn Search.advance(edit self, documents: [Document], steps: Int) -> List<Event> {
   if @phase is :waiting { @phase = :running(Finder(@clues, documents)) }

@@ -17,3 +17,10 @@ test "each quota can be reached but not passed" {
     ..,
   }
 }
+
+test "an accountant's clients are limited, even empty ones" {
+  quotas = Quotas { clients_per_accountant: 1 }
+  var state = State {}
+  state.add(book_of("acme"), [], quotas)
+  expect state.add(book_of("other"), [], quotas) fails Refusal { code: :over_quota, .. }
+}

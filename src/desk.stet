@@ -1,0 +1,138 @@
+// All the searches of one connection, which take turns. Nothing here waits or is shared: a desk
+// learns what other connections have done by comparing its copy of a book with the saved one.
+import ./documents { Document, Id, Payment }
+import ./refusal { Refusal }
+import ./search { Changes, Event, Search, SuggestionLimit }
+import ./state { Book, State }
+
+pub data Limits {
+  searches: Size = 1_000,
+  steps_per_turn: Int = 100_000,
+  steps_per_search: Int = 200_000_000,
+
+  // A running search has its own copy of its candidates. Once a desk's hold this many, the others
+  // wait to begin.
+  candidates: Size = 500_000,
+}
+
+pub data SearchName { client: Id, payment_id: Id }
+
+pub data Notice { name: SearchName, event: Event }
+
+// A client that has searches open, and its open documents as those searches know them.
+type Folder { revision: Int, documents: List<Document>, searches: Map<Id, Search> = Map() }
+
+pub type Desk { accountant: Text, limits: Limits, folders: Map<Id, Folder> = Map() }
+
+pub fn Desk.new(accountant: Str, limits: Limits = Limits {}) -> Desk { Desk { accountant, limits } }
+
+pub fn Desk.book(self, client: Id) -> Book { Book { accountant: @accountant, client } }
+
+// ## Opening and closing searches
+
+pub fn Desk.open(
+  edit self,
+  state: State,
+  client: Id,
+  payment: Payment,
+  max_suggestions: SuggestionLimit,
+) {
+  if @folders.get(client) is some(folder) and folder.searches.has(payment.id) {
+    fail Refusal(:conflict, "a search for {payment.id} is already open")
+  }
+
+  if @sum_over_searches(_ => 1) >= @limits.searches {
+    fail Refusal(:over_quota, "a connection may have {@limits.searches} searches")
+  }
+
+  book = @book(client)
+  edit folder = @folders.get_or_insert_by(client, () => {
+    Folder { revision: state.revision(book), documents: state.open_documents(book) }
+  })
+
+  folder.searches[payment.id] = Search(payment, max_suggestions, @limits.steps_per_search)
+}
+
+pub fn Desk.close(edit self, name: SearchName) {
+  edit folder = @folders.get(name.client) else fail no_search(name)
+  _ = folder.searches.swap_remove(name.payment_id) else fail no_search(name)
+  if folder.searches.is_empty() { @folders.swap_remove(name.client) }
+}
+
+fn no_search(name: SearchName) -> Refusal {
+  Refusal(:not_found, "this connection has no search for {name.payment_id}")
+}
+
+fn Desk.sum_over_searches(self, amount: fn(Search) -> Int) -> Int {
+  var total = 0
+  for _, folder in @folders {
+    for _, search in folder.searches { total += amount(search) }
+  }
+
+  total
+}
+
+// ## Taking turns
+
+pub fn Desk.has_work(self) -> Bool { @whose_turn() is not none }
+
+// The search that has done the least goes next, so every payment gets its obvious matches before
+// any gets its obscure ones.
+fn Desk.whose_turn(self) -> SearchName? {
+  has_room = @sum_over_searches(search => search.candidates_held()) < @limits.candidates
+  var chosen: SearchName? = none, fewest_steps = Int.max_value()
+  for client, folder in @folders {
+    for payment_id, search in folder.searches {
+      can_work = search.status() is :searching and (has_room or search.is_running())
+      if can_work and search.steps_taken < fewest_steps {
+        chosen = SearchName { client, payment_id }
+        fewest_steps = search.steps_taken
+      }
+    }
+  }
+
+  chosen
+}
+
+// Gives one search a turn.
+pub fn Desk.work(edit self) -> List<Notice> {
+  name = @whose_turn() else return []
+  edit folder = @folders.get(name.client) else panic("the turn went to an open search")
+  edit search = folder.searches.get(name.payment_id) else panic("the turn went to an open search")
+  search.advance(folder.documents, @limits.steps_per_turn).map(event => Notice { name, event })
+}
+
+// ## Keeping up with the books
+
+pub fn Desk.is_behind(self, state: State) -> Bool {
+  @folders.any((client, folder) => folder.revision != state.revision(@book(client)))
+}
+
+pub fn Desk.catch_up(edit self, state: State) -> List<Notice> {
+  var notices = List<Notice>()
+  for client, edit folder in @folders {
+    notices.append(folder.catch_up(state, Book { accountant: @accountant, client }))
+  }
+
+  notices
+}
+
+fn Folder.catch_up(edit self, state: State, book: Book) -> List<Notice> {
+  if @revision == state.revision(book) { return [] }
+  @revision = state.revision(book)
+  before = replace(edit @documents, state.open_documents(book))
+  changes = Changes { removed: without(before, @documents), added: without(@documents, before) }
+
+  var notices = List<Notice>()
+  for payment_id, edit search in @searches {
+    name = SearchName { client: book.client, payment_id }
+    notices.append(search.adjust(changes).map(event => Notice { name, event }))
+  }
+
+  notices
+}
+
+fn without(documents: [Document], others: [Document]) -> List<Document> {
+  excluded = Set.of(others)
+  documents.filter(document => not excluded.has(document))
+}

@@ -1,0 +1,59 @@
+import ./samples { invoice, payment_of }
+
+fn state_with(documents: [Document]) -> State {
+  var state = State()
+  state.add(Book { accountant: "ann", client: "acme" }, documents)
+  state
+}
+
+// Works for some turns, and returns each change of status.
+fn Desk.run(edit self, turns: Int) -> List<Text> {
+  var statuses = List<Text>()
+  for _ in 0..turns {
+    for notice in @work() {
+      if notice.event is :status(status) { statuses.push("{notice.name.payment_id} {status.name}") }
+    }
+  }
+
+  statuses
+}
+
+// No subset of these makes the hard payment, but the finder can't tell without trying them.
+fn desk_with_hard_then_easy(limits: Limits) -> Desk {
+  state = state_with(List.filled_by(40, i => invoice("I{i}", 1_000 * i + 1)))
+  var desk = Desk("ann", Limits { ..limits, steps_per_turn: 100, steps_per_search: 10_000 })
+  desk.open(state, "acme", payment_of(400_500, id: "hard"), 20)
+  desk.open(state, "acme", payment_of(1_002, id: "easy"), 20)
+  desk
+}
+
+test "a hard search doesn't hold up an easy one, and gives up in the end" {
+  var desk = desk_with_hard_then_easy(Limits {})
+  expect desk.run(80) == ["easy unique"]
+  expect desk.run(200) == ["hard gave_up"]
+  expect not desk.has_work()
+}
+
+test "a search that has no room begins when another ends" {
+  var desk = desk_with_hard_then_easy(Limits { candidates: 40 })
+  expect desk.run(300) == ["hard gave_up", "easy unique"]
+}
+
+test "closing a search makes room for another" {
+  var desk = desk_with_hard_then_easy(Limits { searches: 2 })
+  expect desk.open(State(), "other", payment_of(5), 20) fails Refusal { code: :over_quota, .. }
+  desk.close(SearchName { client: "acme", payment_id: "hard" })
+  desk.open(State(), "other", payment_of(5), 20)
+  expect desk.run(300).sorted() == ["P no_match", "easy unique"]
+}
+
+test "a search that's opened while the desk is behind catches up with the rest" {
+  var state = state_with([invoice("A", 5)]), desk = Desk("ann")
+  desk.open(state, "acme", payment_of(5, id: "first"), 20)
+  state.add(desk.book("acme"), [invoice("B", 7)])
+  desk.open(state, "acme", payment_of(7, id: "second"), 20)
+  expect desk.is_behind(state)
+  _ = desk.catch_up(state)
+  expect not desk.is_behind(state)
+  expect desk.run(20).sorted() == ["first unique", "second unique"]
+}
