@@ -1,6 +1,6 @@
 // These tests run the real main on a simulated network, disk and clock.
 import json
-import server/scenarios { power_loss, set_disk_fault, start, write_bytes }
+import server/scenarios { power_loss, set_disk_fault, start, wait, write_bytes }
 
 with scenarios
 
@@ -21,12 +21,27 @@ fn send(connection: Str, request: Str) -> List<Text> {
   exchange(connection, "{request}\n").lines().map(line => summary(line))
 }
 
+fn receive(connection: Str) -> List<Text> {
+  exchange(connection, "").lines().map(line => summary(line))
+}
+
 fn summary(line: Str) -> Text {
   message = json.parse(line)
+  payment = message.at("payment_id").opt_text() else ""
   match message.at("type").text() {
     "error" => message.at("code").text()
+    "suggestion" => "{payment} #{message.at("number").int()} {combination_in(message.root())}"
+    "withdrawn" => "{payment} #{message.at("number").int()} withdrawn"
+    "status" => "{payment} {message.at("status").text()}"
     else => message.at("type").text()
   }
+}
+
+fn combination_in(message: json.Node) -> Text {
+  lines = message.at("documents").items()
+  total = lines.map(line => line.at("cents").int()).sum()
+  expect total - message.at("fee").int() == message.at("paid").int()
+  lines.map(line => line.at("id").text()).join("+")
 }
 
 fn hello(token: Str) -> Text {
@@ -37,6 +52,8 @@ fn sign_in(connection: Str, accountant: Str = "ann") {
   expect send(connection, hello(token_of(accountant))) == ["ok"]
 }
 
+fn request_of(kind: Str) -> json.Writer { json.object().put("type", kind).put("client", "acme") }
+
 data Invoice is json.Json {
   id: Text,
   customer: Text = "Globex",
@@ -46,8 +63,15 @@ data Invoice is json.Json {
 
 fn add(invoices: [(Str, Int)]) -> Text {
   listed = invoices.map(((id, cents)) => Invoice { id, cents })
-  json.object().put("type", "add").put("client", "acme").put("documents", listed).finish()
+  request_of("add").put("documents", listed).finish()
 }
+
+fn search(id: Str, cents: Int) -> Text {
+  payment = json.object().put("id", id).put("date", "2027-02-01").put("cents", cents)
+  request_of("search").object("payment", payment).finish()
+}
+
+fn cancel(id: Str) -> Text { request_of("cancel").put("payment_id", id).finish() }
 
 // ## Signing in
 
@@ -112,5 +136,48 @@ test "a bad request is refused, and the connection carries on" {
     }
 
     expect send("desk", add([("A", 10_000_000_000_000)])) == ["ok"]
+  })
+}
+
+// ## Searching
+
+// Signs each connection in as Ann, whose client has invoices A, B and C for 100, 200 and 300.
+fn with_invoices(connections: [Str], scene: fn()) {
+  with_server(() => {
+    for connection in connections { sign_in(connection) }
+    expect send(connections[0], add([("A", 100), ("B", 200), ("C", 300)])) == ["ok"]
+    scene()
+  })
+}
+
+test "several searches stream over one connection" {
+  with_invoices(["desk"], () => {
+    heard = send("desk", [search("P", 300), search("Q", 500), search("R", 7)].join("\n"))
+    expect heard.count(it => it == "ok") == 3
+    expect heard.filter(it => it.starts_with("P")) == ["P #1 C", "P #2 A+B", "P ambiguous"]
+    expect heard.filter(it => it.starts_with("Q")) == ["Q #1 B+C", "Q unique"]
+    expect heard.filter(it => it.starts_with("R")) == ["R no_match"]
+  })
+}
+
+test "a search hears of another connection's new invoice, however long it's been, until it's canceled" {
+  with_invoices(["desk", "feed"], () => {
+    expect send("desk", search("P", 7)) == ["ok", "P no_match"]
+    expect send("desk", search("P", 7)) == ["conflict"]
+    wait(3h)
+    expect send("feed", add([("D", 7)])) == ["ok"]
+    expect receive("desk") == ["P searching", "P #1 D", "P unique"]
+
+    expect send("desk", cancel("P")) == ["ok"]
+    expect send("feed", add([("E", 7)])) == ["ok"]
+    expect send("desk", cancel("P")) == ["not_found"]
+  })
+}
+
+test "a search sees neither another accountant's invoices nor another client's" {
+  with_invoices(["ann"], () => {
+    sign_in("bo", "bo")
+    expect send("bo", search("P", 100)) == ["ok", "P no_match"]
+    expect send("ann", search("P", 100).replace("acme", "acm")) == ["ok", "P no_match"]
   })
 }

@@ -6,17 +6,21 @@ import server/auth_throttle
 import server/config
 import server/listener
 import server/rules
+import ./desk { Desk }
 import ./protocol { Message, Request }
 import ./refusal { Refusal }
-import ./state { Book, database }
+import ./state { database }
 
 const max_hello_size = 1 << 10
 const max_line_size = 1 << 20
+const max_unread_requests = 4 << 20  // in bytes, for a client that sends many before it reads
 
 pub const options: listener.Options = listener.Options {
   request_read_timeout: 30s,
   shutdown_timeout: 4s,
   files_per_connection: 0,
+  memory_per_connection: 8 << 20,
+  limits: tasks.Limits { cpu: :per_slice(10s), memory: 1 << 30 },
 }
 
 pub fn handle_connection(edit connection: listener.Connection, tokens: config.Tokens) {
@@ -27,11 +31,34 @@ pub fn handle_connection(edit connection: listener.Connection, tokens: config.To
   }
 
   connection.send(protocol.encode([:ok]))
+  connection.idle_timeout = forever  // She may think for hours. TCP keepalive drops a dead peer.
+  var desk = Desk(accountant)
   loop {
-    connection.mark_idle()
-    line = connection.read_line(max_line_size)
-    connection.send(protocol.encode([reply_to(accountant, line)]))
+    // Nothing waits between these two, so a search never suggests what's known to have gone.
+    var notices = desk.catch_up(database.state())
+    notices.append(desk.work())
+    send(edit connection, notices.map(notice => protocol.message_for(notice)))
+
+    line = next_line(edit connection, desk) else continue
+    send(edit connection, [reply_to(edit desk, line)])
   }
+}
+
+fn send(edit connection: listener.Connection, messages: [Message]) {
+  if messages.is_empty() { return }
+  connection.send_while_reading(protocol.encode(messages), max_unread_requests)
+}
+
+// Waits for a request, but returns none as soon as the desk has something to do.
+fn next_line(edit connection: listener.Connection, desk: Desk) -> List<u8>? {
+  connection.mark_idle()
+  if not tasks.yield_now() { fail listener.EndReason.draining }
+  has_work = desk.has_work()
+  news = database.watch(state => has_work or desk.is_behind(state)) catch _ {
+    fail listener.EndReason.aborted
+  }
+
+  connection.read_line_or(max_line_size, news.key, () => news.is_due())
 }
 
 // Returns the accountant's name.
@@ -44,8 +71,8 @@ fn sign_in(socket: net.Conn, line: [u8], tokens: config.Tokens) -> Text {
   }
 }
 
-fn reply_to(accountant: Str, line: [u8]) -> Message {
-  carry_out(accountant, protocol.parse(line)) catch e {
+fn reply_to(edit desk: Desk, line: [u8]) -> Message {
+  carry_out(edit desk, protocol.parse(line)) catch e {
     match e {
       Refusal(refusal) => return :error(refusal)
       error.Error(failure) => {
@@ -61,13 +88,15 @@ fn reply_to(accountant: Str, line: [u8]) -> Message {
   :ok
 }
 
-fn carry_out(accountant: Str, request: Request) {
+fn carry_out(edit desk: Desk, request: Request) {
   match request {
     :hello(_) => fail Refusal(:bad_request, "this connection is already signed in")
     :add(add) => {
-      book = Book { accountant, client: add.client }
+      book = desk.book(add.client)
       database.change(rules.no_caller(), (state, _) => state.add(book, add.documents))
     }
+    :search(it) => desk.open(database.state(), it.client, it.payment, it.max_suggestions)
+    :cancel(name) => desk.close(name)
   }
 }
 
