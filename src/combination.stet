@@ -1,5 +1,6 @@
 // Documents that together explain a payment. Suggestions and settlements are both Combinations, and
 // only this module can make one, so none can fail to add up.
+import bytes { Bytes }
 import json { Json }
 import ./documents { Cents, Document, Id, SignedCents }
 
@@ -25,7 +26,7 @@ pub type Combination {
   // No document is counted twice. Keeping them in order also lets `==` compare two combinations.
   claim every i in 1..@documents.size { @documents[i - 1].id < @documents[i].id }
 
-pub Combination is Json
+pub Combination is Json, Bytes
 
 // The fee is what the payment falls short by. Returns none if the documents come to less than the
 // payment, or if one is listed twice.

@@ -1,7 +1,9 @@
 // The saved books of every client, and the rules that each change to them has to follow.
+import time
 import server/saved_state
 import server/store
-import ./documents { Document, Id }
+import ./combination { Combination, line_for }
+import ./documents { Document, Fee, Id, Payment }
 import ./refusal { Refusal }
 
 // One client's documents. Two accountants may use the same name for a client, and share nothing.
@@ -18,10 +20,21 @@ pub data Quotas {
   clients_per_accountant: Size = 10_000,
 }
 
-data Entry { document: Document }
+data Entry { document: Document, settled_by: Id? = none }
+data EntryIndexes { open_in: store.Index<(Text, Id)> }
+
+EntryIndexes is store.Indexes<RowKey, Entry> {
+  fn add_keys(edit self, key: RowKey, entry: Entry) {
+    if entry.settled_by is none { @open_in.add((key.0, key.1)) }
+  }
+}
+
+// A confirmed combination.
+pub data Settlement { paid_on: time.Date, combination: Combination }
 
 pub type State {
-  entries: store.Table<RowKey, Entry> = store.Table(),
+  entries: store.Table<RowKey, Entry, store.InMemory, EntryIndexes> = store.Table(),
+  settlements: store.Table<RowKey, Settlement> = store.Table(),  // by the payment's id
 
   // Counts the changes to each book, which is how running searches notice them.
   revisions: store.Table<(Text, Id), Int> = store.Table(),
@@ -36,6 +49,28 @@ pub const database = saved_state.Database<State>.new()
 pub State is saved_state.Stored {
   // This runs after every change, and nothing is saved if a rule is broken.
   fn rules(before: State, after: State, edit tx: saved_state.Tx) {
+    entries_are_final =
+      after.entries.all_old_rows(before.entries, entry => entry.settled_by is none)
+    tx.guard_rule(
+      "a settled document is never settled again, changed or removed",
+      entries_are_final,
+    )
+
+    settlements_are_final = after.settlements.all_old_rows(before.settlements, _ => false)
+    tx.guard_rule("a payment's settlement is never replaced or removed", settlements_are_final)
+
+    // With the two rules above, this keeps a document from being in two settlements.
+    owns_its_documents = after.settlements.all_changes(
+      before.settlements,
+      ((accountant, client, payment), _, made) => {
+        made is some(settlement) and settlement.combination.documents.all(line => {
+          after.entries.get((accountant, client, line.id)) is some(entry)
+            and entry.settled_by == some(payment)
+        })
+      },
+    )
+    tx.guard_rule("a settlement's documents are all marked as settled by it", owns_its_documents)
+
     is_noticed = after.entries.all_changes(before.entries, ((accountant, client, _), _, _) => {
       book = Book { accountant, client }
       after.revision(book) > before.revision(book)
@@ -50,7 +85,26 @@ pub State is saved_state.Stored {
 pub fn State.revision(self, book: Book) -> Int { @revisions.get(book.name()) else 0 }
 
 pub fn State.open_documents(self, book: Book) -> List<Document> {
-  @entries.all().under(book.name()).map(row => row.value().document)
+  @entries.all_with_key(it => it.open_in, book.name()).map(row => row.value().document)
+}
+
+pub fn State.settlement(self, book: Book, payment: Id) -> Settlement? {
+  @settlements.get(book.key(payment))
+}
+
+pub fn State.check_unsettled(self, book: Book, payment: Id) {
+  if @settlements.has(book.key(payment)) {
+    fail Refusal(:already_settled, "payment {payment} is already settled")
+  }
+}
+
+fn State.open_document(self, book: Book, id: Id) -> Document {
+  entry = @entries.get(book.key(id)) else fail Refusal(:not_found, "there's no document {id}")
+  if entry.settled_by is some(payment) {
+    fail Refusal(:already_settled, "{id} was settled by payment {payment}")
+  }
+
+  entry.document
 }
 
 // ## Changing
@@ -73,7 +127,7 @@ pub fn State.add(edit self, book: Book, documents: [Document], quotas: Quotas = 
     }
   }
 
-  if @entries.count_under(book.name()) > quotas.open_per_client {
+  if @entries.count_by(it => it.open_in, book.name()) > quotas.open_per_client {
     fail Refusal(:over_quota, "a client may have {quotas.open_per_client} open documents")
   }
 
@@ -84,4 +138,25 @@ pub fn State.add(edit self, book: Book, documents: [Document], quotas: Quotas = 
   if @revisions.count_under(book.accountant) > quotas.clients_per_accountant {
     fail Refusal(:over_quota, "an accountant may have {quotas.clients_per_accountant} clients")
   }
+}
+
+// The store runs changes one after another, so of two that want the same document, the second
+// fails.
+pub fn State.settle(edit self, book: Book, payment: Payment, ids: [Id], fee: Fee) {
+  @check_unsettled(book, payment.id)
+  lines = ids.map(id => line_for(@open_document(book, id)))
+  combination = Combination.of(lines, payment.cents) else fail Refusal(
+    :does_not_add_up,
+    "a document is listed twice, or they come to less than the payment",
+  )
+  if combination.fee != fee {
+    fail Refusal(:does_not_add_up, "the fee would have to be {combination.fee} cents")
+  }
+
+  for id in ids {
+    _ = @entries.update(book.key(id), entry => { entry.settled_by = payment.id })
+  }
+
+  @settlements.insert(book.key(payment.id), Settlement { paid_on: payment.date, combination })
+  @mark_changed(book)
 }

@@ -1,4 +1,4 @@
-import ./samples { invoice }
+import ./samples { credit_note, invoice, payment_of }
 
 fn book_of(client: Id) -> Book { Book { accountant: "ann", client } }
 
@@ -23,4 +23,66 @@ test "an accountant's clients are limited, even empty ones" {
   var state = State {}
   state.add(book_of("acme"), [], quotas)
   expect state.add(book_of("other"), [], quotas) fails Refusal { code: :over_quota, .. }
+}
+
+// Payment P has settled A less credit note N and a fee. B and C are open.
+fn partly_settled() -> State {
+  var state = State {}
+  state.add(book_of("acme"), [
+    invoice("A", 100),
+    invoice("B", 200),
+    invoice("C", 300),
+    credit_note("N", 30),
+  ])
+  state.settle(book_of("acme"), payment_of(65), ["N", "A"], 5)
+  state
+}
+
+test "settled documents are no longer open, even if they're sent again, and leave room for more" {
+  var state = partly_settled()
+  state.add(book_of("acme"), [invoice("A", 100), invoice("D", 1)], Quotas { open_per_client: 3 })
+  expect state.open_documents(book_of("acme")).map(it => it.id) == ["B", "C", "D"]
+  expect state.settlement(book_of("acme"), "P")?.combination.fee == 5
+}
+
+fn why_refused(payment: Id, cents: documents.Cents, ids: [Id], fee: Fee) -> refusal.Code? {
+  var state = partly_settled()
+  state.settle(book_of("acme"), payment_of(cents, id: payment), ids, fee) catch e { return e.code }
+  none
+}
+
+test why_refused {
+  "Q", 500, ["B", "C"], 0 => none
+  "Q", 499, ["B", "C"], 1 => none
+  "Q", 499, ["B", "C"], 0 => :does_not_add_up
+  "Q", 500, ["B", "C"], 1 => :does_not_add_up
+  "Q", 501, ["B", "C"], 0 => :does_not_add_up
+  "Q", 400, ["B", "B"], 0 => :does_not_add_up
+  "Q", 400, [], 0         => :does_not_add_up
+  "Q", 200, ["B", "Z"], 0 => :not_found
+  "Q", 300, ["B", "A"], 0 => :already_settled
+  "Q", 170, ["B", "N"], 0 => :already_settled
+  "P", 200, ["B"], 0      => :already_settled
+}
+
+fn is_allowed(make_edit: fn(edit State, Book) fails Refusal) -> Bool {
+  before = partly_settled()
+  var after = copy before, tx = saved_state.fake_tx("", Moment.epoch())
+  make_edit(edit after, book_of("acme"))
+  saved_state.run_rules(before, after, edit tx)
+  tx.broken_rule is none
+}
+
+test "the store's rules refuse what only a bug could do" {
+  expect is_allowed((state, book) => state.settle(book, payment_of(200, id: "Q"), ["B"], 0))
+  expect not is_allowed((state, book) => state.entries.remove(book.key("B")))
+  expect not is_allowed((state, book) => state.settlements.remove(book.key("P")))
+  expect not is_allowed((state, book) => {
+    state.entries.put(book.key("A"), Entry { document: invoice("A", 100) })
+    state.mark_changed(book)
+  })
+
+  expect not is_allowed((state, book) => {
+    state.settlements.insert(book.key("Q"), state.settlement(book, "P") else panic("P is settled"))
+  })
 }
