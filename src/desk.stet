@@ -1,5 +1,6 @@
 // All the searches of one connection, which take turns. Nothing here waits or is shared: a desk
 // learns what other connections have done by comparing its copy of a book with the saved one.
+import ./combination { Combination }
 import ./documents { Document, Id, Payment }
 import ./refusal { Refusal }
 import ./search { Changes, Event, Search, SuggestionLimit }
@@ -17,7 +18,8 @@ pub data Limits {
 
 pub data SearchName { client: Id, payment_id: Id }
 
-pub data Notice { name: SearchName, event: Event }
+// A search is closed once its payment is settled, by this connection or another.
+pub type Notice = progress(SearchName, Event) | settled(SearchName, Combination)
 
 // A client that has searches open, and its open documents as those searches know them.
 type Folder { revision: Int, documents: List<Document>, searches: Map<Id, Search> = Map() }
@@ -30,33 +32,50 @@ pub fn Desk.book(self, client: Id) -> Book { Book { accountant: @accountant, cli
 
 // ## Opening and closing searches
 
+// For a payment that's already settled, this opens nothing, and returns a notice of how it was.
 pub fn Desk.open(
   edit self,
   state: State,
   client: Id,
   payment: Payment,
   max_suggestions: SuggestionLimit,
-) {
+) -> ignorable List<Notice> {
   if @folders.get(client) is some(folder) and folder.searches.has(payment.id) {
     fail Refusal(:conflict, "a search for {payment.id} is already open")
+  }
+
+  book = @book(client)
+  if state.settlement(book, payment.id) is some(settlement) {
+    if settlement.combination.paid != payment.cents or settlement.paid_on != payment.date {
+      fail Refusal(:conflict, "{payment.id} was settled with another amount or date")
+    }
+
+    name = SearchName { client, payment_id: payment.id }
+    return [:settled(name, settlement.combination)]
   }
 
   if @sum_over_searches(_ => 1) >= @limits.searches {
     fail Refusal(:over_quota, "a connection may have {@limits.searches} searches")
   }
 
-  book = @book(client)
   edit folder = @folders.get_or_insert_by(client, () => {
     Folder { revision: state.revision(book), documents: state.open_documents(book) }
   })
 
   folder.searches[payment.id] = Search(payment, max_suggestions, @limits.steps_per_search)
+  []
 }
 
 pub fn Desk.close(edit self, name: SearchName) {
   edit folder = @folders.get(name.client) else fail no_search(name)
   _ = folder.searches.swap_remove(name.payment_id) else fail no_search(name)
   if folder.searches.is_empty() { @folders.swap_remove(name.client) }
+}
+
+pub fn Desk.payment(self, name: SearchName) -> Payment {
+  folder = @folders.get(name.client) else fail no_search(name)
+  search = folder.searches.get(name.payment_id) else fail no_search(name)
+  search.clues.payment
 }
 
 fn no_search(name: SearchName) -> Refusal {
@@ -99,7 +118,8 @@ pub fn Desk.work(edit self) -> List<Notice> {
   name = @whose_turn() else return []
   edit folder = @folders.get(name.client) else panic("the turn went to an open search")
   edit search = folder.searches.get(name.payment_id) else panic("the turn went to an open search")
-  search.advance(folder.documents, @limits.steps_per_turn).map(event => Notice { name, event })
+  search.advance(folder.documents, @limits.steps_per_turn)
+    .map(event => Notice.progress(name, event))
 }
 
 // ## Keeping up with the books
@@ -114,6 +134,7 @@ pub fn Desk.catch_up(edit self, state: State) -> List<Notice> {
     notices.append(folder.catch_up(state, Book { accountant: @accountant, client }))
   }
 
+  @folders.retain((_, folder) => not folder.searches.is_empty())
   notices
 }
 
@@ -123,12 +144,18 @@ fn Folder.catch_up(edit self, state: State, book: Book) -> List<Notice> {
   before = replace(edit @documents, state.open_documents(book))
   changes = Changes { removed: without(before, @documents), added: without(@documents, before) }
 
-  var notices = List<Notice>()
+  var notices = List<Notice>(), settled = Set<Id>()
   for payment_id, edit search in @searches {
     name = SearchName { client: book.client, payment_id }
-    notices.append(search.adjust(changes).map(event => Notice { name, event }))
+    if state.settlement(book, payment_id) is some(settlement) {
+      notices.push(:settled(name, settlement.combination))
+      settled.add(payment_id)
+    } else {
+      notices.append(search.adjust(changes).map(event => Notice.progress(name, event)))
+    }
   }
 
+  @searches.retain((payment_id, _) => not settled.has(payment_id))
   notices
 }
 

@@ -11,7 +11,9 @@ fn Desk.run(edit self, turns: Int) -> List<Text> {
   var statuses = List<Text>()
   for _ in 0..turns {
     for notice in @work() {
-      if notice.event is :status(status) { statuses.push("{notice.name.payment_id} {status.name}") }
+      if notice is :progress(name, :status(status)) {
+        statuses.push("{name.payment_id} {status.name}")
+      }
     }
   }
 

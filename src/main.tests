@@ -1,5 +1,6 @@
 // These tests run the real main on a simulated network, disk and clock.
 import json
+import tasks
 import server/scenarios { power_loss, set_disk_fault, start, wait, write_bytes }
 
 with scenarios
@@ -32,6 +33,7 @@ fn summary(line: Str) -> Text {
     "error" => message.at("code").text()
     "suggestion" => "{payment} #{message.at("number").int()} {combination_in(message.root())}"
     "withdrawn" => "{payment} #{message.at("number").int()} withdrawn"
+    "settled" => "{payment} settled {combination_in(message.root())}"
     "status" => "{payment} {message.at("status").text()}"
     else => message.at("type").text()
   }
@@ -69,6 +71,10 @@ fn add(invoices: [(Str, Int)]) -> Text {
 fn search(id: Str, cents: Int) -> Text {
   payment = json.object().put("id", id).put("date", "2027-02-01").put("cents", cents)
   request_of("search").object("payment", payment).finish()
+}
+
+fn confirm(id: Str, documents: List<Text>) -> Text {
+  request_of("confirm").put("payment_id", id).put("documents", documents).finish()
 }
 
 fn cancel(id: Str) -> Text { request_of("cancel").put("payment_id", id).finish() }
@@ -179,5 +185,90 @@ test "a search sees neither another accountant's invoices nor another client's" 
     sign_in("bo", "bo")
     expect send("bo", search("P", 100)) == ["ok", "P no_match"]
     expect send("ann", search("P", 100).replace("acme", "acm")) == ["ok", "P no_match"]
+  })
+}
+
+// ## Confirming
+
+test "a confirmation withdraws the suggestions that used its invoices, on every connection" {
+  with_invoices(["desk", "laptop"], () => {
+    _ = send("desk", search("P", 300))
+    _ = send("desk", search("Q", 100))
+    _ = send("laptop", search("Q", 100))
+    _ = send("laptop", search("R", 400))
+    expect send("desk", confirm("Q", ["A"])) == ["P #2 withdrawn", "P unique", "Q settled A", "ok"]
+    expect receive("laptop") == ["Q settled A", "R #1 withdrawn", "R no_match"]
+
+    expect send("desk", confirm("P", ["A", "B"])) == ["already_settled"]
+    expect send("laptop", confirm("Q", ["A"])) == ["already_settled"]
+    expect send("laptop", search("S", 100)) == ["ok", "S no_match"]
+    expect send("laptop", search("Q", 100)) == ["Q settled A", "ok"]
+    expect send("laptop", search("Q", 200)) == ["conflict"]
+  })
+}
+
+test "a confirmation that's refused or can't be saved withdraws nothing" {
+  with_invoices(["desk"], () => {
+    expect send("desk", confirm("P", ["C"])) == ["not_found"]
+    for payment in ["P", "Q"] { _ = send("desk", search(payment, 300)) }
+    expect send("desk", confirm("P", ["A", "C"])) == ["does_not_add_up"]
+
+    sign_in("bo", "bo")
+    _ = send("bo", search("P", 300))
+    expect send("bo", confirm("P", ["C"])) == ["not_found"]
+
+    set_disk_fault(:full)
+    expect send("desk", confirm("P", ["C"])) == ["unavailable"]
+    set_disk_fault(:ok)
+    expect send("desk", confirm("Q", ["C"])) == ["P #1 withdrawn", "P unique", "Q settled C", "ok"]
+  })
+}
+
+test "of confirmations that race for an invoice, exactly one wins, and the losers are told" {
+  rivals: List<(Text, Int, List<Text>)> = [
+    ("P", 400, ["A", "C"]),
+    ("Q", 500, ["B", "C"]),
+    ("R", 600, ["A", "B", "C"]),
+  ]
+  with_invoices(["P", "Q", "R"], () => {
+    for (name, cents, _) in rivals { _ = send(name, search(name, cents)) }
+    heard = simulate(only: [], () => {
+      tasks.map(rivals, ((name, _, ids)) => send(name, confirm(name, ids)) + receive(name))
+    })
+
+    expect heard.count(it => it.has("ok")) == 1
+    for i, (name, _, ids) in rivals {
+      expect heard[i] == ["{name} settled {ids.join("+")}", "ok"]
+        or heard[i] == ["{name} #1 withdrawn", "{name} no_match", "already_settled"]
+    }
+  })
+}
+
+test "of confirmations that race for a payment, one wins, and the other's invoices stay open" {
+  rivals: List<(Text, List<Text>)> = [("desk", ["C"]), ("laptop", ["A", "B"])]
+  with_invoices(["desk", "laptop"], () => {
+    for (name, _) in rivals { _ = send(name, search("P", 300)) }
+    heard = simulate(only: [], () => {
+      tasks.map(rivals, ((name, ids)) => send(name, confirm("P", ids)) + receive(name))
+    })
+
+    winner = if heard[0].has("ok") { 0 } else { 1 }
+    settled = "P settled {rivals[winner].1.join("+")}"
+    expect heard[winner] == [settled, "ok"] and heard[1 - winner] == [settled, "already_settled"]
+    expect send("desk", search("Q", 300))
+      == ["ok", "Q #1 {rivals[1 - winner].1.join("+")}", "Q unique"]
+  })
+}
+
+test "whatever fails, a confirmation is saved whole or not at all, and its reply is true" {
+  with_invoices(["desk"], () => {
+    _ = send("desk", search("P", 300))
+    heard = simulate(() => send("desk", confirm("P", ["A", "B"])))
+
+    sign_in("later")
+    found = send("later", search("P", 300)) + send("later", search("Q", 300))
+    was_saved = found == ["P settled A+B", "ok", "ok", "Q #1 C", "Q unique"]
+    was_dropped = found.has("P #2 A+B") and found.has("Q #2 A+B")
+    expect (was_saved and not heard.has("unavailable")) or (was_dropped and not heard.has("ok"))
   })
 }

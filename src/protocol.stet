@@ -3,15 +3,21 @@ import format { Flat }
 import json { Json }
 import ./combination { Combination }
 import ./desk { Notice, SearchName }
-import ./documents { Document, Id, Payment }
+import ./documents { Document, Fee, Id, Payment }
 import ./refusal { Refusal }
 import ./search { Reason, Status, SuggestionLimit }
 
-pub type Request = hello(Hello) | add(Add) | search(OpenSearch) | cancel(SearchName)
+pub type Request =
+  | hello(Hello)
+  | add(Add)
+  | search(OpenSearch)
+  | cancel(SearchName)
+  | confirm(Confirm)
 
 pub data Hello { token: Text }
 pub data Add { client: Id, documents: List<Document> }
 pub data OpenSearch { client: Id, payment: Payment, max_suggestions: SuggestionLimit = 20 }
+pub data Confirm { client: Id, payment_id: Id, documents: List<Id>, fee: Fee = 0 }
 
 pub Request is Json { tag = :member("type") }
 
@@ -23,6 +29,7 @@ pub type Message =
   | suggestion(Suggested)
   | withdrawn(Withdrawn)
   | status(NewStatus)
+  | settled(Settled)
 
 pub data Suggested {
   name: Flat<SearchName>,
@@ -33,20 +40,23 @@ pub data Suggested {
 
 pub data Withdrawn { name: Flat<SearchName>, number: Int, reason: Reason }
 pub data NewStatus { name: Flat<SearchName>, status: Status }
+pub data Settled { name: Flat<SearchName>, combination: Flat<Combination> }
 
 pub Message is Json { tag = :member("type") }
 
 pub fn message_for(notice: Notice) -> Message {
-  name = Flat(notice.name)
-  match notice.event {
-    :suggested(it) => :suggestion(Suggested {
-      name,
+  match notice {
+    :progress(name, :suggested(it)) => :suggestion(Suggested {
+      name: Flat(name),
       number: it.number,
       doubt: it.doubt,
       combination: Flat(it.combination),
     })
-    :withdrawn(number, reason) => :withdrawn(Withdrawn { name, number, reason })
-    :status(status) => :status(NewStatus { name, status })
+    :progress(name, :withdrawn(number, reason)) =>
+      :withdrawn(Withdrawn { name: Flat(name), number, reason })
+    :progress(name, :status(status)) => :status(NewStatus { name: Flat(name), status })
+    :settled(name, combination) =>
+      :settled(Settled { name: Flat(name), combination: Flat(combination) })
   }
 }
 

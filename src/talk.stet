@@ -6,7 +6,7 @@ import server/auth_throttle
 import server/config
 import server/listener
 import server/rules
-import ./desk { Desk }
+import ./desk { Desk, Notice, SearchName }
 import ./protocol { Message, Request }
 import ./refusal { Refusal }
 import ./state { database }
@@ -40,7 +40,7 @@ pub fn handle_connection(edit connection: listener.Connection, tokens: config.To
     send(edit connection, notices.map(notice => protocol.message_for(notice)))
 
     line = next_line(edit connection, desk) else continue
-    send(edit connection, [reply_to(edit desk, line)])
+    send(edit connection, respond(edit desk, line))
   }
 }
 
@@ -71,8 +71,16 @@ fn sign_in(socket: net.Conn, line: [u8], tokens: config.Tokens) -> Text {
   }
 }
 
-fn reply_to(edit desk: Desk, line: [u8]) -> Message {
-  carry_out(edit desk, protocol.parse(line)) catch e {
+// The reply comes last, so whoever has read it has also read what the request did to the searches.
+fn respond(edit desk: Desk, line: [u8]) -> List<Message> {
+  var notices = List<Notice>()
+  reply = reply_to(edit desk, line, edit notices)
+  notices.append(desk.catch_up(database.state()))
+  notices.map(notice => protocol.message_for(notice)) + [reply]
+}
+
+fn reply_to(edit desk: Desk, line: [u8], edit notices: List<Notice>) -> Message {
+  carry_out(edit desk, protocol.parse(line), edit notices) catch e {
     match e {
       Refusal(refusal) => return :error(refusal)
       error.Error(failure) => {
@@ -88,15 +96,26 @@ fn reply_to(edit desk: Desk, line: [u8]) -> Message {
   :ok
 }
 
-fn carry_out(edit desk: Desk, request: Request) {
+fn carry_out(edit desk: Desk, request: Request, edit notices: List<Notice>) {
   match request {
     :hello(_) => fail Refusal(:bad_request, "this connection is already signed in")
     :add(add) => {
       book = desk.book(add.client)
       database.change(rules.no_caller(), (state, _) => state.add(book, add.documents))
     }
-    :search(it) => desk.open(database.state(), it.client, it.payment, it.max_suggestions)
+    :search(it) =>
+      notices.append(desk.open(database.state(), it.client, it.payment, it.max_suggestions))
     :cancel(name) => desk.close(name)
+    :confirm(it) => {
+      // Settling a payment closes its search, so say that and not that there's no search.
+      book = desk.book(it.client)
+      database.state().check_unsettled(book, it.payment_id)
+      payment = desk.payment(SearchName { client: it.client, payment_id: it.payment_id })
+      database.change(
+        rules.no_caller(),
+        (state, _) => state.settle(book, payment, it.documents, it.fee),
+      )
+    }
   }
 }
 

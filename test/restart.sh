@@ -1,5 +1,5 @@
 #!/bin/bash
-# Checks on the built server that an accepted change survives a kill, and that SIGTERM stops it.
+# Checks on the built server that a confirmation survives a kill, and that SIGTERM stops it.
 # The test runner sets PROGRAM and PORT.
 set -e
 trap 'kill "$pid" 2> /dev/null || true' EXIT
@@ -11,33 +11,41 @@ start_server() {
   read -r -t 30 _ <&4
   exec 3<> "/dev/tcp/127.0.0.1/$PORT"
   send '{"type":"hello","token":"0123456789abcdef"}'
-  expect '"ok"'
+  expect ok
 }
 
 send() { printf '%s\n' "$1" >&3; }
 
-# Fails unless the next message contains $1.
+# Reads a message for each argument, and fails unless it has that word in quotes.
 expect() {
-  read -r -t 30 message <&3 || message='nothing'
-  [[ $message == *"$1"* ]] || { echo "expected $1, but got $message"; exit 1; }
+  for word in "$@"; do
+    read -r -t 30 message <&3 || message='nothing'
+    [[ $message == *"\"$word\""* ]] || { echo "expected $word, but got $message"; exit 1; }
+  done
 }
 
-add_invoice() {
-  send '{"type":"add","client":"acme","documents":[{"id":"A","customer":"Globex","date":"2027-01-04","cents":'"$1"'}]}'
+search() {
+  send '{"type":"search","client":"acme","payment":{"id":"'"$1"'","date":"2027-02-01","cents":100}}'
 }
 
 mkfifo ready
 exec 4<> ready
 
 start_server
-add_invoice 100
-expect '"ok"'
+send '{"type":"add","client":"acme","documents":[{"id":"A","customer":"Globex","date":"2027-01-04","cents":100}]}'
+expect ok
+search P
+expect ok suggestion unique
+send '{"type":"confirm","client":"acme","payment_id":"P","documents":["A"]}'
+expect settled ok
 
 kill -9 "$pid"
 wait "$pid" 2> /dev/null || true
 start_server
-add_invoice 101
-expect '"conflict"'
+search P
+expect settled ok
+search Q
+expect ok no_match
 
 kill "$pid"
 wait "$pid"
