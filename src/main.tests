@@ -272,3 +272,33 @@ test "whatever fails, a confirmation is saved whole or not at all, and its reply
     expect (was_saved and not heard.has("unavailable")) or (was_dropped and not heard.has("ok"))
   })
 }
+
+// ## Removing documents
+
+test "an open invoice can be removed and corrected, but a settled one can't" {
+  with_invoices(["desk"], () => {
+    _ = send("desk", search("P", 100))
+    remove = request_of("remove").put("documents", ["A", "never added"]).finish()
+    expect send("desk", remove) == ["P #1 withdrawn", "P no_match", "ok"]
+    expect send("desk", add([("A", 60), ("D", 40)]))
+      == ["P searching", "ok", "P #2 A+D", "P unique"]
+    expect send("desk", confirm("P", ["A"])) == ["does_not_add_up"]
+    expect send("desk", confirm("P", ["A", "D"])) == ["P settled A+D", "ok"]
+    expect send("desk", remove) == ["already_settled"]
+  })
+}
+
+test "when a removal races with a confirmation, only one succeeds" {
+  with_invoices(["desk", "feed"], () => {
+    _ = send("desk", search("P", 100))
+    (confirmed, removed) = simulate(
+      only: [],
+      () => tasks.all(
+        () => send("desk", confirm("P", ["A"])) + receive("desk"),
+        () => send("feed", request_of("remove").put("documents", ["A"]).finish()),
+      ),
+    )
+    expect (confirmed == ["P settled A", "ok"] and removed == ["already_settled"])
+      or (confirmed == ["P #1 withdrawn", "P no_match", "not_found"] and removed == ["ok"])
+  })
+}

@@ -10,12 +10,14 @@ import ./search { Reason, Status, SuggestionLimit }
 pub type Request =
   | hello(Hello)
   | add(Add)
+  | remove(Remove)
   | search(OpenSearch)
   | cancel(SearchName)
   | confirm(Confirm)
 
 pub data Hello { token: Text }
 pub data Add { client: Id, documents: List<Document> }
+pub data Remove { client: Id, documents: List<Id> }
 pub data OpenSearch { client: Id, payment: Payment, max_suggestions: SuggestionLimit = 20 }
 pub data Confirm { client: Id, payment_id: Id, documents: List<Id>, fee: Fee = 0 }
 

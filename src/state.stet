@@ -21,6 +21,13 @@ pub data Quotas {
 }
 
 data Entry { document: Document, settled_by: Id? = none }
+
+fn Entry.check_open(self) {
+  if @settled_by is some(payment) {
+    fail Refusal(:already_settled, "{@document.id} was settled by payment {payment}")
+  }
+}
+
 data EntryIndexes { open_in: store.Index<(Text, Id)> }
 
 EntryIndexes is store.Indexes<RowKey, Entry> {
@@ -100,10 +107,7 @@ pub fn State.check_unsettled(self, book: Book, payment: Id) {
 
 fn State.open_document(self, book: Book, id: Id) -> Document {
   entry = @entries.get(book.key(id)) else fail Refusal(:not_found, "there's no document {id}")
-  if entry.settled_by is some(payment) {
-    fail Refusal(:already_settled, "{id} was settled by payment {payment}")
-  }
-
+  entry.check_open()
   entry.document
 }
 
@@ -137,6 +141,16 @@ pub fn State.add(edit self, book: Book, documents: [Document], quotas: Quotas = 
 
   if @revisions.count_under(book.accountant) > quotas.clients_per_accountant {
     fail Refusal(:over_quota, "an accountant may have {quotas.clients_per_accountant} clients")
+  }
+}
+
+// Removes open documents. One that isn't there is skipped, so a retry is safe.
+pub fn State.remove(edit self, book: Book, ids: [Id]) {
+  for id in ids {
+    entry = @entries.get(book.key(id)) else continue
+    entry.check_open()
+    @entries.remove(book.key(id))
+    @mark_changed(book)
   }
 }
 

@@ -99,9 +99,13 @@ fn reply_to(edit desk: Desk, line: [u8], edit notices: List<Notice>) -> Message 
 fn carry_out(edit desk: Desk, request: Request, edit notices: List<Notice>) {
   match request {
     :hello(_) => fail Refusal(:bad_request, "this connection is already signed in")
-    :add(add) => {
-      book = desk.book(add.client)
-      database.change(rules.no_caller(), (state, _) => state.add(book, add.documents))
+    :add(it) => {
+      book = desk.book(it.client)
+      database.change(rules.no_caller(), (state, _) => state.add(book, it.documents))
+    }
+    :remove(it) => {
+      book = desk.book(it.client)
+      database.change(rules.no_caller(), (state, _) => state.remove(book, it.documents))
     }
     :search(it) =>
       notices.append(desk.open(database.state(), it.client, it.payment, it.max_suggestions))
