@@ -2,6 +2,7 @@
 """Runs the built server at its limits, where a simulation can't show time or memory."""
 import json
 import os
+import random
 import socket
 import subprocess
 import time
@@ -15,6 +16,7 @@ class Desk:
 
     def __init__(self, client):
         self.client = client
+        self.first_suggestions = {}
         self.socket = socket.create_connection(("127.0.0.1", PORT), timeout=120)
         self.lines = self.socket.makefile("rb")
         self.socket.sendall(b'{"type":"hello","token":"%s"}\n' % TOKEN.encode())
@@ -29,6 +31,8 @@ class Desk:
         if "documents" in message:
             total = sum(line["cents"] for line in message["documents"])
             assert total - message["fee"] == message["paid"], message
+        if message["type"] == "suggestion":
+            self.first_suggestions.setdefault(message["payment_id"], message)
         return message
 
     def next_of(self, *kinds):
@@ -48,6 +52,14 @@ class Desk:
     def search(self, payment_id, cents, max_suggestions=20, **fields):
         payment = {"id": payment_id, "date": "2027-03-01", "cents": cents, **fields}
         self.send("search", payment=payment, max_suggestions=max_suggestions)
+
+    def confirm_first(self, payment_id):
+        chosen = self.first_suggestions[payment_id]
+        self.send("confirm", payment_id=payment_id, documents=ids_in(chosen), fee=chosen["fee"])
+
+
+def ids_in(message):
+    return [line["id"] for line in message["documents"]]
 
 
 def invoice(number, cents, customer="Globex"):
@@ -76,9 +88,88 @@ def a_hard_search_gives_up():
     assert busy_desk(1).receive()["status"] == "gave_up"
 
 
+def a_month_end_at_the_limits():
+    """10,000 invoices, and 1,000 payments whose payers aren't known."""
+    rng = random.Random(1)
+    desk = Desk("month end")
+    invoices = [invoice(i, rng.randrange(5_000, 900_000), f"c{i // 50}") for i in range(10_000)]
+    desk.add(invoices)
+    desk.send("add", documents=[invoice(10_000, 1)])
+    assert desk.receive()["code"] == "over_quota"
+
+    paid_by = {}
+    for i in range(1000):
+        paid = rng.sample(invoices[10 * i:10 * i + 10], 3)
+        ids = paid_by[f"P{i}"] = sorted(each["id"] for each in paid)
+        cents = sum(each["cents"] for each in paid) - rng.choice([0, 0, 150])
+        desk.search(f"P{i}", cents, reference=" ".join(ids), max_fee=500)
+    desk.search("one too many", 1)
+
+    ended, refusals = set(), []
+    while len(ended) < len(paid_by) or not refusals:
+        message = desk.receive()
+        if message["type"] == "status":
+            ended.add(message["payment_id"])
+        elif message["type"] == "error":
+            refusals.append(message["code"])
+    assert refusals == ["over_quota"]
+    assert {name: ids_in(first) for name, first in desk.first_suggestions.items()} == paid_by
+
+    settled = set()
+    for payment_id, ids in list(paid_by.items())[:100]:
+        desk.confirm_first(payment_id)
+        while (message := desk.receive())["type"] not in ("ok", "error"):
+            if message["type"] == "suggestion":
+                assert settled.isdisjoint(ids_in(message))
+        assert message["type"] == "ok", message
+        settled.update(ids)
+
+
+def the_largest_combination():
+    """10,000 invoices with the longest ids, for the largest payment, with the longest reference."""
+    desk = Desk("largest")
+    desk.add([{**invoice(i, 10**9), "id": f"{i:064}"} for i in range(10_000)])
+    desk.search("P", 10**13, reference="1 " * 500)
+    assert desk.next_of("status")["status"] == "unique"
+    desk.confirm_first("P")
+    assert len(desk.receive()["documents"]) == 10_000
+    desk.expect_ok()
+
+
+def the_most_suggestions():
+    desk = Desk("subscriptions")
+    desk.add([invoice(i, 9900) for i in range(10_000)])
+    for count in 3, 5000:
+        desk.search(f"{count} of them", count * 9900, max_suggestions=1000)
+        assert desk.next_of("status")["status"] == "too_many"
+
+
+def a_hundred_connections_race():
+    desks = [Desk("race") for _ in range(100)]
+    desks[0].add([invoice(1, 500)])
+    for i, desk in enumerate(desks):
+        desk.search(f"P{i}", 500)
+        assert desk.next_of("status")["status"] == "unique"
+    for i, desk in enumerate(desks):
+        desk.confirm_first(f"P{i}")
+    replies = [desk.next_of("ok", "error").get("code", "ok") for desk in desks]
+    assert sorted(replies) == ["already_settled"] * 99 + ["ok"]
+
+
+def a_line_that_is_too_long():
+    desk = Desk("x" * 2**20)
+    desk.send("add", documents=[])
+    assert desk.receive()["code"] == "bad_request" and desk.lines.read() == b""
+
+
 CHECKS = [
     hard_searches_hold_up_nothing,
     a_hard_search_gives_up,
+    a_hundred_connections_race,
+    a_line_that_is_too_long,
+    the_largest_combination,
+    the_most_suggestions,
+    a_month_end_at_the_limits,
 ]
 
 
