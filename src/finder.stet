@@ -41,7 +41,7 @@ fn Lead.rank(self) -> (Int, Int, Int, Int, Int) {
 }
 
 pub type Finder {
-  paid: Cents,
+  pub readonly paid: Cents,
   pub readonly candidate_count: Size,
   customers: List<List<Candidate>>,  // Each customer's candidates, oldest first.
   leads: Heap<Lead>,
@@ -49,6 +49,8 @@ pub type Finder {
 }
 
 pub fn Finder.new(clues: Clues, documents: [Document]) -> Finder {
+  claim result.paid == clues.payment.cents
+
   var plausible = documents.filter(document => clues.allow(document))
   plausible.sort_by(document => document.date)
 
@@ -125,6 +127,9 @@ pub fn Finder.has_given(self, combination: Combination) -> Bool { @given.has(com
 
 // Returns the next match, or none if it runs out of `steps` or is exhausted.
 pub fn Finder.next(edit self, edit steps: Int) -> Match? {
+  claim @paid == old @paid
+  claim if result is some(found) { found.combination.paid == @paid }
+
   while steps > 0 {
     steps -= 1
     lead = try @leads.pop(comes_first)

@@ -38,12 +38,17 @@ pub type Search {
   pub readonly standing: List<Suggestion> = [],  // in order of doubt
   last_number: Int = 0,
 }
+  // **Every suggestion is for this payment's amount,** which a Combination always adds up to.
+  claim every it in @standing { it.combination.paid == @clues.payment.cents }
+  claim if @phase is :running(finder) { finder.paid == @clues.payment.cents }
 
 pub fn Search.new(payment: Payment, max_suggestions: SuggestionLimit, max_steps: Int) -> Search {
   Search { clues: Clues(payment), max_suggestions, max_steps }
 }
 
 pub fn Search.status(self) -> Status {
+  claim (result is :unique) == (@phase is :finished and @standing.size == 1)
+
   match @phase {
     :waiting | :running(_) => :searching
     :too_many => :too_many
@@ -62,8 +67,22 @@ pub fn Search.candidates_held(self) -> Size {
   if @phase is :running(finder) { finder.candidate_count } else { 0 }
 }
 
+spec fn Search.is_true(self, event: Event) -> Bool {
+  match event {
+    :suggested(it) =>
+      it.combination.documents.sum(line => line.cents) - it.combination.fee == @clues.payment.cents
+    :status(:unique) => @phase is :finished and @standing.size == 1
+    :status(_) | :withdrawn(_, _) => true
+  }
+}
+
 // Works until it finds a match or has taken about `steps`. `documents` are the client's open ones.
 pub fn Search.advance(edit self, documents: [Document], steps: Int) -> List<Event> {
+  claim every event in result { @is_true(event) }
+
+  // **A search finishes only when there's nowhere left to look,** and never at a limit.
+  claim if @phase is :finished and old @phase is not :finished { Finder.is_exhausted returned true }
+
   if @phase is :waiting { @phase = :running(Finder(@clues, documents)) }
   :running(finder) = edit @phase else return []
 
@@ -78,6 +97,8 @@ pub fn Search.advance(edit self, documents: [Document], steps: Int) -> List<Even
 }
 
 fn Search.suggest(edit self, found: Match) -> List<Event> {
+  proved require found.combination.paid == @clues.payment.cents
+
   if @standing.any(it => it.combination == found.combination) { return [] }
 
   var events = List<Event>()
@@ -105,6 +126,8 @@ fn Search.last_leftover(self) -> Int? {
 }
 
 fn Search.stop(edit self, take phase: Phase) -> List<Event> {
+  proved require phase is not :running(_)
+
   @phase = phase
   [:status(@status())]
 }
@@ -112,6 +135,24 @@ fn Search.stop(edit self, take phase: Phase) -> List<Event> {
 // Withdraws the suggestions that use a document that has gone, and begins again if the changes
 // could lead to others.
 pub fn Search.adjust(edit self, changes: Changes) -> List<Event> {
+  claim every event in result { @is_true(event) }
+
+  // **No suggestion that's left uses a document that has gone,** and each one that did is
+  // withdrawn.
+  claim every it in @standing { not uses_one_of(it, changes.removed) }
+  claim every it in old @standing {
+    if uses_one_of(it, changes.removed) {
+      result.has(:withdrawn(it.number, :document_gone))
+    } else {
+      @standing.has(it)
+    }
+  }
+
+  // No change finishes a search, and a new document that could matter means that it isn't finished.
+  claim if @phase is :finished {
+    old @phase is :finished and every document in changes.added { not @clues.allow(document) }
+  }
+
   status_before = @status()
   gone = Set.of(changes.removed.map(document => document.id))
   var events = @standing
@@ -129,4 +170,10 @@ pub fn Search.adjust(edit self, changes: Changes) -> List<Event> {
 
   if @status() != status_before { events.push(:status(@status())) }
   events
+}
+
+spec fn uses_one_of(suggestion: Suggestion, documents: [Document]) -> Bool {
+  any line in suggestion.combination.documents {
+    any document in documents { document.id == line.id }
+  }
 }

@@ -56,15 +56,17 @@ pub const database = saved_state.Database<State>.new()
 pub State is saved_state.Stored {
   // This runs after every change, and nothing is saved if a rule is broken.
   fn rules(before: State, after: State, edit tx: saved_state.Tx) {
-    entries_are_final =
-      after.entries.all_old_rows(before.entries, entry => entry.settled_by is none)
-    tx.guard_rule(
+    entries_are_final = tx.keeps_rule(
       "a settled document is never settled again, changed or removed",
-      entries_are_final,
+      after.entries.all_old_rows(before.entries, entry => entry.settled_by is none),
     )
+    proved require entries_are_final
 
-    settlements_are_final = after.settlements.all_old_rows(before.settlements, _ => false)
-    tx.guard_rule("a payment's settlement is never replaced or removed", settlements_are_final)
+    settlements_are_final = tx.keeps_rule(
+      "a payment's settlement is never replaced or removed",
+      after.settlements.all_old_rows(before.settlements, _ => false),
+    )
+    proved require settlements_are_final
 
     // With the two rules above, this keeps a document from being in two settlements.
     owns_its_documents = after.settlements.all_changes(
@@ -115,12 +117,22 @@ fn State.open_document(self, book: Book, id: Id) -> Document {
 //
 // A change runs on a draft of the State, so one that fails needn't undo its edits.
 
+spec fn State.keeps_settled_entries(self, before: State) -> Bool {
+  every key: RowKey {
+    if before.entries.row(key) is some(entry) and entry.settled_by is not none {
+      @entries.row(key) == some(entry)
+    }
+  }
+}
+
 fn State.mark_changed(edit self, book: Book) { @revisions.put(book.name(), @revision(book) + 1) }
 
 // Adds the documents that are new. Sending one again does nothing, so a retry is safe.
 pub fn State.add(edit self, book: Book, documents: [Document], quotas: Quotas = Quotas {}) {
   @mark_changed(book)
   for document in documents {
+    invariant @keeps_settled_entries(old self)
+
     key = book.key(document.id)
     if @entries.get(key) is some(known) {
       if known.document != document {
@@ -147,6 +159,8 @@ pub fn State.add(edit self, book: Book, documents: [Document], quotas: Quotas = 
 // Removes open documents. One that isn't there is skipped, so a retry is safe.
 pub fn State.remove(edit self, book: Book, ids: [Id]) {
   for id in ids {
+    invariant @keeps_settled_entries(old self)
+
     entry = @entries.get(book.key(id)) else continue
     entry.check_open()
     @entries.remove(book.key(id))
@@ -157,6 +171,27 @@ pub fn State.remove(edit self, book: Book, ids: [Id]) {
 // The store runs changes one after another, so of two that want the same document, the second
 // fails.
 pub fn State.settle(edit self, book: Book, payment: Payment, ids: [Id], fee: Fee) {
+  // **Nothing is settled twice.** The payment and each of the documents were open.
+  claim if succeeds { (old @settlements).row(book.key(payment.id)) is none }
+  claim if succeeds {
+    every id in ids {
+      (old @entries).row(book.key(id)) is some(entry) and entry.settled_by is none
+    }
+  }
+
+  // Now none of them is, and what's saved has the amount and the fee that were confirmed.
+  claim if succeeds {
+    every id in ids {
+      @entries.row(book.key(id)) is some(entry) and entry.settled_by == some(payment.id)
+    }
+  }
+
+  claim if succeeds {
+    @settlements.row(book.key(payment.id)) is some(saved)
+      and saved.combination.paid == payment.cents
+      and saved.combination.fee == fee
+  }
+
   @check_unsettled(book, payment.id)
   lines = ids.map(id => line_for(@open_document(book, id)))
   combination = Combination.of(lines, payment.cents) else fail Refusal(
@@ -168,6 +203,8 @@ pub fn State.settle(edit self, book: Book, payment: Payment, ids: [Id], fee: Fee
   }
 
   for id in ids {
+    invariant @keeps_settled_entries(old self)
+
     _ = @entries.update(book.key(id), entry => { entry.settled_by = payment.id })
   }
 
