@@ -14,3 +14,13 @@
 5. The obvious combinations come first, and a hard search doesn't hold up my others.
 6. A confirmation that the server accepted is never lost, and one that it refused changes nothing.
 7. No other accountant can see or settle my clients' invoices.
+
+## Other rules
+- A confirmation needn't be a suggestion. Any open documents of that client will do if they add up, whatever their customers and dates, and its fee may be over the search's `max_fee`. So a payment whose search gave up can be matched by hand.
+- Whatever a request withdraws or settles on its own connection is sent before its reply. Other connections hear just afterward, so one may briefly show a suggestion that can no longer be confirmed.
+- Of two identical confirmations, the second gets `already_settled`.
+- Adding a document again with the same details does nothing, even if it's settled. With other details it's a `conflict`. Removing one that isn't there does nothing.
+- A client's invoices and credit notes share one set of ids. Ids and customers' names are compared byte for byte, but a reference is read without regard to case, punctuation or leading zeros.
+- A document's own year doesn't count as one of its numbers, unless its id has no other.
+- Searching for a settled payment's id with another amount or date is a `conflict`.
+- A search that begins again keeps the suggestions that are still good, with the doubt that they were sent with. So a later suggestion may then have a lower doubt than an earlier one.

@@ -1,3 +1,109 @@
 # Which Invoices Were Paid
 
-A TCP server that searches for the invoices behind each lump payment. So far, it only keeps the invoices.
+A TCP server that searches for the invoices behind lump payments. An accountant's software opens a search for each payment over one connection. The server streams the combinations of invoices, less credit notes and a fee, that add up to it, with the obvious ones first. Confirming one takes its invoices out of every other search, on any connection.
+
+## Running it
+
+Build it with `stet build`, and give each accountant a name and a token of at least 16 random bytes:
+
+    TOKENS=ann:0123456789abcdef tmp/main --listen 127.0.0.1:7400 --data data
+
+Documents and confirmations are saved in the data folder, under the accountant's name. Searches last as long as their connection. There's no TLS, so use a tunnel or a proxy to reach it from another machine.
+
+To try it, paste this into another bash:
+
+```bash
+exec 3<> /dev/tcp/127.0.0.1/7400
+say() { echo "$1" >&3; timeout 0.5 cat <&3; }
+say '{"type":"hello","token":"0123456789abcdef"}'
+say '{"type":"add","client":"acme","documents":[{"id":"INV-1041","customer":"Globex","date":"2027-01-04","cents":70000},{"id":"INV-1042","customer":"Globex","date":"2027-01-11","cents":50000},{"id":"CN-7","kind":"credit_note","customer":"Globex","date":"2027-01-12","cents":20000}]}'
+say '{"type":"search","client":"acme","payment":{"id":"P1","date":"2027-02-01","cents":98500,"reference":"inv 1041/42","max_fee":2500}}'
+say '{"type":"search","client":"acme","payment":{"id":"P2","date":"2027-02-02","cents":70000}}'
+say '{"type":"confirm","client":"acme","payment_id":"P1","documents":["INV-1041","INV-1042","CN-7"],"fee":1500}'
+```
+
+It prints:
+
+```json
+{"type":"ok"}
+{"type":"ok"}
+{"type":"ok"}
+{"type":"suggestion","client":"acme","payment_id":"P1","number":1,"doubt":6,"documents":[{"id":"CN-7","cents":-20000},{"id":"INV-1041","cents":70000},{"id":"INV-1042","cents":50000}],"fee":1500,"paid":98500}
+{"type":"status","client":"acme","payment_id":"P1","status":"unique"}
+{"type":"ok"}
+{"type":"suggestion","client":"acme","payment_id":"P2","number":1,"doubt":2,"documents":[{"id":"INV-1041","cents":70000}],"fee":0,"paid":70000}
+{"type":"status","client":"acme","payment_id":"P2","status":"unique"}
+{"type":"settled","client":"acme","payment_id":"P1","documents":[{"id":"CN-7","cents":-20000},{"id":"INV-1041","cents":70000},{"id":"INV-1042","cents":50000}],"fee":1500,"paid":98500}
+{"type":"withdrawn","client":"acme","payment_id":"P2","number":1,"reason":"document_gone"}
+{"type":"status","client":"acme","payment_id":"P2","status":"no_match"}
+{"type":"ok"}
+```
+
+## The protocol
+
+Each line is one JSON object, and amounts are whole cents. Every request but `hello` names a `client`. Requests may be sent without waiting, and each gets one `ok` or `error`, in order. An error has a `code` and a `message` (src/refusal.stet lists the codes), and changes nothing.
+
+| Request | Fields | What it does |
+|-|-|-|
+| `hello` | `token` | Signs in. The connection is closed if it begins in any other way. |
+| `add` | `documents`, each with `id`, `customer`, `date`, `cents` and optionally `"kind":"credit_note"` | Adds invoices and credit notes. Use the printed number as the id, since that's what payers quote. |
+| `remove` | `documents`, a list of ids | Removes open documents. To correct one, remove it and add it again. |
+| `search` | `payment`, with `id`, `date`, `cents` and optionally `reference`, `customer` and `max_fee` (0). Optionally `max_suggestions` (20) | Opens a search. If the payment is already settled, it sends `settled` instead. |
+| `cancel` | `payment_id` | Closes a search. |
+| `confirm` | `payment_id`, `documents` as a list of ids, and optionally `fee` (0) | Settles an open search's payment, for good. |
+
+These may arrive at any time. Each has its search's `client` and `payment_id`.
+
+| Message | Fields | Meaning |
+|-|-|-|
+| `suggestion` | `number`, `doubt`, `documents`, `fee`, `paid` | The documents' cents, less the fee, are what was paid. A credit note's are negative. |
+| `withdrawn` | `number`, `reason` | One of its documents was settled or removed (`document_gone`), or a better match needed its place (`outranked`). |
+| `status` | `status` | The search's status has changed. |
+| `settled` | `documents`, `fee`, `paid` | The payment is settled. Its search is closed, and all its suggestions are void. |
+
+A search begins as `searching`. Once it has tried every plausible combination it's `unique`, `ambiguous` or `no_match`. If it stops sooner it's `too_many` (there are more than `max_suggestions`) or `gave_up` (after a second or two of work). It stays open either way, and its status follows the books: a confirmation can make it `unique`, and a new invoice can send it back to `searching`.
+
+If a connection drops before a reply, the change may or may not have been saved. It's safe to repeat `add` and `remove`. After a `confirm`, open the search again to see whether the payment was settled.
+
+## What's plausible, and what's obvious
+
+A plausible combination has open documents of one customer, who is the payer if that's known, and a fee from 0 to `max_fee`. None is dated after the payment, unless the reference has its id or its number. Combinations are sent in order of `doubt`, which adds up these:
+
+| For | Doubt |
+|-|-|
+| Each document that's left out, though the reference has its id (`inv 1041`) | 4 |
+| The same, if the reference has its number (`1041`) | 3 |
+| The same, if the reference has the number's end or start (`41`, `104`) | 1 |
+| Each document that's put in without being mentioned | 2, or 3 if it's over 90 days old |
+| A fee | 4 |
+
+A run of documents that are consecutive by date, such as a month's statement, gets at most 3 for all that it puts in. That goes for the run from each document that comes closest to the payment.
+
+## Limits
+
+An amount may be up to 10^13 cents, an id 64 bytes, a reference 1,000 bytes and a line 1 MiB (1 KiB for `hello`). A client may have 10,000 open documents, and an accountant 10,000 clients and a million documents, counting settled ones. A connection may have 1,000 searches of up to 1,000 suggestions, and is dropped if they take over 1 GiB or it stops reading for a minute. All searches share one core.
+
+## What's proved, and what isn't
+
+Proved:
+- Every suggestion that a search makes adds up to its payment, to the cent, with a fee that isn't negative and no document listed twice.
+- A confirmation succeeds only if its payment and all its documents are unsettled, and leaves them all settled. No request can change or remove a settled document or a settlement. For races, this relies on Stet's store to run changes one at a time.
+- A search says `unique` only if it has finished with exactly one suggestion standing. It finishes only when its finder reports that there's nowhere left to look, and not by reaching a limit.
+- When a search is told that documents have gone, it withdraws every suggestion that used one, and keeps the rest.
+
+Checked before every change is saved: a settlement's documents are all marked as settled by it, and a change to a client's documents raises the counter that searches watch.
+
+Only tested:
+- That the finder misses no plausible combination, offers no other, and keeps to the order of doubt. It's compared with brute force on small books, also as documents come and go. So "there's no other match" is tested, and not proved.
+- That each search is told of each change, and doesn't suggest a settled invoice afterward.
+- That a good confirmation is accepted, and survives crashes, power failures and full disks.
+- Reading references, the JSON, signing in, keeping accountants apart, and taking turns.
+
+## How it's built
+
+In src/, from the outside in:
+- **main** starts the server, **talk** runs each connection, and **protocol** has the messages.
+- **desk** gives a connection's searches their turns, and tells them how the saved books in **state** have changed.
+- **search** keeps one payment's suggestions and status.
+- **finder** produces a payment's matches in order, from **subsets** and **runs**. **clues** and **reference** supply the doubts.
+- **combination** and **documents** have the types that they all share.

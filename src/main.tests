@@ -302,3 +302,32 @@ test "when a removal races with a confirmation, only one succeeds" {
       or (confirmed == ["P #1 withdrawn", "P no_match", "not_found"] and removed == ["ok"])
   })
 }
+
+// ## The wire format
+
+test "the conversation in README.md" {
+  requests = [
+    `{"type":"add","client":"acme","documents":[{"id":"INV-1041","customer":"Globex","date":"2027-01-04","cents":70000},{"id":"INV-1042","customer":"Globex","date":"2027-01-11","cents":50000},{"id":"CN-7","kind":"credit_note","customer":"Globex","date":"2027-01-12","cents":20000}]}`,
+    `{"type":"search","client":"acme","payment":{"id":"P1","date":"2027-02-01","cents":98500,"reference":"inv 1041/42","max_fee":2500}}`,
+    `{"type":"search","client":"acme","payment":{"id":"P2","date":"2027-02-02","cents":70000}}`,
+    `{"type":"confirm","client":"acme","payment_id":"P1","documents":["INV-1041","INV-1042","CN-7"],"fee":1500}`,
+  ]
+  messages = [
+    `{"type":"ok"}`,
+    `{"type":"ok"}`,
+    `{"type":"suggestion","client":"acme","payment_id":"P1","number":1,"doubt":6,"documents":[{"id":"CN-7","cents":-20000},{"id":"INV-1041","cents":70000},{"id":"INV-1042","cents":50000}],"fee":1500,"paid":98500}`,
+    `{"type":"status","client":"acme","payment_id":"P1","status":"unique"}`,
+    `{"type":"ok"}`,
+    `{"type":"suggestion","client":"acme","payment_id":"P2","number":1,"doubt":2,"documents":[{"id":"INV-1041","cents":70000}],"fee":0,"paid":70000}`,
+    `{"type":"status","client":"acme","payment_id":"P2","status":"unique"}`,
+    `{"type":"settled","client":"acme","payment_id":"P1","documents":[{"id":"CN-7","cents":-20000},{"id":"INV-1041","cents":70000},{"id":"INV-1042","cents":50000}],"fee":1500,"paid":98500}`,
+    `{"type":"withdrawn","client":"acme","payment_id":"P2","number":1,"reason":"document_gone"}`,
+    `{"type":"status","client":"acme","payment_id":"P2","status":"no_match"}`,
+    `{"type":"ok"}`,
+  ]
+  with_server(() => {
+    sign_in("desk")
+    heard = requests.map(request => exchange("desk", "{request}\n")).join("")
+    expect heard == messages.join("\n") + "\n"
+  })
+}
