@@ -12,7 +12,7 @@ pub data Limits {
   steps_per_search: Int = 200_000_000,
 
   // A running search has its own copy of its candidates. Once a desk's hold this many, the others
-  // wait to begin.
+  // take a first look, and then wait for room.
   candidates: Size = 500_000,
 }
 
@@ -95,14 +95,19 @@ fn Desk.sum_over_searches(self, amount: fn(Search) -> Int) -> Int {
 
 pub fn Desk.has_work(self) -> Bool { @whose_turn() is not none }
 
+fn Desk.has_room(self) -> Bool {
+  @sum_over_searches(search => search.candidates_held()) < @limits.candidates
+}
+
 // The search that has done the least goes next, so every payment gets its obvious matches before
 // any gets its obscure ones.
 fn Desk.whose_turn(self) -> SearchName? {
-  has_room = @sum_over_searches(search => search.candidates_held()) < @limits.candidates
+  has_room = @has_room()
   var chosen: SearchName? = none, fewest_steps = Int.max_value()
   for client, folder in @folders {
     for payment_id, search in folder.searches {
-      can_work = search.status() is :searching and (has_room or search.is_running())
+      if search.status() is not :searching { continue }
+      can_work = has_room or search.is_running() or search.steps_taken == 0
       if can_work and search.steps_taken < fewest_steps {
         chosen = SearchName { client, payment_id }
         fewest_steps = search.steps_taken
@@ -116,10 +121,16 @@ fn Desk.whose_turn(self) -> SearchName? {
 // Gives one search a turn.
 pub fn Desk.work(edit self) -> List<Notice> {
   name = @whose_turn() else return []
+  has_room = @has_room()
   edit folder = @folders.get(name.client) else panic("the turn went to an open search")
   edit search = folder.searches.get(name.payment_id) else panic("the turn went to an open search")
-  search.advance(folder.documents, @limits.steps_per_turn)
-    .map(event => Notice.progress(name, event))
+  events = if has_room or search.is_running() {
+    search.advance(folder.documents, @limits.steps_per_turn)
+  } else {
+    search.take_first_look(folder.documents, @limits.steps_per_turn)
+  }
+
+  events.map(event => Notice.progress(name, event))
 }
 
 // ## Keeping up with the books

@@ -96,6 +96,18 @@ pub fn Search.advance(edit self, documents: [Document], steps: Int) -> List<Even
   []
 }
 
+// Finds the matches that take no more than `steps`, and then frees the finder's memory. If that
+// doesn't end the search, it has to begin again later.
+pub fn Search.take_first_look(edit self, documents: [Document], steps: Int) -> List<Event> {
+  var events = List<Event>()
+  while @status() is :searching and @steps_taken < steps {
+    events.append(@advance(documents, steps - @steps_taken))
+  }
+
+  if @is_running() { @phase = :waiting }
+  events
+}
+
 fn Search.suggest(edit self, found: Match) -> List<Event> {
   proved require found.combination.paid == @clues.payment.cents
 
