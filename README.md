@@ -63,7 +63,7 @@ These may arrive at any time. Each has its search's `client` and `payment_id`.
 
 A search begins as `searching`. Once it has tried every plausible combination it's `unique`, `ambiguous` or `no_match`. If it stops sooner it's `too_many` (there are more than `max_suggestions`) or `gave_up` (after a second or two of work). It stays open either way, and its status follows the books: a confirmation can make it `unique`, and a new invoice can send it back to `searching`.
 
-If a connection drops before a reply, the change may or may not have been saved. It's safe to repeat `add` and `remove`. After a `confirm`, open the search again to see whether the payment was settled.
+If a connection drops before a reply, the change may or may not have been saved. It's safe to repeat `add` and `remove`. After a `confirm`, open the search again to see whether the payment was settled. If that's still being saved, `settled` follows when it is.
 
 ## What's plausible, and what's obvious
 

@@ -1,7 +1,7 @@
 // These tests run the real main on a simulated network, disk and clock.
 import json
 import tasks
-import server/scenarios { power_loss, set_disk_fault, start, wait, write_bytes }
+import server/scenarios { close, power_loss, set_disk_fault, start, wait, write_bytes }
 
 with scenarios
 
@@ -265,11 +265,24 @@ test "whatever fails, a confirmation is saved whole or not at all, and its reply
     _ = send("desk", search("P", 300))
     heard = simulate(() => send("desk", confirm("P", ["A", "B"])))
 
+    wait(1m)  // A save may outlive its connection, which is what the next test is about.
     sign_in("later")
     found = send("later", search("P", 300)) + send("later", search("Q", 300))
     was_saved = found == ["P settled A+B", "ok", "ok", "Q #1 C", "Q unique"]
     was_dropped = found.has("P #2 A+B") and found.has("Q #2 A+B")
     expect (was_saved and not heard.has("unavailable")) or (was_dropped and not heard.has("ok"))
+  })
+}
+
+test "a search that's reopened while a cut-off confirmation is being saved is told when it lands" {
+  with_invoices(["desk", "later"], () => {
+    _ = send("desk", search("P", 300))
+    set_disk_fault(:slow(2s))
+    expect write_bytes("desk", confirm("P", ["A", "B"]) + "\n", 100ms).bytes().is_empty()
+    close("desk")
+
+    expect send("later", search("P", 300)) == ["ok", "P #1 C", "P #2 A+B", "P ambiguous"]
+    expect send("later", confirm("P", ["C"])) == ["P settled A+B", "already_settled"]
   })
 }
 
