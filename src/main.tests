@@ -316,6 +316,100 @@ test "when a removal races with a confirmation, only one succeeds" {
   })
 }
 
+// ## Quoting ids
+
+// Signs in as Ann, whose client has invoices for 100.00 to 500.00. Their ids are `style` with 41 to
+// 45 in place of the #.
+fn with_numbering(style: Str, scene: fn()) {
+  listed = List.filled_by(5, i => {
+    Invoice { id: style.replace("#", "{41 + i}"), date: "2026-12-01", cents: 10_000 * (i + 1) }
+  })
+
+  with_server(() => {
+    sign_in("desk")
+    expect send("desk", request_of("add").put("documents", listed).finish()) == ["ok"]
+    scene()
+  })
+}
+
+fn add_later_invoice(id: Str) {
+  listed = [Invoice { id, date: "2027-01-20", cents: 30_000 }]
+  expect send("desk", request_of("add").put("documents", listed).finish()) == ["ok"]
+}
+
+// Opens a search, and returns its suggestions with their doubts, and then its status.
+fn ranking(id: Str, cents: Int, reference: Str, max_fee: Int = 0) -> List<Text> {
+  payment = json.object()
+    .put("id", id)
+    .put("date", "2027-01-04")
+    .put("cents", cents)
+    .put("reference", reference)
+    .put("max_fee", max_fee)
+  heard = exchange("desk", request_of("search").object("payment", payment).finish() + "\n")
+  lines = heard.lines()
+  expect summary(lines[0]) == "ok"
+  lines[1..].map(line => {
+    message = json.parse(line)
+    if message.at("type").text() != "suggestion" { return summary(line) }
+    "{combination_in(message.root())} ({message.at("doubt").int()})"
+  })
+}
+
+test "the invoice that's quoted comes first, however the client numbers them" {
+  style = each("26-10#", "2026-12-10#", "INV/26-27/10#", "10#/26", "70012-0#", "INV-10#")
+  ids = List.filled_by(3, i => style.replace("#", "{41 + i}"))
+  with_numbering(style, () => {
+    expect ranking("P", 30_000, ids[2]) == ["{ids[2]} (0)", "{ids[0]}+{ids[1]} (7)", "P ambiguous"]
+  })
+}
+
+test "several quoted invoices come first, with a fee or as a shortened list" {
+  (cents, reference, max_fee, doubts) = each(
+    (60_000, "26-1042 26-1044", 0, [0, 7, 12]),
+    (58_500, "26-1042 26-1044", 2_500, [4, 11, 16]),
+    (60_000, "26-1042/44", 0, [0, 4, 9]),
+  )
+  with_numbering("26-10#", () => {
+    expect ranking("P", cents, reference, max_fee) == [
+      "26-1042+26-1044 ({doubts[0]})",
+      "26-1041+26-1042+26-1043 ({doubts[1]})",
+      "26-1041+26-1045 ({doubts[2]})",
+      "P ambiguous",
+    ]
+  })
+}
+
+test "an invoice's number alone is recognized" {
+  with_numbering("26-10#", () => {
+    expect ranking("P", 30_000, "1043") == ["26-1043 (0)", "26-1041+26-1042 (6)", "P ambiguous"]
+  })
+}
+
+test "an invoice that's dated after the payment is suggested only if it's the one that's quoted" {
+  with_numbering("26-10#", () => {
+    add_later_invoice("26-1046")
+    expect ranking("P", 30_000, "26-1043") == ["26-1043 (0)", "26-1041+26-1042 (7)", "P ambiguous"]
+    expect ranking("Q", 30_000, "26-1046")
+      == ["26-1046 (0)", "26-1043 (6)", "26-1041+26-1042 (7)", "Q ambiguous"]
+  })
+}
+
+test "quoting an invoice that's settled mentions no other, also after a restart" {
+  with_numbering("26-10#", () => {
+    add_later_invoice(each("26-1046", "27-1043"))
+    for id in ["P", "Q"] { _ = ranking(id, 30_000, "26-1043") }
+    expect send("desk", confirm("P", ["26-1043"]))
+      == ["P settled 26-1043", "Q #1 withdrawn", "Q unique", "ok"]
+    expect ranking("R", 30_000, "26-1043") == ["26-1041+26-1042 (3)", "R unique"]
+
+    power_loss()
+    start([])
+    close("desk")
+    sign_in("desk")
+    expect ranking("R", 30_000, "26-1043") == ["26-1041+26-1042 (3)", "R unique"]
+  })
+}
+
 // ## The wire format
 
 test "the conversation in README.md" {
