@@ -1,0 +1,103 @@
+// What quoting ids does to a payment's suggestions, in random books whose ids have much in common.
+import random
+import ./desk { Desk }
+import ./documents { Document, Id, Payment }
+import ./model
+import ./samples { payment_of }
+import ./state { Book, State }
+
+// Y is a year, B a branch, month or customer, and # a serial number.
+const styles: List<Text> = [
+  "Y-#", "#/Y", "20Y-B-#", "INV/Y-27/#", "700B-0#", "#-700B", "B.Y.#", "INV-#", "INV-20Y-#",
+]
+
+// A credit note may have an invoice's number, and one part may be another's start or end.
+fn random_id(edit rng: random.Rng, style: Str) -> Id {
+  numbered = style
+    .replace("Y", ["26", "27"][rng.below(2)])
+    .replace("B", ["11", "12"][rng.below(2)])
+    .replace("#", "{[12, 26, 41, 104, 1012, 1026, 1041, 1042, 2027][rng.below(9)]}")
+  if rng.below(4) == 0 { "CN-{numbered}" } else { numbered }
+}
+
+fn renumbered(edit rng: random.Rng, documents: [Document]) -> List<Document> {
+  style = styles[rng.below(styles.size)]
+  var ids = Set<Id>()
+  while ids.size < documents.size { ids.add(random_id(edit rng, style)) }
+  listed = ids.keys()
+  List.filled_by(documents.size, i => Document { ..documents[i], id: listed[i] })
+}
+
+// Some places in a list, in any order.
+fn random_places(edit rng: random.Rng, size: Size) -> List<Int> {
+  var places = List.filled_by(size, i => Int(i))
+  rng.shuffle(edit places)
+  copy places.first_items(rng.below(5))
+}
+
+fn quote(documents: [Document], places: [Int]) -> Text {
+  places.map(at => documents[at].id).join(" ")
+}
+
+// Returns each suggestion's doubt and its documents' places, once the invoices at `settled` are.
+fn suggestions(documents: [Document], settled: [Int], payment: Payment) -> List<(Int, List<Int>)> {
+  var state = State(), desk = Desk("ann"), found = List<(Int, List<Int>)>()
+  book = desk.book("acme")
+  state.add(book, documents)
+  for document in settled.map(at => documents[at]).filter(it => it.kind is :invoice) {
+    state.settle(book, payment_of(document.cents, id: document.id), [document.id], 0)
+  }
+
+  desk.open(state, "acme", payment, 1_000)
+  while desk.has_work() {
+    for notice in desk.work() {
+      :progress(_, :suggested(it)) = notice else continue
+      places = it.combination.ids().filter_map(id => documents.find_where(other => other.id == id))
+      found.push((it.doubt, places.map(at => Int(at)).sorted()))
+    }
+  }
+
+  found
+}
+
+test "how a client numbers its documents makes no difference to a payer who quotes them" (
+  seed: u32,
+) {
+  var rng = random.new(seed)
+  plain = model.random_documents(edit rng)
+  documents = renumbered(edit rng, plain)
+  for _ in 0..5 {
+    quoted = random_places(edit rng, plain.size)
+    settled = random_places(edit rng, plain.size)
+    var payment = model.random_payment(edit rng)
+    payment.reference = quote(plain, quoted)
+    expected = suggestions(plain, settled, payment)
+    payment.reference = quote(documents, quoted)
+    expect suggestions(documents, settled, payment) == expected
+  }
+}
+
+test "an exact payment for the documents that it quotes gets them first" (seed: u32) {
+  var rng = random.new(seed)
+  documents = renumbered(edit rng, model.random_documents(edit rng))
+  for _ in 0..5 {
+    quoted =
+      random_places(edit rng, documents.size).filter(at => documents[at].customer == "Globex")
+    cents = quoted.sum(at => documents[at].signed_cents())
+    if cents <= 0 { continue }
+    expect suggestions(documents, [], payment_of(cents, quote(documents, quoted))).first()
+      == some((0, quoted.sorted()))
+  }
+}
+
+test "a document that's dated after the payment isn't suggested for quoting others" (seed: u32) {
+  var rng = random.new(seed)
+  documents = renumbered(edit rng, model.random_documents(edit rng))
+  for _ in 0..5 {
+    quoted = random_places(edit rng, documents.size)
+    payment = Payment { ..model.random_payment(edit rng), reference: quote(documents, quoted) }
+    for (_, places) in suggestions(documents, random_places(edit rng, documents.size), payment) {
+      expect places.all(at => documents[at].date <= payment.date or quoted.has(at))
+    }
+  }
+}
