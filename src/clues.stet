@@ -4,7 +4,7 @@
 // obvious. Exactly the documents in the reference, with no fee, have a doubt of 0.
 import time
 import ./documents { Document, Payment }
-import ./reference { Reference }
+import ./reference { Issued, Reference }
 import ./subsets { Cost }
 
 // A fee lets many more sums match by chance, so it counts for as much as two more invoices.
@@ -21,8 +21,8 @@ pub data Expectation { is_included: Bool, doubt: Cost }
 
 pub type Clues { pub readonly payment: Payment, reference: Reference }
 
-pub fn Clues.new(payment: Payment) -> Clues {
-  Clues { payment, reference: Reference(payment.reference) }
+pub fn Clues.new(payment: Payment, issued: [Issued]) -> Clues {
+  Clues { payment, reference: Reference(payment.reference, issued) }
 }
 
 // A document that's dated after the payment is plausible only if the payer already knew its number.

@@ -1,5 +1,6 @@
 // All the searches of one connection, which take turns. Nothing here waits or is shared: a desk
 // learns what other connections have done by comparing its copy of a book with the saved one.
+import ./clues { Clues }
 import ./combination { Combination }
 import ./documents { Document, Id, Payment }
 import ./refusal { Refusal }
@@ -62,7 +63,8 @@ pub fn Desk.open(
     Folder { revision: state.revision(book), documents: state.open_documents(book) }
   })
 
-  folder.searches[payment.id] = Search(payment, max_suggestions, @limits.steps_per_search)
+  clues = Clues(payment, state.quotable(book, payment.reference))
+  folder.searches[payment.id] = Search(clues, max_suggestions, @limits.steps_per_search)
   []
 }
 
@@ -162,7 +164,9 @@ fn Folder.catch_up(edit self, state: State, book: Book) -> List<Notice> {
       notices.push(:settled(name, settlement.combination))
       settled.add(payment_id)
     } else {
-      notices.append(search.adjust(changes).map(event => Notice.progress(name, event)))
+      issued = state.quotable(book, search.clues.payment.reference)
+      events = search.adjust(changes, @documents, issued)
+      notices.append(events.map(event => Notice.progress(name, event)))
     }
   }
 

@@ -1,9 +1,9 @@
 import random
 import ./model
-import ./samples { credit_note, day, invoice, payment_of }
+import ./samples { credit_note, day, invoice, issued, payment_of }
 
 fn find(documents: [Document], payment: Payment, count: Int) -> List<Match> {
-  var finder = Finder(Clues(payment), documents), found = List<Match>()
+  var finder = Finder(Clues(payment, issued(documents)), documents), found = List<Match>()
   while found.size < count and not finder.is_exhausted() {
     var steps = 7
     if finder.next(edit steps) is some(next) { found.push(next) }

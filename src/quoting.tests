@@ -3,7 +3,8 @@ import random
 import ./desk { Desk }
 import ./documents { Document, Id, Payment }
 import ./model
-import ./samples { payment_of }
+import ./reference { Reference }
+import ./samples { invoice, issued, payment_of }
 import ./state { Book, State }
 
 // Y is a year, B a branch, month or customer, and # a serial number.
@@ -20,11 +21,12 @@ fn random_id(edit rng: random.Rng, style: Str) -> Id {
   if rng.below(4) == 0 { "CN-{numbered}" } else { numbered }
 }
 
+// The ids stay in order, since that decides which documents of one date are consecutive.
 fn renumbered(edit rng: random.Rng, documents: [Document]) -> List<Document> {
   style = styles[rng.below(styles.size)]
   var ids = Set<Id>()
   while ids.size < documents.size { ids.add(random_id(edit rng, style)) }
-  listed = ids.keys()
+  listed = ids.keys().sorted()
   List.filled_by(documents.size, i => Document { ..documents[i], id: listed[i] })
 }
 
@@ -100,4 +102,25 @@ test "a document that's dated after the payment isn't suggested for quoting othe
       expect places.all(at => documents[at].date <= payment.date or quoted.has(at))
     }
   }
+}
+
+test "looking up a reference's ids finds all that it spells, and only in that book" (seed: u32) {
+  var rng = random.new(seed), state = State()
+  book = Book { accountant: "ann", client: "acme" }
+  ids = Set.of(List.filled_by(30, _ => random_text(edit rng, 4))).keys()
+  documents = ids.map(id => invoice(id, 100))
+  state.add(book, documents[..ids.size / 2])
+  state.add(Book { ..book, client: "acme1" }, documents)
+  state.add(Book { ..book, accountant: "bo" }, documents)
+  for _ in 0..10 {
+    text = random_text(edit rng, 12)
+    expect Reference(text, state.quotable(book, text))
+      == Reference(text, issued(documents[..ids.size / 2]))
+  }
+}
+
+fn random_text(edit rng: random.Rng, max_size: Int) -> Text {
+  List
+    .filled_by(1 + rng.below(max_size), _ => ["0", "1", "2", "a", "A", "-"][rng.below(6)])
+    .join("")
 }

@@ -1,6 +1,6 @@
 // Finds documents in what a payer typed, such as "inv 2027/1041, 42 less cn7".
 import unicode
-import ./documents { Document }
+import ./documents { Document, Id }
 
 // How clearly a reference mentions a document. The examples are for INV-2027-01041.
 pub type Mention =
@@ -9,25 +9,64 @@ pub type Mention =
   | fragment  // "41", as in a list, or "104", as when a bank cuts the reference short
   | absent
 
-pub type Reference { words: List<Text> }
+// One of the client's documents, which a reference may quote even if it's settled.
+pub data Issued { id: Id, is_settled: Bool = false }
 
-pub fn Reference.new(text: Str) -> Reference { Reference { words: words_of(text) } }
+pub type Reference {
+  quoted: Set<Id> = Set(),
+  unquoted: List<Text> = [],  // the words that aren't part of a quoted id
 
-pub fn Reference.mention(self, document: Document) -> Mention {
-  if @words.is_empty() { return :absent }
-  parts = words_of(document.id)
-  if parts.is_empty() { return :absent }
-  for start in 0..@words.size {
-    if spells(@words[start..], parts) { return :whole_id }
+  // Settled documents' ids that are a bare number, and so may be the 42 in "1041/42" instead.
+  possible_fragments: List<Text> = [],
+}
+
+// Reads from the left, and at each place takes the id that covers the most words. Those words then
+// mention no other document. `issued` has to include each of the client's ids that the text spells.
+pub fn Reference.new(text: Str, issued: [Issued]) -> Reference {
+  words = words_of(text)
+  ids = issued.map(it => words_of(it.id))
+  var reference = Reference {}, at = 0
+  while at < words.size {
+    lengths = ids.map(parts => words_that_spell(words[at..], parts))
+    longest = lengths.max() else 0
+    if longest == 0 {
+      reference.unquoted.push(words[at])
+      at += 1
+      continue
+    }
+
+    for i, it in issued {
+      if lengths[i] < longest { continue }
+      reference.quoted.add(it.id)
+      if it.is_settled and longest == 1 { reference.possible_fragments.push(words[at]) }
+    }
+
+    at += longest
   }
 
+  reference
+}
+
+pub fn Reference.mention(self, document: Document) -> Mention {
+  if @quoted.has(document.id) { return :whole_id }
+  if @unquoted.is_empty() and @possible_fragments.is_empty() { return :absent }
+
   // A year in an id is shared by all of that year's documents, so it points to none of them.
-  var numbers = parts.filter(part => is_number(part))
+  var numbers = words_of(document.id).filter(part => is_number(part))
   if numbers.size > 1 and numbers.find("{document.date.year}") is some(at) { numbers.remove(at) }
 
-  if numbers.any(number => @words.any(word => is_same_word(word, number))) { return :number }
-  if numbers.any(number => @words.any(word => is_fragment(word, number))) { return :fragment }
+  if numbers.any(number => @unquoted.any(word => is_same_word(word, number))) { return :number }
+  if has_fragment(@unquoted, numbers) or has_fragment(@possible_fragments, numbers) {
+    return :fragment
+  }
+
   :absent
+}
+
+// The words of a text, without any zeros. However a reference spells an id, those words' pieces
+// join to make the same text as the id's do, so that's what an id is looked up by.
+pub fn lookup_pieces(text: Str) -> List<Text> {
+  words_of(text).map(word => word.replace("0", "")).filter(piece => not piece.is_empty())
 }
 
 // Splits text into runs of letters and runs of digits, without case, and drops everything else.
@@ -53,20 +92,26 @@ fn is_fragment(word: Str, number: Str) -> Bool {
     or (without_zeros(word).size >= 3 and without_zeros(number).starts_with(without_zeros(word)))
 }
 
-// Whether `words` begins with all the parts of an id. A word may run several parts together.
-fn spells(words: [Text], parts: [Text]) -> Bool {
+fn has_fragment(words: [Text], numbers: [Text]) -> Bool {
+  numbers.any(number => words.any(word => is_fragment(word, number)))
+}
+
+// How many words it takes to spell all the parts of an id, or 0 if `words` doesn't begin with them.
+// A word may run several parts together.
+fn words_that_spell(words: [Text], parts: [Text]) -> Size {
+  if parts.is_empty() { return 0 }
   var matched = 0
-  for word in words {
+  for i, word in words {
     var rest: Str = word
     while not is_same_word(rest, parts[matched]) {
-      rest = rest.strip_prefix(parts[matched]) else return false
+      rest = rest.strip_prefix(parts[matched]) else return 0
       matched += 1
-      if matched == parts.size { return false }
+      if matched == parts.size { return 0 }
     }
 
     matched += 1
-    if matched == parts.size { return true }
+    if matched == parts.size { return i + 1 }
   }
 
-  false
+  0
 }

@@ -1,7 +1,17 @@
 import ./documents { Id }
 import ./samples { invoice }
 
-fn mention_of(id: Id, text: Str) -> Mention { Reference(text).mention(invoice(id, 100)) }
+// `other` is another of the client's documents.
+fn mention_beside(id: Id, other: Issued, text: Str) -> Mention {
+  Reference(text, [Issued { id }, other]).mention(invoice(id, 100))
+}
+
+fn mention_of(id: Id, text: Str) -> Mention {
+  Reference(text, [Issued { id }]).mention(invoice(id, 100))
+}
+
+fn open(id: Id) -> Issued { Issued { id } }
+fn settled(id: Id) -> Issued { Issued { id, is_settled: true } }
 
 test mention_of {
   "INV-2027-01041", "paying INV-2027-01041, thanks" => :whole_id
@@ -19,6 +29,31 @@ test mention_of {
   "12", "1, 2"                                      => :absent
   "RÉF-7", "réf ７"                                 => :whole_id
   "---", "--- 1"                                    => :absent
+}
+
+test mention_beside {
+  "26-1041", open("26-1043"), "26-1043"       => :absent
+  "26-1041", settled("26-1043"), "26-1043"    => :absent
+  "26-1026", settled("26-1043"), "26-1043"    => :absent
+  "26-1041", open("26-1043"), "26-1043, 1041" => :number
+  "CN-7", open("INV-7"), "INV-7"              => :absent
+  "CN-7", open("INV-7"), "7"                  => :number
+  "INV-1041", open("INV-104"), "INV-104"      => :absent
+}
+
+test "a reference that can be read in two ways quotes the longest id, from the left" {
+  expect mention_beside("1041-1", open("1041"), "1041-1") == :whole_id
+  expect mention_beside("1041", open("1041-1"), "1041-1") == :absent
+  expect mention_beside("1041", open("1041-1"), "1041 1") == :absent
+  expect mention_beside("1041", open("1041-1"), "1041-1 1041") == :whole_id
+  expect mention_beside("1041-1", open("1041"), "1041") == :absent
+  expect mention_beside("1042/26", open("26-1042"), "26-1042 26-1042") == :absent
+  expect mention_beside("A-01", open("a1"), "a1") == :whole_id
+}
+
+test "the end of a shortened list is an open document's id, but not just a settled one's" {
+  expect mention_beside("1042", open("42"), "1041/42") == :absent
+  expect mention_beside("1042", settled("42"), "1041/42") == :fragment
 }
 
 test "an id with a number is found whole, whatever is around it" (

@@ -1,8 +1,9 @@
 // The search for one payment: the suggestions that stand, and what may be said about them.
 import ./clues { Clues }
 import ./combination { Combination }
-import ./documents { Document, Id, Payment }
+import ./documents { Document, Id }
 import ./finder { Finder, Match }
+import ./reference { Issued }
 
 pub type SuggestionLimit = Int where 1 <= it <= 1_000
 
@@ -22,7 +23,7 @@ pub type Event = suggested(Suggestion) | withdrawn(number: Int, reason: Reason) 
 
 pub type Reason =
   | document_gone  // One of its documents is no longer open.
-  | outranked      // A more obvious match needed its place.
+  | outranked      // A better match needed its place, or the reference now means another document.
 
 // How a client's open documents have changed. One whose details changed is in both lists.
 pub data Changes { removed: List<Document> = [], added: List<Document> = [] }
@@ -42,8 +43,8 @@ pub type Search {
   claim every it in @standing { it.combination.paid == @clues.payment.cents }
   claim if @phase is :running(finder) { finder.paid == @clues.payment.cents }
 
-pub fn Search.new(payment: Payment, max_suggestions: SuggestionLimit, max_steps: Int) -> Search {
-  Search { clues: Clues(payment), max_suggestions, max_steps }
+pub fn Search.new(take clues: Clues, max_suggestions: SuggestionLimit, max_steps: Int) -> Search {
+  Search { clues, max_suggestions, max_steps }
 }
 
 pub fn Search.status(self) -> Status {
@@ -144,9 +145,15 @@ fn Search.stop(edit self, take phase: Phase) -> List<Event> {
   [:status(@status())]
 }
 
-// Withdraws the suggestions that use a document that has gone, and begins again if the changes
-// could lead to others.
-pub fn Search.adjust(edit self, changes: Changes) -> List<Event> {
+// Reads the reference again, withdraws the suggestions that use a document that has gone or is no
+// longer plausible, and begins again if the changes could lead to others. `documents` and `issued`
+// are from after the changes.
+pub fn Search.adjust(
+  edit self,
+  changes: Changes,
+  documents: [Document],
+  issued: [Issued],
+) -> List<Event> {
   claim every event in result { @is_true(event) }
 
   // **No suggestion that's left uses a document that has gone,** and each one that did is
@@ -155,6 +162,8 @@ pub fn Search.adjust(edit self, changes: Changes) -> List<Event> {
   claim every it in old @standing {
     if uses_one_of(it, changes.removed) {
       result.has(:withdrawn(it.number, :document_gone))
+    } else if uses_one_of(it, allowed_only_by(old @clues, @clues, documents)) {
+      result.has(:withdrawn(it.number, :outranked))
     } else {
       @standing.has(it)
     }
@@ -166,21 +175,35 @@ pub fn Search.adjust(edit self, changes: Changes) -> List<Event> {
   }
 
   status_before = @status()
-  gone = Set.of(changes.removed.map(document => document.id))
-  var events = @standing
-    .filter(it => it.combination.uses_any(gone))
-    .map(it => Event.withdrawn(it.number, :document_gone))
-  @standing.retain(it => not it.combination.uses_any(gone))
+  before = replace(edit @clues, Clues(@clues.payment, issued))
+  var events = @withdraw(changes.removed, :document_gone)
+  events.append(@withdraw(allowed_only_by(before, @clues, documents), :outranked))
 
-  // Taking documents away makes no new match, so a finished search still knows them all.
+  // Taking documents away or changing their doubts makes no new match, so a finished search still
+  // knows them all.
   has_gained = changes.added.any(document => @clues.allow(document))
-  has_lost = changes.removed.any(document => @clues.allow(document))
-  if has_gained or (has_lost and @phase is not :finished) {
+    or not allowed_only_by(@clues, before, documents).is_empty()
+  is_outdated = before != @clues or changes.removed.any(document => @clues.allow(document))
+  if has_gained or (is_outdated and @phase is not :finished) {
     @phase = :waiting
     @steps_taken = 0
   }
 
   if @status() != status_before { events.push(:status(@status())) }
+  events
+}
+
+fn allowed_only_by(clues: Clues, other: Clues, documents: [Document]) -> List<Document> {
+  if clues == other { return [] }
+  documents.filter(document => clues.allow(document) and not other.allow(document))
+}
+
+fn Search.withdraw(edit self, documents: [Document], reason: Reason) -> List<Event> {
+  ids = Set.of(documents.map(document => document.id))
+  events = @standing
+    .filter(it => it.combination.uses_any(ids))
+    .map(it => Event.withdrawn(it.number, reason))
+  @standing.retain(it => not it.combination.uses_any(ids))
   events
 }
 

@@ -1,6 +1,7 @@
 import random
+import ./documents { Payment }
 import ./model
-import ./samples { invoice, payment_of }
+import ./samples { credit_note, invoice, issued, payment_of }
 
 const plenty = 1_000_000
 
@@ -20,8 +21,17 @@ fn Search.run(edit self, documents: [Document]) -> List<Text> {
 
 fn three_invoices() -> List<Document> { [invoice("A", 100), invoice("B", 200), invoice("C", 300)] }
 
+fn search_of_three(payment: Payment, max_suggestions: SuggestionLimit, max_steps: Int) -> Search {
+  Search(Clues(payment, issued(three_invoices())), max_suggestions, max_steps)
+}
+
+// `open` is what the client has after the changes.
+fn Search.tell(edit self, changes: Changes, open: [Document]) -> List<Text> {
+  describe(@adjust(changes, open, issued(open)))
+}
+
 fn outcome(cents: documents.Cents, max_suggestions: SuggestionLimit, max_steps: Int) -> List<Text> {
-  var search = Search(payment_of(cents), max_suggestions, max_steps)
+  var search = search_of_three(payment_of(cents), max_suggestions, max_steps)
   search.run(three_invoices())
 }
 
@@ -35,32 +45,46 @@ test "a lone suggestion isn't called unique if the search stopped at a limit" {
   expect outcome(300, 1, plenty) == ["1: C", "too_many"]
   expect outcome(200, 1, plenty) == ["1: B", "unique"]
 
-  var hurried = Search(payment_of(200, "B"), 9, max_steps: 3)
+  var hurried = search_of_three(payment_of(200, "B"), 9, max_steps: 3)
   expect hurried.run(three_invoices()) == ["1: B", "gave_up"]
 }
 
 test "a finished search becomes unique when its other match is taken" {
-  var search = Search(payment_of(300), 9, plenty)
+  var search = search_of_three(payment_of(300), 9, plenty)
   _ = search.run(three_invoices())
-  expect describe(search.adjust(Changes { removed: [invoice("A", 100)] }))
+  expect search.tell(Changes { removed: [invoice("A", 100)] }, three_invoices()[1..])
     == ["2 document_gone", "unique"]
-  expect describe(search.adjust(Changes { removed: [invoice("C", 300)] }))
+  expect search.tell(Changes { removed: [invoice("C", 300)] }, [invoice("B", 200)])
     == ["1 document_gone", "no_match"]
 }
 
 test "a new invoice takes back a verdict, unless it couldn't be part of the payment" {
-  var search = Search(payment_of(200), 9, plenty)
+  var search = search_of_three(payment_of(200), 9, plenty)
   _ = search.run(three_invoices())
-  expect search.adjust(Changes { added: [invoice("L", 200, on: 101)] }).is_empty()
-  expect describe(search.adjust(Changes { added: [invoice("D", 200)] })) == ["searching"]
-  expect search.run(three_invoices() + [invoice("D", 200)]) == ["2: D", "ambiguous"]
+  open = three_invoices() + [invoice("L", 200, on: 101), invoice("D", 200)]
+  expect search.tell(Changes { added: [open[3]] }, open[..4]).is_empty()
+  expect search.tell(Changes { added: [open[4]] }, open) == ["searching"]
+  expect search.run(open) == ["2: D", "ambiguous"]
 }
 
 test "a full search makes room for the invoice that its reference names" {
-  var search = Search(payment_of(300, "D"), 2, plenty)
+  var search = search_of_three(payment_of(300, "D"), 2, plenty)
   _ = search.run(three_invoices())
-  _ = search.adjust(Changes { added: [invoice("D", 300)] })
-  expect search.run(three_invoices() + [invoice("D", 300)]) == ["2 outranked", "3: D", "too_many"]
+  open = three_invoices() + [invoice("D", 300)]
+  _ = search.tell(Changes { added: [open[3]] }, open)
+  expect search.run(open) == ["2 outranked", "3: D", "too_many"]
+}
+
+test "a later credit note is plausible only while the reference could mean it" {
+  later = credit_note("CN-7", 100, on: 101)
+  quoted = invoice("INV-7", 50, customer: "Initech")
+  open = three_invoices() + [later]
+  payment = Payment { ..payment_of(500, "INV-7"), customer: "Globex" }
+  var search = Search(Clues(payment, issued(open)), 9, plenty)
+  expect search.run(open) == ["1: A B C CN-7", "2: B C", "ambiguous"]
+  expect search.tell(Changes { added: [quoted] }, open + [quoted]) == ["1 outranked", "unique"]
+  expect search.tell(Changes { removed: [quoted] }, open) == ["searching"]
+  expect search.run(open) == ["3: A B C CN-7", "ambiguous"]
 }
 
 // What the accountant's software knows, from the events alone.
@@ -93,7 +117,7 @@ test "as documents come and go, the screen is never wrong" (seed: u32) {
   var rng = random.new(seed), screen = Screen {}
   var open = model.random_documents(edit rng)
   payment = model.random_payment(edit rng)
-  var search = Search(payment, 1 + rng.below(5), 20 + rng.below(2_000))
+  var search = Search(Clues(payment, issued(open)), 1 + rng.below(5), 20 + rng.below(2_000))
   for _ in 0..8 {
     for _ in 0..rng.below(80) { screen.show(search.advance(open, 1 + rng.below(30))) }
     screen.check(open, payment)
@@ -103,7 +127,7 @@ test "as documents come and go, the screen is never wrong" (seed: u32) {
     var changes = Changes { removed: open.filter(it => it.id == document.id) }
     if rng.below(2) == 0 { changes.added.push(document) }
     open = open.filter(it => it.id != document.id) + changes.added
-    screen.show(search.adjust(changes))
+    screen.show(search.adjust(changes, open, issued(open)))
     screen.check(open, payment)
   }
 }

@@ -4,6 +4,7 @@ import server/saved_state
 import server/store
 import ./combination { Combination, line_for }
 import ./documents { Document, Fee, Id, Payment }
+import ./reference { Issued, lookup_pieces }
 import ./refusal { Refusal }
 
 // One client's documents. Two accountants may use the same name for a client, and share nothing.
@@ -28,11 +29,12 @@ fn Entry.check_open(self) {
   }
 }
 
-data EntryIndexes { open_in: store.Index<(Text, Id)> }
+data EntryIndexes { open_in: store.Index<(Text, Id)>, spelling: store.Index<(Text, Id, Text)> }
 
 EntryIndexes is store.Indexes<RowKey, Entry> {
   fn add_keys(edit self, key: RowKey, entry: Entry) {
     if entry.settled_by is none { @open_in.add((key.0, key.1)) }
+    @spelling.add((key.0, key.1, lookup_pieces(key.2).join("")))
   }
 }
 
@@ -95,6 +97,33 @@ pub fn State.revision(self, book: Book) -> Int { @revisions.get(book.name()) els
 
 pub fn State.open_documents(self, book: Book) -> List<Document> {
   @entries.all_with_key(it => it.open_in, book.name()).map(row => row.value().document)
+}
+
+// The documents, open or settled, whose ids a reference may spell.
+pub fn State.quotable(self, book: Book, reference: Str) -> List<Issued> {
+  pieces = lookup_pieces(reference)
+  var spellings = Set<Text>()
+  spellings.add("")  // An id such as "0" has no pieces.
+  for start in 0..pieces.size {
+    var spelling = ""
+    for piece in pieces[start..] {
+      spelling.add(piece)
+      if not spellings.has(spelling) and not @has_id_starting(book, spelling) { break }
+      spellings.add(spelling)
+    }
+  }
+
+  spellings.keys().flat_map(spelling => {
+    @entries.all_with_key(it => it.spelling, (book.accountant, book.client, spelling)).map(row => {
+      Issued { id: row.value().document.id, is_settled: row.value().settled_by is not none }
+    })
+  })
+}
+
+fn State.has_id_starting(self, book: Book, spelling: Str) -> Bool {
+  var rows =
+    @entries.all_by(it => it.spelling).with_prefix((book.accountant, book.client, spelling))
+  rows.next() is not none
 }
 
 pub fn State.settlement(self, book: Book, payment: Id) -> Settlement? {
