@@ -14,7 +14,8 @@ pub data Issued { id: Id, is_settled: Bool = false }
 
 pub type Reference {
   quoted: Set<Id> = Set(),
-  unquoted: List<Text> = [],  // the words that aren't part of a quoted id
+  quoted_parts: Set<Text> = Set(),  // without leading zeros
+  unquoted: List<Text> = [],        // the words that aren't part of a quoted id
 
   // Settled documents' ids that are a bare number, and so may be the 42 in "1041/42" instead.
   possible_fragments: List<Text> = [],
@@ -38,6 +39,7 @@ pub fn Reference.new(text: Str, issued: [Issued]) -> Reference {
     for i, it in issued {
       if lengths[i] < longest { continue }
       reference.quoted.add(it.id)
+      for part in ids[i] { reference.quoted_parts.add(without_zeros(part)) }
       if it.is_settled and longest == 1 { reference.possible_fragments.push(words[at]) }
     }
 
@@ -55,6 +57,11 @@ pub fn Reference.mention(self, document: Document) -> Mention {
   var numbers = words_of(document.id).filter(part => is_number(part))
   if numbers.size > 1 and numbers.find("{document.date.year}") is some(at) { numbers.remove(at) }
 
+  // Nor does a part of a quoted id where it comes up again, as 26 does in "26-1025/26".
+  if numbers.any(number => not @is_quoted_part(number)) {
+    numbers.retain(number => not @is_quoted_part(number))
+  }
+
   if numbers.any(number => @unquoted.any(word => is_same_word(word, number))) { return :number }
   if has_fragment(@unquoted, numbers) or has_fragment(@possible_fragments, numbers) {
     return :fragment
@@ -62,6 +69,8 @@ pub fn Reference.mention(self, document: Document) -> Mention {
 
   :absent
 }
+
+fn Reference.is_quoted_part(self, number: Str) -> Bool { @quoted_parts.has(without_zeros(number)) }
 
 // The words of a text, without any zeros. However a reference spells an id, those words' pieces
 // join to make the same text as the id's do, so that's what an id is looked up by.

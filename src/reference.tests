@@ -41,6 +41,13 @@ test mention_beside {
   "INV-1041", open("INV-104"), "INV-104"      => :absent
 }
 
+test "a part of a quoted id mentions no other where it comes up again" {
+  expect mention_beside("26-1046", open("26-1025"), "26-1025/26") == :absent
+  expect mention_beside("26-1026", open("26-1025"), "26-1025/26") == :fragment
+  expect mention_beside("70012-041", settled("70012-043"), "customer 70012, 70012-043") == :absent
+  expect mention_beside("CN-1041", open("INV-1041"), "INV-1041 less credit 1041") == :number
+}
+
 test "a reference that can be read in two ways quotes the longest id, from the left" {
   expect mention_beside("1041-1", open("1041"), "1041-1") == :whole_id
   expect mention_beside("1041", open("1041-1"), "1041-1") == :absent
