@@ -410,6 +410,15 @@ test "quoting an invoice that's settled mentions no other, also after a restart"
   })
 }
 
+test "a search that's opened before its invoice is added suggests no later one meanwhile" {
+  with_numbering("26-10#", () => {
+    add_later_invoice("26-1046")
+    expect ranking("P", 30_000, "26-1047") == ["26-1043 (2)", "26-1041+26-1042 (3)", "P ambiguous"]
+    expect send("desk", add([("26-1047", 30_000)]))
+      == ["P searching", "ok", "P #3 26-1047", "P ambiguous"]
+  })
+}
+
 // ## The wire format
 
 test "the conversation in README.md" {

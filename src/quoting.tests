@@ -104,6 +104,33 @@ test "a document that's dated after the payment isn't suggested for quoting othe
   }
 }
 
+test "as documents are added and removed, a search ends with the matches that a new one has" (
+  seed: u32,
+) {
+  var rng = random.new(seed), state = State(), desk = Desk("ann"), shown = Map<Int, List<Id>>()
+  book = desk.book("acme")
+  documents = renumbered(edit rng, model.random_documents(edit rng))
+  if documents.is_empty() { return }
+  reference = quote(documents, random_places(edit rng, documents.size))
+  payment = Payment { ..model.random_payment(edit rng), reference }
+  desk.open(state, "acme", payment, 1_000)
+  for _ in 0..12 {
+    document = documents[rng.below(documents.size)]
+    if rng.below(3) == 0 { state.remove(book, [document.id]) } else { state.add(book, [document]) }
+    var notices = desk.catch_up(state)
+    for _ in 0..rng.below(40) { notices.append(desk.work()) }
+    for notice in notices {
+      if notice is :progress(_, :suggested(it)) { shown[it.number] = it.combination.ids() }
+      if notice is :progress(_, :withdrawn(number, _)) { _ = shown.swap_remove(number) }
+    }
+
+    if desk.has_work() { continue }
+    open = state.open_documents(book)
+    expect shown.values().sorted()
+      == suggestions(open, [], payment).map(((_, places)) => places.map(at => open[at].id)).sorted()
+  }
+}
+
 test "looking up a reference's ids finds all that it spells, and only in that book" (seed: u32) {
   var rng = random.new(seed), state = State()
   book = Book { accountant: "ann", client: "acme" }

@@ -15,7 +15,7 @@ pub data Issued { id: Id, is_settled: Bool = false }
 pub type Reference {
   quoted: Set<Id> = Set(),
   quoted_parts: Set<Text> = Set(),  // without leading zeros
-  unquoted: List<Text> = [],        // the words that aren't part of a quoted id
+  unquoted: List<List<Text>> = [],  // the stretches of words between the quoted ids
 
   // Settled documents' ids that are a bare number, and so may be the 42 in "1041/42" instead.
   possible_fragments: List<Text> = [],
@@ -26,16 +26,17 @@ pub type Reference {
 pub fn Reference.new(text: Str, issued: [Issued]) -> Reference {
   words = words_of(text)
   ids = issued.map(it => words_of(it.id))
-  var reference = Reference {}, at = 0
+  var reference = Reference {}, at = 0, stretch = List<Text>()
   while at < words.size {
     lengths = ids.map(parts => words_that_spell(words[at..], parts))
     longest = lengths.max() else 0
     if longest == 0 {
-      reference.unquoted.push(words[at])
+      stretch.push(words[at])
       at += 1
       continue
     }
 
+    if not stretch.is_empty() { reference.unquoted.push(replace(edit stretch, [])) }
     for i, it in issued {
       if lengths[i] < longest { continue }
       reference.quoted.add(it.id)
@@ -46,6 +47,7 @@ pub fn Reference.new(text: Str, issued: [Issued]) -> Reference {
     at += longest
   }
 
+  if not stretch.is_empty() { reference.unquoted.push(stretch) }
   reference
 }
 
@@ -54,20 +56,46 @@ pub fn Reference.mention(self, document: Document) -> Mention {
   if @unquoted.is_empty() and @possible_fragments.is_empty() { return :absent }
 
   // A year in an id is shared by all of that year's documents, so it points to none of them.
-  var numbers = words_of(document.id).filter(part => is_number(part))
+  parts = words_of(document.id)
+  var numbers = parts.filter(part => is_number(part))
   if numbers.size > 1 and numbers.find("{document.date.year}") is some(at) { numbers.remove(at) }
 
-  // Nor does a part of a quoted id where it comes up again, as 26 does in "26-1025/26".
+  // If the id's numbers are all of one length, what looks like a similar id may be a list of
+  // numbers.
+  has_form = numbers.any(number => number.size != numbers[0].size)
+  words = @words_outside_similar_ids(if has_form { from_first_number(parts) } else { [] })
+
+  // A part of a quoted id points to no other where it comes up again, as 26 does in "26-1025/26".
   if numbers.any(number => not @is_quoted_part(number)) {
     numbers.retain(number => not @is_quoted_part(number))
   }
 
-  if numbers.any(number => @unquoted.any(word => is_same_word(word, number))) { return :number }
-  if has_fragment(@unquoted, numbers) or has_fragment(@possible_fragments, numbers) {
+  if numbers.any(number => words.any(word => is_same_word(word, number))) { return :number }
+  if numbers.any(number => words.any(word => is_fragment(word, number))) { return :fragment }
+  if numbers.any(number => @possible_fragments.any(word => is_fragment(word, number))) {
     return :fragment
   }
 
   :absent
+}
+
+// A payer may quote a document that the client hasn't added. To 26-1041, "26-1099" is such an id,
+// and not a mention of its 26.
+fn Reference.words_outside_similar_ids(self, parts: [Text]) -> List<Str> {
+  var words = List<Str>()
+  for stretch in @unquoted {
+    var at = 0
+    while at < stretch.size {
+      if begins_with_similar_id(stretch[at..], parts) {
+        at += parts.size
+      } else {
+        words.push(stretch[at])
+        at += 1
+      }
+    }
+  }
+
+  words
 }
 
 fn Reference.is_quoted_part(self, number: Str) -> Bool { @quoted_parts.has(without_zeros(number)) }
@@ -101,8 +129,25 @@ fn is_fragment(word: Str, number: Str) -> Bool {
     or (without_zeros(word).size >= 3 and without_zeros(number).starts_with(without_zeros(word)))
 }
 
-fn has_fragment(words: [Text], numbers: [Text]) -> Bool {
-  numbers.any(number => words.any(word => is_fragment(word, number)))
+fn from_first_number(parts: [Text]) -> [Text] {
+  parts[(parts.find_where(part => is_number(part)) else parts.size)..]
+}
+
+// Whether `words` begins with `parts`, but for one number that has other digits. It needs three,
+// since with two it may be the end of a shortened list, as "1042/44" is to 1042/26.
+fn begins_with_similar_id(words: [Text], parts: [Text]) -> Bool {
+  if words.size < parts.size { return false }
+  var has_differed = false
+  for i, part in parts {
+    word = words[i]
+    if word == part { continue }
+    is_another_number =
+      word.size == part.size and part.size >= 3 and is_number(word) and is_number(part)
+    if has_differed or not is_another_number { return false }
+    has_differed = true
+  }
+
+  has_differed
 }
 
 // How many words it takes to spell all the parts of an id, or 0 if `words` doesn't begin with them.

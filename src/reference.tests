@@ -48,6 +48,31 @@ test "a part of a quoted id mentions no other where it comes up again" {
   expect mention_beside("CN-1041", open("INV-1041"), "INV-1041 less credit 1041") == :number
 }
 
+test "an id that the client doesn't have mentions none of those that are similar" {
+  (id, text) = each(
+    ("26-1041", "26-1099"),
+    ("2026-12-1041", "2026-12-1099"),
+    ("INV/26-27/1041", "26-27/1099"),
+    ("1041/26", "1099/26"),
+    ("70012-041", "70012-099"),
+    ("70012-041", "70013-041"),
+  )
+  expect mention_of(id, text) == :absent
+}
+
+test "a number alone or in a list isn't mistaken for a similar id" {
+  (id, text) = each(
+    ("INV/26-27/1041", "26-27/1041"),
+    ("26-1041", "26-1099/1041"),
+    ("1041/26", "1041/44"),
+    ("70012-041", "040 041"),
+    ("INV-2026-1041", "inv 1040 1041"),
+    ("INV-2027-41", "INV-2026-41"),
+    ("1041-7001", "1041 1042"),
+  )
+  expect mention_of(id, text) == :number
+}
+
 test "a reference that can be read in two ways quotes the longest id, from the left" {
   expect mention_beside("1041-1", open("1041"), "1041-1") == :whole_id
   expect mention_beside("1041", open("1041-1"), "1041-1") == :absent
