@@ -136,6 +136,23 @@ def the_largest_combination():
     desk.expect_ok()
 
 
+def the_most_quoted_ids():
+    """1,000 searches whose references are full of ids, which a change makes them read again."""
+    rng = random.Random(1)
+    desk = Desk("quoted")
+    invoices = [{**invoice(i, 100), "id": f"26-{i:04}"} for i in range(10_000)]
+    desk.add(invoices)
+    quoted = {}
+    for i in range(1000):
+        ids = quoted[f"P{i}"] = sorted(each["id"] for each in rng.sample(invoices, 125))
+        desk.search(f"P{i}", 125 * 100, max_suggestions=1, reference=" ".join(ids))
+    while len(desk.first_suggestions) < len(quoted):
+        desk.receive()
+    assert {name: ids_in(first) for name, first in desk.first_suggestions.items()} == quoted
+    desk.confirm_first("P0")
+    desk.expect_ok()
+
+
 def the_most_suggestions():
     desk = Desk("subscriptions")
     desk.add([invoice(i, 9900) for i in range(10_000)])
@@ -168,6 +185,7 @@ CHECKS = [
     a_hundred_connections_race,
     a_line_that_is_too_long,
     the_largest_combination,
+    the_most_quoted_ids,
     the_most_suggestions,
     a_month_end_at_the_limits,
 ]
