@@ -157,21 +157,25 @@ pub fn Search.adjust(
   claim every event in result { @is_true(event) }
 
   // **No suggestion that's left uses a document that has gone,** and each one that did is
-  // withdrawn.
+  // withdrawn. The others stay, unless they've stopped being plausible.
   claim every it in @standing { not uses_one_of(it, changes.removed) }
   claim every it in old @standing {
     if uses_one_of(it, changes.removed) {
       result.has(:withdrawn(it.number, :document_gone))
-    } else if uses_one_of(it, allowed_only_by(old @clues, @clues, documents)) {
-      result.has(:withdrawn(it.number, :outranked))
     } else {
       @standing.has(it)
+        or (result.has(:withdrawn(it.number, :outranked)) and is_implausible(it, @clues, documents))
     }
   }
 
   // No change finishes a search, and a new document that could matter means that it isn't finished.
   claim if @phase is :finished {
     old @phase is :finished and every document in changes.added { not @clues.allow(document) }
+  }
+
+  // Nor is it finished if the reference has come to mean a document that it had ruled out.
+  claim if @phase is :finished and @clues != old @clues {
+    every document in documents { (old @clues).allow(document) or not @clues.allow(document) }
   }
 
   status_before = @status()
@@ -194,11 +198,26 @@ pub fn Search.adjust(
 }
 
 fn allowed_only_by(clues: Clues, other: Clues, documents: [Document]) -> List<Document> {
+  claim every it in result { documents.has(it) and not other.allow(it) }
+  claim every it in documents {
+    if clues != other and clues.allow(it) and not other.allow(it) { result.has(it) }
+  }
+
   if clues == other { return [] }
   documents.filter(document => clues.allow(document) and not other.allow(document))
 }
 
 fn Search.withdraw(edit self, documents: [Document], reason: Reason) -> List<Event> {
+  claim every event in result { event is :withdrawn(_, _) }
+  claim every it in @standing { (old @standing).has(it) and not uses_one_of(it, documents) }
+  claim every it in old @standing {
+    if uses_one_of(it, documents) {
+      result.has(:withdrawn(it.number, reason))
+    } else {
+      @standing.has(it)
+    }
+  }
+
   ids = Set.of(documents.map(document => document.id))
   events = @standing
     .filter(it => it.combination.uses_any(ids))
@@ -210,5 +229,11 @@ fn Search.withdraw(edit self, documents: [Document], reason: Reason) -> List<Eve
 spec fn uses_one_of(suggestion: Suggestion, documents: [Document]) -> Bool {
   any line in suggestion.combination.documents {
     any document in documents { document.id == line.id }
+  }
+}
+
+spec fn is_implausible(suggestion: Suggestion, clues: Clues, documents: [Document]) -> Bool {
+  any line in suggestion.combination.documents {
+    any document in documents { document.id == line.id and not clues.allow(document) }
   }
 }
