@@ -5,6 +5,8 @@
 - **Can an invoice be paid in part?** Here it can't. An invoice or a credit note is used whole, by one payment.
 - **How large can a fee be?** Each search says, and the default is no fee. If any shortfall could be a fee, nearly every combination would match.
 - **Are there several currencies?** Each client is taken to have one. Give a client a second name for a second currency.
+- **Does `INV-1041` still mention CN-1041, INV-2025-1041 or INV-10410?** Not if the client has INV-1041 itself. Answers for such ids were to stay as they were, but here that would break rules 8 and 9.
+- **Can rule 9 hold for an id that the client never added?** Only where its form gives it away, as README.md says. Otherwise it can't be told from a list of numbers, which has to be recognized.
 
 ## What must always hold
 1. Every suggestion adds up to my payment to the cent, with any fee shown separately.
@@ -14,6 +16,8 @@
 5. The obvious combinations come first, and a hard search doesn't hold up my others.
 6. A confirmation that the server accepted is never lost, and one that it refused changes nothing.
 7. No other accountant can see or settle my clients' invoices.
+8. When a reference is just the ids of some of a customer's open documents, and they add up to the payment exactly, that match is suggested first, within the limit that README.md gives.
+9. A document that's dated after the payment is never suggested just because its id shares a part with one that was quoted.
 
 ## Other rules
 - A confirmation needn't be a suggestion. Any open documents of that client will do if they add up, whatever their customers and dates, and its fee may be over the search's `max_fee`. So a payment whose search gave up can be matched by hand.
@@ -21,6 +25,7 @@
 - Of two identical confirmations, the second gets `already_settled`.
 - Adding a document again with the same details does nothing, even if it's settled. With other details it's a `conflict`. Removing one that isn't there does nothing.
 - A client's invoices and credit notes share one set of ids. Ids and customers' names are compared byte for byte, but a reference is read without regard to case, punctuation or leading zeros.
-- A document's own year doesn't count as one of its numbers, unless its id has no other.
+- A document's own year doesn't count as one of its numbers, unless its id has no other. The same goes for a number that it shares with a quoted id, such as the 26 of `26-1025/26`.
+- If the client has an open document 42, then `1041/42` quotes that, and not 1042. Once it's settled, the 42 may be the end of 1042 again.
 - Searching for a settled payment's id with another amount or date is a `conflict`.
 - A search that begins again keeps the suggestions that are still good, with the doubt that they were sent with. So a later suggestion may then have a lower doubt than an earlier one.

@@ -57,7 +57,7 @@ These may arrive at any time. Each has its search's `client` and `payment_id`.
 | Message | Fields | Meaning |
 |-|-|-|
 | `suggestion` | `number`, `doubt`, `documents`, `fee`, `paid` | The documents' cents, less the fee, are what was paid. A credit note's are negative. |
-| `withdrawn` | `number`, `reason` | One of its documents was settled or removed (`document_gone`), or a better match needed its place (`outranked`). |
+| `withdrawn` | `number`, `reason` | One of its documents was settled or removed (`document_gone`), or a better match needed its place (`outranked`). It's also `outranked` if it has a document that's dated after the payment, and the reference turns out to mean another. |
 | `status` | `status` | The search's status has changed. |
 | `settled` | `documents`, `fee`, `paid` | The payment is settled. Its search is closed, and all its suggestions are void. |
 
@@ -79,6 +79,17 @@ A plausible combination has open documents of one customer, who is the payer if 
 
 A run of documents that are consecutive by date, such as a month's statement, gets at most 3 for all that it puts in. That goes for the run from each document that comes closest to the payment.
 
+### Reading a reference
+
+A reference is read from the left, and at each place **the longest of the client's ids wins**, whether its document is open or settled. Those words then mention no other document. So `26-1043` says nothing of 26-1041 or 27-1043, `1041-1` nothing of 1041, and `1041` nothing of 1041-1. Numbers and their ends and starts are looked for in the words that are left, such as the `44` of `26-1042/44`.
+
+If a reference is just the ids of some of a customer's open documents, and they add up to the payment exactly, that match comes first. The limit is where the ids can be read in another way:
+- An id and what follows it may spell a longer id. If the client has 1041-1, then `1041 1` is that, and not 1041 and 1.
+- Ids that differ only in case, punctuation or leading zeros, such as A-01 and a1, may be taken as quoted together.
+- An id with no letter or digit can't be quoted.
+
+An id that the client hasn't added can only be told by its form. `26-1099` doesn't mention 26-1041, since they differ in just one number, which has the same length in both and at least three digits. That isn't tried on ids whose numbers are all of one length, such as 7001-1041, where it would hide a list of numbers. Any other unknown id is read as numbers, and mentions the documents that have them.
+
 ## Limits
 
 An amount may be up to 10^13 cents, an id 64 bytes, a reference 1,000 bytes and a line 1 MiB (1 KiB for `hello`). A client may have 10,000 open documents, and an accountant 10,000 clients and a million documents, counting settled ones. A connection may have 1,000 searches of up to 1,000 suggestions, and is dropped if they take over 1 GiB or it stops reading for a minute. All searches share one core.
@@ -89,7 +100,7 @@ Proved:
 - Every suggestion that a search makes adds up to its payment, to the cent, with a fee that isn't negative and no document listed twice.
 - A confirmation succeeds only if its payment and all its documents are unsettled, and leaves them all settled. No request can change or remove a settled document or a settlement. For races, this relies on Stet's store to run changes one at a time.
 - A search says `unique` only if it has finished with exactly one suggestion standing. It finishes only when its finder reports that there's nowhere left to look, and not by reaching a limit.
-- When a search is told that documents have gone, it withdraws every suggestion that used one, and keeps the rest.
+- When a search is told that documents have gone, it withdraws every suggestion that used one. It keeps the rest, unless one of their documents is no longer plausible.
 
 Checked before every change is saved: a settlement's documents are all marked as settled by it, and a change to a client's documents raises the counter that searches watch.
 
@@ -97,7 +108,8 @@ Only tested:
 - That the finder misses no plausible combination, offers no other, and keeps to the order of doubt. It's compared with brute force on small books, also as documents come and go. So "there's no other match" is tested, and not proved.
 - That each search is told of each change, and doesn't suggest a settled invoice afterward.
 - That a good confirmation is accepted, and survives crashes, power failures and full disks.
-- Reading references, the JSON, signing in, keeping accountants apart, and taking turns.
+- That a quoted match comes first, and that quoting one id mentions no other. Random books in nine styles of numbering have to give the same answers as with plain ids.
+- The rest of reading references, the JSON, signing in, keeping accountants apart, and taking turns.
 
 ## How it's built
 
@@ -105,5 +117,5 @@ In src/, from the outside in:
 - **main** starts the server, **talk** runs each connection, and **protocol** has the messages.
 - **desk** gives a connection's searches their turns, and tells them how the saved books in **state** have changed.
 - **search** keeps one payment's suggestions and status.
-- **finder** produces a payment's matches in order, from **subsets** and **runs**. **clues** and **reference** supply the doubts.
+- **finder** produces a payment's matches in order, from **subsets** and **runs**. **clues** and **reference** supply the doubts, from the ids that **state** looks up for each reference.
 - **combination** and **documents** have the types that they all share.
