@@ -81,7 +81,7 @@ A run of documents that are consecutive by date, such as a month's statement, ge
 
 ### Reading a reference
 
-A reference is read from the left, and at each place **the longest of the client's ids wins**, whether its document is open or settled. Those words then mention no other document. So `26-1043` says nothing of 26-1041 or 27-1043, `1041-1` nothing of 1041, and `1041` nothing of 1041-1. Numbers and their ends and starts are looked for in the words that are left, such as the `44` of `26-1042/44`.
+A reference is read from the left, and at each place **the longest of the client's ids wins**, whether its document is open or settled. Those words then mention no other document. So `26-1043` says nothing of 26-1041 or 27-1043, `1041-1` nothing of 1041, and `1041` nothing of 1041-1. Numbers and their ends and starts are looked for in the words that are left, such as the `44` of `26-1042/44`. A settled document's id that's a bare number may still be such an end.
 
 If a reference is just the ids of some of a customer's open documents, and they add up to the payment exactly, that match comes first. The limit is where the ids can be read in another way:
 - An id and what follows it may spell a longer id. If the client has 1041-1, then `1041 1` is that, and not 1041 and 1.

@@ -18,7 +18,7 @@ pub type Reference {
   unquoted: List<List<Text>> = [],  // the stretches of words between the quoted ids
 
   // Settled documents' ids that are a bare number, and so may be the 42 in "1041/42" instead.
-  possible_fragments: List<Text> = [],
+  possible_ends: List<Text> = [],
 }
 
 // Reads from the left, and at each place takes the id that covers the most words. Those words then
@@ -41,7 +41,7 @@ pub fn Reference.new(text: Str, issued: [Issued]) -> Reference {
       if lengths[i] < longest { continue }
       reference.quoted.add(it.id)
       for part in ids[i] { reference.quoted_parts.add(without_zeros(part)) }
-      if it.is_settled and longest == 1 { reference.possible_fragments.push(words[at]) }
+      if it.is_settled and longest == 1 { reference.possible_ends.push(words[at]) }
     }
 
     at += longest
@@ -53,7 +53,7 @@ pub fn Reference.new(text: Str, issued: [Issued]) -> Reference {
 
 pub fn Reference.mention(self, document: Document) -> Mention {
   if @quoted.has(document.id) { return :whole_id }
-  if @unquoted.is_empty() and @possible_fragments.is_empty() { return :absent }
+  if @unquoted.is_empty() and @possible_ends.is_empty() { return :absent }
 
   // A year in an id is shared by all of that year's documents, so it points to none of them.
   parts = words_of(document.id)
@@ -72,7 +72,7 @@ pub fn Reference.mention(self, document: Document) -> Mention {
 
   if numbers.any(number => words.any(word => is_same_word(word, number))) { return :number }
   if numbers.any(number => words.any(word => is_fragment(word, number))) { return :fragment }
-  if numbers.any(number => @possible_fragments.any(word => is_fragment(word, number))) {
+  if numbers.any(number => @possible_ends.any(word => word != number and is_end(word, number))) {
     return :fragment
   }
 
@@ -124,8 +124,10 @@ fn without_zeros(word: Str) -> Str { word[word.skip(0, "0")..] }
 
 fn is_same_word(a: Str, b: Str) -> Bool { without_zeros(a) == without_zeros(b) }
 
+fn is_end(word: Str, number: Str) -> Bool { word.size >= 2 and number.ends_with(word) }
+
 fn is_fragment(word: Str, number: Str) -> Bool {
-  (word.size >= 2 and number.ends_with(word))
+  is_end(word, number)
     or (without_zeros(word).size >= 3 and without_zeros(number).starts_with(without_zeros(word)))
 }
 

@@ -86,6 +86,8 @@ test "a reference that can be read in two ways quotes the longest id, from the l
 test "the end of a shortened list is an open document's id, but not just a settled one's" {
   expect mention_beside("1042", open("42"), "1041/42") == :absent
   expect mention_beside("1042", settled("42"), "1041/42") == :fragment
+  expect mention_beside("1041-A", settled("1041"), "1041") == :absent
+  expect mention_beside("1041", settled("104"), "104") == :absent
 }
 
 test "an id with a number is found whole, whatever is around it" (
