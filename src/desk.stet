@@ -101,18 +101,24 @@ fn Desk.has_room(self) -> Bool {
   @sum_over_searches(search => search.candidates_held()) < @limits.candidates
 }
 
-// The search that has done the least goes next, so every payment gets its obvious matches before
-// any gets its obscure ones.
+// The lowest goes next. That's the search that has done the least, so every payment gets its
+// obvious matches before any gets its obscure ones. Work is counted in whole turns, since a change
+// can send all the searches back to the start at once, and then the new and the easy ones have to
+// go first.
+fn Desk.place_in_line(self, search: Search) -> (Int, Int, Int) {
+  (search.steps_taken / @limits.steps_per_turn, search.earlier_work, search.steps_taken)
+}
+
 fn Desk.whose_turn(self) -> SearchName? {
   has_room = @has_room()
-  var chosen: SearchName? = none, fewest_steps = Int.max_value()
+  var chosen: SearchName? = none, first_place = (Int.max_value(), 0, 0)
   for client, folder in @folders {
     for payment_id, search in folder.searches {
       if search.status() is not :searching { continue }
       can_work = has_room or search.is_running() or search.steps_taken == 0
-      if can_work and search.steps_taken < fewest_steps {
+      if can_work and @place_in_line(search) < first_place {
         chosen = SearchName { client, payment_id }
-        fewest_steps = search.steps_taken
+        first_place = @place_in_line(search)
       }
     }
   }

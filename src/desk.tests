@@ -21,8 +21,12 @@ fn Desk.run(edit self, turns: Int) -> List<Text> {
 }
 
 // No subset of these makes the hard payment, but the finder can't tell without trying them.
+fn hard_book() -> State {
+  state_with(List.filled_by(40, i => invoice("I{i}", 1_000 * i + 1)))
+}
+
 fn desk_with_hard_then_easy(limits: Limits) -> Desk {
-  state = state_with(List.filled_by(40, i => invoice("I{i}", 1_000 * i + 1)))
+  state = hard_book()
   var desk = Desk("ann", Limits { ..limits, steps_per_turn: 100, steps_per_search: 10_000 })
   desk.open(state, "acme", payment_of(400_500, id: "hard"), 20)
   desk.open(state, "acme", payment_of(1_002, id: "easy"), 20)
@@ -44,6 +48,48 @@ test "a search that has no room gives its obvious match at once, and goes on whe
     and first.combination.ids() == ["I3", "I37", "I38", "I39"]
   expect desk.sum_over_searches(search => search.candidates_held()) == 40
   expect desk.run(1_000) == ["hard gave_up", "long gave_up"]
+}
+
+// Opens twenty hard searches and then `last`, and lets each work for some turns.
+fn desk_behind_hard_ones(state: State, last: Payment, candidates: Size) -> Desk {
+  var desk = Desk("ann", Limits { steps_per_turn: 100, candidates })
+  for i in 0..20 {
+    desk.open(state, "acme", payment_of(400_500, id: "hard {i}"), 20)
+  }
+
+  desk.open(state, "acme", last, 20)
+  _ = desk.run(100)
+  desk
+}
+
+test "an easy search, old or new, ends before the hard ones that a change has sent back" {
+  var state = hard_book()
+  var desk = desk_behind_hard_ones(state, payment_of(7, id: "old"), candidates: each(80, 10_000))
+  state.settle(desk.book("acme"), payment_of(39_001), ["I39"], 0)
+  state.add(desk.book("acme"), [invoice("N", 7)])
+  _ = desk.catch_up(state)
+  desk.open(state, "acme", payment_of(1_002, id: "new"), 20)
+  expect desk.run(4) == ["new unique", "old unique"]
+}
+
+test "a hard search gets the next turn when the invoice that it quotes arrives" {
+  var state = hard_book()
+  var desk = desk_behind_hard_ones(state, payment_of(400_500, "N-77"), candidates: 10_000)
+  _ = desk.run(each(0..21))
+  state.add(desk.book("acme"), [invoice("N-77", 400_500)])
+  _ = desk.catch_up(state)
+  expect desk.work() is [:progress(_, :suggested(first))] and first.combination.ids() == ["N-77"]
+}
+
+test "a search with few candidates begins again before one that has many to gather" {
+  var state = hard_book(), desk = Desk("ann")
+  state.add(desk.book("acme"), List.filled_by(4, i => invoice("F{i}", 2 + i, customer: "Few")))
+  desk.open(state, "acme", payment_of(9_000_000, id: "many"), 20)
+  desk.open(state, "acme", Payment { ..payment_of(7, id: "few"), customer: "Few" }, 20)
+  expect desk.run(20) == ["many no_match", "few ambiguous"]
+  state.add(desk.book("acme"), [invoice("N", 50, customer: "Few")])
+  _ = desk.catch_up(state)
+  expect desk.run(20) == ["few ambiguous", "many no_match"]
 }
 
 test "closing a search makes room for another" {

@@ -7,6 +7,9 @@ import ./reference { Issued }
 
 pub type SuggestionLimit = Int where 1 <= it <= 1_000
 
+// Gathering a candidate takes about as long as this many steps.
+const steps_per_candidate = 30
+
 pub type Status =
   | searching
   | unique     // It has finished, and there's one match.
@@ -35,7 +38,10 @@ pub type Search {
   max_suggestions: SuggestionLimit,
   max_steps: Int,
   phase: Phase = :waiting,
-  pub readonly steps_taken: Int = 0,
+  pub readonly steps_taken: Int = 0,  // since it last began
+  candidate_count: Size = 0,          // when it last gathered them
+  // the most that it did before a change sent it back, in steps
+  pub readonly earlier_work: Int = 0,
   pub readonly standing: List<Suggestion> = [],  // in order of doubt
   last_number: Int = 0,
 }
@@ -65,7 +71,7 @@ pub fn Search.status(self) -> Status {
 pub fn Search.is_running(self) -> Bool { @phase is :running(_) }
 
 pub fn Search.candidates_held(self) -> Size {
-  if @phase is :running(finder) { finder.candidate_count } else { 0 }
+  if @is_running() { @candidate_count } else { 0 }
 }
 
 spec fn Search.is_true(self, event: Event) -> Bool {
@@ -90,6 +96,7 @@ pub fn Search.advance(edit self, documents: [Document], steps: Int) -> List<Even
   var steps_left = steps
   next = finder.next(edit steps_left)
   is_exhausted = finder.is_exhausted()
+  @candidate_count = finder.candidate_count
   @steps_taken += steps - steps_left
   if next is some(found) { return @suggest(found) }
   if is_exhausted { return @stop(:finished) }
@@ -189,6 +196,9 @@ pub fn Search.adjust(
     or not allowed_only_by(@clues, before, documents).is_empty()
   is_outdated = before != @clues or changes.removed.any(document => @clues.allow(document))
   if has_gained or (is_outdated and @phase is not :finished) {
+    // A hard search may be an easy one now, if an invoice that it quotes has arrived.
+    work = @steps_taken + steps_per_candidate * @candidate_count
+    @earlier_work = if has_gained and before != @clues { 0 } else { max(@earlier_work, work) }
     @phase = :waiting
     @steps_taken = 0
   }

@@ -4,6 +4,7 @@ import json
 import os
 import random
 import socket
+import statistics
 import subprocess
 import time
 
@@ -82,6 +83,29 @@ def hard_searches_hold_up_nothing():
         desk.search("easy", 1002)
         status = desk.next_of("status")
         assert (status["payment_id"], status["status"]) == ("easy", "unique"), status
+
+
+def a_change_puts_no_easy_search_behind_hard_ones():
+    """10,000 invoices, and 900 hard searches with no customer, which each change sends back."""
+    desk = Desk("changing")
+    desk.add([invoice(i, 1000 * (i % 60) + 1, f"c{i // 60}") for i in range(9_990)])
+    desk.add([invoice(10_000 + i, 70 + i, "Easy") for i in range(10)])
+    for i in range(900):
+        desk.search(f"hard {i}", 800_500)
+        desk.expect_ok()
+
+    waits = []
+    for i in range(6):
+        start = time.monotonic()
+        desk.search(f"easy {i}", 70 + i, customer="Easy")
+        status = desk.next_of("status")
+        waits.append(time.monotonic() - start)
+        assert (status["payment_id"], status["status"]) == (f"easy {i}", "unique"), status
+        desk.confirm_first(f"easy {i}")
+        desk.expect_ok()
+
+    # It takes milliseconds, or over a second behind the hard ones. The median allows for a stall.
+    assert statistics.median(waits[1:]) < 0.3, waits
 
 
 def a_hard_search_gives_up():
@@ -181,6 +205,7 @@ def a_line_that_is_too_long():
 
 CHECKS = [
     hard_searches_hold_up_nothing,
+    a_change_puts_no_easy_search_behind_hard_ones,
     a_hard_search_gives_up,
     a_hundred_connections_race,
     a_line_that_is_too_long,
