@@ -13,7 +13,7 @@ pub data Limits {
   steps_per_search: Int = 200_000_000,
 
   // A running search has its own copy of its candidates. Once a desk's hold this many, the others
-  // take a first look, and then wait for room.
+  // take a first look, and then wait for room if they need more than an equal share of it.
   candidates: Size = 500_000,
 }
 
@@ -101,6 +101,12 @@ fn Desk.has_room(self) -> Bool {
   @sum_over_searches(search => search.candidates_held()) < @limits.candidates
 }
 
+fn needs_room(search: Search, limits: Limits) -> Bool {
+  is_small =
+    search.steps_taken > 0 and search.candidate_count * limits.searches <= limits.candidates
+  not search.is_running() and not is_small
+}
+
 // The lowest goes next. That's the search that has done the least, so every payment gets its
 // obvious matches before any gets its obscure ones. Work is counted in whole turns, since a change
 // can send all the searches back to the start at once, and then the new and the easy ones have to
@@ -115,7 +121,7 @@ fn Desk.whose_turn(self) -> SearchName? {
   for client, folder in @folders {
     for payment_id, search in folder.searches {
       if search.status() is not :searching { continue }
-      can_work = has_room or search.is_running() or search.steps_taken == 0
+      can_work = has_room or not needs_room(search, @limits) or search.steps_taken == 0
       if can_work and @place_in_line(search) < first_place {
         chosen = SearchName { client, payment_id }
         first_place = @place_in_line(search)
@@ -132,7 +138,7 @@ pub fn Desk.work(edit self) -> List<Notice> {
   has_room = @has_room()
   edit folder = @folders.get(name.client) else panic("the turn went to an open search")
   edit search = folder.searches.get(name.payment_id) else panic("the turn went to an open search")
-  events = if has_room or search.is_running() {
+  events = if has_room or not needs_room(search, @limits) {
     search.advance(folder.documents, @limits.steps_per_turn)
   } else {
     search.take_first_look(folder.documents, @limits.steps_per_turn)

@@ -50,6 +50,17 @@ test "a search that has no room gives its obvious match at once, and goes on whe
   expect desk.run(1_000) == ["hard gave_up", "long gave_up"]
 }
 
+test "a search with few candidates doesn't wait for room, however many turns it needs" {
+  var state = hard_book()
+  var desk = Desk("ann", Limits { searches: 4, steps_per_turn: 10, candidates: 40 })
+  few = List.filled_by(10, i => invoice("F{i}", 1_000 * i + 1, customer: "Few"))
+  state.add(desk.book("acme"), few)
+  desk.open(state, "acme", payment_of(400_500, id: "hard"), 20)
+  desk.open(state, "acme", Payment { ..payment_of(9_500, id: "few"), customer: "Few" }, 20)
+  expect desk.run(10).is_empty()
+  expect desk.run(500) == ["few no_match"]
+}
+
 // Opens twenty hard searches and then `last`, and lets each work for some turns.
 fn desk_behind_hard_ones(state: State, last: Payment, candidates: Size) -> Desk {
   var desk = Desk("ann", Limits { steps_per_turn: 100, candidates })

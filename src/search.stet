@@ -38,8 +38,8 @@ pub type Search {
   max_suggestions: SuggestionLimit,
   max_steps: Int,
   phase: Phase = :waiting,
-  pub readonly steps_taken: Int = 0,  // since it last began
-  candidate_count: Size = 0,          // when it last gathered them
+  pub readonly steps_taken: Int = 0,       // since it last began
+  pub readonly candidate_count: Size = 0,  // when it last gathered them
   // the most that it did before a change sent it back, in steps
   pub readonly earlier_work: Int = 0,
   pub readonly standing: List<Suggestion> = [],  // in order of doubt
