@@ -1,5 +1,6 @@
 // These tests run the real main on a simulated network, disk and clock.
 import json
+import random
 import tasks
 import server/scenarios { close, power_loss, set_disk_fault, start, wait, write_bytes }
 
@@ -8,7 +9,7 @@ with scenarios
 fn token_of(accountant: Str) -> Text { "{accountant}-0123456789abcdef" }
 
 fn with_server(scene: fn()) {
-  tokens = "TOKENS=ann:{token_of("ann")},bo:{token_of("bo")}"
+  tokens = "TOKENS=" + ["ann", "anna", "bo"].map(name => "{name}:{token_of(name)}").join(",")
   scenarios.run(main, settings: ["--listen", "127.0.0.1:8090", tokens], scene)
 }
 
@@ -68,14 +69,20 @@ fn add(invoices: [(Str, Int)]) -> Text {
   request_of("add").put("documents", listed).finish()
 }
 
-fn search(id: Str, cents: Int) -> Text {
-  payment = json.object().put("id", id).put("date", "2027-02-01").put("cents", cents)
+fn search(id: Str, cents: Int, reference: Str = "") -> Text {
+  payment = json.object()
+    .put("id", id)
+    .put("date", "2027-02-01")
+    .put("cents", cents)
+    .put("reference", reference)
   request_of("search").object("payment", payment).finish()
 }
 
 fn confirm(id: Str, documents: List<Text>) -> Text {
   request_of("confirm").put("payment_id", id).put("documents", documents).finish()
 }
+
+fn remove(ids: List<Text>) -> Text { request_of("remove").put("documents", ids).finish() }
 
 fn cancel(id: Str) -> Text { request_of("cancel").put("payment_id", id).finish() }
 
@@ -291,13 +298,13 @@ test "a search that's reopened while a cut-off confirmation is being saved is to
 test "an open invoice can be removed and corrected, but a settled one can't" {
   with_invoices(["desk"], () => {
     _ = send("desk", search("P", 100))
-    remove = request_of("remove").put("documents", ["A", "never added"]).finish()
-    expect send("desk", remove) == ["P #1 withdrawn", "P no_match", "ok"]
+    removal = remove(["A", "never added"])
+    expect send("desk", removal) == ["P #1 withdrawn", "P no_match", "ok"]
     expect send("desk", add([("A", 60), ("D", 40)]))
       == ["P searching", "ok", "P #2 A+D", "P unique"]
     expect send("desk", confirm("P", ["A"])) == ["does_not_add_up"]
     expect send("desk", confirm("P", ["A", "D"])) == ["P settled A+D", "ok"]
-    expect send("desk", remove) == ["already_settled"]
+    expect send("desk", removal) == ["already_settled"]
   })
 }
 
@@ -308,7 +315,7 @@ test "when a removal races with a confirmation, only one succeeds" {
       only: [],
       () => tasks.all(
         () => send("desk", confirm("P", ["A"])) + receive("desk"),
-        () => send("feed", request_of("remove").put("documents", ["A"]).finish()),
+        () => send("feed", remove(["A"])),
       ),
     )
     expect (confirmed == ["P settled A", "ok"] and removed == ["already_settled"])
@@ -416,6 +423,73 @@ test "a search that's opened before its invoice is added suggests no later one m
     expect ranking("P", 30_000, "26-1047") == ["26-1043 (2)", "26-1041+26-1042 (3)", "P ambiguous"]
     expect send("desk", add([("26-1047", 30_000)]))
       == ["P searching", "ok", "P #3 26-1047", "P ambiguous"]
+  })
+}
+
+// ## Keeping accountants apart
+
+test "another accountant can't remove or settle my invoices, or tell which are settled" {
+  with_invoices(["ann"], () => {
+    _ = send("ann", search("P", 100)) + send("ann", search("Q", 200))
+    expect send("ann", confirm("P", ["A"])) == ["P settled A", "ok"]
+
+    sign_in("bo", "bo")
+    expect send("bo", remove(["A", "B"])) == ["ok"]
+    expect send("bo", cancel("Q")) == ["not_found"]
+    expect send("bo", confirm("P", ["A"])) == ["not_found"]
+    expect send("bo", search("P", 200)) == ["ok", "P no_match"]
+    for id in ["A", "B"] { expect send("bo", confirm("P", [id])) == ["not_found"] }
+
+    _ = send("bo", add([("A", 150), ("B", 50)])) + send("bo", search("Q", 200))
+    expect send("bo", confirm("Q", ["A", "B"])).has("Q settled A+B")
+    expect send("ann", confirm("Q", ["B"])) == ["Q settled B", "ok"]
+  })
+}
+
+test "another accountant's ids don't change how my reference is read" {
+  with_server(() => {
+    for accountant in ["ann", "bo"] { sign_in(accountant, accountant) }
+    later = [Invoice { id: "1041", date: "2027-03-01", cents: 100 }]
+    expect send("bo", request_of("add").put("documents", later).finish()) == ["ok"]
+    expect send("bo", search("P", 100, "1041-1")) == ["ok", "P #1 1041", "P unique"]
+
+    expect send("ann", add([("1041-1", 5)])) == ["ok"]
+    expect send("bo", search("Q", 100, "1041-1")) == ["ok", "Q #1 1041", "Q unique"]
+    expect send("bo", add([("1041-1", 5)])).has("Q #1 withdrawn")
+  })
+}
+
+// Each of these changes what a reference says about another.
+const overlapping_ids: List<Text> = ["1041", "1041-1", "41", "CN-41"]
+
+// A few requests, whose ids and amounts are so few that they often meet.
+fn random_requests(edit rng: random.Rng) -> List<Text> {
+  id = overlapping_ids[rng.below(4)]
+  payment = ["P", "Q", "R"][rng.below(3)]
+  cents = [100, 100, 100, 200][rng.below(4)]
+  listed = [Invoice { id, cents, date: ["2027-01-04", "2027-03-01"][rng.below(2)] }]
+  adding = request_of("add").put("documents", listed).finish()
+  opening = search(payment, cents, overlapping_ids[rng.below(4)])
+  match rng.below(6) {
+    0 => [adding]
+    1 => [opening]
+    2 => [remove([id])]
+    3 => [cancel(payment)]
+    4 => [confirm(payment, [id])]
+    else => [adding, opening, confirm(payment, [id])]
+  }
+}
+
+test "an accountant is sent the same bytes as on an empty server, whatever others do" (seed: u32) {
+  with_server(() => {
+    var rng = random.new(seed)
+    for accountant in ["ann", "anna", "bo"] { sign_in(accountant, accountant) }
+    requests = List.filled_by(12, _ => random_requests(edit rng)).join([])
+    when_alone = requests.map(request => exchange("bo", "{request}\n"))
+    for i, request in requests {
+      _ = send("anna", random_requests(edit rng).join("\n"))
+      expect exchange("ann", "{request}\n") == when_alone[i]
+    }
   })
 }
 

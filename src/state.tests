@@ -25,6 +25,14 @@ test "an accountant's clients are limited, even empty ones" {
   expect state.add(book_of("other"), [], quotas) fails Refusal { code: :over_quota, .. }
 }
 
+test "another accountant's books don't count toward a quota" {
+  quotas = Quotas { open_per_client: 1, documents_per_accountant: 1, clients_per_accountant: 1 }
+  var state = State {}
+  for accountant in ["anna", "an", "ann"] {
+    expect state.add(Book { accountant, client: "acme" }, [invoice("A", 1)], quotas) succeeds
+  }
+}
+
 // Payment P has settled A less credit note N and a fee. B and C are open.
 fn partly_settled() -> State {
   var state = State {}
