@@ -3,6 +3,9 @@ import json
 import random
 import tasks
 import server/scenarios { close, power_loss, set_disk_fault, start, wait, write_bytes }
+import ./documents { Cents, Document, Id }
+import ./model
+import ./samples { invoice, payment_of }
 
 with scenarios
 
@@ -320,6 +323,165 @@ test "when a removal races with a confirmation, only one succeeds" {
     )
     expect (confirmed == ["P settled A", "ok"] and removed == ["already_settled"])
       or (confirmed == ["P #1 withdrawn", "P no_match", "not_found"] and removed == ["ok"])
+  })
+}
+
+// ## Several connections at once
+
+// What a connection shows of one search.
+data Shown { suggestions: Map<Int, List<Text>> = Map(), status: Text = "searching" }
+
+// What a connection knows from its messages alone.
+data Screen { searches: Map<Text, Shown> = Map(), settled: Map<Text, List<Text>> = Map() }
+
+// Sends requests and takes in what arrives. Returns whether each one was accepted.
+fn Screen.send(edit self, connection: Str, requests: [Text]) -> List<Bool> {
+  var replies = List<Bool>()
+  for line in exchange(connection, requests.map(it => "{it}\n").join("")).lines() {
+    message = json.parse(line)
+    kind = message.at("type").text()
+    if kind is "ok" | "error" {
+      replies.push(kind == "ok")
+      expect @searches.all((_, shown) => shown.suggestions.all((_, ids) => @may_show(ids)))
+    } else {
+      @show(message.root())
+    }
+  }
+
+  expect replies.size == requests.size
+  replies
+}
+
+fn Screen.may_show(self, ids: [Text]) -> Bool {
+  @settled.all((_, taken) => not ids.any(id => taken.has(id)))
+}
+
+fn Screen.show(edit self, message: json.Node) {
+  payment = message.at("payment_id").text()
+  edit shown = @searches.get_or_insert(payment, Shown {})
+  match message.at("type").text() {
+    "suggestion" => {
+      shown.suggestions[message.at("number").int()] = ids_in(message)
+      expect @may_show(ids_in(message)) and not @settled.has(payment)
+    }
+    "withdrawn" => expect shown.suggestions.swap_remove(message.at("number").int()) is not none
+    "status" => shown.status = message.at("status").text()
+    else => {
+      @settled[payment] = ids_in(message)
+      @searches.swap_remove(payment)
+    }
+  }
+}
+
+fn ids_in(message: json.Node) -> List<Text> {
+  message.at("documents").items().map(line => line.at("id").text())
+}
+
+// The books, going by the requests that were accepted.
+data Ledger { open: List<Document> = [], settled: Map<Text, List<Text>> = Map() }
+
+type Change = add(Document) | remove(Text) | confirm(Text, List<Text>)
+
+fn Change.request(self) -> Text {
+  match self {
+    :add(document) => add([(document.id, document.cents)])
+    :remove(id) => remove([id])
+    :confirm(payment, ids) => confirm(payment, ids)
+  }
+}
+
+fn Ledger.accept(edit self, change: Change) {
+  match change {
+    :add(document) => @open.push(document)
+    :remove(id) => {
+      expect not @settled.any((_, ids) => ids.has(id))
+      @open.retain(it => it.id != id)
+    }
+    :confirm(payment, ids) => {
+      expect not @settled.has(payment) and ids.all(id => @open.any(it => it.id == id))
+      @settled[payment] = ids
+      @open.retain(it => not ids.has(it.id))
+    }
+  }
+}
+
+const payments: Map<Text, Cents> = Map.of_pairs([("P", 2), ("Q", 3), ("R", 3), ("S", 4), ("T", 5)])
+
+fn Ledger.matches(self, payment: Str) -> List<List<Text>> {
+  model.all_matches(@open, payment_of(payments[payment]))
+    .map(chosen => model.ids_of(chosen).map(id => "{id}"))
+    .sorted()
+}
+
+fn Ledger.random_change(self, edit rng: random.Rng, payment: Str, new_id: Id) -> Change {
+  choice = rng.below(5)
+  if choice < 3 and rng.choice(@matches(payment)) is some(ids) { return :confirm(payment, ids) }
+  if choice == 3 and rng.choice(@open) is some(document) { return :remove(document.id) }
+  :add(invoice(new_id, 1 + rng.below(3)))
+}
+
+fn Screen.check(self, ledger: Ledger) {
+  for payment, ids in @settled { expect ledger.settled.get(payment) == some(ids) }
+  for payment, shown in @searches {
+    expect not ledger.settled.has(payment)
+    matches = ledger.matches(payment)
+    listed = shown.suggestions.values().sorted()
+    expect listed == matches.filter(it => listed.has(it)) and listed.size == min(matches.size, 20)
+    expect shown.status == match matches.size {
+      0 => "no_match"
+      1 => "unique"
+      2..=20 => "ambiguous"
+      else => "too_many"
+    }
+  }
+}
+
+test "as connections confirm, add and remove at once, each shows just the open matches" (
+  seed: u32,
+) {
+  connections: List<Text> = ["desk", "laptop", "phone"]
+  with_server(() => {
+    var rng = random.new(seed), screens = connections.map(_ => Screen {})
+    var ledger = Ledger { open: List.filled_by(6, i => invoice("I{i}", 1 + rng.below(3))) }
+    for connection in connections { sign_in(connection) }
+    expect send("desk", add(ledger.open.map(it => (it.id[..], Int(it.cents))))) == ["ok"]
+
+    for round in 0..5 {
+      // Each change is right behind a search, which is then still running when the change comes.
+      var requests = List<List<Text>>(), changes = List<Change>()
+      for connection in connections {
+        payment = payments.keys()[rng.below(payments.size)]
+        other = payments.keys()[rng.below(payments.size)]
+        change = ledger.random_change(edit rng, payment, "{connection}{round}")
+        requests.push([
+          search(payment, payments[payment]),
+          search(other, payments[other]),
+          change.request(),
+        ])
+        changes.push(change)
+      }
+
+      outcomes = simulate(only: [], () => tasks.map_index(connections.size, i => {
+        var screen = copy screens[i]
+        replies = screen.send(connections[i], requests[i])
+        (screen, replies[2])
+      }))
+
+      for i, (screen, was_accepted) in outcomes {
+        screens[i] = screen
+        if was_accepted { ledger.accept(changes[i]) }
+      }
+
+      for i, edit screen in screens {
+        _ = screen.send(connections[i], [])
+        screen.check(ledger)
+
+        // A confirmation is refused only if another change got there first.
+        if changes[i] is :confirm(payment, ids) {
+          expect ledger.settled.has(payment) or not ledger.matches(payment).has(ids)
+        }
+      }
+    }
   })
 }
 
