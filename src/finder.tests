@@ -1,4 +1,5 @@
 import random
+import ./documents { max_cents }
 import ./model
 import ./samples { credit_note, day, invoice, issued, payment_of }
 
@@ -54,6 +55,71 @@ test "it finds just what brute force does, in order of doubt" (seed: u32) {
     expect found.map(it => it.doubt).is_sorted()
     expect found.map(it => (it.doubt, it.combination.ids())).sorted() == expected.sorted()
   }
+}
+
+// What each subset of the documents comes to.
+fn subset_totals(documents: [Document]) -> List<Int> {
+  var totals: List<Int> = [0]
+  for it in documents {
+    totals.append(
+      totals.map(total => total + if it.kind is :invoice { it.cents } else { -it.cents })
+    )
+  }
+
+  totals
+}
+
+// Pairs the subsets of each half, which reaches books that are too large for brute force.
+fn count_matches(documents: [Document], payment: Payment) -> Int {
+  half = documents.size / 2
+  others = subset_totals(documents[half..]).sorted()
+  subset_totals(documents[..half]).sum(total => {
+    others.partition_point(other => total + other <= payment.cents + payment.max_fee)
+      - others.partition_point(other => total + other < payment.cents)
+  })
+}
+
+test "it misses nothing in a larger book, with odd cents, round prices or the largest amounts" (
+  seed: u32,
+) {
+  var rng = random.new(seed)
+  (unit, most) = [(1, 900_000), (2_500, 400), (1, max_cents), (max_cents / 500, 500)][rng.below(4)]
+  documents = List.filled_by(14 + rng.below(5), i => {
+    document = invoice("D{10 + i}", unit * (1 + rng.below(most)), on: rng.below(100))
+    Document { ..document, kind: if rng.below(5) == 0 { :credit_note } else { :invoice } }
+  })
+
+  max_fee = [0, 2_500][rng.below(2)]
+  owed = documents.filter(_ => rng.below(3) == 0).sum(it => it.signed_cents())
+  reference = documents.filter(_ => rng.below(6) == 0).map(it => it.id).join(" ")
+  cents = (owed - rng.below(max_fee + 1)).clamp(1, max_cents)
+  payment = Payment { ..payment_of(cents, reference), max_fee }
+
+  found = find(documents, payment, 100_000)
+  expect found.map(it => it.doubt).is_sorted() and found.all(it => it.combination.fee <= max_fee)
+  expect Set.of(found.map(it => it.combination.ids())).size == found.size
+  expect found.size == count_matches(documents, payment)
+}
+
+test "among a thousand invoices, it finds every one and every pair that matches" {
+  var rng = random.new(each(1, 2, 3)), expected = List<Text>()
+  documents = List.filled_by(1_000, i => {
+    invoice("D{1_000 + i}", 100_000 + rng.below(200_000), rng.below(100), "C{i % 3}")
+  })
+
+  // Any three come to more than this.
+  payment = Payment { ..payment_of(290_000), max_fee: 300 }
+  for i, a in documents {
+    if 0 <= a.cents - payment.cents <= 300 { expected.push(a.id) }
+    for b in documents[i + 1..] {
+      if 0 <= a.cents + b.cents - payment.cents <= 300 and a.customer == b.customer {
+        expected.push("{a.id} {b.id}")
+      }
+    }
+  }
+
+  expect expected.size > 20
+  expect first_matches(documents, payment, 1_000).sorted() == expected.sorted()
 }
 
 test "what the reference mentions comes first, then one invoice, and old ones after recent ones" {
