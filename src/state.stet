@@ -81,14 +81,67 @@ pub State is saved_state.Stored {
       },
     )
     tx.guard_rule("a settlement's documents are all marked as settled by it", owns_its_documents)
+    if not tx.skips_proof {
+      proved require if before.is_valid() { owns_its_documents }
+      proved require if before.is_valid() { after.is_valid() }
+    }
 
-    is_noticed = after.entries.all_changes(before.entries, ((accountant, client, _), _, _) => {
-      book = Book { accountant, client }
-      after.revision(book) > before.revision(book)
-    })
-
-    tx.guard_rule("a book's revision goes up when its documents change", is_noticed)
+    // So a book that's still at the revision that a search has seen hasn't changed since.
+    is_noticed = tx.keeps_rule(
+      "a book's revision goes up whenever the book changes",
+      after.entries.all_changes(
+        before.entries,
+        (key, _, _) => after.is_newer(before, (key.0, key.1)),
+      )
+        and after.settlements.all_changes(
+          before.settlements,
+          (key, _, _) => after.is_newer(before, (key.0, key.1)),
+        )
+        and after.revisions.all_changes(
+          before.revisions,
+          (name, _, _) => after.is_newer(before, name),
+        ),
+    )
+    proved require is_noticed
   }
+}
+
+fn State.is_newer(self, before: State, name: (Text, Id)) -> Bool {
+  book = Book { accountant: name.0, client: name.1 }
+  @revision(book) > before.revision(book)
+}
+
+// This is true of a new server, and `rules` proves that every change keeps it true.
+pub spec fn State.is_valid(self) -> Bool { @files_documents_by_id() and @marks_settled_documents() }
+
+spec fn State.files_documents_by_id(self) -> Bool {
+  every key: RowKey {
+    if @entries.row(key) is some(entry) { entry.document.id == key.2 }
+  }
+}
+
+spec fn State.marks_settled_documents(self) -> Bool {
+  every key: RowKey {
+    if @settlements.row(key) is some(settlement) {
+      every line in settlement.combination.documents {
+        @entries.row((key.0, key.1, line.id)) is some(entry) and entry.settled_by == some(key.2)
+      }
+    }
+  }
+}
+
+pub proof fn new_state_is_valid() { claim State().is_valid() }
+
+pub spec fn State.has_settled(self, book: Book, payment: Id, document: Id) -> Bool {
+  @settlements.row(book.key(payment)) is some(settlement)
+    and any line in settlement.combination.documents { line.id == document }
+}
+
+// **No document is in two payments' settlements.**
+pub proof fn settled_once(state: State, book: Book, document: Id, first: Id, second: Id) {
+  require state.is_valid()
+  require state.has_settled(book, first, document), state.has_settled(book, second, document)
+  claim first == second
 }
 
 // ## Reading
@@ -154,13 +207,26 @@ spec fn State.keeps_settled_entries(self, before: State) -> Bool {
   }
 }
 
+// **A change to one book leaves every other as it was.**
+spec fn State.differs_only_in(self, book: Book, before: State) -> Bool {
+  (every key: RowKey {
+    if key.0 != book.accountant or key.1 != book.client {
+      @entries.row(key) == before.entries.row(key)
+        and @settlements.row(key) == before.settlements.row(key)
+    }
+  }) and @revisions.differs_only_at(before.revisions, book.name())
+}
+
 fn State.mark_changed(edit self, book: Book) { @revisions.put(book.name(), @revision(book) + 1) }
 
 // Adds the documents that are new. Sending one again does nothing, so a retry is safe.
 pub fn State.add(edit self, book: Book, documents: [Document], quotas: Quotas = Quotas {}) {
+  claim @differs_only_in(book, old self)
+
   @mark_changed(book)
   for document in documents {
-    invariant @keeps_settled_entries(old self)
+    invariant @keeps_settled_entries(old self) and @differs_only_in(book, old self)
+    invariant if (old self).files_documents_by_id() { @files_documents_by_id() }
 
     key = book.key(document.id)
     if @entries.get(key) is some(known) {
@@ -187,8 +253,12 @@ pub fn State.add(edit self, book: Book, documents: [Document], quotas: Quotas = 
 
 // Removes open documents. One that isn't there is skipped, so a retry is safe.
 pub fn State.remove(edit self, book: Book, ids: [Id]) {
+  claim @differs_only_in(book, old self)
+
   for id in ids {
-    invariant @keeps_settled_entries(old self)
+    invariant @revision(book) > (old self).revision(book) or identical(self, old self)
+    invariant @keeps_settled_entries(old self) and @differs_only_in(book, old self)
+    invariant if (old self).files_documents_by_id() { @files_documents_by_id() }
 
     entry = @entries.get(book.key(id)) else continue
     entry.check_open()
@@ -200,6 +270,8 @@ pub fn State.remove(edit self, book: Book, ids: [Id]) {
 // The store runs changes one after another, so of two that want the same document, the second
 // fails.
 pub fn State.settle(edit self, book: Book, payment: Payment, ids: [Id], fee: Fee) {
+  claim @differs_only_in(book, old self)
+
   // **Nothing is settled twice.** The payment and each of the documents were open.
   claim if succeeds { (old @settlements).row(book.key(payment.id)) is none }
   claim if succeeds {
@@ -232,7 +304,8 @@ pub fn State.settle(edit self, book: Book, payment: Payment, ids: [Id], fee: Fee
   }
 
   for id in ids {
-    invariant @keeps_settled_entries(old self)
+    invariant @keeps_settled_entries(old self) and @differs_only_in(book, old self)
+    invariant if (old self).files_documents_by_id() { @files_documents_by_id() }
 
     _ = @entries.update(book.key(id), entry => { entry.settled_by = payment.id })
   }

@@ -84,6 +84,7 @@ fn is_allowed(make_edit: fn(edit State, Book) fails Refusal) -> Bool {
 test "the store's rules refuse what only a bug could do" {
   expect is_allowed((state, book) => state.settle(book, payment_of(200, id: "Q"), ["B"], 0))
   expect not is_allowed((state, book) => state.entries.remove(book.key("B")))
+  expect not is_allowed((state, book) => state.revisions.put(book.name(), 1))
   expect not is_allowed((state, book) => state.settlements.remove(book.key("P")))
   expect not is_allowed((state, book) => {
     state.entries.put(book.key("A"), Entry { document: invoice("A", 100) })
