@@ -25,7 +25,7 @@ pub type Notice = progress(SearchName, Event) | settled(SearchName, Combination)
 // A client that has searches open, and its open documents as those searches know them.
 type Folder { revision: Int, documents: List<Document>, searches: Map<Id, Search> = Map() }
 
-pub type Desk { accountant: Text, limits: Limits, folders: Map<Id, Folder> = Map() }
+pub type Desk { pub readonly accountant: Text, limits: Limits, folders: Map<Id, Folder> = Map() }
 
 pub fn Desk.new(accountant: Str, limits: Limits = Limits {}) -> Desk { Desk { accountant, limits } }
 

@@ -148,12 +148,26 @@ pub proof fn settled_once(state: State, book: Book, document: Id, first: Id, sec
 
 pub fn State.revision(self, book: Book) -> Int { @revisions.get(book.name()) else 0 }
 
+pub spec fn State.is_open(self, book: Book, document: Document) -> Bool {
+  @entries.row(book.key(document.id)) is some(entry)
+    and entry.document == document
+    and entry.settled_by is none
+}
+
 pub fn State.open_documents(self, book: Book) -> List<Document> {
-  @entries.all_with_key(it => it.open_in, book.name()).map(row => row.value().document)
+  claim if @is_valid() {
+    every document: Document { result.has(document) == @is_open(book, document) }
+  }
+
+  @entries.all_with_key(it => it.open_in, book.name()).values().map(entry => entry.document)
 }
 
 // The documents, open or settled, whose ids a reference may spell.
 pub fn State.quotable(self, book: Book, reference: Str) -> List<Issued> {
+  claim if @is_valid() {
+    every it in result { @has_issued(book, it) }
+  }
+
   pieces = lookup_pieces(reference)
   var spellings = Set<Text>()
   spellings.add("")  // An id such as "0" has no pieces.
@@ -166,11 +180,23 @@ pub fn State.quotable(self, book: Book, reference: Str) -> List<Issued> {
     }
   }
 
-  spellings.keys().flat_map(spelling => {
-    @entries.all_with_key(it => it.spelling, (book.accountant, book.client, spelling)).map(row => {
-      Issued { id: row.value().document.id, is_settled: row.value().settled_by is not none }
-    })
-  })
+  spellings.keys().flat_map(spelling => @spelled(book, spelling))
+}
+
+spec fn State.has_issued(self, book: Book, issued: Issued) -> Bool {
+  @entries.row(book.key(issued.id)) is some(entry)
+    and issued.is_settled == (entry.settled_by is not none)
+}
+
+fn State.spelled(self, book: Book, spelling: Text) -> List<Issued> {
+  claim if @is_valid() {
+    every it in result { @has_issued(book, it) }
+  }
+
+  @entries
+    .all_with_key(it => it.spelling, (book.accountant, book.client, spelling))
+    .values()
+    .map(entry => Issued { id: entry.document.id, is_settled: entry.settled_by is not none })
 }
 
 fn State.has_id_starting(self, book: Book, spelling: Str) -> Bool {

@@ -9,7 +9,7 @@ import server/rules
 import ./desk { Desk, Notice, SearchName }
 import ./protocol { Message, Request }
 import ./refusal { Refusal }
-import ./state { database }
+import ./state { State, database }
 
 const max_hello_size = 1 << 10
 const max_line_size = 1 << 20
@@ -24,6 +24,12 @@ pub const options: listener.Options = listener.Options {
 }
 
 pub fn handle_connection(edit connection: listener.Connection, tokens: config.Tokens) {
+  // **A connection reads and changes only the books of the accountant who signed in on it.**
+  claim before carry_out(desk, _, _) { is_signed_in(desk.accountant) }
+  claim before State.open_documents(_, book) { is_signed_in(book.accountant) }
+  claim before State.quotable(_, book, _) { is_signed_in(book.accountant) }
+  claim before State.settlement(_, book, _) { is_signed_in(book.accountant) }
+
   connection.mark_idle()
   first_line = connection.read_line(max_hello_size)
   accountant = sign_in(connection.socket, first_line, tokens) catch refusal {
@@ -43,6 +49,8 @@ pub fn handle_connection(edit connection: listener.Connection, tokens: config.To
     send(edit connection, respond(edit desk, line))
   }
 }
+
+spec fn is_signed_in(accountant: Text) -> Bool { last sign_in returned name and name == accountant }
 
 fn send(edit connection: listener.Connection, messages: [Message]) {
   if messages.is_empty() { return }
@@ -97,6 +105,11 @@ fn reply_to(edit desk: Desk, line: [u8], edit notices: List<Notice>) -> Message 
 }
 
 fn carry_out(edit desk: Desk, request: Request, edit notices: List<Notice>) {
+  claim before State.add(_, book, _, _) { book.accountant == old desk.accountant }
+  claim before State.remove(_, book, _) { book.accountant == old desk.accountant }
+  claim before State.settle(_, book, _, _, _) { book.accountant == old desk.accountant }
+  claim before State.check_unsettled(_, book, _) { book.accountant == old desk.accountant }
+
   match request {
     :hello(_) => fail Refusal(:bad_request, "this connection is already signed in")
     :add(it) => {
