@@ -163,17 +163,26 @@ pub fn Search.adjust(
 ) -> List<Event> {
   claim every event in result { @is_true(event) }
 
-  // **No suggestion that's left uses a document that has gone,** and each one that did is
-  // withdrawn. The others stay, unless they've stopped being plausible.
-  claim every it in @standing { not uses_one_of(it, changes.removed) }
+  // **Exactly those suggestions stay whose documents are all still open and plausible.**
+  claim every it in @standing { (old @standing).has(it) }
   claim every it in old @standing {
-    if uses_one_of(it, changes.removed) {
-      result.has(:withdrawn(it.number, :document_gone))
-    } else {
-      @standing.has(it)
-        or (result.has(:withdrawn(it.number, :outranked)) and is_implausible(it, @clues, documents))
+    @standing.has(it)
+      == (not uses_one_of(it, changes.removed)
+        and not is_ruled_out(it, old @clues, @clues, documents))
+  }
+
+  // The others are withdrawn, each for its own reason, and nothing else is.
+  claim every it in old @standing {
+    @standing.has(it) or result.has(:withdrawn(it.number, reason_for(it, changes)))
+  }
+
+  claim every event in result {
+    event is :status(_) or any it in old @standing {
+      not @standing.has(it) and event == :withdrawn(it.number, reason_for(it, changes))
     }
   }
+
+  claim @clues == Clues(old @clues.payment, issued)
 
   // No change finishes a search, and a new document that could matter means that it isn't finished.
   claim if @phase is :finished {
@@ -181,24 +190,30 @@ pub fn Search.adjust(
   }
 
   // Nor is it finished if the reference has come to mean a document that it had ruled out.
-  claim if @phase is :finished and @clues != old @clues {
+  claim if @phase is :finished {
     every document in documents { (old @clues).allow(document) or not @clues.allow(document) }
   }
 
   status_before = @status()
-  before = replace(edit @clues, Clues(@clues.payment, issued))
   var events = @withdraw(changes.removed, :document_gone)
-  events.append(@withdraw(allowed_only_by(before, @clues, documents), :outranked))
+  var has_gained = false
+
+  clues = Clues(@clues.payment, issued)
+  has_new_meaning = clues != @clues
+  if has_new_meaning {
+    events.append(@withdraw(allowed_only_by(@clues, clues, documents), :outranked))
+    has_gained = not allowed_only_by(clues, @clues, documents).is_empty()
+    @clues = clues
+  }
 
   // Taking documents away or changing their doubts makes no new match, so a finished search still
   // knows them all.
-  has_gained = changes.added.any(document => @clues.allow(document))
-    or not allowed_only_by(@clues, before, documents).is_empty()
-  is_outdated = before != @clues or changes.removed.any(document => @clues.allow(document))
+  has_gained = has_gained or changes.added.any(document => @clues.allow(document))
+  is_outdated = has_new_meaning or changes.removed.any(document => @clues.allow(document))
   if has_gained or (is_outdated and @phase is not :finished) {
     // A hard search may be an easy one now, if an invoice that it quotes has arrived.
     work = @steps_taken + steps_per_candidate * @candidate_count
-    @earlier_work = if has_gained and before != @clues { 0 } else { max(@earlier_work, work) }
+    @earlier_work = if has_gained and has_new_meaning { 0 } else { max(@earlier_work, work) }
     @phase = :waiting
     @steps_taken = 0
   }
@@ -208,17 +223,24 @@ pub fn Search.adjust(
 }
 
 fn allowed_only_by(clues: Clues, other: Clues, documents: [Document]) -> List<Document> {
-  claim every it in result { documents.has(it) and not other.allow(it) }
-  claim every it in documents {
-    if clues != other and clues.allow(it) and not other.allow(it) { result.has(it) }
+  claim every it in result {
+    documents.has(it) and clues.allow(it) and not other.allow(it)
   }
 
-  if clues == other { return [] }
+  claim every it in documents {
+    if clues.allow(it) and not other.allow(it) { result.has(it) }
+  }
+
   documents.filter(document => clues.allow(document) and not other.allow(document))
 }
 
 fn Search.withdraw(edit self, documents: [Document], reason: Reason) -> List<Event> {
-  claim every event in result { event is :withdrawn(_, _) }
+  claim every event in result {
+    any it in old @standing {
+      uses_one_of(it, documents) and event == :withdrawn(it.number, reason)
+    }
+  }
+
   claim every it in @standing { (old @standing).has(it) and not uses_one_of(it, documents) }
   claim every it in old @standing {
     if uses_one_of(it, documents) {
@@ -242,8 +264,20 @@ spec fn uses_one_of(suggestion: Suggestion, documents: [Document]) -> Bool {
   }
 }
 
-spec fn is_implausible(suggestion: Suggestion, clues: Clues, documents: [Document]) -> Bool {
+// Whether it uses a document that was plausible, and no longer is.
+spec fn is_ruled_out(
+  suggestion: Suggestion,
+  before: Clues,
+  after: Clues,
+  documents: [Document],
+) -> Bool {
   any line in suggestion.combination.documents {
-    any document in documents { document.id == line.id and not clues.allow(document) }
+    any it in documents {
+      it.id == line.id and before.allow(it) and not after.allow(it)
+    }
   }
+}
+
+spec fn reason_for(suggestion: Suggestion, changes: Changes) -> Reason {
+  if uses_one_of(suggestion, changes.removed) { :document_gone } else { :outranked }
 }
