@@ -1,5 +1,7 @@
 // Documents that together explain a payment. Suggestions and settlements are both Combinations, and
 // only this module can make one, so none can fail to add up.
+part proofs/combination
+
 import bytes { Bytes }
 import json { Json }
 import ./documents { Cents, Document, Id, SignedCents }

@@ -3,11 +3,33 @@
 // A combination has documents of just one customer. For each customer the finder starts from the
 // documents that the reference mentions, and walks through the ways to depart from that: leaving
 // one of them out, or putting another in. It also tries runs of consecutive documents.
+part proofs/finder
+
 import ./clues { Clues, Expectation, fee_doubt, run_doubt }
-import ./combination { Combination, Line, line_for }
-import ./documents { Cents, Document, Payment }
+import ./combination { Combination, Line, line_for, lists_once, same_lines_are_equal }
+import ./documents { Cents, Document, Id, Payment }
 import ./runs { Run }
-import ./subsets { Item, Items, Walk }
+import ./subsets { Item, Items, Subset, Walk }
+
+// A plausible combination, as README.md defines it.
+pub spec fn is_match(combination: Combination, clues: Clues, documents: [Document]) -> Bool {
+  combination.paid == clues.payment.cents
+    and combination.fee <= clues.payment.max_fee
+    and any customer: Id { is_owed_by(customer, combination, clues, documents) }
+}
+
+pub spec fn is_owed_by(
+  customer: Id,
+  combination: Combination,
+  clues: Clues,
+  documents: [Document],
+) -> Bool {
+  every line in combination.documents {
+    any it in documents {
+      line == line_for(it) and it.customer == customer and clues.allow(it)
+    }
+  }
+}
 
 data Candidate { line: Line, expected: Expectation }
 
@@ -48,18 +70,35 @@ pub type Finder {
   given: List<Combination> = [],  // A run is found by a walk too, and mustn't be given twice.
 }
 
+// Whether it has given that combination, or will before it's exhausted.
+pub spec fn Finder.covers(self, wanted: Combination) -> Bool {
+  wanted.paid == @paid and (@has_given(wanted) or @has_lead_to(wanted))
+}
+
 pub fn Finder.new(clues: Clues, documents: [Document]) -> Finder {
   claim result.paid == clues.payment.cents
+  claim every it: Combination { not result.has_given(it) }
+
+  // **It misses no match.**
+  claim every it: Combination {
+    if is_match(it, clues, documents) { result.covers(it) }
+  }
 
   var plausible = documents.filter(document => clues.allow(document))
   plausible.sort_by(document => document.date)
+  prove every it in documents {
+    if clues.allow(it) { plausible.has(it) }
+  }
 
-  var customers = List<List<Candidate>>()
-  for _, owed in plausible.group_by(document => document.customer) {
-    customers.push(owed.map(document => Candidate {
-      line: line_for(document),
-      expected: clues.expectation(document),
-    }))
+  customers = by_customer(plausible, clues)
+  prove every wanted: Combination {
+    every customer: Id {
+      if is_owed_by(customer, wanted, clues, documents) {
+        any candidates in customers { has_lines(candidates, wanted) }
+      }
+    }
+  } by {
+    one_customer_has_lines(customer, wanted, plausible, customers)
   }
 
   // To choose one customer is to leave out whatever the reference mentions of the others'.
@@ -67,6 +106,14 @@ pub fn Finder.new(clues: Clues, documents: [Document]) -> Finder {
   all_mentioned = mentioned.sum()
   var leads = List<Lead>()
   for customer, candidates in customers {
+    invariant every wanted: Combination {
+      every done in 0..customer {
+        if is_for(clues.payment, wanted) and has_lines(customers[done], wanted) {
+          any lead in leads { lead.leads_to(wanted, customers) }
+        }
+      }
+    }
+
     doubt = all_mentioned - mentioned[customer]
     leads.append(walk_leads(customer, candidates, clues.payment, doubt))
     leads.append(run_leads(customer, candidates, clues.payment, all_mentioned))
@@ -80,11 +127,56 @@ pub fn Finder.new(clues: Clues, documents: [Document]) -> Finder {
   }
 }
 
+fn by_customer(documents: [Document], clues: Clues) -> List<List<Candidate>> {
+  claim every document in documents {
+    any candidates in result { has_all_of(document.customer, documents, candidates) }
+  }
+
+  var customers = List<List<Candidate>>()
+  groups = documents.group_by(document => document.customer)
+  for customer, owed in groups {
+    invariant every document in documents {
+      _rest.has(document.customer)
+        or any candidates in customers { has_all_of(document.customer, documents, candidates) }
+    }
+
+    candidates = owed.map(document => Candidate {
+      line: line_for(document),
+      expected: clues.expectation(document),
+    })
+
+    prove has_all_of(customer, documents, candidates)
+    customers.push(candidates)
+  }
+
+  customers
+}
+
 // One walk for the combinations with no fee, and one for those with a fee.
 fn walk_leads(customer: Size, candidates: [Candidate], payment: Payment, doubt: Int) -> List<Lead> {
-  items = Frozen.of(Items(candidates.map(it => it.departure())))
+  claim every wanted: Combination {
+    if is_for(payment, wanted) and has_lines(candidates, wanted) {
+      any lead in result {
+        lead.customer == customer and lead.walks_to(wanted, candidates)
+      }
+    }
+  } by {
+    prove result[if wanted.fee == 0 { 0 } else { 1 }].walks_to(wanted, candidates)
+  }
+
+  departures = candidates.map(it => it.departure())
+  items = Frozen.of(Items(departures))
   missing =
     payment.cents - candidates.sum(it => if it.expected.is_included { it.line.cents } else { 0 })
+  prove every wanted: Combination {
+    if is_for(payment, wanted) and has_lines(candidates, wanted) {
+      items.amount_of(departures_to(wanted, candidates)) == missing + wanted.fee
+    }
+  } by {
+    departures_make(wanted, candidates)
+    departures_add_up(candidates.size, departures_to(wanted, candidates), candidates, departures)
+  }
+
   var leads: List<Lead> = [Lead { doubt, customer, source: :walk(Walk(items, missing, missing)) }]
   if payment.max_fee > 0 {
     walk = Walk(items, missing + 1, missing + payment.max_fee)
@@ -121,7 +213,13 @@ fn running_totals(values: [Int]) -> List<Int> {
 pub data Match { combination: Combination, doubt: Int }
 
 // Whether `next` has given every match that there is.
-pub fn Finder.is_exhausted(self) -> Bool { @leads.is_empty() }
+pub fn Finder.is_exhausted(self) -> Bool {
+  claim every it: Combination {
+    if result and @covers(it) { @has_given(it) }
+  }
+
+  @leads.is_empty()
+}
 
 pub fn Finder.has_given(self, combination: Combination) -> Bool { @given.has(combination) }
 
@@ -129,14 +227,34 @@ pub fn Finder.has_given(self, combination: Combination) -> Bool { @given.has(com
 pub fn Finder.next(edit self, edit steps: Int) -> Match? {
   claim @paid == old @paid
   claim if result is some(found) { found.combination.paid == @paid }
+  claim every it: Combination {
+    if (old self).covers(it) { @covers(it) }
+  }
+
+  claim every it: Combination {
+    @has_given(it)
+      == ((old self).has_given(it) or (result is some(found) and found.combination == it))
+  }
 
   while steps > 0 {
+    invariant @given == old @given and @paid == old @paid
+    invariant every it: Combination {
+      if (old self).covers(it) { @covers(it) }
+    }
+
     steps -= 1
     lead = try @leads.pop(comes_first)
     doubt = lead.doubt
     lines = @follow(lead, edit steps) else continue
     steps -= lines.size
+    spec unsorted = lines
     combination = Combination.of(lines, @paid) else panic("a lead's documents cover the payment")
+    prove every it: Combination {
+      if it.paid == @paid and is_permutation(it.documents, unsorted) { it == combination }
+    } by {
+      same_lines_are_equal(it, combination, unsorted)
+    }
+
     if @has_given(combination) { continue }
     @given.push(combination)
     return Match { combination, doubt }
@@ -147,6 +265,18 @@ pub fn Finder.next(edit self, edit steps: Int) -> Match? {
 
 // Returns the documents that the lead gives next, if any, and keeps the lead if it may give more.
 fn Finder.follow(edit self, take lead: Lead, edit steps: Int) -> List<Line>? {
+  claim every it: Combination {
+    if (old self).has_lead_to(it) { @has_lead_to(it) }
+  }
+
+  claim every it: Combination {
+    if (old lead).leads_to(it, @customers) {
+      @has_lead_to(it) or (result is some(lines) and is_permutation(it.documents, lines))
+    }
+  } by {
+    departures_make(it, @customers[(old lead).customer])
+  }
+
   Lead { doubt, customer, source } = take lead
   match take source {
     :run(run) => @customers[customer][run.start..run.end].map(it => it.line)
@@ -168,9 +298,17 @@ fn Finder.follow(edit self, take lead: Lead, edit steps: Int) -> List<Line>? {
 }
 
 fn lines_after(departures: [Size], candidates: [Candidate]) -> List<Line> {
+  claim every wanted: Subset {
+    if wanted.is_just(departures) { result == lines_before(candidates.size, wanted, candidates) }
+  }
+
   departed = Set.of(departures)
   var lines = List<Line>()
   for index, candidate in candidates {
+    invariant every wanted: Subset {
+      if wanted.is_just(departures) { lines == lines_before(index, wanted, candidates) }
+    }
+
     if candidate.expected.is_included != departed.has(index) { lines.push(candidate.line) }
   }
 

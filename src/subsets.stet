@@ -154,6 +154,8 @@ pub type Walk {
 // Whether the walk has yet to find that subset. The claims on `new` and `advance` say all that a
 // caller needs.
 pub spec fn Walk.will_find(self, wanted: Subset) -> Bool {
+  opaque
+
   @items.has_all(wanted)
     and @owes(wanted)
     and (@cost == 0 or @is_before(wanted) or @has_put_off(wanted))
