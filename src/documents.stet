@@ -16,6 +16,12 @@ pub type Kind = invoice | credit_note
 // What a client has issued to one of its customers. `id` is the number that's printed on it.
 pub data Document { id: Id, kind: Kind = :invoice, customer: Id, date: time.Date, cents: Cents }
 
+pub spec fn has_distinct_ids(documents: [Document]) -> Bool {
+  every a in documents {
+    every b in documents { a.id != b.id or a == b }
+  }
+}
+
 // What a document adds to a payment.
 pub type SignedCents = Int where -max_cents <= it <= max_cents
 

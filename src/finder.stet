@@ -72,6 +72,8 @@ pub type Finder {
 
 // Whether it has given that combination, or will before it's exhausted.
 pub spec fn Finder.covers(self, wanted: Combination) -> Bool {
+  opaque
+
   wanted.paid == @paid and (@has_given(wanted) or @has_lead_to(wanted))
 }
 

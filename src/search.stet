@@ -1,8 +1,10 @@
 // The search for one payment: the suggestions that stand, and what may be said about them.
+part proofs/search
+
 import ./clues { Clues }
 import ./combination { Combination }
-import ./documents { Document, Id }
-import ./finder { Finder, Match }
+import ./documents { Document, Id, has_distinct_ids }
+import ./finder { Finder, Match, is_match, is_owed_by }
 import ./reference { Issued }
 
 pub type SuggestionLimit = Int where 1 <= it <= 1_000
@@ -30,6 +32,14 @@ pub type Reason =
 
 // How a client's open documents have changed. One whose details changed is in both lists.
 pub data Changes { removed: List<Document> = [], added: List<Document> = [] }
+
+pub spec fn Changes.explain(self, before: [Document], after: [Document]) -> Bool {
+  has_distinct_ids(before)
+    and has_distinct_ids(after)
+    and (every it in @removed { before.has(it) and not after.has(it) })
+    and (every it in before { after.has(it) or @removed.has(it) })
+    and every it in after { before.has(it) or @added.has(it) }
+}
 
 type Phase = waiting | running(Finder) | finished | too_many | gave_up
 
@@ -74,6 +84,26 @@ pub fn Search.candidates_held(self) -> Size {
   if @is_running() { @candidate_count } else { 0 }
 }
 
+pub spec fn Search.shows(self, combination: Combination) -> Bool {
+  any it in @standing { it.combination == combination }
+}
+
+// Whether it shows each match among those documents, or is yet to, unless it has stopped at a
+// limit.
+pub spec fn Search.misses_nothing(self, documents: [Document]) -> Bool {
+  match @phase {
+    :finished => every it: Combination {
+      if is_match(it, @clues, documents) { @shows(it) }
+    }
+    :running(finder) => every it: Combination {
+      if is_match(it, @clues, documents) {
+        finder.covers(it) and if finder.has_given(it) { @shows(it) }
+      }
+    }
+    :waiting | :too_many | :gave_up => true
+  }
+}
+
 spec fn Search.is_true(self, event: Event) -> Bool {
   match event {
     :suggested(it) =>
@@ -89,6 +119,7 @@ pub fn Search.advance(edit self, documents: [Document], steps: Int) -> List<Even
 
   // **A search finishes only when there's nowhere left to look,** and never at a limit.
   claim if @phase is :finished and old @phase is not :finished { Finder.is_exhausted returned true }
+  claim if (old self).misses_nothing(documents) { @misses_nothing(documents) }
 
   if @phase is :waiting { @phase = :running(Finder(@clues, documents)) }
   :running(finder) = edit @phase else return []
@@ -107,8 +138,14 @@ pub fn Search.advance(edit self, documents: [Document], steps: Int) -> List<Even
 // Finds the matches that take no more than `steps`, and then frees the finder's memory. If that
 // doesn't end the search, it has to begin again later.
 pub fn Search.take_first_look(edit self, documents: [Document], steps: Int) -> List<Event> {
+  claim every event in result { @is_true(event) }
+  claim if (old self).misses_nothing(documents) { @misses_nothing(documents) }
+
   var events = List<Event>()
   while @status() is :searching and @steps_taken < steps {
+    invariant every event in events { @is_true(event) }
+    invariant if (old self).misses_nothing(documents) { @misses_nothing(documents) }
+
     events.append(@advance(documents, steps - @steps_taken))
   }
 
@@ -118,6 +155,12 @@ pub fn Search.take_first_look(edit self, documents: [Document], steps: Int) -> L
 
 fn Search.suggest(edit self, found: Match) -> List<Event> {
   proved require found.combination.paid == @clues.payment.cents
+  claim @phase is :too_many or (identical(@phase, old @phase) and @shows(found.combination))
+  claim if old @phase is :running(finder) {
+    every it: Combination {
+      if finder.has_given(it) and (old self).shows(it) { @shows(it) }
+    }
+  }
 
   if @standing.any(it => it.combination == found.combination) { return [] }
 
@@ -192,6 +235,16 @@ pub fn Search.adjust(
   // Nor is it finished if the reference has come to mean a document that it had ruled out.
   claim if @phase is :finished {
     every document in documents { (old @clues).allow(document) or not @clues.allow(document) }
+  }
+
+  claim every earlier: List<Document> {
+    if changes.explain(earlier, documents) and (old self).misses_nothing(earlier) {
+      @misses_nothing(documents)
+    }
+  } by {
+    if @phase is not :waiting {
+      still_misses_nothing(old self, self, changes, earlier, documents)
+    }
   }
 
   status_before = @status()
