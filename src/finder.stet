@@ -15,7 +15,12 @@ import ./subsets { Item, Items, Subset, Walk }
 pub spec fn is_match(combination: Combination, clues: Clues, documents: [Document]) -> Bool {
   combination.paid == clues.payment.cents
     and combination.fee <= clues.payment.max_fee
-    and any customer: Id { is_owed_by(customer, combination, clues, documents) }
+    and is_owed(combination, clues, documents)
+}
+
+// Whether it's made of those documents, and they're all plausible and of one customer.
+pub spec fn is_owed(combination: Combination, clues: Clues, documents: [Document]) -> Bool {
+  any customer: Id { is_owed_by(customer, combination, clues, documents) }
 }
 
 pub spec fn is_owed_by(
@@ -77,6 +82,10 @@ pub spec fn Finder.covers(self, wanted: Combination) -> Bool {
   wanted.paid == @paid and (@has_given(wanted) or @has_lead_to(wanted))
 }
 
+pub spec fn Finder.may_give(self, combination: Combination) -> Bool {
+  any candidates in @customers { has_lines(candidates, combination) }
+}
+
 pub fn Finder.new(clues: Clues, documents: [Document]) -> Finder {
   claim result.paid == clues.payment.cents
   claim every it: Combination { not result.has_given(it) }
@@ -84,6 +93,10 @@ pub fn Finder.new(clues: Clues, documents: [Document]) -> Finder {
   // **It misses no match.**
   claim every it: Combination {
     if is_match(it, clues, documents) { result.covers(it) }
+  }
+
+  claim every it: Combination {
+    if result.may_give(it) { is_owed(it, clues, documents) }
   }
 
   var plausible = documents.filter(document => clues.allow(document))
@@ -101,6 +114,15 @@ pub fn Finder.new(clues: Clues, documents: [Document]) -> Finder {
     }
   } by {
     one_customer_has_lines(customer, wanted, plausible, customers)
+  }
+
+  prove every it in plausible { documents.has(it) and clues.allow(it) }
+  prove every wanted: Combination {
+    every candidates in customers {
+      if has_lines(candidates, wanted) { is_owed(wanted, clues, documents) }
+    }
+  } by {
+    candidates_are_owed(wanted, candidates, clues, plausible, documents)
   }
 
   // To choose one customer is to leave out whatever the reference mentions of the others'.
@@ -134,6 +156,10 @@ fn by_customer(documents: [Document], clues: Clues) -> List<List<Candidate>> {
     any candidates in result { has_all_of(document.customer, documents, candidates) }
   }
 
+  claim every candidates in result {
+    any customer: Id { has_only(customer, documents, candidates) }
+  }
+
   var customers = List<List<Candidate>>()
   groups = documents.group_by(document => document.customer)
   for customer, owed in groups {
@@ -142,12 +168,17 @@ fn by_customer(documents: [Document], clues: Clues) -> List<List<Candidate>> {
         or any candidates in customers { has_all_of(document.customer, documents, candidates) }
     }
 
+    invariant every candidates in customers {
+      any it: Id { has_only(it, documents, candidates) }
+    }
+
     candidates = owed.map(document => Candidate {
       line: line_for(document),
       expected: clues.expectation(document),
     })
 
     prove has_all_of(customer, documents, candidates)
+    prove has_only(customer, documents, candidates)
     customers.push(candidates)
   }
 
@@ -228,7 +259,11 @@ pub fn Finder.has_given(self, combination: Combination) -> Bool { @given.has(com
 // Returns the next match, or none if it runs out of `steps` or is exhausted.
 pub fn Finder.next(edit self, edit steps: Int) -> Match? {
   claim @paid == old @paid
-  claim if result is some(found) { found.combination.paid == @paid }
+  claim if result is some(found) {
+    found.combination.paid == @paid and @may_give(found.combination)
+  }
+
+  claim every it: Combination { @may_give(it) == (old self).may_give(it) }
   claim every it: Combination {
     if (old self).covers(it) { @covers(it) }
   }
@@ -267,6 +302,14 @@ pub fn Finder.next(edit self, edit steps: Int) -> Match? {
 
 // Returns the documents that the lead gives next, if any, and keeps the lead if it may give more.
 fn Finder.follow(edit self, take lead: Lead, edit steps: Int) -> List<Line>? {
+  claim if result is some(lines) {
+    any candidates in @customers {
+      every line in lines {
+        any it in candidates { it.line == line }
+      }
+    }
+  }
+
   claim every it: Combination {
     if (old self).has_lead_to(it) { @has_lead_to(it) }
   }
@@ -300,6 +343,10 @@ fn Finder.follow(edit self, take lead: Lead, edit steps: Int) -> List<Line>? {
 }
 
 fn lines_after(departures: [Size], candidates: [Candidate]) -> List<Line> {
+  claim every line in result {
+    any it in candidates { it.line == line }
+  }
+
   claim every wanted: Subset {
     if wanted.is_just(departures) { result == lines_before(candidates.size, wanted, candidates) }
   }

@@ -4,7 +4,7 @@ part proofs/search
 import ./clues { Clues }
 import ./combination { Combination }
 import ./documents { Document, Id, has_distinct_ids }
-import ./finder { Finder, Match, is_match, is_owed_by }
+import ./finder { Finder, Match, is_match, is_owed, is_owed_by }
 import ./reference { Issued }
 
 pub type SuggestionLimit = Int where 1 <= it <= 1_000
@@ -104,7 +104,21 @@ pub spec fn Search.misses_nothing(self, documents: [Document]) -> Bool {
   }
 }
 
-spec fn Search.is_true(self, event: Event) -> Bool {
+// Whether all that it shows, and may yet show, is made of the plausible ones of those documents.
+pub spec fn Search.uses_only(self, documents: [Document]) -> Bool {
+  (every it in @standing { is_owed(it.combination, @clues, documents) })
+    and if @phase is :running(finder) {
+      every it: Combination {
+        if finder.may_give(it) { is_owed(it, @clues, documents) }
+      }
+    }
+}
+
+pub spec fn Event.uses_only(self, clues: Clues, documents: [Document]) -> Bool {
+  if self is :suggested(it) { is_owed(it.combination, clues, documents) }
+}
+
+pub spec fn Search.is_true(self, event: Event) -> Bool {
   match event {
     :suggested(it) =>
       it.combination.documents.sum(line => line.cents) - it.combination.fee == @clues.payment.cents
@@ -120,6 +134,9 @@ pub fn Search.advance(edit self, documents: [Document], steps: Int) -> List<Even
   // **A search finishes only when there's nowhere left to look,** and never at a limit.
   claim if @phase is :finished and old @phase is not :finished { Finder.is_exhausted returned true }
   claim if (old self).misses_nothing(documents) { @misses_nothing(documents) }
+  claim if (old self).uses_only(documents) {
+    @uses_only(documents) and every event in result { event.uses_only(@clues, documents) }
+  }
 
   if @phase is :waiting { @phase = :running(Finder(@clues, documents)) }
   :running(finder) = edit @phase else return []
@@ -140,11 +157,17 @@ pub fn Search.advance(edit self, documents: [Document], steps: Int) -> List<Even
 pub fn Search.take_first_look(edit self, documents: [Document], steps: Int) -> List<Event> {
   claim every event in result { @is_true(event) }
   claim if (old self).misses_nothing(documents) { @misses_nothing(documents) }
+  claim if (old self).uses_only(documents) {
+    @uses_only(documents) and every event in result { event.uses_only(@clues, documents) }
+  }
 
   var events = List<Event>()
   while @status() is :searching and @steps_taken < steps {
     invariant every event in events { @is_true(event) }
     invariant if (old self).misses_nothing(documents) { @misses_nothing(documents) }
+    invariant if (old self).uses_only(documents) {
+      @uses_only(documents) and every event in events { event.uses_only(@clues, documents) }
+    }
 
     events.append(@advance(documents, steps - @steps_taken))
   }
@@ -156,6 +179,10 @@ pub fn Search.take_first_look(edit self, documents: [Document], steps: Int) -> L
 fn Search.suggest(edit self, found: Match) -> List<Event> {
   proved require found.combination.paid == @clues.payment.cents
   claim @phase is :too_many or (identical(@phase, old @phase) and @shows(found.combination))
+  claim every it in @standing {
+    (old @standing).has(it) or it.combination == found.combination
+  }
+
   claim if old @phase is :running(finder) {
     every it: Combination {
       if finder.has_given(it) and (old self).shows(it) { @shows(it) }
@@ -245,6 +272,15 @@ pub fn Search.adjust(
     if @phase is not :waiting {
       still_misses_nothing(old self, self, changes, earlier, documents)
     }
+  }
+
+  // **Nothing that has gone, or isn't plausible, is left or can be suggested later.**
+  claim every earlier: List<Document> {
+    if changes.explain(earlier, documents) and (old self).uses_only(earlier) {
+      @uses_only(documents)
+    }
+  } by {
+    still_uses_only(old self, self, changes, earlier, documents)
   }
 
   status_before = @status()

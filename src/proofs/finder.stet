@@ -127,3 +127,30 @@ proof fn one_customer_has_lines(
     if has_all_of(customer, documents, candidates) { has_lines(candidates, wanted) }
   }
 }
+
+// ## It gives only what one customer owes
+
+spec fn has_only(customer: Id, documents: [Document], candidates: [Candidate]) -> Bool {
+  every it in candidates {
+    any document in documents {
+      it.line == line_for(document) and document.customer == customer
+    }
+  }
+}
+
+proof fn candidates_are_owed(
+  wanted: Combination,
+  candidates: [Candidate],
+  clues: Clues,
+  plausible: [Document],
+  documents: [Document],
+) {
+  require has_lines(candidates, wanted),
+    any customer: Id { has_only(customer, plausible, candidates) }
+  require every it in plausible { documents.has(it) and clues.allow(it) }
+  claim is_owed(wanted, clues, documents)
+
+  prove every customer: Id {
+    if has_only(customer, plausible, candidates) { is_owed_by(customer, wanted, clues, documents) }
+  }
+}

@@ -62,3 +62,76 @@ proof fn still_misses_nothing(
     match_is_not_new(it, changes, before.clues, after.clues, earlier, documents)
   }
 }
+
+// ## What stays is still open and plausible
+
+proof fn is_still_owed(
+  kept: Suggestion,
+  changes: Changes,
+  before: Clues,
+  after: Clues,
+  earlier: [Document],
+  documents: [Document],
+) {
+  require changes.explain(earlier, documents), is_owed(kept.combination, before, earlier)
+  require not uses_one_of(kept, changes.removed), not is_ruled_out(kept, before, after, documents)
+  claim is_owed(kept.combination, after, documents)
+
+  prove every customer: Id {
+    if is_owed_by(customer, kept.combination, before, earlier) {
+      is_owed_by(customer, kept.combination, after, documents)
+    }
+  }
+}
+
+proof fn owed_among_more(
+  wanted: Combination,
+  clues: Clues,
+  earlier: [Document],
+  documents: [Document],
+) {
+  require is_owed(wanted, clues, earlier),
+    every it in earlier { documents.has(it) or not clues.allow(it) }
+  claim is_owed(wanted, clues, documents)
+
+  prove every customer: Id {
+    if is_owed_by(customer, wanted, clues, earlier) {
+      is_owed_by(customer, wanted, clues, documents)
+    }
+  }
+}
+
+proof fn still_uses_only(
+  before: Search,
+  after: Search,
+  changes: Changes,
+  earlier: [Document],
+  documents: [Document],
+) {
+  require changes.explain(earlier, documents), before.uses_only(earlier)
+  require every it in after.standing {
+    before.standing.has(it)
+      and not uses_one_of(it, changes.removed)
+      and not is_ruled_out(it, before.clues, after.clues, documents)
+  }
+
+  require if after.phase is :running(_) {
+    identical(before.phase, after.phase)
+      and identical(before.clues, after.clues)
+      and every it in changes.removed { not after.clues.allow(it) }
+  }
+
+  claim after.uses_only(documents)
+
+  prove every it in after.standing { is_owed(it.combination, after.clues, documents) } by {
+    is_still_owed(it, changes, before.clues, after.clues, earlier, documents)
+  }
+
+  if after.phase is :running(finder) {
+    prove every it: Combination {
+      if finder.may_give(it) { is_owed(it, after.clues, documents) }
+    } by {
+      owed_among_more(it, after.clues, earlier, documents)
+    }
+  }
+}
