@@ -31,6 +31,12 @@ pub fn Clues.allow(self, document: Document) -> Bool {
   document.date <= @payment.date or @reference.mention(document) is :whole_id | :number
 }
 
+// `allow` for claims. A proof can't tell that reading a reference always returns, and this has a
+// value even if it doesn't.
+pub spec fn Clues.accept(self, document: Document) -> Bool { @verdict(document) == some(true) }
+
+fn Clues.verdict(self, document: Document) -> Bool? { @allow(document) }
+
 pub fn Clues.expectation(self, document: Document) -> Expectation {
   match @reference.mention(document) {
     :whole_id => Expectation { is_included: true, doubt: 4 }

@@ -2,7 +2,7 @@
 // learns what other connections have done by comparing its copy of a book with the saved one.
 import ./clues { Clues }
 import ./combination { Combination }
-import ./documents { Document, Id, Payment }
+import ./documents { Document, Id, Payment, has_distinct_ids }
 import ./refusal { Refusal }
 import ./search { Changes, Event, Search, SuggestionLimit }
 import ./state { Book, State }
@@ -27,9 +27,44 @@ type Folder { revision: Int, documents: List<Document>, searches: Map<Id, Search
 
 pub type Desk { pub readonly accountant: Text, limits: Limits, folders: Map<Id, Folder> = Map() }
 
-pub fn Desk.new(accountant: Str, limits: Limits = Limits {}) -> Desk { Desk { accountant, limits } }
+pub fn Desk.new(accountant: Str, limits: Limits = Limits {}) -> Desk {
+  claim every state: State {
+    if state.is_valid() { result.tracks(state) }
+  }
+
+  Desk { accountant, limits }
+}
 
 pub fn Desk.book(self, client: Id) -> Book { Book { accountant: @accountant, client } }
+
+// ## What a desk knows
+
+spec fn Folder.is_sound(self) -> Bool {
+  has_distinct_ids(@documents)
+    and every _, search in @searches { search.is_right_about(@documents) }
+}
+
+spec fn Folder.mirrors(self, state: State, book: Book) -> Bool {
+  (every it: Document { @documents.has(it) == state.is_open(book, it) })
+    and every payment_id, _ in @searches { state.settlement(book, payment_id) is none }
+}
+
+spec fn Folder.tracks(self, state: State, book: Book) -> Bool {
+  @is_sound()
+    and (@revision < state.revision(book)
+      or (@revision == state.revision(book) and @mirrors(state, book)))
+}
+
+// Whether each search is right about its folder's documents, and each folder either mirrors its
+// book or can tell that it's behind. A new desk does, and every method and change keeps it so.
+pub spec fn Desk.tracks(self, state: State) -> Bool {
+  state.is_valid() and every client, folder in @folders { folder.tracks(state, @book(client)) }
+}
+
+pub proof fn no_change_is_missed(desk: Desk, before: State, after: State) {
+  require desk.tracks(before), after.is_valid(), after.follows(before)
+  claim desk.tracks(after)
+}
 
 // ## Opening and closing searches
 
@@ -41,6 +76,8 @@ pub fn Desk.open(
   payment: Payment,
   max_suggestions: SuggestionLimit,
 ) -> ignorable List<Notice> {
+  claim if (old self).tracks(state) { @tracks(state) }
+
   if @folders.get(client) is some(folder) and folder.searches.has(payment.id) {
     fail Refusal(:conflict, "a search for {payment.id} is already open")
   }
@@ -69,6 +106,10 @@ pub fn Desk.open(
 }
 
 pub fn Desk.close(edit self, name: SearchName) {
+  claim every state: State {
+    if (old self).tracks(state) { @tracks(state) }
+  }
+
   edit folder = @folders.get(name.client) else fail no_search(name)
   _ = folder.searches.swap_remove(name.payment_id) else fail no_search(name)
   if folder.searches.is_empty() { @folders.swap_remove(name.client) }
@@ -134,6 +175,10 @@ fn Desk.whose_turn(self) -> SearchName? {
 
 // Gives one search a turn.
 pub fn Desk.work(edit self) -> List<Notice> {
+  claim every state: State {
+    if (old self).tracks(state) { @tracks(state) }
+  }
+
   name = @whose_turn() else return []
   has_room = @has_room()
   edit folder = @folders.get(name.client) else panic("the turn went to an open search")
@@ -154,8 +199,14 @@ pub fn Desk.is_behind(self, state: State) -> Bool {
 }
 
 pub fn Desk.catch_up(edit self, state: State) -> List<Notice> {
+  claim not @is_behind(state)
+  claim if (old self).tracks(state) { @tracks(state) }
+
   var notices = List<Notice>()
   for client, edit folder in @folders {
+    invariant every id, it in @folders { _rest.has(id) or it.revision == state.revision(@book(id)) }
+    invariant if (old self).tracks(state) { @tracks(state) }
+
     notices.append(folder.catch_up(state, Book { accountant: @accountant, client }))
   }
 
@@ -164,13 +215,31 @@ pub fn Desk.catch_up(edit self, state: State) -> List<Notice> {
 }
 
 fn Folder.catch_up(edit self, state: State, book: Book) -> List<Notice> {
+  claim @revision == state.revision(book)
+  claim if state.is_valid() and (old self).tracks(state, book) { @tracks(state, book) }
+
   if @revision == state.revision(book) { return [] }
   @revision = state.revision(book)
   before = replace(edit @documents, state.open_documents(book))
   changes = Changes { removed: without(before, @documents), added: without(@documents, before) }
+  prove if state.is_valid() and (old self).is_sound() { changes.explain(before, @documents) }
 
   var notices = List<Notice>(), settled = Set<Id>()
   for payment_id, edit search in @searches {
+    invariant every id, _ in @searches {
+      _rest.has(id) or settled.has(id) or state.settlement(book, id) is none
+    }
+
+    invariant if state.is_valid() and (old self).is_sound() {
+      every id, it in @searches {
+        if _rest.has(id) {
+          it.is_right_about(before)
+        } else {
+          settled.has(id) or it.is_right_about(@documents)
+        }
+      }
+    }
+
     name = SearchName { client: book.client, payment_id }
     if state.settlement(book, payment_id) is some(settlement) {
       notices.push(:settled(name, settlement.combination))
@@ -187,6 +256,8 @@ fn Folder.catch_up(edit self, state: State, book: Book) -> List<Notice> {
 }
 
 fn without(documents: [Document], others: [Document]) -> List<Document> {
+  claim every it: Document { result.has(it) == (documents.has(it) and not others.has(it)) }
+
   excluded = Set.of(others)
   documents.filter(document => not excluded.has(document))
 }

@@ -20,6 +20,8 @@ pub spec fn is_match(combination: Combination, clues: Clues, documents: [Documen
 
 // Whether it's made of those documents, and they're all plausible and of one customer.
 pub spec fn is_owed(combination: Combination, clues: Clues, documents: [Document]) -> Bool {
+  opaque
+
   any customer: Id { is_owed_by(customer, combination, clues, documents) }
 }
 
@@ -31,7 +33,7 @@ pub spec fn is_owed_by(
 ) -> Bool {
   every line in combination.documents {
     any it in documents {
-      line == line_for(it) and it.customer == customer and clues.allow(it)
+      line == line_for(it) and it.customer == customer and clues.accept(it)
     }
   }
 }

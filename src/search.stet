@@ -60,6 +60,8 @@ pub type Search {
   claim if @phase is :running(finder) { finder.paid == @clues.payment.cents }
 
 pub fn Search.new(take clues: Clues, max_suggestions: SuggestionLimit, max_steps: Int) -> Search {
+  claim every documents: List<Document> { result.is_right_about(documents) }
+
   Search { clues, max_suggestions, max_steps }
 }
 
@@ -114,6 +116,12 @@ pub spec fn Search.uses_only(self, documents: [Document]) -> Bool {
     }
 }
 
+pub spec fn Search.is_right_about(self, documents: [Document]) -> Bool {
+  opaque
+
+  @uses_only(documents) and @misses_nothing(documents)
+}
+
 pub spec fn Event.uses_only(self, clues: Clues, documents: [Document]) -> Bool {
   if self is :suggested(it) { is_owed(it.combination, clues, documents) }
 }
@@ -133,9 +141,11 @@ pub fn Search.advance(edit self, documents: [Document], steps: Int) -> List<Even
 
   // **A search finishes only when there's nowhere left to look,** and never at a limit.
   claim if @phase is :finished and old @phase is not :finished { Finder.is_exhausted returned true }
-  claim if (old self).misses_nothing(documents) { @misses_nothing(documents) }
-  claim if (old self).uses_only(documents) {
-    @uses_only(documents) and every event in result { event.uses_only(@clues, documents) }
+  claim if (old self).is_right_about(documents) {
+    @is_right_about(documents) and every event in result { event.uses_only(@clues, documents) }
+  } by {
+    unfold (old self).is_right_about(documents)
+    unfold @is_right_about(documents)
   }
 
   if @phase is :waiting { @phase = :running(Finder(@clues, documents)) }
@@ -156,17 +166,18 @@ pub fn Search.advance(edit self, documents: [Document], steps: Int) -> List<Even
 // doesn't end the search, it has to begin again later.
 pub fn Search.take_first_look(edit self, documents: [Document], steps: Int) -> List<Event> {
   claim every event in result { @is_true(event) }
-  claim if (old self).misses_nothing(documents) { @misses_nothing(documents) }
-  claim if (old self).uses_only(documents) {
-    @uses_only(documents) and every event in result { event.uses_only(@clues, documents) }
+  claim if (old self).is_right_about(documents) {
+    @is_right_about(documents) and every event in result { event.uses_only(@clues, documents) }
+  } by {
+    unfold (old self).is_right_about(documents)
+    unfold @is_right_about(documents)
   }
 
   var events = List<Event>()
   while @status() is :searching and @steps_taken < steps {
     invariant every event in events { @is_true(event) }
-    invariant if (old self).misses_nothing(documents) { @misses_nothing(documents) }
-    invariant if (old self).uses_only(documents) {
-      @uses_only(documents) and every event in events { event.uses_only(@clues, documents) }
+    invariant if (old self).is_right_about(documents) {
+      @is_right_about(documents) and every event in events { event.uses_only(@clues, documents) }
     }
 
     events.append(@advance(documents, steps - @steps_taken))
@@ -264,23 +275,18 @@ pub fn Search.adjust(
     every document in documents { (old @clues).allow(document) or not @clues.allow(document) }
   }
 
+  // **Nothing that has gone, or isn't plausible, can be suggested later, and no match is lost.**
   claim every earlier: List<Document> {
-    if changes.explain(earlier, documents) and (old self).misses_nothing(earlier) {
-      @misses_nothing(documents)
+    if changes.explain(earlier, documents) and (old self).is_right_about(earlier) {
+      @is_right_about(documents)
     }
   } by {
+    unfold (old self).is_right_about(earlier)
+    unfold @is_right_about(documents)
+    still_uses_only(old self, self, changes, earlier, documents)
     if @phase is not :waiting {
       still_misses_nothing(old self, self, changes, earlier, documents)
     }
-  }
-
-  // **Nothing that has gone, or isn't plausible, is left or can be suggested later.**
-  claim every earlier: List<Document> {
-    if changes.explain(earlier, documents) and (old self).uses_only(earlier) {
-      @uses_only(documents)
-    }
-  } by {
-    still_uses_only(old self, self, changes, earlier, documents)
   }
 
   status_before = @status()
@@ -313,11 +319,15 @@ pub fn Search.adjust(
 
 fn allowed_only_by(clues: Clues, other: Clues, documents: [Document]) -> List<Document> {
   claim every it in result {
-    documents.has(it) and clues.allow(it) and not other.allow(it)
+    documents.has(it) and clues.accept(it) and not other.accept(it)
   }
 
   claim every it in documents {
-    if clues.allow(it) and not other.allow(it) { result.has(it) }
+    if clues.accept(it) and not other.accept(it) { result.has(it) }
+  }
+
+  claim every it: Suggestion {
+    uses_one_of(it, result) == is_ruled_out(it, clues, other, documents)
   }
 
   documents.filter(document => clues.allow(document) and not other.allow(document))
@@ -362,7 +372,7 @@ spec fn is_ruled_out(
 ) -> Bool {
   any line in suggestion.combination.documents {
     any it in documents {
-      it.id == line.id and before.allow(it) and not after.allow(it)
+      it.id == line.id and before.accept(it) and not after.accept(it)
     }
   }
 }

@@ -103,12 +103,35 @@ pub State is saved_state.Stored {
         ),
     )
     proved require is_noticed
+    if not tx.skips_proof {
+      proved require after.follows(before)
+    }
   }
 }
 
 fn State.is_newer(self, before: State, name: (Text, Id)) -> Bool {
   book = Book { accountant: name.0, client: name.1 }
   @revision(book) > before.revision(book)
+}
+
+// Whether each book is either as it was, or at a higher revision.
+pub spec fn State.follows(self, before: State) -> Bool {
+  every book: Book {
+    @revision(book) > before.revision(book)
+      or (@revision(book) == before.revision(book) and @has_same_rows(book, before))
+  }
+}
+
+spec fn State.has_same_rows(self, book: Book, other: State) -> Bool {
+  every id: Id {
+    @entries.row(book.key(id)) == other.entries.row(book.key(id))
+      and @settlements.row(book.key(id)) == other.settlements.row(book.key(id))
+  }
+}
+
+pub proof fn follows_through_changes(first: State, second: State, third: State) {
+  require second.follows(first), third.follows(second)
+  claim third.follows(first)
 }
 
 // This is true of a new server, and `rules` proves that every change keeps it true.

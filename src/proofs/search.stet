@@ -7,8 +7,8 @@ spec fn gains_nothing(
   after: Clues,
   documents: [Document],
 ) -> Bool {
-  (every it in changes.added { not after.allow(it) })
-    and every it in documents { before.allow(it) or not after.allow(it) }
+  (every it in changes.added { not after.accept(it) })
+    and every it in documents { before.accept(it) or not after.accept(it) }
 }
 
 proof fn match_is_not_new(
@@ -91,7 +91,7 @@ proof fn owed_among_more(
   documents: [Document],
 ) {
   require is_owed(wanted, clues, earlier),
-    every it in earlier { documents.has(it) or not clues.allow(it) }
+    every it in earlier { documents.has(it) or not clues.accept(it) }
   claim is_owed(wanted, clues, documents)
 
   prove every customer: Id {
@@ -118,7 +118,7 @@ proof fn still_uses_only(
   require if after.phase is :running(_) {
     identical(before.phase, after.phase)
       and identical(before.clues, after.clues)
-      and every it in changes.removed { not after.clues.allow(it) }
+      and every it in changes.removed { not after.clues.accept(it) }
   }
 
   claim after.uses_only(documents)
