@@ -1,10 +1,11 @@
 // All the searches of one connection, which take turns. Nothing here waits or is shared: a desk
 // learns what other connections have done by comparing its copy of a book with the saved one.
 import ./clues { Clues }
-import ./combination { Combination }
+import ./combination { Combination, line_for }
 import ./documents { Document, Id, Payment, has_distinct_ids }
+import ./finder { is_match, is_owed }
 import ./refusal { Refusal }
-import ./search { Changes, Event, Search, SuggestionLimit }
+import ./search { Changes, Event, Search, SuggestionLimit, owed_among_more, what_is_right }
 import ./state { Book, State }
 
 pub data Limits {
@@ -64,6 +65,87 @@ pub spec fn Desk.tracks(self, state: State) -> Bool {
 pub proof fn no_change_is_missed(desk: Desk, before: State, after: State) {
   require desk.tracks(before), after.is_valid(), after.follows(before)
   claim desk.tracks(after)
+}
+
+spec fn Desk.search(self, name: SearchName) -> Search? {
+  folder = @folders.get(name.client) else return none
+  folder.searches.get(name.payment_id)
+}
+
+spec fn Desk.has_status_of(self, notice: Notice) -> Bool {
+  if notice is :progress(name, :status(status)) {
+    @search(name) is some(it) and it.status() == status
+  }
+}
+
+// Whether its documents are all open, with those amounts, and none is in a settlement.
+spec fn is_available(combination: Combination, state: State, book: Book) -> Bool {
+  every line in combination.documents {
+    (any it: Document { state.is_open(book, it) and line == line_for(it) })
+      and every payment: Id { not state.has_settled(book, payment, line.id) }
+  }
+}
+
+proof fn owed_is_available(
+  combination: Combination,
+  clues: Clues,
+  documents: [Document],
+  state: State,
+  book: Book,
+) {
+  require state.is_valid(), every it in documents { state.is_open(book, it) }
+  require is_owed(combination, clues, documents)
+  claim is_available(combination, state, book)
+}
+
+// **Once a desk has caught up, no suggestion that stands uses a settled or removed document.**
+pub proof fn shows_nothing_settled(desk: Desk, state: State, name: SearchName) {
+  require desk.tracks(state), not desk.is_behind(state)
+  claim if desk.search(name) is some(search) {
+    every it in search.standing { is_available(it.combination, state, desk.book(name.client)) }
+  }
+
+  if desk.folders.get(name.client) is some(folder) and desk.search(name) is some(search) {
+    what_is_right(search, folder.documents)
+    prove every it in search.standing {
+      is_available(it.combination, state, desk.book(name.client))
+    } by {
+      owed_is_available(
+        it.combination,
+        search.clues,
+        folder.documents,
+        state,
+        desk.book(name.client),
+      )
+    }
+  }
+}
+
+// **And a search that has finished shows every match that the open documents have.**
+pub proof fn shows_every_match(
+  desk: Desk,
+  state: State,
+  name: SearchName,
+  documents: [Document],
+  combination: Combination,
+) {
+  require desk.tracks(state), not desk.is_behind(state)
+  require every it in documents { state.is_open(desk.book(name.client), it) }
+  claim if desk.search(name) is some(search) and is_match(combination, search.clues, documents) {
+    match search.status() {
+      :unique => search.standing.size == 1 and search.standing[0].combination == combination
+      :ambiguous => search.shows(combination)
+      :no_match => false
+      :searching | :too_many | :gave_up => true
+    }
+  }
+
+  if desk.folders.get(name.client) is some(folder)
+      and desk.search(name) is some(search)
+      and is_match(combination, search.clues, documents) {
+    what_is_right(search, folder.documents)
+    owed_among_more(combination, search.clues, documents, folder.documents)
+  }
 }
 
 // ## Opening and closing searches
@@ -179,6 +261,19 @@ pub fn Desk.work(edit self) -> List<Notice> {
     if (old self).tracks(state) { @tracks(state) }
   }
 
+  // **A desk that has caught up suggests nothing that's settled or removed.**
+  claim every state: State {
+    every notice in result {
+      if (old self).tracks(state)
+          and not (old self).is_behind(state)
+          and notice is :progress(name, :suggested(it)) {
+        is_available(it.combination, state, @book(name.client))
+      }
+    }
+  }
+
+  claim every notice in result { @has_status_of(notice) }
+
   name = @whose_turn() else return []
   has_room = @has_room()
   edit folder = @folders.get(name.client) else panic("the turn went to an open search")
@@ -187,6 +282,24 @@ pub fn Desk.work(edit self) -> List<Notice> {
     search.advance(folder.documents, @limits.steps_per_turn)
   } else {
     search.take_first_look(folder.documents, @limits.steps_per_turn)
+  }
+
+  prove every state: State {
+    every event in events {
+      if (old self).tracks(state) and not (old self).is_behind(state) and event is :suggested(it) {
+        is_available(it.combination, state, (old self).book(name.client))
+      }
+    }
+  } by {
+    if event is :suggested(it) {
+      owed_is_available(
+        it.combination,
+        search.clues,
+        folder.documents,
+        state,
+        (old self).book(name.client),
+      )
+    }
   }
 
   events.map(event => Notice.progress(name, event))

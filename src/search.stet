@@ -122,6 +122,16 @@ pub spec fn Search.is_right_about(self, documents: [Document]) -> Bool {
   @uses_only(documents) and @misses_nothing(documents)
 }
 
+pub proof fn what_is_right(search: Search, documents: [Document]) {
+  require search.is_right_about(documents)
+  claim every it in search.standing { is_owed(it.combination, search.clues, documents) }
+  claim if search.status() is :unique | :ambiguous | :no_match {
+    every it: Combination {
+      if is_match(it, search.clues, documents) { search.shows(it) }
+    }
+  }
+}
+
 pub spec fn Event.uses_only(self, clues: Clues, documents: [Document]) -> Bool {
   if self is :suggested(it) { is_owed(it.combination, clues, documents) }
 }
@@ -131,13 +141,14 @@ pub spec fn Search.is_true(self, event: Event) -> Bool {
     :suggested(it) =>
       it.combination.documents.sum(line => line.cents) - it.combination.fee == @clues.payment.cents
     :status(:unique) => @phase is :finished and @standing.size == 1
-    :status(_) | :withdrawn(_, _) => true
+    :status(status) => status == @status()
+    :withdrawn(_, _) => true
   }
 }
 
 // Works until it finds a match or has taken about `steps`. `documents` are the client's open ones.
 pub fn Search.advance(edit self, documents: [Document], steps: Int) -> List<Event> {
-  claim every event in result { @is_true(event) }
+  claim every event in result { @is_true(event) and event is not :status(:searching) }
 
   // **A search finishes only when there's nowhere left to look,** and never at a limit.
   claim if @phase is :finished and old @phase is not :finished { Finder.is_exhausted returned true }
@@ -175,7 +186,7 @@ pub fn Search.take_first_look(edit self, documents: [Document], steps: Int) -> L
 
   var events = List<Event>()
   while @status() is :searching and @steps_taken < steps {
-    invariant every event in events { @is_true(event) }
+    invariant every event in events { @is_true(event) and event is not :status(:searching) }
     invariant if (old self).is_right_about(documents) {
       @is_right_about(documents) and every event in events { event.uses_only(@clues, documents) }
     }

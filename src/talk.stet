@@ -6,6 +6,7 @@ import server/auth_throttle
 import server/config
 import server/listener
 import server/rules
+import server/saved_state
 import ./desk { Desk, Notice, SearchName }
 import ./protocol { Message, Request }
 import ./refusal { Refusal }
@@ -29,6 +30,11 @@ pub fn handle_connection(edit connection: listener.Connection, tokens: config.To
   claim before State.open_documents(_, book) { is_signed_in(book.accountant) }
   claim before State.quotable(_, book, _) { is_signed_in(book.accountant) }
   claim before State.settlement(_, book, _) { is_signed_in(book.accountant) }
+
+  // **The searches get a turn only once they've caught up with the books.**
+  claim before Desk.work(desk) {
+    last saved_state.Database<State>.state returned state and not desk.is_behind(state)
+  }
 
   connection.mark_idle()
   first_line = connection.read_line(max_hello_size)

@@ -84,7 +84,7 @@ proof fn is_still_owed(
   }
 }
 
-proof fn owed_among_more(
+pub proof fn owed_among_more(
   wanted: Combination,
   clues: Clues,
   earlier: [Document],
