@@ -311,12 +311,42 @@ pub fn Desk.is_behind(self, state: State) -> Bool {
   @folders.any((client, folder) => folder.revision != state.revision(@book(client)))
 }
 
+// Whether the notices report the search's end, or else each suggestion that it has lost and any new
+// status.
+spec fn is_reported(name: SearchName, before: Search, after: Search?, notices: [Notice]) -> Bool {
+  has_ended(name, notices) or (after is some(now) and has_news(name, before, now, notices))
+}
+
+spec fn has_ended(name: SearchName, notices: [Notice]) -> Bool {
+  any notice in notices { notice is :settled(it, _) and it == name }
+}
+
+spec fn has_news(name: SearchName, before: Search, after: Search, notices: [Notice]) -> Bool {
+  (after.status() == before.status() or notices.has(:progress(name, :status(after.status()))))
+    and every it in before.standing {
+      after.standing.has(it)
+        or notices.has(:progress(name, :withdrawn(it.number, :document_gone)))
+        or notices.has(:progress(name, :withdrawn(it.number, :outranked)))
+    }
+}
+
 pub fn Desk.catch_up(edit self, state: State) -> List<Notice> {
   claim not @is_behind(state)
   claim if (old self).tracks(state) { @tracks(state) }
 
+  // **The accountant is told of all that a change takes away.**
+  claim every name: SearchName {
+    if (old self).search(name) is some(was) { is_reported(name, was, @search(name), result) }
+  }
+
   var notices = List<Notice>()
   for client, edit folder in @folders {
+    invariant every name: SearchName {
+      if (old self).search(name) is some(was) and not _rest.has(name.client) {
+        is_reported(name, was, @search(name), notices)
+      }
+    }
+
     invariant every id, it in @folders { _rest.has(id) or it.revision == state.revision(@book(id)) }
     invariant if (old self).tracks(state) { @tracks(state) }
 
@@ -330,6 +360,11 @@ pub fn Desk.catch_up(edit self, state: State) -> List<Notice> {
 fn Folder.catch_up(edit self, state: State, book: Book) -> List<Notice> {
   claim @revision == state.revision(book)
   claim if state.is_valid() and (old self).tracks(state, book) { @tracks(state, book) }
+  claim every name: SearchName {
+    if name.client == book.client and (old @searches).get(name.payment_id) is some(was) {
+      is_reported(name, was, @searches.get(name.payment_id), result)
+    }
+  }
 
   if @revision == state.revision(book) { return [] }
   @revision = state.revision(book)
@@ -353,14 +388,35 @@ fn Folder.catch_up(edit self, state: State, book: Book) -> List<Notice> {
       }
     }
 
+    invariant every id, it in @searches {
+      if _rest.has(id) { identical((old @searches).get(id), some(it)) }
+    }
+
+    invariant every id in settled {
+      has_ended(SearchName { client: book.client, payment_id: id }, notices)
+    }
+
+    invariant every it: SearchName {
+      if it.client == book.client
+          and not _rest.has(it.payment_id)
+          and (old @searches).get(it.payment_id) is some(was) {
+        is_reported(it, was, @searches.get(it.payment_id), notices)
+      }
+    }
+
     name = SearchName { client: book.client, payment_id }
     if state.settlement(book, payment_id) is some(settlement) {
       notices.push(:settled(name, settlement.combination))
       settled.add(payment_id)
     } else {
       issued = state.quotable(book, search.clues.payment.reference)
+      spec unadjusted = search
+      spec earlier = notices
       events = search.adjust(changes, @documents, issued)
       notices.append(events.map(event => Notice.progress(name, event)))
+      prove every event in events { notices.has(:progress(name, event)) }
+      prove every notice in earlier { notices.has(notice) }
+      prove has_news(name, unadjusted, search, notices)
     }
   }
 

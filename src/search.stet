@@ -274,6 +274,7 @@ pub fn Search.adjust(
     }
   }
 
+  claim @status() == (old self).status() or result.has(:status(@status()))
   claim @clues == Clues(old @clues.payment, issued)
 
   // No change finishes a search, and a new document that could matter means that it isn't finished.
