@@ -27,6 +27,14 @@ pub fn Clues.new(payment: Payment, issued: [Issued]) -> Clues {
 
 // A document that's dated after the payment is plausible only if the payer already knew its number.
 pub fn Clues.allow(self, document: Document) -> Bool {
+  spec is_payers = (@payment.customer else document.customer) == document.customer
+  claim if document.date <= @payment.date { result == is_payers } else { is_payers or not result }
+
+  // **Quoting other ids lets in no later document,** whatever parts they share.
+  claim if document.date > @payment.date and @reference.quotes_only_others(document.id) {
+    not result
+  }
+
   if @payment.customer is some(payer) and payer != document.customer { return false }
   document.date <= @payment.date or @reference.mention(document) is :whole_id | :number
 }

@@ -104,7 +104,7 @@ pub fn Finder.new(clues: Clues, documents: [Document]) -> Finder {
   var plausible = documents.filter(document => clues.allow(document))
   plausible.sort_by(document => document.date)
   prove every it in documents {
-    if clues.allow(it) { plausible.has(it) }
+    if clues.accept(it) { plausible.has(it) }
   }
 
   customers = by_customer(plausible, clues)
@@ -118,7 +118,7 @@ pub fn Finder.new(clues: Clues, documents: [Document]) -> Finder {
     one_customer_has_lines(customer, wanted, plausible, customers)
   }
 
-  prove every it in plausible { documents.has(it) and clues.allow(it) }
+  prove every it in plausible { documents.has(it) and clues.accept(it) }
   prove every wanted: Combination {
     every candidates in customers {
       if has_lines(candidates, wanted) { is_owed(wanted, clues, documents) }

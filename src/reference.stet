@@ -51,7 +51,14 @@ pub fn Reference.new(text: Str, issued: [Issued]) -> Reference {
   reference
 }
 
+// Whether all its words were read as ids, and that isn't one of them.
+pub spec fn Reference.quotes_only_others(self, id: Id) -> Bool {
+  @unquoted.is_empty() and not @quoted.has(id)
+}
+
 pub fn Reference.mention(self, document: Document) -> Mention {
+  claim if @quotes_only_others(document.id) { result is :fragment | :absent }
+
   if @quoted.has(document.id) { return :whole_id }
   if @unquoted.is_empty() and @possible_ends.is_empty() { return :absent }
 
@@ -82,6 +89,8 @@ pub fn Reference.mention(self, document: Document) -> Mention {
 // A payer may quote a document that the client hasn't added. To 26-1041, "26-1099" is such an id,
 // and not a mention of its 26.
 fn Reference.words_outside_similar_ids(self, parts: [Text]) -> List<Str> {
+  claim if @unquoted.is_empty() { result.is_empty() }
+
   var words = List<Str>()
   for stretch in @unquoted {
     var at = 0

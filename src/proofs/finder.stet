@@ -147,7 +147,7 @@ proof fn candidates_are_owed(
 ) {
   require has_lines(candidates, wanted),
     any customer: Id { has_only(customer, plausible, candidates) }
-  require every it in plausible { documents.has(it) and clues.allow(it) }
+  require every it in plausible { documents.has(it) and clues.accept(it) }
   claim is_owed(wanted, clues, documents)
 
   prove every customer: Id {
