@@ -33,6 +33,7 @@ pub type Reason =
 // How a client's open documents have changed. One whose details changed is in both lists.
 pub data Changes { removed: List<Document> = [], added: List<Document> = [] }
 
+// Whether these are the changes between two lists of a book's open documents.
 pub spec fn Changes.explain(self, before: [Document], after: [Document]) -> Bool {
   has_distinct_ids(before)
     and has_distinct_ids(after)

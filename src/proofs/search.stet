@@ -1,5 +1,7 @@
-// Why a search needn't begin again after a change that makes no document plausible.
+// Why a search is still right about the documents once it has adjusted to a change.
 part of search
+
+// ## A change that makes no document plausible makes no new match
 
 spec fn gains_nothing(
   changes: Changes,

@@ -1,0 +1,135 @@
+// The terms that a Desk's claims use, and what follows from those claims. None of this runs.
+part of desk
+
+// ## What a desk knows
+
+spec fn Folder.is_sound(self) -> Bool {
+  has_distinct_ids(@documents)
+    and every _, search in @searches { search.is_right_about(@documents) }
+}
+
+spec fn Folder.mirrors(self, state: State, book: Book) -> Bool {
+  (every it: Document { @documents.has(it) == state.is_open(book, it) })
+    and every payment_id, _ in @searches { state.settlement(book, payment_id) is none }
+}
+
+spec fn Folder.tracks(self, state: State, book: Book) -> Bool {
+  @is_sound()
+    and (@revision < state.revision(book)
+      or (@revision == state.revision(book) and @mirrors(state, book)))
+}
+
+// Whether each search is right about its folder's documents, and each folder either mirrors its
+// book or can tell that it's behind. A new desk does, and every method and change keeps it so.
+pub spec fn Desk.tracks(self, state: State) -> Bool {
+  state.is_valid() and every client, folder in @folders { folder.tracks(state, @book(client)) }
+}
+
+pub proof fn no_change_is_missed(desk: Desk, before: State, after: State) {
+  require desk.tracks(before), after.is_valid(), after.follows(before)
+  claim desk.tracks(after)
+}
+
+// ## What it shows
+
+spec fn Desk.search(self, name: SearchName) -> Search? {
+  folder = @folders.get(name.client) else return none
+  folder.searches.get(name.payment_id)
+}
+
+spec fn Desk.has_status_of(self, notice: Notice) -> Bool {
+  if notice is :progress(name, :status(status)) {
+    @search(name) is some(it) and it.status() == status
+  }
+}
+
+// Whether its documents are all open, with those amounts, and none is in a settlement.
+spec fn is_available(combination: Combination, state: State, book: Book) -> Bool {
+  every line in combination.documents {
+    (any it: Document { state.is_open(book, it) and line == line_for(it) })
+      and every payment: Id { not state.has_settled(book, payment, line.id) }
+  }
+}
+
+proof fn owed_is_available(
+  combination: Combination,
+  clues: Clues,
+  documents: [Document],
+  state: State,
+  book: Book,
+) {
+  require state.is_valid(), every it in documents { state.is_open(book, it) }
+  require is_owed(combination, clues, documents)
+  claim is_available(combination, state, book)
+}
+
+// **Once a desk has caught up, no suggestion that stands uses a settled or removed document.**
+pub proof fn shows_nothing_settled(desk: Desk, state: State, name: SearchName) {
+  require desk.tracks(state), not desk.is_behind(state)
+  claim if desk.search(name) is some(search) {
+    every it in search.standing { is_available(it.combination, state, desk.book(name.client)) }
+  }
+
+  if desk.folders.get(name.client) is some(folder) and desk.search(name) is some(search) {
+    what_is_right(search, folder.documents)
+    prove every it in search.standing {
+      is_available(it.combination, state, desk.book(name.client))
+    } by {
+      owed_is_available(
+        it.combination,
+        search.clues,
+        folder.documents,
+        state,
+        desk.book(name.client),
+      )
+    }
+  }
+}
+
+// **And a search that has finished shows every match that the open documents have.**
+pub proof fn shows_every_match(
+  desk: Desk,
+  state: State,
+  name: SearchName,
+  documents: [Document],
+  combination: Combination,
+) {
+  require desk.tracks(state), not desk.is_behind(state)
+  require every it in documents { state.is_open(desk.book(name.client), it) }
+  claim if desk.search(name) is some(search) and is_match(combination, search.clues, documents) {
+    match search.status() {
+      :unique => search.standing.size == 1 and search.standing[0].combination == combination
+      :ambiguous => search.shows(combination)
+      :no_match => false
+      :searching | :too_many | :gave_up => true
+    }
+  }
+
+  if desk.folders.get(name.client) is some(folder)
+      and desk.search(name) is some(search)
+      and is_match(combination, search.clues, documents) {
+    what_is_right(search, folder.documents)
+    owed_among_more(combination, search.clues, documents, folder.documents)
+  }
+}
+
+// ## What it reports
+
+// Whether the notices report the search's end, or else each suggestion that it has lost and any new
+// status.
+spec fn is_reported(name: SearchName, before: Search, after: Search?, notices: [Notice]) -> Bool {
+  has_ended(name, notices) or (after is some(now) and has_news(name, before, now, notices))
+}
+
+spec fn has_ended(name: SearchName, notices: [Notice]) -> Bool {
+  any notice in notices { notice is :settled(it, _) and it == name }
+}
+
+spec fn has_news(name: SearchName, before: Search, after: Search, notices: [Notice]) -> Bool {
+  (after.status() == before.status() or notices.has(:progress(name, :status(after.status()))))
+    and every it in before.standing {
+      after.standing.has(it)
+        or notices.has(:progress(name, :withdrawn(it.number, :document_gone)))
+        or notices.has(:progress(name, :withdrawn(it.number, :outranked)))
+    }
+}
