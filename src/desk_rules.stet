@@ -71,7 +71,6 @@ pub proof fn shows_nothing_settled(desk: Desk, state: State, name: SearchName) {
   }
 
   if desk.folders.get(name.client) is some(folder) and desk.search(name) is some(search) {
-    what_is_right(search, folder.documents)
     prove every it in search.standing {
       is_available(it.combination, state, desk.book(name.client))
     } by {

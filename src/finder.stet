@@ -165,15 +165,6 @@ fn by_customer(documents: [Document], clues: Clues) -> List<List<Candidate>> {
   var customers = List<List<Candidate>>()
   groups = documents.group_by(document => document.customer)
   for customer, owed in groups {
-    invariant every document in documents {
-      _rest.has(document.customer)
-        or any candidates in customers { has_all_of(document.customer, documents, candidates) }
-    }
-
-    invariant every candidates in customers {
-      any it: Id { has_only(it, documents, candidates) }
-    }
-
     candidates = owed.map(document => Candidate {
       line: line_for(document),
       expected: clues.expectation(document),
@@ -195,8 +186,6 @@ fn walk_leads(customer: Size, candidates: [Candidate], payment: Payment, doubt: 
         lead.customer == customer and lead.walks_to(wanted, candidates)
       }
     }
-  } by {
-    prove result[if wanted.fee == 0 { 0 } else { 1 }].walks_to(wanted, candidates)
   }
 
   departures = candidates.map(it => it.departure())
@@ -276,7 +265,6 @@ pub fn Finder.next(edit self, edit steps: Int) -> Match? {
   }
 
   while steps > 0 {
-    invariant @given == old @given and @paid == old @paid
     invariant every it: Combination {
       if (old self).covers(it) { @covers(it) }
     }

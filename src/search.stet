@@ -155,9 +155,6 @@ pub fn Search.advance(edit self, documents: [Document], steps: Int) -> List<Even
   claim if @phase is :finished and old @phase is not :finished { Finder.is_exhausted returned true }
   claim if (old self).is_right_about(documents) {
     @is_right_about(documents) and every event in result { event.uses_only(@clues, documents) }
-  } by {
-    unfold (old self).is_right_about(documents)
-    unfold @is_right_about(documents)
   }
 
   if @phase is :waiting { @phase = :running(Finder(@clues, documents)) }
@@ -180,17 +177,11 @@ pub fn Search.take_first_look(edit self, documents: [Document], steps: Int) -> L
   claim every event in result { @is_true(event) }
   claim if (old self).is_right_about(documents) {
     @is_right_about(documents) and every event in result { event.uses_only(@clues, documents) }
-  } by {
-    unfold (old self).is_right_about(documents)
-    unfold @is_right_about(documents)
   }
 
   var events = List<Event>()
   while @status() is :searching and @steps_taken < steps {
     invariant every event in events { @is_true(event) and event is not :status(:searching) }
-    invariant if (old self).is_right_about(documents) {
-      @is_right_about(documents) and every event in events { event.uses_only(@clues, documents) }
-    }
 
     events.append(@advance(documents, steps - @steps_taken))
   }

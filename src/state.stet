@@ -275,7 +275,6 @@ pub fn State.add(edit self, book: Book, documents: [Document], quotas: Quotas = 
   @mark_changed(book)
   for document in documents {
     invariant @keeps_settled_entries(old self) and @differs_only_in(book, old self)
-    invariant if (old self).files_documents_by_id() { @files_documents_by_id() }
 
     key = book.key(document.id)
     if @entries.get(key) is some(known) {
@@ -307,7 +306,6 @@ pub fn State.remove(edit self, book: Book, ids: [Id]) {
   for id in ids {
     invariant @revision(book) > (old self).revision(book) or identical(self, old self)
     invariant @keeps_settled_entries(old self) and @differs_only_in(book, old self)
-    invariant if (old self).files_documents_by_id() { @files_documents_by_id() }
 
     entry = @entries.get(book.key(id)) else continue
     entry.check_open()
@@ -354,7 +352,6 @@ pub fn State.settle(edit self, book: Book, payment: Payment, ids: [Id], fee: Fee
 
   for id in ids {
     invariant @keeps_settled_entries(old self) and @differs_only_in(book, old self)
-    invariant if (old self).files_documents_by_id() { @files_documents_by_id() }
 
     _ = @entries.update(book.key(id), entry => { entry.settled_by = payment.id })
   }

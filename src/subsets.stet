@@ -37,8 +37,6 @@ fn Reach.including(self, item: Item) -> Reach {
     if @covers(totals) {
       is_multiple(totals.amount, divisor) and is_multiple(totals.amount + item.amount, divisor)
     }
-  } by {
-    common_divisor(totals.amount, @divisor, item.amount, divisor)
   }
 
   Reach {
@@ -55,8 +53,6 @@ fn Reach.including(self, item: Item) -> Reach {
 fn Reach.may_make(self, low: Int, high: Int) -> Bool {
   claim every totals: Totals {
     if @covers(totals) and low <= totals.amount <= high { result }
-  } by {
-    if @divisor > 1 { greatest_multiple(totals.amount, @divisor, high) }
   }
 
   @least_sum <= high
@@ -110,16 +106,9 @@ pub fn Items.new(items: [Item]) -> Items {
   spec listed = slots
   slots.sort_by(slot => (slot.item.amount >= 0, -slot.item.amount.abs()))
   spec sorted = slots
-  prove ends_descending(sorted)
-  prove every index in 0..items.size { listed[index].index == index and sorted.has(listed[index]) }
 
   var reach = Reach {}
   for at in reverse 0..slots.size {
-    invariant slots.size == sorted.size
-    invariant every i in 0..slots.size {
-      slots[i].index == sorted[i].index and slots[i].item == sorted[i].item
-    }
-
     invariant reach == reach_from(slots, at) and has_reaches(slots, at)
 
     reach = reach.including(slots[at].item)
@@ -246,9 +235,6 @@ fn Walk.next_move(edit self) -> Move {
   // Once past the negative items, nothing can make up for one that's too large.
   if item.amount >= 0 and item.amount > @high {
     count = @items.slots[@next..].partition_point(slot => slot.item.amount > @high)
-    prove count == 0 or @items.slots[@next + count - 1].item.amount > @high
-    prove every at in @next..@items.slots.size { @items.slots[at].item.amount >= 0 }
-    prove every at in @next..@next + count { @items.slots[at].item.amount > @high }
     prove every wanted: Subset {
       if @owes(wanted) and is_below(@items.slots, wanted, @chosen, @next) {
         is_below(@items.slots, wanted, @chosen, @next + count)

@@ -16,7 +16,6 @@ proof fn has_no_repeats(lines: [Line], line: Line) {
   require is_in_order(lines)
   claim lines.count_of(line) == if lines.has(line) { 1 } else { 0 }
 
-  last_is_greatest(lines)
   if lines.size > 0 { has_no_repeats(lines[..lines.size - 1], line) }
 }
 
@@ -26,13 +25,7 @@ proof fn has_one_order(a: [Line], b: [Line]) {
   claim a == b
 
   last_is_greatest(a)
-  last_is_greatest(b)
-  if a.size > 0 { prove b.has(a[a.size - 1]) }
-  if b.size > 0 {
-    prove a.has(b[b.size - 1])
-    prove a[a.size - 1] == b[b.size - 1]
-    has_one_order(a[..a.size - 1], b[..b.size - 1])
-  }
+  if b.size > 0 { has_one_order(a[..a.size - 1], b[..b.size - 1]) }
 }
 
 pub proof fn lists_once(combination: Combination, line: Line) {

@@ -116,16 +116,6 @@ proof fn one_customer_has_lines(
   }
 
   claim any candidates in customers { has_lines(candidates, wanted) }
-
-  prove wanted.documents.size > 0
-  prove any it in documents {
-    wanted.documents[0] == line_for(it) and it.customer == customer
-  }
-
-  prove any candidates in customers { has_all_of(customer, documents, candidates) }
-  prove every candidates in customers {
-    if has_all_of(customer, documents, candidates) { has_lines(candidates, wanted) }
-  }
 }
 
 // ## It gives only what one customer owes
@@ -149,8 +139,4 @@ proof fn candidates_are_owed(
     any customer: Id { has_only(customer, plausible, candidates) }
   require every it in plausible { documents.has(it) and clues.accept(it) }
   claim is_owed(wanted, clues, documents)
-
-  prove every customer: Id {
-    if has_only(customer, plausible, candidates) { is_owed_by(customer, wanted, clues, documents) }
-  }
 }

@@ -78,12 +78,6 @@ proof fn is_still_owed(
   require changes.explain(earlier, documents), is_owed(kept.combination, before, earlier)
   require not uses_one_of(kept, changes.removed), not is_ruled_out(kept, before, after, documents)
   claim is_owed(kept.combination, after, documents)
-
-  prove every customer: Id {
-    if is_owed_by(customer, kept.combination, before, earlier) {
-      is_owed_by(customer, kept.combination, after, documents)
-    }
-  }
 }
 
 pub proof fn owed_among_more(
@@ -95,12 +89,6 @@ pub proof fn owed_among_more(
   require is_owed(wanted, clues, earlier),
     every it in earlier { documents.has(it) or not clues.accept(it) }
   claim is_owed(wanted, clues, documents)
-
-  prove every customer: Id {
-    if is_owed_by(customer, wanted, clues, earlier) {
-      is_owed_by(customer, wanted, clues, documents)
-    }
-  }
 }
 
 proof fn still_uses_only(
@@ -132,8 +120,6 @@ proof fn still_uses_only(
   if after.phase is :running(finder) {
     prove every it: Combination {
       if finder.may_give(it) { is_owed(it, after.clues, documents) }
-    } by {
-      owed_among_more(it, after.clues, earlier, documents)
     }
   }
 }

@@ -31,29 +31,6 @@ spec fn Reach.extends(self, rest: Reach, item: Item) -> Bool {
   }
 }
 
-proof fn product_is_multiple(factor: Int, divisor: Int) {
-  require divisor > 0
-  claim (factor * divisor) % divisor == 0
-}
-
-proof fn common_divisor(total: Int, divisor: Int, amount: Int, common: Int) {
-  require is_multiple(total, divisor), is_multiple(divisor, common), is_multiple(amount, common)
-  claim is_multiple(total, common) and is_multiple(total + amount, common)
-
-  if divisor > 0 {
-    factor = total / divisor * (divisor / common)
-    prove total == factor * common
-    product_is_multiple(factor, common)
-    prove total + amount == (factor + amount / common) * common
-    product_is_multiple(factor + amount / common, common)
-  }
-}
-
-proof fn greatest_multiple(number: Int, divisor: Int, high: Int) {
-  require divisor > 0, is_multiple(number, divisor), number <= high
-  claim number <= high - high.floor_mod(divisor)
-}
-
 spec fn reach_from(slots: [Slot], at: Int) -> Reach {
   if 0 <= at < slots.size { slots[at].reach } else { Reach {} }
 }
