@@ -92,30 +92,41 @@ An id that the client hasn't added can only be told by its form. `26-1099` doesn
 
 ## Limits
 
-An amount may be up to 10^13 cents, an id 64 bytes, a reference 1,000 bytes and a line 1 MiB (1 KiB for `hello`). A client may have 10,000 open documents, and an accountant 10,000 clients and a million documents, counting settled ones. A connection may have 1,000 searches of up to 1,000 suggestions, and is dropped if they take over 1 GiB or it stops reading for a minute. All searches share one core.
+An amount may be up to 10^13 cents, an id 64 bytes, a reference 1,000 bytes and a line 1 MiB (1 KiB for `hello`). A client may have 10,000 open documents, and an accountant 10,000 clients and a million documents, counting settled ones. A connection may have 1,000 searches of up to 1,000 suggestions, and is dropped if they take over 1 GiB or it stops reading for a minute.
+
+All searches share one core. On a connection, the one that has done the least goes next. When a change sends them back to the start, new searches go first, and then those that were easiest. A search that needs more than its first turn (about a millisecond) shares the time with the hard ones. If it also has over 500 plausible documents, and the running ones have 500,000 between them, it waits for room, which can take minutes. Giving the `customer` usually avoids that.
 
 ## What's proved, and what isn't
 
 Proved:
-- Every suggestion that a search makes adds up to its payment, to the cent, with a fee that isn't negative and no document listed twice.
-- A confirmation succeeds only if its payment and all its documents are unsettled, and leaves them all settled. No request can change or remove a settled document or a settlement. For races, this relies on Stet's store to run changes one at a time.
-- A search says `unique` only if it has finished with exactly one suggestion standing. It finishes only when its finder reports that there's nowhere left to look, and not by reaching a limit.
-- When a search is told that documents have gone, it withdraws every suggestion that used one. It keeps the rest, unless one of their documents is no longer plausible.
+- Every suggestion that a search makes adds up to its payment, to the cent, with a fee that isn't negative and no document listed twice. Its documents are plausible, and of one customer.
+- A confirmation succeeds only if its payment and all its documents are unsettled, and leaves them all settled. No request can change or remove a settled document or a settlement. A settlement's documents are all marked as its own, so no document is in two.
+- A search says `unique` only if it has finished with exactly one suggestion standing, and not by reaching a limit. A finished search has every plausible combination of the open documents, also after they change, so there's no other match.
+- Every change to a book raises the counter that searches watch, and a connection catches up before each turn. After that, no suggestion that stands or is made has a settled or removed document. Catching up reports each suggestion that it drops and each new status, or else that the payment is settled.
+- When a search is told of a change, it keeps exactly the suggestions whose documents are all still open and plausible, and withdraws each of the others for the right reason.
+- If all of a reference's words are read as the client's ids, no other document that's dated after the payment is plausible.
+- A connection's requests change only the books of the accountant who signed in on it. Its searches are given only her documents, and its references are read against only her ids.
 
-Checked before every change is saved: a settlement's documents are all marked as settled by it, and a change to a client's documents raises the counter that searches watch.
+Where those proofs stop:
+- They rely on Stet's store to run changes one at a time, to keep its indexes right, and to show a connection the saved books in order. They cover the books that requests can make from an empty server. The rules on settlements and on the counter are also checked before each change is saved.
+- A connection's searches are proved to keep track of the books through each step: opening, closing, a turn, catching up and anyone's change. That the connection's loop joins those steps up, wakes when a book changes, and sends all that the searches have to say is only tested.
+- "Plausible" takes the reading of the reference as it's given.
 
 Only tested:
-- That the finder misses no plausible combination, offers no other, and keeps to the order of doubt. It's compared with brute force on small books, also as documents come and go. So "there's no other match" is tested, and not proved.
-- That each search is told of each change, and doesn't suggest a settled invoice afterward.
+- That combinations come in order of doubt, that no fee is over `max_fee`, and that a search ends. The finder is compared with brute force on small books, and with a count of the matches on larger ones, up to the largest amounts.
+- That each connection shows just the open matches as several confirm, add and remove at once.
+- That no reply or refusal depends on another accountant's books. Random conversations have to get the same bytes as on an empty server. How long a reply takes isn't hidden.
 - That a good confirmation is accepted, and survives crashes, power failures and full disks.
 - That a quoted match comes first, and that quoting one id mentions no other. Random books in nine styles of numbering have to give the same answers as with plain ids.
-- The rest of reading references, the JSON, signing in, keeping accountants apart, and taking turns.
+- That an easy search isn't held up by hard ones, also just after a change.
+- The rest of reading references, the JSON, and signing in.
 
 ## How it's built
 
 In src/, from the outside in:
 - **main** starts the server, **talk** runs each connection, and **protocol** has the messages.
-- **desk** gives a connection's searches their turns, and tells them how the saved books in **state** have changed.
+- **desk** gives a connection's searches their turns, and tells them how the saved books in **state** have changed. **desk_rules** says what that guarantees.
 - **search** keeps one payment's suggestions and status.
 - **finder** produces a payment's matches in order, from **subsets** and **runs**. **clues** and **reference** supply the doubts, from the ids that **state** looks up for each reference.
 - **combination** and **documents** have the types that they all share.
+- **proofs/** has the longer proofs, each under its module's name.
