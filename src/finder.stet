@@ -186,6 +186,9 @@ fn walk_leads(customer: Size, candidates: [Candidate], payment: Payment, doubt: 
         lead.customer == customer and lead.walks_to(wanted, candidates)
       }
     }
+  } by {
+    // Its fee says which of the two walks has it in range.
+    prove result[if wanted.fee == 0 { 0 } else { 1 }].walks_to(wanted, candidates)
   }
 
   departures = candidates.map(it => it.departure())
