@@ -160,6 +160,15 @@ test "a statement of forty invoices and a credit note is found among a hundred" 
   expect first_matches(documents, payment, 1) == [model.ids_of(statement).join(" ")]
 }
 
+test "a date in the reference doesn't hide the invoice, though every id has one of its numbers" {
+  var rng = random.new(1)
+  documents = List.filled_by(60, i => invoice("26-{1_000 + i}", 5_000 + rng.below(900_000), 20 + i))
+    + [invoice("26-1060", 765_432, on: 80), credit_note("CN-7", 150_000, on: 81)]
+  reference = each("1060 paid 28.12.26", "payment 26 Dec")
+  payment = Payment { ..payment_of(765_432, reference), max_fee: 1_500 }
+  expect first_matches(documents, payment, 1) == ["26-1060"]
+}
+
 test "one old invoice comes before a run of two" {
   documents = [invoice("A", 100), invoice("B", 200), invoice("C", 300)]
   expect first_matches(documents, payment_of(300)) == ["C", "A B"]
