@@ -1,5 +1,5 @@
 import random
-import ./documents { max_cents }
+import ./documents { Kind, max_cents }
 import ./model
 import ./samples { credit_note, day, invoice, issued, payment_of }
 
@@ -160,6 +160,13 @@ test "a statement of forty invoices and a credit note is found among a hundred" 
   expect first_matches(documents, payment, 1) == [model.ids_of(statement).join(" ")]
 }
 
+test "one old invoice comes before a run of two" {
+  documents = [invoice("A", 100), invoice("B", 200), invoice("C", 300)]
+  expect first_matches(documents, payment_of(300)) == ["C", "A B"]
+}
+
+// ## Words that fit many documents
+
 test "a date in the reference doesn't hide the invoice, though every id has one of its numbers" {
   var rng = random.new(1)
   documents = List.filled_by(60, i => invoice("26-{1_000 + i}", 5_000 + rng.below(900_000), 20 + i))
@@ -169,7 +176,49 @@ test "a date in the reference doesn't hide the invoice, though every id has one 
   expect first_matches(documents, payment, 1) == ["26-1060"]
 }
 
-test "one old invoice comes before a run of two" {
-  documents = [invoice("A", 100), invoice("B", 200), invoice("C", 300)]
-  expect first_matches(documents, payment_of(300)) == ["C", "A B"]
+// A style of numbering, and what a payer might add that fits every id in it.
+const shared_parts: List<(Text, Text)> = [
+  ("26-#", "paid 28.12.26"),
+  ("#/26", "26 Dec"),
+  ("70012-#", "customer 70012"),
+  ("2026-12-#", "01/12/2026"),
+  ("INV-9926-#", "week 26"),
+  ("202612-#", "Dec 2026"),
+]
+
+test "a word that fits every id doesn't push back the obvious match" (seed: u32) {
+  var rng = random.new(seed)
+  (style, extra) = shared_parts[rng.below(shared_parts.size)]
+  documents = List.filled_by(12 + rng.below(30), i => {
+    id: Id = style.replace("#", "{5_000 + i}")
+    kind = if i % 10 == 9 { Kind.credit_note } else { Kind.invoice }
+    Document { ..invoice(id, 1_000 * (1 + rng.below(90)), rng.below(100)), kind }
+  })
+
+  paid = documents.filter(it => it.kind is :invoice and rng.below(4) == 0)
+  if paid.is_empty() { return }
+  numbers = paid.map(it => "{5_000 + (documents.find(it) else panic("it's one of them"))}")
+
+  // The payer may forget one of the numbers, and the bank may take a fee.
+  reference = numbers[rng.below(2)..].join(" and ")
+  cents = paid.sum(it => it.cents) - [0, 150][rng.below(2)]
+  plain = Payment { ..payment_of(cents, reference), max_fee: 200 }
+  wordy = Payment { ..plain, reference: "{reference} thanks {extra}" }
+  expect find(documents, wordy, 1)[0].doubt <= find(documents, plain, 1)[0].doubt
+  if reference == numbers.join(" and ") and cents % 1_000 == 0 {
+    expect first_matches(documents, wordy, 1) == [model.ids_of(paid).join(" ")]
+  }
+}
+
+// Two contracts' installments, all for one amount, in turn.
+fn installments(other_customer: Id) -> List<Document> {
+  List.filled_by(5, i => invoice("1040-{i + 1}", 100, 20 + 2 * i, other_customer))
+    + List.filled_by(5, i => invoice("1041-{i + 1}", 100, 21 + 2 * i))
+}
+
+test "a number that fits many documents may still mean all of them, or one of them" {
+  documents = installments(each("Globex", "Initech"))
+  expect first_matches(documents, payment_of(500, "contract 1041"), 1)
+    == ["1041-1 1041-2 1041-3 1041-4 1041-5"]
+  expect first_matches(documents, payment_of(100, "contract 1041"), 1) == ["1041-1"]
 }
