@@ -75,9 +75,12 @@ A plausible combination has open documents of one customer, who is the payer if 
 | The same, if the reference has its number (`1041`) | 3 |
 | The same, if the reference has the number's end or start (`41`, `104`) | 1 |
 | Each document that's put in without being mentioned | 2, or 3 if it's over 90 days old |
+| The same, if a common word fits it (see below) | 1 |
 | A fee | 4 |
 
 A run of documents that are consecutive by date, such as a month's statement, gets at most 3 for all that it puts in. That goes for the run from each document that comes closest to the payment.
+
+A word is *common* if it fits more than three plausible documents, as the 26 of `paid 28.12.26` fits 26-1041 and all the rest. It may mean all of a customer's documents that it fits, or none of them, and a combination gets the lower of those two doubts. It doesn't count against other customers. If it fits over half of the plausible documents, putting one in has the usual doubt of 2 or 3.
 
 ### Reading a reference
 

@@ -3,8 +3,8 @@
 // A combination's *doubt* adds up all that it leaves unexplained, so the lowest is the most
 // obvious. Exactly the documents in the reference, with no fee, have a doubt of 0.
 import time
-import ./documents { Document, Payment }
-import ./reference { Issued, Reference }
+import ./documents { Document, Id, Payment }
+import ./reference { Hint, Issued, Mention, Reference, clearest }
 import ./subsets { Cost }
 
 // A fee lets many more sums match by chance, so it counts for as much as two more invoices.
@@ -15,9 +15,23 @@ pub const run_doubt = 3
 
 const recent_days = 90
 
+// A word that fits more documents than this is *common*. It may be a date or a customer's number.
+const most_per_word = 3
+
 // Whether a document is expected in the combination, and the doubt that's added by going against
 // that.
 pub data Expectation { is_included: Bool, doubt: Cost }
+
+pub fn Expectation.doubt_if_left_out(self) -> Int {
+  if @is_included { @doubt } else { 0 }
+}
+
+pub fn Expectation.doubt_if_put_in(self) -> Int {
+  if @is_included { 0 } else { @doubt }
+}
+
+// What's expected of a document if common words mean none of those that they fit, or all of them.
+pub data Readings { narrow: Expectation, broad: Expectation }
 
 pub type Clues { pub readonly payment: Payment, reference: Reference }
 
@@ -45,8 +59,49 @@ pub spec fn Clues.accept(self, document: Document) -> Bool { @verdict(document) 
 
 fn Clues.verdict(self, document: Document) -> Bool? { @allow(document) }
 
-pub fn Clues.expectation(self, document: Document) -> Expectation {
-  match @reference.mention(document) {
+// What the reference says about all the plausible documents, which shows its common words.
+pub type Survey {
+  document_count: Size,
+  hints: Map<Id, List<Hint>> = Map(),
+  documents_per_word: Map<Text, Int> = Map(),
+}
+
+pub fn Clues.survey(self, plausible: [Document]) -> Survey {
+  var survey = Survey { document_count: plausible.size }
+  for document in plausible {
+    hints = @reference.hints(document)
+    for hint in hints { survey.documents_per_word.increment(hint.word) }
+    if not hints.is_empty() { survey.hints[document.id] = hints }
+  }
+
+  survey
+}
+
+fn Survey.is_common(self, hint: Hint) -> Bool { @documents_per_word[hint.word] > most_per_word }
+
+fn Survey.fits_most(self, hint: Hint) -> Bool {
+  @documents_per_word[hint.word] > @document_count / 2
+}
+
+pub fn Clues.readings(self, document: Document, survey: Survey) -> Readings {
+  if @reference.quotes(document.id) {
+    quoted = @expectation(document, :whole_id)
+    return Readings { narrow: quoted, broad: quoted }
+  }
+
+  hints = survey.hints.get(document.id) else []
+  pointed = hints.filter(hint => not survey.is_common(hint))
+  narrow = if pointed.is_empty() and hints.any(hint => not survey.fits_most(hint)) {
+    Expectation { is_included: false, doubt: 1 }
+  } else {
+    @expectation(document, clearest(pointed))
+  }
+
+  Readings { narrow, broad: @expectation(document, clearest(hints)) }
+}
+
+fn Clues.expectation(self, document: Document, mention: Mention) -> Expectation {
+  match mention {
     :whole_id => Expectation { is_included: true, doubt: 4 }
     :number => Expectation { is_included: true, doubt: 3 }
     :fragment => Expectation { is_included: true, doubt: 1 }

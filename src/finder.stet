@@ -2,10 +2,11 @@
 //
 // A combination has documents of just one customer. For each customer the finder starts from the
 // documents that the reference mentions, and walks through the ways to depart from that: leaving
-// one of them out, or putting another in. It also tries runs of consecutive documents.
+// one of them out, or putting another in. It also tries runs of consecutive documents. If the
+// reference can be read in two ways for a customer, it does all that for each.
 part proofs/finder
 
-import ./clues { Clues, Expectation, fee_doubt, run_doubt }
+import ./clues { Clues, Expectation, Readings, Survey, fee_doubt, run_doubt }
 import ./combination { Combination, Line, line_for, lists_once, same_lines_are_equal }
 import ./documents { Cents, Document, Id, Payment }
 import ./runs { Run }
@@ -38,21 +39,17 @@ pub spec fn is_owed_by(
   }
 }
 
-data Candidate { line: Line, expected: Expectation }
+data Candidate {
+  line: Line,
+  expected: Expectation,
+  doubt_elsewhere: Int,  // what it adds to the combinations of other customers
+}
 
 fn Candidate.departure(self) -> Item {
   Item {
     amount: if @expected.is_included { -@line.cents } else { @line.cents },
     cost: @expected.doubt,
   }
-}
-
-fn Candidate.doubt_if_left_out(self) -> Int {
-  if @expected.is_included { @expected.doubt } else { 0 }
-}
-
-fn Candidate.doubt_if_put_in(self) -> Int {
-  if @expected.is_included { 0 } else { @expected.doubt }
 }
 
 // Somewhere left to look. Whatever it gives next will have this doubt.
@@ -72,9 +69,9 @@ fn Lead.rank(self) -> (Int, Int, Int, Int, Int) {
 pub type Finder {
   pub readonly paid: Cents,
   pub readonly candidate_count: Size,
-  customers: List<List<Candidate>>,  // Each customer's candidates, oldest first.
+  customers: List<List<Candidate>>,  // Each customer's candidates by each reading, oldest first.
   leads: Heap<Lead>,
-  given: List<Combination> = [],  // A run is found by a walk too, and mustn't be given twice.
+  given: List<Combination> = [],  // Several leads may find a match, and it's given once.
 }
 
 // Whether it has given that combination, or will before it's exhausted.
@@ -107,7 +104,8 @@ pub fn Finder.new(clues: Clues, documents: [Document]) -> Finder {
     if clues.accept(it) { plausible.has(it) }
   }
 
-  customers = by_customer(plausible, clues)
+  survey = clues.survey(plausible)
+  customers = by_customer(plausible, clues, survey)
   prove every wanted: Combination {
     every customer: Id {
       if is_owed_by(customer, wanted, clues, documents) {
@@ -128,8 +126,7 @@ pub fn Finder.new(clues: Clues, documents: [Document]) -> Finder {
   }
 
   // To choose one customer is to leave out whatever the reference mentions of the others'.
-  mentioned = customers.map(candidates => candidates.sum(it => it.doubt_if_left_out()))
-  all_mentioned = mentioned.sum()
+  all_mentioned = plausible.sum(it => clues.readings(it, survey).narrow.doubt_if_left_out())
   var leads = List<Lead>()
   for customer, candidates in customers {
     invariant every wanted: Combination {
@@ -140,9 +137,9 @@ pub fn Finder.new(clues: Clues, documents: [Document]) -> Finder {
       }
     }
 
-    doubt = all_mentioned - mentioned[customer]
+    doubt = all_mentioned - candidates.sum(it => it.doubt_elsewhere)
     leads.append(walk_leads(customer, candidates, clues.payment, doubt))
-    leads.append(run_leads(customer, candidates, clues.payment, all_mentioned))
+    leads.append(run_leads(customer, candidates, clues.payment, doubt))
   }
 
   Finder {
@@ -153,7 +150,7 @@ pub fn Finder.new(clues: Clues, documents: [Document]) -> Finder {
   }
 }
 
-fn by_customer(documents: [Document], clues: Clues) -> List<List<Candidate>> {
+fn by_customer(documents: [Document], clues: Clues, survey: Survey) -> List<List<Candidate>> {
   claim every document in documents {
     any candidates in result { has_all_of(document.customer, documents, candidates) }
   }
@@ -165,17 +162,31 @@ fn by_customer(documents: [Document], clues: Clues) -> List<List<Candidate>> {
   var customers = List<List<Candidate>>()
   groups = documents.group_by(document => document.customer)
   for customer, owed in groups {
-    candidates = owed.map(document => Candidate {
-      line: line_for(document),
-      expected: clues.expectation(document),
-    })
-
-    prove has_all_of(customer, documents, candidates)
-    prove has_only(customer, documents, candidates)
-    customers.push(candidates)
+    narrow = candidates_for(owed, clues, survey, it => it.narrow)
+    broad = candidates_for(owed, clues, survey, it => it.broad)
+    prove has_all_of(customer, documents, narrow)
+    prove has_only(customer, documents, narrow) and has_only(customer, documents, broad)
+    if broad != narrow { customers.push(broad) }
+    customers.push(narrow)
   }
 
   customers
+}
+
+fn candidates_for(
+  documents: [Document],
+  clues: Clues,
+  survey: Survey,
+  choose: fn(Readings) -> Expectation,
+) -> List<Candidate> {
+  documents.map(document => {
+    readings = clues.readings(document, survey)
+    Candidate {
+      line: line_for(document),
+      expected: choose(readings),
+      doubt_elsewhere: readings.narrow.doubt_if_left_out(),
+    }
+  })
 }
 
 // One walk for the combinations with no fee, and one for those with a fee.
@@ -213,20 +224,15 @@ fn walk_leads(customer: Size, candidates: [Candidate], payment: Payment, doubt: 
   leads
 }
 
-fn run_leads(
-  customer: Size,
-  candidates: [Candidate],
-  payment: Payment,
-  all_mentioned: Int,
-) -> List<Lead> {
-  mentioned = running_totals(candidates.map(it => it.doubt_if_left_out()))
-  unmentioned = running_totals(candidates.map(it => it.doubt_if_put_in()))
+fn run_leads(customer: Size, candidates: [Candidate], payment: Payment, doubt: Int) -> List<Lead> {
+  mentioned = running_totals(candidates.map(it => it.expected.doubt_if_left_out()))
+  unmentioned = running_totals(candidates.map(it => it.expected.doubt_if_put_in()))
   runs.matching(candidates.map(it => Int(it.line.cents)), payment.cents, payment.max_fee)
     .map(run => {
-      left_out = all_mentioned - (mentioned[run.end] - mentioned[run.start])
+      left_out = mentioned[candidates.size] - (mentioned[run.end] - mentioned[run.start])
       put_in = min(unmentioned[run.end] - unmentioned[run.start], run_doubt)
-      doubt = left_out + put_in + if run.fee > 0 { fee_doubt } else { 0 }
-      Lead { doubt, customer, source: :run(run) }
+      own = left_out + put_in + if run.fee > 0 { fee_doubt } else { 0 }
+      Lead { doubt: doubt + own, customer, source: :run(run) }
     })
 }
 

@@ -186,18 +186,21 @@ const shared_parts: List<(Text, Text)> = [
   ("202612-#", "Dec 2026"),
 ]
 
+// These end in no day or month, which would be a fragment of just one id.
+const first_serial = 5_050
+
 test "a word that fits every id doesn't push back the obvious match" (seed: u32) {
   var rng = random.new(seed)
   (style, extra) = shared_parts[rng.below(shared_parts.size)]
   documents = List.filled_by(12 + rng.below(30), i => {
-    id: Id = style.replace("#", "{5_000 + i}")
+    id: Id = style.replace("#", "{first_serial + i}")
     kind = if i % 10 == 9 { Kind.credit_note } else { Kind.invoice }
     Document { ..invoice(id, 1_000 * (1 + rng.below(90)), rng.below(100)), kind }
   })
 
   paid = documents.filter(it => it.kind is :invoice and rng.below(4) == 0)
   if paid.is_empty() { return }
-  numbers = paid.map(it => "{5_000 + (documents.find(it) else panic("it's one of them"))}")
+  numbers = paid.map(it => "{first_serial + (documents.find(it) else panic("it's one of them"))}")
 
   // The payer may forget one of the numbers, and the bank may take a fee.
   reference = numbers[rng.below(2)..].join(" and ")

@@ -9,6 +9,19 @@ pub type Mention =
   | fragment  // "41", as in a list, or "104", as when a bank cuts the reference short
   | absent
 
+// A word of a reference that's one of a document's numbers, or else a fragment of one.
+pub data Hint { word: Text, is_whole: Bool }
+
+pub fn clearest(hints: [Hint]) -> Mention {
+  if hints.is_empty() {
+    :absent
+  } else if hints.any(it => it.is_whole) {
+    :number
+  } else {
+    :fragment
+  }
+}
+
 // One of the client's documents, which a reference may quote even if it's settled.
 pub data Issued { id: Id, is_settled: Bool = false }
 
@@ -59,8 +72,18 @@ pub spec fn Reference.quotes_only_others(self, id: Id) -> Bool {
 pub fn Reference.mention(self, document: Document) -> Mention {
   claim if @quotes_only_others(document.id) { result is :fragment | :absent }
 
-  if @quoted.has(document.id) { return :whole_id }
-  if @unquoted.is_empty() and @possible_ends.is_empty() { return :absent }
+  if @quotes(document.id) { :whole_id } else { clearest(@hints(document)) }
+}
+
+pub fn Reference.quotes(self, id: Id) -> Bool { @quoted.has(id) }
+
+// The words that fit a document, other than those that quote an id. Each is listed once.
+pub fn Reference.hints(self, document: Document) -> List<Hint> {
+  claim if @unquoted.is_empty() {
+    every it in result { not it.is_whole }
+  }
+
+  if @unquoted.is_empty() and @possible_ends.is_empty() { return [] }
 
   // A year in an id is shared by all of that year's documents, so it points to none of them.
   parts = words_of(document.id)
@@ -77,13 +100,21 @@ pub fn Reference.mention(self, document: Document) -> Mention {
     numbers.retain(number => not @is_quoted_part(number))
   }
 
-  if numbers.any(number => words.any(word => is_same_word(word, number))) { return :number }
-  if numbers.any(number => words.any(word => is_fragment(word, number))) { return :fragment }
-  if numbers.any(number => @possible_ends.any(word => word != number and is_end(word, number))) {
-    return :fragment
+  var hints = List<Hint>()
+  for word in words {
+    is_whole = numbers.any(number => is_same_word(word, number))
+    if is_whole or numbers.any(number => is_fragment(word, number)) {
+      hints.push_unique(Hint { word, is_whole })
+    }
   }
 
-  :absent
+  for word in @possible_ends {
+    if numbers.any(number => word != number and is_end(word, number)) {
+      hints.push_unique(Hint { word, is_whole: false })
+    }
+  }
+
+  hints
 }
 
 // A payer may quote a document that the client hasn't added. To 26-1041, "26-1099" is such an id,
