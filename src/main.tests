@@ -563,6 +563,17 @@ test "an invoice that's dated after the payment is suggested only if it's the on
   })
 }
 
+test "digits in another script tell ids apart, and may be quoted in either" {
+  with_server(() => {
+    sign_in("desk")
+    expect send("desk", add([("INV-١٠٤١", 10_000), ("INV-١٠٤٢", 20_000), ("INV-١٠٤٣", 30_000)]))
+      == ["ok"]
+    add_later_invoice("INV-١٠٤٤")
+    expect ranking("P", 30_000, each("INV-١٠٤٣", "INV-1043", "INV-१०४३"))
+      == ["INV-١٠٤٣ (0)", "INV-١٠٤١+INV-١٠٤٢ (7)", "P ambiguous"]
+  })
+}
+
 test "quoting an invoice that's settled mentions no other, also after a restart" {
   with_numbering("26-10#", () => {
     add_later_invoice(each("26-1046", "27-1043"))
