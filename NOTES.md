@@ -25,7 +25,7 @@
 - Whatever a request withdraws or settles on its own connection is sent before its reply. Other connections hear just afterward, so one may briefly show a suggestion that can no longer be confirmed.
 - Of two identical confirmations, the second gets `already_settled`.
 - Adding a document again with the same details does nothing, even if it's settled. With other details it's a `conflict`. Removing one that isn't there does nothing.
-- A client's invoices and credit notes share one set of ids. Ids and customers' names are compared byte for byte, but a reference is read without regard to case, punctuation or leading zeros.
+- A client's invoices and credit notes share one set of ids. Ids and customers' names are compared byte for byte, but a reference is read without regard to case, punctuation, leading zeros or the script of its digits.
 - A document's own year doesn't count as one of its numbers, unless its id has no other. The same goes for a number that it shares with a quoted id, such as the 26 of `26-1025/26`.
 - If the client has an open document 42, then `1041/42` quotes that, and not 1042. Once it's settled, the 42 may be the end of 1042 again.
 - Searching for a settled payment's id with another amount or date is a `conflict`.

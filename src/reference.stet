@@ -147,12 +147,18 @@ pub fn lookup_pieces(text: Str) -> List<Text> {
 }
 
 // Splits text into runs of letters and runs of digits, without case, and drops everything else.
+// Digits of any script become ASCII ones.
 fn words_of(text: Str) -> List<Text> {
   var spaced = "", was_digit = false
   for char in unicode.fold_full(unicode.nfkc(text)).chars {
-    if char.is_digit() != was_digit { spaced.push(' ') }
-    was_digit = char.is_digit()
-    spaced.push_char(if char.is_digit() or unicode.is_letter(char) { char } else { ' ' })
+    digit = unicode.digit_value(char)
+    if (digit is not none) != was_digit { spaced.push(' ') }
+    was_digit = digit is not none
+    if digit is some(value) {
+      spaced.add_int(value)
+    } else {
+      spaced.push_char(if unicode.is_letter(char) { char } else { ' ' })
+    }
   }
 
   spaced.words().map(word => copy word)
