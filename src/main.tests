@@ -563,6 +563,13 @@ test "an invoice that's dated after the payment is suggested only if it's the on
   })
 }
 
+test "an id that's quoted as it's printed doesn't also quote one with the same digits" {
+  with_numbering("10#", () => {
+    add_later_invoice(each("104-3", "01043"))
+    expect ranking("P", 30_000, "1043") == ["1043 (0)", "1041+1042 (7)", "P ambiguous"]
+  })
+}
+
 test "digits in another script tell ids apart, and may be quoted in either" {
   with_server(() => {
     sign_in("desk")
