@@ -146,6 +146,22 @@ test "looking up a reference's ids finds all that it spells, and only in that bo
   }
 }
 
+test "an id that's typed as it's printed mentions just its own document" (seed: u32) {
+  var rng = random.new(seed)
+  numbers: List<Text> = ["1", "01", "2", "11", "12", "012", "112"]
+  ids = Set.of(List.filled_by(20, _ => {
+    List.filled_by(1 + rng.below(3), _ => numbers[rng.below(numbers.size)]).join("-")
+  }))
+
+  prefix = ["", "INV-"][rng.below(2)]
+  documents = ids.keys().map(id => invoice("{prefix}{id}", 100))
+  for quoted in documents {
+    reference = Reference(quoted.id, issued(documents))
+    expect documents.filter(it => reference.mention(it) is not :absent).map(it => it.id)
+      == [quoted.id]
+  }
+}
+
 fn random_text(edit rng: random.Rng, max_size: Int) -> Text {
   List
     .filled_by(1 + rng.below(max_size), _ => ["0", "1", "2", "a", "A", "-"][rng.below(6)])
