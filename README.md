@@ -88,7 +88,7 @@ A reference is read from the left, and at each place **the longest of the client
 
 If a reference is just the ids of some of a customer's open documents, and they add up to the payment exactly, that match comes first. The limit is where the ids can be read in another way:
 - An id and what follows it may spell a longer id. If the client has 1041-1, then `1041 1` is that, and not 1041 and 1.
-- Ids that differ only in case, punctuation or leading zeros, such as A-01 and a1, may be taken as quoted together.
+- Ids with the very same letters and numbers, such as A-1 and a1, are quoted together. Those that differ in leading zeros or in how their digits are split, such as 1041, 01041 and 104-1, are told apart only if one is typed exactly.
 - An id with no letter or digit can't be quoted.
 
 An id that the client hasn't added can only be told by its form. `26-1099` doesn't mention 26-1041, since they differ in just one number, which has the same length in both and at least three digits. That isn't tried on ids whose numbers are all of one length, such as 7001-1041, where it would hide a list of numbers. Any other unknown id is read as numbers, and mentions the documents that have them.

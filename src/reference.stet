@@ -50,8 +50,12 @@ pub fn Reference.new(text: Str, issued: [Issued]) -> Reference {
     }
 
     if not stretch.is_empty() { reference.unquoted.push(replace(edit stretch, [])) }
+
+    // "1041" may be 104-1 without its hyphen, but not if the client has 1041 itself.
+    typed = words[at..at + longest]
+    is_exact = ids.any(parts => parts == typed)
     for i, it in issued {
-      if lengths[i] < longest { continue }
+      if lengths[i] < longest or (is_exact and ids[i] != typed) { continue }
       reference.quoted.add(it.id)
       for part in ids[i] { reference.quoted_parts.add(without_zeros(part)) }
       if it.is_settled and longest == 1 { reference.possible_ends.push(words[at]) }

@@ -80,7 +80,11 @@ test "a reference that can be read in two ways quotes the longest id, from the l
   expect mention_beside("1041", open("1041-1"), "1041-1 1041") == :whole_id
   expect mention_beside("1041-1", open("1041"), "1041") == :absent
   expect mention_beside("1042/26", open("26-1042"), "26-1042 26-1042") == :absent
-  expect mention_beside("A-01", open("a1"), "a1") == :whole_id
+}
+
+test "ids that differ only in zeros are quoted together, unless one is typed exactly" {
+  expect mention_beside("A-01", open("a1"), "a001") == :whole_id
+  expect mention_beside("A-01", open("a1"), "a1") == :absent
 }
 
 test "the end of a shortened list is an open document's id, but not just a settled one's" {
