@@ -1,12 +1,15 @@
 #!/usr/bin/env python3
 """Runs the built server at its limits, where a simulation can't show time or memory."""
+import contextlib
 import json
 import os
 import random
 import socket
 import statistics
 import subprocess
+import threading
 import time
+from concurrent.futures import ThreadPoolExecutor
 
 TOKEN = "0123456789abcdef"
 PORT = int(os.environ["PORT"])
@@ -75,6 +78,29 @@ def busy_desk(searches):
         desk.search(f"hard {i}", 800_500)
         desk.expect_ok()
     return desk
+
+
+@contextlib.contextmanager
+def nobody_is_held_up():
+    """Has another connection send requests all the while, and fails if one has a long wait."""
+    bystander, done = Desk("bystander"), threading.Event()
+
+    def longest_wait():
+        longest = 0
+        while not done.wait(0.02):
+            start = time.monotonic()
+            bystander.send("cancel", payment_id="P")
+            assert bystander.receive()["code"] == "not_found"
+            longest = max(longest, time.monotonic() - start)
+        return longest
+
+    with ThreadPoolExecutor() as pool:
+        wait = pool.submit(longest_wait)
+        try:
+            yield
+        finally:
+            done.set()
+    assert wait.result() < 3, f"another connection waited {wait.result():.1f} s"
 
 
 def hard_searches_hold_up_nothing():
@@ -185,6 +211,15 @@ def the_most_suggestions():
         assert desk.next_of("status")["status"] == "too_many"
 
 
+def the_most_alike_suggestions():
+    """1,000 suggestions of 2,001 invoices, which differ only in the last."""
+    desk = Desk("alike")
+    desk.add([invoice(i, 10**6 if i < 2000 else 1) for i in range(3001)])
+    with nobody_is_held_up():
+        desk.search("P", 2000 * 10**6 + 1, max_suggestions=1000)
+        assert desk.next_of("status")["status"] == "too_many"
+
+
 def a_hundred_connections_race():
     desks = [Desk("race") for _ in range(100)]
     desks[0].add([invoice(1, 500)])
@@ -212,6 +247,7 @@ CHECKS = [
     the_largest_combination,
     the_most_quoted_ids,
     the_most_suggestions,
+    the_most_alike_suggestions,
     a_month_end_at_the_limits,
 ]
 
