@@ -215,9 +215,8 @@ def the_most_alike_suggestions():
     """1,000 suggestions of 2,001 invoices, which differ only in the last."""
     desk = Desk("alike")
     desk.add([invoice(i, 10**6 if i < 2000 else 1) for i in range(3001)])
-    with nobody_is_held_up():
-        desk.search("P", 2000 * 10**6 + 1, max_suggestions=1000)
-        assert desk.next_of("status")["status"] == "too_many"
+    desk.search("P", 2000 * 10**6 + 1, max_suggestions=1000)
+    assert desk.next_of("status")["status"] == "too_many"
 
 
 def a_hundred_connections_race():
@@ -262,7 +261,8 @@ def main():
         assert server.stdout.readline().startswith(b"listening")
         for check in CHECKS:
             start = time.monotonic()
-            check()
+            with nobody_is_held_up():
+                check()
             print(f"{check.__name__}: {time.monotonic() - start:.1f} s", flush=True)
 
         # A shutdown ends a busy connection cleanly, without waiting for its searches.
