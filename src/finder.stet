@@ -71,7 +71,7 @@ pub type Finder {
   pub readonly candidate_count: Size,
   customers: List<List<Candidate>>,  // Each customer's candidates by each reading, oldest first.
   leads: Heap<Lead>,
-  given: List<Combination> = [],  // Several leads may find a match, and it's given once.
+  given: Set<Combination> = Set(),  // Several leads may find a match, and it's given once.
 }
 
 // Whether it has given that combination, or will before it's exhausted.
@@ -292,7 +292,7 @@ pub fn Finder.next(edit self, edit steps: Int) -> Match? {
     }
 
     if @has_given(combination) { continue }
-    @given.push(combination)
+    @given.add(combination)
     return Match { combination, doubt }
   }
 
