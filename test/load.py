@@ -203,6 +203,16 @@ def the_most_quoted_ids():
     desk.expect_ok()
 
 
+def the_longest_catching_up():
+    """Invoices that are dated after the payments, so each is tried against each long reference."""
+    desk = Desk("next month")
+    for i in range(400):
+        desk.search(f"P{i}", 100, reference=" ".join(str(50_000 + n) for n in range(160)))
+        desk.expect_ok()
+    desk.send("add", documents=[{**invoice(i, 100), "date": "2027-03-02"} for i in range(10_000)])
+    desk.expect_ok()
+
+
 def the_most_suggestions():
     desk = Desk("subscriptions")
     desk.add([invoice(i, 9900) for i in range(10_000)])
@@ -245,6 +255,7 @@ CHECKS = [
     a_line_that_is_too_long,
     the_largest_combination,
     the_most_quoted_ids,
+    the_longest_catching_up,
     the_most_suggestions,
     the_most_alike_suggestions,
     a_month_end_at_the_limits,
