@@ -203,13 +203,25 @@ pub fn Desk.is_behind(self, state: State) -> Bool {
   @folders.any((client, folder) => folder.revision != state.revision(@book(client)))
 }
 
-pub fn Desk.catch_up(edit self, state: State) -> List<Notice> {
-  claim not @is_behind(state)
-  claim if (old self).tracks(state) { @tracks(state) }
+pub data Canceled {}
+
+pub fn no_pause() {}
+
+// This can take seconds, so it calls `pause` before each search, to let other connections run. If
+// that fails, the desk is left partway, and has to be dropped.
+pub fn Desk.catch_up(
+  edit self,
+  state: State,
+  pause: fn() fails Canceled = no_pause,
+) -> List<Notice> {
+  claim if succeeds { not @is_behind(state) }
+  claim if succeeds and (old self).tracks(state) { @tracks(state) }
 
   // **The accountant is told of all that a change takes away.**
   claim every name: SearchName {
-    if (old self).search(name) is some(was) { is_reported(name, was, @search(name), result) }
+    if succeeds and (old self).search(name) is some(was) {
+      is_reported(name, was, @search(name), result)
+    }
   }
 
   var notices = List<Notice>()
@@ -223,18 +235,25 @@ pub fn Desk.catch_up(edit self, state: State) -> List<Notice> {
     invariant every id, it in @folders { _rest.has(id) or it.revision == state.revision(@book(id)) }
     invariant if (old self).tracks(state) { @tracks(state) }
 
-    notices.append(folder.catch_up(state, Book { accountant: @accountant, client }))
+    notices.append(folder.catch_up(state, Book { accountant: @accountant, client }, pause))
   }
 
   @folders.retain((_, folder) => not folder.searches.is_empty())
   notices
 }
 
-fn Folder.catch_up(edit self, state: State, book: Book) -> List<Notice> {
+fn Folder.catch_up(
+  edit self,
+  state: State,
+  book: Book,
+  pause: fn() fails Canceled,
+) -> List<Notice> {
   claim @revision == state.revision(book)
-  claim if state.is_valid() and (old self).tracks(state, book) { @tracks(state, book) }
+  claim if succeeds and state.is_valid() and (old self).tracks(state, book) { @tracks(state, book) }
   claim every name: SearchName {
-    if name.client == book.client and (old @searches).get(name.payment_id) is some(was) {
+    if succeeds
+        and name.client == book.client
+        and (old @searches).get(name.payment_id) is some(was) {
       is_reported(name, was, @searches.get(name.payment_id), result)
     }
   }
@@ -277,6 +296,7 @@ fn Folder.catch_up(edit self, state: State, book: Book) -> List<Notice> {
       }
     }
 
+    pause()
     name = SearchName { client: book.client, payment_id }
     if state.settlement(book, payment_id) is some(settlement) {
       notices.push(:settled(name, settlement.combination))

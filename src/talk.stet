@@ -7,7 +7,7 @@ import server/config
 import server/listener
 import server/rules
 import server/saved_state
-import ./desk { Desk, Notice, SearchName }
+import ./desk { Canceled, Desk, Notice, SearchName }
 import ./protocol { Message, Request }
 import ./refusal { Refusal }
 import ./state { State, database }
@@ -15,6 +15,9 @@ import ./state { State, database }
 const max_hello_size = 1 << 10
 const max_line_size = 1 << 20
 const max_unread_requests = 4 << 20  // in bytes, for a client that sends many before it reads
+
+// Long enough that a stream of small changes doesn't keep a desk behind, and without turns.
+const max_time_without_pause = 250ms
 
 pub const options: listener.Options = listener.Options {
   request_read_timeout: 30s,
@@ -46,9 +49,11 @@ pub fn handle_connection(edit connection: listener.Connection, tokens: config.To
   connection.idle_timeout = forever  // She may think for hours. TCP keepalive drops a dead peer.
   var desk = Desk(accountant)
   loop {
-    // Nothing waits between these two, so a search never suggests what's known to have gone.
-    var notices = desk.catch_up(database.state())
-    notices.append(desk.work())
+    var notices = catch_up(edit desk)
+
+    // Nothing waits between the test and the turn, so a search never suggests what's known to have
+    // gone.
+    if not desk.is_behind(database.state()) { notices.append(desk.work()) }
     send(edit connection, notices.map(notice => protocol.message_for(notice)))
 
     line = next_line(edit connection, desk) else continue
@@ -57,6 +62,18 @@ pub fn handle_connection(edit connection: listener.Connection, tokens: config.To
 }
 
 spec fn is_signed_in(accountant: Text) -> Bool { last sign_in returned name and name == accountant }
+
+// If this takes long, other connections run meanwhile, so the desk may be behind again afterward.
+fn catch_up(edit desk: Desk) -> List<Notice> {
+  start = Clock.monotonic()
+  desk.catch_up(database.state(), () => {
+    if Clock.monotonic() - start > max_time_without_pause and not tasks.yield_now() {
+      fail Canceled {}
+    }
+  }) catch _ {
+    fail listener.EndReason.aborted
+  }
+}
 
 fn send(edit connection: listener.Connection, messages: [Message]) {
   if messages.is_empty() { return }
@@ -89,7 +106,7 @@ fn sign_in(socket: net.Conn, line: [u8], tokens: config.Tokens) -> Text {
 fn respond(edit desk: Desk, line: [u8]) -> List<Message> {
   var notices = List<Notice>()
   reply = reply_to(edit desk, line, edit notices)
-  notices.append(desk.catch_up(database.state()))
+  notices.append(catch_up(edit desk))
   notices.map(notice => protocol.message_for(notice)) + [reply]
 }
 
