@@ -61,6 +61,22 @@ test "a search with few candidates doesn't wait for room, however many turns it 
   expect desk.run(500) == ["few no_match"]
 }
 
+// Ten invoices of one customer, and a payment that takes a few hundred steps to rule out.
+fn add_medium(edit state: State, desk: Desk) -> Payment {
+  few = List.filled_by(10, i => invoice("F{i}", 1_000 * i + 1, customer: "Few"))
+  state.add(desk.book("acme"), few)
+  Payment { ..payment_of(9_500, id: "medium"), customer: "Few" }
+}
+
+test "a search that needs room doesn't wait for a hard one to end" {
+  var state = hard_book(), desk = Desk("ann", Limits { steps_per_turn: 100, candidates: 40 })
+  medium = add_medium(edit state, desk)
+  desk.open(state, "acme", payment_of(400_500, id: "hard"), 20)
+  expect desk.run(1_000).is_empty()
+  desk.open(state, "acme", medium, 20)
+  expect desk.run(50) == ["medium no_match"]
+}
+
 // Opens twenty hard searches and then `last`, and lets each work for some turns.
 fn desk_behind_hard_ones(state: State, last: Payment, candidates: Size) -> Desk {
   var desk = Desk("ann", Limits { steps_per_turn: 100, candidates })
