@@ -1,3 +1,4 @@
+import random
 import ./samples { invoice, payment_of }
 
 fn state_with(documents: [Document]) -> State {
@@ -75,6 +76,31 @@ test "a search that needs room doesn't wait for a hard one to end" {
   expect desk.run(1_000).is_empty()
   desk.open(state, "acme", medium, 20)
   expect desk.run(50) == ["medium no_match"]
+}
+
+test "however little room there is, an easier search ends first, and the hard ones end too" (
+  seed: u32,
+) {
+  var rng = random.new(seed), state = hard_book()
+  limits = Limits { steps_per_turn: 100, steps_per_search: 30_000, candidates: 1 + rng.below(200) }
+  var desk = Desk("ann", limits), ended = List<Text>()
+  medium = add_medium(edit state, desk)
+  hard = List.filled_by(1 + rng.below(5), i => payment_of(400_500, id: "hard {i}"))
+  var payments = copy hard
+  payments.insert(rng.below(hard.size + 1), medium)
+  for payment in payments {
+    desk.open(state, "acme", payment, 20)
+    ended.append(desk.run(rng.below(30)))
+  }
+
+  // That's enough turns for each to do its work twice. The last to begin may overfill the desk.
+  for _ in 0..600 * payments.size {
+    ended.append(desk.run(1))
+    expect desk.sum_over_searches(search => search.candidates_held()) < limits.candidates + 50
+  }
+
+  expect ended[0] == "medium no_match"
+  expect ended[1..].sorted() == hard.map(it => "{it.id} gave_up")
 }
 
 // Opens twenty hard searches and then `last`, and lets each work for some turns.
