@@ -7,7 +7,6 @@
 - **Are there several currencies?** Each client is taken to have one. Give a client a second name for a second currency.
 - **Does `INV-1041` still mention CN-1041, INV-2025-1041 or INV-10410?** Not if the client has INV-1041 itself. Answers for such ids were to stay as they were, but here that would break rules 8 and 9.
 - **Can rule 9 hold for an id that the client never added?** Only where its form gives it away, as README.md says. Otherwise it can't be told from a list of numbers, which has to be recognized.
-- **How far does rule 5 go when hard searches fill a connection's memory?** Every search still gets its first turn, and one with up to 500 plausible documents carries on. A larger one then waits until hard ones end. Putting a hard one aside instead would throw its work away.
 
 ## What must always hold
 1. Every suggestion adds up to my payment to the cent, with any fee shown separately.

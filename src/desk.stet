@@ -20,6 +20,10 @@ pub data Limits {
   candidates: Size = 500_000,
 }
 
+// A running search gives up its room once it has done this many times as much as one that's
+// waiting. With less, hard searches would keep throwing each other's work away.
+const max_lead = 16
+
 pub data SearchName { client: Id, payment_id: Id }
 
 // A search is closed once its payment is settled, by this connection or another.
@@ -116,10 +120,43 @@ fn Desk.has_room(self) -> Bool {
   @sum_over_searches(search => search.candidates_held()) < @limits.candidates
 }
 
+fn is_small(search: Search, limits: Limits) -> Bool {
+  search.steps_taken > 0 and search.candidate_count * limits.searches <= limits.candidates
+}
+
 fn needs_room(search: Search, limits: Limits) -> Bool {
-  is_small =
-    search.steps_taken > 0 and search.candidate_count * limits.searches <= limits.candidates
-  not search.is_running() and not is_small
+  not search.is_running() and not is_small(search, limits)
+}
+
+data Occupant { name: SearchName, steps_taken: Int }
+
+// Of the running searches that needed room, the one that has done the most.
+fn Desk.longest_occupant(self) -> Occupant? {
+  var longest: Occupant? = none
+  for client, folder in @folders {
+    for payment_id, search in folder.searches {
+      if not search.is_running() or is_small(search, @limits) { continue }
+      if search.steps_taken > (longest?.steps_taken else 0) {
+        longest = Occupant {
+          name: SearchName { client, payment_id },
+          steps_taken: search.steps_taken,
+        }
+      }
+    }
+  }
+
+  longest
+}
+
+fn Desk.make_room(edit self) {
+  claim every state: State {
+    if (old self).tracks(state) { @tracks(state) }
+  }
+
+  Occupant { name, .. } = @longest_occupant() else panic("a running search is far ahead")
+  edit folder = @folders.get(name.client) else panic("a running search is open")
+  edit search = folder.searches.get(name.payment_id) else panic("a running search is open")
+  search.put_aside()
 }
 
 // The lowest goes next. That's the search that has done the least, so every payment gets its
@@ -132,11 +169,13 @@ fn Desk.place_in_line(self, search: Search) -> (Int, Int, Int) {
 
 fn Desk.whose_turn(self) -> SearchName? {
   has_room = @has_room()
+  most_steps = if has_room { 0 } else { @longest_occupant()?.steps_taken else 0 }
   var chosen: SearchName? = none, first_place = (Int.max_value(), 0, 0)
   for client, folder in @folders {
     for payment_id, search in folder.searches {
       if search.status() is not :searching { continue }
-      can_work = has_room or not needs_room(search, @limits) or search.steps_taken == 0
+      can_work =
+        has_room or not needs_room(search, @limits) or search.steps_taken <= most_steps / max_lead
       if can_work and @place_in_line(search) < first_place {
         chosen = SearchName { client, payment_id }
         first_place = @place_in_line(search)
@@ -147,7 +186,7 @@ fn Desk.whose_turn(self) -> SearchName? {
   chosen
 }
 
-// Gives one search a turn.
+// Gives one search a turn, or makes room for it.
 pub fn Desk.work(edit self) -> List<Notice> {
   claim every state: State {
     if (old self).tracks(state) { @tracks(state) }
@@ -172,8 +211,11 @@ pub fn Desk.work(edit self) -> List<Notice> {
   edit search = folder.searches.get(name.payment_id) else panic("the turn went to an open search")
   events = if has_room or not needs_room(search, @limits) {
     search.advance(folder.documents, @limits.steps_per_turn)
-  } else {
+  } else if search.steps_taken == 0 {
     search.take_first_look(folder.documents, @limits.steps_per_turn)
+  } else {
+    @make_room()
+    return []
   }
 
   prove every state: State {

@@ -41,14 +41,14 @@ test "a hard search doesn't hold up an easy one, and gives up in the end" {
   expect not desk.has_work()
 }
 
-test "a search that has no room gives its obvious match at once, and goes on when another ends" {
+test "a search that has no room gives its obvious match at once, and goes on later" {
   var desk = desk_with_hard_then_easy(Limits { candidates: 40 })
   desk.open(State(), "acme", payment_of(117_004, "I39 I38 I37 I3", id: "long"), 1_000)
   expect desk.run(2) == ["easy unique"]
   expect desk.work().first() is some(:progress(_, :suggested(first)))
     and first.combination.ids() == ["I3", "I37", "I38", "I39"]
   expect desk.sum_over_searches(search => search.candidates_held()) == 40
-  expect desk.run(1_000) == ["hard gave_up", "long gave_up"]
+  expect desk.run(1_000) == ["long gave_up", "hard gave_up"]
 }
 
 test "a search with few candidates doesn't wait for room, however many turns it needs" {

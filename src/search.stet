@@ -49,7 +49,8 @@ pub type Search {
   max_suggestions: SuggestionLimit,
   max_steps: Int,
   phase: Phase = :waiting,
-  pub readonly steps_taken: Int = 0,       // since it last began
+  pub readonly steps_taken: Int = 0,       // since a change last sent it back
+  steps_lost: Int = 0,                     // how many of those were before it was last put aside
   pub readonly candidate_count: Size = 0,  // when it last gathered them
   // the most that it did before a change sent it back, in steps
   pub readonly earlier_work: Int = 0,
@@ -167,12 +168,11 @@ pub fn Search.advance(edit self, documents: [Document], steps: Int) -> List<Even
   @steps_taken += steps - steps_left
   if next is some(found) { return @suggest(found) }
   if is_exhausted { return @stop(:finished) }
-  if @steps_taken >= @max_steps { return @stop(:gave_up) }
+  if @steps_taken - @steps_lost >= @max_steps { return @stop(:gave_up) }
   []
 }
 
-// Finds the matches that take no more than `steps`, and then frees the finder's memory. If that
-// doesn't end the search, it has to begin again later.
+// Finds the matches that take no more than `steps`, and then puts the search aside.
 pub fn Search.take_first_look(edit self, documents: [Document], steps: Int) -> List<Event> {
   claim every event in result { @is_true(event) }
   claim if (old self).is_right_about(documents) {
@@ -186,8 +186,20 @@ pub fn Search.take_first_look(edit self, documents: [Document], steps: Int) -> L
     events.append(@advance(documents, steps - @steps_taken))
   }
 
-  if @is_running() { @phase = :waiting }
+  @put_aside()
   events
+}
+
+// Frees the finder's memory. The search keeps its suggestions and its place in line, but has to do
+// its work again.
+pub fn Search.put_aside(edit self) {
+  claim every documents: List<Document> {
+    if (old self).is_right_about(documents) { @is_right_about(documents) }
+  }
+
+  if not @is_running() { return }
+  @phase = :waiting
+  @steps_lost = @steps_taken
 }
 
 fn Search.suggest(edit self, found: Match) -> List<Event> {
@@ -315,6 +327,7 @@ pub fn Search.adjust(
     @earlier_work = if has_gained and has_new_meaning { 0 } else { max(@earlier_work, work) }
     @phase = :waiting
     @steps_taken = 0
+    @steps_lost = 0
   }
 
   if @status() != status_before { events.push(:status(@status())) }
