@@ -26,9 +26,13 @@ fn model_doubt(chosen: [Document], documents: [Document], payment: Payment) -> I
   })
 
   unmentioned = chosen.filter(it => not model.is_mentioned(it, payment))
-  var put_in = unmentioned.sum(it => if it.date >= day(10) { 2 } else { 3 })
+  var put_in = doubt_by_age(unmentioned)
   if is_run(chosen, documents, payment) { put_in = min(put_in, 3) }
   4 * left_out + put_in + if model.fee_for(chosen, payment) > 0 { 4 } else { 0 }
+}
+
+fn doubt_by_age(documents: [Document]) -> Int {
+  documents.sum(it => if it.date >= day(10) { 2 } else { 3 })
 }
 
 fn is_run(chosen: [Document], documents: [Document], payment: Payment) -> Bool {
@@ -224,4 +228,38 @@ test "a number that fits many documents may still mean all of them, or one of th
   expect first_matches(documents, payment_of(500, "contract 1041"), 1)
     == ["1041-1 1041-2 1041-3 1041-4 1041-5"]
   expect first_matches(documents, payment_of(100, "contract 1041"), 1) == ["1041-1"]
+}
+
+// README.md's rules, for a reference whose only number is the 77 that some of the ids begin with.
+fn model_doubt_of_77(chosen: [Document], documents: [Document], payment: Payment) -> Int {
+  fitted = documents.filter(it => it.id.starts_with("77"))
+  is_common = fitted.size > 3
+  most_put_in = if is_run(chosen, documents, payment) { 3 } else { Int.max_value() }
+  left_out = fitted.count(it => {
+    not chosen.has(it) and (it.customer == chosen[0].customer or not is_common)
+  })
+
+  others = doubt_by_age(chosen.filter(it => not fitted.has(it)))
+  if_all_are_meant = 3 * left_out + min(others, most_put_in)
+  if not is_common { return if_all_are_meant }
+  picked = chosen.filter(it => fitted.has(it))
+  own = if 2 * fitted.size > documents.size { doubt_by_age(picked) } else { Int(picked.size) }
+  min(if_all_are_meant, min(others + own, most_put_in))
+}
+
+test "with a word that may be common, it finds what brute force does, in order of doubt" (
+  seed: u32,
+) {
+  var rng = random.new(seed)
+  documents = List.filled_by(6 + rng.below(5), i => {
+    id: Id = "{[77, 88][rng.below(2)]}-{100 + i}"
+    Document { ..model.random_document(edit rng, i), id, date: day(rng.below(30)) }
+  })
+
+  payment = payment_of(1 + rng.below(30), "order 77")
+  found = find(documents, payment, 1_000)
+  expected = model.all_matches(documents, payment)
+    .map(chosen => (model_doubt_of_77(chosen, documents, payment), model.ids_of(chosen)))
+  expect found.map(it => it.doubt).is_sorted()
+  expect found.map(it => (it.doubt, it.combination.ids())).sorted() == expected.sorted()
 }
