@@ -55,6 +55,9 @@ pub fn Desk.open(
   max_suggestions: SuggestionLimit,
 ) -> ignorable List<Notice> {
   claim if (old self).tracks(state) { @tracks(state) }
+  claim if succeeds {
+    every notice in result { is_as_saved(notice, state, @accountant) }
+  }
 
   if @folders.get(client) is some(folder) and folder.searches.has(payment.id) {
     fail Refusal(:conflict, "a search for {payment.id} is already open")
@@ -203,7 +206,7 @@ pub fn Desk.work(edit self) -> List<Notice> {
     }
   }
 
-  claim every notice in result { @has_status_of(notice) }
+  claim every notice in result { @has_status_of(notice) and notice is :progress(_, _) }
 
   name = @whose_turn() else return []
   has_room = @has_room()
@@ -259,6 +262,10 @@ pub fn Desk.catch_up(
   claim if succeeds { not @is_behind(state) }
   claim if succeeds and (old self).tracks(state) { @tracks(state) }
 
+  claim if succeeds {
+    every notice in result { is_as_saved(notice, state, @accountant) }
+  }
+
   // **The accountant is told of all that a change takes away.**
   claim every name: SearchName {
     if succeeds and (old self).search(name) is some(was) {
@@ -291,6 +298,10 @@ fn Folder.catch_up(
   pause: fn() fails Canceled,
 ) -> List<Notice> {
   claim @revision == state.revision(book)
+  claim if succeeds {
+    every notice in result { is_as_saved(notice, state, book.accountant) }
+  }
+
   claim if succeeds and state.is_valid() and (old self).tracks(state, book) { @tracks(state, book) }
   claim every name: SearchName {
     if succeeds

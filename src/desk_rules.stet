@@ -120,6 +120,14 @@ spec fn is_reported(name: SearchName, before: Search, after: Search?, notices: [
   has_ended(name, notices) or (after is some(now) and has_news(name, before, now, notices))
 }
 
+// **A payment is only reported as settled if it is, and by those documents.**
+spec fn is_as_saved(notice: Notice, state: State, accountant: Text) -> Bool {
+  if notice is :settled(name, combination) {
+    state.settlement(Book { accountant, client: name.client }, name.payment_id) is some(saved)
+      and saved.combination == combination
+  }
+}
+
 spec fn has_ended(name: SearchName, notices: [Notice]) -> Bool {
   any notice in notices { notice is :settled(it, _) and it == name }
 }

@@ -268,12 +268,20 @@ spec fn State.differs_only_in(self, book: Book, before: State) -> Bool {
 
 fn State.mark_changed(edit self, book: Book) { @revisions.put(book.name(), @revision(book) + 1) }
 
+spec fn State.has_document(self, book: Book, document: Document) -> Bool {
+  @entries.row(book.key(document.id)) is some(entry) and entry.document == document
+}
+
 // Adds the documents that are new. Sending one again does nothing, so a retry is safe.
 pub fn State.add(edit self, book: Book, documents: [Document], quotas: Quotas = Quotas {}) {
   claim @differs_only_in(book, old self)
+  claim if succeeds {
+    every it in documents { @has_document(book, it) }
+  }
 
   @mark_changed(book)
-  for document in documents {
+  for at, document in documents {
+    invariant every it in documents[..at] { @has_document(book, it) }
     invariant @keeps_settled_entries(old self) and @differs_only_in(book, old self)
 
     key = book.key(document.id)
@@ -338,6 +346,11 @@ pub fn State.settle(edit self, book: Book, payment: Payment, ids: [Id], fee: Fee
     @settlements.row(book.key(payment.id)) is some(saved)
       and saved.combination.paid == payment.cents
       and saved.combination.fee == fee
+  }
+
+  // It takes no document that wasn't confirmed.
+  claim every id: Id {
+    ids.has(id) or @entries.row(book.key(id)) == (old @entries).row(book.key(id))
   }
 
   @check_unsettled(book, payment.id)
