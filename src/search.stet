@@ -297,8 +297,6 @@ pub fn Search.adjust(
       @is_right_about(documents)
     }
   } by {
-    unfold (old self).is_right_about(earlier)
-    unfold @is_right_about(documents)
     still_uses_only(old self, self, changes, earlier, documents)
     if @phase is not :waiting {
       still_misses_nothing(old self, self, changes, earlier, documents)
