@@ -7,6 +7,9 @@
 - **Are there several currencies?** Each client is taken to have one. Give a client a second name for a second currency.
 - **Does `INV-1041` still mention CN-1041, INV-2025-1041 or INV-10410?** Not if the client has INV-1041 itself. Answers for such ids were to stay as they were, but here that would break rules 8 and 9.
 - **Can rule 9 hold for an id that the client never added?** Only where its form gives it away, as README.md says. Otherwise it can't be told from a list of numbers, which has to be recognized.
+- **Should a date in a reference let in later documents?** `paid 08.01.27` has a number of 27-1046, so that's plausible even if it's dated after the payment. Ruling it out would make more matches `unique`, but a payer may really mean a number that several ids share.
+- **What if two connections search for one payment id with different amounts or dates?** When one confirms, the other gets `settled` with the confirmed amount in `paid`, though opening it afterward would be a `conflict`. Telling them apart needs a new message.
+- **Should an accountant's share of the server be limited?** Only each connection's is. With many connections she can fill the memory, and connections are then dropped. With 10,000 contrived ids of 30 numbers each, one turn of hers holds everyone up for 3 s.
 
 ## What must always hold
 1. Every suggestion adds up to my payment to the cent, with any fee shown separately.

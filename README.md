@@ -97,15 +97,17 @@ An id that the client hasn't added can only be told by its form. `26-1099` doesn
 
 An amount may be up to 10^13 cents, an id 64 bytes, a reference 1,000 bytes and a line 1 MiB (1 KiB for `hello`). A client may have 10,000 open documents, and an accountant 10,000 clients and a million documents, counting settled ones. A connection may have 1,000 searches of up to 1,000 suggestions, and is dropped if they take over 1 GiB or it stops reading for a minute.
 
-All searches share one core. On a connection, the one that has done the least goes next. When a change sends them back to the start, new searches go first, and then those that were easiest. A search that needs more than its first turn (about a millisecond) shares the time with the hard ones. If it also has over 500 plausible documents, and the running ones have 500,000 between them, it waits for room until one of those has done 16 times as much work. That one is then put aside, and begins again later.
+All searches share one core. On a connection, the one that has done the least goes next. When a change sends them back to the start, new searches go first, and then those that were easiest. A search that needs more than its first turn (about a millisecond, after gathering its documents) shares the time with the hard ones. If it also has over 500 plausible documents, and the running ones have 500,000 between them, it waits for room until one of those has done 16 times as much work. That one is then put aside, and begins again later.
+
+A connection catches up with a change before it does anything else. That takes seconds if it has 1,000 searches and thousands of later-dated documents arrive at once, or half a minute with the longest references. Other connections carry on meanwhile.
 
 ## What's proved, and what isn't
 
 Proved:
 - Every suggestion that a search makes adds up to its payment, to the cent, with a fee that isn't negative and no document listed twice. Its documents are plausible, and of one customer.
-- A confirmation succeeds only if its payment and all its documents are unsettled, and leaves them all settled. No request can change or remove a settled document or a settlement. A settlement's documents are all marked as its own, so no document is in two.
+- A confirmation succeeds only if its payment and all its documents are unsettled, and leaves them all settled and the others as they were. An `add` that succeeds leaves all its documents in the book. No request can change or remove a settled document or a settlement. A settlement's documents are all marked as its own, so no document is in two.
 - A search says `unique` only if it has finished with exactly one suggestion standing, and not by reaching a limit. A finished search has every plausible combination of the open documents, also after they change, so there's no other match.
-- Every change to a book raises the counter that searches watch, and a connection catches up before each turn. After that, no suggestion that stands or is made has a settled or removed document. Catching up reports each suggestion that it drops and each new status, or else that the payment is settled.
+- Every change to a book raises the counter that searches watch, and a connection catches up before each turn. After that, no suggestion that stands or is made has a settled or removed document. Catching up reports each suggestion that it drops and each new status, or else that the payment is settled. A payment is only reported as settled if a settlement is saved under its id, and with that settlement's documents.
 - When a search is told of a change, it keeps exactly the suggestions whose documents are all still open and plausible, and withdraws each of the others for the right reason.
 - If all of a reference's words are read as the client's ids, no other document that's dated after the payment is plausible.
 - A connection's requests change only the books of the accountant who signed in on it. Its searches are given only her documents, and its references are read against only her ids.
@@ -113,6 +115,7 @@ Proved:
 Where those proofs stop:
 - They rely on Stet's store to run changes one at a time, to keep its indexes right, and to show a connection the saved books in order. They cover the books that requests can make from an empty server. The rules on settlements and on the counter are also checked before each change is saved.
 - A connection's searches are proved to keep track of the books through each step: opening, closing, a turn, catching up and anyone's change. That the connection's loop joins those steps up, wakes when a book changes, and sends all that the searches have to say is only tested.
+- The claims on whose books are used name each function that reads or changes them today. A new one has to be added to them.
 - "Plausible" takes the reading of the reference as it's given.
 
 Only tested:
@@ -121,7 +124,8 @@ Only tested:
 - That no reply or refusal depends on another accountant's books. Random conversations have to get the same bytes as on an empty server. How long a reply takes isn't hidden.
 - That a good confirmation is accepted, and survives crashes, power failures and full disks.
 - That a quoted match comes first, and that quoting one id mentions no other. Random books in nine styles of numbering have to give the same answers as with plain ids.
-- That an easy search isn't held up by hard ones, also just after a change.
+- That a date or a customer's number that fits every id doesn't push back the obvious match.
+- That an easy search isn't held up by hard ones, also just after a change or when they fill the memory, and that the runs at the limits hold up no other connection for 3 s.
 - The rest of reading references, the JSON, and signing in.
 
 ## How it's built
