@@ -507,10 +507,16 @@ fn add_later_invoice(id: Str) {
 }
 
 // Opens a search, and returns its suggestions with their doubts, and then its status.
-fn ranking(id: Str, cents: Int, reference: Str, max_fee: Int = 0) -> List<Text> {
+fn ranking(
+  id: Str,
+  cents: Int,
+  reference: Str,
+  max_fee: Int = 0,
+  date: Str = "2027-01-04",
+) -> List<Text> {
   payment = json.object()
     .put("id", id)
-    .put("date", "2027-01-04")
+    .put("date", date)
     .put("cents", cents)
     .put("reference", reference)
     .put("max_fee", max_fee)
@@ -603,6 +609,76 @@ test "a search that's opened before its invoice is added suggests no later one m
     expect ranking("P", 30_000, "26-1047") == ["26-1043 (2)", "26-1041+26-1042 (3)", "P ambiguous"]
     expect send("desk", add([("26-1047", 30_000)]))
       == ["P searching", "ok", "P #3 26-1047", "P ambiguous"]
+  })
+}
+
+// ## Dates in references
+
+// The ranking for a payment on 2027-01-08, when the client has invoices for 100.00 with these ids
+// and dates.
+fn ranking_among(invoices: [(Text, Text)], reference: Str, cents: Int = 10_000) -> List<Text> {
+  listed = invoices.map(((id, date)) => Invoice { id, date, cents: 10_000 })
+  sign_in("desk")
+  expect send("desk", request_of("add").put("documents", listed).finish()) == ["ok"]
+  ranking("P", cents, reference, date: "2027-01-08")
+}
+
+const ids_by_year: List<(Text, Text)> = [("26-1041", "2026-12-20"), ("27-1046", "2027-01-20")]
+
+const ids_like_dates: List<(Text, Text)> = [
+  ("INV-1005", "2026-12-01"),
+  ("INV-1012", "2026-12-15"),
+  ("INV-2027", "2027-01-20"),
+]
+
+test "a date lets in no later invoice, and points to no earlier one" {
+  reference = each("paid", "paid 08.01.27", "paid 08.01.27.", "8/1/27", "12/30/26")
+  with_server(() => {
+    expect ranking_among(ids_by_year, reference) == ["26-1041 (2)", "P unique"]
+  })
+}
+
+test "a number beside a date still counts, and so do numbers that make no date" {
+  reference = each("1046 paid 08.01.27", "08 01 27", "31.02.27", "1/08/01/27")
+  with_server(() => {
+    expect ranking_among(ids_by_year, reference) == ["27-1046 (0)", "26-1041 (5)", "P ambiguous"]
+  })
+}
+
+test "a date is nobody's number or end" {
+  reference = each("1005 paid 30.12.2026", "1005 2027-01-08", "1005 12.01.2026")
+  with_server(() => {
+    expect ranking_among(ids_like_dates, reference)
+      == ["INV-1005 (0)", "INV-1012 (5)", "P ambiguous"]
+  })
+}
+
+test "a day that's too long ago is read as numbers" {
+  with_server(() => {
+    expect ranking_among(ids_like_dates, "1005 12.12.2025")
+      == ["INV-1005 (1)", "INV-1012 (3)", "P ambiguous"]
+  })
+}
+
+test "two numbers are a list, and not a date" {
+  with_server(() => {
+    expect ranking_among(ids_like_dates, "1005/12", 20_000) == ["INV-1005+INV-1012 (0)", "P unique"]
+  })
+}
+
+test "a date quotes no id, though two of its numbers are ids" {
+  invoices: List<(Text, Text)> = [("5", "2026-12-05"), ("12", "2026-12-12"), ("30", "2026-12-30")]
+  with_server(() => {
+    expect ranking_among(invoices, "5 paid 30.12.2026")
+      == ["5 (0)", "12 (6)", "30 (6)", "P ambiguous"]
+  })
+}
+
+test "an id that looks like a date is still quoted" {
+  invoices: List<(Text, Text)> = [("2026-12-15", "2026-12-15"), ("2026-12-16", "2026-12-16")]
+  with_server(() => {
+    expect ranking_among(invoices, "2026-12-16")
+      == ["2026-12-16 (0)", "2026-12-15 (6)", "P ambiguous"]
   })
 }
 
