@@ -4,7 +4,7 @@ import ./desk { Desk }
 import ./documents { Document, Id, Payment }
 import ./model
 import ./reference { Reference }
-import ./samples { invoice, issued, payment_of }
+import ./samples { day, invoice, issued, payment_of }
 import ./state { Book, State }
 
 // Y is a year, B a branch, month or customer, and # a serial number.
@@ -166,4 +166,111 @@ fn random_text(edit rng: random.Rng, max_size: Int) -> Text {
   List
     .filled_by(1 + rng.below(max_size), _ => ["0", "1", "2", "a", "A", "-"][rng.below(6)])
     .join("")
+}
+
+// ## Dates
+
+// A word of a reference, and what's typed before it.
+data Typed { gap: Text, word: Text }
+
+// Each way to write each day that's at most 366 from the sample payment's, with spaces for marks.
+fn spellings_of_near_days() -> Set<Text> {
+  var spellings = Set<Text>()
+  for date in day(100 - 366).through(day(100 + 366)) {
+    for d in ["{date.day}", date.day.zero_pad(2)] {
+      for m in ["{date.month}", date.month.zero_pad(2)] {
+        spellings.add("{date.year} {m} {d}")
+        for y in [date.year, date.year - 2000] { spellings.extend(["{d} {m} {y}", "{m} {d} {y}"]) }
+      }
+    }
+  }
+
+  spellings
+}
+
+const near_days: Set<Text> = spellings_of_near_days()
+
+fn model_has_date_at(typed: [Typed], at: Int) -> Bool {
+  [first, second, third, ..] = typed[at..] else return false
+  mark = second.gap
+  follows_number = at > 0 and first.gap == mark and typed[at - 1].word.to_int() is not none
+  has_fourth =
+    typed.get(at + 3) is some(next) and next.gap == mark and next.word.to_int() is not none
+  mark is "." | "-" | "/"
+    and third.gap == mark
+    and not (follows_number or has_fourth)
+    and near_days.has("{first.word} {second.word} {third.word}")
+}
+
+// Whether each word is part of an id, if the longest wins, from the left.
+fn model_taken(words: [Text], ids: [Id]) -> List<Bool> {
+  var taken = List<Bool>()
+  while taken.size < words.size {
+    rest = words[taken.size..].map(word => "{word[word.skip(0, "0")..]}-").join("")
+    longest = ids.filter(id => rest.starts_with("{id}-")).map(id => id.split('-').count()).max()
+    taken.grow_by(longest else 1, longest is not none)
+  }
+
+  taken
+}
+
+// README.md's rule. It returns the words without marks, and with "date" for each number of a date.
+fn model_without_dates(typed: [Typed], ids: [Id]) -> Text {
+  var words = typed.map(it => it.word)
+  var dates = List.filled_by(typed.size, at => Int(at)).filter(at => model_has_date_at(typed, at))
+  loop {
+    taken = model_taken(words, ids)
+    first = dates.find_where(at => taken[at..at + 3].has(false)) else return words.join(" ")
+    start = dates.remove(first)
+    for at in start..start + 3 { words[at] = "date" }
+  }
+}
+
+// None of these is two of the others run together, which `model_taken` doesn't know about.
+const id_parts: List<Text> = ["4", "11", "12", "27", "2027", "1012", "inv"]
+const days_or_months: List<Text> = ["4", "04", "004", "9", "10", "11", "12", "27", "31"]
+const years: List<Text> = ["26", "27", "27", "28", "027", "2026", "2027", "2028"]
+
+// Dates, things that are nearly dates, and parts of ids, with all sorts of gaps.
+fn random_typing(edit rng: random.Rng) -> List<Typed> {
+  gaps: List<Text> = [".", "-", "/", ".", "-", "/", " ", ". ", "--", ":"]
+  var typed = List<Typed>()
+  for _ in 0..1 + rng.below(4) {
+    gap = gaps[rng.below(gaps.size)]
+    if rng.below(3) == 0 {
+      typed.push(Typed { gap, word: id_parts[rng.below(id_parts.size)] })
+      continue
+    }
+
+    var numbers = List.filled_by(2, _ => days_or_months[rng.below(days_or_months.size)])
+    numbers.insert([0, 1, 2, 2, 2][rng.below(5)], years[rng.below(years.size)])
+    mark = gaps[rng.below(gaps.size)]
+    typed.push(Typed { gap, word: numbers[0] })
+    typed.push(Typed { gap: mark, word: numbers[1] })
+    typed.push(Typed { gap: if rng.below(8) == 0 { gap } else { mark }, word: numbers[2] })
+  }
+
+  typed
+}
+
+// Its words are often ones that the reference has in a row.
+fn random_id_like(edit rng: random.Rng, typed: [Typed]) -> Id {
+  typed[rng.below(typed.size)..].first_items(1 + rng.below(4))
+    .map(it => if id_parts.has(it.word) { it.word } else { id_parts[rng.below(id_parts.size)] })
+    .join("-")
+}
+
+test "a date is read as a word that fits no document, unless ids take it, and nothing else is" (
+  seed: u32,
+) {
+  var rng = random.new(seed)
+  for _ in 0..20 {
+    typed = random_typing(edit rng)
+    ids = Set.of(List.filled_by(6, _ => random_id_like(edit rng, typed))).keys()
+    documents = ids.map(id => invoice(id, 1 + rng.below(2), on: [50, 101][rng.below(2)]))
+    settled = random_places(edit rng, documents.size).first_items(1)
+    reference = typed.map(it => it.gap + it.word).join("")
+    expect suggestions(documents, settled, payment_of(2, reference))
+      == suggestions(documents, settled, payment_of(2, model_without_dates(typed, ids)))
+  }
 }
