@@ -80,7 +80,7 @@ A plausible combination has open documents of one customer, who is the payer if 
 
 A run of documents that are consecutive by date, such as a month's statement, gets at most 3 for all that it puts in. That goes for the run from each document that comes closest to the payment.
 
-A word is *common* if it fits more than three plausible documents, as the 26 of `paid 28.12.26` fits 26-1041 and all the rest. It may mean all of a customer's documents that it fits, or none of them, and a combination gets the lower of those two doubts. It doesn't count against other customers. If it fits over half of the plausible documents, putting one in has the usual doubt of 2 or 3.
+A word is *common* if it fits more than three plausible documents, as the 26 of `paid 28 Dec 26` fits 26-1041 and all the rest. It may mean all of a customer's documents that it fits, or none of them, and a combination gets the lower of those two doubts. It doesn't count against other customers. If it fits over half of the plausible documents, putting one in has the usual doubt of 2 or 3.
 
 ### Reading a reference
 
@@ -91,7 +91,16 @@ If a reference is just the ids of some of a customer's open documents, and they 
 - Ids with the very same letters and numbers, such as A-1 and a1, are quoted together. Those that differ in leading zeros or in how their digits are split, such as 1041, 01041 and 104-1, are told apart only if one is typed exactly.
 - An id with no letter or digit can't be quoted.
 
-An id that the client hasn't added can only be told by its form. `26-1099` doesn't mention 26-1041, since they differ in just one number, which has the same length in both and at least three digits. That isn't tried on ids whose numbers are all of one length, such as 7001-1041, where it would hide a list of numbers. Any other unknown id is read as numbers, and mentions the documents that have them.
+An id that the client hasn't added can only be told by its form. `26-1099` doesn't mention 26-1041, since they differ in just one number, which has the same length in both and at least three digits. That isn't tried on ids whose numbers are all of one length, such as 7001-1041, where it would hide a list of numbers. Any other unknown id, unless it looks like a date, is read as numbers, and mentions the documents that have them.
+
+### Dates in a reference
+
+**A date mentions no document.** It's read as a word that fits none, so it quotes no id, is nobody's number, end or start, and lets in no later document. The words on its two sides don't join to spell an id.
+- A date is three numbers joined twice by the same mark, which is `.`, `-` or `/`, with no spaces, and with no fourth number joined on by that mark at either end.
+- They have to make a real day, at most 366 days before or after the payment's date, as day, month, year (`08.01.27`), as month, day, year (`12/30/26`), or as a four-digit year, month, day (`2027-01-08`). A day or a month has one or two digits. A year has four, or two that mean 20 and those two.
+- If reading the client's ids takes all three numbers, they stay ids. So `2026-12-16` quotes a document with that id.
+
+Anything else is read as numbers, including `08 01 27` and `8 Jan 27`. The limit is that a list that looks just like a date is taken for one. On a payment in January 2027, `10/11/27` says nothing of INV-1010, INV-1011 or INV-1027.
 
 ## Limits
 
@@ -124,7 +133,8 @@ Only tested:
 - That no reply or refusal depends on another accountant's books. Random conversations have to get the same bytes as on an empty server. How long a reply takes isn't hidden.
 - That a good confirmation is accepted, and survives crashes, power failures and full disks.
 - That a quoted match comes first, and that quoting one id mentions no other. Random books in nine styles of numbering have to give the same answers as with plain ids.
-- That a date or a customer's number that fits every id doesn't push back the obvious match.
+- That a date mentions no document. Random references with dates and near misses have to give the same matches and doubts as with a plain word for each date.
+- That a year or a customer's number that fits every id doesn't push back the obvious match.
 - That an easy search isn't held up by hard ones, also just after a change or when they fill the memory, and that the runs at the limits hold up no other connection for 3 s.
 - The rest of reading references, the JSON, and signing in.
 

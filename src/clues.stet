@@ -15,7 +15,7 @@ pub const run_doubt = 3
 
 const recent_days = 90
 
-// A word that fits more documents than this is *common*. It may be a date or a customer's number.
+// A word that fits more documents than this is *common*. It may be a year or a customer's number.
 const most_per_word = 3
 
 // Whether a document is expected in the combination, and the doubt that's added by going against
@@ -36,7 +36,7 @@ pub data Readings { narrow: Expectation, broad: Expectation }
 pub type Clues { pub readonly payment: Payment, reference: Reference }
 
 pub fn Clues.new(payment: Payment, issued: [Issued]) -> Clues {
-  Clues { payment, reference: Reference(payment.reference, issued) }
+  Clues { payment, reference: Reference(payment.reference, payment.date, issued) }
 }
 
 // A document that's dated after the payment is plausible only if the payer already knew its number.

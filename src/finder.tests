@@ -175,7 +175,7 @@ test "a date in the reference doesn't hide the invoice, though every id has one 
   var rng = random.new(1)
   documents = List.filled_by(60, i => invoice("26-{1_000 + i}", 5_000 + rng.below(900_000), 20 + i))
     + [invoice("26-1060", 765_432, on: 80), credit_note("CN-7", 150_000, on: 81)]
-  reference = each("1060 paid 28.12.26", "payment 26 Dec")
+  reference = each("1060 paid 28.12.26", "1060 paid 28 12 26", "payment 26 Dec")
   payment = Payment { ..payment_of(765_432, reference), max_fee: 1_500 }
   expect first_matches(documents, payment, 1) == ["26-1060"]
 }
@@ -183,9 +183,11 @@ test "a date in the reference doesn't hide the invoice, though every id has one 
 // A style of numbering, and what a payer might add that fits every id in it.
 const shared_parts: List<(Text, Text)> = [
   ("26-#", "paid 28.12.26"),
+  ("26-#", "paid 28 12 26"),
   ("#/26", "26 Dec"),
   ("70012-#", "customer 70012"),
   ("2026-12-#", "01/12/2026"),
+  ("2026-12-#", "01 12 2026"),
   ("INV-9926-#", "week 26"),
   ("202612-#", "Dec 2026"),
 ]

@@ -141,8 +141,8 @@ test "looking up a reference's ids finds all that it spells, and only in that bo
   state.add(Book { ..book, accountant: "bo" }, documents)
   for _ in 0..10 {
     text = random_text(edit rng, 12)
-    expect Reference(text, state.quotable(book, text))
-      == Reference(text, issued(documents[..ids.size / 2]))
+    expect Reference(text, day(100), state.quotable(book, text))
+      == Reference(text, day(100), issued(documents[..ids.size / 2]))
   }
 }
 
@@ -156,7 +156,7 @@ test "an id that's typed as it's printed mentions just its own document" (seed: 
   prefix = ["", "INV-"][rng.below(2)]
   documents = ids.keys().map(id => invoice("{prefix}{id}", 100))
   for quoted in documents {
-    reference = Reference(quoted.id, issued(documents))
+    reference = Reference(quoted.id, day(100), issued(documents))
     expect documents.filter(it => reference.mention(it) is not :absent).map(it => it.id)
       == [quoted.id]
   }

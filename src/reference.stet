@@ -1,4 +1,5 @@
 // Finds documents in what a payer typed, such as "inv 2027/1041, 42 less cn7".
+import time
 import unicode
 import ./documents { Document, Id }
 
@@ -28,7 +29,7 @@ pub data Issued { id: Id, is_settled: Bool = false }
 pub type Reference {
   quoted: Set<Id> = Set(),
   quoted_parts: Set<Text> = Set(),  // without leading zeros
-  unquoted: List<List<Text>> = [],  // the stretches of words between the quoted ids
+  unquoted: List<List<Text>> = [],  // the stretches of words between quoted ids and dates
 
   // Settled documents' ids that are a bare number, and so may be the 42 in "1041/42" instead.
   possible_ends: List<Text> = [],
@@ -36,20 +37,24 @@ pub type Reference {
 
 // Reads from the left, and at each place takes the id that covers the most words. Those words then
 // mention no other document. `issued` has to include each of the client's ids that the text spells.
-pub fn Reference.new(text: Str, issued: [Issued]) -> Reference {
-  words = words_of(text)
+pub fn Reference.new(text: Str, paid_on: time.Date, issued: [Issued]) -> Reference {
   ids = issued.map(it => words_of(it.id))
+  words = words_without_dates(text, paid_on, ids)
   var reference = Reference {}, at = 0, stretch = List<Text>()
   while at < words.size {
     lengths = ids.map(parts => words_that_spell(words[at..], parts))
     longest = lengths.max() else 0
-    if longest == 0 {
+    if longest == 0 and words[at] != blank {
       stretch.push(words[at])
       at += 1
       continue
     }
 
     if not stretch.is_empty() { reference.unquoted.push(replace(edit stretch, [])) }
+    if words[at] == blank {
+      at += 1
+      continue
+    }
 
     // "1041" may be 104-1 without its hyphen, but not if the client has 1041 itself.
     typed = words[at..at + longest]
@@ -68,7 +73,7 @@ pub fn Reference.new(text: Str, issued: [Issued]) -> Reference {
   reference
 }
 
-// Whether all its words were read as ids, and that isn't one of them.
+// Whether all its words were read as ids or dates, and that id isn't one of them.
 pub spec fn Reference.quotes_only_others(self, id: Id) -> Bool {
   @unquoted.is_empty() and not @quoted.has(id)
 }
@@ -81,7 +86,7 @@ pub fn Reference.mention(self, document: Document) -> Mention {
 
 pub fn Reference.quotes(self, id: Id) -> Bool { @quoted.has(id) }
 
-// The words that fit a document, other than those that quote an id. Each is listed once.
+// The words that fit a document, other than those of a quoted id or a date. Each is listed once.
 pub fn Reference.hints(self, document: Document) -> List<Hint> {
   claim if @unquoted.is_empty() {
     every it in result { not it.is_whole }
@@ -220,4 +225,83 @@ fn words_that_spell(words: [Text], parts: [Text]) -> Size {
   }
 
   0
+}
+
+// ## Dates
+
+const max_days_from_payment = 366
+
+// No text has this among its words, so no id is spelled with it, or across it.
+const blank = "-"
+
+// The text's words, with a blank for each number of a date, unless reading the ids takes all three.
+fn words_without_dates(text: Str, paid_on: time.Date, ids: [List<Text>]) -> List<Text> {
+  var words = words_of(text)
+  var dates = date_starts(text, words, paid_on)
+  var at = 0, steps = List<Int>()  // where each id or other word before `at` begins
+  while at < words.size and not dates.is_empty() {
+    longest = ids.map(parts => words_that_spell(words[at..], parts)).max() else 0
+    if longest == 0 and dates.find_where(start => start <= at < start + 3) is some(found) {
+      start = dates.remove(found)
+      for edit word in words[start..start + 3] { word = blank }
+
+      // An id may have run into the date, and then its other words have to be read again.
+      while at > start { at = steps.pop() else panic("the first step began at 0") }
+    } else {
+      steps.push(at)
+      at += max(longest, 1)
+    }
+  }
+
+  words
+}
+
+// The places in the text's words where one mark joins just three numbers, which make a day near the
+// payment.
+fn date_starts(text: Str, words: [Text], paid_on: time.Date) -> List<Int> {
+  places = List.filled_by(words.size, at => Int(at)).filter(at => is_number(words[at]))
+  gaps = gaps_between_numbers(text)
+  var starts = List<Int>()
+  for i, mark in gaps {
+    is_three = mark is "." | "-" | "/"
+      and gaps.get(i + 1) == some(mark)
+      and gaps.get(i - 1) != some(mark)
+      and gaps.get(i + 2) != some(mark)
+    at = places[i]
+    if is_three and is_near_day(words[at], words[at + 1], words[at + 2], paid_on) {
+      starts.push(at)
+    }
+  }
+
+  starts
+}
+
+// What's typed between each number that `words_of` finds and the next.
+fn gaps_between_numbers(text: Str) -> List<Text> {
+  var gaps = List<Text>(), gap = "", has_number = false
+  for char in unicode.nfkc(text).chars {
+    if unicode.digit_value(char) is not none {
+      if not gap.is_empty() { gaps.push(replace(edit gap, "")) }
+      has_number = true
+    } else if has_number {
+      gap.push_char(char)
+    }
+  }
+
+  gaps
+}
+
+fn is_near_day(first: Str, second: Str, third: Str, paid_on: time.Date) -> Bool {
+  days = [
+    date_of(year: third, month: second, day: first),
+    date_of(year: third, month: first, day: second),
+    if first.size == 4 { date_of(year: first, month: second, day: third) } else { none },
+  ]
+  days.any(it => it is some(day) and time.days_between(day, paid_on).abs() <= max_days_from_payment)
+}
+
+fn date_of(year: Str, month: Str, day: Str) -> time.Date? {
+  if year.size is not 2 | 4 or month.size > 2 or day.size > 2 { return none }
+  century = if year.size == 2 { 2000 } else { 0 }
+  time.Date.of(century + try year.to_int(), try month.to_int(), try day.to_int())
 }

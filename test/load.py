@@ -203,6 +203,20 @@ def the_most_quoted_ids():
     desk.expect_ok()
 
 
+def the_most_dates():
+    """1,000 searches whose references are full of dates, with an id that runs into each."""
+    desk = Desk("dated")
+    ids = [f"{day}-{month}" for day in range(1, 29) for month in range(1, 10)]
+    ids.remove("2-7")  # Each year would spell this one, and then the ids would take the dates.
+    ids += [f"27-{n}" for n in range(1000, 11_000 - len(ids))]
+    desk.add([{**invoice(0, 100), "id": each, "date": "2027-03-02"} for each in ids])
+    dates = " ".join(f"{1 + n % 28}.{1 + n % 9}.27" for n in range(130))
+    for i in range(1000):
+        desk.search(f"P{i}", 100, reference=dates)
+    for _ in range(1000):
+        assert desk.next_of("status")["status"] == "no_match"
+
+
 def the_longest_catching_up():
     """Invoices that are dated after the payments, so each is tried against each long reference."""
     desk = Desk("next month")
@@ -255,6 +269,7 @@ CHECKS = [
     a_line_that_is_too_long,
     the_largest_combination,
     the_most_quoted_ids,
+    the_most_dates,
     the_longest_catching_up,
     the_most_suggestions,
     the_most_alike_suggestions,
