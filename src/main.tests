@@ -38,6 +38,7 @@ fn summary(line: Str) -> Text {
     "suggestion" => "{payment} #{message.at("number").int()} {combination_in(message.root())}"
     "withdrawn" => "{payment} #{message.at("number").int()} withdrawn"
     "settled" => "{payment} settled {combination_in(message.root())}"
+    "conflict" => "{payment} conflict"
     "status" => "{payment} {message.at("status").text()}"
     else => message.at("type").text()
   }
@@ -72,12 +73,9 @@ fn add(invoices: [(Str, Int)]) -> Text {
   request_of("add").put("documents", listed).finish()
 }
 
-fn search(id: Str, cents: Int, reference: Str = "") -> Text {
-  payment = json.object()
-    .put("id", id)
-    .put("date", "2027-02-01")
-    .put("cents", cents)
-    .put("reference", reference)
+fn search(id: Str, cents: Int, reference: Str = "", date: Str = "2027-02-01") -> Text {
+  payment =
+    json.object().put("id", id).put("date", date).put("cents", cents).put("reference", reference)
   request_of("search").object("payment", payment).finish()
 }
 
@@ -293,6 +291,63 @@ test "a search that's reopened while a cut-off confirmation is being saved is to
 
     expect send("later", search("P", 300)) == ["ok", "P #1 C", "P #2 A+B", "P ambiguous"]
     expect send("later", confirm("P", ["C"])) == ["P settled A+B", "already_settled"]
+  })
+}
+
+// ## One id for two payments
+
+// The client has A for 300.00 and B for 500.00, and "desk" is searching for P1, which is 300.00.
+fn with_first_search(scene: fn()) {
+  listed = [
+    Invoice { id: "A", date: "2027-01-01", cents: 30_000 },
+    Invoice { id: "B", date: "2027-01-01", cents: 50_000 },
+  ]
+  with_server(() => {
+    for connection in ["desk", "laptop"] { sign_in(connection) }
+    expect send("desk", request_of("add").put("documents", listed).finish()) == ["ok"]
+    expect send("desk", search("P1", 30_000, date: "2027-01-08")) == ["ok", "P1 #1 A", "P1 unique"]
+    scene()
+  })
+}
+
+test "a search for another amount gets just a conflict, and is closed" {
+  with_first_search(() => {
+    opening = search("P1", 50_000, date: "2027-01-08")
+    expect send("laptop", opening) == ["ok", "P1 #1 B", "P1 unique"]
+    expect send("desk", confirm("P1", ["A"])) == ["P1 settled A", "ok"]
+    expect exchange("laptop", "") == `{"type":"conflict","client":"acme","payment_id":"P1"}` + "\n"
+
+    expect send("laptop", confirm("P1", ["B"])) == ["already_settled"]
+    expect send("laptop", cancel("P1")) == ["not_found"]
+    expect send("laptop", opening) == ["conflict"]
+    expect send("laptop", search("P2", 50_000, date: "2027-01-08"))
+      == ["ok", "P2 #1 B", "P2 unique"]
+  })
+}
+
+test "a search for another date gets a conflict, but one with another reference is settled" {
+  (opening, ending) = each(
+    (search("P1", 30_000, date: "2027-01-09"), "P1 conflict"),
+    (search("P1", 30_000, "thanks", date: "2027-01-08"), "P1 settled A"),
+  )
+  with_first_search(() => {
+    expect send("laptop", opening) == ["ok", "P1 #1 A", "P1 unique"]
+    expect send("desk", confirm("P1", ["A"])) == ["P1 settled A", "ok"]
+    expect receive("laptop") == [ending]
+  })
+}
+
+test "of confirmations that race for one id with two amounts, the loser gets a conflict" {
+  rivals: List<(Text, Text)> = [("desk", "A"), ("laptop", "B")]
+  with_first_search(() => {
+    _ = send("laptop", search("P1", 50_000, date: "2027-01-08"))
+    heard = simulate(only: [], () => {
+      tasks.map(rivals, ((name, id)) => send(name, confirm("P1", [id])) + receive(name))
+    })
+
+    winner = if heard[0].has("ok") { 0 } else { 1 }
+    expect heard[winner] == ["P1 settled {rivals[winner].1}", "ok"]
+    expect heard[1 - winner] == ["P1 conflict", "already_settled"]
   })
 }
 
