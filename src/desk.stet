@@ -56,7 +56,7 @@ pub fn Desk.open(
 ) -> ignorable List<Notice> {
   claim if (old self).tracks(state) { @tracks(state) }
   claim if succeeds {
-    every notice in result { is_as_saved(notice, state, @accountant) }
+    every notice in result { is_as_saved(notice, payment, state, @accountant) }
   }
 
   if @folders.get(client) is some(folder) and folder.searches.has(payment.id) {
@@ -263,7 +263,10 @@ pub fn Desk.catch_up(
   claim if succeeds and (old self).tracks(state) { @tracks(state) }
 
   claim if succeeds {
-    every notice in result { is_as_saved(notice, state, @accountant) }
+    every notice in result {
+      (old self).search(name_in(notice)) is some(was)
+        and is_as_saved(notice, was.clues.payment, state, @accountant)
+    }
   }
 
   // **The accountant is told of all that a change takes away.**
@@ -299,7 +302,11 @@ fn Folder.catch_up(
 ) -> List<Notice> {
   claim @revision == state.revision(book)
   claim if succeeds {
-    every notice in result { is_as_saved(notice, state, book.accountant) }
+    every notice in result {
+      name_in(notice).client == book.client
+        and (old @searches).get(name_in(notice).payment_id) is some(was)
+        and is_as_saved(notice, was.clues.payment, state, book.accountant)
+    }
   }
 
   claim if succeeds and state.is_valid() and (old self).tracks(state, book) { @tracks(state, book) }

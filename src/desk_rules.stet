@@ -120,11 +120,20 @@ spec fn is_reported(name: SearchName, before: Search, after: Search?, notices: [
   has_ended(name, notices) or (after is some(now) and has_news(name, before, now, notices))
 }
 
-// **A payment is only reported as settled if it is, and by those documents.**
-spec fn is_as_saved(notice: Notice, state: State, accountant: Text) -> Bool {
+spec fn name_in(notice: Notice) -> SearchName {
+  match notice {
+    :progress(name, _) | :settled(name, _) => name
+  }
+}
+
+// **A payment is only reported as settled if it is, with its own amount and date, and by those
+// documents.** `payment` is the one that the notice's search was opened for.
+spec fn is_as_saved(notice: Notice, payment: Payment, state: State, accountant: Text) -> Bool {
   if notice is :settled(name, combination) {
     state.settlement(Book { accountant, client: name.client }, name.payment_id) is some(saved)
       and saved.combination == combination
+      and combination.paid == payment.cents
+      and saved.paid_on == payment.date
   }
 }
 

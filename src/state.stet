@@ -335,7 +335,7 @@ pub fn State.settle(edit self, book: Book, payment: Payment, ids: [Id], fee: Fee
     }
   }
 
-  // Now none of them is, and what's saved has the amount and the fee that were confirmed.
+  // Now none of them is, and what's saved has the amount, the date and the fee that were confirmed.
   claim if succeeds {
     every id in ids {
       @entries.row(book.key(id)) is some(entry) and entry.settled_by == some(payment.id)
@@ -345,6 +345,7 @@ pub fn State.settle(edit self, book: Book, payment: Payment, ids: [Id], fee: Fee
   claim if succeeds {
     @settlements.row(book.key(payment.id)) is some(saved)
       and saved.combination.paid == payment.cents
+      and saved.paid_on == payment.date
       and saved.combination.fee == fee
   }
 
