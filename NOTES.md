@@ -7,7 +7,6 @@
 - **Are there several currencies?** Each client is taken to have one. Give a client a second name for a second currency.
 - **Does `INV-1041` still mention CN-1041, INV-2025-1041 or INV-10410?** Not if the client has INV-1041 itself. Answers for such ids were to stay as they were, but here that would break rules 8 and 9.
 - **Can rule 9 hold for an id that the client never added?** Only where its form gives it away, as README.md says. Otherwise it can't be told from a list of numbers, which has to be recognized.
-- **What if two connections search for one payment id with different amounts or dates?** When one confirms, the other gets `settled` with the confirmed amount in `paid`, though opening it afterward would be a `conflict`. Telling them apart needs a new message.
 - **Should an accountant's share of the server be limited?** Only each connection's is. With many connections she can fill the memory, and connections are then dropped. With 10,000 contrived ids of 30 numbers each, one turn of hers holds everyone up for 3 s.
 
 ## What must always hold
@@ -21,6 +20,7 @@
 8. When a reference is just the ids of some of a customer's open documents, and they add up to the payment exactly, that match is suggested first, within the limit that README.md gives.
 9. A document that's dated after the payment is never suggested just because its id shares a part with one that was quoted.
 10. Unless my client's ids take all three of its numbers, a date in a reference gives the same matches and doubts as a word that fits no document.
+11. I'm told that a payment is settled only if the settlement has my payment's amount and date. Otherwise I'm told of the conflict, and that search suggests nothing more.
 
 ## Other rules
 - A confirmation needn't be a suggestion. Any open documents of that client will do if they add up, whatever their customers and dates, and its fee may be over the search's `max_fee`. So a payment whose search gave up can be matched by hand.
@@ -32,5 +32,4 @@
 - If the client has an open document 42, then `1041/42` quotes that, and not 1042. Once it's settled, the 42 may be the end of 1042 again.
 - A date's digits may be of any script, and its marks may be full-width.
 - Dates are taken out from the left, and the ids are read again after each. So an id that runs from one date into another takes neither's numbers, and two dates that share a number (`1/2/27.01.27`) are both dates unless ids take all five.
-- Searching for a settled payment's id with another amount or date is a `conflict`.
 - A search that begins again keeps the suggestions that are still good, with the doubt that they were sent with. So a later suggestion may then have a lower doubt than an earlier one.

@@ -48,7 +48,7 @@ Each line is one JSON object, and amounts are whole cents. Every request but `he
 | `hello` | `token` | Signs in. The connection is closed if it begins in any other way. |
 | `add` | `documents`, each with `id`, `customer`, `date`, `cents` and optionally `"kind":"credit_note"` | Adds invoices and credit notes. Use the printed number as the id, since that's what payers quote. |
 | `remove` | `documents`, a list of ids | Removes open documents. To correct one, remove it and add it again. |
-| `search` | `payment`, with `id`, `date`, `cents` and optionally `reference`, `customer` and `max_fee` (0). Optionally `max_suggestions` (20) | Opens a search. If the payment is already settled, it sends `settled` instead. |
+| `search` | `payment`, with `id`, `date`, `cents` and optionally `reference`, `customer` and `max_fee` (0). Optionally `max_suggestions` (20) | Opens a search. If the payment is already settled, it sends `settled` instead. If its id was settled with another amount or date, that's an error with the code `conflict`. |
 | `cancel` | `payment_id` | Closes a search. |
 | `confirm` | `payment_id`, `documents` as a list of ids, and optionally `fee` (0) | Settles an open search's payment, for good. |
 
@@ -59,7 +59,8 @@ These may arrive at any time. Each has its search's `client` and `payment_id`.
 | `suggestion` | `number`, `doubt`, `documents`, `fee`, `paid` | The documents' cents, less the fee, are what was paid. A credit note's are negative. |
 | `withdrawn` | `number`, `reason` | One of its documents was settled or removed (`document_gone`), or a better match needed its place (`outranked`). It's also `outranked` if it has a document that's dated after the payment, and the reference turns out to mean another. |
 | `status` | `status` | The search's status has changed. |
-| `settled` | `documents`, `fee`, `paid` | The payment is settled. Its search is closed, and all its suggestions are void. |
+| `settled` | `documents`, `fee`, `paid` | The payment is settled, with this search's amount and date. Its search is closed, and all its suggestions are void. |
+| `conflict` | | The payment's id was settled with another amount or date, so this payment isn't settled. It arrives when `settled` would have. The search is closed and all its suggestions are void, with no `withdrawn` or `status`. |
 
 A search begins as `searching`. Once it has tried every plausible combination it's `unique`, `ambiguous` or `no_match`. If it stops sooner it's `too_many` (there are more than `max_suggestions`) or `gave_up` (after a second or two of work). It stays open either way, and its status follows the books: a confirmation can make it `unique`, and a new invoice can send it back to `searching`.
 
@@ -116,7 +117,8 @@ Proved:
 - Every suggestion that a search makes adds up to its payment, to the cent, with a fee that isn't negative and no document listed twice. Its documents are plausible, and of one customer.
 - A confirmation succeeds only if its payment and all its documents are unsettled, and leaves them all settled and the others as they were. An `add` that succeeds leaves all its documents in the book. No request can change or remove a settled document or a settlement. A settlement's documents are all marked as its own, so no document is in two.
 - A search says `unique` only if it has finished with exactly one suggestion standing, and not by reaching a limit. A finished search has every plausible combination of the open documents, also after they change, so there's no other match.
-- Every change to a book raises the counter that searches watch, and a connection catches up before each turn. After that, no suggestion that stands or is made has a settled or removed document. Catching up reports each suggestion that it drops and each new status, or else that the payment is settled. A payment is only reported as settled if a settlement is saved under its id, and with that settlement's documents.
+- Every change to a book raises the counter that searches watch, and a connection catches up before each turn. After that, no suggestion that stands or is made has a settled or removed document. Catching up reports each suggestion that it drops and each new status, or else that the search has ended.
+- A payment is only reported as settled if a settlement with its amount and date is saved under its id, and with that settlement's documents. If the amount or the date differs, catching up reports just the conflict. Either way the search is closed, and suggests nothing more.
 - When a search is told of a change, it keeps exactly the suggestions whose documents are all still open and plausible, and withdraws each of the others for the right reason.
 - If all of a reference's words are read as the client's ids, no other document that's dated after the payment is plausible.
 - A connection's requests change only the books of the accountant who signed in on it. Its searches are given only her documents, and its references are read against only her ids.

@@ -26,8 +26,11 @@ const max_lead = 16
 
 pub data SearchName { client: Id, payment_id: Id }
 
-// A search is closed once its payment is settled, by this connection or another.
-pub type Notice = progress(SearchName, Event) | settled(SearchName, Combination)
+// A search is closed once its payment's id is settled, by this connection or another.
+pub type Notice =
+  | progress(SearchName, Event)
+  | settled(SearchName, Combination)
+  | conflict(SearchName)  // The id was settled with another amount or date.
 
 // A client that has searches open, and its open documents as those searches know them.
 type Folder { revision: Int, documents: List<Document>, searches: Map<Id, Search> = Map() }
@@ -65,7 +68,7 @@ pub fn Desk.open(
 
   book = @book(client)
   if state.settlement(book, payment.id) is some(settlement) {
-    if settlement.combination.paid != payment.cents or settlement.paid_on != payment.date {
+    if not settlement.is_for(payment) {
       fail Refusal(:conflict, "{payment.id} was settled with another amount or date")
     }
 
@@ -207,6 +210,9 @@ pub fn Desk.work(edit self) -> List<Notice> {
   }
 
   claim every notice in result { @has_status_of(notice) and notice is :progress(_, _) }
+
+  // A search that's closed says nothing more.
+  claim every notice in result { (old self).search(name_in(notice)) is not none }
 
   name = @whose_turn() else return []
   has_room = @has_room()
@@ -359,7 +365,8 @@ fn Folder.catch_up(
     pause()
     name = SearchName { client: book.client, payment_id }
     if state.settlement(book, payment_id) is some(settlement) {
-      notices.push(:settled(name, settlement.combination))
+      is_own = settlement.is_for(search.clues.payment)
+      notices.push(if is_own { :settled(name, settlement.combination) } else { :conflict(name) })
       settled.add(payment_id)
     } else {
       issued = state.quotable(book, search.clues.payment.reference)

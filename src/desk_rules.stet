@@ -85,6 +85,13 @@ pub proof fn shows_nothing_settled(desk: Desk, state: State, name: SearchName) {
   }
 }
 
+// **Nor does it have a search for a payment id that's settled,** whatever the amount and date.
+pub proof fn closes_settled_searches(desk: Desk, state: State, name: SearchName) {
+  require desk.tracks(state), not desk.is_behind(state)
+  require state.settlement(desk.book(name.client), name.payment_id) is not none
+  claim desk.search(name) is none
+}
+
 // **And a search that has finished shows every match that the open documents have.**
 pub proof fn shows_every_match(
   desk: Desk,
@@ -122,23 +129,26 @@ spec fn is_reported(name: SearchName, before: Search, after: Search?, notices: [
 
 spec fn name_in(notice: Notice) -> SearchName {
   match notice {
-    :progress(name, _) | :settled(name, _) => name
+    :progress(name, _) | :settled(name, _) | :conflict(name) => name
   }
 }
 
 // **A payment is only reported as settled if it is, with its own amount and date, and by those
-// documents.** `payment` is the one that the notice's search was opened for.
+// documents.** If its id was settled with others, all that's reported is the conflict. `payment` is
+// the one that the notice's search was opened for.
 spec fn is_as_saved(notice: Notice, payment: Payment, state: State, accountant: Text) -> Bool {
-  if notice is :settled(name, combination) {
-    state.settlement(Book { accountant, client: name.client }, name.payment_id) is some(saved)
-      and saved.combination == combination
-      and combination.paid == payment.cents
-      and saved.paid_on == payment.date
+  name = name_in(notice)
+  book = Book { accountant, client: name.client }
+  saved = state.settlement(book, name.payment_id) else return notice is :progress(_, _)
+  if saved.combination.paid == payment.cents and saved.paid_on == payment.date {
+    notice == :settled(name, saved.combination)
+  } else {
+    notice == :conflict(name)
   }
 }
 
 spec fn has_ended(name: SearchName, notices: [Notice]) -> Bool {
-  any notice in notices { notice is :settled(it, _) and it == name }
+  any notice in notices { notice is not :progress(_, _) and name_in(notice) == name }
 }
 
 spec fn has_news(name: SearchName, before: Search, after: Search, notices: [Notice]) -> Bool {

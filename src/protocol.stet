@@ -32,6 +32,7 @@ pub type Message =
   | withdrawn(Withdrawn)
   | status(NewStatus)
   | settled(Settled)
+  | conflict(SearchName)
 
 pub data Suggested {
   name: Flat<SearchName>,
@@ -59,6 +60,7 @@ pub fn message_for(notice: Notice) -> Message {
     :progress(name, :status(status)) => :status(NewStatus { name: Flat(name), status })
     :settled(name, combination) =>
       :settled(Settled { name: Flat(name), combination: Flat(combination) })
+    :conflict(name) => :conflict(name)
   }
 }
 

@@ -41,6 +41,11 @@ EntryIndexes is store.Indexes<RowKey, Entry> {
 // A confirmed combination.
 pub data Settlement { paid_on: time.Date, combination: Combination }
 
+// Two connections may give one id to different payments.
+pub fn Settlement.is_for(self, payment: Payment) -> Bool {
+  @combination.paid == payment.cents and @paid_on == payment.date
+}
+
 pub type State {
   entries: store.Table<RowKey, Entry, store.InMemory, EntryIndexes> = store.Table(),
   settlements: store.Table<RowKey, Settlement> = store.Table(),  // by the payment's id
