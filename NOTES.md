@@ -3,11 +3,6 @@
 ## Open questions
 - **Can a confirmation be undone?** The spec doesn't say, and it forbids settling an invoice twice, so a confirmation is final.
 - **Can an invoice be paid in part?** Here it can't. An invoice or a credit note is used whole, by one payment.
-- **How large can a fee be?** Each search says, and the default is no fee. If any shortfall could be a fee, nearly every combination would match.
-- **Are there several currencies?** Each client is taken to have one. Give a client a second name for a second currency.
-- **Does `INV-1041` still mention CN-1041, INV-2025-1041 or INV-10410?** Not if the client has INV-1041 itself. Answers for such ids were to stay as they were, but here that would break rules 8 and 9.
-- **Can rule 9 hold for an id that the client never added?** Only where its form gives it away, as README.md says. Otherwise it can't be told from a list of numbers, which has to be recognized.
-- **Should an accountant's share of the server be limited?** Only each connection's is. With many connections she can fill the memory, and connections are then dropped. With 10,000 contrived ids of 30 numbers each, one turn of hers holds everyone up for 3 s.
 
 ## What must always hold
 1. Every suggestion adds up to my payment to the cent, with any fee shown separately.
@@ -18,7 +13,7 @@
 6. A confirmation that the server accepted is never lost, and one that it refused changes nothing.
 7. No other accountant can see or settle my clients' invoices.
 8. When a reference is just the ids of some of a customer's open documents, and they add up to the payment exactly, that match is suggested first, within the limit that README.md gives.
-9. A document that's dated after the payment is never suggested just because its id shares a part with one that was quoted.
+9. A document that's dated after the payment is never suggested just because its id shares a part with one that was quoted. If the client never added the quoted id, this holds only where its form gives it away, as README.md says.
 10. Unless my client's ids take all three of its numbers, a date in a reference gives the same matches and doubts as a word that fits no document.
 11. I'm told that a payment is settled only if the settlement has my payment's amount and date. Otherwise I'm told of the conflict, and that search suggests nothing more.
 

@@ -68,7 +68,7 @@ If a connection drops before a reply, the change may or may not have been saved.
 
 ## What's plausible, and what's obvious
 
-A plausible combination has open documents of one customer, who is the payer if that's known, and a fee from 0 to `max_fee`. None is dated after the payment, unless the reference has its id or its number. Combinations are sent in order of `doubt`, which adds up these:
+A plausible combination has open documents of one customer, who is the payer if that's known, and a fee from 0 to `max_fee`. Each search sets that, and the default is no fee. None is dated after the payment, unless the reference has its id or its number. Combinations are sent in order of `doubt`, which adds up these:
 
 | For | Doubt |
 |-|-|
@@ -85,7 +85,7 @@ A word is *common* if it fits more than three plausible documents, as the 26 of 
 
 ### Reading a reference
 
-A reference is read from the left, and at each place **the longest of the client's ids wins**, whether its document is open or settled. Those words then mention no other document. So `26-1043` says nothing of 26-1041 or 27-1043, `1041-1` nothing of 1041, and `1041` nothing of 1041-1. Numbers and their ends and starts are looked for in the words that are left, such as the `44` of `26-1042/44`. A settled document's id that's a bare number may still be such an end.
+A reference is read from the left, and at each place **the longest of the client's ids wins**, whether its document is open or settled. Those words then mention no other document. So `26-1043` says nothing of 26-1041 or 27-1043, `1041-1` nothing of 1041, and `1041` nothing of 1041-1. If the client has INV-1041, then `INV-1041` says nothing of CN-1041, INV-2025-1041 or INV-10410. Numbers and their ends and starts are looked for in the words that are left, such as the `44` of `26-1042/44`. A settled document's id that's a bare number may still be such an end.
 
 If a reference is just the ids of some of a customer's open documents, and they add up to the payment exactly, that match comes first. The limit is where the ids can be read in another way:
 - An id and what follows it may spell a longer id. If the client has 1041-1, then `1041 1` is that, and not 1041 and 1.
@@ -106,6 +106,10 @@ Anything else is read as numbers, including `08 01 27` and `8 Jan 27`. The limit
 ## Limits
 
 An amount may be up to 10^13 cents, an id 64 bytes, a reference 1,000 bytes and a line 1 MiB (1 KiB for `hello`). A client may have 10,000 open documents, and an accountant 10,000 clients and a million documents, counting settled ones. A connection may have 1,000 searches of up to 1,000 suggestions, and is dropped if they take over 1 GiB or it stops reading for a minute.
+
+Only each connection's share of the server is limited, and not an accountant's, since whoever runs it chooses who gets a token. With many connections she can fill the memory, and connections are then dropped. With 10,000 contrived ids of 30 numbers each, one turn of hers can hold everyone up for seconds.
+
+Each client has one currency. Give a client a second name for a second currency.
 
 All searches share one core. On a connection, the one that has done the least goes next. When a change sends them back to the start, new searches go first, and then those that were easiest. A search that needs more than its first turn (about a millisecond, after gathering its documents) shares the time with the hard ones. If it also has over 500 plausible documents, and the running ones have 500,000 between them, it waits for room until one of those has done 16 times as much work. That one is then put aside, and begins again later.
 
