@@ -1,26 +1,34 @@
 # Notes
 
 ## Open questions
-- **Can a confirmation be undone?** The spec doesn't say, and it forbids settling an invoice twice, so a confirmation is final.
-- **Can an invoice be paid in part?** Here it can't. An invoice or a credit note is used whole, by one payment.
+None.
 
 ## What must always hold
 1. Every suggestion adds up to my payment to the cent, with any fee shown separately.
-2. No invoice, credit note or payment is settled twice, even when confirmations race.
+2. No invoice, credit note or payment is in two standing confirmations, even when confirmations race. A confirmation *stands* until it's undone, and *settled* means by one that stands.
 3. A match is called unique only after its search has finished and found no other.
-4. Once I confirm a combination, every suggestion that used its invoices is withdrawn, and they're never suggested again.
+4. Once I confirm a combination, every suggestion that used its invoices is withdrawn, and they're never suggested while that confirmation stands.
 5. The obvious combinations come first, and a hard search doesn't hold up my others.
-6. A confirmation that the server accepted is never lost, and one that it refused changes nothing.
-7. No other accountant can see or settle my clients' invoices.
+6. A confirmation or an undo that the server accepted is never lost, and one that it refused changes nothing.
+7. No other accountant can see or settle my clients' invoices, or list or undo my confirmations.
 8. When a reference is just the ids of some of a customer's open documents, and they add up to the payment exactly, that match is suggested first, within the limit that README.md gives.
 9. A document that's dated after the payment is never suggested just because its id shares a part with one that was quoted. If the client never added the quoted id, this holds only where its form gives it away, as README.md says.
 10. Unless my client's ids take all three of its numbers, a date in a reference gives the same matches and doubts as a word that fits no document.
 11. I'm told that a payment is settled only if the settlement has my payment's amount and date. Otherwise I'm told of the conflict, and that search suggests nothing more.
+12. A document is always used whole, by one payment.
+13. Only `undo` can change a settlement. It frees exactly the payment and documents of the confirmation that it names, and never touches another, even when it's repeated or races with other requests.
+14. Every accepted confirmation stays in the history, as it was made, for good, and its number is never used again. The standing ones account for exactly the settled documents, each once.
+15. A connection that was told of a settlement is told of its undoing, once, and before any later `suggestion` or `settled` with that payment or any of those documents. No other connection is.
+16. A search that's open when its payment is confirmed always ends, however soon the undo follows.
+17. A history shows one moment, and holds up no other connection. Confirming and searching get no slower as it grows.
 
 ## Other rules
 - A confirmation needn't be a suggestion. Any open documents of that client will do if they add up, whatever their customers and dates, and its fee may be over the search's `max_fee`. So a payment whose search gave up can be matched by hand.
-- Whatever a request withdraws or settles on its own connection is sent before its reply. Other connections hear just afterward, so one may briefly show a suggestion that can no longer be confirmed.
-- Of two identical confirmations, the second gets `already_settled`.
+- Whatever a request withdraws, settles or undoes on its own connection is sent before its reply. Other connections hear just afterward, so one may briefly show a suggestion that can no longer be confirmed.
+- Of two identical confirmations, the second gets `already_settled`. If the first has been undone by then, the second gets `not_found`, since the first ended its search.
+- A search is ended by the first confirmation of its payment's id after it was opened. It's told nothing of later ones.
+- An undo that's repeated is `ok` even if there'd be no room for it now. A document counts toward the million once for each undone confirmation that has it.
+- While a connection is sent a history, its own searches and requests wait. Its other messages may come between the last `record` and the `ok`.
 - Adding a document again with the same details does nothing, even if it's settled. With other details it's a `conflict`. Removing one that isn't there does nothing.
 - A client's invoices and credit notes share one set of ids. Ids and customers' names are compared byte for byte, but a reference is read without regard to case, punctuation, leading zeros or the script of its digits.
 - A document's own year doesn't count as one of its numbers, unless its id has no other. The same goes for a number that it shares with a quoted id, such as the 26 of `26-1025/26`.
