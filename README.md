@@ -33,7 +33,7 @@ It prints:
 {"type":"ok"}
 {"type":"suggestion","client":"acme","payment_id":"P2","number":1,"doubt":2,"documents":[{"id":"INV-1041","cents":70000}],"fee":0,"paid":70000}
 {"type":"status","client":"acme","payment_id":"P2","status":"unique"}
-{"type":"settled","client":"acme","payment_id":"P1","documents":[{"id":"CN-7","cents":-20000},{"id":"INV-1041","cents":70000},{"id":"INV-1042","cents":50000}],"fee":1500,"paid":98500}
+{"type":"settled","client":"acme","payment_id":"P1","confirmation":1,"documents":[{"id":"CN-7","cents":-20000},{"id":"INV-1041","cents":70000},{"id":"INV-1042","cents":50000}],"fee":1500,"paid":98500}
 {"type":"withdrawn","client":"acme","payment_id":"P2","number":1,"reason":"document_gone"}
 {"type":"status","client":"acme","payment_id":"P2","status":"no_match"}
 {"type":"ok"}
@@ -59,7 +59,7 @@ These may arrive at any time. Each has its search's `client` and `payment_id`.
 | `suggestion` | `number`, `doubt`, `documents`, `fee`, `paid` | The documents' cents, less the fee, are what was paid. A credit note's are negative. |
 | `withdrawn` | `number`, `reason` | One of its documents was settled or removed (`document_gone`), or a better match needed its place (`outranked`). It's also `outranked` if it has a document that's dated after the payment, and the reference turns out to mean another. |
 | `status` | `status` | The search's status has changed. |
-| `settled` | `documents`, `fee`, `paid` | The payment is settled, with this search's amount and date. Its search is closed, and all its suggestions are void. |
+| `settled` | `confirmation`, `documents`, `fee`, `paid` | The payment is settled, with this search's amount and date. Its search is closed, and all its suggestions are void. A payment id's confirmations are numbered from 1, and no number is used again. |
 | `conflict` | | The payment's id was settled with another amount or date, so this payment isn't settled. It arrives when `settled` would have. The search is closed and all its suggestions are void, with no `withdrawn` or `status`. |
 
 A search begins as `searching`. Once it has tried every plausible combination it's `unique`, `ambiguous` or `no_match`. If it stops sooner it's `too_many` (there are more than `max_suggestions`) or `gave_up` (after a second or two of work). It stays open either way, and its status follows the books: a confirmation can make it `unique`, and a new invoice can send it back to `searching`.

@@ -4,7 +4,7 @@ part desk_rules
 
 import ./clues { Clues }
 import ./combination { Combination, line_for }
-import ./documents { Document, Id, Payment, has_distinct_ids }
+import ./documents { ConfirmationNumber, Document, Id, Payment, has_distinct_ids }
 import ./finder { is_match, is_owed }
 import ./refusal { Refusal }
 import ./search { Changes, Event, Search, SuggestionLimit, owed_among_more, what_is_right }
@@ -29,7 +29,7 @@ pub data SearchName { client: Id, payment_id: Id }
 // A search is closed once its payment's id is settled, by this connection or another.
 pub type Notice =
   | progress(SearchName, Event)
-  | settled(SearchName, Combination)
+  | settled(SearchName, ConfirmationNumber, Combination)
   | conflict(SearchName)  // The id was settled with another amount or date.
 
 // A client that has searches open, and its open documents as those searches know them.
@@ -73,7 +73,7 @@ pub fn Desk.open(
     }
 
     name = SearchName { client, payment_id: payment.id }
-    return [:settled(name, settlement.combination)]
+    return [:settled(name, state.last_number(book, payment.id), settlement.combination)]
   }
 
   if @sum_over_searches(_ => 1) >= @limits.searches {
@@ -366,7 +366,10 @@ fn Folder.catch_up(
     name = SearchName { client: book.client, payment_id }
     if state.settlement(book, payment_id) is some(settlement) {
       is_own = settlement.is_for(search.clues.payment)
-      notices.push(if is_own { :settled(name, settlement.combination) } else { :conflict(name) })
+      number = state.last_number(book, payment_id)
+      notices.push(
+        if is_own { :settled(name, number, settlement.combination) } else { :conflict(name) }
+      )
       settled.add(payment_id)
     } else {
       issued = state.quotable(book, search.clues.payment.reference)

@@ -129,7 +129,7 @@ spec fn is_reported(name: SearchName, before: Search, after: Search?, notices: [
 
 spec fn name_in(notice: Notice) -> SearchName {
   match notice {
-    :progress(name, _) | :settled(name, _) | :conflict(name) => name
+    :progress(name, _) | :settled(name, _, _) | :conflict(name) => name
   }
 }
 
@@ -141,7 +141,7 @@ spec fn is_as_saved(notice: Notice, payment: Payment, state: State, accountant: 
   book = Book { accountant, client: name.client }
   saved = state.settlement(book, name.payment_id) else return notice is :progress(_, _)
   if saved.combination.paid == payment.cents and saved.paid_on == payment.date {
-    notice == :settled(name, saved.combination)
+    notice == :settled(name, state.last_number(book, name.payment_id), saved.combination)
   } else {
     notice == :conflict(name)
   }

@@ -43,3 +43,6 @@ pub data Payment {
   customer: Id? = none,  // who paid, if that's known
   max_fee: Fee = 0,      // the most that a bank or the payer may have taken off
 }
+
+// A payment id's confirmations are numbered from 1, and no number is used again.
+pub type ConfirmationNumber = Int where it >= 1

@@ -821,7 +821,7 @@ test "the conversation in README.md" {
     `{"type":"ok"}`,
     `{"type":"suggestion","client":"acme","payment_id":"P2","number":1,"doubt":2,"documents":[{"id":"INV-1041","cents":70000}],"fee":0,"paid":70000}`,
     `{"type":"status","client":"acme","payment_id":"P2","status":"unique"}`,
-    `{"type":"settled","client":"acme","payment_id":"P1","documents":[{"id":"CN-7","cents":-20000},{"id":"INV-1041","cents":70000},{"id":"INV-1042","cents":50000}],"fee":1500,"paid":98500}`,
+    `{"type":"settled","client":"acme","payment_id":"P1","confirmation":1,"documents":[{"id":"CN-7","cents":-20000},{"id":"INV-1041","cents":70000},{"id":"INV-1042","cents":50000}],"fee":1500,"paid":98500}`,
     `{"type":"withdrawn","client":"acme","payment_id":"P2","number":1,"reason":"document_gone"}`,
     `{"type":"status","client":"acme","payment_id":"P2","status":"no_match"}`,
     `{"type":"ok"}`,

@@ -3,7 +3,7 @@ import format { Flat }
 import json { Json }
 import ./combination { Combination }
 import ./desk { Notice, SearchName }
-import ./documents { Document, Fee, Id, Payment }
+import ./documents { ConfirmationNumber, Document, Fee, Id, Payment }
 import ./refusal { Refusal }
 import ./search { Reason, Status, SuggestionLimit }
 
@@ -43,7 +43,12 @@ pub data Suggested {
 
 pub data Withdrawn { name: Flat<SearchName>, number: Int, reason: Reason }
 pub data NewStatus { name: Flat<SearchName>, status: Status }
-pub data Settled { name: Flat<SearchName>, combination: Flat<Combination> }
+
+pub data Settled {
+  name: Flat<SearchName>,
+  confirmation: ConfirmationNumber,
+  combination: Flat<Combination>,
+}
 
 pub Message is Json { tag = :member("type") }
 
@@ -58,8 +63,8 @@ pub fn message_for(notice: Notice) -> Message {
     :progress(name, :withdrawn(number, reason)) =>
       :withdrawn(Withdrawn { name: Flat(name), number, reason })
     :progress(name, :status(status)) => :status(NewStatus { name: Flat(name), status })
-    :settled(name, combination) =>
-      :settled(Settled { name: Flat(name), combination: Flat(combination) })
+    :settled(name, confirmation, combination) =>
+      :settled(Settled { name: Flat(name), confirmation, combination: Flat(combination) })
     :conflict(name) => :conflict(name)
   }
 }

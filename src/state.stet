@@ -3,7 +3,7 @@ import time
 import server/saved_state
 import server/store
 import ./combination { Combination, line_for }
-import ./documents { Document, Fee, Id, Payment }
+import ./documents { ConfirmationNumber, Document, Fee, Id, Payment }
 import ./reference { Issued, lookup_pieces }
 import ./refusal { Refusal }
 
@@ -11,9 +11,14 @@ import ./refusal { Refusal }
 pub data Book { accountant: Text, client: Id }
 
 type RowKey = (Text, Id, Id)
+type ConfirmationKey = (Text, Id, Id, Int)  // a book, a payment's id and a number
 
 fn Book.name(self) -> (Text, Id) { (@accountant, @client) }
 fn Book.key(self, id: Id) -> RowKey { (@accountant, @client, id) }
+
+fn Book.confirmation_key(self, payment: Id, number: Int) -> ConfirmationKey {
+  (@accountant, @client, payment, number)
+}
 
 pub data Quotas {
   open_per_client: Size = 10_000,
@@ -39,16 +44,16 @@ EntryIndexes is store.Indexes<RowKey, Entry> {
 }
 
 // A confirmed combination.
-pub data Settlement { paid_on: time.Date, combination: Combination }
+pub data Confirmation { paid_on: time.Date, combination: Combination }
 
 // Two connections may give one id to different payments.
-pub fn Settlement.is_for(self, payment: Payment) -> Bool {
+pub fn Confirmation.is_for(self, payment: Payment) -> Bool {
   @combination.paid == payment.cents and @paid_on == payment.date
 }
 
 pub type State {
   entries: store.Table<RowKey, Entry, store.InMemory, EntryIndexes> = store.Table(),
-  settlements: store.Table<RowKey, Settlement> = store.Table(),  // by the payment's id
+  confirmations: store.Table<ConfirmationKey, Confirmation> = store.Table(),
 
   // Counts the changes to each book, which is how running searches notice them.
   revisions: store.Table<(Text, Id), Int> = store.Table(),
@@ -56,7 +61,12 @@ pub type State {
 
 pub fn State.new() -> State { State {} }
 
-pub State is store.Tables
+pub State is store.Tables {
+  confirmations as store.named("settlements").key_version(2, by: as_first_confirmation)
+}
+
+// Before confirmations were numbered, a payment could have only one.
+fn as_first_confirmation(key: RowKey) -> ConfirmationKey? { (key.0, key.1, key.2, 1) }
 
 pub const database = saved_state.Database<State>.new()
 
@@ -71,14 +81,14 @@ pub State is saved_state.Stored {
 
     settlements_are_final = tx.keeps_rule(
       "a payment's settlement is never replaced or removed",
-      after.settlements.all_old_rows(before.settlements, _ => false),
+      after.confirmations.all_old_rows(before.confirmations, _ => false),
     )
     proved require settlements_are_final
 
     // With the two rules above, this keeps a document from being in two settlements.
-    owns_its_documents = after.settlements.all_changes(
-      before.settlements,
-      ((accountant, client, payment), _, made) => {
+    owns_its_documents = after.confirmations.all_changes(
+      before.confirmations,
+      ((accountant, client, payment, _), _, made) => {
         made is some(settlement) and settlement.combination.documents.all(line => {
           after.entries.get((accountant, client, line.id)) is some(entry)
             and entry.settled_by == some(payment)
@@ -98,8 +108,8 @@ pub State is saved_state.Stored {
         before.entries,
         (key, _, _) => after.is_newer(before, (key.0, key.1)),
       )
-        and after.settlements.all_changes(
-          before.settlements,
+        and after.confirmations.all_changes(
+          before.confirmations,
           (key, _, _) => after.is_newer(before, (key.0, key.1)),
         )
         and after.revisions.all_changes(
@@ -130,7 +140,10 @@ pub spec fn State.follows(self, before: State) -> Bool {
 spec fn State.has_same_rows(self, book: Book, other: State) -> Bool {
   every id: Id {
     @entries.row(book.key(id)) == other.entries.row(book.key(id))
-      and @settlements.row(book.key(id)) == other.settlements.row(book.key(id))
+      and @last_number(book, id) == other.last_number(book, id)
+      and every number: Int {
+        @confirmation(book, id, number) == other.confirmation(book, id, number)
+      }
   }
 }
 
@@ -149,8 +162,8 @@ spec fn State.files_documents_by_id(self) -> Bool {
 }
 
 spec fn State.marks_settled_documents(self) -> Bool {
-  every key: RowKey {
-    if @settlements.row(key) is some(settlement) {
+  every key: ConfirmationKey {
+    if @confirmations.row(key) is some(settlement) {
       every line in settlement.combination.documents {
         @entries.row((key.0, key.1, line.id)) is some(entry) and entry.settled_by == some(key.2)
       }
@@ -161,7 +174,7 @@ spec fn State.marks_settled_documents(self) -> Bool {
 pub proof fn new_state_is_valid() { claim State().is_valid() }
 
 pub spec fn State.has_settled(self, book: Book, payment: Id, document: Id) -> Bool {
-  @settlements.row(book.key(payment)) is some(settlement)
+  @settlement(book, payment) is some(settlement)
     and any line in settlement.combination.documents { line.id == document }
 }
 
@@ -233,12 +246,21 @@ fn State.has_id_starting(self, book: Book, spelling: Str) -> Bool {
   rows.next() is not none
 }
 
-pub fn State.settlement(self, book: Book, payment: Id) -> Settlement? {
-  @settlements.get(book.key(payment))
+// How many times a payment's id has been confirmed.
+pub fn State.last_number(self, book: Book, payment: Id) -> Size {
+  @confirmations.count_under(book.key(payment))
+}
+
+pub fn State.confirmation(self, book: Book, payment: Id, number: Int) -> Confirmation? {
+  @confirmations.get(book.confirmation_key(payment, number))
+}
+
+pub fn State.settlement(self, book: Book, payment: Id) -> Confirmation? {
+  @confirmation(book, payment, @last_number(book, payment))
 }
 
 pub fn State.check_unsettled(self, book: Book, payment: Id) {
-  if @settlements.has(book.key(payment)) {
+  if @last_number(book, payment) > 0 {
     fail Refusal(:already_settled, "payment {payment} is already settled")
   }
 }
@@ -266,9 +288,14 @@ spec fn State.differs_only_in(self, book: Book, before: State) -> Bool {
   (every key: RowKey {
     if key.0 != book.accountant or key.1 != book.client {
       @entries.row(key) == before.entries.row(key)
-        and @settlements.row(key) == before.settlements.row(key)
     }
-  }) and @revisions.differs_only_at(before.revisions, book.name())
+  })
+    and (every key: ConfirmationKey {
+      if key.0 != book.accountant or key.1 != book.client {
+        @confirmations.row(key) == before.confirmations.row(key)
+      }
+    })
+    and @revisions.differs_only_at(before.revisions, book.name())
 }
 
 fn State.mark_changed(edit self, book: Book) { @revisions.put(book.name(), @revision(book) + 1) }
@@ -333,7 +360,7 @@ pub fn State.settle(edit self, book: Book, payment: Payment, ids: [Id], fee: Fee
   claim @differs_only_in(book, old self)
 
   // **Nothing is settled twice.** The payment and each of the documents were open.
-  claim if succeeds { (old @settlements).row(book.key(payment.id)) is none }
+  claim if succeeds { (old self).settlement(book, payment.id) is none }
   claim if succeeds {
     every id in ids {
       (old @entries).row(book.key(id)) is some(entry) and entry.settled_by is none
@@ -348,7 +375,7 @@ pub fn State.settle(edit self, book: Book, payment: Payment, ids: [Id], fee: Fee
   }
 
   claim if succeeds {
-    @settlements.row(book.key(payment.id)) is some(saved)
+    @settlement(book, payment.id) is some(saved)
       and saved.combination.paid == payment.cents
       and saved.paid_on == payment.date
       and saved.combination.fee == fee
@@ -375,6 +402,7 @@ pub fn State.settle(edit self, book: Book, payment: Payment, ids: [Id], fee: Fee
     _ = @entries.update(book.key(id), entry => { entry.settled_by = payment.id })
   }
 
-  @settlements.insert(book.key(payment.id), Settlement { paid_on: payment.date, combination })
+  key = book.confirmation_key(payment.id, @last_number(book, payment.id) + 1)
+  @confirmations.insert(key, Confirmation { paid_on: payment.date, combination })
   @mark_changed(book)
 }

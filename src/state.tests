@@ -85,13 +85,14 @@ test "the store's rules refuse what only a bug could do" {
   expect is_allowed((state, book) => state.settle(book, payment_of(200, id: "Q"), ["B"], 0))
   expect not is_allowed((state, book) => state.entries.remove(book.key("B")))
   expect not is_allowed((state, book) => state.revisions.put(book.name(), 1))
-  expect not is_allowed((state, book) => state.settlements.remove(book.key("P")))
+  expect not is_allowed((state, book) => state.confirmations.remove(book.confirmation_key("P", 1)))
   expect not is_allowed((state, book) => {
     state.entries.put(book.key("A"), Entry { document: invoice("A", 100) })
     state.mark_changed(book)
   })
 
   expect not is_allowed((state, book) => {
-    state.settlements.insert(book.key("Q"), state.settlement(book, "P") else panic("P is settled"))
+    taken = state.settlement(book, "P") else panic("P is settled")
+    state.confirmations.insert(book.confirmation_key("Q", 1), taken)
   })
 }
