@@ -46,3 +46,5 @@ pub data Payment {
 
 // A payment id's confirmations are numbered from 1, and no number is used again.
 pub type ConfirmationNumber = Int where it >= 1
+
+pub type UndoReason = Text where 1 <= it.size <= 200

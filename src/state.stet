@@ -3,7 +3,7 @@ import time
 import server/saved_state
 import server/store
 import ./combination { Combination, line_for }
-import ./documents { ConfirmationNumber, Document, Fee, Id, Payment }
+import ./documents { ConfirmationNumber, Document, Fee, Id, Payment, UndoReason }
 import ./reference { Issued, lookup_pieces }
 import ./refusal { Refusal }
 
@@ -24,6 +24,7 @@ pub data Quotas {
   open_per_client: Size = 10_000,
   documents_per_accountant: Size = 1_000_000,
   clients_per_accountant: Size = 10_000,
+  undone_per_accountant: Size = 1_000_000,  // the documents of her undone confirmations
 }
 
 data Entry { document: Document, settled_by: Id? = none }
@@ -43,17 +44,38 @@ EntryIndexes is store.Indexes<RowKey, Entry> {
   }
 }
 
-// A confirmed combination.
-pub data Confirmation { paid_on: time.Date, combination: Combination }
+// A confirmed combination, which is kept for good. `undone_by` is a place in the accountant's
+// undoings.
+pub data Confirmation { paid_on: time.Date, combination: Combination, undone_by: Int? = none }
+
+pub fn Confirmation.stands(self) -> Bool { @undone_by is none }
 
 // Two connections may give one id to different payments.
 pub fn Confirmation.is_for(self, payment: Payment) -> Bool {
   @combination.paid == payment.cents and @paid_on == payment.date
 }
 
+data ConfirmationIndexes { undone: store.Index<Text> }
+
+ConfirmationIndexes is store.Indexes<ConfirmationKey, Confirmation> {
+  fn add_keys(edit self, key: ConfirmationKey, confirmation: Confirmation) {
+    if not confirmation.stands() {
+      @undone.add_amount(key.0, confirmation.combination.documents.size)
+    }
+  }
+}
+
+pub data ConfirmationName { client: Id, payment_id: Id, confirmation: ConfirmationNumber }
+
+pub data Undoing { name: ConfirmationName, reason: UndoReason }
+
 pub type State {
   entries: store.Table<RowKey, Entry, store.InMemory, EntryIndexes> = store.Table(),
-  confirmations: store.Table<ConfirmationKey, Confirmation> = store.Table(),
+  confirmations: store.Table<ConfirmationKey, Confirmation, store.InMemory, ConfirmationIndexes> =
+    store.Table(),
+
+  // Each accountant's, in order from 1, so that a connection can read just those that are new.
+  undoings: store.Table<(Text, Int), Undoing> = store.Table(),
 
   // Counts the changes to each book, which is how running searches notice them.
   revisions: store.Table<(Text, Id), Int> = store.Table(),
@@ -73,30 +95,40 @@ pub const database = saved_state.Database<State>.new()
 pub State is saved_state.Stored {
   // This runs after every change, and nothing is saved if a rule is broken.
   fn rules(before: State, after: State, edit tx: saved_state.Tx) {
-    entries_are_final = tx.keeps_rule(
-      "a settled document is never settled again, changed or removed",
-      after.entries.all_old_rows(before.entries, entry => entry.settled_by is none),
+    record_is_kept = tx.keeps_rule(
+      "a confirmation is never removed or changed, except to undo it once",
+      after.confirmations.all_changes(before.confirmations, (_, was, now) => {
+        earlier = was else return true
+        earlier.stands() and now is some(it) and Confirmation { ..it, undone_by: none } == earlier
+      }) and after.undoings.all_old_rows(before.undoings, _ => false),
     )
-    proved require entries_are_final
+    proved require record_is_kept
 
-    settlements_are_final = tx.keeps_rule(
-      "a payment's settlement is never replaced or removed",
-      after.confirmations.all_old_rows(before.confirmations, _ => false),
-    )
-    proved require settlements_are_final
+    only_undoing_frees = after.entries.all_changes(before.entries, (key, was, now) => {
+      entry = was else return true
+      payment = entry.settled_by else return true
+      book = Book { accountant: key.0, client: key.1 }
+      now == some(Entry { ..entry, settled_by: none }) and not after.is_settled(book, payment)
+    })
+
+    tx.guard_rule("a settled document changes only when an undo frees it", only_undoing_frees)
 
     // With the two rules above, this keeps a document from being in two settlements.
     owns_its_documents = after.confirmations.all_changes(
       before.confirmations,
-      ((accountant, client, payment, _), _, made) => {
-        made is some(settlement) and settlement.combination.documents.all(line => {
+      ((accountant, client, payment, _), _, now) => {
+        now is some(confirmation) and confirmation.combination.documents.all(line => {
           after.entries.get((accountant, client, line.id)) is some(entry)
-            and entry.settled_by == some(payment)
+            and entry.settled_by == if confirmation.stands() { some(payment) } else { none }
         })
       },
     )
-    tx.guard_rule("a settlement's documents are all marked as settled by it", owns_its_documents)
+    tx.guard_rule(
+      "a confirmation takes all its documents, and an undo frees them",
+      owns_its_documents,
+    )
     if not tx.skips_proof {
+      proved require if before.is_valid() { only_undoing_frees }
       proved require if before.is_valid() { owns_its_documents }
       proved require if before.is_valid() { after.is_valid() }
     }
@@ -129,21 +161,34 @@ fn State.is_newer(self, before: State, name: (Text, Id)) -> Bool {
   @revision(book) > before.revision(book)
 }
 
-// Whether each book is either as it was, or at a higher revision.
+// Whether the record has only grown, and each book is either as it was, or at a higher revision.
 pub spec fn State.follows(self, before: State) -> Bool {
-  every book: Book {
+  @keeps_record(before) and every book: Book {
     @revision(book) > before.revision(book)
       or (@revision(book) == before.revision(book) and @has_same_rows(book, before))
   }
 }
 
+// **Every confirmation stays as it was made, and so does its undoing.**
+spec fn State.keeps_record(self, before: State) -> Bool {
+  (every key: ConfirmationKey {
+    if before.confirmations.row(key) is some(was) {
+      @confirmations.row(key) is some(now)
+        and now.paid_on == was.paid_on
+        and now.combination == was.combination
+        and (was.stands() or now.undone_by == was.undone_by)
+    }
+  })
+    and every key: (Text, Int) {
+      before.undoings.row(key) is none or @undoings.row(key) == before.undoings.row(key)
+    }
+}
+
 spec fn State.has_same_rows(self, book: Book, other: State) -> Bool {
   every id: Id {
-    @entries.row(book.key(id)) == other.entries.row(book.key(id))
-      and @last_number(book, id) == other.last_number(book, id)
-      and every number: Int {
-        @confirmation(book, id, number) == other.confirmation(book, id, number)
-      }
+    @entries.row(book.key(id)) == other.entries.row(book.key(id)) and every number: Int {
+      @confirmation(book, id, number) == other.confirmation(book, id, number)
+    }
   }
 }
 
@@ -153,7 +198,13 @@ pub proof fn follows_through_changes(first: State, second: State, third: State) 
 }
 
 // This is true of a new server, and `rules` proves that every change keeps it true.
-pub spec fn State.is_valid(self) -> Bool { @files_documents_by_id() and @marks_settled_documents() }
+pub spec fn State.is_valid(self) -> Bool {
+  @files_documents_by_id()
+    and @marks_settled_documents()
+    and @marks_no_others()
+    and @numbers_confirmations()
+    and @lists_undoings()
+}
 
 spec fn State.files_documents_by_id(self) -> Bool {
   every key: RowKey {
@@ -163,7 +214,7 @@ spec fn State.files_documents_by_id(self) -> Bool {
 
 spec fn State.marks_settled_documents(self) -> Bool {
   every key: ConfirmationKey {
-    if @confirmations.row(key) is some(settlement) {
+    if @confirmations.row(key) is some(settlement) and settlement.stands() {
       every line in settlement.combination.documents {
         @entries.row((key.0, key.1, line.id)) is some(entry) and entry.settled_by == some(key.2)
       }
@@ -171,18 +222,79 @@ spec fn State.marks_settled_documents(self) -> Bool {
   }
 }
 
+spec fn State.marks_no_others(self) -> Bool {
+  every key: RowKey {
+    if @entries.row(key) is some(entry) and entry.settled_by is some(payment) {
+      @has_settled(Book { accountant: key.0, client: key.1 }, payment, key.2)
+    }
+  }
+}
+
+// A payment's confirmations are numbered from 1 with no gap, and only the last may stand.
+spec fn State.numbers_confirmations(self) -> Bool {
+  every key: ConfirmationKey {
+    last = @last_number(Book { accountant: key.0, client: key.1 }, key.2)
+    match @confirmations.row(key) {
+      some(it) => 1 <= key.3 <= last and (key.3 == last or not it.stands())
+      none => not (1 <= key.3 <= last)
+    }
+  }
+}
+
+// An accountant's undoings have no gap either, and they and her undone confirmations name each
+// other.
+spec fn State.lists_undoings(self) -> Bool {
+  (every key: (Text, Int) {
+    match @undoings.row(key) {
+      some(it) => 1 <= key.1 <= @undoing_count(key.0)
+        and @named(key.0, it.name) is some(undone)
+        and undone.undone_by == some(key.1)
+      none => not (1 <= key.1 <= @undoing_count(key.0))
+    }
+  })
+    and every key: ConfirmationKey {
+      if @confirmations.row(key) is some(undone) and undone.undone_by is some(place) {
+        @undoings.row((key.0, place)) is some(it)
+          and (key.0, it.name.client, it.name.payment_id, it.name.confirmation) == key
+      }
+    }
+}
+
+pub spec fn State.named(self, accountant: Text, name: ConfirmationName) -> Confirmation? {
+  @confirmations.row((accountant, name.client, name.payment_id, name.confirmation))
+}
+
 pub proof fn new_state_is_valid() { claim State().is_valid() }
 
 pub spec fn State.has_settled(self, book: Book, payment: Id, document: Id) -> Bool {
-  @settlement(book, payment) is some(settlement)
-    and any line in settlement.combination.documents { line.id == document }
+  @stands_with(book, payment, @last_number(book, payment), document)
 }
 
-// **No document is in two payments' settlements.**
-pub proof fn settled_once(state: State, book: Book, document: Id, first: Id, second: Id) {
+spec fn State.stands_with(self, book: Book, payment: Id, number: Int, document: Id) -> Bool {
+  @confirmation(book, payment, number) is some(it)
+    and it.stands()
+    and any line in it.combination.documents { line.id == document }
+}
+
+// **No document is in two standing confirmations.**
+pub proof fn settled_once(
+  state: State,
+  book: Book,
+  document: Id,
+  first: (Id, Int),
+  second: (Id, Int),
+) {
   require state.is_valid()
-  require state.has_settled(book, first, document), state.has_settled(book, second, document)
+  require state.stands_with(book, first.0, first.1, document)
+  require state.stands_with(book, second.0, second.1, document)
   claim first == second
+}
+
+// **The standing confirmations have exactly the settled documents.**
+pub proof fn accounts_for_what_is_settled(state: State, book: Book, document: Id, payment: Id) {
+  require state.is_valid()
+  claim (state.entries.row(book.key(document))?.settled_by == some(payment))
+    == any number: Int { state.stands_with(book, payment, number, document) }
 }
 
 // ## Reading
@@ -255,12 +367,25 @@ pub fn State.confirmation(self, book: Book, payment: Id, number: Int) -> Confirm
   @confirmations.get(book.confirmation_key(payment, number))
 }
 
+// A payment's standing confirmation, which can only be its last.
 pub fn State.settlement(self, book: Book, payment: Id) -> Confirmation? {
+  if not @is_settled(book, payment) { return none }
   @confirmation(book, payment, @last_number(book, payment))
 }
 
+fn State.is_settled(self, book: Book, payment: Id) -> Bool {
+  key = book.confirmation_key(payment, @last_number(book, payment))
+  @confirmations.read(key, it => it.stands()) == some(true)
+}
+
+pub fn State.undoing_count(self, accountant: Text) -> Size { @undoings.count_under(accountant) }
+
+pub fn State.undoing(self, accountant: Text, place: Int) -> Undoing? {
+  @undoings.get((accountant, place))
+}
+
 pub fn State.check_unsettled(self, book: Book, payment: Id) {
-  if @last_number(book, payment) > 0 {
+  if @is_settled(book, payment) {
     fail Refusal(:already_settled, "payment {payment} is already settled")
   }
 }
@@ -295,10 +420,19 @@ spec fn State.differs_only_in(self, book: Book, before: State) -> Bool {
         @confirmations.row(key) == before.confirmations.row(key)
       }
     })
+    and (every key: (Text, Int) {
+      key.0 == book.accountant or @undoings.row(key) == before.undoings.row(key)
+    })
     and @revisions.differs_only_at(before.revisions, book.name())
 }
 
 fn State.mark_changed(edit self, book: Book) { @revisions.put(book.name(), @revision(book) + 1) }
+
+fn State.check_open_quota(self, book: Book, quotas: Quotas) {
+  if @entries.count_by(it => it.open_in, book.name()) > quotas.open_per_client {
+    fail Refusal(:over_quota, "a client may have {quotas.open_per_client} open documents")
+  }
+}
 
 spec fn State.has_document(self, book: Book, document: Document) -> Bool {
   @entries.row(book.key(document.id)) is some(entry) and entry.document == document
@@ -326,10 +460,7 @@ pub fn State.add(edit self, book: Book, documents: [Document], quotas: Quotas = 
     }
   }
 
-  if @entries.count_by(it => it.open_in, book.name()) > quotas.open_per_client {
-    fail Refusal(:over_quota, "a client may have {quotas.open_per_client} open documents")
-  }
-
+  @check_open_quota(book, quotas)
   if @entries.count_under(book.accountant) > quotas.documents_per_accountant {
     fail Refusal(:over_quota, "an accountant may have {quotas.documents_per_accountant} documents")
   }
@@ -405,4 +536,69 @@ pub fn State.settle(edit self, book: Book, payment: Payment, ids: [Id], fee: Fee
   key = book.confirmation_key(payment.id, @last_number(book, payment.id) + 1)
   @confirmations.insert(key, Confirmation { paid_on: payment.date, combination })
   @mark_changed(book)
+}
+
+// Frees a confirmation's payment and documents. Undoing it again does nothing, so a retry is safe.
+pub fn State.undo(
+  edit self,
+  book: Book,
+  payment: Id,
+  number: ConfirmationNumber,
+  reason: UndoReason,
+  quotas: Quotas = Quotas {},
+) {
+  spec named = (old self).confirmation(book, payment, number)
+  claim @differs_only_in(book, old self)
+  claim (fails Refusal { code: :not_found, .. }) == (named is none)
+  claim if named is some(it) and not it.stands() { succeeds and identical(self, old self) }
+
+  // **It touches no other confirmation,** and this one is undone for that reason.
+  claim @confirmations.differs_only_at(old @confirmations, book.confirmation_key(payment, number))
+  claim if succeeds and named is some(was) and was.stands() {
+    @confirmation(book, payment, number) is some(now)
+      and now.undone_by is some(place)
+      and @undoing(book.accountant, place)?.reason == some(reason)
+  }
+
+  // **It frees exactly that confirmation's payment and documents.**
+  claim if succeeds and (old self).is_valid() and named is some(was) and was.stands() {
+    @settlement(book, payment) is none
+  }
+
+  claim every id: Id {
+    if not (old self).stands_with(book, payment, number, id) {
+      @entries.row(book.key(id)) == (old @entries).row(book.key(id))
+    } else if succeeds and (old @entries).row(book.key(id)) is some(entry) {
+      @is_freed(book, id, entry)
+    } else {
+      true
+    }
+  }
+
+  key = book.confirmation_key(payment, number)
+  confirmation = @confirmations.get(key)
+    else fail Refusal(:not_found, "payment {payment} has no confirmation {number}")
+  if not confirmation.stands() { return }
+
+  for line in confirmation.combination.documents {
+    _ = @entries.update(book.key(line.id), entry => { entry.settled_by = none })
+  }
+
+  place = @undoing_count(book.accountant) + 1
+  name = ConfirmationName { client: book.client, payment_id: payment, confirmation: number }
+  @undoings.insert((book.accountant, place), Undoing { name, reason })
+  @confirmations.put(key, Confirmation { ..confirmation, undone_by: place })
+  @mark_changed(book)
+
+  @check_open_quota(book, quotas)
+  if @confirmations.sum_by(it => it.undone, book.accountant) > quotas.undone_per_accountant {
+    fail Refusal(
+      :over_quota,
+      "an accountant's undone confirmations may have {quotas.undone_per_accountant} documents",
+    )
+  }
+}
+
+spec fn State.is_freed(self, book: Book, id: Id, was: Entry) -> Bool {
+  @entries.row(book.key(id)) == some(Entry { document: was.document })
 }

@@ -73,6 +73,51 @@ test why_refused {
   "P", 200, ["B"], 0      => :already_settled
 }
 
+test "an undo frees its own documents, and repeating it leaves a later confirmation alone" {
+  var state = partly_settled()
+  book = book_of("acme")
+  state.settle(book, payment_of(200, id: "Q"), ["B"], 0)
+  state.undo(book, "P", 1, "wrong")
+  expect state.open_documents(book) == [invoice("A", 100), invoice("C", 300), credit_note("N", 30)]
+  expect state.settlement(book, "P") is none and state.settlement(book, "Q") is not none
+
+  state.settle(book, payment_of(100), ["A"], 0)
+  revision = state.revision(book)
+  state.undo(book, "P", 1, "again", Quotas { open_per_client: 0, undone_per_accountant: 0 })
+  expect state.open_documents(book).map(it => it.id) == ["C", "N"]
+  expect state.last_number(book, "P") == 2 and state.settlement(book, "P")?.combination.paid == 100
+  expect state.revision(book) == revision and state.undoing_count("ann") == 1
+  expect state.undoing("ann", 1)?.reason == "wrong"
+}
+
+test "only a confirmation that was made can be undone" {
+  var state = partly_settled()
+  expect state.undo(book_of("acme"), "P", 2, "why") fails Refusal { code: :not_found, .. }
+  expect state.undo(book_of("acme"), "Q", 1, "why") fails Refusal { code: :not_found, .. }
+  expect state.undo(book_of("other"), "P", 1, "why") fails Refusal { code: :not_found, .. }
+}
+
+// Bo has undone one document. Ann has undone one twice for another client, and now undoes two more,
+// which leaves four open.
+fn why_undo_refused(open_per_client: Size, undone_per_accountant: Size) -> refusal.Code? {
+  var state = partly_settled()
+  for book in [Book { accountant: "bo", client: "acme" }, book_of("other"), book_of("other")] {
+    state.add(book, [invoice("A", 1)])
+    state.settle(book, payment_of(1), ["A"], 0)
+    state.undo(book, "P", state.last_number(book, "P"), "why")
+  }
+
+  quotas = Quotas { open_per_client, undone_per_accountant }
+  state.undo(book_of("acme"), "P", 1, "why", quotas) catch e { return e.code }
+  none
+}
+
+test why_undo_refused {
+  4, 4 => none
+  3, 4 => :over_quota
+  4, 3 => :over_quota
+}
+
 fn is_allowed(make_edit: fn(edit State, Book) fails Refusal) -> Bool {
   before = partly_settled()
   var after = copy before, tx = saved_state.fake_tx("", Moment.epoch())
@@ -95,4 +140,22 @@ test "the store's rules refuse what only a bug could do" {
     taken = state.settlement(book, "P") else panic("P is settled")
     state.confirmations.insert(book.confirmation_key("Q", 1), taken)
   })
+}
+
+test "the store's rules refuse an undo that frees too little or too much, or rewrites the record" {
+  bug = each(0..=5)
+  was_allowed = is_allowed((state, book) => {
+    state.undo(book, "P", 1, "why")
+    key = book.confirmation_key("P", 1)
+    match bug {
+      0 => {}
+      1 => _ = state.entries.update(book.key("N"), entry => { entry.settled_by = "P" })
+      2 => state.entries.put(book.key("A"), Entry { document: invoice("A", 99) })
+      3 => _ = state.confirmations.update(key, it => { it.undone_by = none })
+      4 => _ = state.confirmations.update(key, it => { it.paid_on = samples.day(1) })
+      else => state.confirmations.remove(key)
+    }
+  })
+
+  expect was_allowed == (bug == 0)
 }
