@@ -8,7 +8,7 @@ import ./documents { ConfirmationNumber, Document, Id, Payment, has_distinct_ids
 import ./finder { is_match, is_owed }
 import ./refusal { Refusal }
 import ./search { Changes, Event, Search, SuggestionLimit, owed_among_more, what_is_right }
-import ./state { Book, State }
+import ./state { Book, Confirmation, ConfirmationName, State, Undoing }
 
 pub data Limits {
   searches: Size = 1_000,
@@ -26,16 +26,23 @@ const max_lead = 16
 
 pub data SearchName { client: Id, payment_id: Id }
 
-// A search is closed once its payment's id is settled, by this connection or another.
+// A search is closed once its payment's id is confirmed, by this connection or another.
 pub type Notice =
   | progress(SearchName, Event)
-  | settled(SearchName, ConfirmationNumber, Combination)
+  | settled(ConfirmationName, Combination)
   | conflict(SearchName)  // The id was settled with another amount or date.
+  | undone(Undoing)
 
 // A client that has searches open, and its open documents as those searches know them.
 type Folder { revision: Int, documents: List<Document>, searches: Map<Id, Search> = Map() }
 
-pub type Desk { pub readonly accountant: Text, limits: Limits, folders: Map<Id, Folder> = Map() }
+pub type Desk {
+  pub readonly accountant: Text,
+  limits: Limits,
+  folders: Map<Id, Folder> = Map(),
+  told: Set<ConfirmationName> = Set(),  // reported as settled, and not yet as undone
+  undoings_seen: Size = 0,
+}
 
 pub fn Desk.new(accountant: Str, limits: Limits = Limits {}) -> Desk {
   claim every state: State {
@@ -59,7 +66,9 @@ pub fn Desk.open(
 ) -> ignorable List<Notice> {
   claim if (old self).tracks(state) { @tracks(state) }
   claim if succeeds {
-    every notice in result { is_as_saved(notice, payment, state, @accountant) }
+    every notice in result {
+      is_as_saved(notice, payment, state.last_number(@book(client), payment.id), state, @accountant)
+    }
   }
 
   if @folders.get(client) is some(folder) and folder.searches.has(payment.id) {
@@ -67,13 +76,15 @@ pub fn Desk.open(
   }
 
   book = @book(client)
+  last_number = state.last_number(book, payment.id)
   if state.settlement(book, payment.id) is some(settlement) {
     if not settlement.is_for(payment) {
       fail Refusal(:conflict, "{payment.id} was settled with another amount or date")
     }
 
-    name = SearchName { client, payment_id: payment.id }
-    return [:settled(name, state.last_number(book, payment.id), settlement.combination)]
+    name = ConfirmationName { client, payment_id: payment.id, confirmation: last_number }
+    @told.add(name)
+    return [:settled(name, settlement.combination)]
   }
 
   if @sum_over_searches(_ => 1) >= @limits.searches {
@@ -85,7 +96,8 @@ pub fn Desk.open(
   })
 
   clues = Clues(payment, state.quotable(book, payment.reference))
-  folder.searches[payment.id] = Search(clues, max_suggestions, @limits.steps_per_search)
+  folder.searches[payment.id] =
+    Search(clues, max_suggestions, @limits.steps_per_search, last_number + 1)
   []
 }
 
@@ -94,15 +106,25 @@ pub fn Desk.close(edit self, name: SearchName) {
     if (old self).tracks(state) { @tracks(state) }
   }
 
-  edit folder = @folders.get(name.client) else fail no_search(name)
-  _ = folder.searches.swap_remove(name.payment_id) else fail no_search(name)
-  if folder.searches.is_empty() { @folders.swap_remove(name.client) }
+  _ = @take_search(name) else fail no_search(name)
 }
 
-pub fn Desk.payment(self, name: SearchName) -> Payment {
-  folder = @folders.get(name.client) else fail no_search(name)
-  search = folder.searches.get(name.payment_id) else fail no_search(name)
-  search.clues.payment
+fn Desk.take_search(edit self, name: SearchName) -> Search? {
+  edit folder = @folders.get(name.client) else return none
+  search = folder.searches.swap_remove(name.payment_id) else return none
+  if folder.searches.is_empty() { @folders.swap_remove(name.client) }
+  search
+}
+
+fn Desk.search(self, name: SearchName) -> read Search? {
+  folder = @folders.get(name.client) else return none
+  folder.searches.get(name.payment_id)
+}
+
+// A search's payment, and the number that confirming it has to get.
+pub fn Desk.payment(self, name: SearchName) -> (Payment, ConfirmationNumber) {
+  search = @search(name) else fail no_search(name)
+  (search.clues.payment, search.ends_with)
 }
 
 fn no_search(name: SearchName) -> Refusal {
@@ -251,7 +273,8 @@ pub fn Desk.work(edit self) -> List<Notice> {
 // ## Keeping up with the books
 
 pub fn Desk.is_behind(self, state: State) -> Bool {
-  @folders.any((client, folder) => folder.revision != state.revision(@book(client)))
+  state.undoing(@accountant, @undoings_seen + 1) is not none
+    or @folders.any((client, folder) => folder.revision != state.revision(@book(client)))
 }
 
 pub data Canceled {}
@@ -270,8 +293,9 @@ pub fn Desk.catch_up(
 
   claim if succeeds {
     every notice in result {
-      (old self).search(name_in(notice)) is some(was)
-        and is_as_saved(notice, was.clues.payment, state, @accountant)
+      notice is :undone(_)
+        or ((old self).search(name_in(notice)) is some(was)
+          and is_as_saved(notice, was.clues.payment, was.ends_with, state, @accountant))
     }
   }
 
@@ -282,6 +306,62 @@ pub fn Desk.catch_up(
     }
   }
 
+  // What was undone goes first, since its payment and documents may be in use again.
+  undone = @follow_undoings(state, pause)
+  others = @follow_books(state, pause)
+  @remember(others)
+  undone + others
+}
+
+fn Desk.remember(edit self, notices: [Notice]) {
+  for notice in notices {
+    if notice is :settled(name, _) { @told.add(name) }
+  }
+}
+
+// These are reported in the order that they happened. The work doesn't depend on how many
+// settlements the desk has been told of.
+fn Desk.follow_undoings(edit self, state: State, pause: fn() fails Canceled) -> List<Notice> {
+  if @folders.is_empty() and @told.is_empty() { @undoings_seen = state.undoing_count(@accountant) }
+
+  var notices = List<Notice>()
+  while state.undoing(@accountant, @undoings_seen + 1) is some(undoing) {
+    pause()
+    notices.append(@hear_of(undoing, state))
+    @undoings_seen += 1
+  }
+
+  notices
+}
+
+fn Desk.hear_of(edit self, undoing: Undoing, state: State) -> List<Notice> {
+  ConfirmationName { client, payment_id, confirmation: number } = undoing.name
+  name = SearchName { client, payment_id }
+  var notices = List<Notice>()
+
+  // If the desk missed the confirmation itself, that still ends the search.
+  if @search(name) is some(search) and search.ends_with == number {
+    confirmation =
+      state.confirmation(@book(client), payment_id, number) else panic("what was undone is kept")
+    notices.push(ending_of(name, search, confirmation))
+    _ = @take_search(name)
+    @remember(notices)
+  }
+
+  if @told.swap_remove(undoing.name) { notices.push(:undone(undoing)) }
+  notices
+}
+
+fn ending_of(name: SearchName, search: Search, confirmation: Confirmation) -> Notice {
+  if not confirmation.is_for(search.clues.payment) { return :conflict(name) }
+  SearchName { client, payment_id } = name
+  :settled(
+    ConfirmationName { client, payment_id, confirmation: search.ends_with },
+    confirmation.combination,
+  )
+}
+
+fn Desk.follow_books(edit self, state: State, pause: fn() fails Canceled) -> List<Notice> {
   var notices = List<Notice>()
   for client, edit folder in @folders {
     invariant every name: SearchName {
@@ -311,7 +391,7 @@ fn Folder.catch_up(
     every notice in result {
       name_in(notice).client == book.client
         and (old @searches).get(name_in(notice).payment_id) is some(was)
-        and is_as_saved(notice, was.clues.payment, state, book.accountant)
+        and is_as_saved(notice, was.clues.payment, was.ends_with, state, book.accountant)
     }
   }
 
@@ -364,12 +444,8 @@ fn Folder.catch_up(
 
     pause()
     name = SearchName { client: book.client, payment_id }
-    if state.settlement(book, payment_id) is some(settlement) {
-      is_own = settlement.is_for(search.clues.payment)
-      number = state.last_number(book, payment_id)
-      notices.push(
-        if is_own { :settled(name, number, settlement.combination) } else { :conflict(name) }
-      )
+    if state.confirmation(book, payment_id, search.ends_with) is some(confirmation) {
+      notices.push(ending_of(name, search, confirmation))
       settled.add(payment_id)
     } else {
       issued = state.quotable(book, search.clues.payment.reference)

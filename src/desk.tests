@@ -118,7 +118,7 @@ fn desk_behind_hard_ones(state: State, last: Payment, candidates: Size) -> Desk 
 test "an easy search, old or new, ends before the hard ones that a change has sent back" {
   var state = hard_book()
   var desk = desk_behind_hard_ones(state, payment_of(7, id: "old"), candidates: each(80, 10_000))
-  state.settle(desk.book("acme"), payment_of(39_001), ["I39"], 0)
+  state.settle(desk.book("acme"), payment_of(39_001), 1, ["I39"], 0)
   state.add(desk.book("acme"), [invoice("N", 7)])
   _ = desk.catch_up(state)
   desk.open(state, "acme", payment_of(1_002, id: "new"), 20)
@@ -162,4 +162,66 @@ test "a search that's opened while the desk is behind catches up with the rest" 
   _ = desk.catch_up(state)
   expect not desk.is_behind(state)
   expect desk.run(20).sorted() == ["first unique", "second unique"]
+}
+
+// ## Undoing
+
+const acme = Book { accountant: "ann", client: "acme" }
+
+// Catches up, and returns a few words for each settlement, conflict and undoing.
+fn Desk.news(edit self, state: State) -> List<Text> {
+  @catch_up(state).filter_map(notice => match notice {
+    :settled(it, _) => some("{it.payment_id} settled {it.confirmation}")
+    :undone(it) => some("{it.name.payment_id} undone {it.name.confirmation}")
+    :conflict(it) => some("{it.payment_id} conflict")
+    :progress(_, _) => none
+  })
+}
+
+fn confirm_and_undo(edit state: State, payment: Payment, number: ConfirmationNumber) {
+  state.settle(acme, payment, number, ["A"], 5 - payment.cents)
+  state.undo(acme, payment.id, number, "why")
+}
+
+test "a desk that was told of a settlement, however often, is told once of its undoing" {
+  var state = state_with([invoice("A", 5)]), told = Desk("ann"), other = Desk("ann")
+  state.settle(acme, payment_of(5), 1, ["A"], 0)
+  for _ in 0..2 { told.open(state, "acme", payment_of(5), 20) }
+  other.open(state, "acme", payment_of(5, id: "Q"), 20)
+  expect not told.is_behind(state)
+
+  state.undo(acme, "P", 1, "why")
+  expect told.is_behind(state) and told.news(state) == ["P undone 1"]
+  confirm_and_undo(edit state, payment_of(5), 2)
+  expect told.news(state).is_empty() and other.news(state).is_empty()
+}
+
+test "a search is ended by the first confirmation after it was opened, whatever has followed" {
+  (first, second, news) =
+    each((5, 4, ["P settled 2", "P undone 2"][..]), (4, 5, ["P conflict"][..]))
+  var state = state_with([invoice("A", 5)]), desk = Desk("ann")
+  confirm_and_undo(edit state, payment_of(5), 1)
+  desk.open(state, "acme", payment_of(5), 20)
+  confirm_and_undo(edit state, payment_of(first), 2)
+  state.settle(acme, payment_of(second), 3, ["A"], 5 - second)
+  expect desk.news(state).join(", ") == news.join(", ")
+  expect desk.folders.is_empty()
+}
+
+test "a document that has gone from payment to payment is reported in that order" {
+  var state = state_with([invoice("A", 5)]), desk = Desk("ann")
+  ids: List<Id> = ["P", "Q", "R"]
+  for id in ids { desk.open(state, "acme", payment_of(5, id: id), 20) }
+  confirm_and_undo(edit state, payment_of(5, id: "R"), 1)
+  confirm_and_undo(edit state, payment_of(5, id: "Q"), 1)
+  state.settle(acme, payment_of(5), 1, ["A"], 0)
+  expect desk.news(state)
+    == ["R settled 1", "R undone 1", "Q settled 1", "Q undone 1", "P settled 1"]
+}
+
+test "a new desk skips the undoings from before it" {
+  var state = state_with([invoice("A", 5)]), desk = Desk("ann")
+  confirm_and_undo(edit state, payment_of(5), 1)
+  expect desk.catch_up(state, () => fail Canceled {}) succeeds
+  expect not desk.is_behind(state)
 }

@@ -32,11 +32,6 @@ pub proof fn no_change_is_missed(desk: Desk, before: State, after: State) {
 
 // ## What it shows
 
-spec fn Desk.search(self, name: SearchName) -> Search? {
-  folder = @folders.get(name.client) else return none
-  folder.searches.get(name.payment_id)
-}
-
 spec fn Desk.has_status_of(self, notice: Notice) -> Bool {
   if notice is :progress(name, :status(status)) {
     @search(name) is some(it) and it.status() == status
@@ -129,26 +124,38 @@ spec fn is_reported(name: SearchName, before: Search, after: Search?, notices: [
 
 spec fn name_in(notice: Notice) -> SearchName {
   match notice {
-    :progress(name, _) | :settled(name, _, _) | :conflict(name) => name
+    :progress(name, _) | :conflict(name) => name
+    :settled(it, _) => SearchName { client: it.client, payment_id: it.payment_id }
+    :undone(it) => SearchName { client: it.name.client, payment_id: it.name.payment_id }
   }
 }
 
-// **A payment is only reported as settled if it is, with its own amount and date, and by those
-// documents.** If its id was settled with others, all that's reported is the conflict. `payment` is
-// the one that the notice's search was opened for.
-spec fn is_as_saved(notice: Notice, payment: Payment, state: State, accountant: Text) -> Bool {
+// **A payment is only reported as settled if it was confirmed, with its own amount and date, and by
+// those documents.** If its id was confirmed with others, all that's reported is the conflict.
+// `payment` is the one that the notice's search was opened for, and `number` is what ends it.
+spec fn is_as_saved(
+  notice: Notice,
+  payment: Payment,
+  number: Int,
+  state: State,
+  accountant: Text,
+) -> Bool {
   name = name_in(notice)
   book = Book { accountant, client: name.client }
-  saved = state.settlement(book, name.payment_id) else return notice is :progress(_, _)
+  saved = state.confirmation(book, name.payment_id, number) else return notice is :progress(_, _)
   if saved.combination.paid == payment.cents and saved.paid_on == payment.date {
-    notice == :settled(name, state.last_number(book, name.payment_id), saved.combination)
+    notice is :settled(it, combination)
+      and it.confirmation == number
+      and combination == saved.combination
   } else {
     notice == :conflict(name)
   }
 }
 
 spec fn has_ended(name: SearchName, notices: [Notice]) -> Bool {
-  any notice in notices { notice is not :progress(_, _) and name_in(notice) == name }
+  any notice in notices {
+    notice is :settled(_, _) | :conflict(_) and name_in(notice) == name
+  }
 }
 
 spec fn has_news(name: SearchName, before: Search, after: Search, notices: [Notice]) -> Bool {

@@ -3,9 +3,10 @@ import format { Flat }
 import json { Json }
 import ./combination { Combination }
 import ./desk { Notice, SearchName }
-import ./documents { ConfirmationNumber, Document, Fee, Id, Payment }
+import ./documents { Document, Fee, Id, Payment, UndoReason }
 import ./refusal { Refusal }
 import ./search { Reason, Status, SuggestionLimit }
+import ./state { ConfirmationName }
 
 pub type Request =
   | hello(Hello)
@@ -20,6 +21,7 @@ pub data Add { client: Id, documents: List<Document> }
 pub data Remove { client: Id, documents: List<Id> }
 pub data OpenSearch { client: Id, payment: Payment, max_suggestions: SuggestionLimit = 20 }
 pub data Confirm { client: Id, payment_id: Id, documents: List<Id>, fee: Fee = 0 }
+pub data Undo { name: Flat<ConfirmationName>, reason: UndoReason }
 
 pub Request is Json { tag = :member("type") }
 
@@ -33,6 +35,7 @@ pub type Message =
   | status(NewStatus)
   | settled(Settled)
   | conflict(SearchName)
+  | undone(Undo)
 
 pub data Suggested {
   name: Flat<SearchName>,
@@ -44,11 +47,7 @@ pub data Suggested {
 pub data Withdrawn { name: Flat<SearchName>, number: Int, reason: Reason }
 pub data NewStatus { name: Flat<SearchName>, status: Status }
 
-pub data Settled {
-  name: Flat<SearchName>,
-  confirmation: ConfirmationNumber,
-  combination: Flat<Combination>,
-}
+pub data Settled { name: Flat<ConfirmationName>, combination: Flat<Combination> }
 
 pub Message is Json { tag = :member("type") }
 
@@ -63,9 +62,10 @@ pub fn message_for(notice: Notice) -> Message {
     :progress(name, :withdrawn(number, reason)) =>
       :withdrawn(Withdrawn { name: Flat(name), number, reason })
     :progress(name, :status(status)) => :status(NewStatus { name: Flat(name), status })
-    :settled(name, confirmation, combination) =>
-      :settled(Settled { name: Flat(name), confirmation, combination: Flat(combination) })
+    :settled(name, combination) =>
+      :settled(Settled { name: Flat(name), combination: Flat(combination) })
     :conflict(name) => :conflict(name)
+    :undone(it) => :undone(Undo { name: Flat(it.name), reason: it.reason })
   }
 }
 

@@ -47,7 +47,7 @@ fn suggestions(documents: [Document], settled: [Int], payment: Payment) -> List<
   book = desk.book("acme")
   state.add(book, documents)
   for document in settled.map(at => documents[at]).filter(it => it.kind is :invoice) {
-    state.settle(book, payment_of(document.cents, id: document.id), [document.id], 0)
+    state.settle(book, payment_of(document.cents, id: document.id), 1, [document.id], 0)
   }
 
   desk.open(state, "acme", payment, 1_000)

@@ -3,7 +3,7 @@ part proofs/search
 
 import ./clues { Clues }
 import ./combination { Combination }
-import ./documents { Document, Id, has_distinct_ids }
+import ./documents { ConfirmationNumber, Document, Id, has_distinct_ids }
 import ./finder { Finder, Match, is_match, is_owed, is_owed_by }
 import ./reference { Issued }
 
@@ -46,6 +46,7 @@ type Phase = waiting | running(Finder) | finished | too_many | gave_up
 
 pub type Search {
   pub readonly clues: Clues,
+  pub readonly ends_with: ConfirmationNumber,  // its payment's next one when it was opened
   max_suggestions: SuggestionLimit,
   max_steps: Int,
   phase: Phase = :waiting,
@@ -61,10 +62,15 @@ pub type Search {
   claim every it in @standing { it.combination.paid == @clues.payment.cents }
   claim if @phase is :running(finder) { finder.paid == @clues.payment.cents }
 
-pub fn Search.new(take clues: Clues, max_suggestions: SuggestionLimit, max_steps: Int) -> Search {
+pub fn Search.new(
+  take clues: Clues,
+  max_suggestions: SuggestionLimit,
+  max_steps: Int,
+  ends_with: ConfirmationNumber = 1,
+) -> Search {
   claim every documents: List<Document> { result.is_right_about(documents) }
 
-  Search { clues, max_suggestions, max_steps }
+  Search { clues, ends_with, max_suggestions, max_steps }
 }
 
 pub fn Search.status(self) -> Status {

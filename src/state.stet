@@ -486,8 +486,15 @@ pub fn State.remove(edit self, book: Book, ids: [Id]) {
 }
 
 // The store runs changes one after another, so of two that want the same document, the second
-// fails.
-pub fn State.settle(edit self, book: Book, payment: Payment, ids: [Id], fee: Fee) {
+// fails. `number` is the one that was next when the payment's search was opened.
+pub fn State.settle(
+  edit self,
+  book: Book,
+  payment: Payment,
+  number: ConfirmationNumber,
+  ids: [Id],
+  fee: Fee,
+) {
   claim @differs_only_in(book, old self)
 
   // **Nothing is settled twice.** The payment and each of the documents were open.
@@ -507,6 +514,7 @@ pub fn State.settle(edit self, book: Book, payment: Payment, ids: [Id], fee: Fee
 
   claim if succeeds {
     @settlement(book, payment.id) is some(saved)
+      and @last_number(book, payment.id) == number
       and saved.combination.paid == payment.cents
       and saved.paid_on == payment.date
       and saved.combination.fee == fee
@@ -518,6 +526,10 @@ pub fn State.settle(edit self, book: Book, payment: Payment, ids: [Id], fee: Fee
   }
 
   @check_unsettled(book, payment.id)
+  if number != @last_number(book, payment.id) + 1 {
+    fail Refusal(:not_found, "another confirmation has ended the search for {payment.id}")
+  }
+
   lines = ids.map(id => line_for(@open_document(book, id)))
   combination = Combination.of(lines, payment.cents) else fail Refusal(
     :does_not_add_up,
@@ -533,7 +545,7 @@ pub fn State.settle(edit self, book: Book, payment: Payment, ids: [Id], fee: Fee
     _ = @entries.update(book.key(id), entry => { entry.settled_by = payment.id })
   }
 
-  key = book.confirmation_key(payment.id, @last_number(book, payment.id) + 1)
+  key = book.confirmation_key(payment.id, number)
   @confirmations.insert(key, Confirmation { paid_on: payment.date, combination })
   @mark_changed(book)
 }

@@ -42,7 +42,7 @@ fn partly_settled() -> State {
     invoice("C", 300),
     credit_note("N", 30),
   ])
-  state.settle(book_of("acme"), payment_of(65), ["N", "A"], 5)
+  state.settle(book_of("acme"), payment_of(65), 1, ["N", "A"], 5)
   state
 }
 
@@ -55,7 +55,10 @@ test "settled documents are no longer open, even if they're sent again, and leav
 
 fn why_refused(payment: Id, cents: documents.Cents, ids: [Id], fee: Fee) -> refusal.Code? {
   var state = partly_settled()
-  state.settle(book_of("acme"), payment_of(cents, id: payment), ids, fee) catch e { return e.code }
+  state.settle(book_of("acme"), payment_of(cents, id: payment), 1, ids, fee) catch e {
+    return e.code
+  }
+
   none
 }
 
@@ -76,18 +79,27 @@ test why_refused {
 test "an undo frees its own documents, and repeating it leaves a later confirmation alone" {
   var state = partly_settled()
   book = book_of("acme")
-  state.settle(book, payment_of(200, id: "Q"), ["B"], 0)
+  state.settle(book, payment_of(200, id: "Q"), 1, ["B"], 0)
   state.undo(book, "P", 1, "wrong")
   expect state.open_documents(book) == [invoice("A", 100), invoice("C", 300), credit_note("N", 30)]
   expect state.settlement(book, "P") is none and state.settlement(book, "Q") is not none
 
-  state.settle(book, payment_of(100), ["A"], 0)
+  state.settle(book, payment_of(100), 2, ["A"], 0)
   revision = state.revision(book)
   state.undo(book, "P", 1, "again", Quotas { open_per_client: 0, undone_per_accountant: 0 })
   expect state.open_documents(book).map(it => it.id) == ["C", "N"]
   expect state.last_number(book, "P") == 2 and state.settlement(book, "P")?.combination.paid == 100
   expect state.revision(book) == revision and state.undoing_count("ann") == 1
   expect state.undoing("ann", 1)?.reason == "wrong"
+}
+
+test "a search can't be confirmed once it has been ended, even if that was undone" {
+  var state = partly_settled()
+  state.undo(book_of("acme"), "P", 1, "why")
+  expect state.settle(book_of("acme"), payment_of(100), 1, ["A"], 0) fails Refusal {
+    code: :not_found,
+    ..,
+  }
 }
 
 test "only a confirmation that was made can be undone" {
@@ -103,8 +115,9 @@ fn why_undo_refused(open_per_client: Size, undone_per_accountant: Size) -> refus
   var state = partly_settled()
   for book in [Book { accountant: "bo", client: "acme" }, book_of("other"), book_of("other")] {
     state.add(book, [invoice("A", 1)])
-    state.settle(book, payment_of(1), ["A"], 0)
-    state.undo(book, "P", state.last_number(book, "P"), "why")
+    number = state.last_number(book, "P") + 1
+    state.settle(book, payment_of(1), number, ["A"], 0)
+    state.undo(book, "P", number, "why")
   }
 
   quotas = Quotas { open_per_client, undone_per_accountant }
@@ -127,7 +140,7 @@ fn is_allowed(make_edit: fn(edit State, Book) fails Refusal) -> Bool {
 }
 
 test "the store's rules refuse what only a bug could do" {
-  expect is_allowed((state, book) => state.settle(book, payment_of(200, id: "Q"), ["B"], 0))
+  expect is_allowed((state, book) => state.settle(book, payment_of(200, id: "Q"), 1, ["B"], 0))
   expect not is_allowed((state, book) => state.entries.remove(book.key("B")))
   expect not is_allowed((state, book) => state.revisions.put(book.name(), 1))
   expect not is_allowed((state, book) => state.confirmations.remove(book.confirmation_key("P", 1)))

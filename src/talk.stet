@@ -130,7 +130,7 @@ fn reply_to(edit desk: Desk, line: [u8], edit notices: List<Notice>) -> Message 
 fn carry_out(edit desk: Desk, request: Request, edit notices: List<Notice>) {
   claim before State.add(_, book, _, _) { book.accountant == old desk.accountant }
   claim before State.remove(_, book, _) { book.accountant == old desk.accountant }
-  claim before State.settle(_, book, _, _, _) { book.accountant == old desk.accountant }
+  claim before State.settle(_, book, _, _, _, _) { book.accountant == old desk.accountant }
   claim before State.check_unsettled(_, book, _) { book.accountant == old desk.accountant }
 
   match request {
@@ -150,10 +150,10 @@ fn carry_out(edit desk: Desk, request: Request, edit notices: List<Notice>) {
       // Settling a payment closes its search, so say that and not that there's no search.
       book = desk.book(it.client)
       database.state().check_unsettled(book, it.payment_id)
-      payment = desk.payment(SearchName { client: it.client, payment_id: it.payment_id })
+      (payment, number) = desk.payment(SearchName { client: it.client, payment_id: it.payment_id })
       database.change(
         rules.no_caller(),
-        (state, _) => state.settle(book, payment, it.documents, it.fee),
+        (state, _) => state.settle(book, payment, number, it.documents, it.fee),
       )
     }
   }
