@@ -50,9 +50,10 @@ Each line is one JSON object, and amounts are whole cents. Every request but `he
 | `remove` | `documents`, a list of ids | Removes open documents. To correct one, remove it and add it again. |
 | `search` | `payment`, with `id`, `date`, `cents` and optionally `reference`, `customer` and `max_fee` (0). Optionally `max_suggestions` (20) | Opens a search. If the payment is already settled, it sends `settled` instead. If its id was settled with another amount or date, that's an error with the code `conflict`. |
 | `cancel` | `payment_id` | Closes a search. |
-| `confirm` | `payment_id`, `documents` as a list of ids, and optionally `fee` (0) | Settles an open search's payment, for good. |
+| `confirm` | `payment_id`, `documents` as a list of ids, and optionally `fee` (0) | Settles an open search's payment. |
+| `undo` | `payment_id`, `confirmation`, and a `reason` of 1 to 200 bytes | Undoes that confirmation, so that its documents are open again and its payment's id may be used with any amount or date. It needs no search. If it's already undone, nothing changes, and if it was never made, that's `not_found`. |
 
-These may arrive at any time. Each has its search's `client` and `payment_id`.
+These may arrive at any time. Each has a `client` and `payment_id`.
 
 | Message | Fields | Meaning |
 |-|-|-|
@@ -61,10 +62,13 @@ These may arrive at any time. Each has its search's `client` and `payment_id`.
 | `status` | `status` | The search's status has changed. |
 | `settled` | `confirmation`, `documents`, `fee`, `paid` | The payment is settled, with this search's amount and date. Its search is closed, and all its suggestions are void. A payment id's confirmations are numbered from 1, and no number is used again. |
 | `conflict` | | The payment's id was settled with another amount or date, so this payment isn't settled. It arrives when `settled` would have. The search is closed and all its suggestions are void, with no `withdrawn` or `status`. |
+| `undone` | `confirmation`, `reason` | That confirmation was undone. It's sent once to each connection that was sent `settled` for it, before any later `suggestion` or `settled` with that payment or those documents. It opens no search. |
+
+A confirmation *stands* until it's undone, and *settled* means by one that stands. A search that's open when its payment's id is confirmed always ends, however soon that's undone. It gets `settled` and then `undone`, or else `conflict`.
 
 A search begins as `searching`. Once it has tried every plausible combination it's `unique`, `ambiguous` or `no_match`. If it stops sooner it's `too_many` (there are more than `max_suggestions`) or `gave_up` (after a second or two of work). It stays open either way, and its status follows the books: a confirmation can make it `unique`, and a new invoice can send it back to `searching`.
 
-If a connection drops before a reply, the change may or may not have been saved. It's safe to repeat `add` and `remove`. After a `confirm`, open the search again to see whether the payment was settled. If that's still being saved, `settled` follows when it is.
+If a connection drops before a reply, the change may or may not have been saved. It's safe to repeat `add`, `remove` and `undo`. After a `confirm`, open the search again to see whether the payment was settled. If that's still being saved, `settled` follows when it is.
 
 ## What's plausible, and what's obvious
 
@@ -105,7 +109,7 @@ Anything else is read as numbers, including `08 01 27` and `8 Jan 27`. The limit
 
 ## Limits
 
-An amount may be up to 10^13 cents, an id 64 bytes, a reference 1,000 bytes and a line 1 MiB (1 KiB for `hello`). A client may have 10,000 open documents, and an accountant 10,000 clients and a million documents, counting settled ones. A connection may have 1,000 searches of up to 1,000 suggestions, and is dropped if they take over 1 GiB or it stops reading for a minute.
+An amount may be up to 10^13 cents, an id 64 bytes, a reference 1,000 bytes and a line 1 MiB (1 KiB for `hello`). A client may have 10,000 open documents, and an accountant 10,000 clients and a million documents, counting settled ones. Her undone confirmations may have a million documents between them. An `undo` that would pass that, or leave too many open, is `over_quota`. A connection may have 1,000 searches of up to 1,000 suggestions, and is dropped if they take over 1 GiB or it stops reading for a minute.
 
 Only each connection's share of the server is limited, and not an accountant's, since whoever runs it chooses who gets a token. With many connections she can fill the memory, and connections are then dropped. With 10,000 contrived ids of 30 numbers each, one turn of hers can hold everyone up for seconds.
 

@@ -37,11 +37,18 @@ fn summary(line: Str) -> Text {
     "error" => message.at("code").text()
     "suggestion" => "{payment} #{message.at("number").int()} {combination_in(message.root())}"
     "withdrawn" => "{payment} #{message.at("number").int()} withdrawn"
-    "settled" => "{payment} settled {combination_in(message.root())}"
+    "settled" => "{numbered(message.root())} settled {combination_in(message.root())}"
+    "undone" => "{numbered(message.root())} undone: {message.at("reason").text()}"
     "conflict" => "{payment} conflict"
     "status" => "{payment} {message.at("status").text()}"
     else => message.at("type").text()
   }
+}
+
+// A payment P's first confirmation is "P", and its second is "P/2".
+fn numbered(message: json.Node) -> Text {
+  number = message.at("confirmation").int()
+  message.at("payment_id").text() + if number == 1 { "" } else { "/{number}" }
 }
 
 fn combination_in(message: json.Node) -> Text {
@@ -86,6 +93,14 @@ fn confirm(id: Str, documents: List<Text>) -> Text {
 fn remove(ids: List<Text>) -> Text { request_of("remove").put("documents", ids).finish() }
 
 fn cancel(id: Str) -> Text { request_of("cancel").put("payment_id", id).finish() }
+
+fn undo(id: Str, number: Int, reason: Str = "bounced") -> Text {
+  request_of("undo")
+    .put("payment_id", id)
+    .put("confirmation", number)
+    .put("reason", reason)
+    .finish()
+}
 
 // ## Signing in
 
@@ -378,6 +393,197 @@ test "when a removal races with a confirmation, only one succeeds" {
     )
     expect (confirmed == ["P settled A", "ok"] and removed == ["already_settled"])
       or (confirmed == ["P #1 withdrawn", "P no_match", "not_found"] and removed == ["ok"])
+  })
+}
+
+// ## Undoing
+
+// Signs in X, Y and Z as Ann, whose client has three invoices and a credit note.
+fn with_globex(scene: fn()) {
+  documents = [
+    `{"id":"INV-1041","customer":"Globex","date":"2026-12-01","cents":30000}`,
+    `{"id":"INV-1042","customer":"Globex","date":"2026-12-15","cents":30000}`,
+    `{"id":"INV-1043","customer":"Globex","date":"2026-12-20","cents":50000}`,
+    `{"id":"CN-7","kind":"credit_note","customer":"Globex","date":"2026-12-21","cents":5000}`,
+  ]
+  with_server(() => {
+    for connection in ["X", "Y", "Z"] { sign_in(connection) }
+    expect send("Z", `{"type":"add","client":"acme","documents":[` + documents.join(",") + "]}")
+      == ["ok"]
+    scene()
+  })
+}
+
+fn search_p1() -> Text { search("P1", 30_000, date: "2027-01-05") }
+
+fn search_p2() -> Text { search("P2", 30_000, "INV-1041", "2027-01-08") }
+
+fn confirm_p1_on(connection: Str) {
+  _ = send(connection, search_p1())
+  expect send(connection, confirm("P1", ["INV-1041"])) == ["P1 settled INV-1041", "ok"]
+}
+
+fn undo_a_wrong_invoice() {
+  confirm_p1_on("X")
+  expect send("Y", search_p2()) == ["ok", "P2 #1 INV-1042", "P2 unique"]
+  expect send("Z", undo("P1", 1, "wrong invoice")) == ["ok"]
+  expect exchange("X", "")
+    == `{"type":"undone","client":"acme","payment_id":"P1","confirmation":1,"reason":"wrong invoice"}`
+      + "\n"
+
+  heard = exchange("Y", "").lines()
+  expect heard.map(line => summary(line)) == ["P2 searching", "P2 #2 INV-1041", "P2 ambiguous"]
+  expect json.parse(heard[1]).at("doubt").int() == 0
+}
+
+fn confirm_the_right_invoices() {
+  expect send("Y", confirm("P2", ["INV-1041"])) == ["P2 settled INV-1041", "ok"]
+  expect send("X", confirm("P1", ["INV-1042"])) == ["not_found"]
+  expect send("X", search_p1()) == ["ok", "P1 #1 INV-1042", "P1 unique"]
+  expect send("X", confirm("P1", ["INV-1042"])) == ["P1/2 settled INV-1042", "ok"]
+
+  expect send("Z", undo("P1", 1, "again")) == ["ok"]
+  expect receive("X").is_empty() and receive("Y").is_empty()
+  expect send("Z", search_p1()) == ["P1/2 settled INV-1042", "ok"]
+  expect send("Z", undo("P1", 3)) == ["not_found"]
+  for request in [undo("P1", 2, ""), undo("P1", 0)] { expect send("Z", request) == ["bad_request"] }
+}
+
+test "a wrong confirmation is undone, and both payments get their own invoices" {
+  with_globex(() => {
+    undo_a_wrong_invoice()
+    confirm_the_right_invoices()
+  })
+}
+
+test "an undo needs every field, and a reason of up to 200 bytes" {
+  with_globex(() => {
+    confirm_p1_on("X")
+    for request in [
+      undo("P1", 1).replace(`"client":"acme",`, ""),
+      undo("P1", 1).replace(`"payment_id":"P1",`, ""),
+      undo("P1", 1).replace(`"confirmation":1,`, ""),
+      undo("P1", 1).replace(`,"reason":"bounced"`, ""),
+      undo("P1", 1).replace(`"reason"`, `"fee":0,"reason"`),
+      undo("P1", -1),
+      undo("P1", 1, "é".repeat(100) + "x"),
+    ] {
+      expect send("X", request) == ["bad_request"]
+    }
+
+    expect send("X", undo("P1", Int.max_value())) == ["not_found"]
+    expect send("X", undo("P1", 1, "é".repeat(100))) == ["P1 undone: {"é".repeat(100)}", "ok"]
+    expect send("X", cancel("P1")) == ["not_found"]
+  })
+}
+
+test "a search ends however soon its payment's confirmation is undone" {
+  with_globex(() => {
+    for connection in ["X", "Y"] { _ = send(connection, search_p1()) }
+    _ = send("Z", search("P1", 50_000, date: "2027-01-05"))
+    heard = simulate(only: [], () => send("X", confirm("P1", ["INV-1041"]) + "\n" + undo("P1", 1)))
+    expect heard == ["P1 settled INV-1041", "ok", "P1 undone: bounced", "ok"]
+    expect receive("Y") == ["P1 settled INV-1041", "P1 undone: bounced"]
+    expect receive("Z") == ["P1 conflict"]
+    for connection in ["X", "Y", "Z"] { expect send(connection, cancel("P1")) == ["not_found"] }
+  })
+}
+
+// Leaves the server partway through sending a long `settled` to a connection, which has `next` as
+// its next request.
+fn stall(connection: Str, next: Str) {
+  ids = List.filled_by(4_000, i => "{i.zero_pad(64)}")
+  opening = search("long", 1).replace("acme", "other")
+  expect send("Z", add(ids.map(id => (id[..], 2))).replace("acme", "other")) == ["ok"]
+  for it in [connection, "Z"] { expect send(it, opening) == ["ok", "long no_match"] }
+  confirming =
+    request_of("confirm").put("payment_id", "long").put("documents", ids).put("fee", 7_999)
+  expect send("Z", confirming.finish().replace("acme", "other")).last() == some("ok")
+  _ = write_bytes(connection, "{next}\n", 0s)
+}
+
+test "a connection that has fallen behind hears of an undo before the next settlement" {
+  with_globex(() => {
+    confirm_p1_on("X")
+    stall("X", search_p2())
+    expect send("Y", undo("P1", 1)) == ["ok"]
+    _ = send("Y", search_p2())
+    expect send("Y", confirm("P2", ["INV-1041"])) == ["P2 settled INV-1041", "ok"]
+    after_the_long_one = exchange("X", "").lines()[1..].map(line => summary(line))
+    expect after_the_long_one == ["P1 undone: bounced", "P2 settled INV-1041", "ok"]
+  })
+}
+
+test "a confirmation that's saved just after another and its undo finds its search ended" {
+  with_globex(() => {
+    for connection in ["X", "Y"] { _ = send(connection, search_p1()) }
+    set_disk_fault(:slow(2s))
+    requests = [
+      ("X", confirm("P1", ["INV-1041"])),
+      ("Z", undo("P1", 1)),
+      ("Y", confirm("P1", ["INV-1042"])),
+    ]
+    for (connection, request) in requests {
+      expect write_bytes(connection, "{request}\n", 100ms).bytes().is_empty()
+    }
+
+    wait(10s)
+    expect receive("Z") == ["ok"]
+    expect receive("Y") == ["P1 settled INV-1041", "P1 undone: bounced", "not_found"]
+  })
+}
+
+test "an undo that would leave too many documents open is refused" {
+  with_globex(() => {
+    confirm_p1_on("X")
+    ids = List.filled_by(9_997, i => "{i}")
+    expect send("Z", add(ids.map(id => (id[..], 1)))) == ["ok"]
+    expect send("X", undo("P1", 1)) == ["over_quota"]
+    expect send("X", search_p1()) == ["P1 settled INV-1041", "ok"]
+    expect send("X", remove(["0"])) == ["ok"]
+    expect send("X", undo("P1", 1)) == ["P1 undone: bounced", "ok"]
+  })
+}
+
+test "after an undo, a reference is read as if the document had never been settled" {
+  with_server(() => {
+    sign_in("desk")
+    expect send("desk", add([("42", 7), ("1041", 9), ("1042", 100)])) == ["ok"]
+    expect ranking("before", 109, "1041/42") == ["1041+1042 (6)", "before unique"]
+    _ = send("desk", search("P", 7)) + send("desk", confirm("P", ["42"]))
+    expect ranking("during", 109, "1041/42") == ["1041+1042 (0)", "during unique"]
+    expect send("desk", undo("P", 1)).has("ok")
+    expect ranking("after", 109, "1041/42") == ["1041+1042 (6)", "after unique"]
+  })
+}
+
+test "whatever fails, an undo is saved whole or not at all, and its reply is true" {
+  with_invoices(["desk"], () => {
+    _ = send("desk", search("P", 300)) + send("desk", confirm("P", ["A", "B"]))
+    heard = simulate(() => send("desk", undo("P", 1)))
+
+    wait(1m)
+    sign_in("later")
+    found = send("later", search("P", 300)) + send("later", search("Q", 300))
+    was_dropped = found == ["P settled A+B", "ok", "ok", "Q #1 C", "Q unique"]
+    was_saved = found.has("P #2 A+B") and found.has("Q #2 A+B")
+    expect if was_saved {
+      not heard.has("unavailable")
+    } else {
+      was_dropped and not heard.has("ok") and not heard.has("P undone: bounced")
+    }
+  })
+}
+
+test "a repeated undo isn't ok until the first is saved" {
+  with_globex(() => {
+    confirm_p1_on("X")
+    set_disk_fault(:slow(2s))
+    for connection in ["Y", "X"] {
+      expect write_bytes(connection, undo("P1", 1, connection) + "\n", 100ms).bytes().is_empty()
+    }
+
+    expect receive("X") == ["P1 undone: Y", "ok"] and receive("Y") == ["ok"]
   })
 }
 

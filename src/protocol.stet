@@ -15,6 +15,7 @@ pub type Request =
   | search(OpenSearch)
   | cancel(SearchName)
   | confirm(Confirm)
+  | undo(Undo)
 
 pub data Hello { token: Text }
 pub data Add { client: Id, documents: List<Document> }

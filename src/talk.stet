@@ -33,6 +33,10 @@ pub fn handle_connection(edit connection: listener.Connection, tokens: config.To
   claim before State.open_documents(_, book) { is_signed_in(book.accountant) }
   claim before State.quotable(_, book, _) { is_signed_in(book.accountant) }
   claim before State.settlement(_, book, _) { is_signed_in(book.accountant) }
+  claim before State.last_number(_, book, _) { is_signed_in(book.accountant) }
+  claim before State.confirmation(_, book, _, _) { is_signed_in(book.accountant) }
+  claim before State.undoing(_, accountant, _) { is_signed_in(accountant) }
+  claim before State.undoing_count(_, accountant) { is_signed_in(accountant) }
 
   // **The searches get a turn only once they've caught up with the books.**
   claim before Desk.work(desk) {
@@ -49,7 +53,7 @@ pub fn handle_connection(edit connection: listener.Connection, tokens: config.To
   connection.idle_timeout = forever  // She may think for hours. TCP keepalive drops a dead peer.
   var desk = Desk(accountant)
   loop {
-    var notices = catch_up(edit desk)
+    var notices = catch_up(edit desk, database.state())
 
     // Nothing waits between the test and the turn, so a search never suggests what's known to have
     // gone.
@@ -64,9 +68,9 @@ pub fn handle_connection(edit connection: listener.Connection, tokens: config.To
 spec fn is_signed_in(accountant: Text) -> Bool { last sign_in returned name and name == accountant }
 
 // If this takes long, other connections run meanwhile, so the desk may be behind again afterward.
-fn catch_up(edit desk: Desk) -> List<Notice> {
+fn catch_up(edit desk: Desk, state: State) -> List<Notice> {
   start = Clock.monotonic()
-  desk.catch_up(database.state(), () => {
+  desk.catch_up(state, () => {
     if Clock.monotonic() - start > max_time_without_pause and not tasks.yield_now() {
       fail Canceled {}
     }
@@ -106,7 +110,7 @@ fn sign_in(socket: net.Conn, line: [u8], tokens: config.Tokens) -> Text {
 fn respond(edit desk: Desk, line: [u8]) -> List<Message> {
   var notices = List<Notice>()
   reply = reply_to(edit desk, line, edit notices)
-  notices.append(catch_up(edit desk))
+  notices.append(catch_up(edit desk, database.state()))
   notices.map(notice => protocol.message_for(notice)) + [reply]
 }
 
@@ -114,6 +118,7 @@ fn reply_to(edit desk: Desk, line: [u8], edit notices: List<Notice>) -> Message 
   carry_out(edit desk, protocol.parse(line), edit notices) catch e {
     match e {
       Refusal(refusal) => return :error(refusal)
+      listener.EndReason(reason) => fail reason
       error.Error(failure) => {
         Log.line("can't save a change: {failure}")
 
@@ -132,6 +137,10 @@ fn carry_out(edit desk: Desk, request: Request, edit notices: List<Notice>) {
   claim before State.remove(_, book, _) { book.accountant == old desk.accountant }
   claim before State.settle(_, book, _, _, _, _) { book.accountant == old desk.accountant }
   claim before State.check_unsettled(_, book, _) { book.accountant == old desk.accountant }
+  claim before State.undo(_, book, _, _, _, _) { book.accountant == old desk.accountant }
+
+  // A search may be answered with `settled`, which has to come after any earlier `undone`.
+  claim before Desk.open(opener, state, _, _, _) { not opener.is_behind(state) }
 
   match request {
     :hello(_) => fail Refusal(:bad_request, "this connection is already signed in")
@@ -143,8 +152,11 @@ fn carry_out(edit desk: Desk, request: Request, edit notices: List<Notice>) {
       book = desk.book(it.client)
       database.change(rules.no_caller(), (state, _) => state.remove(book, it.documents))
     }
-    :search(it) =>
-      notices.append(desk.open(database.state(), it.client, it.payment, it.max_suggestions))
+    :search(it) => {
+      state = database.state()
+      notices.append(catch_up(edit desk, state))
+      notices.append(desk.open(state, it.client, it.payment, it.max_suggestions))
+    }
     :cancel(name) => desk.close(name)
     :confirm(it) => {
       // Settling a payment closes its search, so say that and not that there's no search.
@@ -154,6 +166,14 @@ fn carry_out(edit desk: Desk, request: Request, edit notices: List<Notice>) {
       database.change(
         rules.no_caller(),
         (state, _) => state.settle(book, payment, number, it.documents, it.fee),
+      )
+    }
+    :undo(it) => {
+      name = it.name.value
+      book = desk.book(name.client)
+      database.change(
+        rules.no_caller(),
+        (state, _) => state.undo(book, name.payment_id, name.confirmation, it.reason),
       )
     }
   }
