@@ -52,6 +52,7 @@ Each line is one JSON object, and amounts are whole cents. Every request but `he
 | `cancel` | `payment_id` | Closes a search. |
 | `confirm` | `payment_id`, `documents` as a list of ids, and optionally `fee` (0) | Settles an open search's payment. |
 | `undo` | `payment_id`, `confirmation`, and a `reason` of 1 to 200 bytes | Undoes that confirmation, so that its documents are open again and its payment's id may be used with any amount or date. It needs no search. If it's already undone, nothing changes, and if it was never made, that's `not_found`. |
+| `history` | Optionally `from`, `to` and `document` | Sends a `record` for each confirmation, standing or undone, and then `ok`. |
 
 These may arrive at any time. Each has a `client` and `payment_id`.
 
@@ -69,6 +70,16 @@ A confirmation *stands* until it's undone, and *settled* means by one that stand
 A search begins as `searching`. Once it has tried every plausible combination it's `unique`, `ambiguous` or `no_match`. If it stops sooner it's `too_many` (there are more than `max_suggestions`) or `gave_up` (after a second or two of work). It stays open either way, and its status follows the books: a confirmation can make it `unique`, and a new invoice can send it back to `searching`.
 
 If a connection drops before a reply, the change may or may not have been saved. It's safe to repeat `add`, `remove` and `undo`. After a `confirm`, open the search again to see whether the payment was settled. If that's still being saved, `settled` follows when it is.
+
+### The history
+
+    {"type":"history","client":"acme","from":"2027-01-01","to":"2027-01-31","document":"INV-1041"}
+    {"type":"record","client":"acme","payment_id":"P1","confirmation":1,"date":"2027-01-05","documents":[{"id":"INV-1041","cents":30000}],"fee":0,"paid":30000,"state":"undone","reason":"bounced"}
+    {"type":"ok"}
+
+A record's `state` is `standing` or `undone`, and only an undone one has a `reason`. Its `date` is the payment's, and its documents are as they were confirmed, even if one has since been removed or corrected.
+
+A record has to fit all the filters that are given. `from` and `to` bound the payment's date, inclusively, and `from` after `to` is a `bad_request`. `document` keeps those that used that id. The order is by date, then by the bytes of the payment's id, then by number. The list shows one moment, however long it takes to send.
 
 ## What's plausible, and what's obvious
 

@@ -49,4 +49,6 @@ pub fn Combination.of(take lines: List<Line>, paid: Cents) -> Combination? {
 
 pub fn Combination.ids(self) -> List<Id> { @documents.map(line => line.id) }
 
+pub fn Combination.uses(self, id: Id) -> Bool { @documents.any(line => line.id == id) }
+
 pub fn Combination.uses_any(self, ids: Set<Id>) -> Bool { @documents.any(line => ids.has(line.id)) }

@@ -2,7 +2,7 @@
 import json
 import random
 import tasks
-import server/scenarios { close, power_loss, set_disk_fault, start, wait, write_bytes }
+import server/scenarios { close, kill, power_loss, set_disk_fault, start, wait, write_bytes }
 import ./documents { Cents, Document, Id }
 import ./model
 import ./samples { invoice, payment_of }
@@ -39,6 +39,10 @@ fn summary(line: Str) -> Text {
     "withdrawn" => "{payment} #{message.at("number").int()} withdrawn"
     "settled" => "{numbered(message.root())} settled {combination_in(message.root())}"
     "undone" => "{numbered(message.root())} undone: {message.at("reason").text()}"
+    "record" => {
+      reason = message.at("reason").opt_text().map(it => ": {it}") else ""
+      "{numbered(message.root())} {combination_in(message.root())} {message.at("state").text()}{reason}"
+    }
     "conflict" => "{payment} conflict"
     "status" => "{payment} {message.at("status").text()}"
     else => message.at("type").text()
@@ -100,6 +104,12 @@ fn undo(id: Str, number: Int, reason: Str = "bounced") -> Text {
     .put("confirmation", number)
     .put("reason", reason)
     .finish()
+}
+
+fn history(filters: [(Str, Str)] = []) -> Text {
+  var request = request_of("history")
+  for (name, value) in filters { request = request.put(name, value) }
+  request.finish()
 }
 
 // ## Signing in
@@ -584,6 +594,105 @@ test "a repeated undo isn't ok until the first is saved" {
     }
 
     expect receive("X") == ["P1 undone: Y", "ok"] and receive("Y") == ["ok"]
+  })
+}
+
+// ## The history
+
+fn search_p3(cents: Int, date: Str) -> Text {
+  search("P3", cents, date: date).replace(`"reference"`, `"max_fee":1000,"reference"`)
+}
+
+fn confirm_p3() -> Text {
+  request_of("confirm")
+    .put("payment_id", "P3")
+    .put("documents", ["INV-1043", "CN-7"])
+    .put("fee", 1_000)
+    .finish()
+}
+
+// P3's first confirmation stands, as do P1's second and P2's first.
+fn with_record(scene: fn()) {
+  with_globex(() => {
+    undo_a_wrong_invoice()
+    confirm_the_right_invoices()
+    _ = send("X", search_p3(44_000, "2026-12-30"))
+    expect send("X", confirm_p3()) == ["P3 settled CN-7+INV-1043", "ok"]
+    scene()
+  })
+}
+
+test "the history lists each confirmation, standing or undone, that fits all its filters" {
+  p1 = "P1 INV-1041 undone: wrong invoice"
+  p1_again = "P1/2 INV-1042 standing"
+  p2 = "P2 INV-1041 standing"
+  p3 = "P3 CN-7+INV-1043 standing"
+  with_record(() => {
+    expect send("X", history()) == [p3, p1, p1_again, p2, "ok"]
+    expect exchange("X", history() + "\n").lines()[..2] == [
+      `{"type":"record","client":"acme","payment_id":"P3","confirmation":1,"date":"2026-12-30","documents":[{"id":"CN-7","cents":-5000},{"id":"INV-1043","cents":50000}],"fee":1000,"paid":44000,"state":"standing"}`,
+      `{"type":"record","client":"acme","payment_id":"P1","confirmation":1,"date":"2027-01-05","documents":[{"id":"INV-1041","cents":30000}],"fee":0,"paid":30000,"state":"undone","reason":"wrong invoice"}`,
+    ]
+    expect send("X", history([("from", "2027-01-05"), ("to", "2027-01-05")]))
+      == [p1, p1_again, "ok"]
+    expect send("X", history([("to", "2027-01-04")])) == [p3, "ok"]
+    expect send("X", history([("document", "INV-1041")])) == [p1, p2, "ok"]
+    expect send("X", history([("document", "INV-1041"), ("from", "2027-01-06")])) == [p2, "ok"]
+    expect send("X", history([("document", "INV-104")])) == ["ok"]
+    expect send("X", history([("from", "2027-01-06"), ("to", "2027-01-05")])) == ["bad_request"]
+    expect send("X", history().replace("acme", "acm")) == ["ok"]
+
+    sign_in("other", "anna")
+    expect send("other", history()) == ["ok"]
+    expect send("other", undo("P2", 1)) == ["not_found"]
+  })
+}
+
+test "the history keeps a document as it was confirmed, and outlasts a crash" {
+  corrected = [Invoice { id: "INV-1043", date: "2026-12-20", cents: 45_000 }]
+  with_record(() => {
+    expect send("X", undo("P3", 1)) == ["P3 undone: bounced", "ok"]
+    expect send("X", remove(["INV-1043"])) == ["ok"]
+    expect send("X", request_of("add").put("documents", corrected).finish()) == ["ok"]
+    expect send("X", search_p3(40_000, "2027-01-07")) == ["ok", "P3 #1 CN-7+INV-1043", "P3 unique"]
+    expect send("X", confirm("P3", ["INV-1043", "CN-7"])) == ["P3/2 settled CN-7+INV-1043", "ok"]
+    first_four: List<Text> = [
+      "P3 CN-7+INV-1043 undone: bounced",
+      "P1 INV-1041 undone: wrong invoice",
+      "P1/2 INV-1042 standing",
+      "P3/2 CN-7+INV-1043 standing",
+    ]
+    expect send("X", history()) == first_four + ["P2 INV-1041 standing", "ok"]
+    expect exchange("X", history() + "\n").lines()[0].contains(`{"id":"INV-1043","cents":50000}`)
+
+    expect send("Z", undo("P2", 1)) == ["ok"]
+    if each(true, false) { kill() } else { power_loss() }
+    start([])
+    sign_in("later")
+    expect send("later", history()) == first_four + ["P2 INV-1041 undone: bounced", "ok"]
+    expect send("later", search_p2()) == ["ok", "P2 #1 INV-1041", "P2 unique"]
+    expect send("later", confirm("P2", ["INV-1041"])) == ["P2/2 settled INV-1041", "ok"]
+  })
+}
+
+test "a long history shows one moment, and others carry on while it waits to be read" {
+  with_server(() => {
+    for connection in ["reader", "desk"] { sign_in(connection) }
+    ids = List.filled_by(2_000, i => "{i.zero_pad(64)}")
+    expect send("desk", add(ids.map(id => (id[..], 1)) + [("A", 5_000), ("B", 6_000)])) == ["ok"]
+    for number in 1..=4 {
+      requests = [search("P", 2_000), confirm("P", ids), undo("P", number)]
+      expect send("desk", requests.join("\n")).count(it => it == "ok") == 3
+    }
+
+    _ = send("desk", search("Q", 5_000)) + send("desk", confirm("Q", ["A"]))
+    before = exchange("desk", history() + "\n")
+    beginning = write_bytes("reader", history() + "\n", 0s).bytes().utf8_lossy()
+    expect beginning.size < before.size / 2
+
+    expect send("desk", undo("Q", 1)) == ["Q undone: bounced", "ok"]
+    expect (send("desk", search("R", 6_000)) + send("desk", confirm("R", ["B"]))).has("R settled B")
+    expect beginning + exchange("reader", "") == before and before.lines().size == 6
   })
 }
 

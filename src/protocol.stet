@@ -1,12 +1,13 @@
 // What goes over the wire: one JSON object on each line, whose "type" says what it is.
 import format { Flat }
 import json { Json }
+import time
 import ./combination { Combination }
 import ./desk { Notice, SearchName }
 import ./documents { Document, Fee, Id, Payment, UndoReason }
 import ./refusal { Refusal }
 import ./search { Reason, Status, SuggestionLimit }
-import ./state { ConfirmationName }
+import ./state { ConfirmationName, Record }
 
 pub type Request =
   | hello(Hello)
@@ -16,6 +17,7 @@ pub type Request =
   | cancel(SearchName)
   | confirm(Confirm)
   | undo(Undo)
+  | history(History)
 
 pub data Hello { token: Text }
 pub data Add { client: Id, documents: List<Document> }
@@ -24,19 +26,39 @@ pub data OpenSearch { client: Id, payment: Payment, max_suggestions: SuggestionL
 pub data Confirm { client: Id, payment_id: Id, documents: List<Id>, fee: Fee = 0 }
 pub data Undo { name: Flat<ConfirmationName>, reason: UndoReason }
 
+pub data History {
+  client: Id,
+  from: time.Date? = none,
+  to: time.Date? = none,
+  document: Id? = none,
+}
+  where from is not some(first) or to is not some(last) or first <= last,
+    "can't have `from` after `to`"
+
 pub Request is Json { tag = :member("type") }
 
-// Each request gets one `ok` or `error`, in order. The others are about searches, and may come at
-// any time.
+// Each request gets one `ok` or `error`, in order, and a history's records come before its `ok`.
+// The others may come at any time.
 pub type Message =
   | ok
   | error(Refusal)
+  | record(Recorded)
   | suggestion(Suggested)
   | withdrawn(Withdrawn)
   | status(NewStatus)
   | settled(Settled)
   | conflict(SearchName)
   | undone(Undo)
+
+pub type Standing = standing | undone
+
+pub data Recorded {
+  name: Flat<ConfirmationName>,
+  date: time.Date,
+  combination: Flat<Combination>,
+  state: Standing,
+  reason: UndoReason?,
+}
 
 pub data Suggested {
   name: Flat<SearchName>,
@@ -68,6 +90,16 @@ pub fn message_for(notice: Notice) -> Message {
     :conflict(name) => :conflict(name)
     :undone(it) => :undone(Undo { name: Flat(it.name), reason: it.reason })
   }
+}
+
+pub fn record_message(record: Record) -> Message {
+  :record(Recorded {
+    name: Flat(record.name),
+    date: record.confirmation.paid_on,
+    combination: Flat(record.confirmation.combination),
+    state: if record.confirmation.stands() { :standing } else { :undone },
+    reason: record.reason,
+  })
 }
 
 pub fn parse(line: [u8]) -> Request {

@@ -55,10 +55,11 @@ pub fn Confirmation.is_for(self, payment: Payment) -> Bool {
   @combination.paid == payment.cents and @paid_on == payment.date
 }
 
-data ConfirmationIndexes { undone: store.Index<Text> }
+data ConfirmationIndexes { by_date: store.Index<(Text, Id, time.Date)>, undone: store.Index<Text> }
 
 ConfirmationIndexes is store.Indexes<ConfirmationKey, Confirmation> {
   fn add_keys(edit self, key: ConfirmationKey, confirmation: Confirmation) {
+    @by_date.add((key.0, key.1, confirmation.paid_on))
     if not confirmation.stands() {
       @undone.add_amount(key.0, confirmation.combination.documents.size)
     }
@@ -68,6 +69,9 @@ ConfirmationIndexes is store.Indexes<ConfirmationKey, Confirmation> {
 pub data ConfirmationName { client: Id, payment_id: Id, confirmation: ConfirmationNumber }
 
 pub data Undoing { name: ConfirmationName, reason: UndoReason }
+
+// A confirmation as the history lists it. Only an undone one has a reason.
+pub data Record { name: ConfirmationName, confirmation: Confirmation, reason: UndoReason? }
 
 pub type State {
   entries: store.Table<RowKey, Entry, store.InMemory, EntryIndexes> = store.Table(),
@@ -382,6 +386,31 @@ pub fn State.undoing_count(self, accountant: Text) -> Size { @undoings.count_und
 
 pub fn State.undoing(self, accountant: Text, place: Int) -> Undoing? {
   @undoings.get((accountant, place))
+}
+
+// Visits the confirmations of payments with those dates, by date, then by payment, then by number.
+pub fn State.walk_history<E>(
+  self,
+  book: Book,
+  from: time.Date?,
+  to: time.Date?,
+  visit: fn(Record) fails E,
+) {
+  var rows = @confirmations.all_by(it => it.by_date).under(book.name())
+  if from is some(first) { rows = rows.from((book.accountant, book.client, first)) }
+  if to is some(last) { rows = rows.through((book.accountant, book.client, last)) }
+  for row in take rows {
+    (_, client, payment_id, number) = row.key()
+    confirmation = row.value()
+    undoing = if confirmation.undone_by is some(place) {
+      @undoing(book.accountant, place)
+    } else {
+      none
+    }
+
+    name = ConfirmationName { client, payment_id, confirmation: number }
+    visit(Record { name, confirmation, reason: undoing?.reason })
+  }
 }
 
 pub fn State.check_unsettled(self, book: Book, payment: Id) {

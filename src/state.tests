@@ -1,4 +1,5 @@
-import ./samples { credit_note, invoice, payment_of }
+import random
+import ./samples { credit_note, day, invoice, payment_of }
 
 fn book_of(client: Id) -> Book { Book { accountant: "ann", client } }
 
@@ -165,10 +166,35 @@ test "the store's rules refuse an undo that frees too little or too much, or rew
       1 => _ = state.entries.update(book.key("N"), entry => { entry.settled_by = "P" })
       2 => state.entries.put(book.key("A"), Entry { document: invoice("A", 99) })
       3 => _ = state.confirmations.update(key, it => { it.undone_by = none })
-      4 => _ = state.confirmations.update(key, it => { it.paid_on = samples.day(1) })
+      4 => _ = state.confirmations.update(key, it => { it.paid_on = day(1) })
       else => state.confirmations.remove(key)
     }
   })
 
   expect was_allowed == (bug == 0)
+}
+
+test "the history is in order of date, the bytes of the payment's id, and number" (seed: u32) {
+  ids: List<Id> = ["P", "P\u{0}", "P1", "P10", "P2", "p", "é", "\u{ff21}", "\u{1f4b6}"]
+  var rng = random.new(seed), state = State {}, made = List<(time.Date, List<u8>, Int)>()
+  for _ in 0..rng.below(60) {
+    book = book_of(["acme", "acme", "acm", "acme1"][rng.below(4)])
+    id = ids[rng.below(1 + rng.below(ids.size))]
+    date = day([-30_000, -1, 0, 0, 0, 1, 2_000_000][rng.below(7)])
+    number = state.last_number(book, id) + 1
+    state.add(book, [invoice("A", 1)])
+    state.settle(book, Payment { id, date, cents: 1 }, number, ["A"], 0)
+    state.undo(book, id, number, "why")
+    if book.client == "acme" { made.push((date, copy id.bytes, number)) }
+  }
+
+  from = rng.choice([-30_000, 0, 1][..rng.below(4)]).map(it => day(it))
+  to = rng.choice([0, 1, 2_000_000][..rng.below(4)]).map(it => day(it))
+  var listed = List<(time.Date, List<u8>, Int)>()
+  state.walk_history(book_of("acme"), from, to, it => {
+    listed.push((it.confirmation.paid_on, copy it.name.payment_id.bytes, it.name.confirmation))
+  })
+
+  expect listed
+    == made.filter(((date, _, _)) => (from else date) <= date <= (to else date)).sorted()
 }

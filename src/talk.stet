@@ -8,9 +8,9 @@ import server/listener
 import server/rules
 import server/saved_state
 import ./desk { Canceled, Desk, Notice, SearchName }
-import ./protocol { Message, Request }
+import ./protocol { History, Message, Request }
 import ./refusal { Refusal }
-import ./state { State, database }
+import ./state { Book, State, database }
 
 const max_hello_size = 1 << 10
 const max_line_size = 1 << 20
@@ -18,6 +18,8 @@ const max_unread_requests = 4 << 20  // in bytes, for a client that sends many b
 
 // Long enough that a stream of small changes doesn't keep a desk behind, and without turns.
 const max_time_without_pause = 250ms
+
+const documents_per_batch = 500  // of a history, which takes about a millisecond
 
 pub const options: listener.Options = listener.Options {
   request_read_timeout: 30s,
@@ -29,7 +31,7 @@ pub const options: listener.Options = listener.Options {
 
 pub fn handle_connection(edit connection: listener.Connection, tokens: config.Tokens) {
   // **A connection reads and changes only the books of the accountant who signed in on it.**
-  claim before carry_out(desk, _, _) { is_signed_in(desk.accountant) }
+  claim before carry_out(_, desk, _, _) { is_signed_in(desk.accountant) }
   claim before State.open_documents(_, book) { is_signed_in(book.accountant) }
   claim before State.quotable(_, book, _) { is_signed_in(book.accountant) }
   claim before State.settlement(_, book, _) { is_signed_in(book.accountant) }
@@ -61,7 +63,8 @@ pub fn handle_connection(edit connection: listener.Connection, tokens: config.To
     send(edit connection, notices.map(notice => protocol.message_for(notice)))
 
     line = next_line(edit connection, desk) else continue
-    send(edit connection, respond(edit desk, line))
+    replies = respond(edit connection, edit desk, line)
+    send(edit connection, replies)
   }
 }
 
@@ -107,15 +110,20 @@ fn sign_in(socket: net.Conn, line: [u8], tokens: config.Tokens) -> Text {
 }
 
 // The reply comes last, so whoever has read it has also read what the request did to the searches.
-fn respond(edit desk: Desk, line: [u8]) -> List<Message> {
+fn respond(edit connection: listener.Connection, edit desk: Desk, line: [u8]) -> List<Message> {
   var notices = List<Notice>()
-  reply = reply_to(edit desk, line, edit notices)
+  reply = reply_to(edit connection, edit desk, line, edit notices)
   notices.append(catch_up(edit desk, database.state()))
   notices.map(notice => protocol.message_for(notice)) + [reply]
 }
 
-fn reply_to(edit desk: Desk, line: [u8], edit notices: List<Notice>) -> Message {
-  carry_out(edit desk, protocol.parse(line), edit notices) catch e {
+fn reply_to(
+  edit connection: listener.Connection,
+  edit desk: Desk,
+  line: [u8],
+  edit notices: List<Notice>,
+) -> Message {
+  carry_out(edit connection, edit desk, protocol.parse(line), edit notices) catch e {
     match e {
       Refusal(refusal) => return :error(refusal)
       listener.EndReason(reason) => fail reason
@@ -132,12 +140,18 @@ fn reply_to(edit desk: Desk, line: [u8], edit notices: List<Notice>) -> Message 
   :ok
 }
 
-fn carry_out(edit desk: Desk, request: Request, edit notices: List<Notice>) {
+fn carry_out(
+  edit connection: listener.Connection,
+  edit desk: Desk,
+  request: Request,
+  edit notices: List<Notice>,
+) {
   claim before State.add(_, book, _, _) { book.accountant == old desk.accountant }
   claim before State.remove(_, book, _) { book.accountant == old desk.accountant }
   claim before State.settle(_, book, _, _, _, _) { book.accountant == old desk.accountant }
   claim before State.check_unsettled(_, book, _) { book.accountant == old desk.accountant }
   claim before State.undo(_, book, _, _, _, _) { book.accountant == old desk.accountant }
+  claim before State.walk_history(_, book, _, _, _) { book.accountant == old desk.accountant }
 
   // A search may be answered with `settled`, which has to come after any earlier `undone`.
   claim before Desk.open(opener, state, _, _, _) { not opener.is_behind(state) }
@@ -176,7 +190,31 @@ fn carry_out(edit desk: Desk, request: Request, edit notices: List<Notice>) {
         (state, _) => state.undo(book, name.payment_id, name.confirmation, it.reason),
       )
     }
+    :history(it) => send_history(edit connection, desk.book(it.client), it)
   }
+}
+
+// A history may be a gigabyte long, so it's sent in batches, and other connections run between
+// them. Their changes don't show, since all the batches are read from one State.
+fn send_history(edit connection: listener.Connection, book: Book, request: History) {
+  state = database.state()
+  var batch = List<Message>(), documents_read = 0
+  state.walk_history(book, request.from, request.to, record => {
+    combination = record.confirmation.combination
+    documents_read += combination.documents.size
+    if request.document is not some(id) or combination.uses(id) {
+      batch.push(protocol.record_message(record))
+    }
+
+    if documents_read >= documents_per_batch {
+      send(edit connection, batch)
+      batch.clear()
+      documents_read = 0
+      if not tasks.yield_now() { fail listener.EndReason.aborted }
+    }
+  })
+
+  send(edit connection, batch)
 }
 
 pub fn send_goodbye(socket: net.Conn, reason: listener.EndReason) {

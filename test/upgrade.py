@@ -51,3 +51,13 @@ subprocess.run(["tar", "-xzf", archive, "--no-same-owner"], check=True)
 
 with server() as ask:
     assert ask("search", client="acme", payment=P1) == [{"type": "settled", **NAME, **COMBINATION}]
+    record = {"type": "record", **NAME, "date": "2027-01-05", **COMBINATION}
+    assert ask("history", client="acme") == [{**record, "state": "standing"}]
+    assert ask("undo", **NAME, reason="why") == [{"type": "undone", **NAME, "reason": "why"}]
+
+# It was killed just after that reply.
+with server() as ask:
+    assert ask("history", client="acme") == [{**record, "state": "undone", "reason": "why"}]
+    ask("search", client="acme", payment=P1)
+    heard = ask("confirm", client="acme", payment_id="P1", documents=["INV-1041"])
+    assert heard[-1] == {"type": "settled", **NAME, "confirmation": 2, **COMBINATION}, heard
