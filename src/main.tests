@@ -702,7 +702,12 @@ test "a long history shows one moment, and others carry on while it waits to be 
 data Shown { suggestions: Map<Int, List<Text>> = Map(), status: Text = "searching" }
 
 // What a connection knows from its messages alone.
-data Screen { searches: Map<Text, Shown> = Map(), settled: Map<Text, List<Text>> = Map() }
+data Screen {
+  searches: Map<Text, Shown> = Map(),
+  settled: Map<Text, List<Text>> = Map(),
+  told: List<Text> = [],    // each confirmation that it was sent `settled` for, as in "P/2"
+  undone: List<Text> = [],  // and each that it was sent `undone` for
+}
 
 // Sends requests and takes in what arrives. Returns whether each one was accepted.
 fn Screen.send(edit self, connection: Str, requests: [Text]) -> List<Bool> {
@@ -728,6 +733,12 @@ fn Screen.may_show(self, ids: [Text]) -> Bool {
 
 fn Screen.show(edit self, message: json.Node) {
   payment = message.at("payment_id").text()
+  if message.at("type").text() == "undone" {
+    expect @told.has(numbered(message)) and not @undone.has(numbered(message))
+    expect @settled.swap_remove(payment) is not none
+    return @undone.push(numbered(message))
+  }
+
   edit shown = @searches.get_or_insert(payment, Shown {})
   match message.at("type").text() {
     "suggestion" => {
@@ -737,6 +748,12 @@ fn Screen.show(edit self, message: json.Node) {
     "withdrawn" => expect shown.suggestions.swap_remove(message.at("number").int()) is not none
     "status" => shown.status = message.at("status").text()
     else => {
+      expect not @undone.has(numbered(message))
+      if not @told.has(numbered(message)) {
+        expect @may_show(ids_in(message)) and not @settled.has(payment)
+        @told.push(numbered(message))
+      }
+
       @settled[payment] = ids_in(message)
       @searches.swap_remove(payment)
     }
@@ -851,6 +868,102 @@ test "as connections confirm, add and remove at once, each shows just the open m
           expect ledger.settled.has(payment) or not ledger.matches(payment).has(ids)
         }
       }
+    }
+  })
+}
+
+data Listed { payment: Text, name: Text, ids: List<Text>, stands: Bool }
+
+fn listed_history() -> List<Listed> {
+  lines = exchange("auditor", history() + "\n").lines()
+  lines[..lines.size - 1].map(line => {
+    message = json.parse(line)
+    Listed {
+      payment: message.at("payment_id").text(),
+      name: numbered(message.root()),
+      ids: ids_in(message.root()),
+      stands: message.at("state").text() == "standing",
+    }
+  })
+}
+
+// Also checks that no payment or document is in two standing confirmations.
+fn ledger_from(record: [Listed], documents: [Document]) -> Ledger {
+  var ledger = Ledger { open: copy documents }
+  for it in record.filter(it => it.stands) { ledger.accept(:confirm(it.payment, it.ids)) }
+  ledger
+}
+
+type Step = search(Text) | confirm(Text, List<Text>) | undo(Text, Int)
+
+fn Step.request(self) -> Text {
+  match self {
+    :search(payment) => search(payment, payments[payment])
+    :confirm(payment, ids) => confirm(payment, ids)
+    :undo(payment, number) => undo(payment, number)
+  }
+}
+
+// An undo may name an old confirmation, or one that's being made just then.
+fn random_steps(edit rng: random.Rng, record: [Listed], documents: [Document]) -> List<Step> {
+  payment = payments.keys()[rng.below(3)]
+  last = record.count(it => it.payment == payment)
+  var steps: List<Step> = [:search(payments.keys()[rng.below(payments.size)])]
+  if rng.below(2) == 0 { steps.push(:undo(payment, max(1, last - rng.below(2)))) }
+  if rng.below(4) > 0 { steps.push(:search(payment)) }
+  if rng.choice(Ledger { open: copy documents }.matches(payment)) is some(ids) {
+    steps.push(:confirm(payment, ids))
+  }
+
+  if rng.below(2) == 0 { steps.push(:undo(payment, last + 1)) }
+  steps
+}
+
+test "as connections confirm and undo at once, the history and each connection keep up" (
+  seed: u32,
+) {
+  connections: List<Text> = ["desk", "laptop", "phone"]
+  with_server(() => {
+    var rng = random.new(seed), screens = connections.map(_ => Screen {})
+    documents = List.filled_by(4, i => invoice("I{i}", 1 + rng.below(3)))
+    for connection in connections + ["auditor"] { sign_in(connection) }
+    expect send("desk", add(documents.map(it => (it.id[..], Int(it.cents))))) == ["ok"]
+
+    var record = List<Listed>(), undone = Set<Text>(), confirmed = List<(Text, List<Text>)>()
+    for _ in 0..5 {
+      steps = connections.map(_ => random_steps(edit rng, record, documents))
+      outcomes = simulate(only: [], () => tasks.map_index(connections.size, i => {
+        var screen = copy screens[i]
+        replies = screen.send(connections[i], steps[i].map(it => it.request()))
+        (screen, replies)
+      }))
+
+      for i, (screen, replies) in outcomes {
+        screens[i] = screen
+        for at, step in steps[i] {
+          if not replies[at] { continue }
+          if step is :confirm(payment, ids) { confirmed.push((payment, ids)) }
+          if step is :undo(payment, n) {
+            undone.add(if n == 1 { payment } else { "{payment}/{n}" })
+          }
+        }
+      }
+
+      // The history has just what was accepted, and nothing in it has been renumbered.
+      earlier = replace(edit record, listed_history())
+      expect record.map(it => (it.payment, it.ids)).sorted() == confirmed.sorted()
+      expect Set.of(record.filter(it => not it.stands).map(it => it.name)) == undone
+      expect earlier.all(was => record.any(it => it.name == was.name and it.ids == was.ids))
+
+      ledger = ledger_from(record, documents)
+      for i, edit screen in screens {
+        _ = screen.send(connections[i], [])
+        screen.check(ledger)
+        expect screen.undone.sorted() == screen.told.filter(it => undone.has(it)).sorted()
+      }
+
+      // Whoever made a confirmation was told of it.
+      expect record.all(it => screens.any(screen => screen.told.has(it.name)))
     }
   })
 }
@@ -1096,12 +1209,14 @@ fn random_requests(edit rng: random.Rng) -> List<Text> {
   listed = [Invoice { id, cents, date: ["2027-01-04", "2027-03-01"][rng.below(2)] }]
   adding = request_of("add").put("documents", listed).finish()
   opening = search(payment, cents, overlapping_ids[rng.below(4)])
-  match rng.below(6) {
+  match rng.below(9) {
     0 => [adding]
     1 => [opening]
     2 => [remove([id])]
     3 => [cancel(payment)]
     4 => [confirm(payment, [id])]
+    5 => [undo(payment, 1 + rng.below(2))]
+    6 => [history()]
     else => [adding, opening, confirm(payment, [id])]
   }
 }
