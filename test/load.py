@@ -277,7 +277,7 @@ CHECKS = [
 ]
 
 
-def main():
+def main(checks):
     server = subprocess.Popen(
         [os.environ["PROGRAM"], "--listen", f"127.0.0.1:{PORT}"],
         env={**os.environ, "TOKENS": f"ann:{TOKEN}"},
@@ -285,7 +285,7 @@ def main():
     )
     try:
         assert server.stdout.readline().startswith(b"listening")
-        for check in CHECKS:
+        for check in checks:
             start = time.monotonic()
             with nobody_is_held_up():
                 check()
@@ -300,4 +300,5 @@ def main():
         server.kill()
 
 
-main()
+if __name__ == "__main__":
+    main(CHECKS)
