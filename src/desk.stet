@@ -8,7 +8,7 @@ import ./documents { ConfirmationNumber, Document, Id, Payment, has_distinct_ids
 import ./finder { is_match, is_owed }
 import ./refusal { Refusal }
 import ./search { Changes, Event, Search, SuggestionLimit, owed_among_more, what_is_right }
-import ./state { Book, Confirmation, ConfirmationName, State, Undoing }
+import ./state { Book, Confirmation, ConfirmationName, State, Undoing, earlier_undoings_stay }
 
 pub data Limits {
   searches: Size = 1_000,
@@ -64,7 +64,18 @@ pub fn Desk.open(
   payment: Payment,
   max_suggestions: SuggestionLimit,
 ) -> ignorable List<Notice> {
+  claim before State.last_number(_, book, _) { book.accountant == old @accountant }
   claim if (old self).tracks(state) { @tracks(state) }
+  claim every name: ConfirmationName {
+    @told.has(name) == ((old @told).has(name) or (succeeds and has_settled(name, result)))
+  }
+
+  claim if succeeds {
+    every notice in result {
+      notice is :settled(name, _) and not is_undone(name, state, @accountant)
+    }
+  }
+
   claim if succeeds {
     every notice in result {
       is_as_saved(notice, payment, state.last_number(@book(client), payment.id), state, @accountant)
@@ -102,6 +113,7 @@ pub fn Desk.open(
 }
 
 pub fn Desk.close(edit self, name: SearchName) {
+  claim identical(@told, old @told)
   claim every state: State {
     if (old self).tracks(state) { @tracks(state) }
   }
@@ -110,6 +122,19 @@ pub fn Desk.close(edit self, name: SearchName) {
 }
 
 fn Desk.take_search(edit self, name: SearchName) -> Search? {
+  claim every it: SearchName {
+    if it == name { @search(it) is none } else { identical(@search(it), (old self).search(it)) }
+  }
+
+  claim every it: ConfirmationName {
+    @awaits(it)
+      == ((old self).awaits(it) and (it.client != name.client or it.payment_id != name.payment_id))
+  }
+
+  claim every state: State {
+    if (old self).tracks_books(state) { @tracks_books(state) }
+  }
+
   edit folder = @folders.get(name.client) else return none
   search = folder.searches.swap_remove(name.payment_id) else return none
   if folder.searches.is_empty() { @folders.swap_remove(name.client) }
@@ -216,6 +241,7 @@ fn Desk.whose_turn(self) -> SearchName? {
 
 // Gives one search a turn, or makes room for it.
 pub fn Desk.work(edit self) -> List<Notice> {
+  claim identical(@told, old @told)
   claim every state: State {
     if (old self).tracks(state) { @tracks(state) }
   }
@@ -291,11 +317,25 @@ pub fn Desk.catch_up(
   claim if succeeds { not @is_behind(state) }
   claim if succeeds and (old self).tracks(state) { @tracks(state) }
 
-  claim if succeeds {
-    every notice in result {
-      notice is :undone(_)
-        or ((old self).search(name_in(notice)) is some(was)
-          and is_as_saved(notice, was.clues.payment, was.ends_with, state, @accountant))
+  claim if succeeds { are_as_saved(result, old self, state) }
+
+  // **Each settlement that has been reported, now or earlier, is reported as undone if it is,** and
+  // is otherwise still remembered. No other is.
+  claim every name: ConfirmationName {
+    if succeeds and (old self).tracks(state) {
+      was_told = (old @told).has(name) or has_settled(name, result)
+      has_undone(name, result) == (was_told and is_undone(name, state, @accountant))
+        and @told.has(name) == (was_told and not is_undone(name, state, @accountant))
+    }
+  }
+
+  // **A search ends once its payment is confirmed,** whatever has happened since.
+  claim every name: SearchName {
+    if succeeds
+        and (old self).tracks(state)
+        and (old self).search(name) is some(was)
+        and state.confirmation(@book(name.client), name.payment_id, was.ends_with) is not none {
+      has_ended(name, result) and @search(name) is none
     }
   }
 
@@ -308,13 +348,55 @@ pub fn Desk.catch_up(
 
   // What was undone goes first, since its payment and documents may be in use again.
   undone = @follow_undoings(state, pause)
+  spec between = self
   others = @follow_books(state, pause)
+  prove every name: ConfirmationName {
+    if has_settled(name, others) { between.awaits(name) }
+  }
+
+  prove every name: ConfirmationName { not has_undone(name, others) }
+  prove if (old self).tracks(state) {
+    every name: ConfirmationName {
+      if between.watches(name) { not is_undone(name, state, @accountant) }
+    }
+  }
+
   @remember(others)
+  proof what_both_say(undone, others)
+  prove every name: SearchName {
+    if @search(name) is some(now) { (old self).search(name)?.ends_with == some(now.ends_with) }
+  } by {
+    if @search(name) is some(now) {
+      awaited = ConfirmationName {
+        client: name.client,
+        payment_id: name.payment_id,
+        confirmation: now.ends_with,
+      }
+
+      prove @awaits(awaited)
+      prove between.awaits(awaited)
+    }
+  }
+
+  prove every name: SearchName {
+    if (old self).tracks(state) and @search(name) is some(now) {
+      state.confirmation(@book(name.client), name.payment_id, now.ends_with) is none
+    }
+  }
+
   undone + others
 }
 
 fn Desk.remember(edit self, notices: [Notice]) {
-  for notice in notices {
+  claim every name: ConfirmationName {
+    @told.has(name) == ((old @told).has(name) or has_settled(name, notices))
+  }
+
+  for at, notice in notices {
+    invariant every name: ConfirmationName {
+      @told.has(name) == ((old @told).has(name) or has_settled(name, notices[..at]))
+    }
+
     if notice is :settled(name, _) { @told.add(name) }
   }
 }
@@ -322,12 +404,53 @@ fn Desk.remember(edit self, notices: [Notice]) {
 // These are reported in the order that they happened. The work doesn't depend on how many
 // settlements the desk has been told of.
 fn Desk.follow_undoings(edit self, state: State, pause: fn() fails Canceled) -> List<Notice> {
+  claim before State.undoing_count(_, accountant) { accountant == old @accountant }
+  claim if succeeds { state.undoing(@accountant, @undoings_seen + 1) is none }
+  claim if succeeds {
+    are_as_saved(result, old self, state) and @has_only_ended(result, old self)
+  }
+
+  claim if succeeds and (old self).tracks(state) { @tracks(state) }
+  claim every name: ConfirmationName {
+    if succeeds and (old self).tracks(state) {
+      was_told = (old @told).has(name) or has_settled(name, result)
+      is_seen = state.has_undone(@accountant, name, @undoings_seen)
+      has_undone(name, result) == (was_told and is_seen)
+        and @told.has(name) == (was_told and not is_seen)
+    }
+  }
+
   if @folders.is_empty() and @told.is_empty() { @undoings_seen = state.undoing_count(@accountant) }
 
   var notices = List<Notice>()
   while state.undoing(@accountant, @undoings_seen + 1) is some(undoing) {
+    invariant are_as_saved(notices, old self, state)
+    invariant @has_only_ended(notices, old self)
+    invariant if (old self).tracks(state) { @tracks(state) }
+    invariant every name: ConfirmationName {
+      if (old self).tracks(state) {
+        was_told = (old @told).has(name) or has_settled(name, notices)
+        is_seen = state.has_undone(@accountant, name, @undoings_seen)
+        has_undone(name, notices) == (was_told and is_seen)
+          and @told.has(name) == (was_told and not is_seen)
+      }
+    }
+
     pause()
-    notices.append(@hear_of(undoing, state))
+    news = @hear_of(undoing, state)
+    proof what_both_say(notices, news)
+    notices.append(news)
+    prove if state.is_valid() {
+      every name: ConfirmationName {
+        state.has_undone(@accountant, name, @undoings_seen + 1)
+          == (state.has_undone(@accountant, name, @undoings_seen) or name == undoing.name)
+      }
+    }
+
+    prove if state.is_valid() {
+      not state.has_undone(@accountant, undoing.name, @undoings_seen)
+    }
+
     @undoings_seen += 1
   }
 
@@ -335,6 +458,29 @@ fn Desk.follow_undoings(edit self, state: State, pause: fn() fails Canceled) -> 
 }
 
 fn Desk.hear_of(edit self, undoing: Undoing, state: State) -> List<Notice> {
+  claim @has_only_ended(result, old self)
+  claim if (old self).tracks_books(state) { @tracks_books(state) }
+  claim if state.undoing(@accountant, @undoings_seen + 1) == some(undoing) {
+    are_as_saved(result, old self, state)
+  }
+
+  claim every it: ConfirmationName {
+    @awaits(it) == ((old self).awaits(it) and it != undoing.name)
+  }
+
+  claim every it: ConfirmationName {
+    @told.has(it) == ((old @told).has(it) and it != undoing.name)
+  }
+
+  claim every it: ConfirmationName {
+    if has_settled(it, result) { it == undoing.name }
+  }
+
+  claim every it: ConfirmationName {
+    has_undone(it, result)
+      == (it == undoing.name and ((old @told).has(it) or has_settled(it, result)))
+  }
+
   ConfirmationName { client, payment_id, confirmation: number } = undoing.name
   name = SearchName { client, payment_id }
   var notices = List<Notice>()
@@ -362,6 +508,25 @@ fn ending_of(name: SearchName, search: Search, confirmation: Confirmation) -> No
 }
 
 fn Desk.follow_books(edit self, state: State, pause: fn() fails Canceled) -> List<Notice> {
+  claim if succeeds {
+    every client, folder in @folders { folder.revision == state.revision(@book(client)) }
+  }
+
+  claim if succeeds and (old self).tracks_books(state) { @tracks_books(state) }
+  claim if succeeds {
+    are_as_saved(result, old self, state) and every notice in result { notice is not :undone(_) }
+  }
+
+  claim every name: ConfirmationName {
+    if succeeds and @awaits(name) { (old self).awaits(name) }
+  }
+
+  claim every name: SearchName {
+    if succeeds and (old self).search(name) is some(was) {
+      is_reported(name, was, @search(name), result)
+    }
+  }
+
   var notices = List<Notice>()
   for client, edit folder in @folders {
     invariant every name: SearchName {
@@ -371,7 +536,10 @@ fn Desk.follow_books(edit self, state: State, pause: fn() fails Canceled) -> Lis
     }
 
     invariant every id, it in @folders { _rest.has(id) or it.revision == state.revision(@book(id)) }
-    invariant if (old self).tracks(state) { @tracks(state) }
+    invariant if (old self).tracks_books(state) { @tracks_books(state) }
+    invariant every name: ConfirmationName {
+      if @awaits(name) { (old self).awaits(name) }
+    }
 
     notices.append(folder.catch_up(state, Book { accountant: @accountant, client }, pause))
   }
@@ -387,9 +555,11 @@ fn Folder.catch_up(
   pause: fn() fails Canceled,
 ) -> List<Notice> {
   claim @revision == state.revision(book)
+  claim every id, it in @searches { (old @searches).get(id)?.ends_with == some(it.ends_with) }
   claim if succeeds {
     every notice in result {
-      name_in(notice).client == book.client
+      notice is not :undone(_)
+        and name_in(notice).client == book.client
         and (old @searches).get(name_in(notice).payment_id) is some(was)
         and is_as_saved(notice, was.clues.payment, was.ends_with, state, book.accountant)
     }
@@ -412,8 +582,9 @@ fn Folder.catch_up(
 
   var notices = List<Notice>(), settled = Set<Id>()
   for payment_id, edit search in @searches {
-    invariant every id, _ in @searches {
-      _rest.has(id) or settled.has(id) or state.settlement(book, id) is none
+    invariant every id, it in @searches { (old @searches).get(id)?.ends_with == some(it.ends_with) }
+    invariant every id, it in @searches {
+      _rest.has(id) or settled.has(id) or state.confirmation(book, id, it.ends_with) is none
     }
 
     invariant if state.is_valid() and (old self).is_sound() {

@@ -10,24 +10,61 @@ spec fn Folder.is_sound(self) -> Bool {
 
 spec fn Folder.mirrors(self, state: State, book: Book) -> Bool {
   (every it: Document { @documents.has(it) == state.is_open(book, it) })
-    and every payment_id, _ in @searches { state.settlement(book, payment_id) is none }
+    and every payment_id, search in @searches {
+      state.confirmation(book, payment_id, search.ends_with) is none
+    }
 }
 
 spec fn Folder.tracks(self, state: State, book: Book) -> Bool {
   @is_sound()
+    and (every payment_id, search in @searches {
+      state.has_reached(book, payment_id, search.ends_with)
+    })
     and (@revision < state.revision(book)
       or (@revision == state.revision(book) and @mirrors(state, book)))
 }
 
-// Whether each search is right about its folder's documents, and each folder either mirrors its
-// book or can tell that it's behind. A new desk does, and every method and change keeps it so.
-pub spec fn Desk.tracks(self, state: State) -> Bool {
+spec fn Desk.tracks_books(self, state: State) -> Bool {
   state.is_valid() and every client, folder in @folders { folder.tracks(state, @book(client)) }
+}
+
+// Whether the desk has reported that confirmation as settled, or has a search that it would end.
+spec fn Desk.watches(self, name: ConfirmationName) -> Bool { @told.has(name) or @awaits(name) }
+
+spec fn Desk.awaits(self, name: ConfirmationName) -> Bool {
+  @folders.get(name.client) is some(folder)
+    and folder.searches.get(name.payment_id) is some(search)
+    and search.ends_with == name.confirmation
+}
+
+spec fn Desk.tracks_undoings(self, state: State) -> Bool {
+  @undoings_seen <= state.times_undone(@accountant) and every name: ConfirmationName {
+    if @watches(name) { not state.has_undone(@accountant, name, @undoings_seen) }
+  }
+}
+
+// Whether each search is right about its folder's documents, each folder either mirrors its book or
+// can tell that it's behind, and no undoing that concerns the desk has been passed over. A new desk
+// does, and every method and change keeps it so.
+pub spec fn Desk.tracks(self, state: State) -> Bool {
+  @tracks_books(state) and @tracks_undoings(state)
 }
 
 pub proof fn no_change_is_missed(desk: Desk, before: State, after: State) {
   require desk.tracks(before), after.is_valid(), after.follows(before)
   claim desk.tracks(after)
+
+  earlier_undoings_stay(before, after, desk.accountant, desk.undoings_seen)
+}
+
+// **A desk can tell that it's behind as soon as a settlement that it reported is undone.**
+pub proof fn no_undoing_is_missed(desk: Desk, state: State, name: ConfirmationName) {
+  require desk.tracks(state), desk.told.has(name), is_undone(name, state, desk.accountant)
+  claim desk.is_behind(state)
+}
+
+spec fn is_undone(name: ConfirmationName, state: State, accountant: Text) -> Bool {
+  state.named(accountant, name) is some(it) and not it.stands()
 }
 
 // ## What it shows
@@ -152,9 +189,52 @@ spec fn is_as_saved(
   }
 }
 
+spec fn has_settled(name: ConfirmationName, notices: [Notice]) -> Bool {
+  any notice in notices { notice is :settled(it, _) and it == name }
+}
+
+spec fn has_undone(name: ConfirmationName, notices: [Notice]) -> Bool {
+  any notice in notices { notice is :undone(it) and it.name == name }
+}
+
+// Whether each notice is true. `desk` is as it was before it gave them.
+spec fn are_as_saved(notices: [Notice], desk: Desk, state: State) -> Bool {
+  every notice in notices {
+    if notice is :undone(undoing) {
+      any place: Int { state.undoing(desk.accountant, place) == some(undoing) }
+    } else {
+      desk.search(name_in(notice)) is some(was)
+        and is_as_saved(notice, was.clues.payment, was.ends_with, state, desk.accountant)
+    }
+  }
+}
+
+// Whether the only searches that have changed are those that the notices end.
+spec fn Desk.has_only_ended(self, notices: [Notice], before: Desk) -> Bool {
+  every name: SearchName {
+    identical(@search(name), before.search(name))
+      or (@search(name) is none and has_ended(name, notices))
+  }
+}
+
 spec fn has_ended(name: SearchName, notices: [Notice]) -> Bool {
   any notice in notices {
     notice is :settled(_, _) | :conflict(_) and name_in(notice) == name
+  }
+}
+
+proof fn what_both_say(first: [Notice], second: [Notice]) {
+  claim every it: Notice {
+    (first + second).has(it) == (first.has(it) or second.has(it))
+  }
+
+  claim every it: SearchName {
+    has_ended(it, first + second) == (has_ended(it, first) or has_ended(it, second))
+  }
+
+  claim every it: ConfirmationName {
+    has_settled(it, first + second) == (has_settled(it, first) or has_settled(it, second))
+      and has_undone(it, first + second) == (has_undone(it, first) or has_undone(it, second))
   }
 }
 

@@ -207,6 +207,7 @@ pub spec fn State.is_valid(self) -> Bool {
     and @marks_settled_documents()
     and @marks_no_others()
     and @numbers_confirmations()
+    and @numbers_undoings()
     and @lists_undoings()
 }
 
@@ -234,10 +235,12 @@ spec fn State.marks_no_others(self) -> Bool {
   }
 }
 
+spec fn State.times_confirmed(self, key: RowKey) -> Int { @confirmations.count_in(:under(key)) }
+
 // A payment's confirmations are numbered from 1 with no gap, and only the last may stand.
 spec fn State.numbers_confirmations(self) -> Bool {
   every key: ConfirmationKey {
-    last = @last_number(Book { accountant: key.0, client: key.1 }, key.2)
+    last = @times_confirmed((key.0, key.1, key.2))
     match @confirmations.row(key) {
       some(it) => 1 <= key.3 <= last and (key.3 == last or not it.stands())
       none => not (1 <= key.3 <= last)
@@ -245,16 +248,20 @@ spec fn State.numbers_confirmations(self) -> Bool {
   }
 }
 
-// An accountant's undoings have no gap either, and they and her undone confirmations name each
-// other.
+pub spec fn State.times_undone(self, accountant: Text) -> Int {
+  @undoings.count_in(:under(accountant))
+}
+
+spec fn State.numbers_undoings(self) -> Bool {
+  every key: (Text, Int) {
+    (@undoings.row(key) is not none) == (1 <= key.1 <= @times_undone(key.0))
+  }
+}
+
+// An accountant's undoings and her undone confirmations name each other.
 spec fn State.lists_undoings(self) -> Bool {
   (every key: (Text, Int) {
-    match @undoings.row(key) {
-      some(it) => 1 <= key.1 <= @undoing_count(key.0)
-        and @named(key.0, it.name) is some(undone)
-        and undone.undone_by == some(key.1)
-      none => not (1 <= key.1 <= @undoing_count(key.0))
-    }
+    if @undoings.row(key) is some(it) { @named(key.0, it.name)?.undone_by == some(key.1) }
   })
     and every key: ConfirmationKey {
       if @confirmations.row(key) is some(undone) and undone.undone_by is some(place) {
@@ -265,17 +272,42 @@ spec fn State.lists_undoings(self) -> Bool {
 }
 
 pub spec fn State.named(self, accountant: Text, name: ConfirmationName) -> Confirmation? {
+  if accountant.size > Size.max_items() { return none }
   @confirmations.row((accountant, name.client, name.payment_id, name.confirmation))
 }
 
 pub proof fn new_state_is_valid() { claim State().is_valid() }
 
+// Whether it's among the accountant's first `count` undoings.
+pub spec fn State.has_undone(self, accountant: Text, name: ConfirmationName, count: Int) -> Bool {
+  @named(accountant, name)?.undone_by is some(place) and place <= count
+}
+
+// Whether a payment's confirmations before that one have all been made and undone.
+pub spec fn State.has_reached(self, book: Book, payment: Id, number: ConfirmationNumber) -> Bool {
+  number == 1 or (@confirmation(book, payment, number - 1) is some(it) and not it.stands())
+}
+
+pub proof fn earlier_undoings_stay(before: State, after: State, accountant: Text, count: Size) {
+  require before.is_valid(), after.is_valid(), after.follows(before)
+  require count <= before.times_undone(accountant)
+  claim count <= after.times_undone(accountant)
+  claim every name: ConfirmationName {
+    after.has_undone(accountant, name, count) == before.has_undone(accountant, name, count)
+  }
+
+  if count >= 1 {
+    prove before.undoings.row((accountant, count)) is not none
+    prove after.undoings.row((accountant, count)) is not none
+  }
+}
+
 pub spec fn State.has_settled(self, book: Book, payment: Id, document: Id) -> Bool {
-  @stands_with(book, payment, @last_number(book, payment), document)
+  any number: Int { @stands_with(book, payment, number, document) }
 }
 
 spec fn State.stands_with(self, book: Book, payment: Id, number: Int, document: Id) -> Bool {
-  @confirmation(book, payment, number) is some(it)
+  @confirmations.row(book.confirmation_key(payment, number)) is some(it)
     and it.stands()
     and any line in it.combination.documents { line.id == document }
 }
@@ -298,7 +330,7 @@ pub proof fn settled_once(
 pub proof fn accounts_for_what_is_settled(state: State, book: Book, document: Id, payment: Id) {
   require state.is_valid()
   claim (state.entries.row(book.key(document))?.settled_by == some(payment))
-    == any number: Int { state.stands_with(book, payment, number, document) }
+    == state.has_settled(book, payment, document)
 }
 
 // ## Reading
@@ -525,6 +557,7 @@ pub fn State.settle(
   fee: Fee,
 ) {
   claim @differs_only_in(book, old self)
+  claim if succeeds and (old self).is_valid() { @is_valid() }
 
   // **Nothing is settled twice.** The payment and each of the documents were open.
   claim if succeeds { (old self).settlement(book, payment.id) is none }
@@ -547,6 +580,13 @@ pub fn State.settle(
       and saved.combination.paid == payment.cents
       and saved.paid_on == payment.date
       and saved.combination.fee == fee
+  }
+
+  claim if succeeds and (old self).is_valid() {
+    @confirmation(book, payment.id, number) is some(saved)
+      and every line in saved.combination.documents {
+        (old @entries).row(book.key(line.id)) is some(entry) and line == line_for(entry.document)
+      }
   }
 
   // It takes no document that wasn't confirmed.
@@ -577,6 +617,47 @@ pub fn State.settle(
   key = book.confirmation_key(payment.id, number)
   @confirmations.insert(key, Confirmation { paid_on: payment.date, combination })
   @mark_changed(book)
+  prove every it: RowKey {
+    @times_confirmed(it)
+      == (old self).times_confirmed(it) + if it == book.key(payment.id) { 1 } else { 0 }
+  }
+
+  prove @times_confirmed(book.key(payment.id)) == number
+  prove if (old self).is_valid() {
+    every earlier: Int {
+      (old @confirmations).row(book.confirmation_key(payment.id, earlier)) is not some(it)
+        or not it.stands()
+    }
+  }
+
+  prove if (old self).is_valid() {
+    every id in ids { @stands_with(book, payment.id, number, id) }
+  }
+
+  prove if (old self).is_valid() {
+    every id in ids { @has_settled(book, payment.id, id) }
+  }
+
+  prove every it: ConfirmationKey {
+    if (old @confirmations).row(it) is some(was) { @confirmations.row(it) == some(was) }
+  }
+
+  prove every it: (Book, Id, Id) {
+    if (old self).has_settled(it.0, it.1, it.2) { @has_settled(it.0, it.1, it.2) }
+  }
+
+  prove every it: RowKey {
+    if (old self).is_valid() and @entries.row(it)?.settled_by is some(by_payment) {
+      @has_settled(Book { accountant: it.0, client: it.1 }, by_payment, it.2)
+    }
+  } by {
+    if it == book.key(it.2) and ids.has(it.2) {
+      prove @has_settled(book, payment.id, it.2)
+    } else if @entries.row(it)?.settled_by is some(earlier) {
+      prove @entries.row(it) == (old @entries).row(it)
+      prove (old self).has_settled(Book { accountant: it.0, client: it.1 }, earlier, it.2)
+    }
+  }
 }
 
 // Frees a confirmation's payment and documents. Undoing it again does nothing, so a retry is safe.
@@ -590,6 +671,7 @@ pub fn State.undo(
 ) {
   spec named = (old self).confirmation(book, payment, number)
   claim @differs_only_in(book, old self)
+  claim if succeeds and (old self).is_valid() { @is_valid() }
   claim (fails Refusal { code: :not_found, .. }) == (named is none)
   claim if named is some(it) and not it.stands() { succeeds and identical(self, old self) }
 
@@ -630,6 +712,7 @@ pub fn State.undo(
   @undoings.insert((book.accountant, place), Undoing { name, reason })
   @confirmations.put(key, Confirmation { ..confirmation, undone_by: place })
   @mark_changed(book)
+  prove every it: RowKey { @times_confirmed(it) == (old self).times_confirmed(it) }
 
   @check_open_quota(book, quotas)
   if @confirmations.sum_by(it => it.undone, book.accountant) > quotas.undone_per_accountant {

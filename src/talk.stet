@@ -35,10 +35,8 @@ pub fn handle_connection(edit connection: listener.Connection, tokens: config.To
   claim before State.open_documents(_, book) { is_signed_in(book.accountant) }
   claim before State.quotable(_, book, _) { is_signed_in(book.accountant) }
   claim before State.settlement(_, book, _) { is_signed_in(book.accountant) }
-  claim before State.last_number(_, book, _) { is_signed_in(book.accountant) }
   claim before State.confirmation(_, book, _, _) { is_signed_in(book.accountant) }
   claim before State.undoing(_, accountant, _) { is_signed_in(accountant) }
-  claim before State.undoing_count(_, accountant) { is_signed_in(accountant) }
 
   // **The searches get a turn only once they've caught up with the books.**
   claim before Desk.work(desk) {
