@@ -307,8 +307,8 @@ pub data Canceled {}
 
 pub fn no_pause() {}
 
-// This can take seconds, so it calls `pause` before each search, to let other connections run. If
-// that fails, the desk is left partway, and has to be dropped.
+// This can take seconds, so it calls `pause` before each undoing and search, to let other
+// connections run. If that fails, the desk is left partway, and has to be dropped.
 pub fn Desk.catch_up(
   edit self,
   state: State,
@@ -350,6 +350,8 @@ pub fn Desk.catch_up(
   undone = @follow_undoings(state, pause)
   spec between = self
   others = @follow_books(state, pause)
+
+  // All that's newly settled still stands, since the desk has heard of every undoing.
   prove every name: ConfirmationName {
     if has_settled(name, others) { between.awaits(name) }
   }
@@ -364,21 +366,6 @@ pub fn Desk.catch_up(
   @remember(others)
   proof what_both_say(undone, others)
   prove every name: SearchName {
-    if @search(name) is some(now) { (old self).search(name)?.ends_with == some(now.ends_with) }
-  } by {
-    if @search(name) is some(now) {
-      awaited = ConfirmationName {
-        client: name.client,
-        payment_id: name.payment_id,
-        confirmation: now.ends_with,
-      }
-
-      prove @awaits(awaited)
-      prove between.awaits(awaited)
-    }
-  }
-
-  prove every name: SearchName {
     if (old self).tracks(state) and @search(name) is some(now) {
       state.confirmation(@book(name.client), name.payment_id, now.ends_with) is none
     }
@@ -392,11 +379,7 @@ fn Desk.remember(edit self, notices: [Notice]) {
     @told.has(name) == ((old @told).has(name) or has_settled(name, notices))
   }
 
-  for at, notice in notices {
-    invariant every name: ConfirmationName {
-      @told.has(name) == ((old @told).has(name) or has_settled(name, notices[..at]))
-    }
-
+  for notice in notices {
     if notice is :settled(name, _) { @told.add(name) }
   }
 }
@@ -424,8 +407,6 @@ fn Desk.follow_undoings(edit self, state: State, pause: fn() fails Canceled) -> 
 
   var notices = List<Notice>()
   while state.undoing(@accountant, @undoings_seen + 1) is some(undoing) {
-    invariant are_as_saved(notices, old self, state)
-    invariant @has_only_ended(notices, old self)
     invariant if (old self).tracks(state) { @tracks(state) }
     invariant every name: ConfirmationName {
       if (old self).tracks(state) {
@@ -445,10 +426,6 @@ fn Desk.follow_undoings(edit self, state: State, pause: fn() fails Canceled) -> 
         state.has_undone(@accountant, name, @undoings_seen + 1)
           == (state.has_undone(@accountant, name, @undoings_seen) or name == undoing.name)
       }
-    }
-
-    prove if state.is_valid() {
-      not state.has_undone(@accountant, undoing.name, @undoings_seen)
     }
 
     @undoings_seen += 1
@@ -517,8 +494,10 @@ fn Desk.follow_books(edit self, state: State, pause: fn() fails Canceled) -> Lis
     are_as_saved(result, old self, state) and every notice in result { notice is not :undone(_) }
   }
 
-  claim every name: ConfirmationName {
-    if succeeds and @awaits(name) { (old self).awaits(name) }
+  claim every name: SearchName {
+    if succeeds and @search(name) is some(now) {
+      (old self).search(name)?.ends_with == some(now.ends_with)
+    }
   }
 
   claim every name: SearchName {
@@ -537,8 +516,8 @@ fn Desk.follow_books(edit self, state: State, pause: fn() fails Canceled) -> Lis
 
     invariant every id, it in @folders { _rest.has(id) or it.revision == state.revision(@book(id)) }
     invariant if (old self).tracks_books(state) { @tracks_books(state) }
-    invariant every name: ConfirmationName {
-      if @awaits(name) { (old self).awaits(name) }
+    invariant every name: SearchName {
+      if @search(name) is some(now) { (old self).search(name)?.ends_with == some(now.ends_with) }
     }
 
     notices.append(folder.catch_up(state, Book { accountant: @accountant, client }, pause))

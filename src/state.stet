@@ -296,10 +296,7 @@ pub proof fn earlier_undoings_stay(before: State, after: State, accountant: Text
     after.has_undone(accountant, name, count) == before.has_undone(accountant, name, count)
   }
 
-  if count >= 1 {
-    prove before.undoings.row((accountant, count)) is not none
-    prove after.undoings.row((accountant, count)) is not none
-  }
+  if count >= 1 { prove before.undoings.row((accountant, count)) is not none }
 }
 
 pub spec fn State.has_settled(self, book: Book, payment: Id, document: Id) -> Bool {
@@ -617,6 +614,8 @@ pub fn State.settle(
   key = book.confirmation_key(payment.id, number)
   @confirmations.insert(key, Confirmation { paid_on: payment.date, combination })
   @mark_changed(book)
+
+  // The numbers have no gap, and none of the payment's earlier confirmations stands.
   prove every it: RowKey {
     @times_confirmed(it)
       == (old self).times_confirmed(it) + if it == book.key(payment.id) { 1 } else { 0 }
@@ -630,6 +629,7 @@ pub fn State.settle(
     }
   }
 
+  // Each settled document is in this confirmation, or in the one that had it before.
   prove if (old self).is_valid() {
     every id in ids { @stands_with(book, payment.id, number, id) }
   }
@@ -712,7 +712,13 @@ pub fn State.undo(
   @undoings.insert((book.accountant, place), Undoing { name, reason })
   @confirmations.put(key, Confirmation { ..confirmation, undone_by: place })
   @mark_changed(book)
+
+  // The books are still valid, which is quicker to prove a part at a time.
   prove every it: RowKey { @times_confirmed(it) == (old self).times_confirmed(it) }
+  prove if (old self).is_valid() { @numbers_confirmations() and @numbers_undoings() }
+  prove if (old self).is_valid() { @lists_undoings() }
+  prove if (old self).is_valid() { @marks_settled_documents() }
+  prove if (old self).is_valid() { @marks_no_others() }
 
   @check_open_quota(book, quotas)
   if @confirmations.sum_by(it => it.undone, book.accountant) > quotas.undone_per_accountant {
