@@ -81,6 +81,15 @@ A record's `state` is `standing` or `undone`, and only an undone one has a `reas
 
 A record has to fit all the filters that are given. `from` and `to` bound the payment's date, inclusively, and `from` after `to` is a `bad_request`. `document` keeps those that used that id. The order is by date, then by the bytes of the payment's id, then by number. The list shows one moment, however long it takes to send.
 
+### Part payments
+
+A document is always used whole. If 200.00 arrives for INV-1043, which is for 500.00, split the invoice:
+
+    {"type":"remove","client":"acme","documents":["INV-1043"]}
+    {"type":"add","client":"acme","documents":[{"id":"INV-1043-A","customer":"Globex","date":"2026-12-20","cents":20000},{"id":"INV-1043-B","customer":"Globex","date":"2026-12-20","cents":30000}]}
+
+The payment's search then suggests INV-1043-A, and INV-1043-B stays open for the rest. Both ids have the invoice's number, so a reference that quotes it mentions both. If the invoice is settled, `undo` that first.
+
 ## What's plausible, and what's obvious
 
 A plausible combination has open documents of one customer, who is the payer if that's known, and a fee from 0 to `max_fee`. Each search sets that, and the default is no fee. None is dated after the payment, unless the reference has its id or its number. Combinations are sent in order of `doubt`, which adds up these:

@@ -1236,6 +1236,18 @@ test "an accountant is sent the same bytes as on an empty server, whatever other
 
 // ## The wire format
 
+test "the part payment in README.md" {
+  removing = `{"type":"remove","client":"acme","documents":["INV-1043"]}`
+  adding = `{"type":"add","client":"acme","documents":[{"id":"INV-1043-A","customer":"Globex","date":"2026-12-20","cents":20000},{"id":"INV-1043-B","customer":"Globex","date":"2026-12-20","cents":30000}]}`
+  with_globex(() => {
+    expect send("X", search("P", 20_000, "INV-1043")) == ["ok", "P no_match"]
+    expect send("X", removing) == ["ok"]
+    expect send("X", adding) == ["P searching", "ok", "P #1 INV-1043-A", "P unique"]
+    expect send("X", confirm("P", ["INV-1043-A"])) == ["P settled INV-1043-A", "ok"]
+    expect send("X", search("Q", 30_000, "INV-1043"))[1] == "Q #1 INV-1043-B"
+  })
+}
+
 test "the conversation in README.md" {
   requests = [
     `{"type":"add","client":"acme","documents":[{"id":"INV-1041","customer":"Globex","date":"2027-01-04","cents":70000},{"id":"INV-1042","customer":"Globex","date":"2027-01-11","cents":50000},{"id":"CN-7","kind":"credit_note","customer":"Globex","date":"2027-01-12","cents":20000}]}`,
