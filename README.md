@@ -1,6 +1,6 @@
 # Which Invoices Were Paid
 
-A TCP server that searches for the invoices behind lump payments. An accountant's software opens a search for each payment over one connection. The server streams the combinations of invoices, less credit notes and a fee, that add up to it, with the obvious ones first. Confirming one takes its invoices out of every other search, on any connection.
+A TCP server that searches for the invoices behind lump payments. An accountant's software opens a search for each payment over one connection. The server streams the combinations of invoices, less credit notes and a fee, that add up to it, with the obvious ones first. Confirming one takes its invoices out of every other search, on any connection. A confirmation can be undone, and stays on record either way.
 
 ## Running it
 
@@ -8,7 +8,7 @@ Build it with `stet build`, and give each accountant a name and a token of at le
 
     TOKENS=ann:0123456789abcdef tmp/main --listen 127.0.0.1:7400 --data data
 
-Documents and confirmations are saved in the data folder, under the accountant's name. Searches last as long as their connection. There's no TLS, so use a tunnel or a proxy to reach it from another machine.
+Documents and confirmations are saved in the data folder, under the accountant's name. Searches last as long as their connection. Data from before confirmations were numbered still opens, but that older release can't open it afterward, so take a backup first. There's no TLS, so use a tunnel or a proxy to reach it from another machine.
 
 To try it, paste this into another bash:
 
@@ -133,6 +133,8 @@ An amount may be up to 10^13 cents, an id 64 bytes, a reference 1,000 bytes and 
 
 Only each connection's share of the server is limited, and not an accountant's, since whoever runs it chooses who gets a token. With many connections she can fill the memory, and connections are then dropped. With 10,000 contrived ids of 30 numbers each, one turn of hers can hold everyone up for seconds.
 
+A history has no limit on its length. With a `document`, it still reads every confirmation between its dates. The connection's own searches wait while it's sent, and the server keeps the books as they were until it has all been read.
+
 Each client has one currency. Give a client a second name for a second currency.
 
 All searches share one core. On a connection, the one that has done the least goes next. When a change sends them back to the start, new searches go first, and then those that were easiest. A search that needs more than its first turn (about a millisecond, after gathering its documents) shares the time with the hard ones. If it also has over 500 plausible documents, and the running ones have 500,000 between them, it waits for room until one of those has done 16 times as much work. That one is then put aside, and begins again later.
@@ -143,10 +145,13 @@ A connection catches up with a change before it does anything else. That takes s
 
 Proved:
 - Every suggestion that a search makes adds up to its payment, to the cent, with a fee that isn't negative and no document listed twice. Its documents are plausible, and of one customer.
-- A confirmation succeeds only if its payment and all its documents are unsettled, and leaves them all settled and the others as they were. An `add` that succeeds leaves all its documents in the book. No request can change or remove a settled document or a settlement. A settlement's documents are all marked as its own, so no document is in two.
+- A confirmation succeeds only if its payment and all its documents are unsettled, and leaves them all settled and the others as they were. An `add` that succeeds leaves all its documents in the book. What's saved has the payment's next number, its amount and date, and those documents' amounts.
+- No request removes or alters a confirmation, except that it may be undone once. A settled document changes only by being freed, when its payment's confirmation is undone. The standing confirmations have exactly the settled documents, and no document or payment is in two.
+- An undo that succeeds frees the payment and documents of the confirmation that it names, with that reason, and touches no other. If that one is already undone, it succeeds and changes nothing. It's `not_found` just when that one was never made.
 - A search says `unique` only if it has finished with exactly one suggestion standing, and not by reaching a limit. A finished search has every plausible combination of the open documents, also after they change, so there's no other match.
 - Every change to a book raises the counter that searches watch, and a connection catches up before each turn. After that, no suggestion that stands or is made has a settled or removed document. Catching up reports each suggestion that it drops and each new status, or else that the search has ended.
-- A payment is only reported as settled if a settlement with its amount and date is saved under its id, and with that settlement's documents. If the amount or the date differs, catching up reports just the conflict. Either way the search is closed, and suggests nothing more.
+- A payment is only reported as settled if a confirmation with its amount and date is saved under its id, and with that one's number and documents. If the amount or the date differs, catching up reports just the conflict. Either way the search is closed, even if the confirmation has been undone by then, and suggests nothing more.
+- A connection remembers each settlement that it reports, and can tell that it's behind as soon as one is undone. Catching up reports the undoing of just those, with the saved reason, and then forgets them. It catches up before it opens a search.
 - When a search is told of a change, it keeps exactly the suggestions whose documents are all still open and plausible, and withdraws each of the others for the right reason.
 - If all of a reference's words are read as the client's ids, no other document that's dated after the payment is plausible.
 - A connection's requests change only the books of the accountant who signed in on it. Its searches are given only her documents, and its references are read against only her ids.
@@ -159,20 +164,23 @@ Where those proofs stop:
 
 Only tested:
 - That combinations come in order of doubt, that no fee is over `max_fee`, and that a search ends. The finder is compared with brute force on small books, and with a count of the matches on larger ones, up to the largest amounts.
-- That each connection shows just the open matches as several confirm, add and remove at once.
+- That each connection shows just the open matches as several confirm, undo, add and remove at once.
+- That an `undone` isn't sent twice, and comes before a later `settled` with its payment or documents.
+- What `history` lists, its order and its filters, and that it shows one moment.
 - That no reply or refusal depends on another accountant's books. Random conversations have to get the same bytes as on an empty server. How long a reply takes isn't hidden.
-- That a good confirmation is accepted, and survives crashes, power failures and full disks.
+- That a good confirmation or undo is accepted, and survives crashes, power failures and full disks. That the quotas hold, and that older data opens.
 - That a quoted match comes first, and that quoting one id mentions no other. Random books in nine styles of numbering have to give the same answers as with plain ids.
 - That a date mentions no document. Random references with dates and near misses have to give the same matches and doubts as with a plain word for each date.
 - That a year or a customer's number that fits every id doesn't push back the obvious match.
 - That an easy search isn't held up by hard ones, also just after a change or when they fill the memory, and that the runs at the limits hold up no other connection for 3 s.
+- That a long record doesn't slow confirming or searching.
 - The rest of reading references, the JSON, and signing in.
 
 ## How it's built
 
 In src/, from the outside in:
 - **main** starts the server, **talk** runs each connection, and **protocol** has the messages.
-- **desk** gives a connection's searches their turns, and tells them how the saved books in **state** have changed. **desk_rules** says what that guarantees.
+- **desk** gives a connection's searches their turns, and tells them how the saved books in **state** have changed. It reads the accountant's undoings in order, to report those that concern it. **desk_rules** says what that guarantees.
 - **search** keeps one payment's suggestions and status.
 - **finder** produces a payment's matches in order, from **subsets** and **runs**. **clues** and **reference** supply the doubts, from the ids that **state** looks up for each reference.
 - **combination** and **documents** have the types that they all share.
