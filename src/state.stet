@@ -703,7 +703,12 @@ pub fn State.undo(
     else fail Refusal(:not_found, "payment {payment} has no confirmation {number}")
   if not confirmation.stands() { return }
 
-  for line in confirmation.combination.documents {
+  for at, line in confirmation.combination.documents {
+    // Without this, the proof needs the longer search.
+    invariant every it in confirmation.combination.documents[..at] {
+      if (old @entries).row(book.key(it.id)) is some(entry) { @is_freed(book, it.id, entry) }
+    }
+
     _ = @entries.update(book.key(line.id), entry => { entry.settled_by = none })
   }
 
