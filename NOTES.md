@@ -1,12 +1,12 @@
 # Notes
 
 ## Open questions
-None.
+- What's the status of a search whose `max_doubt` leaves a match out? The ticket doesn't say. `unique` would break rule 3, `no_match` would be false, and `ambiguous` says that every match is shown. So for now it's a new one, `too_doubtful`, however many suggestions stand. Would you like another name, or `ambiguous` when two or more stand?
 
 ## What must always hold
 1. Every suggestion adds up to my payment to the cent, with any fee shown separately.
 2. No invoice, credit note or payment is in two standing confirmations, even when confirmations race. A confirmation *stands* until it's undone, and *settled* means by one that stands.
-3. A match is called unique only after its search has finished and found no other.
+3. A match is called unique only after its search has finished and found no other, even over its `max_doubt`.
 4. Once I confirm a combination, every suggestion that used its invoices is withdrawn, and they're never suggested while that confirmation stands.
 5. The obvious combinations come first, and a hard search doesn't hold up my others.
 6. A confirmation or an undo that the server accepted is never lost, and one that it refused changes nothing.
@@ -21,6 +21,8 @@ None.
 15. A connection that was told of a settlement is told of its undoing, once, and before any later `suggestion` or `settled` with that payment or any of those documents. No other connection is.
 16. A search that's open when its payment is confirmed always ends, however soon the undo follows.
 17. A history shows one moment, and holds up no other connection. Confirming and searching get no slower as it grows.
+18. No suggestion is sent with a doubt over its search's `max_doubt`.
+19. On the same books, a new search with `max_doubt` sends every suggestion within that limit that it would have sent without it, in the same order.
 
 ## Other rules
 - A confirmation needn't be a suggestion. Any open documents of that client will do if they add up, whatever their customers and dates, and its fee may be over the search's `max_fee`. So a payment whose search gave up can be matched by hand.
@@ -36,3 +38,5 @@ None.
 - A date's digits may be of any script, and its marks may be full-width.
 - Dates are taken out from the left, and the ids are read again after each. So an id that runs from one date into another takes neither's numbers, and two dates that share a number (`1/2/27.01.27`) are both dates unless ids take all five.
 - A search that begins again keeps the suggestions that are still good, with the doubt that they were sent with. So a later suggestion may then have a lower doubt than an earlier one.
+- A match that's over `max_doubt` takes no suggestion's place, and never makes a search `too_many`. A suggestion whose doubt has risen over the limit doesn't count as left out while it stands, but it's `outranked` as usual if a match within the limit needs its place.
+- A `max_doubt` of `null` is a `bad_request`.
