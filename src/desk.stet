@@ -7,7 +7,9 @@ import ./combination { Combination, line_for }
 import ./documents { ConfirmationNumber, Document, Id, Payment, has_distinct_ids }
 import ./finder { is_match, is_owed }
 import ./refusal { Refusal }
-import ./search { Changes, Event, Search, SuggestionLimit, owed_among_more, what_is_right }
+import ./search {
+  Changes, DoubtLimit, Event, Search, SuggestionLimit, owed_among_more, what_is_right,
+}
 import ./state { Book, Confirmation, ConfirmationName, State, Undoing, earlier_undoings_stay }
 
 pub data Limits {
@@ -63,6 +65,7 @@ pub fn Desk.open(
   client: Id,
   payment: Payment,
   max_suggestions: SuggestionLimit,
+  max_doubt: DoubtLimit? = none,
 ) -> ignorable List<Notice> {
   claim before State.last_number(_, book, _) { book.accountant == old @accountant }
   claim if (old self).tracks(state) { @tracks(state) }
@@ -108,7 +111,7 @@ pub fn Desk.open(
 
   clues = Clues(payment, state.quotable(book, payment.reference))
   folder.searches[payment.id] =
-    Search(clues, max_suggestions, @limits.steps_per_search, last_number + 1)
+    Search(clues, max_suggestions, @limits.steps_per_search, last_number + 1, max_doubt)
   []
 }
 

@@ -139,7 +139,7 @@ pub proof fn shows_every_match(
       :unique => search.standing.size == 1 and search.standing[0].combination == combination
       :ambiguous => search.shows(combination)
       :no_match => false
-      :searching | :too_many | :gave_up => true
+      :searching | :too_many | :too_doubtful | :gave_up => true
     }
   }
 

@@ -8,17 +8,19 @@ import ./finder { Finder, Match, is_match, is_owed, is_owed_by }
 import ./reference { Issued }
 
 pub type SuggestionLimit = Int where 1 <= it <= 1_000
+pub type DoubtLimit = Int where 0 <= it <= 1_000
 
 // Gathering a candidate takes about as long as this many steps.
 const steps_per_candidate = 30
 
 pub type Status =
   | searching
-  | unique     // It has finished, and there's one match.
-  | ambiguous  // It has finished, and there are several.
-  | no_match   // It has finished, and there's none.
-  | too_many   // It has stopped, because there are more matches than it may suggest.
-  | gave_up    // It has stopped at its limit on work, so there may be more.
+  | unique        // It has finished, and there's one match.
+  | ambiguous     // It has finished, and there are several.
+  | no_match      // It has finished, and there's none.
+  | too_many      // It has stopped, because there are more matches than it may suggest.
+  | too_doubtful  // It has stopped, because there's another match, but it's over `max_doubt`.
+  | gave_up       // It has stopped at its limit on work, so there may be more.
 
 // Suggestions are numbered from 1 in each search, and a number isn't used again.
 pub data Suggestion { number: Int, doubt: Int, combination: Combination }
@@ -42,12 +44,13 @@ pub spec fn Changes.explain(self, before: [Document], after: [Document]) -> Bool
     and every it in after { before.has(it) or @added.has(it) }
 }
 
-type Phase = waiting | running(Finder) | finished | too_many | gave_up
+type Phase = waiting | running(Finder) | finished | too_many | too_doubtful | gave_up
 
 pub type Search {
   pub readonly clues: Clues,
   pub readonly ends_with: ConfirmationNumber,  // its payment's next one when it was opened
   max_suggestions: SuggestionLimit,
+  pub readonly max_doubt: DoubtLimit?,
   max_steps: Int,
   phase: Phase = :waiting,
   pub readonly steps_taken: Int = 0,       // since a change last sent it back
@@ -67,10 +70,11 @@ pub fn Search.new(
   max_suggestions: SuggestionLimit,
   max_steps: Int,
   ends_with: ConfirmationNumber = 1,
+  max_doubt: DoubtLimit? = none,
 ) -> Search {
   claim every documents: List<Document> { result.is_right_about(documents) }
 
-  Search { clues, ends_with, max_suggestions, max_steps }
+  Search { clues, ends_with, max_suggestions, max_doubt, max_steps }
 }
 
 pub fn Search.status(self) -> Status {
@@ -79,6 +83,7 @@ pub fn Search.status(self) -> Status {
   match @phase {
     :waiting | :running(_) => :searching
     :too_many => :too_many
+    :too_doubtful => :too_doubtful
     :gave_up => :gave_up
     :finished => match @standing.size {
       0 => :no_match
@@ -110,7 +115,7 @@ pub spec fn Search.misses_nothing(self, documents: [Document]) -> Bool {
         finder.covers(it) and if finder.has_given(it) { @shows(it) }
       }
     }
-    :waiting | :too_many | :gave_up => true
+    :waiting | :too_many | :too_doubtful | :gave_up => true
   }
 }
 
@@ -210,7 +215,8 @@ pub fn Search.put_aside(edit self) {
 
 fn Search.suggest(edit self, found: Match) -> List<Event> {
   proved require found.combination.paid == @clues.payment.cents
-  claim @phase is :too_many or (identical(@phase, old @phase) and @shows(found.combination))
+  claim @phase is :too_many | :too_doubtful
+    or (identical(@phase, old @phase) and @shows(found.combination))
   claim every it in @standing {
     (old @standing).has(it) or it.combination == found.combination
   }
@@ -222,6 +228,10 @@ fn Search.suggest(edit self, found: Match) -> List<Event> {
   }
 
   if @standing.any(it => it.combination == found.combination) { return [] }
+
+  // Matches come in order of doubt, so the rest are over the limit too. The search can't stop until
+  // it has found one, since it's `unique` or `no_match` if there's none.
+  if @max_doubt is some(limit) and found.doubt > limit { return @stop(:too_doubtful) }
 
   var events = List<Event>()
   if @standing.size >= @max_suggestions {
@@ -322,7 +332,8 @@ pub fn Search.adjust(
   }
 
   // Taking documents away or changing their doubts makes no new match, so a finished search still
-  // knows them all.
+  // shows them all. One that has left some out begins again, since they may now be within its
+  // limit.
   has_gained = has_gained or changes.added.any(document => @clues.allow(document))
   is_outdated = has_new_meaning or changes.removed.any(document => @clues.allow(document))
   if has_gained or (is_outdated and @phase is not :finished) {

@@ -87,6 +87,86 @@ test "a later credit note is plausible only while the reference could mean it" {
   expect search.run(open) == ["3: A B C CN-7", "ambiguous"]
 }
 
+// ## A limit on doubt
+
+fn limited_search(
+  documents: [Document],
+  payment: Payment,
+  max_doubt: DoubtLimit?,
+  max_suggestions: SuggestionLimit = 9,
+  max_steps: Int = plenty,
+) -> Search {
+  Search(Clues(payment, issued(documents)), max_suggestions, max_steps, max_doubt: max_doubt)
+}
+
+test "a search that leaves a match out says so, and isn't unique or without a match" {
+  (max_doubt, heard) = each((2, "too_doubtful"), (3, "1: C, 2: A B, ambiguous"))
+  var search = limited_search(three_invoices(), payment_of(300), max_doubt)
+  expect search.run(three_invoices()).join(", ") == heard
+
+  var quoting = limited_search(three_invoices(), payment_of(300, "C"), 0, each(1, 9))
+  expect quoting.run(three_invoices()) == ["1: C", "too_doubtful"]
+}
+
+test "a search becomes unique when the match that it left out is taken" {
+  var search = limited_search(three_invoices(), payment_of(300, "C"), 0)
+  _ = search.run(three_invoices())
+  open = three_invoices()[1..]
+  expect search.tell(Changes { removed: [invoice("A", 100)] }, open) == ["searching"]
+  expect search.run(open) == ["unique"]
+}
+
+test "a suggestion whose doubt has risen over the limit gives way only to a match within it" {
+  (added, heard) = each(
+    (invoice("D", 7), "unique"),
+    (invoice("D", 207), "unique"),
+    (invoice("D", 100), "1 outranked, 2: A D, too_doubtful"),
+    (invoice("D", 200), "1 outranked, 2: D, too_doubtful"),
+  )
+  var search = limited_search(three_invoices(), payment_of(200, "D"), 3, max_suggestions: 1)
+  expect search.run(three_invoices()) == ["1: B", "unique"]
+  open = three_invoices() + [added]
+  _ = search.tell(Changes { added: [added] }, open)
+  expect search.run(open).join(", ") == heard
+}
+
+test "a search with no limit suggests a match whose doubt is over the highest limit" {
+  open = List.filled_by(402, i => invoice("I{1_000 + i}", if i == 200 { 9_000 } else { 1 }))
+  var unlimited = limited_search(open, payment_of(401), none)
+  var limited = limited_search(open, payment_of(401), 1_000)
+  expect unlimited.suggestions(open).map(it => it.doubt) == [1_203]
+  expect limited.run(open) == ["too_doubtful"]
+}
+
+fn Search.suggestions(edit self, documents: [Document]) -> List<Suggestion> {
+  _ = @run(documents)
+  @standing.sorted_by(it => it.number)
+}
+
+test "a new search sends just those suggestions within its limit that it would without one" (
+  seed: u32,
+) {
+  var rng = random.new(seed)
+  open = model.random_documents(edit rng)
+  payment = model.random_payment(edit rng)
+  max_suggestions = 1 + rng.below(8)
+  max_steps = 20 + rng.below(2_000)
+  var unlimited = limited_search(open, payment, none, max_suggestions, max_steps)
+  all = unlimited.suggestions(open)
+  for max_doubt in 0..25 {
+    var limited = limited_search(open, payment, max_doubt, max_suggestions, max_steps)
+    within = all.filter(it => it.doubt <= max_doubt)
+    expect limited.suggestions(open) == within
+    if within != all {
+      expect limited.status() is :too_doubtful
+    } else if unlimited.status() is not :too_many {
+      expect limited.status() == unlimited.status()
+    }
+  }
+}
+
+// ## Following the books
+
 // What the accountant's software knows, from the events alone.
 data Screen { shown: Map<Int, List<Id>> = Map(), status: Status = :searching }
 
@@ -108,7 +188,7 @@ fn Screen.check(self, open: [Document], payment: Payment) {
     :no_match => matches.size == 0
     :unique => matches.size == 1 and @shown.size == 1
     :ambiguous => matches.size > 1 and @shown.size == matches.size
-    :too_many => matches.size > @shown.size
+    :too_many | :too_doubtful => matches.size > @shown.size
     :searching | :gave_up => true
   }
 }
