@@ -48,7 +48,7 @@ Each line is one JSON object, and amounts are whole cents. Every request but `he
 | `hello` | `token` | Signs in. The connection is closed if it begins in any other way. |
 | `add` | `documents`, each with `id`, `customer`, `date`, `cents` and optionally `"kind":"credit_note"` | Adds invoices and credit notes. Use the printed number as the id, since that's what payers quote. |
 | `remove` | `documents`, a list of ids | Removes open documents. To correct one, remove it and add it again. |
-| `search` | `payment`, with `id`, `date`, `cents` and optionally `reference`, `customer` and `max_fee` (0). Optionally `max_suggestions` (20) | Opens a search. If the payment is already settled, it sends `settled` instead. If its id was settled with another amount or date, that's an error with the code `conflict`. |
+| `search` | `payment`, with `id`, `date`, `cents` and optionally `reference`, `customer` and `max_fee` (0). Optionally `max_suggestions` (20) and `max_doubt` (no limit) | Opens a search. If the payment is already settled, it sends `settled` instead. If its id was settled with another amount or date, that's an error with the code `conflict`. |
 | `cancel` | `payment_id` | Closes a search. |
 | `confirm` | `payment_id`, `documents` as a list of ids, and optionally `fee` (0) | Settles an open search's payment. |
 | `undo` | `payment_id`, `confirmation`, and a `reason` of 1 to 200 bytes | Undoes that confirmation, so that its documents are open again and its payment's id may be used with any amount or date. It needs no search. If it's already undone, nothing changes, and if it was never made, that's `not_found`. |
@@ -67,9 +67,19 @@ These may arrive at any time. Each has a `client` and `payment_id`.
 
 A confirmation *stands* until it's undone, and *settled* means by one that stands. A search that's open when its payment's id is confirmed always ends, however soon that's undone. It gets `settled` and then `undone`, or else `conflict`.
 
-A search begins as `searching`. Once it has tried every plausible combination it's `unique`, `ambiguous` or `no_match`. If it stops sooner it's `too_many` (there are more than `max_suggestions`) or `gave_up` (after a second or two of work). It stays open either way, and its status follows the books: a confirmation can make it `unique`, and a new invoice can send it back to `searching`.
+A search begins as `searching`. Once it has tried every plausible combination it's `unique`, `ambiguous` or `no_match`. If it stops sooner it's `too_many` (there are more than `max_suggestions`), `too_doubtful` (there's another, but it's over `max_doubt`) or `gave_up` (after a second or two of work). It stays open either way, and its status follows the books: a confirmation can make it `unique`, and a new invoice can send it back to `searching`.
 
 If a connection drops before a reply, the change may or may not have been saved. It's safe to repeat `add`, `remove` and `undo`. After a `confirm`, open the search again to see whether the payment was settled. If that's still being saved, `settled` follows when it is.
+
+### Only the likely matches
+
+    {"type":"search","client":"acme","payment":{"id":"P1","date":"2027-01-05","cents":30000,"max_fee":1000},"max_doubt":5}
+
+With `max_doubt`, a whole number from 0 to 1,000, a search sends only the suggestions whose doubt is at most that. They're numbered with no gaps, and `max_suggestions` still caps how many stand. A match is suggested when a change to the books brings it within the limit, and a suggestion isn't withdrawn just because its doubt has risen. You can still confirm any documents that add up.
+
+If the search has sent all that's within the limit and finds another match over it, it's `too_doubtful`, whether it has sent none, one or several. So `unique`, `ambiguous` and `no_match` still mean that nothing was left out. To tell which it is, the search looks past the limit, and may end as `gave_up` as any other may.
+
+The limit belongs to that one search, and isn't saved. To see the rest, `cancel` and search again.
 
 ### The history
 

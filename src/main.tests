@@ -1165,6 +1165,150 @@ test "an id that looks like a date is still quoted" {
   })
 }
 
+// ## A limit on doubt
+
+// Signs in X and Y as Ann, whose client has three invoices for 300.00 and one for 310.00.
+fn with_likely_and_unlikely(scene: fn()) {
+  listed = [
+    Invoice { id: "INV-900", date: "2026-08-03", cents: 30_000 },
+    Invoice { id: "INV-1041", date: "2026-12-01", cents: 30_000 },
+    Invoice { id: "INV-1042", date: "2026-12-15", cents: 30_000 },
+    Invoice { id: "INV-1043", date: "2026-12-20", cents: 31_000 },
+  ]
+  with_server(() => {
+    for connection in ["X", "Y"] { sign_in(connection) }
+    expect send("Y", request_of("add").put("documents", listed).finish()) == ["ok"]
+    scene()
+  })
+}
+
+fn p1_with_fee(reference: Str = "") -> Text {
+  search("P1", 30_000, reference, "2027-01-05").replace(`"reference"`, `"max_fee":1000,"reference"`)
+}
+
+// Adds a field to a search, with that JSON as its value.
+fn with_field(request: Str, name: Str, value: Str) -> Text {
+  request.replace(`"payment":`, "{json.quote(name)}:{value}," + `"payment":`)
+}
+
+fn limited(request: Str, max_doubt: Int) -> Text { with_field(request, "max_doubt", "{max_doubt}") }
+
+// Like `send`, but with each suggestion's doubt. An empty request just receives.
+fn send_for_doubts(connection: Str, request: Str = "") -> List<Text> {
+  exchange(connection, if request.is_empty() { "" } else { "{request}\n" }).lines().map(line => {
+    summary(line) + (json.parse(line).at("doubt").opt_int().map(it => " ({it})") else "")
+  })
+}
+
+const p1_suggestions: List<Text> = [
+  "P1 #1 INV-1041 (2)", "P1 #2 INV-1042 (2)", "P1 #3 INV-900 (3)", "P1 #4 INV-1043 (6)",
+]
+
+fn first_of_p1(count: Size, status: Str) -> List<Text> {
+  var heard: List<Text> = ["ok"]
+  heard.extend(p1_suggestions[..count])
+  heard + ["P1 {status}"]
+}
+
+test "a max_doubt that leaves nothing out changes no message" {
+  with_likely_and_unlikely(() => {
+    expect send_for_doubts("X", p1_with_fee()) == first_of_p1(4, "ambiguous")
+    expect send("X", cancel("P1")) == ["ok"]
+    expect exchange("X", limited(p1_with_fee(), each(6, 1_000)) + "\n")
+      == exchange("Y", p1_with_fee() + "\n")
+  })
+}
+
+test "a search sends only what's within its max_doubt, and the limit ends with it" {
+  (max_doubt, count) = each((5, 3), (3, 3), (2, 2), (1, 0))
+  with_likely_and_unlikely(() => {
+    expect send_for_doubts("X", limited(p1_with_fee(), max_doubt))
+      == first_of_p1(count, "too_doubtful")
+    expect send("X", cancel("P1")) == ["ok"]
+    expect send_for_doubts("X", p1_with_fee()) == first_of_p1(4, "ambiguous")
+  })
+}
+
+test "a search is too_many only if it has too many within its max_doubt" {
+  (max_doubt, status) = each((3, "too_many"), (2, "too_doubtful"))
+  with_likely_and_unlikely(() => {
+    request = with_field(limited(p1_with_fee(), max_doubt), "max_suggestions", "2")
+    expect send_for_doubts("X", request) == first_of_p1(2, status)
+  })
+}
+
+test "a new invoice is suggested only if it's within the max_doubt" {
+  listed = [
+    Invoice { id: "INV-901", date: "2026-08-10", cents: 30_000 },
+    Invoice { id: "INV-1044", date: "2026-12-28", cents: 30_000 },
+  ]
+  with_likely_and_unlikely(() => {
+    _ = send("X", limited(p1_with_fee(), 2))
+    expect send("Y", request_of("add").put("documents", listed).finish()) == ["ok"]
+    expect send_for_doubts("X") == ["P1 searching", "P1 #3 INV-1044 (2)", "P1 too_doubtful"]
+  })
+}
+
+// X quotes INV-1043, which is all that keeps INV-900 over its limit.
+fn with_quoting_search(scene: fn()) {
+  with_likely_and_unlikely(() => {
+    expect send_for_doubts("X", limited(p1_with_fee("INV-1043"), 6))
+      == ["ok", "P1 #1 INV-1043 (4)", "P1 #2 INV-1041 (6)", "P1 #3 INV-1042 (6)", "P1 too_doubtful"]
+    scene()
+  })
+}
+
+test "a confirmation brings a match within the max_doubt, and it stays when that's undone" {
+  with_quoting_search(() => {
+    _ = send("Y", search("P2", 31_000))
+    expect send("Y", confirm("P2", ["INV-1043"])) == ["P2 settled INV-1043", "ok"]
+    expect send_for_doubts("X")
+      == ["P1 #1 withdrawn", "P1 searching", "P1 #4 INV-900 (3)", "P1 ambiguous"]
+    expect send("Y", undo("P2", 1)) == ["P2 undone: bounced", "ok"]
+    expect send_for_doubts("X") == ["P1 searching", "P1 #5 INV-1043 (4)", "P1 ambiguous"]
+  })
+}
+
+test "a removal brings a match within the max_doubt" {
+  with_quoting_search(() => {
+    expect send("Y", remove(["INV-1043"])) == ["ok"]
+    expect send_for_doubts("X")
+      == ["P1 #1 withdrawn", "P1 searching", "P1 #4 INV-900 (3)", "P1 ambiguous"]
+  })
+}
+
+test "a search with a max_doubt is unique or no_match if there's nothing to leave out" {
+  with_likely_and_unlikely(() => {
+    expect send_for_doubts("X", limited(search("P2", 31_000, "INV-1043", "2027-01-05"), 0))
+      == ["ok", "P2 #1 INV-1043 (0)", "P2 unique"]
+    expect send("X", limited(search("P3", 100, date: "2027-01-05"), 0)) == ["ok", "P3 no_match"]
+  })
+}
+
+test "a max_doubt limits neither another connection's search nor what may be confirmed" {
+  confirming =
+    request_of("confirm").put("payment_id", "P1").put("documents", ["INV-1043"]).put("fee", 1_000)
+  with_likely_and_unlikely(() => {
+    expect send_for_doubts("X", limited(p1_with_fee(), 2)) == first_of_p1(2, "too_doubtful")
+    expect send_for_doubts("Y", p1_with_fee()) == first_of_p1(4, "ambiguous")
+    expect send("X", confirming.finish()) == ["P1 settled INV-1043", "ok"]
+    expect receive("Y") == ["P1 settled INV-1043"]
+  })
+}
+
+test "a max_doubt that isn't a whole number from 0 to 1,000 opens no search" {
+  with_likely_and_unlikely(() => {
+    for value in ["-1", "1001", "2.5", `"2"`, "null", "true", "[2]", "1{"0".repeat(30)}"] {
+      expect send("X", with_field(p1_with_fee(), "max_doubt", value)) == ["bad_request"]
+      expect send("X", cancel("P1")) == ["not_found"]
+    }
+
+    // A payment's customer may still be null.
+    unknown_payer = p1_with_fee().replace(`"reference"`, `"customer":null,"reference"`)
+    expect send_for_doubts("X", unknown_payer) == first_of_p1(4, "ambiguous")
+  })
+}
+
 // ## Keeping accountants apart
 
 test "another accountant can't remove or settle my invoices, or tell which are settled" {

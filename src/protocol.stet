@@ -6,7 +6,7 @@ import ./combination { Combination }
 import ./desk { Notice, SearchName }
 import ./documents { Document, Fee, Id, Payment, UndoReason }
 import ./refusal { Refusal }
-import ./search { Reason, Status, SuggestionLimit }
+import ./search { DoubtLimit, Reason, Status, SuggestionLimit }
 import ./state { ConfirmationName, Record }
 
 pub type Request =
@@ -22,9 +22,17 @@ pub type Request =
 pub data Hello { token: Text }
 pub data Add { client: Id, documents: List<Document> }
 pub data Remove { client: Id, documents: List<Id> }
-pub data OpenSearch { client: Id, payment: Payment, max_suggestions: SuggestionLimit = 20 }
 pub data Confirm { client: Id, payment_id: Id, documents: List<Id>, fee: Fee = 0 }
 pub data Undo { name: Flat<ConfirmationName>, reason: UndoReason }
+
+pub data OpenSearch {
+  client: Id,
+  payment: Payment,
+  max_suggestions: SuggestionLimit = 20,
+  max_doubt: DoubtLimit? = none,
+}
+
+pub OpenSearch is Json { null_is_none = false }
 
 pub data History {
   client: Id,

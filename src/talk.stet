@@ -152,7 +152,7 @@ fn carry_out(
   claim before State.walk_history(_, book, _, _, _) { book.accountant == old desk.accountant }
 
   // A search may be answered with `settled`, which has to come after any earlier `undone`.
-  claim before Desk.open(opener, state, _, _, _) { not opener.is_behind(state) }
+  claim before Desk.open(opener, state, _, _, _, _) { not opener.is_behind(state) }
 
   match request {
     :hello(_) => fail Refusal(:bad_request, "this connection is already signed in")
@@ -167,7 +167,7 @@ fn carry_out(
     :search(it) => {
       state = database.state()
       notices.append(catch_up(edit desk, state))
-      notices.append(desk.open(state, it.client, it.payment, it.max_suggestions))
+      notices.append(desk.open(state, it.client, it.payment, it.max_suggestions, it.max_doubt))
     }
     :cancel(name) => desk.close(name)
     :confirm(it) => {
