@@ -193,6 +193,15 @@ fn Screen.check(self, open: [Document], payment: Payment) {
   }
 }
 
+// Adds a document, replaces one or removes one.
+fn change_at_random(edit open: List<Document>, edit rng: random.Rng) -> Changes {
+  document = model.random_document(edit rng, rng.below(9))
+  var changes = Changes { removed: open.filter(it => it.id == document.id) }
+  if rng.below(2) == 0 { changes.added.push(document) }
+  open = open.filter(it => it.id != document.id) + changes.added
+  changes
+}
+
 test "as documents come and go, the screen is never wrong" (seed: u32) {
   var rng = random.new(seed), screen = Screen {}
   var open = model.random_documents(edit rng)
@@ -202,12 +211,51 @@ test "as documents come and go, the screen is never wrong" (seed: u32) {
     for _ in 0..rng.below(80) { screen.show(search.advance(open, 1 + rng.below(30))) }
     screen.check(open, payment)
 
-    // This adds a document, replaces one or removes one.
-    document = model.random_document(edit rng, rng.below(9))
-    var changes = Changes { removed: open.filter(it => it.id == document.id) }
-    if rng.below(2) == 0 { changes.added.push(document) }
-    open = open.filter(it => it.id != document.id) + changes.added
+    changes = change_at_random(edit open, edit rng)
     screen.show(search.adjust(changes, open, issued(open)))
     screen.check(open, payment)
+  }
+}
+
+// Checks a search that has stopped against the doubts that a new one with no limit gives.
+fn Screen.check_limit(self, open: [Document], payment: Payment, max_doubt: Int, room: Int) {
+  var unlimited = limited_search(open, payment, none, max_suggestions: 1_000)
+  left_out = unlimited.suggestions(open).filter(it => not @shown.values().has(it.combination.ids()))
+  expect @status == match left_out.first() {
+    some(best) => if best.doubt <= max_doubt { Status.too_many } else { Status.too_doubtful }
+    none => unlimited.status()
+  }
+
+  expect if @status is :too_many { @shown.size == room } else { @shown.size <= room }
+}
+
+test "as documents come and go, a search shows what's within its limit, and says if there's more" (
+  seed: u32,
+) {
+  var rng = random.new(seed), screen = Screen {}
+  var open = model.random_documents(edit rng)
+  payment = model.random_payment(edit rng)
+  max_doubt = rng.below(14)
+  room = 1 + rng.below(5)
+  var search = limited_search(open, payment, max_doubt, room)
+  for _ in 0..12 {
+    // A change may come while it's still searching.
+    for _ in 0..[rng.below(20), plenty][rng.below(2)] {
+      if search.status() is not :searching { break }
+      events = search.advance(open, 1 + rng.below(30))
+      expect events.all(event => event is not :suggested(it) or it.doubt <= max_doubt)
+
+      // It gives a suggestion up only to put another in its place.
+      if events.first() is some(:withdrawn(_, _)) {
+        expect events is [_, :suggested(_)] and screen.shown.size == room
+      }
+
+      screen.show(events)
+    }
+
+    screen.check(open, payment)
+    if screen.status is not :searching { screen.check_limit(open, payment, max_doubt, room) }
+    changes = change_at_random(edit open, edit rng)
+    screen.show(search.adjust(changes, open, issued(open)))
   }
 }
