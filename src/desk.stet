@@ -69,6 +69,10 @@ pub fn Desk.open(
 ) -> ignorable List<Notice> {
   claim before State.last_number(_, book, _) { book.accountant == old @accountant }
   claim if (old self).tracks(state) { @tracks(state) }
+  claim if succeeds and @search(SearchName { client, payment_id: payment.id }) is some(opened) {
+    opened.max_doubt == max_doubt
+  }
+
   claim every name: ConfirmationName {
     @told.has(name) == ((old @told).has(name) or (succeeds and has_settled(name, result)))
   }
@@ -261,6 +265,13 @@ pub fn Desk.work(edit self) -> List<Notice> {
   }
 
   claim every notice in result { @has_status_of(notice) and notice is :progress(_, _) }
+
+  // **No suggestion is over its own search's limit on doubt.**
+  claim every notice in result {
+    if notice is :progress(name, event) and (old self).search(name) is some(it) {
+      event.is_within(it.max_doubt)
+    }
+  }
 
   // A search that's closed says nothing more.
   claim every notice in result { (old self).search(name_in(notice)) is not none }

@@ -65,6 +65,9 @@ pub type Search {
   claim every it in @standing { it.combination.paid == @clues.payment.cents }
   claim if @phase is :running(finder) { finder.paid == @clues.payment.cents }
 
+  // A search with no limit never stops for doubt.
+  claim if @phase is :too_doubtful { @max_doubt is not none }
+
 pub fn Search.new(
   take clues: Clues,
   max_suggestions: SuggestionLimit,
@@ -73,6 +76,7 @@ pub fn Search.new(
   max_doubt: DoubtLimit? = none,
 ) -> Search {
   claim every documents: List<Document> { result.is_right_about(documents) }
+  claim result.max_doubt == max_doubt
 
   Search { clues, ends_with, max_suggestions, max_doubt, max_steps }
 }
@@ -149,6 +153,10 @@ pub spec fn Event.uses_only(self, clues: Clues, documents: [Document]) -> Bool {
   if self is :suggested(it) { is_owed(it.combination, clues, documents) }
 }
 
+pub spec fn Event.is_within(self, max_doubt: DoubtLimit?) -> Bool {
+  if self is :suggested(it) and max_doubt is some(limit) { it.doubt <= limit }
+}
+
 pub spec fn Search.is_true(self, event: Event) -> Bool {
   match event {
     :suggested(it) =>
@@ -162,6 +170,9 @@ pub spec fn Search.is_true(self, event: Event) -> Bool {
 // Works until it finds a match or has taken about `steps`. `documents` are the client's open ones.
 pub fn Search.advance(edit self, documents: [Document], steps: Int) -> List<Event> {
   claim every event in result { @is_true(event) and event is not :status(:searching) }
+
+  // **No suggestion is over the limit on doubt.**
+  claim every event in result { event.is_within(old @max_doubt) }
 
   // **A search finishes only when there's nowhere left to look,** and never at a limit.
   claim if @phase is :finished and old @phase is not :finished { Finder.is_exhausted returned true }
@@ -185,7 +196,7 @@ pub fn Search.advance(edit self, documents: [Document], steps: Int) -> List<Even
 
 // Finds the matches that take no more than `steps`, and then puts the search aside.
 pub fn Search.take_first_look(edit self, documents: [Document], steps: Int) -> List<Event> {
-  claim every event in result { @is_true(event) }
+  claim every event in result { @is_true(event) and event.is_within(old @max_doubt) }
   claim if (old self).is_right_about(documents) {
     @is_right_about(documents) and every event in result { event.uses_only(@clues, documents) }
   }
@@ -220,6 +231,16 @@ fn Search.suggest(edit self, found: Match) -> List<Event> {
   claim every it in @standing {
     (old @standing).has(it) or it.combination == found.combination
   }
+
+  // **The limit stops it just at a match that's over it and isn't shown,** which displaces nothing.
+  claim if old @phase is :running(_) {
+    (@phase is :too_doubtful)
+      == (@max_doubt is some(limit)
+        and found.doubt > limit
+        and not (old self).shows(found.combination))
+  }
+
+  claim if @max_doubt is some(limit) and found.doubt > limit { @standing == old @standing }
 
   claim if old @phase is :running(finder) {
     every it: Combination {
@@ -258,7 +279,7 @@ fn Search.last_leftover(self) -> Int? {
 }
 
 fn Search.stop(edit self, take phase: Phase) -> List<Event> {
-  proved require phase is not :running(_)
+  proved require phase is not :running(_), phase is not :too_doubtful or @max_doubt is not none
 
   @phase = phase
   [:status(@status())]
