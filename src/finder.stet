@@ -73,6 +73,12 @@ pub type Finder {
   leads: Heap<Lead>,
   given: Set<Combination> = Set(),  // Several leads may find a match, and it's given once.
 }
+  claim is_heap(@leads.items(), comes_first)
+
+// Whether all that it has yet to give has at least that doubt.
+pub spec fn Finder.has_passed(self, doubt: Int) -> Bool {
+  every lead in @leads.items() { lead.doubt >= doubt }
+}
 
 // Whether it has given that combination, or will before it's exhausted.
 pub spec fn Finder.covers(self, wanted: Combination) -> Bool {
@@ -263,6 +269,14 @@ pub fn Finder.next(edit self, edit steps: Int) -> Match? {
     found.combination.paid == @paid and @may_give(found.combination)
   }
 
+  // **Matches come in order of doubt.**
+  claim if result is some(found) { @has_passed(found.doubt) }
+  claim every least: Int {
+    if (old self).has_passed(least) {
+      @has_passed(least) and if result is some(found) { found.doubt >= least }
+    }
+  }
+
   claim every it: Combination { @may_give(it) == (old self).may_give(it) }
   claim every it: Combination {
     if (old self).covers(it) { @covers(it) }
@@ -319,6 +333,10 @@ fn Finder.follow(edit self, take lead: Lead, edit steps: Int) -> List<Line>? {
     }
   } by {
     departures_make(it, @customers[(old lead).customer])
+  }
+
+  claim every least: Int {
+    if (old self).has_passed(least) and (old lead).doubt >= least { @has_passed(least) }
   }
 
   Lead { doubt, customer, source } = take lead

@@ -163,6 +163,8 @@ pub type Progress = found(indexes: List<Size>) | paused | done
 // Goes on until it finds a subset, ends a pass or has used up `steps`. A subset that it finds costs
 // what `cost` was before the call.
 pub fn Walk.advance(edit self, edit steps: Int) -> Progress {
+  claim @cost >= old @cost
+
   // **It's never done until it has found every subset in range.**
   claim every wanted: Subset {
     if (old self).will_find(wanted) {
