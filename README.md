@@ -159,7 +159,7 @@ Proved:
 - No request removes or alters a confirmation, except that it may be undone once. A settled document changes only by being freed, when its payment's confirmation is undone. The standing confirmations have exactly the settled documents, and no document or payment is in two.
 - An undo that succeeds frees the payment and documents of the confirmation that it names, with that reason, and touches no other. If that one is already undone, it succeeds and changes nothing. It's `not_found` just when that one was never made.
 - A search says `unique` only if it has finished with exactly one suggestion standing, and not by reaching a limit. A finished search has every plausible combination of the open documents, also after they change, so there's no other match.
-- No turn of a search makes a suggestion over the `max_doubt` that it has, and a desk opens it with the one that it's given. The finder gives its matches in order of doubt, and a search is `too_doubtful` only on finding one that's over its limit and isn't shown.
+- A search makes no suggestion that's over its `max_doubt`. Its matches are found in order of doubt, and one makes it `too_doubtful` just when it's over the limit and isn't shown. A search with no limit is never `too_doubtful`.
 - Every change to a book raises the counter that searches watch, and a connection catches up before each turn. After that, no suggestion that stands or is made has a settled or removed document. Catching up reports each suggestion that it drops and each new status, or else that the search has ended.
 - A payment is only reported as settled if a confirmation with its amount and date is saved under its id, and with that one's number and documents. If the amount or the date differs, catching up reports just the conflict. Either way the search is closed, even if the confirmation has been undone by then, and suggests nothing more.
 - A connection remembers each settlement that it reports, and can tell that it's behind as soon as one is undone. Catching up reports the undoing of just those, with the saved reason, and then forgets them. It catches up before it opens a search.
@@ -175,7 +175,7 @@ Where those proofs stop:
 
 Only tested:
 - That each combination's doubt is the one in the table, that no fee is over `max_fee`, and that a search ends. The finder is compared with brute force on small books, and with a count of the matches on larger ones, up to the largest amounts.
-- That a new search with `max_doubt` sends just what it would have sent within that limit without it, in the same order. That as the books change it keeps its limit, suggests what comes within it, and says whether there's more.
+- That a new search with `max_doubt` sends just what it would have sent within that limit without it, in the same order. That a search gets its request's limit, and as the books change keeps it, suggests what comes within it, and says whether there's more.
 - That each connection shows just the open matches as several confirm, undo, add and remove at once.
 - That an `undone` isn't sent twice, and comes before a later `settled` with its payment or documents.
 - What `history` lists, its order and its filters, and that it shows one moment.
