@@ -155,27 +155,30 @@ A connection catches up with a change before it does anything else. That takes s
 
 Proved:
 - Every suggestion that a search makes adds up to its payment, to the cent, with a fee that isn't negative and no document listed twice. Its documents are plausible, and of one customer.
-- A confirmation succeeds only if its payment and all its documents are unsettled, and leaves them all settled and the others as they were. An `add` that succeeds leaves all its documents in the book. What's saved has the payment's next number, its amount and date, and those documents' amounts.
+- A confirmation succeeds only if its payment and all its documents are unsettled, and leaves them all settled and the others as they were. It's saved with the payment's next number, its amount and date, and those documents' amounts.
+- An `add` that succeeds leaves all its documents in the book.
 - No request removes or alters a confirmation, except that it may be undone once. A settled document changes only by being freed, when its payment's confirmation is undone. The standing confirmations have exactly the settled documents, and no document or payment is in two.
 - An undo that succeeds frees the payment and documents of the confirmation that it names, with that reason, and touches no other. If that one is already undone, it succeeds and changes nothing. It's `not_found` just when that one was never made.
 - A search says `unique` only if it has finished with exactly one suggestion standing, and not by reaching a limit. A finished search has every plausible combination of the open documents, also after they change, so there's no other match.
-- A search makes no suggestion that's over its `max_doubt`. Its matches are found in order of doubt, and one makes it `too_doubtful` just when it's over the limit and isn't shown. A search with no limit is never `too_doubtful`.
-- Every change to a book raises the counter that searches watch, and a connection catches up before each turn. After that, no suggestion that stands or is made has a settled or removed document. Catching up reports each suggestion that it drops and each new status, or else that the search has ended.
+- A search makes no suggestion that's over its `max_doubt`. Each time it begins, it finds matches in order of doubt. If it finds one over the limit that it isn't already showing, it stops as `too_doubtful`. A search with no limit never does.
+- A connection *catches up* with every change to the books before it opens a search or works on one. After that, no suggestion that stands or is made has a settled or removed document.
+- Catching up keeps exactly the suggestions whose documents are all still open and plausible. It reports each of the others as withdrawn, for the right reason, and each new status, or else that the search has ended.
 - A payment is only reported as settled if a confirmation with its amount and date is saved under its id, and with that one's number and documents. If the amount or the date differs, catching up reports just the conflict. Either way the search is closed, even if the confirmation has been undone by then, and suggests nothing more.
-- A connection remembers each settlement that it reports, and can tell that it's behind as soon as one is undone. Catching up reports the undoing of just those, with the saved reason, and then forgets them. It catches up before it opens a search.
-- When a search is told of a change, it keeps exactly the suggestions whose documents are all still open and plausible, and withdraws each of the others for the right reason.
-- If all of a reference's words are read as the client's ids, no other document that's dated after the payment is plausible.
+- If a settlement that a connection reported is undone, catching up reports that, with the saved reason. It reports no other undoing.
+- If all of a reference's words are read as ids of the client's open or settled documents, no other document that's dated after the payment is plausible.
 - A connection's requests change only the books of the accountant who signed in on it. Its searches are given only her documents, and its references are read against only her ids.
 
 Where those proofs stop:
-- They rely on Stet's store to run changes one at a time, to keep its indexes right, and to show a connection the saved books in order. They cover the books that requests can make from an empty server. The rules on settlements and on the counter are also checked before each change is saved.
-- A connection's searches are proved to keep track of the books through each step: opening, closing, a turn, catching up and anyone's change. That the connection's loop joins those steps up, wakes when a book changes, and sends all that the searches have to say is only tested.
+- They rely on Stet's store to run changes one at a time, to keep its indexes right, and to show a connection the saved books in order. They cover the books that requests can make from an empty server. The rules on settlements are also checked before each change is saved, and so is that searches can notice the change.
+- Each step is proved alone: opening a search, working on it, closing it, catching up and anyone's change. That the connection joins those steps up, hands them a request's fields as they were sent, wakes when a book changes, and sends all that they report is only tested.
+- `unique` and "every plausible combination" are proved of the suggestions that a search holds. That it reports each new one, and the withdrawal of one whose place is needed, is only tested.
 - The claims on whose books are used name each function that reads or changes them today. A new one has to be added to them.
-- "Plausible" takes the reading of the reference as it's given.
+- Whether a document that's dated after the payment is plausible depends on how the reference is read, which is only tested.
 
 Only tested:
 - That each combination's doubt is the one in the table, that no fee is over `max_fee`, and that a search ends. The finder is compared with brute force on small books, and with a count of the matches on larger ones, up to the largest amounts.
 - That a new search with `max_doubt` sends just what it would have sent within that limit without it, in the same order. That a search gets its request's limit, and as the books change keeps it, suggests what comes within it, and says whether there's more.
+- That a `too_doubtful` search has sent all that's within its limit, and that a `too_doubtful` or `too_many` one really has another match.
 - That each connection shows just the open matches as several confirm, undo, add and remove at once.
 - That an `undone` isn't sent twice, and comes before a later `settled` with its payment or documents.
 - What `history` lists, its order and its filters, and that it shows one moment.
