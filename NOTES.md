@@ -1,7 +1,7 @@
 # Notes
 
 ## Open questions
-- What's the status of a search whose `max_doubt` leaves a match out? The ticket doesn't say. `unique` would break rule 3, `no_match` would be false, and `ambiguous` says that every match is shown. So for now it's a new one, `too_doubtful`, however many suggestions stand. Would you like another name, or `ambiguous` when two or more stand?
+None.
 
 ## What must always hold
 1. Every suggestion adds up to my payment to the cent, with any fee shown separately.
