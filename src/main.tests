@@ -1165,6 +1165,103 @@ test "an id that looks like a date is still quoted" {
   })
 }
 
+// ## Short forms
+
+fn billed(id: Str, cents: Int = 20_000, date: Str = "2026-12-20") -> Invoice {
+  Invoice { id, date, cents }
+}
+
+fn add_all(listed: [Invoice]) -> Text { request_of("add").put("documents", listed).finish() }
+
+fn with_billed(listed: [Invoice], scene: fn()) {
+  with_server(() => {
+    sign_in("desk")
+    expect send("desk", add_all(listed)) == ["ok"]
+    scene()
+  })
+}
+
+fn quoting(id: Str, reference: Str, cents: Int = 20_000) -> List<Text> {
+  ranking(id, cents, reference, date: "2027-01-05")
+}
+
+test "an id that's quoted without its letters comes first, also in a shortened list" {
+  start = each("26-", "7001-10")
+  ids = List.filled_by(3, i => "INV-{start}{41 + i}")
+  pair = "{ids[0]}+{ids[1]}"
+  with_billed(List.filled_by(3, i => billed(ids[i], 10_000 * (i + 1))), () => {
+    expect quoting("P", "Invoice {start}43", 30_000)
+      == ["{ids[2]} (0)", "{pair} (6)", "P ambiguous"]
+    expect quoting("Q", ids[2], 30_000) == ["{ids[2]} (0)", "{pair} (7)", "Q ambiguous"]
+    expect quoting("R", "{start}41/{start.cut('-').1 else ""}42", 30_000)
+      == ["{pair} (0)", "{ids[2]} (8)", "R ambiguous"]
+  })
+}
+
+test "a settled invoice's short form lets in no later invoice" {
+  with_billed([billed("INV-2026-0003"), billed("INV-2027-0003", date: "2027-01-20")], () => {
+    _ = quoting("first", "INV-2026-0003")
+    expect send("desk", confirm("first", ["INV-2026-0003"])).has("ok")
+    expect quoting("P", "Invoice 2026-0003") == ["P no_match"]
+    expect quoting("Q", "Invoice 2027-0003") == ["INV-2027-0003 (0)", "Q unique"]
+  })
+}
+
+test "a short form's year tells it from last year's invoice" {
+  with_billed([billed("INV-2026-0003"), billed("INV-2027-0003", date: "2027-01-02")], () => {
+    expect quoting("P", "Invoice 2027-0003")
+      == ["INV-2027-0003 (0)", "INV-2026-0003 (5)", "P ambiguous"]
+  })
+}
+
+test "a short form is the number of each document that has it, and a lone number isn't one" {
+  with_billed([billed("INV-26-43"), billed("RE-26-43"), billed("INV-2643")], () => {
+    expect quoting("P", "26-43") == ["INV-26-43 (3)", "RE-26-43 (3)", "INV-2643 (8)", "P ambiguous"]
+    expect quoting("Q", "2643") == ["INV-2643 (0)", "INV-26-43 (5)", "RE-26-43 (5)", "Q ambiguous"]
+  })
+}
+
+test "a full id wins over a short form that takes the same words" {
+  with_billed([billed("INV-26-43"), billed("26-43")], () => {
+    expect quoting("P", "26-43") == ["26-43 (0)", "INV-26-43 (6)", "P ambiguous"]
+  })
+}
+
+test "a short form that four documents have is a common word" {
+  listed = ["A", "B", "C"].map(letter => billed("INV-26-43-{letter}", 30_000))
+  with_billed(listed + [billed("INV-26-43-D")], () => {
+    expect quoting("P", "26-43") == ["INV-26-43-D (2)", "P unique"]
+    expect quoting("Q", "26-43", 110_000)
+      == ["INV-26-43-A+INV-26-43-B+INV-26-43-C+INV-26-43-D (0)", "Q unique"]
+  })
+}
+
+test "once a quoted invoice is split, its payment gets just its part" {
+  (id, other) = each(("7001-1043", "7001-1050"), ("INV-1043", "INV-2027-1043"))
+  with_billed([billed(id, 50_000), billed(other, date: "2027-01-20")], () => {
+    expect quoting("P", id) == ["P no_match"]
+    expect send("desk", remove([id])) == ["P searching", "ok", "P #1 {other}", "P unique"]
+    expect send_for_doubts("desk", add_all([billed("{id}-A"), billed("{id}-B", 30_000)]))
+      == ["P #1 withdrawn", "P searching", "ok", "P #2 {id}-A (3)", "P unique"]
+    expect quoting("Q", id) == ["{id}-A (3)", "Q unique"]
+  })
+}
+
+test "each part of a split invoice comes before an older invoice" {
+  (id, older, reference) = each(
+    ("7001-1043", "7001-1041", "7001-1043"),
+    ("2026-12-07", "2026-11-03", "2026-12-07"),
+    ("INV-26-43", "INV-26-41", "26-43"),
+    ("INV-1043", "INV-1041", "INV-1043"),
+  )
+  listed = [billed("{id}-A"), billed("{id}-B", 30_000), billed(older, date: "2026-11-20")]
+  with_billed(listed, () => {
+    expect quoting("P", reference) == ["{id}-A (3)", "{older} (8)", "P ambiguous"]
+    expect send("desk", confirm("P", ["{id}-A"])).has("ok")
+    expect quoting("Q", reference, 30_000) == ["{id}-B (0)", "Q unique"]
+  })
+}
+
 // ## A limit on doubt
 
 // Signs in X and Y as Ann, whose client has three invoices for 300.00 and one for 310.00.
