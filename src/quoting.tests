@@ -3,7 +3,7 @@ import random
 import ./desk { Desk }
 import ./documents { Document, Id, Payment }
 import ./model
-import ./reference { Reference }
+import ./reference { Mention, Reference }
 import ./samples { day, invoice, issued, payment_of }
 import ./state { Book, State }
 
@@ -12,13 +12,14 @@ const styles: List<Text> = [
   "Y-#", "#/Y", "20Y-B-#", "INV/Y-27/#", "700B-0#", "#-700B", "B.Y.#", "INV-#", "INV-20Y-#",
 ]
 
-// A credit note may have an invoice's number, and one part may be another's start or end.
+// A credit note may have an invoice's number, one part may be another's start or end, and a
+// document may have been split.
 fn random_id(edit rng: random.Rng, style: Str) -> Id {
   numbered = style
     .replace("Y", ["26", "27"][rng.below(2)])
     .replace("B", ["11", "12"][rng.below(2)])
     .replace("#", "{[12, 26, 41, 104, 1012, 1026, 1041, 1042, 2027][rng.below(9)]}")
-  if rng.below(4) == 0 { "CN-{numbered}" } else { numbered }
+  ["", "", "", "CN-"][rng.below(4)] + numbered + ["", "", "", "-A", "-B"][rng.below(5)]
 }
 
 // The ids stay in order, since that decides which documents of one date are consecutive.
@@ -111,7 +112,7 @@ test "as documents are added and removed, a search ends with the matches that a 
   book = desk.book("acme")
   documents = renumbered(edit rng, model.random_documents(edit rng))
   if documents.is_empty() { return }
-  reference = quote(documents, random_places(edit rng, documents.size))
+  reference = random_forms(edit rng, documents, random_places(edit rng, documents.size)).join(" ")
   payment = Payment { ..model.random_payment(edit rng), reference }
   desk.open(state, "acme", payment, 1_000)
   for _ in 0..12 {
@@ -168,6 +169,85 @@ fn random_text(edit rng: random.Rng, max_size: Int) -> Text {
     .join("")
 }
 
+// ## Short forms
+
+// README.md's rule, for an id that has a mark between each word and the next.
+fn model_short_forms(id: Str) -> List<Text> {
+  first_digit = id.bytes.find_where(byte => byte.is_digit()) else return []
+  has_last_letter = id.bytes is [.., digit, '-', letter] and digit.is_digit() and letter.is_letter()
+  end = if has_last_letter { id.size - 2 } else { id.size }
+  forms: List<Text> = [id[first_digit..], id[..end], id[first_digit..end]]
+  forms.filter(form => form != id and form.to_int() is none)
+}
+
+// The places of the documents that a payer may mean by typing just that.
+fn model_meant(documents: [Document], form: Str) -> List<Int> {
+  if documents.find_where(it => it.id == form) is some(at) { return [at] }
+  List
+    .filled_by(documents.size, at => Int(at))
+    .filter(at => model_short_forms(documents[at].id).has(form))
+}
+
+// For each of those documents, its id or one of its short forms.
+fn random_forms(edit rng: random.Rng, documents: [Document], places: [Int]) -> List<Text> {
+  places.map(at => {
+    var forms = model_short_forms(documents[at].id)
+    forms.push(documents[at].id)
+    copy forms[rng.below(forms.size)]
+  })
+}
+
+test "a short form is the number of just those documents that have it, unless it's an id" (
+  seed: u32,
+) {
+  var rng = random.new(seed)
+  documents = renumbered(edit rng, model.random_documents(edit rng))
+  for _ in 0..20 {
+    forms = random_forms(edit rng, documents, random_places(edit rng, documents.size))
+    reference = Reference(forms.join(" "), day(100), issued(documents))
+    meant = forms.flat_map(form => model_meant(documents, form))
+    for at, it in documents {
+      expected: Mention = if forms.has(it.id) {
+        :whole_id
+      } else if meant.has(at) {
+        :number
+      } else {
+        :absent
+      }
+
+      expect reference.mention(it) == expected
+    }
+  }
+}
+
+test "an exact payment gets its documents first, however it shortens their ids" (seed: u32) {
+  var rng = random.new(seed)
+  documents = renumbered(edit rng, model.random_documents(edit rng))
+  for _ in 0..5 {
+    quoted =
+      random_places(edit rng, documents.size).filter(at => documents[at].customer == "Globex")
+    forms = random_forms(edit rng, documents, quoted)
+    cents = quoted.sum(at => documents[at].signed_cents())
+    each_fits_one = forms.flat_map(form => model_meant(documents, form)) == quoted
+    if cents <= 0 or not each_fits_one { continue }
+    expect suggestions(documents, [], payment_of(cents, forms.join(" "))).first()
+      == some((0, quoted.sorted()))
+  }
+}
+
+test "a later document isn't suggested for the short forms of others, open or settled" (seed: u32) {
+  var rng = random.new(seed)
+  documents = renumbered(edit rng, model.random_documents(edit rng))
+  for _ in 0..5 {
+    forms = random_forms(edit rng, documents, random_places(edit rng, documents.size))
+    meant = forms.flat_map(form => model_meant(documents, form))
+    payment = Payment { ..model.random_payment(edit rng), reference: forms.join(" ") }
+    for (_, places) in suggestions(documents, random_places(edit rng, documents.size), payment) {
+      expect places.all(at => documents[at].date <= payment.date or meant.has(at))
+    }
+  }
+}
+
 // ## Dates
 
 // A word of a reference, and what's typed before it.
@@ -202,12 +282,13 @@ fn model_has_date_at(typed: [Typed], at: Int) -> Bool {
     and near_days.has("{first.word} {second.word} {third.word}")
 }
 
-// Whether each word is part of an id, if the longest wins, from the left.
+// Whether each word is part of an id or a short form, if the longest wins, from the left.
 fn model_taken(words: [Text], ids: [Id]) -> List<Bool> {
+  forms = ids.flat_map(id => model_short_forms(id) + ["{id}"])
   var taken = List<Bool>()
   while taken.size < words.size {
     rest = words[taken.size..].map(word => "{word[word.skip(0, "0")..]}-").join("")
-    longest = ids.filter(id => rest.starts_with("{id}-")).map(id => id.split('-').count()).max()
+    longest = forms.filter(it => rest.starts_with("{it}-")).map(it => it.split('-').count()).max()
     taken.grow_by(longest else 1, longest is not none)
   }
 
@@ -227,7 +308,7 @@ fn model_without_dates(typed: [Typed], ids: [Id]) -> Text {
 }
 
 // None of these is two of the others run together, which `model_taken` doesn't know about.
-const id_parts: List<Text> = ["4", "11", "12", "27", "2027", "1012", "inv"]
+const id_parts: List<Text> = ["4", "11", "12", "27", "2027", "1012", "inv", "a"]
 const days_or_months: List<Text> = ["4", "04", "004", "9", "10", "11", "12", "27", "31"]
 const years: List<Text> = ["26", "27", "27", "28", "027", "2026", "2027", "2028"]
 
