@@ -11,9 +11,9 @@ None.
 5. The obvious combinations come first, and a hard search doesn't hold up my others.
 6. A confirmation or an undo that the server accepted is never lost, and one that it refused changes nothing.
 7. No other accountant can see or settle my clients' invoices, or list or undo my confirmations.
-8. When a reference is just the ids of some of a customer's open documents, and they add up to the payment exactly, that match is suggested first, within the limit that README.md gives.
-9. A document that's dated after the payment is never suggested just because its id shares a part with one that was quoted. If the client never added the quoted id, this holds only where its form gives it away, as README.md says.
-10. Unless my client's ids take all three of its numbers, a date in a reference gives the same matches and doubts as a word that fits no document.
+8. When a reference is just the ids or short forms of some of a customer's open documents, each fitting only one, and they add up to the payment exactly, that match is suggested first, within the limit that README.md gives.
+9. A document that's dated after the payment is never suggested just because its id shares a part with one of my client's ids or short forms that was quoted. If the client never added the quoted id, or has removed it, this holds only where its form gives it away, as README.md says.
+10. Unless my client's ids and short forms take all three of its numbers, a date in a reference gives the same matches and doubts as a word that fits no document.
 11. I'm told that a payment is settled only if the settlement has my payment's amount and date. Otherwise I'm told of the conflict, and that search suggests nothing more.
 12. A document is always used whole, by one payment.
 13. Only `undo` can change a settlement. It frees exactly the payment and documents of the confirmation that it names, and never touches another, even when it's repeated or races with other requests.
@@ -33,7 +33,7 @@ None.
 - While a connection is sent a history, its own searches and requests wait. Its other messages may come between the last `record` and the `ok`.
 - Adding a document again with the same details does nothing, even if it's settled. With other details it's a `conflict`. Removing one that isn't there does nothing.
 - A client's invoices and credit notes share one set of ids. Ids and customers' names are compared byte for byte, but a reference is read without regard to case, punctuation, leading zeros or the script of its digits.
-- A document's own year doesn't count as one of its numbers, unless its id has no other. The same goes for a number that it shares with a quoted id, such as the 26 of `26-1025/26`.
+- A document's own year doesn't count as one of its numbers, unless its id has no other. The same goes for a number that it shares with a quoted id or short form, such as the 26 of `26-1025/26`.
 - If the client has an open document 42, then `1041/42` quotes that, and not 1042. Once it's settled, the 42 may be the end of 1042 again.
 - A date's digits may be of any script, and its marks may be full-width.
 - Dates are taken out from the left, and the ids are read again after each. So an id that runs from one date into another takes neither's numbers, and two dates that share a number (`1/2/27.01.27`) are both dates unless ids take all five.

@@ -98,16 +98,18 @@ A document is always used whole. If 200.00 arrives for INV-1043, which is for 50
     {"type":"remove","client":"acme","documents":["INV-1043"]}
     {"type":"add","client":"acme","documents":[{"id":"INV-1043-A","customer":"Globex","date":"2026-12-20","cents":20000},{"id":"INV-1043-B","customer":"Globex","date":"2026-12-20","cents":30000}]}
 
-The payment's search then suggests INV-1043-A, and INV-1043-B stays open for the rest. Both ids have the invoice's number, so a reference that quotes it mentions both. If the invoice is settled, `undo` that first.
+The payment's search then suggests INV-1043-A, and INV-1043-B stays open for the rest. The invoice's id is a short form of both (see "Reading a reference"), so a reference that quotes it mentions both. If the invoice is settled, `undo` that first.
+
+A removed id counts as one that was never added. So between the `remove` and the `add`, a search that quotes it may offer a later invoice that only shares one of its numbers. That's withdrawn once the parts are there, so don't confirm in between. An id that's just a number, such as 1043, is no short form of its parts, and goes on mentioning every document with that number.
 
 ## What's plausible, and what's obvious
 
-A plausible combination has open documents of one customer, who is the payer if that's known, and a fee from 0 to `max_fee`. Each search sets that, and the default is no fee. None is dated after the payment, unless the reference has its id or its number. Combinations are sent in order of `doubt`, which adds up these:
+A plausible combination has open documents of one customer, who is the payer if that's known, and a fee from 0 to `max_fee`. Each search sets that, and the default is no fee. None is dated after the payment, unless the reference has its id, a short form of that, or its number. Combinations are sent in order of `doubt`, which adds up these:
 
 | For | Doubt |
 |-|-|
 | Each document that's left out, though the reference has its id (`inv 1041`) | 4 |
-| The same, if the reference has its number (`1041`) | 3 |
+| The same, if the reference has its number (`1041`) or a short form of its id | 3 |
 | The same, if the reference has the number's end or start (`41`, `104`) | 1 |
 | Each document that's put in without being mentioned | 2, or 3 if it's over 90 days old |
 | The same, if a common word fits it (see below) | 1 |
@@ -121,19 +123,24 @@ A word is *common* if it fits more than three plausible documents, as the 26 of 
 
 A reference is read from the left, and at each place **the longest of the client's ids wins**, whether its document is open or settled. Those words then mention no other document. So `26-1043` says nothing of 26-1041 or 27-1043, `1041-1` nothing of 1041, and `1041` nothing of 1041-1. If the client has INV-1041, then `INV-1041` says nothing of CN-1041, INV-2025-1041 or INV-10410. Numbers and their ends and starts are looked for in the words that are left, such as the `44` of `26-1042/44`. A settled document's id that's a bare number may still be such an end.
 
-If a reference is just the ids of some of a customer's open documents, and they add up to the payment exactly, that match comes first. The limit is where the ids can be read in another way:
-- An id and what follows it may spell a longer id. If the client has 1041-1, then `1041 1` is that, and not 1041 and 1.
+An id's **short forms** are the id without the letters before its first number, without a single last letter that follows a number, or without both. So INV-26-43-A has `26-43-A`, `INV-26-43` and `26-43`.
+- They're read as ids are, open or settled, also in the rule on dates. The longest wins, and those words mention no other document. Where a full id takes the same words, only it counts.
+- A short form counts as one word, which is the number of each document that has that form. So leaving one out costs 3, and the word may be common.
+- A number on its own, such as `1043` or `2643`, is never a short form.
+
+If a reference is just the ids or short forms of some of a customer's open documents, each fitting only one, and they add up to the payment exactly, that match comes first. The limit is where they can be read in another way, which goes for short forms too:
+- An id and what follows it may spell a longer one. If the client has 1041-1 or INV-1041-1, then `1041 1` is that, and not 1041 and 1.
 - Ids with the very same letters and numbers, such as A-1 and a1, are quoted together. Those that differ in leading zeros or in how their digits are split, such as 1041, 01041 and 104-1, are told apart only if one is typed exactly.
 - An id with no letter or digit can't be quoted.
 
-An id that the client hasn't added can only be told by its form. `26-1099` doesn't mention 26-1041, since they differ in just one number, which has the same length in both and at least three digits. That isn't tried on ids whose numbers are all of one length, such as 7001-1041, where it would hide a list of numbers. Any other unknown id, unless it looks like a date, is read as numbers, and mentions the documents that have them.
+An id that the client hasn't added, or has removed, can only be told by its form. `26-1099` doesn't mention 26-1041, since they differ in just one number, which has the same length in both and at least three digits. That isn't tried on ids whose numbers are all of one length, such as 7001-1041, where it would hide a list of numbers. Any other unknown id, unless it looks like a date, is read as numbers, and mentions the documents that have them.
 
 ### Dates in a reference
 
 **A date mentions no document.** It's read as a word that fits none, so it quotes no id, is nobody's number, end or start, and lets in no later document. The words on its two sides don't join to spell an id.
 - A date is three numbers joined twice by the same mark, which is `.`, `-` or `/`, with no spaces, and with no fourth number joined on by that mark at either end.
 - They have to make a real day, at most 366 days before or after the payment's date, as day, month, year (`08.01.27`), as month, day, year (`12/30/26`), or as a four-digit year, month, day (`2027-01-08`). A day or a month has one or two digits. A year has four, or two that mean 20 and those two.
-- If reading the client's ids takes all three numbers, they stay ids. So `2026-12-16` quotes a document with that id.
+- If reading the client's ids and short forms takes all three numbers, they aren't a date. So `2026-12-16` quotes a document with that id, or else mentions 2026-12-16-A.
 
 Anything else is read as numbers, including `08 01 27` and `8 Jan 27`. The limit is that a list that looks just like a date is taken for one. On a payment in January 2027, `10/11/27` says nothing of INV-1010, INV-1011 or INV-1027.
 
@@ -165,7 +172,7 @@ Proved:
 - Catching up keeps exactly the suggestions whose documents are all still open and plausible. It reports each of the others as withdrawn, for the right reason, and each new status, or else that the search has ended.
 - A payment is only reported as settled if a confirmation with its amount and date is saved under its id, and with that one's number and documents. If the amount or the date differs, catching up reports just the conflict. Either way the search is closed, even if the confirmation has been undone by then, and suggests nothing more.
 - If a settlement that a connection reported is undone, catching up reports that, with the saved reason. It reports no other undoing.
-- If all of a reference's words are read as ids of the client's open or settled documents, no other document that's dated after the payment is plausible.
+- If all of a reference's words are read as ids or short forms of the client's open or settled documents, a document that's dated after the payment is plausible only if it has one of them.
 - A connection's requests change only the books of the accountant who signed in on it. Its searches are given only her documents, and its references are read against only her ids.
 
 Where those proofs stop:
@@ -184,7 +191,7 @@ Only tested:
 - What `history` lists, its order and its filters, and that it shows one moment.
 - That no reply or refusal depends on another accountant's books. Random conversations have to get the same bytes as on an empty server. How long a reply takes isn't hidden.
 - That a good confirmation or undo is accepted, and survives crashes, power failures and full disks. That the quotas hold, and that older data opens.
-- That a quoted match comes first, and that quoting one id mentions no other. Random books in nine styles of numbering have to give the same answers as with plain ids.
+- That a quoted match comes first, and that quoting one id mentions no other. Random books in nine styles of numbering have to give the same answers as with plain ids. The same books are quoted by short forms, which have to mention just the documents that a model says have them.
 - That a date mentions no document. Random references with dates and near misses have to give the same matches and doubts as with a plain word for each date.
 - That a year or a customer's number that fits every id doesn't push back the obvious match.
 - That an easy search isn't held up by hard ones, also just after a change or when they fill the memory, and that the runs at the limits hold up no other connection for 3 s.

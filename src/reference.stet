@@ -6,7 +6,7 @@ import ./documents { Document, Id }
 // How clearly a reference mentions a document. The examples are for INV-2027-01041.
 pub type Mention =
   | whole_id  // "inv 2027/1041" or "INV202701041"
-  | number    // "1041"
+  | number    // "1041", or the short form "2027-1041"
   | fragment  // "41", as in a list, or "104", as when a bank cuts the reference short
   | absent
 
@@ -28,6 +28,7 @@ pub data Issued { id: Id, is_settled: Bool = false }
 
 pub type Reference {
   quoted: Set<Id> = Set(),
+  shortened: Map<List<Text>, List<Text>> = Map(),  // each quoted short form, and how it was typed
   quoted_parts: Set<Text> = Set(),  // without leading zeros
   unquoted: List<List<Text>> = [],  // the stretches of words between quoted ids and dates
 
@@ -35,15 +36,16 @@ pub type Reference {
   possible_ends: List<Text> = [],
 }
 
-// Reads from the left, and at each place takes the id that covers the most words. Those words then
-// mention no other document. `issued` has to include each of the client's ids that the text spells.
+// Reads from the left, and at each place takes the id or short form that covers the most words.
+// Those words then mention no other document. `issued` has to include each of the client's ids that
+// the text spells, and one id for each short form that it spells.
 pub fn Reference.new(text: Str, paid_on: time.Date, issued: [Issued]) -> Reference {
   ids = issued.map(it => words_of(it.id))
-  words = words_without_dates(text, paid_on, ids)
+  forms = Set.of(ids.flat_map(parts => short_forms(parts))).keys()
+  words = words_without_dates(text, paid_on, ids, forms)
   var reference = Reference {}, at = 0, stretch = List<Text>()
   while at < words.size {
-    lengths = ids.map(parts => words_that_spell(words[at..], parts))
-    longest = lengths.max() else 0
+    longest = longest_quote(words[at..], ids, forms)
     if longest == 0 and words[at] != blank {
       stretch.push(words[at])
       at += 1
@@ -56,14 +58,19 @@ pub fn Reference.new(text: Str, paid_on: time.Date, issued: [Issued]) -> Referen
       continue
     }
 
-    // "1041" may be 104-1 without its hyphen, but not if the client has 1041 itself.
     typed = words[at..at + longest]
-    is_exact = ids.any(parts => parts == typed)
-    for i, it in issued {
-      if lengths[i] < longest or (is_exact and ids[i] != typed) { continue }
-      reference.quoted.add(it.id)
-      for part in ids[i] { reference.quoted_parts.add(without_zeros(part)) }
-      if it.is_settled and longest == 1 { reference.possible_ends.push(words[at]) }
+    full = best_fits(typed, ids)
+    for i in full {
+      reference.quoted.add(issued[i].id)
+      reference.add_quoted_parts(ids[i])
+      if issued[i].is_settled and longest == 1 { reference.possible_ends.push(words[at]) }
+    }
+
+    if full.is_empty() {
+      for i in best_fits(typed, forms) {
+        reference.shortened.get_or_insert(forms[i], []).push_unique(typed.join(" "))
+        reference.add_quoted_parts(forms[i])
+      }
     }
 
     at += longest
@@ -73,9 +80,14 @@ pub fn Reference.new(text: Str, paid_on: time.Date, issued: [Issued]) -> Referen
   reference
 }
 
-// Whether all its words were read as ids or dates, and that id isn't one of them.
+fn Reference.add_quoted_parts(edit self, parts: [Text]) {
+  for part in parts { @quoted_parts.add(without_zeros(part)) }
+}
+
+// Whether all its words were read as ids, short forms or dates, and none as that id or one of its
+// short forms.
 pub spec fn Reference.quotes_only_others(self, id: Id) -> Bool {
-  @unquoted.is_empty() and not @quoted.has(id)
+  @unquoted.is_empty() and not @quoted.has(id) and @shortenings(id).is_empty()
 }
 
 pub fn Reference.mention(self, document: Document) -> Mention {
@@ -86,13 +98,21 @@ pub fn Reference.mention(self, document: Document) -> Mention {
 
 pub fn Reference.quotes(self, id: Id) -> Bool { @quoted.has(id) }
 
-// The words that fit a document, other than those of a quoted id or a date. Each is listed once.
+// Each way that one of that id's short forms was typed.
+fn Reference.shortenings(self, id: Id) -> List<Text> {
+  if @shortened.is_empty() { return [] }
+  short_forms(words_of(id)).flat_map(form => copy @shortened.get(form) else [])
+}
+
+// The words that fit a document, other than those of a quoted id or a date. Each is listed once,
+// and a short form is one word.
 pub fn Reference.hints(self, document: Document) -> List<Hint> {
-  claim if @unquoted.is_empty() {
+  claim if @quotes_only_others(document.id) {
     every it in result { not it.is_whole }
   }
 
-  if @unquoted.is_empty() and @possible_ends.is_empty() { return [] }
+  var hints = @shortenings(document.id).map(word => Hint { word, is_whole: true })
+  if @unquoted.is_empty() and @possible_ends.is_empty() { return hints }
 
   // A year in an id is shared by all of that year's documents, so it points to none of them.
   parts = words_of(document.id)
@@ -109,7 +129,6 @@ pub fn Reference.hints(self, document: Document) -> List<Hint> {
     numbers.retain(number => not @is_quoted_part(number))
   }
 
-  var hints = List<Hint>()
   for word in words {
     is_whole = numbers.any(number => is_same_word(word, number))
     if is_whole or numbers.any(number => is_fragment(word, number)) {
@@ -151,8 +170,23 @@ fn Reference.is_quoted_part(self, number: Str) -> Bool { @quoted_parts.has(witho
 
 // The words of a text, without any zeros. However a reference spells an id, those words' pieces
 // join to make the same text as the id's do, so that's what an id is looked up by.
-pub fn lookup_pieces(text: Str) -> List<Text> {
-  words_of(text).map(word => word.replace("0", "")).filter(piece => not piece.is_empty())
+pub fn lookup_pieces(text: Str) -> List<Text> { pieces_of(words_of(text)) }
+
+fn pieces_of(words: [Text]) -> List<Text> {
+  words.map(word => word.replace("0", "")).filter(piece => not piece.is_empty())
+}
+
+// One way to quote an id. `spelling` is its pieces, joined, and `short_form` is "" for the full id.
+pub data LookupKey { spelling: Text, short_form: Text = "" }
+
+pub fn lookup_keys(id: Str) -> List<LookupKey> {
+  parts = words_of(id)
+  var keys: List<LookupKey> = [LookupKey { spelling: pieces_of(parts).join("") }]
+  for form in short_forms(parts) {
+    keys.push(LookupKey { spelling: pieces_of(form).join(""), short_form: form.join(" ") })
+  }
+
+  keys
 }
 
 // Splits text into runs of letters and runs of digits, without case, and drops everything else.
@@ -188,6 +222,23 @@ fn is_fragment(word: Str, number: Str) -> Bool {
 
 fn from_first_number(parts: [Text]) -> [Text] {
   parts[(parts.find_where(part => is_number(part)) else parts.size)..]
+}
+
+// An id without the letters before its first number, without a single last letter that follows a
+// number, or without both. A number on its own isn't one.
+fn short_forms(parts: [Text]) -> List<List<Text>> {
+  start = parts.find_where(part => is_number(part)) else return []
+  has_last_letter = parts is [.., number, last]
+    and is_number(number)
+    and not is_number(last)
+    and last.char_count() == 1
+  end = if has_last_letter { parts.size - 1 } else { parts.size }
+  var forms = List<List<Text>>()
+  for form in [parts[start..], parts[..end], parts[start..end]] {
+    if 1 < form.size < parts.size { forms.push_unique(copy form) }
+  }
+
+  forms
 }
 
 // Whether `words` begins with `parts`, but for one number that has other digits. It needs three,
@@ -227,6 +278,27 @@ fn words_that_spell(words: [Text], parts: [Text]) -> Size {
   0
 }
 
+// How many of the first words the longest id or short form takes. One word is a number on its own,
+// which is no short form even if it runs one's parts together.
+fn longest_quote(words: [Text], ids: [List<Text>], forms: [List<Text>]) -> Size {
+  full = ids.map(parts => words_that_spell(words, parts)).max() else 0
+  short = forms.map(parts => words_that_spell(words, parts)).max() else 0
+  if short > 1 { max(full, short) } else { full }
+}
+
+// The places of the ids or short forms that take just those words. "1041" may be 104-1 without its
+// hyphen, but not if the client has 1041 itself.
+fn best_fits(typed: [Text], forms: [List<Text>]) -> List<Size> {
+  is_exact = forms.any(parts => parts == typed)
+  var places = List<Size>()
+  for i, parts in forms {
+    fits = if is_exact { parts == typed } else { words_that_spell(typed, parts) == typed.size }
+    if fits { places.push(i) }
+  }
+
+  places
+}
+
 // ## Dates
 
 const max_days_from_payment = 366
@@ -234,13 +306,19 @@ const max_days_from_payment = 366
 // No text has this among its words, so no id is spelled with it, or across it.
 const blank = "-"
 
-// The text's words, with a blank for each number of a date, unless reading the ids takes all three.
-fn words_without_dates(text: Str, paid_on: time.Date, ids: [List<Text>]) -> List<Text> {
+// The text's words, with a blank for each number of a date, unless reading the ids and short forms
+// takes all three.
+fn words_without_dates(
+  text: Str,
+  paid_on: time.Date,
+  ids: [List<Text>],
+  forms: [List<Text>],
+) -> List<Text> {
   var words = words_of(text)
   var dates = date_starts(text, words, paid_on)
   var at = 0, steps = List<Int>()  // where each id or other word before `at` begins
   while at < words.size and not dates.is_empty() {
-    longest = ids.map(parts => words_that_spell(words[at..], parts)).max() else 0
+    longest = longest_quote(words[at..], ids, forms)
     if longest == 0 and dates.find_where(start => start <= at < start + 3) is some(found) {
       start = dates.remove(found)
       for edit word in words[start..start + 3] { word = blank }

@@ -102,11 +102,40 @@ test "an id with a number is found whole, whatever is around it" (
   expect mention_of("A-{number}", "{before} a{number} {after}") == :whole_id
 }
 
+// ## Short forms
+
+fn short_forms_of(id: Str) -> List<Text> { short_forms(words_of(id)).map(form => form.join(" ")) }
+
+test short_forms_of {
+  "INV-26-43-A" => ["26 43 a", "inv 26 43", "26 43"]
+  "DE/INV1043б" => ["1043 б", "de inv 1043"]
+  "INV-26-X-43" => ["26 x 43"]
+  "26-43-A"     => ["26 43"]
+  "26-43-AB"    => []
+  "26-43-A-B"   => []
+  "26-43-1"     => []
+  "INV-1043"    => []
+  "1043-A"      => []
+  "INV-A"       => []
+  "---"         => []
+}
+
+test "a short form is read as an id is, but never from a number on its own" {
+  expect mention_beside("INV-26-41", open("INV-26-43"), "026/043") == :absent
+  expect mention_beside("INV-26-41", settled("INV-26-43"), "26-43/26") == :absent
+  expect mention_beside("INV-26-043", open("RE-26-43"), "26-0043") == :number
+  expect mention_beside("INV-26-043", open("RE-26-43"), "26-43") == :absent
+  expect mention_beside("26-43", open("INV-26-43-A"), "26-43-A") == :absent
+  expect mention_beside("INV-26-43", open("26-043"), "26-43") == :absent
+  expect mention_of("INV-26-12-43", "2612-43") == :number
+  expect mention_of("INV-26-43", "2643") == :absent
+}
+
 // ## Dates
 
 // The words that are left of a reference on 2027-01-08.
 fn left_of(text: Str, ids: List<Text>) -> Text {
-  words_without_dates(text, day(7), ids.map(id => words_of(id))).join(" ")
+  words_without_dates(text, day(7), ids.map(id => words_of(id)), []).join(" ")
 }
 
 test "a date is a real day, in one of three orders, at most 366 days from the payment" {

@@ -4,7 +4,7 @@ import server/saved_state
 import server/store
 import ./combination { Combination, line_for }
 import ./documents { ConfirmationNumber, Document, Fee, Id, Payment, UndoReason }
-import ./reference { Issued, lookup_pieces }
+import ./reference { Issued, lookup_keys, lookup_pieces }
 import ./refusal { Refusal }
 
 // One client's documents. Two accountants may use the same name for a client, and share nothing.
@@ -12,6 +12,7 @@ pub data Book { accountant: Text, client: Id }
 
 type RowKey = (Text, Id, Id)
 type ConfirmationKey = (Text, Id, Id, Int)  // a book, a payment's id and a number
+type SpellingKey = (Text, Id, Text, Text)   // a book and a LookupKey
 
 fn Book.name(self) -> (Text, Id) { (@accountant, @client) }
 fn Book.key(self, id: Id) -> RowKey { (@accountant, @client, id) }
@@ -35,12 +36,12 @@ fn Entry.check_open(self) {
   }
 }
 
-data EntryIndexes { open_in: store.Index<(Text, Id)>, spelling: store.Index<(Text, Id, Text)> }
+data EntryIndexes { open_in: store.Index<(Text, Id)>, spelling: store.Index<SpellingKey> }
 
 EntryIndexes is store.Indexes<RowKey, Entry> {
   fn add_keys(edit self, key: RowKey, entry: Entry) {
     if entry.settled_by is none { @open_in.add((key.0, key.1)) }
-    @spelling.add((key.0, key.1, lookup_pieces(key.2).join("")))
+    for it in lookup_keys(key.2) { @spelling.add((key.0, key.1, it.spelling, it.short_form)) }
   }
 }
 
@@ -348,7 +349,8 @@ pub fn State.open_documents(self, book: Book) -> List<Document> {
   @entries.all_with_key(it => it.open_in, book.name()).values().map(entry => entry.document)
 }
 
-// The documents, open or settled, whose ids a reference may spell.
+// The documents, open or settled, whose ids a reference may spell, and one for each short form that
+// it may spell.
 pub fn State.quotable(self, book: Book, reference: Str) -> List<Issued> {
   claim if @is_valid() {
     every it in result { @has_issued(book, it) }
@@ -379,10 +381,18 @@ fn State.spelled(self, book: Book, spelling: Text) -> List<Issued> {
     every it in result { @has_issued(book, it) }
   }
 
-  @entries
-    .all_with_key(it => it.spelling, (book.accountant, book.client, spelling))
-    .values()
-    .map(entry => Issued { id: entry.document.id, is_settled: entry.settled_by is not none })
+  var key: SpellingKey = (book.accountant, book.client, spelling, "")
+  var found = @entries.all_with_key(it => it.spelling, key).values()
+
+  // Every customer may have an id like GLOBEX-2026-12, so skip the others that share a short form.
+  loop {
+    var rows = @entries.all_by(it => it.spelling).under((key.0, key.1, key.2)).after(key)
+    row = rows.next() else break
+    found.push(row.value())
+    key = row.walk_key()
+  }
+
+  found.map(entry => Issued { id: entry.document.id, is_settled: entry.settled_by is not none })
 }
 
 fn State.has_id_starting(self, book: Book, spelling: Str) -> Bool {
