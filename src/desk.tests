@@ -1,6 +1,8 @@
 import random
 import ./samples { invoice, payment_of }
 
+const acme = Book { accountant: "ann", client: "acme" }
+
 fn state_with(documents: [Document]) -> State {
   var state = State()
   state.add(Book { accountant: "ann", client: "acme" }, documents)
@@ -164,9 +166,51 @@ test "a search that's opened while the desk is behind catches up with the rest" 
   expect desk.run(20).sorted() == ["first unique", "second unique"]
 }
 
-// ## Undoing
+// Each of these changes what a reference says about another.
+const overlapping_ids: List<Id> = [
+  "0", "42", "042", "1042", "26-42", "26-042", "INV-26-42", "26-42-A", "RE-26-42-B", "10-4-27",
+]
 
-const acme = Book { accountant: "ann", client: "acme" }
+// Adds, removes, settles or frees a document, which is paid by a payment with its own id.
+fn change_at_random(edit state: State, edit rng: random.Rng, id: Id) {
+  number = state.last_number(acme, id)
+  if state.settlement(acme, id) is not none {
+    state.undo(acme, id, number, "why")
+  } else if not state.open_documents(acme).has(invoice(id, 5)) {
+    state.add(acme, [invoice(id, 5)])
+  } else if rng.below(2) == 0 {
+    state.remove(acme, [id])
+  } else {
+    state.settle(acme, payment_of(5, id: id), number + 1, [id], 0)
+  }
+}
+
+test "however many changes a desk has missed, its references then mean what a new search's do" (
+  seed: u32,
+) {
+  var rng = random.new(seed), state = State(), desk = Desk("ann")
+  payments = List.filled_by(4, i => {
+    quoted = List.filled_by(1 + rng.below(3), _ => overlapping_ids[rng.below(overlapping_ids.size)])
+    payment_of(5, quoted.join(["", " ", "/"][rng.below(3)]), "P{i}")
+  })
+
+  for payment in payments { desk.open(state, "acme", payment, 20) }
+  for _ in 0..20 {
+    // So a document may be added and settled, or freed and removed, without being seen open.
+    for _ in 0..1 + rng.below(2) {
+      id = overlapping_ids[rng.below(overlapping_ids.size)]
+      for _ in 0..1 + rng.below(3) { change_at_random(edit state, edit rng, id) }
+    }
+
+    _ = desk.catch_up(state)
+    for payment in payments {
+      expect desk.search(SearchName { client: "acme", payment_id: payment.id }) is some(search)
+        and search.clues == Clues(payment, state.quotable(acme, payment.reference))
+    }
+  }
+}
+
+// ## Undoing
 
 // Catches up, and returns a few words for each settlement, conflict and undoing.
 fn Desk.news(edit self, state: State) -> List<Text> {

@@ -19,11 +19,24 @@ def just_the_id(invoice):
     return invoice["id"]
 
 
+def without_letters(invoice):
+    return invoice["id"].partition("-")[2]
+
+
+def by_customer(n):
+    """Such as ABC-2026-001, so that all the customers share nine short forms."""
+    letters = "".join(chr(ord("A") + int(digit)) for digit in str((n - 1) // 9))
+    return f"{letters}-2026-00{1 + n % 9}"
+
+
 # How each client makes an id from a serial number, and how its customers quote an invoice.
 STYLES = {
     "numbers": (str, advice),
     "prefixed": (lambda n: f"INV-{n}", advice),
     "uuids": (lambda n: str(uuid.uuid5(uuid.NAMESPACE_OID, str(n))), just_the_id),
+    "short forms": (lambda n: f"INV-26-{n}", without_letters),
+    "by customer": (by_customer, just_the_id),
+    "shared short forms": (by_customer, without_letters),
 }
 
 
@@ -46,13 +59,13 @@ def open_statement(client, style):
     return desk
 
 
-def confirm_statement(desk):
+def confirm_statement(desk, seconds=10):
     start = time.monotonic()
     for i in range(500):
         desk.confirm_first(f"P{i}")
     for i in range(500):
         assert [desk.receive()["type"] for _ in range(2)] == ["settled", "ok"]
-        assert time.monotonic() - start < 10, f"{desk.client}: only {i} were confirmed in 10 s"
+        assert time.monotonic() - start < seconds, f"{desk.client}: only {i} were confirmed in time"
     print(f"{desk.client}: confirmed in {time.monotonic() - start:.1f} s", flush=True)
 
 
@@ -61,4 +74,10 @@ def a_statement_is_confirmed_in_seconds():
         confirm_statement(open_statement(f"quiet {style}", style))
 
 
-main([a_statement_is_confirmed_in_seconds])
+def a_second_connection_keeps_up():
+    desk, laptop = [open_statement("shared", "numbers") for _ in range(2)]
+    confirm_statement(desk, seconds=20)  # Both catch up on one core.
+    assert [laptop.receive()["type"] for _ in range(500)] == ["settled"] * 500
+
+
+main([a_statement_is_confirmed_in_seconds, a_second_connection_keeps_up])
