@@ -4,7 +4,7 @@
 // obvious. Exactly the documents in the reference, with no fee, have a doubt of 0.
 import time
 import ./documents { Document, Id, Payment }
-import ./reference { Hint, Issued, Mention, Reference, clearest }
+import ./reference { Hint, Issued, Mention, Reference, clearest, settled_ids }
 import ./subsets { Cost }
 
 // A fee lets many more sums match by chance, so it counts for as much as two more invoices.
@@ -33,10 +33,22 @@ pub fn Expectation.doubt_if_put_in(self) -> Int {
 // What's expected of a document if common words mean none of those that they fit, or all of them.
 pub data Readings { narrow: Expectation, broad: Expectation }
 
-pub type Clues { pub readonly payment: Payment, reference: Reference }
+pub type Clues { pub readonly payment: Payment, reference: Reference, possible_ends: Set<Text> }
 
 pub fn Clues.new(payment: Payment, issued: [Issued]) -> Clues {
-  Clues { payment, reference: Reference(payment.reference, payment.date, issued) }
+  reference = Reference(payment.reference, payment.date, issued)
+  Clues { payment, possible_ends: reference.possible_ends(settled_ids(issued)), reference }
+}
+
+// Returns the clues once those documents are settled too, or none if that makes no difference.
+pub fn Clues.after_settling(self, ids: Set<Id>) -> Clues? {
+  claim if result is some(after) {
+    after.payment == @payment and every it: Document { after.verdict(it) == @verdict(it) }
+  }
+
+  ends = @reference.possible_ends(ids)
+  if @possible_ends.has_all(ends) { return none }
+  Clues { ..self, possible_ends: @possible_ends.union(ends) }
 }
 
 // A document that's dated after the payment is plausible only if the payer already knew its number.
@@ -69,7 +81,7 @@ pub type Survey {
 pub fn Clues.survey(self, plausible: [Document]) -> Survey {
   var survey = Survey { document_count: plausible.size }
   for document in plausible {
-    hints = @reference.hints(document)
+    hints = @reference.hints(document, @possible_ends)
     for hint in hints { survey.documents_per_word.increment(hint.word) }
     if not hints.is_empty() { survey.hints[document.id] = hints }
   }

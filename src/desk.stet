@@ -568,9 +568,16 @@ fn Folder.catch_up(
   }
 
   if @revision == state.revision(book) { return [] }
-  @revision = state.revision(book)
+  last_seen = replace(edit @revision, state.revision(book))
   before = replace(edit @documents, state.open_documents(book))
-  changes = Changes { removed: without(before, @documents), added: without(@documents, before) }
+  removed = without(before, @documents)
+  changes = Changes {
+    settled: Set.of(removed.map(it => it.id).filter(id => state.is_document_settled(book, id))),
+    removed,
+    added: without(@documents, before),
+  }
+
+  new_or_gone = ids_new_or_gone(changes, state.settled_or_freed_since(book, last_seen))
   prove if state.is_valid() and (old self).is_sound() { changes.explain(before, @documents) }
 
   var notices = List<Notice>(), settled = Set<Id>()
@@ -612,7 +619,8 @@ fn Folder.catch_up(
       notices.push(ending_of(name, search, confirmation))
       settled.add(payment_id)
     } else {
-      issued = state.quotable(book, search.clues.payment.reference)
+      reference = search.clues.payment.reference
+      issued = if new_or_gone.is_empty() { none } else { some(state.quotable(book, reference)) }
       spec unadjusted = search
       spec earlier = notices
       events = search.adjust(changes, @documents, issued)
@@ -625,6 +633,13 @@ fn Folder.catch_up(
 
   @searches.retain((payment_id, _) => not settled.has(payment_id))
   notices
+}
+
+// The ids that may have come into a book or gone from it. The open documents don't show them all,
+// since one may have been added and then settled, or freed and then removed.
+fn ids_new_or_gone(changes: Changes, take settled_or_freed: List<Id>) -> List<Id> {
+  ids = settled_or_freed + changes.removed.map(it => it.id) + changes.added.map(it => it.id)
+  ids.filter(id => not changes.settled.has(id))
 }
 
 fn without(documents: [Document], others: [Document]) -> List<Document> {

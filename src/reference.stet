@@ -26,14 +26,16 @@ pub fn clearest(hints: [Hint]) -> Mention {
 // One of the client's documents, which a reference may quote even if it's settled.
 pub data Issued { id: Id, is_settled: Bool = false }
 
+pub fn settled_ids(issued: [Issued]) -> Set<Id> {
+  Set.of(issued.filter(it => it.is_settled).map(it => it.id))
+}
+
 pub type Reference {
   quoted: Set<Id> = Set(),
   shortened: Map<List<Text>, List<Text>> = Map(),  // each quoted short form, and how it was typed
   quoted_parts: Set<Text> = Set(),  // without leading zeros
   unquoted: List<List<Text>> = [],  // the stretches of words between quoted ids and dates
-
-  // Settled documents' ids that are a bare number, and so may be the 42 in "1041/42" instead.
-  possible_ends: List<Text> = [],
+  quoted_in_one_word: Set<(Id, Text)> = Set(),
 }
 
 // Reads from the left, and at each place takes the id or short form that covers the most words.
@@ -63,7 +65,7 @@ pub fn Reference.new(text: Str, paid_on: time.Date, issued: [Issued]) -> Referen
     for i in full {
       reference.quoted.add(issued[i].id)
       reference.add_quoted_parts(ids[i])
-      if issued[i].is_settled and longest == 1 { reference.possible_ends.push(words[at]) }
+      if longest == 1 { reference.quoted_in_one_word.add((issued[i].id, words[at])) }
     }
 
     if full.is_empty() {
@@ -90,10 +92,21 @@ pub spec fn Reference.quotes_only_others(self, id: Id) -> Bool {
   @unquoted.is_empty() and not @quoted.has(id) and @shortenings(id).is_empty()
 }
 
-pub fn Reference.mention(self, document: Document) -> Mention {
+// A settled document's id that's a bare number may be the 42 in "1041/42" instead. That's all that
+// settling does to a reference, so it needn't be read again.
+pub fn Reference.possible_ends(self, settled: Set<Id>) -> Set<Text> {
+  var ends = Set<Text>()
+  for (id, word) in @quoted_in_one_word {
+    if settled.has(id) { ends.add(word) }
+  }
+
+  ends
+}
+
+pub fn Reference.mention(self, document: Document, possible_ends: Set<Text> = Set()) -> Mention {
   claim if @quotes_only_others(document.id) { result is :fragment | :absent }
 
-  if @quotes(document.id) { :whole_id } else { clearest(@hints(document)) }
+  if @quotes(document.id) { :whole_id } else { clearest(@hints(document, possible_ends)) }
 }
 
 pub fn Reference.quotes(self, id: Id) -> Bool { @quoted.has(id) }
@@ -106,13 +119,13 @@ fn Reference.shortenings(self, id: Id) -> List<Text> {
 
 // The words that fit a document, other than those of a quoted id or a date. Each is listed once,
 // and a short form is one word.
-pub fn Reference.hints(self, document: Document) -> List<Hint> {
+pub fn Reference.hints(self, document: Document, possible_ends: Set<Text>) -> List<Hint> {
   claim if @quotes_only_others(document.id) {
     every it in result { not it.is_whole }
   }
 
   var hints = @shortenings(document.id).map(word => Hint { word, is_whole: true })
-  if @unquoted.is_empty() and @possible_ends.is_empty() { return hints }
+  if @unquoted.is_empty() and possible_ends.is_empty() { return hints }
 
   // A year in an id is shared by all of that year's documents, so it points to none of them.
   parts = words_of(document.id)
@@ -136,7 +149,7 @@ pub fn Reference.hints(self, document: Document) -> List<Hint> {
     }
   }
 
-  for word in @possible_ends {
+  for word in possible_ends {
     if numbers.any(number => word != number and is_end(word, number)) {
       hints.push_unique(Hint { word, is_whole: false })
     }

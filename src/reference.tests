@@ -3,7 +3,8 @@ import ./samples { day, invoice }
 
 // `other` is another of the client's documents.
 fn mention_beside(id: Id, other: Issued, text: Str) -> Mention {
-  Reference(text, day(7), [Issued { id }, other]).mention(invoice(id, 100))
+  reference = Reference(text, day(7), [Issued { id }, other])
+  reference.mention(invoice(id, 100), reference.possible_ends(settled_ids([other])))
 }
 
 fn mention_of(id: Id, text: Str) -> Mention {

@@ -33,7 +33,11 @@ pub type Reason =
   | outranked      // A better match needed its place, or the reference now means another document.
 
 // How a client's open documents have changed. One whose details changed is in both lists.
-pub data Changes { removed: List<Document> = [], added: List<Document> = [] }
+pub data Changes {
+  removed: List<Document> = [],
+  added: List<Document> = [],
+  settled: Set<Id> = Set(),  // those of `removed` that are now settled
+}
 
 // Whether these are the changes between two lists of a book's open documents.
 pub spec fn Changes.explain(self, before: [Document], after: [Document]) -> Bool {
@@ -287,12 +291,13 @@ fn Search.stop(edit self, take phase: Phase) -> List<Event> {
 
 // Reads the reference again, withdraws the suggestions that use a document that has gone or is no
 // longer plausible, and begins again if the changes could lead to others. `documents` and `issued`
-// are from after the changes.
+// are from after the changes. `issued` may be none if no id that the reference may spell has come
+// or gone, which saves reading it.
 pub fn Search.adjust(
   edit self,
   changes: Changes,
   documents: [Document],
-  issued: [Issued],
+  issued: List<Issued>?,
 ) -> List<Event> {
   claim every event in result { @is_true(event) }
 
@@ -316,7 +321,10 @@ pub fn Search.adjust(
   }
 
   claim @status() == (old self).status() or result.has(:status(@status()))
-  claim @clues == Clues(old @clues.payment, issued)
+  claim if issued is some(ids) { @clues == Clues(old @clues.payment, ids) }
+  claim if issued is none {
+    @clues == ((old @clues).after_settling(changes.settled) else old @clues)
+  }
 
   // No change finishes a search, and a new document that could matter means that it isn't finished.
   claim if @phase is :finished {
@@ -342,13 +350,17 @@ pub fn Search.adjust(
 
   status_before = @status()
   var events = @withdraw(changes.removed, :document_gone)
-  var has_gained = false
-
-  clues = Clues(@clues.payment, issued)
-  has_new_meaning = clues != @clues
-  if has_new_meaning {
-    events.append(@withdraw(allowed_only_by(@clues, clues, documents), :outranked))
-    has_gained = not allowed_only_by(clues, @clues, documents).is_empty()
+  var has_gained = false, has_new_meaning = false
+  if issued is some(ids) {
+    clues = Clues(@clues.payment, ids)
+    has_new_meaning = clues != @clues
+    if has_new_meaning {
+      events.append(@withdraw(allowed_only_by(@clues, clues, documents), :outranked))
+      has_gained = not allowed_only_by(clues, @clues, documents).is_empty()
+      @clues = clues
+    }
+  } else if @clues.after_settling(changes.settled) is some(clues) {
+    has_new_meaning = true
     @clues = clues
   }
 

@@ -84,6 +84,9 @@ pub type State {
 
   // Counts the changes to each book, which is how running searches notice them.
   revisions: store.Table<(Text, Id), Int> = store.Table(),
+
+  // The confirmation that was made or undone at a revision of a book. Only open searches need it.
+  settlings: store.Table<(Text, Id, Int), ConfirmationKey, store.Unsaved> = store.Table(),
 }
 
 pub fn State.new() -> State { State {} }
@@ -401,6 +404,19 @@ fn State.has_id_starting(self, book: Book, spelling: Str) -> Bool {
   rows.next() is not none
 }
 
+pub fn State.is_document_settled(self, book: Book, id: Id) -> Bool {
+  @entries.read(book.key(id), entry => entry.settled_by is not none) == some(true)
+}
+
+// The ids that have been settled or freed since that revision.
+pub fn State.settled_or_freed_since(self, book: Book, revision: Int) -> List<Id> {
+  keys =
+    @settlings.all().under(book.name()).after((book.accountant, book.client, revision)).values()
+  keys.flat_map(key => {
+    @confirmations.read(key, it => it.combination.ids()) else panic("a confirmation is kept")
+  })
+}
+
 // How many times a payment's id has been confirmed.
 pub fn State.last_number(self, book: Book, payment: Id) -> Size {
   @confirmations.count_under(book.key(payment))
@@ -495,6 +511,10 @@ spec fn State.differs_only_in(self, book: Book, before: State) -> Bool {
 }
 
 fn State.mark_changed(edit self, book: Book) { @revisions.put(book.name(), @revision(book) + 1) }
+
+fn State.note_settling(edit self, book: Book, key: ConfirmationKey) {
+  @settlings.put((book.accountant, book.client, @revision(book)), key)
+}
 
 fn State.check_open_quota(self, book: Book, quotas: Quotas) {
   if @entries.count_by(it => it.open_in, book.name()) > quotas.open_per_client {
@@ -624,6 +644,7 @@ pub fn State.settle(
   key = book.confirmation_key(payment.id, number)
   @confirmations.insert(key, Confirmation { paid_on: payment.date, combination })
   @mark_changed(book)
+  @note_settling(book, key)
 
   // The numbers have no gap, and none of the payment's earlier confirmations stands.
   prove every it: RowKey {
@@ -727,6 +748,7 @@ pub fn State.undo(
   @undoings.insert((book.accountant, place), Undoing { name, reason })
   @confirmations.put(key, Confirmation { ..confirmation, undone_by: place })
   @mark_changed(book)
+  @note_settling(book, key)
 
   // The books are still valid, which is quicker to prove a part at a time.
   prove every it: RowKey { @times_confirmed(it) == (old self).times_confirmed(it) }

@@ -34,6 +34,8 @@ pub fn handle_connection(edit connection: listener.Connection, tokens: config.To
   claim before carry_out(_, desk, _, _) { is_signed_in(desk.accountant) }
   claim before State.open_documents(_, book) { is_signed_in(book.accountant) }
   claim before State.quotable(_, book, _) { is_signed_in(book.accountant) }
+  claim before State.is_document_settled(_, book, _) { is_signed_in(book.accountant) }
+  claim before State.settled_or_freed_since(_, book, _) { is_signed_in(book.accountant) }
   claim before State.settlement(_, book, _) { is_signed_in(book.accountant) }
   claim before State.confirmation(_, book, _, _) { is_signed_in(book.accountant) }
   claim before State.undoing(_, accountant, _) { is_signed_in(accountant) }
