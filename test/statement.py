@@ -1,10 +1,14 @@
 #!/usr/bin/env python3
 """Times the built server with a whole bank statement's searches open on one connection."""
+import contextlib
+import itertools
 import random
+import threading
 import time
 import uuid
+from concurrent.futures import ThreadPoolExecutor
 
-from load import Desk, main
+from load import Desk, ids_in, main
 
 PAID_ON = "2027-01-05"
 
@@ -80,4 +84,52 @@ def a_second_connection_keeps_up():
     assert [laptop.receive()["type"] for _ in range(500)] == ["settled"] * 500
 
 
-main([a_statement_is_confirmed_in_seconds, a_second_connection_keeps_up])
+@contextlib.contextmanager
+def changing(client, change):
+    """Has another connection make a change every 0.2 s, with serial numbers from 4501."""
+    feed, done = Desk(client), threading.Event()
+
+    def keep_changing():
+        for number in itertools.count(4502):
+            if done.wait(0.2):
+                return
+            change(feed, number)
+
+    change(feed, 4501)
+    with ThreadPoolExecutor() as pool:
+        changes = pool.submit(keep_changing)
+        try:
+            time.sleep(1)
+            yield
+        finally:
+            done.set()
+    changes.result()
+
+
+def expect_answer(desk, client, document_id, seconds, **fields):
+    """Searches for a payment of that invoice, which it quotes."""
+    payment = {"id": client, "date": PAID_ON, "cents": 20_000, "reference": document_id, **fields}
+    start = time.monotonic()
+    desk.socket.settimeout(seconds)
+    desk.send("search", client=client, payment=payment)
+    while client not in desk.first_suggestions:
+        desk.receive()
+        assert time.monotonic() - start < seconds, f"{client}: no suggestion in {seconds} s"
+    assert ids_in(desk.first_suggestions[client]) == [document_id]
+    print(f"{client}: answered in {time.monotonic() - start:.1f} s", flush=True)
+
+
+def a_trickle_of_invoices_holds_up_no_easy_search():
+    Desk("other").add([billed("X-1", "Globex")])
+    for style, (id_of, _) in STYLES.items():
+        desk = open_statement(f"busy {style}", style)
+        with changing(desk.client, lambda feed, n: feed.add([billed(id_of(n), f"new {n}")])):
+            expect_answer(desk, "other", "X-1", 3)
+            expect_answer(desk, desk.client, id_of(4501), 3, customer="new 4501")
+
+
+main([
+    a_statement_is_confirmed_in_seconds,
+    a_second_connection_keeps_up,
+    a_trickle_of_invoices_holds_up_no_easy_search,
+])
