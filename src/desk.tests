@@ -147,6 +147,35 @@ test "a search with few candidates begins again before one that has many to gath
   expect desk.run(20) == ["few ambiguous", "many no_match"]
 }
 
+test "however often changes send searches back, each one keeps getting turns" (seed: u32) {
+  var rng = random.new(seed), state = hard_book()
+  var desk = Desk("ann", Limits { steps_per_turn: 100, candidates: 100 + rng.below(1_000) })
+  medium = add_medium(edit state, desk)
+  hard = List.filled_by(1 + rng.below(8), i => payment_of(400_500 + i, id: "hard {i}"))
+  for payment in hard { desk.open(state, "acme", payment, 20) }
+  _ = desk.run(rng.below(30))
+  desk.open(state, "acme", medium, 20)
+
+  // Each hard one now has an obvious match, and every change sends them all back.
+  state.add(acme, hard.map(it => invoice(it.id, it.cents, on: 100)))
+  var answered = Set<Id>()
+  turns_per_change = 1 + rng.below(8)
+  for _ in 0..200 {
+    change_at_random(edit state, edit rng, "N")
+    var notices = desk.catch_up(state)
+    for _ in 0..turns_per_change { notices.append(desk.work()) }
+    for notice in notices {
+      if notice is :progress(name, :suggested(_) | :status(:no_match)) {
+        answered.add(name.payment_id)
+      }
+    }
+
+    if answered.size > hard.size { break }
+  }
+
+  expect answered.keys().sorted() == hard.map(it => it.id) + [medium.id]
+}
+
 test "closing a search makes room for another" {
   var desk = desk_with_hard_then_easy(Limits { searches: 2 })
   expect desk.open(State(), "other", payment_of(5), 20) fails Refusal { code: :over_quota, .. }

@@ -128,8 +128,22 @@ def a_trickle_of_invoices_holds_up_no_easy_search():
             expect_answer(desk, desk.client, id_of(4501), 3, customer="new 4501")
 
 
+def searches_get_turns_though_catching_up_never_ends():
+    """Every reference has the word "net", so each has to be read again when that id changes."""
+    def correct(feed, number):
+        feed.send("remove", documents=["NET"])
+        feed.expect_ok()
+        feed.add([billed("NET", "Initech", number)])
+
+    desk = open_statement("swamped", "numbers")
+    desk.add([billed("X-1", "Globex")])
+    with changing(desk.client, correct):
+        expect_answer(desk, desk.client, "X-1", 120)
+
+
 main([
     a_statement_is_confirmed_in_seconds,
     a_second_connection_keeps_up,
     a_trickle_of_invoices_holds_up_no_easy_search,
+    searches_get_turns_though_catching_up_never_ends,
 ])
