@@ -6,6 +6,7 @@ import ./clues { Clues }
 import ./combination { Combination, line_for }
 import ./documents { ConfirmationNumber, Document, Id, Payment, has_distinct_ids }
 import ./finder { is_match, is_owed }
+import ./reference { Forms }
 import ./refusal { Refusal }
 import ./search {
   Changes, DoubtLimit, Event, Search, SuggestionLimit, owed_among_more, what_is_right,
@@ -25,6 +26,9 @@ pub data Limits {
 // A running search gives up its room once it has done this many times as much as one that's
 // waiting. With less, hard searches would keep throwing each other's work away.
 const max_lead = 16
+
+// Looking for this many ids in a reference can take as long as reading it again.
+const max_ids_to_look_for = 100
 
 pub data SearchName { client: Id, payment_id: Id }
 
@@ -620,7 +624,8 @@ fn Folder.catch_up(
       settled.add(payment_id)
     } else {
       reference = search.clues.payment.reference
-      issued = if new_or_gone.is_empty() { none } else { some(state.quotable(book, reference)) }
+      is_unaffected = new_or_gone is some(forms) and not forms.any_in(reference)
+      issued = if is_unaffected { none } else { some(state.quotable(book, reference)) }
       spec unadjusted = search
       spec earlier = notices
       events = search.adjust(changes, @documents, issued)
@@ -635,11 +640,14 @@ fn Folder.catch_up(
   notices
 }
 
-// The ids that may have come into a book or gone from it. The open documents don't show them all,
-// since one may have been added and then settled, or freed and then removed.
-fn ids_new_or_gone(changes: Changes, take settled_or_freed: List<Id>) -> List<Id> {
-  ids = settled_or_freed + changes.removed.map(it => it.id) + changes.added.map(it => it.id)
-  ids.filter(id => not changes.settled.has(id))
+// The ids that may have come into a book or gone from it, or none if there are too many to look
+// for. The open documents don't show them all, since one may have been added and then settled, or
+// freed and then removed.
+fn ids_new_or_gone(changes: Changes, take settled_or_freed: List<Id>) -> Forms? {
+  changed = settled_or_freed + changes.removed.map(it => it.id) + changes.added.map(it => it.id)
+  ids = Set.of(changed).difference(changes.settled)
+  if ids.size > max_ids_to_look_for { return none }
+  Forms(ids.keys())
 }
 
 fn without(documents: [Document], others: [Document]) -> List<Document> {

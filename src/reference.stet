@@ -42,12 +42,11 @@ pub type Reference {
 // Those words then mention no other document. `issued` has to include each of the client's ids that
 // the text spells, and one id for each short form that it spells.
 pub fn Reference.new(text: Str, paid_on: time.Date, issued: [Issued]) -> Reference {
-  ids = issued.map(it => words_of(it.id))
-  forms = Set.of(ids.flat_map(parts => short_forms(parts))).keys()
-  words = words_without_dates(text, paid_on, ids, forms)
+  forms = Forms(issued.map(it => it.id))
+  words = words_without_dates(text, paid_on, forms)
   var reference = Reference {}, at = 0, stretch = List<Text>()
   while at < words.size {
-    longest = longest_quote(words[at..], ids, forms)
+    longest = forms.longest_quote(words[at..])
     if longest == 0 and words[at] != blank {
       stretch.push(words[at])
       at += 1
@@ -61,17 +60,17 @@ pub fn Reference.new(text: Str, paid_on: time.Date, issued: [Issued]) -> Referen
     }
 
     typed = words[at..at + longest]
-    full = best_fits(typed, ids)
+    full = best_fits(typed, forms.full)
     for i in full {
       reference.quoted.add(issued[i].id)
-      reference.add_quoted_parts(ids[i])
+      reference.add_quoted_parts(forms.full[i])
       if longest == 1 { reference.quoted_in_one_word.add((issued[i].id, words[at])) }
     }
 
     if full.is_empty() {
-      for i in best_fits(typed, forms) {
-        reference.shortened.get_or_insert(forms[i], []).push_unique(typed.join(" "))
-        reference.add_quoted_parts(forms[i])
+      for i in best_fits(typed, forms.short) {
+        reference.shortened.get_or_insert(forms.short[i], []).push_unique(typed.join(" "))
+        reference.add_quoted_parts(forms.short[i])
       }
     }
 
@@ -291,11 +290,31 @@ fn words_that_spell(words: [Text], parts: [Text]) -> Size {
   0
 }
 
+// The words of some ids, and of their short forms.
+pub type Forms { full: List<List<Text>>, short: List<List<Text>> }
+
+pub fn Forms.new(ids: [Id]) -> Forms {
+  full = ids.map(id => words_of(id))
+  Forms { short: Set.of(full.flat_map(parts => short_forms(parts))).keys(), full }
+}
+
+// Whether the text spells one of them anywhere. If not, it means the same with or without those
+// ids.
+pub fn Forms.any_in(self, text: Str) -> Bool {
+  if @full.is_empty() { return false }
+  words = words_of(text)
+  for at in 0..words.size {
+    if @longest_quote(words[at..]) > 0 { return true }
+  }
+
+  false
+}
+
 // How many of the first words the longest id or short form takes. One word is a number on its own,
 // which is no short form even if it runs one's parts together.
-fn longest_quote(words: [Text], ids: [List<Text>], forms: [List<Text>]) -> Size {
-  full = ids.map(parts => words_that_spell(words, parts)).max() else 0
-  short = forms.map(parts => words_that_spell(words, parts)).max() else 0
+fn Forms.longest_quote(self, words: [Text]) -> Size {
+  full = @full.map(parts => words_that_spell(words, parts)).max() else 0
+  short = @short.map(parts => words_that_spell(words, parts)).max() else 0
   if short > 1 { max(full, short) } else { full }
 }
 
@@ -321,17 +340,12 @@ const blank = "-"
 
 // The text's words, with a blank for each number of a date, unless reading the ids and short forms
 // takes all three.
-fn words_without_dates(
-  text: Str,
-  paid_on: time.Date,
-  ids: [List<Text>],
-  forms: [List<Text>],
-) -> List<Text> {
+fn words_without_dates(text: Str, paid_on: time.Date, forms: Forms) -> List<Text> {
   var words = words_of(text)
   var dates = date_starts(text, words, paid_on)
   var at = 0, steps = List<Int>()  // where each id or other word before `at` begins
   while at < words.size and not dates.is_empty() {
-    longest = longest_quote(words[at..], ids, forms)
+    longest = forms.longest_quote(words[at..])
     if longest == 0 and dates.find_where(start => start <= at < start + 3) is some(found) {
       start = dates.remove(found)
       for edit word in words[start..start + 3] { word = blank }

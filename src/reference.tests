@@ -135,8 +135,8 @@ test "a short form is read as an id is, but never from a number on its own" {
 // ## Dates
 
 // The words that are left of a reference on 2027-01-08.
-fn left_of(text: Str, ids: List<Text>) -> Text {
-  words_without_dates(text, day(7), ids.map(id => words_of(id)), []).join(" ")
+fn left_of(text: Str, ids: List<Id>) -> Text {
+  words_without_dates(text, day(7), Forms(ids)).join(" ")
 }
 
 test "a date is a real day, in one of three orders, at most 366 days from the payment" {
