@@ -154,7 +154,7 @@ A history has no limit on its length. With a `document`, it still reads every co
 
 Each client has one currency. Give a client a second name for a second currency.
 
-All searches share one core. On a connection, the one that has done the least goes next. When a change sends them back to the start, new searches go first, and then those that were easiest. A search that needs more than its first turn (about a millisecond, after gathering its documents) shares the time with the hard ones. If it also has over 500 plausible documents, and the running ones have 500,000 between them, it waits for room until one of those has done 16 times as much work. That one is then put aside, and begins again later.
+All searches share one core. On a connection, the one that has done the least goes next. When a change sends them back to the start, new searches go first, and then those that were easiest. So that repeated changes shut none out, every second turn goes to a search that its book's last change didn't send back, or else to the one that has done the least since it was opened. A search that needs more than its first turn (about a millisecond, after gathering its documents) shares the time with the hard ones. If it also has over 500 plausible documents, and the running ones have 500,000 between them, it waits for room until one of those has done 16 times as much work. That one is then put aside, and begins again later.
 
 A connection catches up with a change before it does anything else. That takes seconds if it has 1,000 searches and thousands of later-dated documents arrive at once, or half a minute with the longest references. Other connections carry on meanwhile.
 

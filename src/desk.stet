@@ -42,12 +42,16 @@ pub type Notice =
 // A client that has searches open, and its open documents as those searches know them.
 type Folder { revision: Int, documents: List<Document>, searches: Map<Id, Search> = Map() }
 
+// Turns are given by each of two orders in turn. `place_in_line` explains them.
+type Order = easiest_first | least_served_first
+
 pub type Desk {
   pub readonly accountant: Text,
   limits: Limits,
   folders: Map<Id, Folder> = Map(),
   told: Set<ConfirmationName> = Set(),  // reported as settled, and not yet as undone
   undoings_seen: Size = 0,
+  order: Order = :easiest_first,  // for the next turn
 }
 
 pub fn Desk.new(accountant: Str, limits: Limits = Limits {}) -> Desk {
@@ -227,8 +231,16 @@ fn Desk.make_room(edit self) {
 // obvious matches before any gets its obscure ones. Work is counted in whole turns, since a change
 // can send all the searches back to the start at once, and then the new and the easy ones have to
 // go first.
+//
+// By that order alone, those that changes keep sending back would take every turn. So the other one
+// puts them last, and counts the work that they've lost.
 fn Desk.place_in_line(self, search: Search) -> (Int, Int, Int) {
-  (search.steps_taken / @limits.steps_per_turn, search.earlier_work, search.steps_taken)
+  match @order {
+    :easiest_first =>
+      (search.steps_taken / @limits.steps_per_turn, search.earlier_work, search.steps_taken)
+    :least_served_first =>
+      (if search.is_set_back { 1 } else { 0 }, search.wasted_work + search.steps_taken, 0)
+  }
 }
 
 fn Desk.whose_turn(self) -> SearchName? {
@@ -311,6 +323,7 @@ pub fn Desk.work(edit self) -> List<Notice> {
     }
   }
 
+  @order = if @order is :easiest_first { :least_served_first } else { :easiest_first }
   events.map(event => Notice.progress(name, event))
 }
 

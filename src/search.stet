@@ -62,6 +62,8 @@ pub type Search {
   pub readonly candidate_count: Size = 0,  // when it last gathered them
   // the most that it did before a change sent it back, in steps
   pub readonly earlier_work: Int = 0,
+  pub readonly wasted_work: Int = 0,             // all that it did before changes sent it back
+  pub readonly is_set_back: Bool = false,        // by the latest change to its book
   pub readonly standing: List<Suggestion> = [],  // in order of doubt
   last_number: Int = 0,
 }
@@ -369,17 +371,24 @@ pub fn Search.adjust(
   // limit.
   has_gained = has_gained or changes.added.any(document => @clues.allow(document))
   is_outdated = has_new_meaning or changes.removed.any(document => @clues.allow(document))
+  @is_set_back = false
   if has_gained or (is_outdated and @phase is not :finished) {
     // A hard search may be an easy one now, if an invoice that it quotes has arrived.
-    work = @steps_taken + steps_per_candidate * @candidate_count
-    @earlier_work = if has_gained and has_new_meaning { 0 } else { max(@earlier_work, work) }
-    @phase = :waiting
-    @steps_taken = 0
-    @steps_lost = 0
+    @begin_again(counts_as_new: has_gained and has_new_meaning)
   }
 
   if @status() != status_before { events.push(:status(@status())) }
   events
+}
+
+fn Search.begin_again(edit self, counts_as_new: Bool) {
+  work = if @steps_taken == 0 { 0 } else { @steps_taken + steps_per_candidate * @candidate_count }
+  @earlier_work = if counts_as_new { 0 } else { max(@earlier_work, work) }
+  @wasted_work += work
+  @is_set_back = not counts_as_new
+  @phase = :waiting
+  @steps_taken = 0
+  @steps_lost = 0
 }
 
 fn allowed_only_by(clues: Clues, other: Clues, documents: [Document]) -> List<Document> {
