@@ -23,11 +23,13 @@ None.
 17. A history shows one moment, and holds up no other connection. Confirming and searching get no slower as it grows.
 18. No suggestion is sent with a doubt over its search's `max_doubt`.
 19. On the same books, a new search with `max_doubt` sends every suggestion within that limit that it would have sent without it, in the same order.
+20. A statement's worth of confirmations takes seconds, and a steady trickle of changes never keeps an easy search from its answer. However often the books change, a connection's searches keep getting turns.
 
 ## Other rules
 - A confirmation needn't be a suggestion. Any open documents of that client will do if they add up, whatever their customers and dates, and its fee may be over the search's `max_fee`. So a payment whose search gave up can be matched by hand.
 - Whatever a request withdraws, settles or undoes on its own connection is sent before its reply. Other connections hear just afterward, so one may briefly show a suggestion that can no longer be confirmed.
-- Of two identical confirmations, the second gets `already_settled`. If the first has been undone by then, the second gets `not_found`, since the first ended its search.
+- If another connection changes a book during a long catching up, the next doubts and statuses may not allow for that change yet. The next catching up does. A suggestion's documents are always open and plausible when it's made.
+ confirmations, the second gets `already_settled`. If the first has been undone by then, the second gets `not_found`, since the first ended its search.
 - A search is ended by the first confirmation of its payment's id after it was opened. It's told nothing of later ones.
 - An undo that's repeated is `ok` even if there'd be no room for it now. A document counts toward the million once for each undone confirmation that has it.
 - While a connection is sent a history, its own searches and requests wait. Its other messages may come between the last `record` and the `ok`.

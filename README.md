@@ -156,7 +156,12 @@ Each client has one currency. Give a client a second name for a second currency.
 
 All searches share one core. On a connection, the one that has done the least goes next. When a change sends them back to the start, new searches go first, and then those that were easiest. So that repeated changes shut none out, every second turn goes to a search that its book's last change didn't send back, or else to the one that has done the least since it was opened. A search that needs more than its first turn (about a millisecond, after gathering its documents) shares the time with the hard ones. If it also has over 500 plausible documents, and the running ones have 500,000 between them, it waits for room until one of those has done 16 times as much work. That one is then put aside, and begins again later.
 
-A connection catches up with a change before it does anything else. That takes seconds if it has 1,000 searches and thousands of later-dated documents arrive at once, or half a minute with the longest references. Other connections carry on meanwhile.
+A connection catches up with the changes so far, and then its searches get their turns, even if the books have changed again. These waits remain:
+- Catching up usually takes milliseconds, for each connection that has searches for that client. With 10,000 open documents and 1,000 searches, confirming them all takes about 6 s.
+- A reference is read again if it spells an id that was added, removed or freed, or if over 100 were at once. With 500 long remittance advices, that takes up to a second.
+- It takes seconds if a connection has 1,000 searches and thousands of later-dated documents arrive at once, or half a minute with the longest references. So it does if thousands are open, and a change gives every reference a new meaning. Other connections carry on meanwhile.
+- If such slow changes keep coming, a new search waits for about four of those before its first turn.
+- Each new plausible document sends a search back to the start, and with no payer given that's any customer's. It keeps its suggestions and still gets turns, but it's `searching` until it gets to the end between two such changes.
 
 ## What's proved, and what isn't
 
@@ -168,7 +173,7 @@ Proved:
 - An undo that succeeds frees the payment and documents of the confirmation that it names, with that reason, and touches no other. If that one is already undone, it succeeds and changes nothing. It's `not_found` just when that one was never made.
 - A search says `unique` only if it has finished with exactly one suggestion standing, and not by reaching a limit. A finished search has every plausible combination of the open documents, also after they change, so there's no other match.
 - A search makes no suggestion that's over its `max_doubt`. Each time it begins, it finds matches in order of doubt. If it finds one over the limit that it isn't already showing, it stops as `too_doubtful`. A search with no limit never does.
-- A connection *catches up* with every change to the books before it opens a search or works on one. After that, no suggestion that stands or is made has a settled or removed document.
+- A connection *catches up* with the books before it opens a search or works on one. Then no suggestion that stands has a document that was settled or removed by the time that began. No suggestion is made with a document that's settled or removed in the latest books, however far behind the connection is.
 - Catching up keeps exactly the suggestions whose documents are all still open and plausible. It reports each of the others as withdrawn, for the right reason, and each new status, or else that the search has ended.
 - A payment is only reported as settled if a confirmation with its amount and date is saved under its id, and with that one's number and documents. If the amount or the date differs, catching up reports just the conflict. Either way the search is closed, even if the confirmation has been undone by then, and suggests nothing more.
 - If a settlement that a connection reported is undone, catching up reports that, with the saved reason. It reports no other undoing.
@@ -195,6 +200,8 @@ Only tested:
 - That a date mentions no document. Random references with dates and near misses have to give the same matches and doubts as with a plain word for each date.
 - That a year or a customer's number that fits every id doesn't push back the obvious match.
 - That an easy search isn't held up by hard ones, also just after a change or when they fill the memory, and that the runs at the limits hold up no other connection for 3 s.
+- That a statement's confirmations take seconds, and that searches keep getting turns however often the books change.
+- That after any changes, an open search reads its reference as a new one would.
 - That a long record doesn't slow confirming or searching.
 - The rest of reading references, the JSON, and signing in.
 

@@ -262,21 +262,18 @@ fn Desk.whose_turn(self) -> SearchName? {
   chosen
 }
 
-// Gives one search a turn, or makes room for it.
-pub fn Desk.work(edit self) -> List<Notice> {
+// Gives one search a turn, or makes room for it. The desk may be behind `state`, since the books
+// can change faster than it catches up.
+pub fn Desk.work(edit self, state: State) -> List<Notice> {
   claim identical(@told, old @told)
-  claim every state: State {
-    if (old self).tracks(state) { @tracks(state) }
+  claim every it: State {
+    if (old self).tracks(it) { @tracks(it) }
   }
 
-  // **A desk that has caught up suggests nothing that's settled or removed.**
-  claim every state: State {
-    every notice in result {
-      if (old self).tracks(state)
-          and not (old self).is_behind(state)
-          and notice is :progress(name, :suggested(it)) {
-        is_available(it.combination, state, @book(name.client))
-      }
+  // **A desk suggests nothing that's settled or removed,** however far behind it is.
+  claim every notice in result {
+    if (old self).tracks(state) and notice is :progress(name, :suggested(it)) {
+      is_available(it.combination, state, @book(name.client))
     }
   }
 
@@ -294,37 +291,48 @@ pub fn Desk.work(edit self) -> List<Notice> {
 
   name = @whose_turn() else return []
   has_room = @has_room()
+  book = @book(name.client)
   edit folder = @folders.get(name.client) else panic("the turn went to an open search")
   edit search = folder.searches.get(name.payment_id) else panic("the turn went to an open search")
+  if state.confirmation(book, name.payment_id, search.ends_with) is not none { return [] }
+  barred = if folder.revision == state.revision(book) {
+    Set<Id>()
+  } else {
+    implausible_ids(folder.documents, search.clues.payment, state, book)
+  }
+
   events = if has_room or not needs_room(search, @limits) {
-    search.advance(folder.documents, @limits.steps_per_turn)
+    search.advance(folder.documents, @limits.steps_per_turn, barred)
   } else if search.steps_taken == 0 {
-    search.take_first_look(folder.documents, @limits.steps_per_turn)
+    search.take_first_look(folder.documents, @limits.steps_per_turn, barred)
   } else {
     @make_room()
     return []
   }
 
-  prove every state: State {
-    every event in events {
-      if (old self).tracks(state) and not (old self).is_behind(state) and event is :suggested(it) {
-        is_available(it.combination, state, (old self).book(name.client))
-      }
+  prove every event in events {
+    if (old self).tracks(state) and event is :suggested(it) {
+      is_available(it.combination, state, book)
     }
   } by {
     if event is :suggested(it) {
-      owed_is_available(
-        it.combination,
-        search.clues,
-        folder.documents,
-        state,
-        (old self).book(name.client),
-      )
+      owed_is_available(it.combination, search.clues, folder.documents, state, book)
     }
   }
 
   @order = if @order is :easiest_first { :least_served_first } else { :easiest_first }
   events.map(event => Notice.progress(name, event))
+}
+
+// The ids of those documents that a new search for the payment wouldn't use.
+fn implausible_ids(documents: [Document], payment: Payment, state: State, book: Book) -> Set<Id> {
+  claim if state.is_valid() {
+    every it in documents { result.has(it.id) or state.is_open(book, it) }
+  }
+
+  clues = Clues(payment, state.quotable(book, payment.reference))
+  plausible = state.open_documents(book).filter(it => clues.allow(it))
+  Set.of(without(documents, plausible).map(it => it.id))
 }
 
 // ## Keeping up with the books

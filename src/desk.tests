@@ -1,4 +1,5 @@
 import random
+import ./model
 import ./samples { invoice, payment_of }
 
 const acme = Book { accountant: "ann", client: "acme" }
@@ -10,10 +11,10 @@ fn state_with(documents: [Document]) -> State {
 }
 
 // Works for some turns, and returns each change of status.
-fn Desk.run(edit self, turns: Int) -> List<Text> {
+fn Desk.run(edit self, state: State, turns: Int) -> List<Text> {
   var statuses = List<Text>()
   for _ in 0..turns {
-    for notice in @work() {
+    for notice in @work(state) {
       if notice is :progress(name, :status(status)) {
         statuses.push("{name.payment_id} {status.name}")
       }
@@ -28,8 +29,7 @@ fn hard_book() -> State {
   state_with(List.filled_by(40, i => invoice("I{i}", 1_000 * i + 1)))
 }
 
-fn desk_with_hard_then_easy(limits: Limits) -> Desk {
-  state = hard_book()
+fn desk_with_hard_then_easy(state: State, limits: Limits) -> Desk {
   var desk = Desk("ann", Limits { ..limits, steps_per_turn: 100, steps_per_search: 10_000 })
   desk.open(state, "acme", payment_of(400_500, id: "hard"), 20)
   desk.open(state, "acme", payment_of(1_002, id: "easy"), 20)
@@ -37,20 +37,22 @@ fn desk_with_hard_then_easy(limits: Limits) -> Desk {
 }
 
 test "a hard search doesn't hold up an easy one, and gives up in the end" {
-  var desk = desk_with_hard_then_easy(Limits {})
-  expect desk.run(80) == ["easy unique"]
-  expect desk.run(200) == ["hard gave_up"]
+  state = hard_book()
+  var desk = desk_with_hard_then_easy(state, Limits {})
+  expect desk.run(state, 80) == ["easy unique"]
+  expect desk.run(state, 200) == ["hard gave_up"]
   expect not desk.has_work()
 }
 
 test "a search that has no room gives its obvious match at once, and goes on later" {
-  var desk = desk_with_hard_then_easy(Limits { candidates: 40 })
+  state = hard_book()
+  var desk = desk_with_hard_then_easy(state, Limits { candidates: 40 })
   desk.open(State(), "acme", payment_of(117_004, "I39 I38 I37 I3", id: "long"), 1_000)
-  expect desk.run(2) == ["easy unique"]
-  expect desk.work().first() is some(:progress(_, :suggested(first)))
+  expect desk.run(state, 2) == ["easy unique"]
+  expect desk.work(state).first() is some(:progress(_, :suggested(first)))
     and first.combination.ids() == ["I3", "I37", "I38", "I39"]
   expect desk.sum_over_searches(search => search.candidates_held()) == 40
-  expect desk.run(1_000) == ["long gave_up", "hard gave_up"]
+  expect desk.run(state, 1_000) == ["long gave_up", "hard gave_up"]
 }
 
 test "a search with few candidates doesn't wait for room, however many turns it needs" {
@@ -60,8 +62,8 @@ test "a search with few candidates doesn't wait for room, however many turns it 
   state.add(desk.book("acme"), few)
   desk.open(state, "acme", payment_of(400_500, id: "hard"), 20)
   desk.open(state, "acme", Payment { ..payment_of(9_500, id: "few"), customer: "Few" }, 20)
-  expect desk.run(10).is_empty()
-  expect desk.run(500) == ["few no_match"]
+  expect desk.run(state, 10).is_empty()
+  expect desk.run(state, 500) == ["few no_match"]
 }
 
 // Ten invoices of one customer, and a payment that takes a few hundred steps to rule out.
@@ -75,9 +77,9 @@ test "a search that needs room doesn't wait for a hard one to end" {
   var state = hard_book(), desk = Desk("ann", Limits { steps_per_turn: 100, candidates: 40 })
   medium = add_medium(edit state, desk)
   desk.open(state, "acme", payment_of(400_500, id: "hard"), 20)
-  expect desk.run(1_000).is_empty()
+  expect desk.run(state, 1_000).is_empty()
   desk.open(state, "acme", medium, 20)
-  expect desk.run(50) == ["medium no_match"]
+  expect desk.run(state, 50) == ["medium no_match"]
 }
 
 test "however little room there is, an easier search ends first, and the hard ones end too" (
@@ -92,12 +94,12 @@ test "however little room there is, an easier search ends first, and the hard on
   payments.insert(rng.below(hard.size + 1), medium)
   for payment in payments {
     desk.open(state, "acme", payment, 20)
-    ended.append(desk.run(rng.below(30)))
+    ended.append(desk.run(state, rng.below(30)))
   }
 
   // That's enough turns for each to do its work twice. The last to begin may overfill the desk.
   for _ in 0..600 * payments.size {
-    ended.append(desk.run(1))
+    ended.append(desk.run(state, 1))
     expect desk.sum_over_searches(search => search.candidates_held()) < limits.candidates + 50
   }
 
@@ -113,7 +115,7 @@ fn desk_behind_hard_ones(state: State, last: Payment, candidates: Size) -> Desk 
   }
 
   desk.open(state, "acme", last, 20)
-  _ = desk.run(100)
+  _ = desk.run(state, 100)
   desk
 }
 
@@ -124,16 +126,17 @@ test "an easy search, old or new, ends before the hard ones that a change has se
   state.add(desk.book("acme"), [invoice("N", 7)])
   _ = desk.catch_up(state)
   desk.open(state, "acme", payment_of(1_002, id: "new"), 20)
-  expect desk.run(4) == ["new unique", "old unique"]
+  expect desk.run(state, 4) == ["new unique", "old unique"]
 }
 
 test "a hard search gets the next turn when the invoice that it quotes arrives" {
   var state = hard_book()
   var desk = desk_behind_hard_ones(state, payment_of(400_500, "N-77"), candidates: 10_000)
-  _ = desk.run(each(0..21))
+  _ = desk.run(state, each(0..21))
   state.add(desk.book("acme"), [invoice("N-77", 400_500)])
   _ = desk.catch_up(state)
-  expect desk.work() is [:progress(_, :suggested(first))] and first.combination.ids() == ["N-77"]
+  expect desk.work(state) is [:progress(_, :suggested(first))]
+    and first.combination.ids() == ["N-77"]
 }
 
 test "a search with few candidates begins again before one that has many to gather" {
@@ -141,10 +144,10 @@ test "a search with few candidates begins again before one that has many to gath
   state.add(desk.book("acme"), List.filled_by(4, i => invoice("F{i}", 2 + i, customer: "Few")))
   desk.open(state, "acme", payment_of(9_000_000, id: "many"), 20)
   desk.open(state, "acme", Payment { ..payment_of(7, id: "few"), customer: "Few" }, 20)
-  expect desk.run(20) == ["many no_match", "few ambiguous"]
+  expect desk.run(state, 20) == ["many no_match", "few ambiguous"]
   state.add(desk.book("acme"), [invoice("N", 50, customer: "Few")])
   _ = desk.catch_up(state)
-  expect desk.run(20) == ["few ambiguous", "many no_match"]
+  expect desk.run(state, 20) == ["few ambiguous", "many no_match"]
 }
 
 test "however often changes send searches back, each one keeps getting turns" (seed: u32) {
@@ -153,7 +156,7 @@ test "however often changes send searches back, each one keeps getting turns" (s
   medium = add_medium(edit state, desk)
   hard = List.filled_by(1 + rng.below(8), i => payment_of(400_500 + i, id: "hard {i}"))
   for payment in hard { desk.open(state, "acme", payment, 20) }
-  _ = desk.run(rng.below(30))
+  _ = desk.run(state, rng.below(30))
   desk.open(state, "acme", medium, 20)
 
   // Each hard one now has an obvious match, and every change sends them all back.
@@ -163,7 +166,7 @@ test "however often changes send searches back, each one keeps getting turns" (s
   for _ in 0..200 {
     change_at_random(edit state, edit rng, "N")
     var notices = desk.catch_up(state)
-    for _ in 0..turns_per_change { notices.append(desk.work()) }
+    for _ in 0..turns_per_change { notices.append(desk.work(state)) }
     for notice in notices {
       if notice is :progress(name, :suggested(_) | :status(:no_match)) {
         answered.add(name.payment_id)
@@ -177,11 +180,12 @@ test "however often changes send searches back, each one keeps getting turns" (s
 }
 
 test "closing a search makes room for another" {
-  var desk = desk_with_hard_then_easy(Limits { searches: 2 })
+  state = hard_book()
+  var desk = desk_with_hard_then_easy(state, Limits { searches: 2 })
   expect desk.open(State(), "other", payment_of(5), 20) fails Refusal { code: :over_quota, .. }
   desk.close(SearchName { client: "acme", payment_id: "hard" })
   desk.open(State(), "other", payment_of(5), 20)
-  expect desk.run(300).sorted() == ["P no_match", "easy unique"]
+  expect desk.run(state, 300).sorted() == ["P no_match", "easy unique"]
 }
 
 test "a search that's opened while the desk is behind catches up with the rest" {
@@ -192,7 +196,7 @@ test "a search that's opened while the desk is behind catches up with the rest" 
   expect desk.is_behind(state)
   _ = desk.catch_up(state)
   expect not desk.is_behind(state)
-  expect desk.run(20).sorted() == ["first unique", "second unique"]
+  expect desk.run(state, 20).sorted() == ["first unique", "second unique"]
 }
 
 // Each of these changes what a reference says about another.
@@ -237,6 +241,53 @@ test "however many changes a desk has missed, its references then mean what a ne
         and search.clues == Clues(payment, state.quotable(acme, payment.reference))
     }
   }
+}
+
+test "a desk that's behind gives turns, but none to a search whose payment is settled" {
+  var state = state_with([invoice("A", 5), invoice("B", 7), invoice("C", 7)]), desk = Desk("ann")
+  desk.open(state, "acme", payment_of(5), 20)
+  state.add(acme, [invoice("D", 9)])
+  expect desk.run(state, 20) == ["P unique"]
+
+  desk.open(state, "acme", payment_of(7, id: "Q"), 20)
+  state.settle(acme, payment_of(7, id: "Q"), 1, ["C"], 0)
+  expect desk.work(state).is_empty() and desk.news(state) == ["Q settled 1"]
+}
+
+test "a desk that's behind offers no later invoice once the parts of a split are there" {
+  var state = state_with([invoice("7001-1050", 5, on: 101)])
+  var desk = Desk("ann", Limits { candidates: each(0, 9) })
+  desk.open(state, "acme", payment_of(5, "7001-1043"), 20)
+  state.add(acme, [invoice("7001-1043-A", 5)])
+  expect desk.work(state).is_empty()
+  _ = desk.catch_up(state)
+  expect desk.work(state).first() is some(:progress(_, :suggested(it)))
+    and it.number == 1
+    and it.combination.ids() == ["7001-1043-A"]
+}
+
+test "however seldom a desk catches up, it suggests only open documents, and loses no match" (
+  seed: u32,
+) {
+  var rng = random.new(seed), state = State(), desk = Desk("ann"), shown = Map<Int, List<Id>>()
+  desk.open(state, "acme", payment_of(10), 20)
+  for step in 0..300 {
+    if step < 200 and rng.below(3) == 0 {
+      change_at_random(edit state, edit rng, overlapping_ids[rng.below(6)])
+    }
+
+    open = state.open_documents(acme)
+    for notice in if step % 10 == 0 { desk.catch_up(state) } else { desk.work(state) } {
+      if notice is :progress(_, :withdrawn(number, _)) { _ = shown.swap_remove(number) }
+      if notice is :progress(_, :suggested(it)) {
+        expect it.combination.ids().all(id => open.has(invoice(id, 5)))
+        shown[it.number] = it.combination.ids()
+      }
+    }
+  }
+
+  matches = model.all_matches(state.open_documents(acme), payment_of(10))
+  expect shown.values().sorted() == matches.map(it => model.ids_of(it)).sorted()
 }
 
 // ## Undoing

@@ -90,7 +90,11 @@ proof fn owed_is_available(
   state: State,
   book: Book,
 ) {
-  require state.is_valid(), every it in documents { state.is_open(book, it) }
+  require state.is_valid()
+  require every it in documents {
+    state.is_open(book, it) or every line in combination.documents { line.id != it.id }
+  }
+
   require is_owed(combination, clues, documents)
   claim is_available(combination, state, book)
 }

@@ -53,7 +53,7 @@ fn suggestions(documents: [Document], settled: [Int], payment: Payment) -> List<
 
   desk.open(state, "acme", payment, 1_000)
   while desk.has_work() {
-    for notice in desk.work() {
+    for notice in desk.work(state) {
       :progress(_, :suggested(it)) = notice else continue
       places = it.combination.ids().filter_map(id => documents.find_where(other => other.id == id))
       found.push((it.doubt, places.map(at => Int(at)).sorted()))
@@ -119,7 +119,7 @@ test "as documents are added and removed, a search ends with the matches that a 
     document = documents[rng.below(documents.size)]
     if rng.below(3) == 0 { state.remove(book, [document.id]) } else { state.add(book, [document]) }
     var notices = desk.catch_up(state)
-    for _ in 0..rng.below(40) { notices.append(desk.work()) }
+    for _ in 0..rng.below(40) { notices.append(desk.work(state)) }
     for notice in notices {
       if notice is :progress(_, :suggested(it)) { shown[it.number] = it.combination.ids() }
       if notice is :progress(_, :withdrawn(number, _)) { _ = shown.swap_remove(number) }

@@ -159,6 +159,12 @@ pub spec fn Event.uses_only(self, clues: Clues, documents: [Document]) -> Bool {
   if self is :suggested(it) { is_owed(it.combination, clues, documents) }
 }
 
+pub spec fn Event.avoids(self, ids: Set<Id>) -> Bool {
+  if self is :suggested(it) {
+    every line in it.combination.documents { not ids.has(line.id) }
+  }
+}
+
 pub spec fn Event.is_within(self, max_doubt: DoubtLimit?) -> Bool {
   if self is :suggested(it) and max_doubt is some(limit) { it.doubt <= limit }
 }
@@ -174,7 +180,14 @@ pub spec fn Search.is_true(self, event: Event) -> Bool {
 }
 
 // Works until it finds a match or has taken about `steps`. `documents` are the client's open ones.
-pub fn Search.advance(edit self, documents: [Document], steps: Int) -> List<Event> {
+// If the match uses a `barred` one, the search is put aside instead.
+pub fn Search.advance(
+  edit self,
+  documents: [Document],
+  steps: Int,
+  barred: Set<Id> = Set(),
+) -> List<Event> {
+  claim every event in result { event.avoids(barred) }
   claim every event in result { @is_true(event) and event is not :status(:searching) }
 
   // **No suggestion is over the limit on doubt.**
@@ -194,14 +207,25 @@ pub fn Search.advance(edit self, documents: [Document], steps: Int) -> List<Even
   is_exhausted = finder.is_exhausted()
   @candidate_count = finder.candidate_count
   @steps_taken += steps - steps_left
-  if next is some(found) { return @suggest(found) }
+  if next is some(found) {
+    if not found.combination.uses_any(barred) { return @suggest(found) }
+    @put_aside()
+    return []
+  }
+
   if is_exhausted { return @stop(:finished) }
   if @steps_taken - @steps_lost >= @max_steps { return @stop(:gave_up) }
   []
 }
 
 // Finds the matches that take no more than `steps`, and then puts the search aside.
-pub fn Search.take_first_look(edit self, documents: [Document], steps: Int) -> List<Event> {
+pub fn Search.take_first_look(
+  edit self,
+  documents: [Document],
+  steps: Int,
+  barred: Set<Id>,
+) -> List<Event> {
+  claim every event in result { event.avoids(barred) }
   claim every event in result { @is_true(event) and event.is_within(old @max_doubt) }
   claim if (old self).is_right_about(documents) {
     @is_right_about(documents) and every event in result { event.uses_only(@clues, documents) }
@@ -211,7 +235,8 @@ pub fn Search.take_first_look(edit self, documents: [Document], steps: Int) -> L
   while @status() is :searching and @steps_taken < steps {
     invariant every event in events { @is_true(event) and event is not :status(:searching) }
 
-    events.append(@advance(documents, steps - @steps_taken))
+    events.append(@advance(documents, steps - @steps_taken, barred))
+    if not @is_running() { break }
   }
 
   @put_aside()

@@ -16,7 +16,7 @@ const max_hello_size = 1 << 10
 const max_line_size = 1 << 20
 const max_unread_requests = 4 << 20  // in bytes, for a client that sends many before it reads
 
-// Long enough that a stream of small changes doesn't keep a desk behind, and without turns.
+// Long enough that a stream of small changes doesn't keep a desk behind.
 const max_time_without_pause = 250ms
 
 const documents_per_batch = 500  // of a history, which takes about a millisecond
@@ -40,9 +40,9 @@ pub fn handle_connection(edit connection: listener.Connection, tokens: config.To
   claim before State.confirmation(_, book, _, _) { is_signed_in(book.accountant) }
   claim before State.undoing(_, accountant, _) { is_signed_in(accountant) }
 
-  // **The searches get a turn only once they've caught up with the books.**
-  claim before Desk.work(desk) {
-    last saved_state.Database<State>.state returned state and not desk.is_behind(state)
+  // **Each turn is held to the latest books.**
+  claim before Desk.work(_, given) {
+    last saved_state.Database<State>.state returned state and identical(state.value, given)
   }
 
   connection.mark_idle()
@@ -55,11 +55,7 @@ pub fn handle_connection(edit connection: listener.Connection, tokens: config.To
   connection.idle_timeout = forever  // She may think for hours. TCP keepalive drops a dead peer.
   var desk = Desk(accountant)
   loop {
-    var notices = catch_up(edit desk, database.state())
-
-    // Nothing waits between the test and the turn, so a search never suggests what's known to have
-    // gone.
-    if not desk.is_behind(database.state()) { notices.append(desk.work()) }
+    notices = catch_up_and_work(edit desk)
     send(edit connection, notices.map(notice => protocol.message_for(notice)))
 
     line = next_line(edit connection, desk) else continue
@@ -69,6 +65,24 @@ pub fn handle_connection(edit connection: listener.Connection, tokens: config.To
 }
 
 spec fn is_signed_in(accountant: Text) -> Bool { last sign_in returned name and name == accountant }
+
+// The searches get a turn, and more for as long as catching up took, so that changes can't take all
+// of the connection's time.
+fn catch_up_and_work(edit desk: Desk) -> List<Notice> {
+  claim before Desk.work(_, _) { Desk.catch_up returned _ }
+
+  start = Clock.monotonic()
+  var notices = catch_up(edit desk, database.state())
+  now = Clock.monotonic()
+  deadline = now + min(now - start, max_time_without_pause)
+
+  // Nothing waits from here on, so a search never suggests what's known to have gone.
+  state = database.state()
+  loop {
+    notices.append(desk.work(state))
+    if Clock.monotonic() >= deadline or not desk.has_work() { return notices }
+  }
+}
 
 // If this takes long, other connections run meanwhile, so the desk may be behind again afterward.
 fn catch_up(edit desk: Desk, state: State) -> List<Notice> {
