@@ -40,6 +40,11 @@ data EntryIndexes { open_in: store.Index<(Text, Id)>, spelling: store.Index<Spel
 
 EntryIndexes is store.Indexes<RowKey, Entry> {
   fn add_keys(edit self, key: RowKey, entry: Entry) {
+    claim every it: (Text, Id) {
+      @open_in.has(it)
+        == ((old @open_in).has(it) or (entry.settled_by is none and it == (key.0, key.1)))
+    }
+
     if entry.settled_by is none { @open_in.add((key.0, key.1)) }
     for it in lookup_keys(key.2) { @spelling.add((key.0, key.1, it.spelling, it.short_form)) }
   }
@@ -371,7 +376,7 @@ pub fn State.quotable(self, book: Book, reference: Str) -> List<Issued> {
     }
   }
 
-  spellings.keys().flat_map(spelling => @spelled(book, spelling))
+  spellings.keys().flat_map(spelling => @spelled(book, spelling)).map(id => @issued(book, id))
 }
 
 spec fn State.has_issued(self, book: Book, issued: Issued) -> Bool {
@@ -379,23 +384,24 @@ spec fn State.has_issued(self, book: Book, issued: Issued) -> Bool {
     and issued.is_settled == (entry.settled_by is not none)
 }
 
-fn State.spelled(self, book: Book, spelling: Text) -> List<Issued> {
-  claim if @is_valid() {
-    every it in result { @has_issued(book, it) }
-  }
+fn State.issued(self, book: Book, id: Id) -> Issued {
+  claim @has_issued(book, result)
 
+  entry = @entries.get(book.key(id)) else panic("the index lists only the book's own ids")
+  Issued { id, is_settled: entry.settled_by is not none }
+}
+
+fn State.spelled(self, book: Book, spelling: Text) -> List<Id> {
   var key: SpellingKey = (book.accountant, book.client, spelling, "")
-  var found = @entries.all_with_key(it => it.spelling, key).values()
+  var ids = @entries.all_with_key(it => it.spelling, key).keys().map(it => it.2)
 
   // Every customer may have an id like GLOBEX-2026-12, so skip the others that share a short form.
   loop {
     var rows = @entries.all_by(it => it.spelling).under((key.0, key.1, key.2)).after(key)
-    row = rows.next() else break
-    found.push(row.value())
+    row = rows.next() else return ids
+    ids.push(row.key().2)
     key = row.walk_key()
   }
-
-  found.map(entry => Issued { id: entry.document.id, is_settled: entry.settled_by is not none })
 }
 
 fn State.has_id_starting(self, book: Book, spelling: Str) -> Bool {
