@@ -159,8 +159,8 @@ All searches share one core. On a connection, the one that has done the least go
 A connection catches up with the changes so far, and then its searches get their turns, even if the books have changed again. These waits remain:
 - Catching up usually takes milliseconds, for each connection that has searches for that client. With 10,000 open documents and 1,000 searches, confirming them all takes about 6 s.
 - A reference is read again if it spells an id that was added, removed or freed, or if over 100 were at once. With 500 long remittance advices, that takes up to a second.
-- It takes seconds if a connection has 1,000 searches and thousands of later-dated documents arrive at once, or half a minute with the longest references. So it does if thousands are open, and a change gives every reference a new meaning. Other connections carry on meanwhile.
-- If such slow changes keep coming, a new search waits for about four of those before its first turn.
+- Catching up takes seconds if a connection has 1,000 searches and thousands of later-dated documents arrive at once, or half a minute with the longest references. It can take twice that if they're already there, and a change gives every reference a new meaning. Other connections carry on meanwhile.
+- If such slow changes keep coming, a new search waits for the connection to catch up about four times before its first turn.
 - Each new plausible document sends a search back to the start, and with no payer given that's any customer's. It keeps its suggestions and still gets turns, but it's `searching` until it gets to the end between two such changes.
 
 ## What's proved, and what isn't
@@ -171,7 +171,7 @@ Proved:
 - An `add` that succeeds leaves all its documents in the book.
 - No request removes or alters a confirmation, except that it may be undone once. A settled document changes only by being freed, when its payment's confirmation is undone. The standing confirmations have exactly the settled documents, and no document or payment is in two.
 - An undo that succeeds frees the payment and documents of the confirmation that it names, with that reason, and touches no other. If that one is already undone, it succeeds and changes nothing. It's `not_found` just when that one was never made.
-- A search says `unique` only if it has finished with exactly one suggestion standing, and not by reaching a limit. A finished search has every plausible combination of the open documents, also after they change, so there's no other match.
+- A search says `unique` only if it has finished with exactly one suggestion standing, and not by reaching a limit. A finished search has every plausible combination of the documents that were open when its connection last caught up, so there's no other match among them.
 - A search makes no suggestion that's over its `max_doubt`. Each time it begins, it finds matches in order of doubt. If it finds one over the limit that it isn't already showing, it stops as `too_doubtful`. A search with no limit never does.
 - A connection *catches up* with the books before it opens a search or works on one. Then no suggestion that stands has a document that was settled or removed by the time that began. No suggestion is made with a document that's settled or removed in the latest books, however far behind the connection is.
 - Catching up keeps exactly the suggestions whose documents are all still open and plausible. It reports each of the others as withdrawn, for the right reason, and each new status, or else that the search has ended.
@@ -185,7 +185,7 @@ Where those proofs stop:
 - Each step is proved alone: opening a search, working on it, closing it, catching up and anyone's change. That the connection joins those steps up, hands them a request's fields as they were sent, wakes when a book changes, and sends all that they report is only tested.
 - `unique` and "every plausible combination" are proved of the suggestions that a search holds. That it reports each new one, and the withdrawal of one whose place is needed, is only tested.
 - The claims on whose books are used name each function that reads or changes them today. A new one has to be added to them.
-- Whether a document that's dated after the payment is plausible depends on how the reference is read, which is only tested.
+- Whether a document that's dated after the payment is plausible depends on how the reference is read and what an id's short forms are, which is only tested.
 
 Only tested:
 - That each combination's doubt is the one in the table, that no fee is over `max_fee`, and that a search ends. The finder is compared with brute force on small books, and with a count of the matches on larger ones, up to the largest amounts.
@@ -209,7 +209,7 @@ Only tested:
 
 In src/, from the outside in:
 - **main** starts the server, **talk** runs each connection, and **protocol** has the messages.
-- **desk** gives a connection's searches their turns, and tells them how the saved books in **state** have changed. It reads the accountant's undoings in order, to report those that concern it. **desk_rules** says what that guarantees.
+- **desk** gives a connection's searches their turns, and tells them how the saved books in **state** have changed, and which of their references need reading again. It reads the accountant's undoings in order, to report those that concern it. **desk_rules** says what that guarantees.
 - **search** keeps one payment's suggestions and status.
 - **finder** produces a payment's matches in order, from **subsets** and **runs**. **clues** and **reference** supply the doubts, from the ids that **state** looks up for each reference.
 - **combination** and **documents** have the types that they all share.
