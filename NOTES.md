@@ -4,35 +4,32 @@
 None.
 
 ## What must always hold
+These are in the accountant's words. A confirmation *stands* until it's undone, and *settled* means by one that stands.
+
 1. Every suggestion adds up to my payment to the cent, with any fee shown separately.
-2. No invoice, credit note or payment is in two standing confirmations, even when confirmations race. A confirmation *stands* until it's undone, and *settled* means by one that stands.
+2. A document is always used whole. No invoice, credit note or payment is in two standing confirmations, even when confirmations race.
 3. A match is called unique only after its search has finished and found no other, even over its `max_doubt`.
 4. Once I confirm a combination, every suggestion that used its invoices is withdrawn, and they're never suggested while that confirmation stands.
-5. The obvious combinations come first, and a hard search doesn't hold up my others.
-6. A confirmation or an undo that the server accepted is never lost, and one that it refused changes nothing.
+5. A hard search doesn't hold up my others, and a statement's worth of confirmations takes seconds. However often the books change, my searches keep getting turns, and a steady trickle of changes never keeps an easy one from its answer.
+6. A confirmation or an undo that the server accepted is never lost, and one that it refused changes nothing. Every accepted confirmation stays in the history as it was made, and its number is never used again. The standing ones account for exactly the settled documents.
 7. No other accountant can see or settle my clients' invoices, or list or undo my confirmations.
-8. When a reference is just the ids or short forms of some of a customer's open documents, each fitting only one, and they add up to the payment exactly, that match is suggested first, within the limit that README.md gives.
+8. The obvious combinations come first. When a reference is just the ids or short forms of some of a customer's open documents, each fitting only one, and they add up to the payment exactly, that match is the very first, within the limit that README.md gives.
 9. A document that's dated after the payment is never suggested just because its id shares a part with one of my client's ids or short forms that was quoted. If the client never added the quoted id, or has removed it, this holds only where its form gives it away, as README.md says.
 10. Unless my client's ids and short forms take all three of its numbers, a date in a reference gives the same matches and doubts as a word that fits no document.
-11. I'm told that a payment is settled only if the settlement has my payment's amount and date. Otherwise I'm told of the conflict, and that search suggests nothing more.
-12. A document is always used whole, by one payment.
-13. Only `undo` can change a settlement. It frees exactly the payment and documents of the confirmation that it names, and never touches another, even when it's repeated or races with other requests.
-14. Every accepted confirmation stays in the history, as it was made, for good, and its number is never used again. The standing ones account for exactly the settled documents, each once.
-15. A connection that was told of a settlement is told of its undoing, once, and before any later `suggestion` or `settled` with that payment or any of those documents. No other connection is.
-16. A search that's open when its payment is confirmed always ends, however soon the undo follows.
-17. A history shows one moment, and holds up no other connection. Confirming and searching get no slower as it grows.
-18. No suggestion is sent with a doubt over its search's `max_doubt`.
-19. On the same books, a new search with `max_doubt` sends every suggestion within that limit that it would have sent without it, in the same order.
-20. A statement's worth of confirmations takes seconds, and a steady trickle of changes never keeps an easy search from its answer. However often the books change, a connection's searches keep getting turns.
+11. A search that's open when its payment's id is confirmed always ends, however soon the undo follows, and suggests nothing more. I'm told that a payment is settled only if the settlement has my payment's amount and date. Otherwise I'm told of the conflict.
+12. Only `undo` can change a settlement. It frees exactly the payment and documents of the confirmation that it names, and never touches another, even when it's repeated or races with other requests.
+13. A connection that was told of a settlement is told of its undoing, once, and before any later `suggestion` or `settled` with that payment or any of those documents. No other connection is.
+14. A history shows one moment, and holds up no other connection. Confirming and searching get no slower as it grows.
+15. No suggestion is sent with a doubt over its search's `max_doubt`. Within that limit, a new search sends every suggestion that it would have sent on the same books without it, in the same order.
 
 ## Other rules
 - A confirmation needn't be a suggestion. Any open documents of that client will do if they add up, whatever their customers and dates, and its fee may be over the search's `max_fee`. So a payment whose search gave up can be matched by hand.
 - Whatever a request withdraws, settles or undoes on its own connection is sent before its reply. Other connections hear just afterward, so one may briefly show a suggestion that can no longer be confirmed.
 - If another connection changes a book during a long catching up, the next doubts and statuses may not allow for that change yet. The next catching up does. A suggestion's documents are always open and plausible when it's made.
- confirmations, the second gets `already_settled`. If the first has been undone by then, the second gets `not_found`, since the first ended its search.
+- Of two identical confirmations, the second gets `already_settled`. If the first has been undone by then, the second gets `not_found`, since the first ended its search.
 - A search is ended by the first confirmation of its payment's id after it was opened. It's told nothing of later ones.
 - An undo that's repeated is `ok` even if there'd be no room for it now. A document counts toward the million once for each undone confirmation that has it.
-- While a connection is sent a history, its own searches and requests wait. Its other messages may come between the last `record` and the `ok`.
+- While a connection is sent a history, its later requests wait. Its other messages may come between the last `record` and the `ok`.
 - Adding a document again with the same details does nothing, even if it's settled. With other details it's a `conflict`. Removing one that isn't there does nothing.
 - A client's invoices and credit notes share one set of ids. Ids and customers' names are compared byte for byte, but a reference is read without regard to case, punctuation, leading zeros or the script of its digits.
 - A document's own year doesn't count as one of its numbers, unless its id has no other. The same goes for a number that it shares with a quoted id or short form, such as the 26 of `26-1025/26`.
