@@ -70,18 +70,33 @@ fn sign_in(connection: Str, accountant: Str = "ann") {
   expect send(connection, hello(token_of(accountant))) == ["ok"]
 }
 
-fn request_of(kind: Str) -> json.Writer { json.object().put("type", kind).put("client", "acme") }
-
-data Invoice is json.Json {
-  id: Text,
-  customer: Text = "Globex",
-  date: Text = "2027-01-04",
-  cents: Int,
+// Signs each connection in as Ann, whose client has those documents.
+fn with_book(connections: [Str], documents: [Billed], scene: fn()) {
+  with_server(() => {
+    for connection in connections { sign_in(connection) }
+    expect send(connections[0], add(documents)) == ["ok"]
+    scene()
+  })
 }
 
-fn add(invoices: [(Str, Int)]) -> Text {
-  listed = invoices.map(((id, cents)) => Invoice { id, cents })
-  request_of("add").put("documents", listed).finish()
+fn request_of(kind: Str, client: Str = "acme") -> json.Writer {
+  json.object().put("type", kind).put("client", client)
+}
+
+// A document as it's sent. Unlike a Document, it can have values that the server refuses.
+data Billed is json.Json { id: Text, kind: Text? = none, customer: Text, date: Text, cents: Int }
+
+fn billed(
+  id: Str,
+  cents: Int = 20_000,
+  date: Str = "2026-12-20",
+  customer: Str = "Globex",
+) -> Billed {
+  Billed { id, customer, date, cents }
+}
+
+fn add(documents: [Billed], client: Str = "acme") -> Text {
+  request_of("add", client).put("documents", documents).finish()
 }
 
 fn search(id: Str, cents: Int, reference: Str = "", date: Str = "2027-02-01") -> Text {
@@ -116,7 +131,7 @@ fn history(filters: [(Str, Str)] = []) -> Text {
 
 test "a connection is closed unless it begins with a good token" {
   with_server(() => {
-    first = each(hello(token_of("eve")), hello(""), add([("A", 100)]))
+    first = each(hello(token_of("eve")), hello(""), add([billed("A", 100)]))
     reply = write_bytes("stranger", "{first}\n{hello(token_of("ann"))}\n", 5s)
     expect summary(reply.bytes().utf8_lossy()) == "unauthorized"
     expect reply.is_closed()
@@ -126,8 +141,8 @@ test "a connection is closed unless it begins with a good token" {
 test "two accountants' clients are apart, even if they have the same name" {
   with_server(() => {
     for accountant in ["ann", "bo"] { sign_in(accountant, accountant) }
-    expect send("ann", add([("A", 100)])) == ["ok"]
-    expect send("bo", add([("A", 200)])) == ["ok"]
+    expect send("ann", add([billed("A", 100)])) == ["ok"]
+    expect send("bo", add([billed("A", 200)])) == ["ok"]
   })
 }
 
@@ -136,23 +151,23 @@ test "two accountants' clients are apart, even if they have the same name" {
 test "an invoice outlasts a power failure, and can be sent again but not changed" {
   with_server(() => {
     sign_in("before")
-    expect send("before", add([("A", 100)])) == ["ok"]
+    expect send("before", add([billed("A", 100)])) == ["ok"]
     power_loss()
     start([])
     sign_in("after")
-    expect send("after", add([("A", 101)])) == ["conflict"]
-    expect send("after", add([("A", 100)])) == ["ok"]
+    expect send("after", add([billed("A", 101)])) == ["conflict"]
+    expect send("after", add([billed("A", 100)])) == ["ok"]
   })
 }
 
 test "a batch that's refused or can't be saved adds nothing" {
   with_server(() => {
     sign_in("desk")
-    expect send("desk", add([("A", 100), ("B", 5), ("B", 6)])) == ["conflict"]
+    expect send("desk", add([billed("A", 100), billed("B", 5), billed("B", 6)])) == ["conflict"]
     set_disk_fault(:full)
-    expect send("desk", add([("A", 200)])) == ["unavailable"]
+    expect send("desk", add([billed("A", 200)])) == ["unavailable"]
     set_disk_fault(:ok)
-    expect send("desk", add([("A", 300)])) == ["ok"]
+    expect send("desk", add([billed("A", 300)])) == ["ok"]
   })
 }
 
@@ -163,34 +178,27 @@ test "a bad request is refused, and the connection carries on" {
       "",
       "add",
       `{"type":"shred"}`,
-      add([("A", 0)]),
-      add([("A", -5)]),
-      add([("A", 10_000_000_000_001)]),
-      add([("", 5)]),
-      add([("A", 5)]).replace(":5", ":5.5"),
-      add([("A", 5)]).replace("01-04", "02-30"),
-      add([("A", 5)]).replace(`"id"`, `"knid":"credit_note","id"`),
+      add([billed("A", 0)]),
+      add([billed("A", -5)]),
+      add([billed("A", 10_000_000_000_001)]),
+      add([billed("", 5)]),
+      add([billed("A", 5)]).replace(":5", ":5.5"),
+      add([billed("A", 5, "2027-02-30")]),
+      add([billed("A", 5)]).replace(`"id"`, `"knid":"credit_note","id"`),
     ] {
       expect send("desk", request) == ["bad_request"]
     }
 
-    expect send("desk", add([("A", 10_000_000_000_000)])) == ["ok"]
+    expect send("desk", add([billed("A", 10_000_000_000_000)])) == ["ok"]
   })
 }
 
 // ## Searching
 
-// Signs each connection in as Ann, whose client has invoices A, B and C for 100, 200 and 300.
-fn with_invoices(connections: [Str], scene: fn()) {
-  with_server(() => {
-    for connection in connections { sign_in(connection) }
-    expect send(connections[0], add([("A", 100), ("B", 200), ("C", 300)])) == ["ok"]
-    scene()
-  })
-}
+const a_b_and_c: List<Billed> = [billed("A", 100), billed("B", 200), billed("C", 300)]
 
 test "several searches stream over one connection" {
-  with_invoices(["desk"], () => {
+  with_book(["desk"], a_b_and_c, () => {
     heard = send("desk", [search("P", 300), search("Q", 500), search("R", 7)].join("\n"))
     expect heard.count(it => it == "ok") == 3
     expect heard.filter(it => it.starts_with("P")) == ["P #1 C", "P #2 A+B", "P ambiguous"]
@@ -200,21 +208,21 @@ test "several searches stream over one connection" {
 }
 
 test "a search hears of another connection's new invoice, however long it's been, until it's canceled" {
-  with_invoices(["desk", "feed"], () => {
+  with_book(["desk", "feed"], a_b_and_c, () => {
     expect send("desk", search("P", 7)) == ["ok", "P no_match"]
     expect send("desk", search("P", 7)) == ["conflict"]
     wait(3h)
-    expect send("feed", add([("D", 7)])) == ["ok"]
+    expect send("feed", add([billed("D", 7)])) == ["ok"]
     expect receive("desk") == ["P searching", "P #1 D", "P unique"]
 
     expect send("desk", cancel("P")) == ["ok"]
-    expect send("feed", add([("E", 7)])) == ["ok"]
+    expect send("feed", add([billed("E", 7)])) == ["ok"]
     expect send("desk", cancel("P")) == ["not_found"]
   })
 }
 
 test "a search sees neither another accountant's invoices nor another client's" {
-  with_invoices(["ann"], () => {
+  with_book(["ann"], a_b_and_c, () => {
     sign_in("bo", "bo")
     expect send("bo", search("P", 100)) == ["ok", "P no_match"]
     expect send("ann", search("P", 100).replace("acme", "acm")) == ["ok", "P no_match"]
@@ -224,7 +232,7 @@ test "a search sees neither another accountant's invoices nor another client's" 
 // ## Confirming
 
 test "a confirmation withdraws the suggestions that used its invoices, on every connection" {
-  with_invoices(["desk", "laptop"], () => {
+  with_book(["desk", "laptop"], a_b_and_c, () => {
     _ = send("desk", search("P", 300))
     _ = send("desk", search("Q", 100))
     _ = send("laptop", search("Q", 100))
@@ -241,7 +249,7 @@ test "a confirmation withdraws the suggestions that used its invoices, on every 
 }
 
 test "a confirmation that's refused or can't be saved withdraws nothing" {
-  with_invoices(["desk"], () => {
+  with_book(["desk"], a_b_and_c, () => {
     expect send("desk", confirm("P", ["C"])) == ["not_found"]
     for payment in ["P", "Q"] { _ = send("desk", search(payment, 300)) }
     expect send("desk", confirm("P", ["A", "C"])) == ["does_not_add_up"]
@@ -263,7 +271,7 @@ test "of confirmations that race for an invoice, exactly one wins, and the loser
     ("Q", 500, ["B", "C"]),
     ("R", 600, ["A", "B", "C"]),
   ]
-  with_invoices(["P", "Q", "R"], () => {
+  with_book(["P", "Q", "R"], a_b_and_c, () => {
     for (name, cents, _) in rivals { _ = send(name, search(name, cents)) }
     heard = simulate(only: [], () => {
       tasks.map(rivals, ((name, _, ids)) => send(name, confirm(name, ids)) + receive(name))
@@ -279,7 +287,7 @@ test "of confirmations that race for an invoice, exactly one wins, and the loser
 
 test "of confirmations that race for a payment, one wins, and the other's invoices stay open" {
   rivals: List<(Text, List<Text>)> = [("desk", ["C"]), ("laptop", ["A", "B"])]
-  with_invoices(["desk", "laptop"], () => {
+  with_book(["desk", "laptop"], a_b_and_c, () => {
     for (name, _) in rivals { _ = send(name, search("P", 300)) }
     heard = simulate(only: [], () => {
       tasks.map(rivals, ((name, ids)) => send(name, confirm("P", ids)) + receive(name))
@@ -294,7 +302,7 @@ test "of confirmations that race for a payment, one wins, and the other's invoic
 }
 
 test "whatever fails, a confirmation is saved whole or not at all, and its reply is true" {
-  with_invoices(["desk"], () => {
+  with_book(["desk"], a_b_and_c, () => {
     _ = send("desk", search("P", 300))
     heard = simulate(() => send("desk", confirm("P", ["A", "B"])))
 
@@ -308,7 +316,7 @@ test "whatever fails, a confirmation is saved whole or not at all, and its reply
 }
 
 test "a search that's reopened while a cut-off confirmation is being saved is told when it lands" {
-  with_invoices(["desk", "later"], () => {
+  with_book(["desk", "later"], a_b_and_c, () => {
     _ = send("desk", search("P", 300))
     set_disk_fault(:slow(2s))
     expect write_bytes("desk", confirm("P", ["A", "B"]) + "\n", 100ms).bytes().is_empty()
@@ -321,22 +329,15 @@ test "a search that's reopened while a cut-off confirmation is being saved is to
 
 // ## One id for two payments
 
-// The client has A for 300.00 and B for 500.00, and "desk" is searching for P1, which is 300.00.
-fn with_first_search(scene: fn()) {
-  listed = [
-    Invoice { id: "A", date: "2027-01-01", cents: 30_000 },
-    Invoice { id: "B", date: "2027-01-01", cents: 50_000 },
-  ]
-  with_server(() => {
-    for connection in ["desk", "laptop"] { sign_in(connection) }
-    expect send("desk", request_of("add").put("documents", listed).finish()) == ["ok"]
-    expect send("desk", search("P1", 30_000, date: "2027-01-08")) == ["ok", "P1 #1 A", "P1 unique"]
-    scene()
-  })
+const a_and_b: List<Billed> = [billed("A", 30_000), billed("B", 50_000)]
+
+fn open_first_search() {
+  expect send("desk", search("P1", 30_000, date: "2027-01-08")) == ["ok", "P1 #1 A", "P1 unique"]
 }
 
 test "a search for another amount gets just a conflict, and is closed" {
-  with_first_search(() => {
+  with_book(["desk", "laptop"], a_and_b, () => {
+    open_first_search()
     opening = search("P1", 50_000, date: "2027-01-08")
     expect send("laptop", opening) == ["ok", "P1 #1 B", "P1 unique"]
     expect send("desk", confirm("P1", ["A"])) == ["P1 settled A", "ok"]
@@ -355,7 +356,8 @@ test "a search for another date gets a conflict, but one with another reference 
     (search("P1", 30_000, date: "2027-01-09"), "P1 conflict"),
     (search("P1", 30_000, "thanks", date: "2027-01-08"), "P1 settled A"),
   )
-  with_first_search(() => {
+  with_book(["desk", "laptop"], a_and_b, () => {
+    open_first_search()
     expect send("laptop", opening) == ["ok", "P1 #1 A", "P1 unique"]
     expect send("desk", confirm("P1", ["A"])) == ["P1 settled A", "ok"]
     expect receive("laptop") == [ending]
@@ -364,7 +366,8 @@ test "a search for another date gets a conflict, but one with another reference 
 
 test "of confirmations that race for one id with two amounts, the loser gets a conflict" {
   rivals: List<(Text, Text)> = [("desk", "A"), ("laptop", "B")]
-  with_first_search(() => {
+  with_book(["desk", "laptop"], a_and_b, () => {
+    open_first_search()
     _ = send("laptop", search("P1", 50_000, date: "2027-01-08"))
     heard = simulate(only: [], () => {
       tasks.map(rivals, ((name, id)) => send(name, confirm("P1", [id])) + receive(name))
@@ -379,11 +382,11 @@ test "of confirmations that race for one id with two amounts, the loser gets a c
 // ## Removing documents
 
 test "an open invoice can be removed and corrected, but a settled one can't" {
-  with_invoices(["desk"], () => {
+  with_book(["desk"], a_b_and_c, () => {
     _ = send("desk", search("P", 100))
     removal = remove(["A", "never added"])
     expect send("desk", removal) == ["P #1 withdrawn", "P no_match", "ok"]
-    expect send("desk", add([("A", 60), ("D", 40)]))
+    expect send("desk", add([billed("A", 60), billed("D", 40)]))
       == ["P searching", "ok", "P #2 A+D", "P unique"]
     expect send("desk", confirm("P", ["A"])) == ["does_not_add_up"]
     expect send("desk", confirm("P", ["A", "D"])) == ["P settled A+D", "ok"]
@@ -392,7 +395,7 @@ test "an open invoice can be removed and corrected, but a settled one can't" {
 }
 
 test "when a removal races with a confirmation, only one succeeds" {
-  with_invoices(["desk", "feed"], () => {
+  with_book(["desk", "feed"], a_b_and_c, () => {
     _ = send("desk", search("P", 100))
     (confirmed, removed) = simulate(
       only: [],
@@ -408,21 +411,12 @@ test "when a removal races with a confirmation, only one succeeds" {
 
 // ## Undoing
 
-// Signs in X, Y and Z as Ann, whose client has three invoices and a credit note.
-fn with_globex(scene: fn()) {
-  documents = [
-    `{"id":"INV-1041","customer":"Globex","date":"2026-12-01","cents":30000}`,
-    `{"id":"INV-1042","customer":"Globex","date":"2026-12-15","cents":30000}`,
-    `{"id":"INV-1043","customer":"Globex","date":"2026-12-20","cents":50000}`,
-    `{"id":"CN-7","kind":"credit_note","customer":"Globex","date":"2026-12-21","cents":5000}`,
-  ]
-  with_server(() => {
-    for connection in ["X", "Y", "Z"] { sign_in(connection) }
-    expect send("Z", `{"type":"add","client":"acme","documents":[` + documents.join(",") + "]}")
-      == ["ok"]
-    scene()
-  })
-}
+const globex: List<Billed> = [
+  billed("INV-1041", 30_000, "2026-12-01"),
+  billed("INV-1042", 30_000, "2026-12-15"),
+  billed("INV-1043", 50_000, "2026-12-20"),
+  Billed { ..billed("CN-7", 5_000, "2026-12-21"), kind: "credit_note" },
+]
 
 fn search_p1() -> Text { search("P1", 30_000, date: "2027-01-05") }
 
@@ -460,14 +454,14 @@ fn confirm_the_right_invoices() {
 }
 
 test "a wrong confirmation is undone, and both payments get their own invoices" {
-  with_globex(() => {
+  with_book(["X", "Y", "Z"], globex, () => {
     undo_a_wrong_invoice()
     confirm_the_right_invoices()
   })
 }
 
 test "an undo needs every field, and a reason of up to 200 bytes" {
-  with_globex(() => {
+  with_book(["X", "Y", "Z"], globex, () => {
     confirm_p1_on("X")
     for request in [
       undo("P1", 1).replace(`"client":"acme",`, ""),
@@ -488,7 +482,7 @@ test "an undo needs every field, and a reason of up to 200 bytes" {
 }
 
 test "a search ends however soon its payment's confirmation is undone" {
-  with_globex(() => {
+  with_book(["X", "Y", "Z"], globex, () => {
     for connection in ["X", "Y"] { _ = send(connection, search_p1()) }
     _ = send("Z", search("P1", 50_000, date: "2027-01-05"))
     heard = simulate(only: [], () => send("X", confirm("P1", ["INV-1041"]) + "\n" + undo("P1", 1)))
@@ -504,7 +498,7 @@ test "a search ends however soon its payment's confirmation is undone" {
 fn stall(connection: Str, next: Str) {
   ids = List.filled_by(4_000, i => "{i.zero_pad(64)}")
   opening = search("long", 1).replace("acme", "other")
-  expect send("Z", add(ids.map(id => (id[..], 2))).replace("acme", "other")) == ["ok"]
+  expect send("Z", add(ids.map(id => billed(id, 2)), client: "other")) == ["ok"]
   for it in [connection, "Z"] { expect send(it, opening) == ["ok", "long no_match"] }
   confirming =
     request_of("confirm").put("payment_id", "long").put("documents", ids).put("fee", 7_999)
@@ -513,7 +507,7 @@ fn stall(connection: Str, next: Str) {
 }
 
 test "a connection that has fallen behind hears of an undo before the next settlement" {
-  with_globex(() => {
+  with_book(["X", "Y", "Z"], globex, () => {
     confirm_p1_on("X")
     stall("X", search_p2())
     expect send("Y", undo("P1", 1)) == ["ok"]
@@ -525,7 +519,7 @@ test "a connection that has fallen behind hears of an undo before the next settl
 }
 
 test "a confirmation that's saved just after another and its undo finds its search ended" {
-  with_globex(() => {
+  with_book(["X", "Y", "Z"], globex, () => {
     for connection in ["X", "Y"] { _ = send(connection, search_p1()) }
     set_disk_fault(:slow(2s))
     requests = [
@@ -544,10 +538,10 @@ test "a confirmation that's saved just after another and its undo finds its sear
 }
 
 test "an undo that would leave too many documents open is refused" {
-  with_globex(() => {
+  with_book(["X", "Y", "Z"], globex, () => {
     confirm_p1_on("X")
     ids = List.filled_by(9_997, i => "{i}")
-    expect send("Z", add(ids.map(id => (id[..], 1)))) == ["ok"]
+    expect send("Z", add(ids.map(id => billed(id, 1)))) == ["ok"]
     expect send("X", undo("P1", 1)) == ["over_quota"]
     expect send("X", search_p1()) == ["P1 settled INV-1041", "ok"]
     expect send("X", remove(["0"])) == ["ok"]
@@ -556,9 +550,8 @@ test "an undo that would leave too many documents open is refused" {
 }
 
 test "after an undo, a reference is read as if the document had never been settled" {
-  with_server(() => {
-    sign_in("desk")
-    expect send("desk", add([("42", 7), ("1041", 9), ("1042", 100)])) == ["ok"]
+  invoices = [billed("42", 7), billed("1041", 9), billed("1042", 100)]
+  with_book(["desk"], invoices, () => {
     expect ranking("before", 109, "1041/42") == ["1041+1042 (6)", "before unique"]
     _ = send("desk", search("P", 7)) + send("desk", confirm("P", ["42"]))
     expect ranking("during", 109, "1041/42") == ["1041+1042 (0)", "during unique"]
@@ -568,7 +561,7 @@ test "after an undo, a reference is read as if the document had never been settl
 }
 
 test "whatever fails, an undo is saved whole or not at all, and its reply is true" {
-  with_invoices(["desk"], () => {
+  with_book(["desk"], a_b_and_c, () => {
     _ = send("desk", search("P", 300)) + send("desk", confirm("P", ["A", "B"]))
     heard = simulate(() => send("desk", undo("P", 1)))
 
@@ -586,7 +579,7 @@ test "whatever fails, an undo is saved whole or not at all, and its reply is tru
 }
 
 test "a repeated undo isn't ok until the first is saved" {
-  with_globex(() => {
+  with_book(["X", "Y", "Z"], globex, () => {
     confirm_p1_on("X")
     set_disk_fault(:slow(2s))
     for connection in ["Y", "X"] {
@@ -613,7 +606,7 @@ fn confirm_p3() -> Text {
 
 // P3's first confirmation stands, as do P1's second and P2's first.
 fn with_record(scene: fn()) {
-  with_globex(() => {
+  with_book(["X", "Y", "Z"], globex, () => {
     undo_a_wrong_invoice()
     confirm_the_right_invoices()
     _ = send("X", search_p3(44_000, "2026-12-30"))
@@ -649,11 +642,11 @@ test "the history lists each confirmation, standing or undone, that fits all its
 }
 
 test "the history keeps a document as it was confirmed, and outlasts a crash" {
-  corrected = [Invoice { id: "INV-1043", date: "2026-12-20", cents: 45_000 }]
+  corrected = [billed("INV-1043", 45_000, "2026-12-20")]
   with_record(() => {
     expect send("X", undo("P3", 1)) == ["P3 undone: bounced", "ok"]
     expect send("X", remove(["INV-1043"])) == ["ok"]
-    expect send("X", request_of("add").put("documents", corrected).finish()) == ["ok"]
+    expect send("X", add(corrected)) == ["ok"]
     expect send("X", search_p3(40_000, "2027-01-07")) == ["ok", "P3 #1 CN-7+INV-1043", "P3 unique"]
     expect send("X", confirm("P3", ["INV-1043", "CN-7"])) == ["P3/2 settled CN-7+INV-1043", "ok"]
     first_four: List<Text> = [
@@ -679,7 +672,10 @@ test "a long history shows one moment, and others carry on while it waits to be 
   with_server(() => {
     for connection in ["reader", "desk"] { sign_in(connection) }
     ids = List.filled_by(2_000, i => "{i.zero_pad(64)}")
-    expect send("desk", add(ids.map(id => (id[..], 1)) + [("A", 5_000), ("B", 6_000)])) == ["ok"]
+    expect send(
+      "desk",
+      add(ids.map(id => billed(id, 1)) + [billed("A", 5_000), billed("B", 6_000)]),
+    ) == ["ok"]
     for number in 1..=4 {
       requests = [search("P", 2_000), confirm("P", ids), undo("P", number)]
       expect send("desk", requests.join("\n")).count(it => it == "ok") == 3
@@ -767,11 +763,13 @@ fn ids_in(message: json.Node) -> List<Text> {
 // The books, going by the requests that were accepted.
 data Ledger { open: List<Document> = [], settled: Map<Text, List<Text>> = Map() }
 
+fn as_billed(document: Document) -> Billed { billed(document.id, document.cents) }
+
 type Change = add(Document) | remove(Text) | confirm(Text, List<Text>)
 
 fn Change.request(self) -> Text {
   match self {
-    :add(document) => add([(document.id, document.cents)])
+    :add(document) => add([as_billed(document)])
     :remove(id) => remove([id])
     :confirm(payment, ids) => confirm(payment, ids)
   }
@@ -831,7 +829,7 @@ test "as connections confirm, add and remove at once, each shows just the open m
     var rng = random.new(seed), screens = connections.map(_ => Screen {})
     var ledger = Ledger { open: List.filled_by(6, i => invoice("I{i}", 1 + rng.below(3))) }
     for connection in connections { sign_in(connection) }
-    expect send("desk", add(ledger.open.map(it => (it.id[..], Int(it.cents))))) == ["ok"]
+    expect send("desk", add(ledger.open.map(it => as_billed(it)))) == ["ok"]
 
     for round in 0..5 {
       // Each change is right behind a search, which is then still running when the change comes.
@@ -927,7 +925,7 @@ test "as connections confirm and undo at once, the history and each connection k
     var rng = random.new(seed), screens = connections.map(_ => Screen {})
     documents = List.filled_by(4, i => invoice("I{i}", 1 + rng.below(3)))
     for connection in connections + ["auditor"] { sign_in(connection) }
-    expect send("desk", add(documents.map(it => (it.id[..], Int(it.cents))))) == ["ok"]
+    expect send("desk", add(documents.map(it => as_billed(it)))) == ["ok"]
 
     var record = List<Listed>(), undone = Set<Text>(), confirmed = List<(Text, List<Text>)>()
     for _ in 0..5 {
@@ -970,23 +968,13 @@ test "as connections confirm and undo at once, the history and each connection k
 
 // ## Quoting ids
 
-// Signs in as Ann, whose client has invoices for 100.00 to 500.00. Their ids are `style` with 41 to
-// 45 in place of the #.
-fn with_numbering(style: Str, scene: fn()) {
-  listed = List.filled_by(5, i => {
-    Invoice { id: style.replace("#", "{41 + i}"), date: "2026-12-01", cents: 10_000 * (i + 1) }
-  })
-
-  with_server(() => {
-    sign_in("desk")
-    expect send("desk", request_of("add").put("documents", listed).finish()) == ["ok"]
-    scene()
-  })
+// Invoices for 100.00 to 500.00. Their ids are `style` with 41 to 45 in place of the #.
+fn numbered_as(style: Str) -> List<Billed> {
+  List.filled_by(5, i => billed(style.replace("#", "{41 + i}"), 10_000 * (i + 1), "2026-12-01"))
 }
 
 fn add_later_invoice(id: Str) {
-  listed = [Invoice { id, date: "2027-01-20", cents: 30_000 }]
-  expect send("desk", request_of("add").put("documents", listed).finish()) == ["ok"]
+  expect send("desk", add([billed(id, 30_000, "2027-01-20")])) == ["ok"]
 }
 
 // Opens a search, and returns its suggestions with their doubts, and then its status.
@@ -1016,7 +1004,7 @@ fn ranking(
 test "the invoice that's quoted comes first, however the client numbers them" {
   style = each("26-10#", "2026-12-10#", "INV/26-27/10#", "10#/26", "70012-0#", "INV-10#")
   ids = List.filled_by(3, i => style.replace("#", "{41 + i}"))
-  with_numbering(style, () => {
+  with_book(["desk"], numbered_as(style), () => {
     expect ranking("P", 30_000, ids[2]) == ["{ids[2]} (0)", "{ids[0]}+{ids[1]} (7)", "P ambiguous"]
   })
 }
@@ -1027,7 +1015,7 @@ test "several quoted invoices come first, with a fee or as a shortened list" {
     (58_500, "26-1042 26-1044", 2_500, [4, 11, 16]),
     (60_000, "26-1042/44", 0, [0, 4, 9]),
   )
-  with_numbering("26-10#", () => {
+  with_book(["desk"], numbered_as("26-10#"), () => {
     expect ranking("P", cents, reference, max_fee) == [
       "26-1042+26-1044 ({doubts[0]})",
       "26-1041+26-1042+26-1043 ({doubts[1]})",
@@ -1038,13 +1026,13 @@ test "several quoted invoices come first, with a fee or as a shortened list" {
 }
 
 test "an invoice's number alone is recognized" {
-  with_numbering("26-10#", () => {
+  with_book(["desk"], numbered_as("26-10#"), () => {
     expect ranking("P", 30_000, "1043") == ["26-1043 (0)", "26-1041+26-1042 (6)", "P ambiguous"]
   })
 }
 
 test "an invoice that's dated after the payment is suggested only if it's the one that's quoted" {
-  with_numbering("26-10#", () => {
+  with_book(["desk"], numbered_as("26-10#"), () => {
     add_later_invoice("26-1046")
     expect ranking("P", 30_000, "26-1043") == ["26-1043 (0)", "26-1041+26-1042 (7)", "P ambiguous"]
     expect ranking("Q", 30_000, "26-1046")
@@ -1053,17 +1041,15 @@ test "an invoice that's dated after the payment is suggested only if it's the on
 }
 
 test "an id that's quoted as it's printed doesn't also quote one with the same digits" {
-  with_numbering("10#", () => {
+  with_book(["desk"], numbered_as("10#"), () => {
     add_later_invoice(each("104-3", "01043"))
     expect ranking("P", 30_000, "1043") == ["1043 (0)", "1041+1042 (7)", "P ambiguous"]
   })
 }
 
 test "digits in another script tell ids apart, and may be quoted in either" {
-  with_server(() => {
-    sign_in("desk")
-    expect send("desk", add([("INV-١٠٤١", 10_000), ("INV-١٠٤٢", 20_000), ("INV-١٠٤٣", 30_000)]))
-      == ["ok"]
+  invoices = [billed("INV-١٠٤١", 10_000), billed("INV-١٠٤٢", 20_000), billed("INV-١٠٤٣", 30_000)]
+  with_book(["desk"], invoices, () => {
     add_later_invoice("INV-١٠٤٤")
     expect ranking("P", 30_000, each("INV-١٠٤٣", "INV-1043", "INV-१०४३"))
       == ["INV-١٠٤٣ (0)", "INV-١٠٤١+INV-١٠٤٢ (7)", "P ambiguous"]
@@ -1071,7 +1057,7 @@ test "digits in another script tell ids apart, and may be quoted in either" {
 }
 
 test "quoting an invoice that's settled mentions no other, also after a restart" {
-  with_numbering("26-10#", () => {
+  with_book(["desk"], numbered_as("26-10#"), () => {
     add_later_invoice(each("26-1046", "27-1043"))
     for id in ["P", "Q"] { _ = ranking(id, 30_000, "26-1043") }
     expect send("desk", confirm("P", ["26-1043"]))
@@ -1087,99 +1073,82 @@ test "quoting an invoice that's settled mentions no other, also after a restart"
 }
 
 test "a search that's opened before its invoice is added suggests no later one meanwhile" {
-  with_numbering("26-10#", () => {
+  with_book(["desk"], numbered_as("26-10#"), () => {
     add_later_invoice("26-1046")
     expect ranking("P", 30_000, "26-1047") == ["26-1043 (2)", "26-1041+26-1042 (3)", "P ambiguous"]
-    expect send("desk", add([("26-1047", 30_000)]))
+    expect send("desk", add([billed("26-1047", 30_000)]))
       == ["P searching", "ok", "P #3 26-1047", "P ambiguous"]
   })
 }
 
 // ## Dates in references
 
-// The ranking for a payment on 2027-01-08, when the client has invoices for 100.00 with these ids
-// and dates.
-fn ranking_among(invoices: [(Text, Text)], reference: Str, cents: Int = 10_000) -> List<Text> {
-  listed = invoices.map(((id, date)) => Invoice { id, date, cents: 10_000 })
-  sign_in("desk")
-  expect send("desk", request_of("add").put("documents", listed).finish()) == ["ok"]
-  ranking("P", cents, reference, date: "2027-01-08")
-}
+const ids_by_year: List<Billed> = [billed("26-1041"), billed("27-1046", date: "2027-01-20")]
 
-const ids_by_year: List<(Text, Text)> = [("26-1041", "2026-12-20"), ("27-1046", "2027-01-20")]
-
-const ids_like_dates: List<(Text, Text)> = [
-  ("INV-1005", "2026-12-01"),
-  ("INV-1012", "2026-12-15"),
-  ("INV-2027", "2027-01-20"),
+const ids_like_dates: List<Billed> = [
+  billed("INV-1005", date: "2026-12-01"),
+  billed("INV-1012", date: "2026-12-15"),
+  billed("INV-2027", date: "2027-01-20"),
 ]
 
 test "a date lets in no later invoice, and points to no earlier one" {
   reference = each("paid", "paid 08.01.27", "paid 08.01.27.", "8/1/27", "12/30/26")
-  with_server(() => {
-    expect ranking_among(ids_by_year, reference) == ["26-1041 (2)", "P unique"]
+  with_book(["desk"], ids_by_year, () => {
+    expect ranking("P", 20_000, reference, date: "2027-01-08") == ["26-1041 (2)", "P unique"]
   })
 }
 
 test "a number beside a date still counts, and so do numbers that make no date" {
   reference = each("1046 paid 08.01.27", "08 01 27", "31.02.27", "1/08/01/27")
-  with_server(() => {
-    expect ranking_among(ids_by_year, reference) == ["27-1046 (0)", "26-1041 (5)", "P ambiguous"]
+  with_book(["desk"], ids_by_year, () => {
+    expect ranking("P", 20_000, reference, date: "2027-01-08")
+      == ["27-1046 (0)", "26-1041 (5)", "P ambiguous"]
   })
 }
 
 test "a date is nobody's number or end" {
   reference = each("1005 paid 30.12.2026", "1005 2027-01-08", "1005 12.01.2026")
-  with_server(() => {
-    expect ranking_among(ids_like_dates, reference)
+  with_book(["desk"], ids_like_dates, () => {
+    expect ranking("P", 20_000, reference, date: "2027-01-08")
       == ["INV-1005 (0)", "INV-1012 (5)", "P ambiguous"]
   })
 }
 
 test "a day that's too long ago is read as numbers" {
-  with_server(() => {
-    expect ranking_among(ids_like_dates, "1005 12.12.2025")
+  with_book(["desk"], ids_like_dates, () => {
+    expect ranking("P", 20_000, "1005 12.12.2025", date: "2027-01-08")
       == ["INV-1005 (1)", "INV-1012 (3)", "P ambiguous"]
   })
 }
 
 test "two numbers are a list, and not a date" {
-  with_server(() => {
-    expect ranking_among(ids_like_dates, "1005/12", 20_000) == ["INV-1005+INV-1012 (0)", "P unique"]
+  with_book(["desk"], ids_like_dates, () => {
+    expect ranking("P", 40_000, "1005/12", date: "2027-01-08")
+      == ["INV-1005+INV-1012 (0)", "P unique"]
   })
 }
 
 test "a date quotes no id, though two of its numbers are ids" {
-  invoices: List<(Text, Text)> = [("5", "2026-12-05"), ("12", "2026-12-12"), ("30", "2026-12-30")]
-  with_server(() => {
-    expect ranking_among(invoices, "5 paid 30.12.2026")
+  invoices = [
+    billed("5", date: "2026-12-05"),
+    billed("12", date: "2026-12-12"),
+    billed("30", date: "2026-12-30"),
+  ]
+  with_book(["desk"], invoices, () => {
+    expect ranking("P", 20_000, "5 paid 30.12.2026", date: "2027-01-08")
       == ["5 (0)", "12 (6)", "30 (6)", "P ambiguous"]
   })
 }
 
 test "an id that looks like a date is still quoted" {
-  invoices: List<(Text, Text)> = [("2026-12-15", "2026-12-15"), ("2026-12-16", "2026-12-16")]
-  with_server(() => {
-    expect ranking_among(invoices, "2026-12-16")
+  invoices = [billed("2026-12-15", date: "2026-12-15"), billed("2026-12-16", date: "2026-12-16")]
+  with_book(["desk"], invoices, () => {
+    expect ranking("P", 20_000, "2026-12-16", date: "2027-01-08")
       == ["2026-12-16 (0)", "2026-12-15 (6)", "P ambiguous"]
   })
 }
 
 // ## Short forms
-
-fn billed(id: Str, cents: Int = 20_000, date: Str = "2026-12-20") -> Invoice {
-  Invoice { id, date, cents }
-}
-
-fn add_all(listed: [Invoice]) -> Text { request_of("add").put("documents", listed).finish() }
-
-fn with_billed(listed: [Invoice], scene: fn()) {
-  with_server(() => {
-    sign_in("desk")
-    expect send("desk", add_all(listed)) == ["ok"]
-    scene()
-  })
-}
 
 fn quoting(id: Str, reference: Str, cents: Int = 20_000) -> List<Text> {
   ranking(id, cents, reference, date: "2027-01-05")
@@ -1189,7 +1158,7 @@ test "an id that's quoted without its letters comes first, also in a shortened l
   start = each("26-", "7001-10")
   ids = List.filled_by(3, i => "INV-{start}{41 + i}")
   pair = "{ids[0]}+{ids[1]}"
-  with_billed(List.filled_by(3, i => billed(ids[i], 10_000 * (i + 1))), () => {
+  with_book(["desk"], List.filled_by(3, i => billed(ids[i], 10_000 * (i + 1))), () => {
     expect quoting("P", "Invoice {start}43", 30_000)
       == ["{ids[2]} (0)", "{pair} (6)", "P ambiguous"]
     expect quoting("Q", ids[2], 30_000) == ["{ids[2]} (0)", "{pair} (7)", "Q ambiguous"]
@@ -1199,37 +1168,45 @@ test "an id that's quoted without its letters comes first, also in a shortened l
 }
 
 test "a settled invoice's short form lets in no later invoice" {
-  with_billed([billed("INV-2026-0003"), billed("INV-2027-0003", date: "2027-01-20")], () => {
-    _ = quoting("first", "INV-2026-0003")
-    expect send("desk", confirm("first", ["INV-2026-0003"])).has("ok")
-    expect quoting("P", "Invoice 2026-0003") == ["P no_match"]
-    expect quoting("Q", "Invoice 2027-0003") == ["INV-2027-0003 (0)", "Q unique"]
-  })
+  with_book(
+    ["desk"],
+    [billed("INV-2026-0003"), billed("INV-2027-0003", date: "2027-01-20")],
+    () => {
+      _ = quoting("first", "INV-2026-0003")
+      expect send("desk", confirm("first", ["INV-2026-0003"])).has("ok")
+      expect quoting("P", "Invoice 2026-0003") == ["P no_match"]
+      expect quoting("Q", "Invoice 2027-0003") == ["INV-2027-0003 (0)", "Q unique"]
+    },
+  )
 }
 
 test "a short form's year tells it from last year's invoice" {
-  with_billed([billed("INV-2026-0003"), billed("INV-2027-0003", date: "2027-01-02")], () => {
-    expect quoting("P", "Invoice 2027-0003")
-      == ["INV-2027-0003 (0)", "INV-2026-0003 (5)", "P ambiguous"]
-  })
+  with_book(
+    ["desk"],
+    [billed("INV-2026-0003"), billed("INV-2027-0003", date: "2027-01-02")],
+    () => {
+      expect quoting("P", "Invoice 2027-0003")
+        == ["INV-2027-0003 (0)", "INV-2026-0003 (5)", "P ambiguous"]
+    },
+  )
 }
 
 test "a short form is the number of each document that has it, and a lone number isn't one" {
-  with_billed([billed("INV-26-43"), billed("RE-26-43"), billed("INV-2643")], () => {
+  with_book(["desk"], [billed("INV-26-43"), billed("RE-26-43"), billed("INV-2643")], () => {
     expect quoting("P", "26-43") == ["INV-26-43 (3)", "RE-26-43 (3)", "INV-2643 (8)", "P ambiguous"]
     expect quoting("Q", "2643") == ["INV-2643 (0)", "INV-26-43 (5)", "RE-26-43 (5)", "Q ambiguous"]
   })
 }
 
 test "a full id wins over a short form that takes the same words" {
-  with_billed([billed("INV-26-43"), billed("26-43")], () => {
+  with_book(["desk"], [billed("INV-26-43"), billed("26-43")], () => {
     expect quoting("P", "26-43") == ["26-43 (0)", "INV-26-43 (6)", "P ambiguous"]
   })
 }
 
 test "a short form that four documents have is a common word" {
   listed = ["A", "B", "C"].map(letter => billed("INV-26-43-{letter}", 30_000))
-  with_billed(listed + [billed("INV-26-43-D")], () => {
+  with_book(["desk"], listed + [billed("INV-26-43-D")], () => {
     expect quoting("P", "26-43") == ["INV-26-43-D (2)", "P unique"]
     expect quoting("Q", "26-43", 110_000)
       == ["INV-26-43-A+INV-26-43-B+INV-26-43-C+INV-26-43-D (0)", "Q unique"]
@@ -1238,10 +1215,10 @@ test "a short form that four documents have is a common word" {
 
 test "once a quoted invoice is split, its payment gets just its part" {
   (id, other) = each(("7001-1043", "7001-1050"), ("INV-1043", "INV-2027-1043"))
-  with_billed([billed(id, 50_000), billed(other, date: "2027-01-20")], () => {
+  with_book(["desk"], [billed(id, 50_000), billed(other, date: "2027-01-20")], () => {
     expect quoting("P", id) == ["P no_match"]
     expect send("desk", remove([id])) == ["P searching", "ok", "P #1 {other}", "P unique"]
-    expect send_for_doubts("desk", add_all([billed("{id}-A"), billed("{id}-B", 30_000)]))
+    expect send_for_doubts("desk", add([billed("{id}-A"), billed("{id}-B", 30_000)]))
       == ["P #1 withdrawn", "P searching", "ok", "P #2 {id}-A (3)", "P unique"]
     expect quoting("Q", id) == ["{id}-A (3)", "Q unique"]
   })
@@ -1255,7 +1232,7 @@ test "each part of a split invoice comes before an older invoice" {
     ("INV-1043", "INV-1041", "INV-1043"),
   )
   listed = [billed("{id}-A"), billed("{id}-B", 30_000), billed(older, date: "2026-11-20")]
-  with_billed(listed, () => {
+  with_book(["desk"], listed, () => {
     expect quoting("P", reference) == ["{id}-A (3)", "{older} (8)", "P ambiguous"]
     expect send("desk", confirm("P", ["{id}-A"])).has("ok")
     expect quoting("Q", reference, 30_000) == ["{id}-B (0)", "Q unique"]
@@ -1264,20 +1241,12 @@ test "each part of a split invoice comes before an older invoice" {
 
 // ## A limit on doubt
 
-// Signs in X and Y as Ann, whose client has three invoices for 300.00 and one for 310.00.
-fn with_likely_and_unlikely(scene: fn()) {
-  listed = [
-    Invoice { id: "INV-900", date: "2026-08-03", cents: 30_000 },
-    Invoice { id: "INV-1041", date: "2026-12-01", cents: 30_000 },
-    Invoice { id: "INV-1042", date: "2026-12-15", cents: 30_000 },
-    Invoice { id: "INV-1043", date: "2026-12-20", cents: 31_000 },
-  ]
-  with_server(() => {
-    for connection in ["X", "Y"] { sign_in(connection) }
-    expect send("Y", request_of("add").put("documents", listed).finish()) == ["ok"]
-    scene()
-  })
-}
+const likely_and_unlikely: List<Billed> = [
+  billed("INV-900", 30_000, "2026-08-03"),
+  billed("INV-1041", 30_000, "2026-12-01"),
+  billed("INV-1042", 30_000, "2026-12-15"),
+  billed("INV-1043", 31_000, "2026-12-20"),
+]
 
 fn p1_with_fee(reference: Str = "") -> Text {
   search("P1", 30_000, reference, "2027-01-05").replace(`"reference"`, `"max_fee":1000,"reference"`)
@@ -1308,7 +1277,7 @@ fn first_of_p1(count: Size, status: Str) -> List<Text> {
 }
 
 test "a max_doubt that leaves nothing out changes no message" {
-  with_likely_and_unlikely(() => {
+  with_book(["X", "Y"], likely_and_unlikely, () => {
     expect send_for_doubts("X", p1_with_fee()) == first_of_p1(4, "ambiguous")
     expect send("X", cancel("P1")) == ["ok"]
     expect exchange("X", limited(p1_with_fee(), each(6, 1_000)) + "\n")
@@ -1318,7 +1287,7 @@ test "a max_doubt that leaves nothing out changes no message" {
 
 test "a search sends only what's within its max_doubt, and the limit ends with it" {
   (max_doubt, count) = each((5, 3), (3, 3), (2, 2), (1, 0))
-  with_likely_and_unlikely(() => {
+  with_book(["X", "Y"], likely_and_unlikely, () => {
     expect send_for_doubts("X", limited(p1_with_fee(), max_doubt))
       == first_of_p1(count, "too_doubtful")
     expect send("X", cancel("P1")) == ["ok"]
@@ -1328,27 +1297,24 @@ test "a search sends only what's within its max_doubt, and the limit ends with i
 
 test "a search is too_many only if it has too many within its max_doubt" {
   (max_doubt, status) = each((3, "too_many"), (2, "too_doubtful"))
-  with_likely_and_unlikely(() => {
+  with_book(["X", "Y"], likely_and_unlikely, () => {
     request = with_field(limited(p1_with_fee(), max_doubt), "max_suggestions", "2")
     expect send_for_doubts("X", request) == first_of_p1(2, status)
   })
 }
 
 test "a new invoice is suggested only if it's within the max_doubt" {
-  listed = [
-    Invoice { id: "INV-901", date: "2026-08-10", cents: 30_000 },
-    Invoice { id: "INV-1044", date: "2026-12-28", cents: 30_000 },
-  ]
-  with_likely_and_unlikely(() => {
+  listed = [billed("INV-901", 30_000, "2026-08-10"), billed("INV-1044", 30_000, "2026-12-28")]
+  with_book(["X", "Y"], likely_and_unlikely, () => {
     _ = send("X", limited(p1_with_fee(), 2))
-    expect send("Y", request_of("add").put("documents", listed).finish()) == ["ok"]
+    expect send("Y", add(listed)) == ["ok"]
     expect send_for_doubts("X") == ["P1 searching", "P1 #3 INV-1044 (2)", "P1 too_doubtful"]
   })
 }
 
 // X quotes INV-1043, which is all that keeps INV-900 over its limit.
 fn with_quoting_search(scene: fn()) {
-  with_likely_and_unlikely(() => {
+  with_book(["X", "Y"], likely_and_unlikely, () => {
     expect send_for_doubts("X", limited(p1_with_fee("INV-1043"), 6))
       == ["ok", "P1 #1 INV-1043 (4)", "P1 #2 INV-1041 (6)", "P1 #3 INV-1042 (6)", "P1 too_doubtful"]
     scene()
@@ -1375,7 +1341,7 @@ test "a removal brings a match within the max_doubt" {
 }
 
 test "a search with a max_doubt is unique or no_match if there's nothing to leave out" {
-  with_likely_and_unlikely(() => {
+  with_book(["X", "Y"], likely_and_unlikely, () => {
     expect send_for_doubts("X", limited(search("P2", 31_000, "INV-1043", "2027-01-05"), 0))
       == ["ok", "P2 #1 INV-1043 (0)", "P2 unique"]
     expect send("X", limited(search("P3", 100, date: "2027-01-05"), 0)) == ["ok", "P3 no_match"]
@@ -1385,7 +1351,7 @@ test "a search with a max_doubt is unique or no_match if there's nothing to leav
 test "a max_doubt limits neither another connection's search nor what may be confirmed" {
   confirming =
     request_of("confirm").put("payment_id", "P1").put("documents", ["INV-1043"]).put("fee", 1_000)
-  with_likely_and_unlikely(() => {
+  with_book(["X", "Y"], likely_and_unlikely, () => {
     expect send_for_doubts("X", limited(p1_with_fee(), 2)) == first_of_p1(2, "too_doubtful")
     expect send_for_doubts("Y", p1_with_fee()) == first_of_p1(4, "ambiguous")
     expect send("X", confirming.finish()) == ["P1 settled INV-1043", "ok"]
@@ -1394,7 +1360,7 @@ test "a max_doubt limits neither another connection's search nor what may be con
 }
 
 test "a max_doubt that isn't a whole number from 0 to 1,000 opens no search" {
-  with_likely_and_unlikely(() => {
+  with_book(["X", "Y"], likely_and_unlikely, () => {
     for value in ["-1", "1001", "2.5", `"2"`, "null", "true", "[2]", "1{"0".repeat(30)}"] {
       expect send("X", with_field(p1_with_fee(), "max_doubt", value)) == ["bad_request"]
       expect send("X", cancel("P1")) == ["not_found"]
@@ -1409,7 +1375,7 @@ test "a max_doubt that isn't a whole number from 0 to 1,000 opens no search" {
 // ## Keeping accountants apart
 
 test "another accountant can't remove or settle my invoices, or tell which are settled" {
-  with_invoices(["ann"], () => {
+  with_book(["ann"], a_b_and_c, () => {
     _ = send("ann", search("P", 100)) + send("ann", search("Q", 200))
     expect send("ann", confirm("P", ["A"])) == ["P settled A", "ok"]
 
@@ -1420,7 +1386,7 @@ test "another accountant can't remove or settle my invoices, or tell which are s
     expect send("bo", search("P", 200)) == ["ok", "P no_match"]
     for id in ["A", "B"] { expect send("bo", confirm("P", [id])) == ["not_found"] }
 
-    _ = send("bo", add([("A", 150), ("B", 50)])) + send("bo", search("Q", 200))
+    _ = send("bo", add([billed("A", 150), billed("B", 50)])) + send("bo", search("Q", 200))
     expect send("bo", confirm("Q", ["A", "B"])).has("Q settled A+B")
     expect send("ann", confirm("Q", ["B"])) == ["Q settled B", "ok"]
   })
@@ -1429,13 +1395,13 @@ test "another accountant can't remove or settle my invoices, or tell which are s
 test "another accountant's ids don't change how my reference is read" {
   with_server(() => {
     for accountant in ["ann", "bo"] { sign_in(accountant, accountant) }
-    later = [Invoice { id: "1041", date: "2027-03-01", cents: 100 }]
-    expect send("bo", request_of("add").put("documents", later).finish()) == ["ok"]
+    later = [billed("1041", 100, "2027-03-01")]
+    expect send("bo", add(later)) == ["ok"]
     expect send("bo", search("P", 100, "1041-1")) == ["ok", "P #1 1041", "P unique"]
 
-    expect send("ann", add([("1041-1", 5)])) == ["ok"]
+    expect send("ann", add([billed("1041-1", 5)])) == ["ok"]
     expect send("bo", search("Q", 100, "1041-1")) == ["ok", "Q #1 1041", "Q unique"]
-    expect send("bo", add([("1041-1", 5)])).has("Q #1 withdrawn")
+    expect send("bo", add([billed("1041-1", 5)])).has("Q #1 withdrawn")
   })
 }
 
@@ -1447,8 +1413,7 @@ fn random_requests(edit rng: random.Rng) -> List<Text> {
   id = overlapping_ids[rng.below(4)]
   payment = ["P", "Q", "R"][rng.below(3)]
   cents = [100, 100, 100, 200][rng.below(4)]
-  listed = [Invoice { id, cents, date: ["2027-01-04", "2027-03-01"][rng.below(2)] }]
-  adding = request_of("add").put("documents", listed).finish()
+  adding = add([billed(id, cents, ["2027-01-04", "2027-03-01"][rng.below(2)])])
   opening = search(payment, cents, overlapping_ids[rng.below(4)])
   match rng.below(9) {
     0 => [adding]
@@ -1480,7 +1445,7 @@ test "an accountant is sent the same bytes as on an empty server, whatever other
 test "the part payment in README.md" {
   removing = `{"type":"remove","client":"acme","documents":["INV-1043"]}`
   adding = `{"type":"add","client":"acme","documents":[{"id":"INV-1043-A","customer":"Globex","date":"2026-12-20","cents":20000},{"id":"INV-1043-B","customer":"Globex","date":"2026-12-20","cents":30000}]}`
-  with_globex(() => {
+  with_book(["X", "Y", "Z"], globex, () => {
     expect send("X", search("P", 20_000, "INV-1043")) == ["ok", "P no_match"]
     expect send("X", removing) == ["ok"]
     expect send("X", adding) == ["P searching", "ok", "P #1 INV-1043-A", "P unique"]
