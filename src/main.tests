@@ -99,14 +99,38 @@ fn add(documents: [Billed], client: Str = "acme") -> Text {
   request_of("add", client).put("documents", documents).finish()
 }
 
-fn search(id: Str, cents: Int, reference: Str = "", date: Str = "2027-02-01") -> Text {
-  payment =
-    json.object().put("id", id).put("date", date).put("cents", cents).put("reference", reference)
-  request_of("search").object("payment", payment).finish()
+data Paid is json.Json {
+  id: Text,
+  date: Text,
+  cents: Int,
+  reference: Text,
+  customer: Text?,
+  max_fee: Int?,
 }
 
-fn confirm(id: Str, documents: List<Text>) -> Text {
-  request_of("confirm").put("payment_id", id).put("documents", documents).finish()
+// A field that's none is left out.
+fn search(
+  id: Str,
+  cents: Int,
+  reference: Str = "",
+  date: Str = "2027-01-05",
+  customer: Text? = none,
+  max_fee: Int? = none,
+  max_suggestions: Int? = none,
+  max_doubt: Int? = none,
+  client: Str = "acme",
+) -> Text {
+  payment = Paid { id, date, cents, reference, customer, max_fee }
+  var request = request_of("search", client).put("payment", payment)
+  if max_suggestions is some(limit) { request = request.put("max_suggestions", limit) }
+  if max_doubt is some(limit) { request = request.put("max_doubt", limit) }
+  request.finish()
+}
+
+fn confirm(id: Str, documents: List<Text>, fee: Int? = none, client: Str = "acme") -> Text {
+  var request = request_of("confirm", client).put("payment_id", id).put("documents", documents)
+  if fee is some(cents) { request = request.put("fee", cents) }
+  request.finish()
 }
 
 fn remove(ids: List<Text>) -> Text { request_of("remove").put("documents", ids).finish() }
@@ -121,8 +145,8 @@ fn undo(id: Str, number: Int, reason: Str = "bounced") -> Text {
     .finish()
 }
 
-fn history(filters: [(Str, Str)] = []) -> Text {
-  var request = request_of("history")
+fn history(filters: [(Str, Str)] = [], client: Str = "acme") -> Text {
+  var request = request_of("history", client)
   for (name, value) in filters { request = request.put(name, value) }
   request.finish()
 }
@@ -225,7 +249,7 @@ test "a search sees neither another accountant's invoices nor another client's" 
   with_book(["ann"], a_b_and_c, () => {
     sign_in("bo", "bo")
     expect send("bo", search("P", 100)) == ["ok", "P no_match"]
-    expect send("ann", search("P", 100).replace("acme", "acm")) == ["ok", "P no_match"]
+    expect send("ann", search("P", 100, client: "acm")) == ["ok", "P no_match"]
   })
 }
 
@@ -418,7 +442,7 @@ const globex: List<Billed> = [
   Billed { ..billed("CN-7", 5_000, "2026-12-21"), kind: "credit_note" },
 ]
 
-fn search_p1() -> Text { search("P1", 30_000, date: "2027-01-05") }
+fn search_p1() -> Text { search("P1", 30_000) }
 
 fn search_p2() -> Text { search("P2", 30_000, "INV-1041", "2027-01-08") }
 
@@ -484,7 +508,7 @@ test "an undo needs every field, and a reason of up to 200 bytes" {
 test "a search ends however soon its payment's confirmation is undone" {
   with_book(["X", "Y", "Z"], globex, () => {
     for connection in ["X", "Y"] { _ = send(connection, search_p1()) }
-    _ = send("Z", search("P1", 50_000, date: "2027-01-05"))
+    _ = send("Z", search("P1", 50_000))
     heard = simulate(only: [], () => send("X", confirm("P1", ["INV-1041"]) + "\n" + undo("P1", 1)))
     expect heard == ["P1 settled INV-1041", "ok", "P1 undone: bounced", "ok"]
     expect receive("Y") == ["P1 settled INV-1041", "P1 undone: bounced"]
@@ -497,12 +521,10 @@ test "a search ends however soon its payment's confirmation is undone" {
 // its next request.
 fn stall(connection: Str, next: Str) {
   ids = List.filled_by(4_000, i => "{i.zero_pad(64)}")
-  opening = search("long", 1).replace("acme", "other")
+  opening = search("long", 1, client: "other")
   expect send("Z", add(ids.map(id => billed(id, 2)), client: "other")) == ["ok"]
   for it in [connection, "Z"] { expect send(it, opening) == ["ok", "long no_match"] }
-  confirming =
-    request_of("confirm").put("payment_id", "long").put("documents", ids).put("fee", 7_999)
-  expect send("Z", confirming.finish().replace("acme", "other")).last() == some("ok")
+  expect send("Z", confirm("long", ids, fee: 7_999, client: "other")).last() == some("ok")
   _ = write_bytes(connection, "{next}\n", 0s)
 }
 
@@ -592,25 +614,14 @@ test "a repeated undo isn't ok until the first is saved" {
 
 // ## The history
 
-fn search_p3(cents: Int, date: Str) -> Text {
-  search("P3", cents, date: date).replace(`"reference"`, `"max_fee":1000,"reference"`)
-}
-
-fn confirm_p3() -> Text {
-  request_of("confirm")
-    .put("payment_id", "P3")
-    .put("documents", ["INV-1043", "CN-7"])
-    .put("fee", 1_000)
-    .finish()
-}
-
 // P3's first confirmation stands, as do P1's second and P2's first.
 fn with_record(scene: fn()) {
   with_book(["X", "Y", "Z"], globex, () => {
     undo_a_wrong_invoice()
     confirm_the_right_invoices()
-    _ = send("X", search_p3(44_000, "2026-12-30"))
-    expect send("X", confirm_p3()) == ["P3 settled CN-7+INV-1043", "ok"]
+    _ = send("X", search("P3", 44_000, date: "2026-12-30", max_fee: 1_000))
+    expect send("X", confirm("P3", ["INV-1043", "CN-7"], fee: 1_000))
+      == ["P3 settled CN-7+INV-1043", "ok"]
     scene()
   })
 }
@@ -633,7 +644,7 @@ test "the history lists each confirmation, standing or undone, that fits all its
     expect send("X", history([("document", "INV-1041"), ("from", "2027-01-06")])) == [p2, "ok"]
     expect send("X", history([("document", "INV-104")])) == ["ok"]
     expect send("X", history([("from", "2027-01-06"), ("to", "2027-01-05")])) == ["bad_request"]
-    expect send("X", history().replace("acme", "acm")) == ["ok"]
+    expect send("X", history(client: "acm")) == ["ok"]
 
     sign_in("other", "anna")
     expect send("other", history()) == ["ok"]
@@ -647,7 +658,8 @@ test "the history keeps a document as it was confirmed, and outlasts a crash" {
     expect send("X", undo("P3", 1)) == ["P3 undone: bounced", "ok"]
     expect send("X", remove(["INV-1043"])) == ["ok"]
     expect send("X", add(corrected)) == ["ok"]
-    expect send("X", search_p3(40_000, "2027-01-07")) == ["ok", "P3 #1 CN-7+INV-1043", "P3 unique"]
+    expect send("X", search("P3", 40_000, date: "2027-01-07", max_fee: 1_000))
+      == ["ok", "P3 #1 CN-7+INV-1043", "P3 unique"]
     expect send("X", confirm("P3", ["INV-1043", "CN-7"])) == ["P3/2 settled CN-7+INV-1043", "ok"]
     first_four: List<Text> = [
       "P3 CN-7+INV-1043 undone: bounced",
@@ -985,13 +997,7 @@ fn ranking(
   max_fee: Int = 0,
   date: Str = "2027-01-04",
 ) -> List<Text> {
-  payment = json.object()
-    .put("id", id)
-    .put("date", date)
-    .put("cents", cents)
-    .put("reference", reference)
-    .put("max_fee", max_fee)
-  heard = exchange("desk", request_of("search").object("payment", payment).finish() + "\n")
+  heard = exchange("desk", search(id, cents, reference, date, max_fee: max_fee) + "\n")
   lines = heard.lines()
   expect summary(lines[0]) == "ok"
   lines[1..].map(line => {
@@ -1248,17 +1254,6 @@ const likely_and_unlikely: List<Billed> = [
   billed("INV-1043", 31_000, "2026-12-20"),
 ]
 
-fn p1_with_fee(reference: Str = "") -> Text {
-  search("P1", 30_000, reference, "2027-01-05").replace(`"reference"`, `"max_fee":1000,"reference"`)
-}
-
-// Adds a field to a search, with that JSON as its value.
-fn with_field(request: Str, name: Str, value: Str) -> Text {
-  request.replace(`"payment":`, "{json.quote(name)}:{value}," + `"payment":`)
-}
-
-fn limited(request: Str, max_doubt: Int) -> Text { with_field(request, "max_doubt", "{max_doubt}") }
-
 // Like `send`, but with each suggestion's doubt. An empty request just receives.
 fn send_for_doubts(connection: Str, request: Str = "") -> List<Text> {
   exchange(connection, if request.is_empty() { "" } else { "{request}\n" }).lines().map(line => {
@@ -1278,27 +1273,27 @@ fn first_of_p1(count: Size, status: Str) -> List<Text> {
 
 test "a max_doubt that leaves nothing out changes no message" {
   with_book(["X", "Y"], likely_and_unlikely, () => {
-    expect send_for_doubts("X", p1_with_fee()) == first_of_p1(4, "ambiguous")
+    expect send_for_doubts("X", search("P1", 30_000, max_fee: 1_000)) == first_of_p1(4, "ambiguous")
     expect send("X", cancel("P1")) == ["ok"]
-    expect exchange("X", limited(p1_with_fee(), each(6, 1_000)) + "\n")
-      == exchange("Y", p1_with_fee() + "\n")
+    expect exchange("X", search("P1", 30_000, max_fee: 1_000, max_doubt: each(6, 1_000)) + "\n")
+      == exchange("Y", search("P1", 30_000, max_fee: 1_000) + "\n")
   })
 }
 
 test "a search sends only what's within its max_doubt, and the limit ends with it" {
   (max_doubt, count) = each((5, 3), (3, 3), (2, 2), (1, 0))
   with_book(["X", "Y"], likely_and_unlikely, () => {
-    expect send_for_doubts("X", limited(p1_with_fee(), max_doubt))
+    expect send_for_doubts("X", search("P1", 30_000, max_fee: 1_000, max_doubt: max_doubt))
       == first_of_p1(count, "too_doubtful")
     expect send("X", cancel("P1")) == ["ok"]
-    expect send_for_doubts("X", p1_with_fee()) == first_of_p1(4, "ambiguous")
+    expect send_for_doubts("X", search("P1", 30_000, max_fee: 1_000)) == first_of_p1(4, "ambiguous")
   })
 }
 
 test "a search is too_many only if it has too many within its max_doubt" {
   (max_doubt, status) = each((3, "too_many"), (2, "too_doubtful"))
   with_book(["X", "Y"], likely_and_unlikely, () => {
-    request = with_field(limited(p1_with_fee(), max_doubt), "max_suggestions", "2")
+    request = search("P1", 30_000, max_fee: 1_000, max_suggestions: 2, max_doubt: max_doubt)
     expect send_for_doubts("X", request) == first_of_p1(2, status)
   })
 }
@@ -1306,7 +1301,7 @@ test "a search is too_many only if it has too many within its max_doubt" {
 test "a new invoice is suggested only if it's within the max_doubt" {
   listed = [billed("INV-901", 30_000, "2026-08-10"), billed("INV-1044", 30_000, "2026-12-28")]
   with_book(["X", "Y"], likely_and_unlikely, () => {
-    _ = send("X", limited(p1_with_fee(), 2))
+    _ = send("X", search("P1", 30_000, max_fee: 1_000, max_doubt: 2))
     expect send("Y", add(listed)) == ["ok"]
     expect send_for_doubts("X") == ["P1 searching", "P1 #3 INV-1044 (2)", "P1 too_doubtful"]
   })
@@ -1315,7 +1310,7 @@ test "a new invoice is suggested only if it's within the max_doubt" {
 // X quotes INV-1043, which is all that keeps INV-900 over its limit.
 fn with_quoting_search(scene: fn()) {
   with_book(["X", "Y"], likely_and_unlikely, () => {
-    expect send_for_doubts("X", limited(p1_with_fee("INV-1043"), 6))
+    expect send_for_doubts("X", search("P1", 30_000, "INV-1043", max_fee: 1_000, max_doubt: 6))
       == ["ok", "P1 #1 INV-1043 (4)", "P1 #2 INV-1041 (6)", "P1 #3 INV-1042 (6)", "P1 too_doubtful"]
     scene()
   })
@@ -1342,33 +1337,33 @@ test "a removal brings a match within the max_doubt" {
 
 test "a search with a max_doubt is unique or no_match if there's nothing to leave out" {
   with_book(["X", "Y"], likely_and_unlikely, () => {
-    expect send_for_doubts("X", limited(search("P2", 31_000, "INV-1043", "2027-01-05"), 0))
+    expect send_for_doubts("X", search("P2", 31_000, "INV-1043", max_doubt: 0))
       == ["ok", "P2 #1 INV-1043 (0)", "P2 unique"]
-    expect send("X", limited(search("P3", 100, date: "2027-01-05"), 0)) == ["ok", "P3 no_match"]
+    expect send("X", search("P3", 100, max_doubt: 0)) == ["ok", "P3 no_match"]
   })
 }
 
 test "a max_doubt limits neither another connection's search nor what may be confirmed" {
-  confirming =
-    request_of("confirm").put("payment_id", "P1").put("documents", ["INV-1043"]).put("fee", 1_000)
   with_book(["X", "Y"], likely_and_unlikely, () => {
-    expect send_for_doubts("X", limited(p1_with_fee(), 2)) == first_of_p1(2, "too_doubtful")
-    expect send_for_doubts("Y", p1_with_fee()) == first_of_p1(4, "ambiguous")
-    expect send("X", confirming.finish()) == ["P1 settled INV-1043", "ok"]
+    expect send_for_doubts("X", search("P1", 30_000, max_fee: 1_000, max_doubt: 2))
+      == first_of_p1(2, "too_doubtful")
+    expect send_for_doubts("Y", search("P1", 30_000, max_fee: 1_000)) == first_of_p1(4, "ambiguous")
+    expect send("X", confirm("P1", ["INV-1043"], fee: 1_000)) == ["P1 settled INV-1043", "ok"]
     expect receive("Y") == ["P1 settled INV-1043"]
   })
 }
 
 test "a max_doubt that isn't a whole number from 0 to 1,000 opens no search" {
+  payment = `{"id":"P1","date":"2027-01-05","cents":30000,"customer":null,"max_fee":1000}`
+  request = request_of("search").raw("payment", payment)
   with_book(["X", "Y"], likely_and_unlikely, () => {
     for value in ["-1", "1001", "2.5", `"2"`, "null", "true", "[2]", "1{"0".repeat(30)}"] {
-      expect send("X", with_field(p1_with_fee(), "max_doubt", value)) == ["bad_request"]
+      expect send("X", request.raw("max_doubt", value).finish()) == ["bad_request"]
       expect send("X", cancel("P1")) == ["not_found"]
     }
 
-    // A payment's customer may still be null.
-    unknown_payer = p1_with_fee().replace(`"reference"`, `"customer":null,"reference"`)
-    expect send_for_doubts("X", unknown_payer) == first_of_p1(4, "ambiguous")
+    // The rest of the request is good, since a payment's customer may be null.
+    expect send_for_doubts("X", request.finish()) == first_of_p1(4, "ambiguous")
   })
 }
 
