@@ -84,7 +84,7 @@ fn sign_in(connection: Str, accountant: Str = "ann") {
 }
 
 // Signs each connection in as Ann, whose client has those documents.
-fn with_book(connections: [Str], documents: [Billed], scene: fn()) {
+fn with_book(connections: [Text], documents: [Billed], scene: fn()) {
   with_server(() => {
     for connection in connections { sign_in(connection) }
     expect send(connections[0], add(documents)) == ["ok"]
@@ -793,28 +793,37 @@ data Ledger { open: List<Document> = [], settled: Map<Text, List<Text>> = Map() 
 
 fn as_billed(document: Document) -> Billed { billed(document.id, document.cents) }
 
-type Change = add(Document) | remove(Text) | confirm(Text, List<Text>)
+type Step =
+  | add(Document)
+  | remove(Text)
+  | search(Text)
+  | confirm(Text, List<Text>)
+  | undo(Text, Int)
 
-fn Change.request(self) -> Text {
+fn Step.request(self) -> Text {
   match self {
     :add(document) => add([as_billed(document)])
     :remove(id) => remove([id])
+    :search(payment) => search(payment, payments[payment])
     :confirm(payment, ids) => confirm(payment, ids)
+    :undo(payment, number) => undo(payment, number)
   }
 }
 
-fn Ledger.accept(edit self, change: Change) {
-  match change {
+fn Ledger.accept(edit self, step: Step) {
+  match step {
     :add(document) => @open.push(document)
     :remove(id) => {
       expect not @settled.any((_, ids) => ids.has(id))
       @open.retain(it => it.id != id)
     }
+    :search(_) => {}
     :confirm(payment, ids) => {
       expect not @settled.has(payment) and ids.all(id => @open.any(it => it.id == id))
       @settled[payment] = ids
       @open.retain(it => not ids.has(it.id))
     }
+    :undo(_, _) => panic("a test that undoes takes its ledger from the history")
   }
 }
 
@@ -826,7 +835,7 @@ fn Ledger.matches(self, payment: Str) -> List<List<Text>> {
     .sorted()
 }
 
-fn Ledger.random_change(self, edit rng: random.Rng, payment: Str, new_id: Id) -> Change {
+fn Ledger.random_change(self, edit rng: random.Rng, payment: Str, new_id: Id) -> Step {
   choice = rng.below(5)
   if choice < 3 and rng.choice(@matches(payment)) is some(ids) { return :confirm(payment, ids) }
   if choice == 3 and rng.choice(@open) is some(document) { return :remove(document.id) }
@@ -849,44 +858,48 @@ fn Screen.check(self, ledger: Ledger) {
   }
 }
 
+const devices: List<Text> = ["desk", "laptop", "phone"]
+
+// Each device's connection sends its own steps, all at the same time. Returns those that were
+// accepted.
+fn take_at_once(edit screens: List<Screen>, steps: [List<Step>]) -> List<Step> {
+  outcomes = simulate(only: [], () => tasks.map_index(devices.size, i => {
+    var screen = copy screens[i]
+    replies = screen.send(devices[i], steps[i].map(it => it.request()))
+    (screen, replies)
+  }))
+
+  var accepted = List<Step>()
+  for i, (screen, replies) in outcomes {
+    screens[i] = screen
+    for at, step in steps[i] {
+      if replies[at] { accepted.push(step) }
+    }
+  }
+
+  accepted
+}
+
 test "as connections confirm, add and remove at once, each shows just the open matches" (
   seed: u32,
 ) {
-  connections: List<Text> = ["desk", "laptop", "phone"]
-  with_server(() => {
-    var rng = random.new(seed), screens = connections.map(_ => Screen {})
-    var ledger = Ledger { open: List.filled_by(6, i => invoice("I{i}", 1 + rng.below(3))) }
-    for connection in connections { sign_in(connection) }
-    expect send("desk", add(ledger.open.map(it => as_billed(it)))) == ["ok"]
-
+  var rng = random.new(seed), screens = devices.map(_ => Screen {})
+  var ledger = Ledger { open: List.filled_by(6, i => invoice("I{i}", 1 + rng.below(3))) }
+  with_book(devices, ledger.open.map(it => as_billed(it)), () => {
     for round in 0..5 {
       // Each change is right behind a search, which is then still running when the change comes.
-      var requests = List<List<Text>>(), changes = List<Change>()
-      for connection in connections {
+      var steps = List<List<Step>>(), changes = List<Step>()
+      for connection in devices {
         payment = payments.keys()[rng.below(payments.size)]
         other = payments.keys()[rng.below(payments.size)]
         change = ledger.random_change(edit rng, payment, "{connection}{round}")
-        requests.push([
-          search(payment, payments[payment]),
-          search(other, payments[other]),
-          change.request(),
-        ])
+        steps.push([:search(payment), :search(other), change])
         changes.push(change)
       }
 
-      outcomes = simulate(only: [], () => tasks.map_index(connections.size, i => {
-        var screen = copy screens[i]
-        replies = screen.send(connections[i], requests[i])
-        (screen, replies[2])
-      }))
-
-      for i, (screen, was_accepted) in outcomes {
-        screens[i] = screen
-        if was_accepted { ledger.accept(changes[i]) }
-      }
-
+      for step in take_at_once(edit screens, steps) { ledger.accept(step) }
       for i, edit screen in screens {
-        _ = screen.send(connections[i], [])
+        _ = screen.send(devices[i], [])
         screen.check(ledger)
 
         // A confirmation is refused only if another change got there first.
@@ -920,16 +933,6 @@ fn ledger_from(record: [Listed], documents: [Document]) -> Ledger {
   ledger
 }
 
-type Step = search(Text) | confirm(Text, List<Text>) | undo(Text, Int)
-
-fn Step.request(self) -> Text {
-  match self {
-    :search(payment) => search(payment, payments[payment])
-    :confirm(payment, ids) => confirm(payment, ids)
-    :undo(payment, number) => undo(payment, number)
-  }
-}
-
 // An undo may name an old confirmation, or one that's being made just then.
 fn random_steps(edit rng: random.Rng, record: [Listed], documents: [Document]) -> List<Step> {
   payment = payments.keys()[rng.below(3)]
@@ -948,30 +951,16 @@ fn random_steps(edit rng: random.Rng, record: [Listed], documents: [Document]) -
 test "as connections confirm and undo at once, the history and each connection keep up" (
   seed: u32,
 ) {
-  connections: List<Text> = ["desk", "laptop", "phone"]
-  with_server(() => {
-    var rng = random.new(seed), screens = connections.map(_ => Screen {})
-    documents = List.filled_by(4, i => invoice("I{i}", 1 + rng.below(3)))
-    for connection in connections + ["auditor"] { sign_in(connection) }
-    expect send("desk", add(documents.map(it => as_billed(it)))) == ["ok"]
-
+  var rng = random.new(seed), screens = devices.map(_ => Screen {})
+  documents = List.filled_by(4, i => invoice("I{i}", 1 + rng.below(3)))
+  with_book(devices + ["auditor"], documents.map(it => as_billed(it)), () => {
     var record = List<Listed>(), undone = Set<Text>(), confirmed = List<(Text, List<Text>)>()
     for _ in 0..5 {
-      steps = connections.map(_ => random_steps(edit rng, record, documents))
-      outcomes = simulate(only: [], () => tasks.map_index(connections.size, i => {
-        var screen = copy screens[i]
-        replies = screen.send(connections[i], steps[i].map(it => it.request()))
-        (screen, replies)
-      }))
-
-      for i, (screen, replies) in outcomes {
-        screens[i] = screen
-        for at, step in steps[i] {
-          if not replies[at] { continue }
-          if step is :confirm(payment, ids) { confirmed.push((payment, ids)) }
-          if step is :undo(payment, n) {
-            undone.add(if n == 1 { payment } else { "{payment}/{n}" })
-          }
+      steps = devices.map(_ => random_steps(edit rng, record, documents))
+      for step in take_at_once(edit screens, steps) {
+        if step is :confirm(payment, ids) { confirmed.push((payment, ids)) }
+        if step is :undo(payment, n) {
+          undone.add(if n == 1 { payment } else { "{payment}/{n}" })
         }
       }
 
@@ -983,7 +972,7 @@ test "as connections confirm and undo at once, the history and each connection k
 
       ledger = ledger_from(record, documents)
       for i, edit screen in screens {
-        _ = screen.send(connections[i], [])
+        _ = screen.send(devices[i], [])
         screen.check(ledger)
         expect screen.undone.sorted() == screen.told.filter(it => undone.has(it)).sorted()
       }
