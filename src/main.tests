@@ -1,4 +1,5 @@
-// These tests run the real main on a simulated network, disk and clock.
+// These tests run the real main on a simulated network, disk and clock. Such a test is called a
+// *scene*, and scenes/ has the rest of them, by subject.
 import json
 import random
 import tasks
@@ -6,162 +7,34 @@ import server/scenarios { close, kill, power_loss, set_disk_fault, start, wait, 
 import ./documents { Cents, Document, Id }
 import ./model
 import ./samples { invoice, payment_of }
+import ./scenes/requests {
+  Billed, a_b_and_c, add, billed, cancel, confirm, globex, hello, history, remove, request_of,
+  search, undo,
+}
+import ./scenes/wire {
+  exchange, numbered, receive, receive_for_doubts, send, send_for_doubts, summary,
+}
 
 with scenarios
 
-fn token_of(accountant: Str) -> Text { "{accountant}-0123456789abcdef" }
+pub fn token_of(accountant: Str) -> Text { "{accountant}-0123456789abcdef" }
 
-fn with_server(scene: fn()) {
+pub fn with_server(scene: fn()) {
   tokens = "TOKENS=" + ["ann", "anna", "bo"].map(name => "{name}:{token_of(name)}").join(",")
   scenarios.run(main, settings: ["--listen", "127.0.0.1:8090", tokens], scene)
 }
 
-// Sends text on the named connection, which stays open, and returns what arrives.
-fn exchange(connection: Str, text: Str) -> Text {
-  write_bytes(connection, text, 5s).bytes().utf8_lossy()
-}
-
-// Sends a request, and returns a few words for each message that arrives.
-fn send(connection: Str, request: Str) -> List<Text> {
-  exchange(connection, "{request}\n").lines().map(line => summary(line))
-}
-
-fn receive(connection: Str) -> List<Text> {
-  exchange(connection, "").lines().map(line => summary(line))
-}
-
-// These two also give each suggestion's doubt, as in "P #1 A+B (3)".
-fn send_for_doubts(connection: Str, request: Str) -> List<Text> {
-  exchange(connection, "{request}\n").lines().map(line => summary_with_doubt(line))
-}
-
-fn receive_for_doubts(connection: Str) -> List<Text> {
-  exchange(connection, "").lines().map(line => summary_with_doubt(line))
-}
-
-fn summary_with_doubt(line: Str) -> Text {
-  summary(line) + (json.parse(line).at("doubt").opt_int().map(it => " ({it})") else "")
-}
-
-fn summary(line: Str) -> Text {
-  message = json.parse(line)
-  payment = message.at("payment_id").opt_text() else ""
-  match message.at("type").text() {
-    "error" => message.at("code").text()
-    "suggestion" => "{payment} #{message.at("number").int()} {combination_in(message.root())}"
-    "withdrawn" => "{payment} #{message.at("number").int()} withdrawn"
-    "settled" => "{numbered(message.root())} settled {combination_in(message.root())}"
-    "undone" => "{numbered(message.root())} undone: {message.at("reason").text()}"
-    "record" => {
-      reason = message.at("reason").opt_text().map(it => ": {it}") else ""
-      "{numbered(message.root())} {combination_in(message.root())} {message.at("state").text()}{reason}"
-    }
-    "conflict" => "{payment} conflict"
-    "status" => "{payment} {message.at("status").text()}"
-    else => message.at("type").text()
-  }
-}
-
-// A payment P's first confirmation is "P", and its second is "P/2".
-fn numbered(message: json.Node) -> Text {
-  number = message.at("confirmation").int()
-  message.at("payment_id").text() + if number == 1 { "" } else { "/{number}" }
-}
-
-fn combination_in(message: json.Node) -> Text {
-  lines = message.at("documents").items()
-  total = lines.map(line => line.at("cents").int()).sum()
-  expect total - message.at("fee").int() == message.at("paid").int()
-  lines.map(line => line.at("id").text()).join("+")
-}
-
-fn hello(token: Str) -> Text {
-  json.object().put("type", "hello").put("token", token).finish()
-}
-
-fn sign_in(connection: Str, accountant: Str = "ann") {
+pub fn sign_in(connection: Str, accountant: Str = "ann") {
   expect send(connection, hello(token_of(accountant))) == ["ok"]
 }
 
 // Signs each connection in as Ann, whose client has those documents.
-fn with_book(connections: [Text], documents: [Billed], scene: fn()) {
+pub fn with_book(connections: [Text], documents: [Billed], scene: fn()) {
   with_server(() => {
     for connection in connections { sign_in(connection) }
     expect send(connections[0], add(documents)) == ["ok"]
     scene()
   })
-}
-
-fn request_of(kind: Str, client: Str = "acme") -> json.Writer {
-  json.object().put("type", kind).put("client", client)
-}
-
-// A document as it's sent. Unlike a Document, it can have values that the server refuses.
-data Billed is json.Json { id: Text, kind: Text? = none, customer: Text, date: Text, cents: Int }
-
-fn billed(
-  id: Str,
-  cents: Int = 20_000,
-  date: Str = "2026-12-20",
-  customer: Str = "Globex",
-) -> Billed {
-  Billed { id, customer, date, cents }
-}
-
-fn add(documents: [Billed], client: Str = "acme") -> Text {
-  request_of("add", client).put("documents", documents).finish()
-}
-
-data Paid is json.Json {
-  id: Text,
-  date: Text,
-  cents: Int,
-  reference: Text,
-  customer: Text?,
-  max_fee: Int?,
-}
-
-// A field that's none is left out.
-fn search(
-  id: Str,
-  cents: Int,
-  reference: Str = "",
-  date: Str = "2027-01-05",
-  customer: Text? = none,
-  max_fee: Int? = none,
-  max_suggestions: Int? = none,
-  max_doubt: Int? = none,
-  client: Str = "acme",
-) -> Text {
-  payment = Paid { id, date, cents, reference, customer, max_fee }
-  var request = request_of("search", client).put("payment", payment)
-  if max_suggestions is some(limit) { request = request.put("max_suggestions", limit) }
-  if max_doubt is some(limit) { request = request.put("max_doubt", limit) }
-  request.finish()
-}
-
-fn confirm(id: Str, documents: List<Text>, fee: Int? = none, client: Str = "acme") -> Text {
-  var request = request_of("confirm", client).put("payment_id", id).put("documents", documents)
-  if fee is some(cents) { request = request.put("fee", cents) }
-  request.finish()
-}
-
-fn remove(ids: List<Text>) -> Text { request_of("remove").put("documents", ids).finish() }
-
-fn cancel(id: Str) -> Text { request_of("cancel").put("payment_id", id).finish() }
-
-fn undo(id: Str, number: Int, reason: Str = "bounced") -> Text {
-  request_of("undo")
-    .put("payment_id", id)
-    .put("confirmation", number)
-    .put("reason", reason)
-    .finish()
-}
-
-fn history(filters: [(Str, Str)] = [], client: Str = "acme") -> Text {
-  var request = request_of("history", client)
-  for (name, value) in filters { request = request.put(name, value) }
-  request.finish()
 }
 
 // ## Signing in
@@ -231,8 +104,6 @@ test "a bad request is refused, and the connection carries on" {
 }
 
 // ## Searching
-
-const a_b_and_c: List<Billed> = [billed("A", 100), billed("B", 200), billed("C", 300)]
 
 test "several searches stream over one connection" {
   with_book(["desk"], a_b_and_c, () => {
@@ -447,13 +318,6 @@ test "when a removal races with a confirmation, only one succeeds" {
 }
 
 // ## Undoing
-
-const globex: List<Billed> = [
-  billed("INV-1041", 30_000, "2026-12-01"),
-  billed("INV-1042", 30_000, "2026-12-15"),
-  billed("INV-1043", 50_000, "2026-12-20"),
-  Billed { ..billed("CN-7", 5_000, "2026-12-21"), kind: "credit_note" },
-]
 
 fn search_p1() -> Text { search("P1", 30_000) }
 
