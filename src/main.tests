@@ -1,8 +1,9 @@
 // These tests run the real main on a simulated network, disk and clock. Such a test is called a
 // *scene*, and scenes/ has the rest of them, by subject.
+import json
 import server/scenarios { power_loss, set_disk_fault, start, wait, write_bytes }
 import ./scenes/requests { Billed, a_b_and_c, add, billed, cancel, confirm, globex, hello, search }
-import ./scenes/wire { exchange, receive, send, summary }
+import ./scenes/wire { exchange, receive, send, send_for_doubts, summary, summary_with_doubt }
 
 with scenarios
 
@@ -42,6 +43,15 @@ test "two accountants' clients are apart, even if they have the same name" {
     for accountant in ["ann", "bo"] { sign_in(accountant, accountant) }
     expect send("ann", add([billed("A", 100)])) == ["ok"]
     expect send("bo", add([billed("A", 200)])) == ["ok"]
+  })
+}
+
+test "a second hello is refused, and the connection stays its first accountant's" {
+  with_server(() => {
+    for connection in ["desk", "laptop"] { sign_in(connection) }
+    expect send("desk", hello(token_of("bo"))) == ["bad_request"]
+    expect send("desk", add([billed("INV-1041")])) == ["ok"]
+    expect send("laptop", search("P", 20_000)) == ["ok", "P #1 INV-1041", "P unique"]
   })
 }
 
@@ -123,6 +133,52 @@ test "a search sees neither another accountant's invoices nor another client's" 
     sign_in("bo", "bo")
     expect send("bo", search("P", 100)) == ["ok", "P no_match"]
     expect send("ann", search("P", 100, client: "acm")) == ["ok", "P no_match"]
+  })
+}
+
+test "a mistyped payer has no match, even if the reference quotes an invoice" {
+  with_book(["desk"], [billed("INV-1041")], () => {
+    expect send("desk", search("P", 20_000, "INV-1041", customer: "GLOBEX")) == ["ok", "P no_match"]
+  })
+}
+
+test "in a full search, a suggestion may be outranked by a tie" {
+  invoices = [billed("INV-1041", date: "2026-12-01"), billed("INV-1042", date: "2026-12-15")]
+  with_book(["desk"], invoices, () => {
+    expect send_for_doubts("desk", search("P", 20_000, max_suggestions: 2))
+      == ["ok", "P #1 INV-1041 (2)", "P #2 INV-1042 (2)", "P ambiguous"]
+    heard = exchange("desk", add([billed("INV-1040", date: "2026-11-20")]) + "\n").lines()
+    expect heard.map(line => summary_with_doubt(line))
+      == ["P searching", "ok", "P #2 withdrawn", "P #3 INV-1040 (2)", "P too_many"]
+    expect json.parse(heard[2]).at("reason").text() == "outranked"
+  })
+}
+
+// ## Limits
+
+test "a customer's name may have 64 bytes" {
+  with_book(["desk"], [], () => {
+    expect send("desk", add([billed("A", customer: "Я".repeat(32))])) == ["ok"]
+    expect send("desk", add([billed("B", customer: "Я".repeat(32) + "a")])) == ["bad_request"]
+  })
+}
+
+test "a search may have a reference of 1,000 bytes, and from 1 to 1,000 suggestions" {
+  with_book(["desk"], [], () => {
+    expect send("desk", search("P", 20_000, "x".repeat(1_001))) == ["bad_request"]
+    expect send("desk", search("P", 20_000, max_suggestions: 0)) == ["bad_request"]
+    expect send("desk", search("P", 20_000, max_suggestions: 1_001)) == ["bad_request"]
+
+    expect send("desk", search("P", 20_000, "x".repeat(1_000))) == ["ok", "P no_match"]
+    expect send("desk", search("Q", 20_000, max_suggestions: 1)) == ["ok", "Q no_match"]
+    expect send("desk", search("R", 20_000, max_suggestions: 1_000)) == ["ok", "R no_match"]
+  })
+}
+
+test "a line that takes over 30 s to arrive drops the connection" {
+  with_book(["desk"], [], () => {
+    for _ in 0..29 { expect not write_bytes("desk", " ", 1s).is_closed() }
+    expect write_bytes("desk", " ", 2s).is_closed()
   })
 }
 

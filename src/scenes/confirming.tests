@@ -1,9 +1,10 @@
 // Confirming a match, also when that races with another change or can't be saved.
+import json
 import tasks
 import server/scenarios { close, set_disk_fault, wait, write_bytes }
 import ../main { sign_in, with_book }
 import ./requests { Billed, a_b_and_c, add, billed, cancel, confirm, remove, search }
-import ./wire { exchange, receive, send }
+import ./wire { exchange, receive, send, summary }
 
 with scenarios
 
@@ -38,6 +39,16 @@ test "a confirmation that's refused or can't be saved withdraws nothing" {
     expect send("desk", confirm("P", ["C"])) == ["unavailable"]
     set_disk_fault(:ok)
     expect send("desk", confirm("Q", ["C"])) == ["P #1 withdrawn", "P unique", "Q settled C", "ok"]
+  })
+}
+
+test "a confirmation may have any open documents, and a fee that's over max_fee" {
+  invoices = [billed("INV-1041"), billed("INV-1050", 900_000, "2027-01-20", "Initech")]
+  with_book(["desk"], invoices, () => {
+    _ = send("desk", search("P", 20_000))
+    heard = exchange("desk", confirm("P", ["INV-1041", "INV-1050"], fee: 900_000) + "\n").lines()
+    expect heard.map(line => summary(line)) == ["P settled INV-1041+INV-1050", "ok"]
+    expect json.parse(heard[0]).at("fee").int() == 900_000
   })
 }
 

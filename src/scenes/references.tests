@@ -1,7 +1,7 @@
 // What the ids, dates and short forms in a reference do to a payment's suggestions.
 import server/scenarios { close, power_loss, start }
 import ../main { sign_in, with_book }
-import ./requests { Billed, add, billed, confirm, remove, search }
+import ./requests { Billed, add, billed, cancel, confirm, remove, search }
 import ./wire { send, send_for_doubts }
 
 with scenarios
@@ -270,5 +270,60 @@ test "each part of a split invoice comes before an older invoice" {
     expect send("desk", confirm("P", ["{id}-A"])).has("ok")
     expect send_for_doubts("desk", search("Q", 30_000, reference))
       == ["ok", "Q #1 {id}-B (0)", "Q unique"]
+  })
+}
+
+// ## Where README.md says that a reference misleads
+
+test "an unknown id's form doesn't give it away if its only other number is its year" {
+  with_book(["desk"], [billed("2027-003", date: "2027-01-20")], () => {
+    expect send_for_doubts("desk", search("P", 20_000, "2026-003"))
+      == ["ok", "P #1 2027-003 (0)", "P unique"]
+  })
+}
+
+test "an amount is read as a number" {
+  invoices = [billed("INV-1041", 125_000), billed("INV-1250", 125_000, "2027-01-20")]
+  with_book(["desk"], invoices, () => {
+    expect send_for_doubts("desk", search("P", 125_000, "EUR 1250.00"))
+      == ["ok", "P #1 INV-1250 (0)", "P #2 INV-1041 (5)", "P ambiguous"]
+  })
+}
+
+test "a split id that's just a number mentions every document with that number" {
+  invoices = [
+    billed("1043-A"),
+    billed("1043-B", 30_000),
+    billed("INV-2027-1043", date: "2027-01-20"),
+  ]
+  with_book(["desk"], invoices, () => {
+    expect send_for_doubts("desk", search("P", 20_000, "1043"))
+      == ["ok", "P #1 1043-A (6)", "P #2 INV-2027-1043 (6)", "P ambiguous"]
+  })
+}
+
+test "a range quotes only its ends" {
+  with_book(["desk"], List.filled_by(5, i => billed("INV-{1041 + i}", 100 * (i + 1))), () => {
+    expect send_for_doubts("desk", search("P", 1_000, "INV-1041 to INV-1044")) == [
+      "ok",
+      "P #1 INV-1041+INV-1044+INV-1045 (2)",
+      "P #2 INV-1041+INV-1042+INV-1043+INV-1044 (3)",
+      "P #3 INV-1042+INV-1043+INV-1045 (14)",
+      "P ambiguous",
+    ]
+  })
+}
+
+test "a date is read as ids once settled ones take all its numbers" {
+  with_book(["desk"], [billed("115"), billed("127")], () => {
+    opening = search("P", 20_000, "paid 08.01.27", date: "2027-01-08")
+    expect send_for_doubts("desk", opening) == ["ok", "P #1 115 (2)", "P #2 127 (2)", "P ambiguous"]
+    expect send("desk", cancel("P")) == ["ok"]
+    for id in ["1", "8", "27"] {
+      _ = send("desk", add([billed(id)])) + send("desk", search(id, 20_000))
+      expect send("desk", confirm(id, [id])) == ["{id} settled {id}", "ok"]
+    }
+
+    expect send_for_doubts("desk", opening) == ["ok", "P #1 127 (0)", "P #2 115 (3)", "P ambiguous"]
   })
 }

@@ -25,7 +25,7 @@ pub fn receive_for_doubts(connection: Str) -> List<Text> {
   exchange(connection, "").lines().map(line => summary_with_doubt(line))
 }
 
-fn summary_with_doubt(line: Str) -> Text {
+pub fn summary_with_doubt(line: Str) -> Text {
   summary(line) + (json.parse(line).at("doubt").opt_int().map(it => " ({it})") else "")
 }
 
