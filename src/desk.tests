@@ -1,12 +1,13 @@
 import random
 import ./model
 import ./samples { invoice, payment_of }
+import ./screen { Screen }
 
 const acme = Book { accountant: "ann", client: "acme" }
 
 fn state_with(documents: [Document]) -> State {
   var state = State()
-  state.add(Book { accountant: "ann", client: "acme" }, documents)
+  state.add(acme, documents)
   state
 }
 
@@ -47,7 +48,7 @@ test "a hard search doesn't hold up an easy one, and gives up in the end" {
 test "a search that has no room gives its obvious match at once, and goes on later" {
   state = hard_book()
   var desk = desk_with_hard_then_easy(state, Limits { candidates: 40 })
-  desk.open(State(), "acme", payment_of(117_004, "I39 I38 I37 I3", id: "long"), 1_000)
+  desk.open(state, "acme", payment_of(117_004, "I39 I38 I37 I3", id: "long"), 1_000)
   expect desk.run(state, 2) == ["easy unique"]
   expect desk.work(state).first() is some(:progress(_, :suggested(first)))
     and first.combination.ids() == ["I3", "I37", "I38", "I39"]
@@ -55,27 +56,26 @@ test "a search that has no room gives its obvious match at once, and goes on lat
   expect desk.run(state, 1_000) == ["long gave_up", "hard gave_up"]
 }
 
+// Ten invoices of one customer, and a payment that takes a few hundred steps to rule out.
+fn add_medium(edit state: State) -> Payment {
+  few = List.filled_by(10, i => invoice("F{i}", 1_000 * i + 1, customer: "Few"))
+  state.add(acme, few)
+  Payment { ..payment_of(9_500, id: "medium"), customer: "Few" }
+}
+
 test "a search with few candidates doesn't wait for room, however many turns it needs" {
   var state = hard_book()
   var desk = Desk("ann", Limits { searches: 4, steps_per_turn: 10, candidates: 40 })
-  few = List.filled_by(10, i => invoice("F{i}", 1_000 * i + 1, customer: "Few"))
-  state.add(desk.book("acme"), few)
+  medium = add_medium(edit state)
   desk.open(state, "acme", payment_of(400_500, id: "hard"), 20)
-  desk.open(state, "acme", Payment { ..payment_of(9_500, id: "few"), customer: "Few" }, 20)
+  desk.open(state, "acme", medium, 20)
   expect desk.run(state, 10).is_empty()
-  expect desk.run(state, 500) == ["few no_match"]
-}
-
-// Ten invoices of one customer, and a payment that takes a few hundred steps to rule out.
-fn add_medium(edit state: State, desk: Desk) -> Payment {
-  few = List.filled_by(10, i => invoice("F{i}", 1_000 * i + 1, customer: "Few"))
-  state.add(desk.book("acme"), few)
-  Payment { ..payment_of(9_500, id: "medium"), customer: "Few" }
+  expect desk.run(state, 500) == ["medium no_match"]
 }
 
 test "a search that needs room doesn't wait for a hard one to end" {
   var state = hard_book(), desk = Desk("ann", Limits { steps_per_turn: 100, candidates: 40 })
-  medium = add_medium(edit state, desk)
+  medium = add_medium(edit state)
   desk.open(state, "acme", payment_of(400_500, id: "hard"), 20)
   expect desk.run(state, 1_000).is_empty()
   desk.open(state, "acme", medium, 20)
@@ -88,7 +88,7 @@ test "however little room there is, an easier search ends first, and the hard on
   var rng = random.new(seed), state = hard_book()
   limits = Limits { steps_per_turn: 100, steps_per_search: 30_000, candidates: 1 + rng.below(200) }
   var desk = Desk("ann", limits), ended = List<Text>()
-  medium = add_medium(edit state, desk)
+  medium = add_medium(edit state)
   hard = List.filled_by(1 + rng.below(5), i => payment_of(400_500, id: "hard {i}"))
   var payments = copy hard
   payments.insert(rng.below(hard.size + 1), medium)
@@ -122,8 +122,8 @@ fn desk_behind_hard_ones(state: State, last: Payment, candidates: Size) -> Desk 
 test "an easy search, old or new, ends before the hard ones that a change has sent back" {
   var state = hard_book()
   var desk = desk_behind_hard_ones(state, payment_of(7, id: "old"), candidates: each(80, 10_000))
-  state.settle(desk.book("acme"), payment_of(39_001), 1, ["I39"], 0)
-  state.add(desk.book("acme"), [invoice("N", 7)])
+  state.settle(acme, payment_of(39_001), 1, ["I39"], 0)
+  state.add(acme, [invoice("N", 7)])
   _ = desk.catch_up(state)
   desk.open(state, "acme", payment_of(1_002, id: "new"), 20)
   expect desk.run(state, 4) == ["new unique", "old unique"]
@@ -133,7 +133,7 @@ test "a hard search gets the next turn when the invoice that it quotes arrives" 
   var state = hard_book()
   var desk = desk_behind_hard_ones(state, payment_of(400_500, "N-77"), candidates: 10_000)
   _ = desk.run(state, each(0..21))
-  state.add(desk.book("acme"), [invoice("N-77", 400_500)])
+  state.add(acme, [invoice("N-77", 400_500)])
   _ = desk.catch_up(state)
   expect desk.work(state) is [:progress(_, :suggested(first))]
     and first.combination.ids() == ["N-77"]
@@ -141,11 +141,11 @@ test "a hard search gets the next turn when the invoice that it quotes arrives" 
 
 test "a search with few candidates begins again before one that has many to gather" {
   var state = hard_book(), desk = Desk("ann")
-  state.add(desk.book("acme"), List.filled_by(4, i => invoice("F{i}", 2 + i, customer: "Few")))
+  state.add(acme, List.filled_by(4, i => invoice("F{i}", 2 + i, customer: "Few")))
   desk.open(state, "acme", payment_of(9_000_000, id: "many"), 20)
   desk.open(state, "acme", Payment { ..payment_of(7, id: "few"), customer: "Few" }, 20)
   expect desk.run(state, 20) == ["many no_match", "few ambiguous"]
-  state.add(desk.book("acme"), [invoice("N", 50, customer: "Few")])
+  state.add(acme, [invoice("N", 50, customer: "Few")])
   _ = desk.catch_up(state)
   expect desk.run(state, 20) == ["few ambiguous", "many no_match"]
 }
@@ -153,7 +153,7 @@ test "a search with few candidates begins again before one that has many to gath
 test "however often changes send searches back, each one keeps getting turns" (seed: u32) {
   var rng = random.new(seed), state = hard_book()
   var desk = Desk("ann", Limits { steps_per_turn: 100, candidates: 100 + rng.below(1_000) })
-  medium = add_medium(edit state, desk)
+  medium = add_medium(edit state)
   hard = List.filled_by(1 + rng.below(8), i => payment_of(400_500 + i, id: "hard {i}"))
   for payment in hard { desk.open(state, "acme", payment, 20) }
   _ = desk.run(state, rng.below(30))
@@ -164,7 +164,7 @@ test "however often changes send searches back, each one keeps getting turns" (s
   var answered = Set<Id>()
   turns_per_change = 1 + rng.below(8)
   for _ in 0..200 {
-    change_at_random(edit state, edit rng, "N")
+    add_remove_settle_or_free(edit state, edit rng, "N")
     var notices = desk.catch_up(state)
     for _ in 0..turns_per_change { notices.append(desk.work(state)) }
     for notice in notices {
@@ -182,16 +182,16 @@ test "however often changes send searches back, each one keeps getting turns" (s
 test "closing a search makes room for another" {
   state = hard_book()
   var desk = desk_with_hard_then_easy(state, Limits { searches: 2 })
-  expect desk.open(State(), "other", payment_of(5), 20) fails Refusal { code: :over_quota, .. }
+  expect desk.open(state, "other", payment_of(5), 20) fails Refusal { code: :over_quota, .. }
   desk.close(SearchName { client: "acme", payment_id: "hard" })
-  desk.open(State(), "other", payment_of(5), 20)
+  desk.open(state, "other", payment_of(5), 20)
   expect desk.run(state, 300).sorted() == ["P no_match", "easy unique"]
 }
 
 test "a search that's opened while the desk is behind catches up with the rest" {
   var state = state_with([invoice("A", 5)]), desk = Desk("ann")
   desk.open(state, "acme", payment_of(5, id: "first"), 20)
-  state.add(desk.book("acme"), [invoice("B", 7)])
+  state.add(acme, [invoice("B", 7)])
   desk.open(state, "acme", payment_of(7, id: "second"), 20)
   expect desk.is_behind(state)
   _ = desk.catch_up(state)
@@ -204,8 +204,8 @@ const overlapping_ids: List<Id> = [
   "0", "42", "042", "1042", "26-42", "26-042", "INV-26-42", "26-42-A", "RE-26-42-B", "10-4-27",
 ]
 
-// Adds, removes, settles or frees a document, which is paid by a payment with its own id.
-fn change_at_random(edit state: State, edit rng: random.Rng, id: Id) {
+// Does one of those that it can to the document, which is paid by a payment with its own id.
+fn add_remove_settle_or_free(edit state: State, edit rng: random.Rng, id: Id) {
   number = state.last_number(acme, id)
   if state.settlement(acme, id) is not none {
     state.undo(acme, id, number, "why")
@@ -232,7 +232,7 @@ test "however many changes a desk has missed, its references then mean what a ne
     // So a document may be added and settled, or freed and removed, without being seen open.
     for _ in 0..1 + rng.below(2) {
       id = overlapping_ids[rng.below(overlapping_ids.size)]
-      for _ in 0..1 + rng.below(3) { change_at_random(edit state, edit rng, id) }
+      for _ in 0..1 + rng.below(3) { add_remove_settle_or_free(edit state, edit rng, id) }
     }
 
     _ = desk.catch_up(state)
@@ -269,25 +269,25 @@ test "a desk that's behind offers no later invoice once the parts of a split are
 test "however seldom a desk catches up, it suggests only open documents, and loses no match" (
   seed: u32,
 ) {
-  var rng = random.new(seed), state = State(), desk = Desk("ann"), shown = Map<Int, List<Id>>()
+  var rng = random.new(seed), state = State(), desk = Desk("ann"), screen = Screen {}
   desk.open(state, "acme", payment_of(10), 20)
   for step in 0..300 {
     if step < 200 and rng.below(3) == 0 {
-      change_at_random(edit state, edit rng, overlapping_ids[rng.below(6)])
+      add_remove_settle_or_free(edit state, edit rng, overlapping_ids[rng.below(6)])
     }
 
     open = state.open_documents(acme)
-    for notice in if step % 10 == 0 { desk.catch_up(state) } else { desk.work(state) } {
-      if notice is :progress(_, :withdrawn(number, _)) { _ = shown.swap_remove(number) }
+    notices = if step % 10 == 0 { desk.catch_up(state) } else { desk.work(state) }
+    screen.show_progress(notices)
+    for notice in notices {
       if notice is :progress(_, :suggested(it)) {
         expect it.combination.ids().all(id => open.has(invoice(id, 5)))
-        shown[it.number] = it.combination.ids()
       }
     }
   }
 
   matches = model.all_matches(state.open_documents(acme), payment_of(10))
-  expect shown.values().sorted() == matches.map(it => model.ids_of(it)).sorted()
+  expect screen.shown.values().sorted() == matches.map(it => model.ids_of(it)).sorted()
 }
 
 // ## Undoing

@@ -5,6 +5,7 @@ import ./documents { Document, Id, Payment }
 import ./model
 import ./reference { Mention, Reference }
 import ./samples { day, invoice, issued, payment_of }
+import ./screen { Screen }
 import ./state { Book, State }
 
 // Y is a year, B a branch, month or customer, and # a serial number.
@@ -108,7 +109,7 @@ test "a document that's dated after the payment isn't suggested for quoting othe
 test "as documents are added and removed, a search ends with the matches that a new one has" (
   seed: u32,
 ) {
-  var rng = random.new(seed), state = State(), desk = Desk("ann"), shown = Map<Int, List<Id>>()
+  var rng = random.new(seed), state = State(), desk = Desk("ann"), screen = Screen {}
   book = desk.book("acme")
   documents = renumbered(edit rng, model.random_documents(edit rng))
   if documents.is_empty() { return }
@@ -118,16 +119,11 @@ test "as documents are added and removed, a search ends with the matches that a 
   for _ in 0..12 {
     document = documents[rng.below(documents.size)]
     if rng.below(3) == 0 { state.remove(book, [document.id]) } else { state.add(book, [document]) }
-    var notices = desk.catch_up(state)
-    for _ in 0..rng.below(40) { notices.append(desk.work(state)) }
-    for notice in notices {
-      if notice is :progress(_, :suggested(it)) { shown[it.number] = it.combination.ids() }
-      if notice is :progress(_, :withdrawn(number, _)) { _ = shown.swap_remove(number) }
-    }
-
+    screen.show_progress(desk.catch_up(state))
+    for _ in 0..rng.below(40) { screen.show_progress(desk.work(state)) }
     if desk.has_work() { continue }
     open = state.open_documents(book)
-    expect shown.values().sorted()
+    expect screen.shown.values().sorted()
       == suggestions(open, [], payment).map(((_, places)) => places.map(at => open[at].id)).sorted()
   }
 }

@@ -2,6 +2,7 @@ import random
 import ./documents { Payment }
 import ./model
 import ./samples { credit_note, invoice, issued, payment_of }
+import ./screen { Screen }
 
 const plenty = 1_000_000
 
@@ -167,19 +168,6 @@ test "a new search sends just those suggestions within its limit that it would w
 
 // ## Following the books
 
-// What the accountant's software knows, from the events alone.
-data Screen { shown: Map<Int, List<Id>> = Map(), status: Status = :searching }
-
-fn Screen.show(edit self, events: [Event]) {
-  for event in events {
-    match event {
-      :suggested(it) => @shown[it.number] = it.combination.ids()
-      :withdrawn(number, _) => expect @shown.swap_remove(number) is not none
-      :status(status) => @status = status
-    }
-  }
-}
-
 fn Screen.check(self, open: [Document], payment: Payment) {
   matches = model.all_matches(open, payment).map(it => model.ids_of(it))
   expect @shown.all((_, ids) => matches.has(ids))
@@ -193,8 +181,7 @@ fn Screen.check(self, open: [Document], payment: Payment) {
   }
 }
 
-// Adds a document, replaces one or removes one.
-fn change_at_random(edit open: List<Document>, edit rng: random.Rng) -> Changes {
+fn add_replace_or_remove(edit open: List<Document>, edit rng: random.Rng) -> Changes {
   document = model.random_document(edit rng, rng.below(9))
   var changes = Changes { removed: open.filter(it => it.id == document.id) }
   if rng.below(2) == 0 { changes.added.push(document) }
@@ -211,7 +198,7 @@ test "as documents come and go, the screen is never wrong" (seed: u32) {
     for _ in 0..rng.below(80) { screen.show(search.advance(open, 1 + rng.below(30))) }
     screen.check(open, payment)
 
-    changes = change_at_random(edit open, edit rng)
+    changes = add_replace_or_remove(edit open, edit rng)
     screen.show(search.adjust(changes, open, issued(open)))
     screen.check(open, payment)
   }
@@ -255,7 +242,7 @@ test "as documents come and go, a search shows what's within its limit, and says
 
     screen.check(open, payment)
     if screen.status is not :searching { screen.check_limit(open, payment, max_doubt, room) }
-    changes = change_at_random(edit open, edit rng)
+    changes = add_replace_or_remove(edit open, edit rng)
     screen.show(search.adjust(changes, open, issued(open)))
   }
 }
