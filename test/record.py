@@ -3,47 +3,47 @@
 import statistics
 import time
 
-from load import Desk, ids_in, invoice, main
+from harness import Connection, ids_in, invoice, numbered, run_checks
 
 
-def confirm(desk, payment_id, cents, ids):
+def confirm(connection, payment_id, cents, ids):
     """Returns the confirmation's number."""
-    desk.search(payment_id, cents, max_suggestions=1)
-    desk.send("confirm", payment_id=payment_id, documents=ids)
-    desk.expect_ok()
-    settled = desk.next_of("settled", "error")
-    desk.expect_ok()
+    connection.search(payment_id, cents, max_suggestions=1)
+    connection.send("confirm", payment_id=payment_id, documents=ids)
+    connection.expect_ok()
+    settled = connection.next_of("settled", "error")
+    connection.expect_ok()
     return settled["confirmation"]
 
 
-def undo(desk, payment_id, number):
-    desk.send("undo", payment_id=payment_id, confirmation=number, reason="x" * 200)
+def undo(connection, payment_id, number):
+    connection.send("undo", payment_id=payment_id, confirmation=number, reason="x" * 200)
 
 
-def history(desk, **filters):
-    desk.send("history", **filters)
-    while (message := desk.receive())["type"] == "record":
+def history(connection, **filters):
+    connection.send("history", **filters)
+    while (message := connection.receive())["type"] == "record":
         yield message
     assert message == {"type": "ok"}, message
 
 
 def a_long_record_slows_nothing():
     """A connection that has confirmed 5,000 times for 2,500 clients is as quick as a new one."""
-    old = Desk("")
+    old = Connection("")
     for i in range(2500):
         old.client = f"client {i}"
-        old.add([invoice(0, 100)])
-        confirm(old, "P", 100, ["INV-00000"])
+        old.add([invoice(numbered(0), 100)])
+        confirm(old, "P", 100, [numbered(0)])
 
-    def round_trip(desk):
+    def round_trip(connection):
         start = time.monotonic()
-        undo(desk, "Q", confirm(desk, "Q", 200, ["INV-00001"]))
-        desk.expect_ok()
+        undo(connection, "Q", confirm(connection, "Q", 200, [numbered(1)]))
+        connection.expect_ok()
         return time.monotonic() - start
 
-    new = Desk("new")
-    for desk in old, new:
-        desk.add([invoice(1, 200)])
+    new = Connection("new")
+    for connection in old, new:
+        connection.add([invoice(numbered(1), 200)])
     for _ in range(2500):
         round_trip(old)
 
@@ -51,26 +51,26 @@ def a_long_record_slows_nothing():
     old_times, new_times = zip(*[(round_trip(old), round_trip(new)) for _ in range(200)])
     medians = statistics.median(old_times), statistics.median(new_times)
     assert medians[0] < 2 * medians[1], medians
-    assert [record["confirmation"] for record in history(old, document="INV-00001")] == [
+    assert [record["confirmation"] for record in history(old, document=numbered(1))] == [
         *range(1, 2701)
     ]
 
 
 def the_most_undone_documents():
     """Confirmations of 10,000 invoices with the longest ids, until a million are undone."""
-    desk = Desk("largest")
+    connection = Connection("largest")
     ids = [f"{i:064}" for i in range(10_000)]
-    desk.add([{**invoice(0, 10**9), "id": each} for each in ids])
+    connection.add([invoice(each, 10**9) for each in ids])
     sizes = [10_000] * 99 + [10_000 - 2900, 1]  # The check above has undone 2,900.
     for number, size in enumerate(sizes, 1):
-        assert confirm(desk, "P", size * 10**9, ids[:size]) == number
-        undo(desk, "P", number)
-        reply = desk.next_of("ok", "error")
+        assert confirm(connection, "P", size * 10**9, ids[:size]) == number
+        undo(connection, "P", number)
+        reply = connection.next_of("ok", "error")
         assert reply.get("code") == ("over_quota" if number == len(sizes) else None), reply
 
-    listed = [(len(ids_in(record)), record["state"]) for record in history(desk)]
+    listed = [(len(ids_in(record)), record["state"]) for record in history(connection)]
     assert listed == [(size, "undone") for size in sizes[:-1]] + [(1, "standing")]
-    assert not list(history(desk, document="none"))
+    assert not list(history(connection, document="none"))
 
 
-main([a_long_record_slows_nothing, the_most_undone_documents])
+run_checks([a_long_record_slows_nothing, the_most_undone_documents])

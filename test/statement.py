@@ -8,23 +8,24 @@ import time
 import uuid
 from concurrent.futures import ThreadPoolExecutor
 
-from load import Desk, ids_in, main
+from harness import Connection, ids_in, invoice, run_checks
 
+BILLED_ON = "2026-12-20"
 PAID_ON = "2027-01-05"
 
 
-def advice(invoice):
-    net, total = invoice["cents"] * 5 // 6, invoice["cents"]
-    return (f"{invoice['id']} of 20.12.2026 net {net / 100:,.2f} VAT {(total - net) / 100:,.2f}"
+def advice(document):
+    net, total = document["cents"] * 5 // 6, document["cents"]
+    return (f"{document['id']} of 20.12.2026 net {net / 100:,.2f} VAT {(total - net) / 100:,.2f}"
             f" total {total / 100:,.2f}")
 
 
-def just_the_id(invoice):
-    return invoice["id"]
+def just_the_id(document):
+    return document["id"]
 
 
-def without_letters(invoice):
-    return invoice["id"].partition("-")[2]
+def without_letters(document):
+    return document["id"].partition("-")[2]
 
 
 def by_customer(n):
@@ -44,33 +45,31 @@ STYLES = {
 }
 
 
-def billed(document_id, customer, cents=20_000, date="2026-12-20"):
-    return {"id": document_id, "customer": customer, "date": date, "cents": cents}
-
-
 def open_statement(client, style):
     """Returns a connection with 500 finished searches, each for one customer's nine invoices."""
     id_of, quote = STYLES[style]
-    rng, desk = random.Random(1), Desk(client)
-    invoices = [billed(id_of(i + 1), f"c{i // 9}", rng.randint(5_000, 900_000)) for i in range(4500)]
-    desk.add(invoices)
+    rng, connection = random.Random(1), Connection(client)
+    invoices = [invoice(id_of(i + 1), rng.randint(5_000, 900_000), f"c{i // 9}", BILLED_ON)
+                for i in range(4500)]
+    connection.add(invoices)
     for i in range(500):
         paid = invoices[9 * i:9 * i + 9]
-        desk.search(f"P{i}", sum(each["cents"] for each in paid), date=PAID_ON, customer=f"c{i}",
-                    reference=" ".join(map(quote, paid)))
+        connection.search(f"P{i}", sum(each["cents"] for each in paid), date=PAID_ON,
+                          customer=f"c{i}", reference=" ".join(map(quote, paid)))
     for _ in range(500):
-        assert desk.next_of("status")["status"] == "unique"
-    return desk
+        assert connection.next_of("status")["status"] == "unique"
+    return connection
 
 
-def confirm_statement(desk, seconds=10):
+def confirm_statement(connection, seconds=10):
     start = time.monotonic()
     for i in range(500):
-        desk.confirm_first(f"P{i}")
+        connection.confirm_first(f"P{i}")
     for i in range(500):
-        assert [desk.receive()["type"] for _ in range(2)] == ["settled", "ok"]
-        assert time.monotonic() - start < seconds, f"{desk.client}: only {i} were confirmed in time"
-    print(f"{desk.client}: confirmed in {time.monotonic() - start:.1f} s", flush=True)
+        assert [connection.receive()["type"] for _ in range(2)] == ["settled", "ok"]
+        elapsed = time.monotonic() - start
+        assert elapsed < seconds, f"{connection.client}: only {i} were confirmed in time"
+    print(f"{connection.client}: confirmed in {time.monotonic() - start:.1f} s", flush=True)
 
 
 def a_statement_is_confirmed_in_seconds():
@@ -79,15 +78,15 @@ def a_statement_is_confirmed_in_seconds():
 
 
 def a_second_connection_keeps_up():
-    desk, laptop = [open_statement("shared", "numbers") for _ in range(2)]
-    confirm_statement(desk, seconds=20)  # Both catch up on one core.
+    connection, laptop = [open_statement("shared", "numbers") for _ in range(2)]
+    confirm_statement(connection, seconds=20)  # Both catch up on one core.
     assert [laptop.receive()["type"] for _ in range(500)] == ["settled"] * 500
 
 
 @contextlib.contextmanager
 def changing(client, change):
     """Has another connection make a change every 0.2 s, with serial numbers from 4501."""
-    feed, done = Desk(client), threading.Event()
+    feed, done = Connection(client), threading.Event()
 
     def keep_changing():
         for number in itertools.count(4502):
@@ -106,26 +105,29 @@ def changing(client, change):
     changes.result()
 
 
-def expect_answer(desk, client, document_id, seconds, **fields):
+def expect_answer(connection, client, document_id, seconds, **fields):
     """Searches for a payment of that invoice, which it quotes."""
     payment = {"id": client, "date": PAID_ON, "cents": 20_000, "reference": document_id, **fields}
     start = time.monotonic()
-    desk.socket.settimeout(seconds)
-    desk.send("search", client=client, payment=payment)
-    while client not in desk.first_suggestions:
-        desk.receive()
+    connection.socket.settimeout(seconds)
+    connection.send("search", client=client, payment=payment)
+    while client not in connection.first_suggestions:
+        connection.receive()
         assert time.monotonic() - start < seconds, f"{client}: no suggestion in {seconds} s"
-    assert ids_in(desk.first_suggestions[client]) == [document_id]
+    assert ids_in(connection.first_suggestions[client]) == [document_id]
     print(f"{client}: answered in {time.monotonic() - start:.1f} s", flush=True)
 
 
 def a_trickle_of_invoices_holds_up_no_easy_search():
-    Desk("other").add([billed("X-1", "Globex")])
+    Connection("other").add([invoice("X-1", 20_000, date=BILLED_ON)])
     for style, (id_of, _) in STYLES.items():
-        desk = open_statement(f"busy {style}", style)
-        with changing(desk.client, lambda feed, n: feed.add([billed(id_of(n), f"new {n}")])):
-            expect_answer(desk, "other", "X-1", 3)
-            expect_answer(desk, desk.client, id_of(4501), 3, customer="new 4501")
+        def bill_a_new_customer(feed, number):
+            feed.add([invoice(id_of(number), 20_000, f"new {number}", BILLED_ON)])
+
+        connection = open_statement(f"busy {style}", style)
+        with changing(connection.client, bill_a_new_customer):
+            expect_answer(connection, "other", "X-1", 3)
+            expect_answer(connection, connection.client, id_of(4501), 3, customer="new 4501")
 
 
 def searches_get_turns_though_catching_up_never_ends():
@@ -133,15 +135,15 @@ def searches_get_turns_though_catching_up_never_ends():
     def correct(feed, number):
         feed.send("remove", documents=["NET"])
         feed.expect_ok()
-        feed.add([billed("NET", "Initech", number)])
+        feed.add([invoice("NET", number, "Initech", BILLED_ON)])
 
-    desk = open_statement("swamped", "numbers")
-    desk.add([billed("X-1", "Globex")])
-    with changing(desk.client, correct):
-        expect_answer(desk, desk.client, "X-1", 120)
+    connection = open_statement("swamped", "numbers")
+    connection.add([invoice("X-1", 20_000, date=BILLED_ON)])
+    with changing(connection.client, correct):
+        expect_answer(connection, connection.client, "X-1", 120)
 
 
-main([
+run_checks([
     a_statement_is_confirmed_in_seconds,
     a_second_connection_keeps_up,
     a_trickle_of_invoices_holds_up_no_easy_search,
