@@ -8,7 +8,7 @@ import threading
 import time
 from concurrent.futures import ThreadPoolExecutor
 
-TOKEN = "0123456789abcdef"
+TOKENS = {"ann": "0123456789abcdef", "bo": "fedcba9876543210"}
 PORT = int(os.environ["PORT"])
 
 
@@ -17,7 +17,7 @@ def running_server():
     """Starts the built server on ./data and gives its process, which is killed afterward."""
     process = subprocess.Popen(
         [os.environ["PROGRAM"], "--listen", f"127.0.0.1:{PORT}"],
-        env={**os.environ, "TOKENS": f"ann:{TOKEN}"},
+        env={**os.environ, "TOKENS": ",".join(f"{name}:{TOKENS[name]}" for name in TOKENS)},
         stdout=subprocess.PIPE,
     )
     try:
@@ -31,12 +31,12 @@ def running_server():
 class Connection:
     """One signed-in connection, working on one client."""
 
-    def __init__(self, client):
+    def __init__(self, client, accountant="ann"):
         self.client = client
         self.first_suggestions = {}
         self.socket = socket.create_connection(("127.0.0.1", PORT), timeout=120)
         self.lines = self.socket.makefile("rb")
-        self.socket.sendall(b'{"type":"hello","token":"%s"}\n' % TOKEN.encode())
+        self.socket.sendall(b'{"type":"hello","token":"%s"}\n' % TOKENS[accountant].encode())
         self.expect_ok()
 
     def send(self, kind, **fields):

@@ -92,7 +92,7 @@ def the_largest_combination():
 
 
 def the_most_quoted_ids():
-    """1,000 searches whose references are full of ids, which a change makes them read again."""
+    """1,000 searches whose references are full of ids, and are all read again for a new one."""
     rng = random.Random(1)
     connection = Connection("quoted")
     invoices = [invoice(f"26-{i:04}", 100) for i in range(10_000)]
@@ -100,12 +100,19 @@ def the_most_quoted_ids():
     quoted = {}
     for i in range(1000):
         ids = quoted[f"P{i}"] = sorted(each["id"] for each in rng.sample(invoices, 125))
-        connection.search(f"P{i}", 125 * 100, max_suggestions=1, reference=" ".join(ids))
+        connection.search(f"P{i}", 125 * 100, max_suggestions=1, reference=" ".join(ids) + "X")
     while len(connection.first_suggestions) < len(quoted):
         connection.receive()
     assert {name: ids_in(first) for name, first in connection.first_suggestions.items()} == quoted
     connection.confirm_first("P0")
     connection.expect_ok()
+    for _ in range(999):
+        assert connection.next_of("status")["status"] == "too_many"
+
+    # X is dated after the payments and has no number, so it sends a search back only if the search
+    # reads its reference again, and finds that id at the end.
+    heard = connection.ask("add", documents=[invoice("X", 100, date="2027-03-02")])
+    assert [message.get("status") for message in heard] == ["searching"] * 999
 
 
 def the_most_dates():

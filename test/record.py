@@ -58,10 +58,16 @@ def a_long_record_slows_nothing():
 
 def the_most_undone_documents():
     """Confirmations of 10,000 invoices with the longest ids, until a million are undone."""
-    connection = Connection("largest")
+    # The limit is on all of an accountant's clients, and no other check uses this accountant.
+    other = Connection("smallest", accountant="bo")
+    other.add([invoice("A", 100)])
+    undo(other, "P", confirm(other, "P", 100, ["A"]))
+    other.expect_ok()
+
+    connection = Connection("largest", accountant="bo")
     ids = [f"{i:064}" for i in range(10_000)]
     connection.add([invoice(each, 10**9) for each in ids])
-    sizes = [10_000] * 99 + [10_000 - 2900, 1]  # The check above has undone 2,900.
+    sizes = [10_000] * 99 + [9_999, 1]
     for number, size in enumerate(sizes, 1):
         assert confirm(connection, "P", size * 10**9, ids[:size]) == number
         undo(connection, "P", number)
