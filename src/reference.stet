@@ -1,7 +1,9 @@
 // Finds documents in what a payer typed, such as "inv 2027/1041, 42 less cn7".
 import time
-import unicode
+import ./dates { blank, words_without_dates }
 import ./documents { Document, Id }
+import ./forms { Forms, best_fits, from_first_number, short_forms }
+import ./words { is_number, is_same_word, without_zeros, words_of }
 
 // How clearly a reference mentions a document. The examples are for INV-2027-01041.
 pub type Mention =
@@ -180,77 +182,11 @@ fn Reference.words_outside_similar_ids(self, parts: [Text]) -> List<Str> {
 
 fn Reference.is_quoted_part(self, number: Str) -> Bool { @quoted_parts.has(without_zeros(number)) }
 
-// The words of a text, without any zeros. However a reference spells an id, those words' pieces
-// join to make the same text as the id's do, so that's what an id is looked up by.
-pub fn lookup_pieces(text: Str) -> List<Text> { pieces_of(words_of(text)) }
-
-fn pieces_of(words: [Text]) -> List<Text> {
-  words.map(word => word.replace("0", "")).filter(piece => not piece.is_empty())
-}
-
-// One way to quote an id. `spelling` is its pieces, joined, and `short_form` is "" for the full id.
-pub data LookupKey { spelling: Text, short_form: Text = "" }
-
-pub fn lookup_keys(id: Str) -> List<LookupKey> {
-  parts = words_of(id)
-  var keys: List<LookupKey> = [LookupKey { spelling: pieces_of(parts).join("") }]
-  for form in short_forms(parts) {
-    keys.push(LookupKey { spelling: pieces_of(form).join(""), short_form: form.join(" ") })
-  }
-
-  keys
-}
-
-// Splits text into runs of letters and runs of digits, without case, and drops everything else.
-// Digits of any script become ASCII ones.
-fn words_of(text: Str) -> List<Text> {
-  var spaced = "", was_digit = false
-  for char in unicode.fold_full(unicode.nfkc(text)).chars {
-    digit = unicode.digit_value(char)
-    if (digit is not none) != was_digit { spaced.push(' ') }
-    was_digit = digit is not none
-    if digit is some(value) {
-      spaced.add_int(value)
-    } else {
-      spaced.push_char(if unicode.is_letter(char) { char } else { ' ' })
-    }
-  }
-
-  spaced.words().map(word => copy word)
-}
-
-fn is_number(word: Str) -> Bool { word.bytes.all(byte => byte.is_digit()) }
-
-fn without_zeros(word: Str) -> Str { word[word.skip(0, "0")..] }
-
-fn is_same_word(a: Str, b: Str) -> Bool { without_zeros(a) == without_zeros(b) }
-
 fn is_end(word: Str, number: Str) -> Bool { word.size >= 2 and number.ends_with(word) }
 
 fn is_fragment(word: Str, number: Str) -> Bool {
   is_end(word, number)
     or (without_zeros(word).size >= 3 and without_zeros(number).starts_with(without_zeros(word)))
-}
-
-fn from_first_number(parts: [Text]) -> [Text] {
-  parts[(parts.find_where(part => is_number(part)) else parts.size)..]
-}
-
-// An id without the letters before its first number, without a single last letter that follows a
-// number, or without both. A number on its own isn't one.
-fn short_forms(parts: [Text]) -> List<List<Text>> {
-  start = parts.find_where(part => is_number(part)) else return []
-  has_last_letter = parts is [.., number, last]
-    and is_number(number)
-    and not is_number(last)
-    and last.char_count() == 1
-  end = if has_last_letter { parts.size - 1 } else { parts.size }
-  var forms = List<List<Text>>()
-  for form in [parts[start..], parts[..end], parts[start..end]] {
-    if 1 < form.size < parts.size { forms.push_unique(copy form) }
-  }
-
-  forms
 }
 
 // Whether `words` begins with `parts`, but for one number that has other digits. It needs three,
@@ -268,145 +204,4 @@ fn begins_with_similar_id(words: [Text], parts: [Text]) -> Bool {
   }
 
   has_differed
-}
-
-// How many words it takes to spell all the parts of an id, or 0 if `words` doesn't begin with them.
-// A word may run several parts together.
-fn words_that_spell(words: [Text], parts: [Text]) -> Size {
-  if parts.is_empty() { return 0 }
-  var matched = 0
-  for i, word in words {
-    var rest: Str = word
-    while not is_same_word(rest, parts[matched]) {
-      rest = rest.strip_prefix(parts[matched]) else return 0
-      matched += 1
-      if matched == parts.size { return 0 }
-    }
-
-    matched += 1
-    if matched == parts.size { return i + 1 }
-  }
-
-  0
-}
-
-// The words of some ids, and of their short forms.
-pub type Forms { full: List<List<Text>>, short: List<List<Text>> }
-
-pub fn Forms.new(ids: [Id]) -> Forms {
-  full = ids.map(id => words_of(id))
-  Forms { short: Set.of(full.flat_map(parts => short_forms(parts))).keys(), full }
-}
-
-// Whether the text spells one of them anywhere. If not, it means the same with or without those
-// ids.
-pub fn Forms.any_in(self, text: Str) -> Bool {
-  if @full.is_empty() { return false }
-  words = words_of(text)
-  for at in 0..words.size {
-    if @longest_quote(words[at..]) > 0 { return true }
-  }
-
-  false
-}
-
-// How many of the first words the longest id or short form takes. One word is a number on its own,
-// which is no short form even if it runs one's parts together.
-fn Forms.longest_quote(self, words: [Text]) -> Size {
-  full = @full.map(parts => words_that_spell(words, parts)).max() else 0
-  short = @short.map(parts => words_that_spell(words, parts)).max() else 0
-  if short > 1 { max(full, short) } else { full }
-}
-
-// The places of the ids or short forms that take just those words. "1041" may be 104-1 without its
-// hyphen, but not if the client has 1041 itself.
-fn best_fits(typed: [Text], forms: [List<Text>]) -> List<Size> {
-  is_exact = forms.any(parts => parts == typed)
-  var places = List<Size>()
-  for i, parts in forms {
-    fits = if is_exact { parts == typed } else { words_that_spell(typed, parts) == typed.size }
-    if fits { places.push(i) }
-  }
-
-  places
-}
-
-// ## Dates
-
-const max_days_from_payment = 366
-
-// No text has this among its words, so no id is spelled with it, or across it.
-const blank = "-"
-
-// The text's words, with a blank for each number of a date, unless reading the ids and short forms
-// takes all three.
-fn words_without_dates(text: Str, paid_on: time.Date, forms: Forms) -> List<Text> {
-  var words = words_of(text)
-  var dates = date_starts(text, words, paid_on)
-  var at = 0, steps = List<Int>()  // where each id or other word before `at` begins
-  while at < words.size and not dates.is_empty() {
-    longest = forms.longest_quote(words[at..])
-    if longest == 0 and dates.find_where(start => start <= at < start + 3) is some(found) {
-      start = dates.remove(found)
-      for edit word in words[start..start + 3] { word = blank }
-
-      // An id may have run into the date, and then its other words have to be read again.
-      while at > start { at = steps.pop() else panic("the first step began at 0") }
-    } else {
-      steps.push(at)
-      at += max(longest, 1)
-    }
-  }
-
-  words
-}
-
-// The places in the text's words where one mark joins just three numbers, which make a day near the
-// payment.
-fn date_starts(text: Str, words: [Text], paid_on: time.Date) -> List<Int> {
-  places = List.filled_by(words.size, at => Int(at)).filter(at => is_number(words[at]))
-  gaps = gaps_between_numbers(text)
-  var starts = List<Int>()
-  for i, mark in gaps {
-    is_three = mark is "." | "-" | "/"
-      and gaps.get(i + 1) == some(mark)
-      and gaps.get(i - 1) != some(mark)
-      and gaps.get(i + 2) != some(mark)
-    at = places[i]
-    if is_three and is_near_day(words[at], words[at + 1], words[at + 2], paid_on) {
-      starts.push(at)
-    }
-  }
-
-  starts
-}
-
-// What's typed between each number that `words_of` finds and the next.
-fn gaps_between_numbers(text: Str) -> List<Text> {
-  var gaps = List<Text>(), gap = "", has_number = false
-  for char in unicode.nfkc(text).chars {
-    if unicode.digit_value(char) is not none {
-      if not gap.is_empty() { gaps.push(replace(edit gap, "")) }
-      has_number = true
-    } else if has_number {
-      gap.push_char(char)
-    }
-  }
-
-  gaps
-}
-
-fn is_near_day(first: Str, second: Str, third: Str, paid_on: time.Date) -> Bool {
-  days = [
-    date_of(year: third, month: second, day: first),
-    date_of(year: third, month: first, day: second),
-    if first.size == 4 { date_of(year: first, month: second, day: third) } else { none },
-  ]
-  days.any(it => it is some(day) and time.days_between(day, paid_on).abs() <= max_days_from_payment)
-}
-
-fn date_of(year: Str, month: Str, day: Str) -> time.Date? {
-  if year.size is not 2 | 4 or month.size > 2 or day.size > 2 { return none }
-  century = if year.size == 2 { 2000 } else { 0 }
-  time.Date.of(century + try year.to_int(), try month.to_int(), try day.to_int())
 }

@@ -4,7 +4,8 @@ import server/saved_state
 import server/store
 import ./combination { Combination, line_for }
 import ./documents { ConfirmationNumber, Document, Fee, Id, Payment, UndoReason }
-import ./reference { Issued, lookup_keys, lookup_pieces }
+import ./lookup { lookup_keys, lookup_pieces }
+import ./reference { Issued }
 import ./refusal { Refusal }
 
 // One client's documents. Two accountants may use the same name for a client, and share nothing.
