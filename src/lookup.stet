@@ -10,14 +10,19 @@ fn pieces_of(words: [Text]) -> List<Text> {
   words.map(word => word.replace("0", "")).filter(piece => not piece.is_empty())
 }
 
-// One way to quote an id. `spelling` is its pieces, joined, and `short_form` is "" for the full id.
-pub data LookupKey { spelling: Text, short_form: Text = "" }
+// One way to quote an id. `spelling` is its pieces, joined. `form` is `full_id`, or else a short
+// form's words.
+pub data LookupKey { spelling: Text, form: Text }
+
+// No short form is empty, so the index has a spelling's full ids before its short forms.
+// `State.spelled` relies on that order.
+pub const full_id = ""
 
 pub fn lookup_keys(id: Str) -> List<LookupKey> {
   parts = words_of(id)
-  var keys: List<LookupKey> = [LookupKey { spelling: pieces_of(parts).join("") }]
+  var keys: List<LookupKey> = [LookupKey { spelling: pieces_of(parts).join(""), form: full_id }]
   for form in short_forms(parts) {
-    keys.push(LookupKey { spelling: pieces_of(form).join(""), short_form: form.join(" ") })
+    keys.push(LookupKey { spelling: pieces_of(form).join(""), form: form.join(" ") })
   }
 
   keys

@@ -2,7 +2,7 @@
 import time
 import ./dates { blank, words_without_dates }
 import ./documents { Document, Id }
-import ./forms { Forms, best_fits, from_first_number, short_forms }
+import ./forms { Forms, from_first_number, short_forms }
 import ./words { is_number, is_same_word, without_zeros, words_of }
 
 // How clearly a reference mentions a document. The examples are for INV-2027-01041.
@@ -61,26 +61,28 @@ pub fn Reference.new(text: Str, paid_on: time.Date, issued: [Issued]) -> Referen
       continue
     }
 
-    typed = words[at..at + longest]
-    full = best_fits(typed, forms.full)
-    for i in full {
-      reference.quoted.add(issued[i].id)
-      reference.add_quoted_parts(forms.full[i])
-      if longest == 1 { reference.quoted_in_one_word.add((issued[i].id, words[at])) }
-    }
-
-    if full.is_empty() {
-      for i in best_fits(typed, forms.short) {
-        reference.shortened.get_or_insert(forms.short[i], []).push_unique(typed.join(" "))
-        reference.add_quoted_parts(forms.short[i])
-      }
-    }
-
+    reference.add_quote(words[at..at + longest], forms)
     at += longest
   }
 
   if not stretch.is_empty() { reference.unquoted.push(stretch) }
   reference
+}
+
+// Where a full id and a short form take the same words, only the id counts.
+fn Reference.add_quote(edit self, typed: [Text], forms: Forms) {
+  ids = forms.ids_typed_as(typed)
+  for it in ids {
+    @quoted.add(it.id)
+    @add_quoted_parts(it.parts)
+    if typed is [word] { @quoted_in_one_word.add((it.id, word)) }
+  }
+
+  if not ids.is_empty() { return }
+  for form in forms.short_forms_typed_as(typed) {
+    @shortened.get_or_insert(form, []).push_unique(typed.join(" "))
+    @add_quoted_parts(form)
+  }
 }
 
 fn Reference.add_quoted_parts(edit self, parts: [Text]) {

@@ -4,7 +4,7 @@ import server/saved_state
 import server/store
 import ./combination { Combination, line_for }
 import ./documents { ConfirmationNumber, Document, Fee, Id, Payment, UndoReason }
-import ./lookup { lookup_keys, lookup_pieces }
+import ./lookup { full_id, lookup_keys, lookup_pieces }
 import ./reference { Issued }
 import ./refusal { Refusal }
 
@@ -47,7 +47,7 @@ EntryIndexes is store.Indexes<RowKey, Entry> {
     }
 
     if entry.settled_by is none { @open_in.add((key.0, key.1)) }
-    for it in lookup_keys(key.2) { @spelling.add((key.0, key.1, it.spelling, it.short_form)) }
+    for it in lookup_keys(key.2) { @spelling.add((key.0, key.1, it.spelling, it.form)) }
   }
 }
 
@@ -392,11 +392,13 @@ fn State.issued(self, book: Book, id: Id) -> Issued {
   Issued { id, is_settled: entry.settled_by is not none }
 }
 
+// The ids that have that spelling in full, and one id for each short form that has it.
 fn State.spelled(self, book: Book, spelling: Text) -> List<Id> {
-  var key: SpellingKey = (book.accountant, book.client, spelling, "")
+  var key: SpellingKey = (book.accountant, book.client, spelling, full_id)
   var ids = @entries.all_with_key(it => it.spelling, key).keys().map(it => it.2)
 
-  // Every customer may have an id like GLOBEX-2026-12, so skip the others that share a short form.
+  // The short forms come after `full_id`. Every customer may have an id like GLOBEX-2026-12, so
+  // skip the others that share one.
   loop {
     var rows = @entries.all_by(it => it.spelling).under((key.0, key.1, key.2)).after(key)
     row = rows.next() else return ids
