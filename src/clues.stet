@@ -52,6 +52,7 @@ pub fn Clues.after_settling(self, ids: Set<Id>) -> Clues? {
 }
 
 // A document that's dated after the payment is plausible only if the payer already knew its number.
+// The end of a number isn't enough, so `possible_ends` can't matter here.
 pub fn Clues.allow(self, document: Document) -> Bool {
   spec is_payers = (@payment.customer else document.customer) == document.customer
   claim if document.date <= @payment.date { result == is_payers } else { is_payers or not result }

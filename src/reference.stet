@@ -106,10 +106,12 @@ pub fn Reference.possible_ends(self, settled: Set<Id>) -> Set<Text> {
   ends
 }
 
-pub fn Reference.mention(self, document: Document, possible_ends: Set<Text> = Set()) -> Mention {
+// This leaves out `possible_ends`. They could only make `:absent` a `:fragment`, which lets in no
+// later document. So settling one document never changes whether another is plausible.
+pub fn Reference.mention(self, document: Document) -> Mention {
   claim if @quotes_only_others(document.id) { result is :fragment | :absent }
 
-  if @quotes(document.id) { :whole_id } else { clearest(@hints(document, possible_ends)) }
+  if @quotes(document.id) { :whole_id } else { clearest(@hints(document, possible_ends: Set())) }
 }
 
 pub fn Reference.quotes(self, id: Id) -> Bool { @quoted.has(id) }

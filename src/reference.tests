@@ -1,10 +1,16 @@
 import ./documents { Id }
 import ./samples { day, invoice }
 
-// `other` is another of the client's documents.
+// `other` is another of the client's documents, which may be a number's end if it's settled.
 fn mention_beside(id: Id, other: Issued, text: Str) -> Mention {
   reference = Reference(text, day(7), [Issued { id }, other])
-  reference.mention(invoice(id, 100), reference.possible_ends(settled_ids([other])))
+  without_ends = reference.mention(invoice(id, 100))
+  if without_ends is :whole_id { return :whole_id }
+
+  ends = reference.possible_ends(settled_ids([other]))
+  with_ends = clearest(reference.hints(invoice(id, 100), ends))
+  expect with_ends == without_ends or (without_ends is :absent and with_ends is :fragment)
+  with_ends
 }
 
 fn mention_of(id: Id, text: Str) -> Mention {
