@@ -234,6 +234,7 @@ fn Desk.follow_books(edit self, state: State, pause: fn() fails Canceled) -> Lis
   notices
 }
 
+// Ends each search whose payment has been confirmed, and has the others adjust to the changes.
 fn Folder.catch_up(
   edit self,
   state: State,
@@ -263,21 +264,15 @@ fn Folder.catch_up(
   if @revision == state.revision(book) { return [] }
   last_seen = replace(edit @revision, state.revision(book))
   before = replace(edit @documents, state.open_documents(book))
-  removed = without(before, @documents)
-  changes = Changes {
-    settled: Set.of(removed.map(it => it.id).filter(id => state.is_document_settled(book, id))),
-    removed,
-    added: without(@documents, before),
-  }
-
-  new_or_gone = ids_new_or_gone(changes, state.settled_or_freed_since(book, last_seen))
+  changes = changes_between(before, @documents, state, book)
+  rereading = Rereading(changes, state.settled_or_freed_since(book, last_seen))
   prove if state.is_valid() and (old self).is_sound() { changes.explain(before, @documents) }
 
-  var notices = List<Notice>(), settled = Set<Id>()
+  var notices = List<Notice>(), ended = Set<Id>()
   for payment_id, edit search in @searches {
     invariant every id, it in @searches { (old @searches).get(id)?.ends_with == some(it.ends_with) }
     invariant every id, it in @searches {
-      _rest.has(id) or settled.has(id) or state.confirmation(book, id, it.ends_with) is none
+      _rest.has(id) or ended.has(id) or state.confirmation(book, id, it.ends_with) is none
     }
 
     invariant if state.is_valid() and (old self).is_sound() {
@@ -285,7 +280,7 @@ fn Folder.catch_up(
         if _rest.has(id) {
           it.is_right_about(before)
         } else {
-          settled.has(id) or it.is_right_about(@documents)
+          ended.has(id) or it.is_right_about(@documents)
         }
       }
     }
@@ -294,7 +289,7 @@ fn Folder.catch_up(
       if _rest.has(id) { identical((old @searches).get(id), some(it)) }
     }
 
-    invariant every id in settled {
+    invariant every id in ended {
       has_ended(SearchName { client: book.client, payment_id: id }, notices)
     }
 
@@ -310,14 +305,12 @@ fn Folder.catch_up(
     name = SearchName { client: book.client, payment_id }
     if state.confirmation(book, payment_id, search.ends_with) is some(confirmation) {
       notices.push(ending_of(name, search, confirmation))
-      settled.add(payment_id)
+      ended.add(payment_id)
     } else {
-      reference = search.clues.payment.reference
-      is_unaffected = new_or_gone is some(forms) and not forms.any_in(reference)
-      issued = if is_unaffected { none } else { some(state.quotable(book, reference)) }
+      update = rereading.update_for(search.clues.payment.reference, state, book)
       spec unadjusted = search
       spec earlier = notices
-      events = search.adjust(changes, @documents, issued)
+      events = search.adjust(changes, @documents, update)
       notices.append(events.map(event => Notice.progress(name, event)))
       prove every event in events { notices.has(:progress(name, event)) }
       prove every notice in earlier { notices.has(notice) }
@@ -325,21 +318,20 @@ fn Folder.catch_up(
     }
   }
 
-  @searches.retain((payment_id, _) => not settled.has(payment_id))
+  @searches.retain((payment_id, _) => not ended.has(payment_id))
   notices
 }
 
-// Looking for this many ids in a reference can take as long as reading it again.
-const max_ids_to_look_for = 100
+// `after` is the book's open documents in `state`.
+fn changes_between(before: [Document], after: [Document], state: State, book: Book) -> Changes {
+  claim if has_distinct_ids(before) and has_distinct_ids(after) { result.explain(before, after) }
 
-// The ids that may have come into a book or gone from it, or none if there are too many to look
-// for. The open documents don't show them all, since one may have been added and then settled, or
-// freed and then removed.
-fn ids_new_or_gone(changes: Changes, take settled_or_freed: List<Id>) -> Forms? {
-  changed = settled_or_freed + changes.removed.map(it => it.id) + changes.added.map(it => it.id)
-  ids = Set.of(changed).difference(changes.settled)
-  if ids.size > max_ids_to_look_for { return none }
-  Forms(ids.keys())
+  removed = without(before, after)
+  Changes {
+    settled: Set.of(removed.map(it => it.id).filter(id => state.is_document_settled(book, id))),
+    removed,
+    added: without(after, before),
+  }
 }
 
 fn without(documents: [Document], others: [Document]) -> List<Document> {

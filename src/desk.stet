@@ -6,8 +6,8 @@ import ./clues { Clues }
 import ./combination { Combination, line_for }
 import ./documents { ConfirmationNumber, Document, Id, Payment, has_distinct_ids }
 import ./finder { is_match, is_owed }
-import ./forms { Forms }
 import ./refusal { Refusal }
+import ./rereading { Rereading }
 import ./search {
   Changes, DoubtLimit, Event, Search, SuggestionLimit, owed_among_more, what_is_right,
 }

@@ -30,7 +30,7 @@ pub type Event = suggested(Suggestion) | withdrawn(number: Int, reason: Reason) 
 
 pub type Reason =
   | document_gone  // One of its documents is no longer open.
-  | outranked      // A better match needed its place, or the reference now means another document.
+  | outranked      // Another match needed its place, or the reference now means another document.
 
 // How a client's open documents have changed. One whose details changed is in both lists.
 pub data Changes {
@@ -47,6 +47,11 @@ pub spec fn Changes.explain(self, before: [Document], after: [Document]) -> Bool
     and (every it in before { after.has(it) or @removed.has(it) })
     and every it in after { before.has(it) or @added.has(it) }
 }
+
+// What a search does with its reference when the book has changed.
+pub type ReferenceUpdate =
+  | read_again(List<Issued>)  // with the ids that it may now spell
+  | keep_as_read              // No id that it spells has come or gone, though one may be settled.
 
 type Phase = waiting | running(Finder) | finished | too_many | too_doubtful | gave_up
 
@@ -316,15 +321,14 @@ fn Search.stop(edit self, take phase: Phase) -> List<Event> {
   [:status(@status())]
 }
 
-// Reads the reference again, withdraws the suggestions that use a document that has gone or is no
-// longer plausible, and begins again if the changes could lead to others. `documents` and `issued`
-// are from after the changes. `issued` may be none if no id that the reference may spell has come
-// or gone, which saves reading it.
+// Updates the clues, withdraws the suggestions that use a document that has gone or is no longer
+// plausible, and begins again if the changes could lead to others. `documents` are those that are
+// open after the changes.
 pub fn Search.adjust(
   edit self,
   changes: Changes,
   documents: [Document],
-  issued: List<Issued>?,
+  update: ReferenceUpdate,
 ) -> List<Event> {
   claim every event in result { @is_true(event) }
 
@@ -348,8 +352,8 @@ pub fn Search.adjust(
   }
 
   claim @status() == (old self).status() or result.has(:status(@status()))
-  claim if issued is some(ids) { @clues == Clues(old @clues.payment, ids) }
-  claim if issued is none {
+  claim if update is :read_again(ids) { @clues == Clues(old @clues.payment, ids) }
+  claim if update is :keep_as_read {
     @clues == ((old @clues).after_settling(changes.settled) else old @clues)
   }
 
@@ -378,17 +382,20 @@ pub fn Search.adjust(
   status_before = @status()
   var events = @withdraw(changes.removed, :document_gone)
   var has_gained = false, has_new_meaning = false
-  if issued is some(ids) {
-    clues = Clues(@clues.payment, ids)
-    has_new_meaning = clues != @clues
-    if has_new_meaning {
-      events.append(@withdraw(allowed_only_by(@clues, clues, documents), :outranked))
-      has_gained = not allowed_only_by(clues, @clues, documents).is_empty()
+  match update {
+    :read_again(ids) => {
+      clues = Clues(@clues.payment, ids)
+      has_new_meaning = clues != @clues
+      if has_new_meaning {
+        events.append(@withdraw(allowed_only_by(@clues, clues, documents), :outranked))
+        has_gained = not allowed_only_by(clues, @clues, documents).is_empty()
+        @clues = clues
+      }
+    }
+    :keep_as_read => if @clues.after_settling(changes.settled) is some(clues) {
+      has_new_meaning = true
       @clues = clues
     }
-  } else if @clues.after_settling(changes.settled) is some(clues) {
-    has_new_meaning = true
-    @clues = clues
   }
 
   // Taking documents away or changing their doubts makes no new match, so a finished search still

@@ -28,7 +28,7 @@ fn search_of_three(payment: Payment, max_suggestions: SuggestionLimit, max_steps
 
 // `open` is what the client has after the changes.
 fn Search.tell(edit self, changes: Changes, open: [Document]) -> List<Text> {
-  describe(@adjust(changes, open, issued(open)))
+  describe(@adjust(changes, open, :read_again(issued(open))))
 }
 
 fn outcome(cents: documents.Cents, max_suggestions: SuggestionLimit, max_steps: Int) -> List<Text> {
@@ -199,7 +199,7 @@ test "as documents come and go, the screen is never wrong" (seed: u32) {
     screen.check(open, payment)
 
     changes = add_replace_or_remove(edit open, edit rng)
-    screen.show(search.adjust(changes, open, issued(open)))
+    screen.show(search.adjust(changes, open, :read_again(issued(open))))
     screen.check(open, payment)
   }
 }
@@ -243,6 +243,6 @@ test "as documents come and go, a search shows what's within its limit, and says
     screen.check(open, payment)
     if screen.status is not :searching { screen.check_limit(open, payment, max_doubt, room) }
     changes = add_replace_or_remove(edit open, edit rng)
-    screen.show(search.adjust(changes, open, issued(open)))
+    screen.show(search.adjust(changes, open, :read_again(issued(open))))
   }
 }
