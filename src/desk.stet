@@ -5,6 +5,7 @@ part catching_up, desk_rules, turns
 import ./clues { Clues }
 import ./combination { Combination, line_for }
 import ./documents { ConfirmationNumber, Document, Id, Payment, has_distinct_ids }
+import ./effort { Effort }
 import ./finder { is_match, is_owed }
 import ./refusal { Refusal }
 import ./rereading { Rereading }

@@ -4,14 +4,12 @@ part proofs/search
 import ./clues { Clues }
 import ./combination { Combination }
 import ./documents { ConfirmationNumber, Document, Id, has_distinct_ids }
+import ./effort { Effort }
 import ./finder { Finder, Match, is_match, is_owed, is_owed_by }
 import ./reference { Issued }
 
 pub type SuggestionLimit = Int where 1 <= it <= 1_000
 pub type DoubtLimit = Int where 0 <= it <= 1_000
-
-// Gathering a candidate takes about as long as this many steps.
-const steps_per_candidate = 30
 
 pub type Status =
   | searching
@@ -62,13 +60,7 @@ pub type Search {
   pub readonly max_doubt: DoubtLimit?,
   max_steps: Int,
   phase: Phase = :waiting,
-  pub readonly steps_taken: Int = 0,       // since a change last sent it back
-  steps_lost: Int = 0,                     // how many of those were before it was last put aside
-  pub readonly candidate_count: Size = 0,  // when it last gathered them
-  // the most that it did before a change sent it back, in steps
-  pub readonly earlier_work: Int = 0,
-  pub readonly wasted_work: Int = 0,             // all that it did before changes sent it back
-  pub readonly is_set_back: Bool = false,        // by the latest change to its book
+  pub readonly effort: Effort = Effort(),
   pub readonly standing: List<Suggestion> = [],  // in order of doubt
   last_number: Int = 0,
 }
@@ -111,7 +103,7 @@ pub fn Search.status(self) -> Status {
 pub fn Search.is_running(self) -> Bool { @phase is :running(_) }
 
 pub fn Search.candidates_held(self) -> Size {
-  if @is_running() { @candidate_count } else { 0 }
+  if @is_running() { @effort.candidate_count } else { 0 }
 }
 
 pub spec fn Search.shows(self, combination: Combination) -> Bool {
@@ -210,8 +202,7 @@ pub fn Search.advance(
   var steps_left = steps
   next = finder.next(edit steps_left)
   is_exhausted = finder.is_exhausted()
-  @candidate_count = finder.candidate_count
-  @steps_taken += steps - steps_left
+  @effort.add_steps(steps - steps_left, finder.candidate_count)
   if next is some(found) {
     if not found.combination.uses_any(barred) { return @suggest(found) }
     @put_aside()
@@ -219,7 +210,7 @@ pub fn Search.advance(
   }
 
   if is_exhausted { return @stop(:finished) }
-  if @steps_taken - @steps_lost >= @max_steps { return @stop(:gave_up) }
+  if @effort.finder_steps >= @max_steps { return @stop(:gave_up) }
   []
 }
 
@@ -237,10 +228,10 @@ pub fn Search.take_first_look(
   }
 
   var events = List<Event>()
-  while @status() is :searching and @steps_taken < steps {
+  while @status() is :searching and @effort.attempt_steps < steps {
     invariant every event in events { @is_true(event) and event is not :status(:searching) }
 
-    events.append(@advance(documents, steps - @steps_taken, barred))
+    events.append(@advance(documents, steps - @effort.attempt_steps, barred))
     if not @is_running() { break }
   }
 
@@ -257,7 +248,7 @@ pub fn Search.put_aside(edit self) {
 
   if not @is_running() { return }
   @phase = :waiting
-  @steps_lost = @steps_taken
+  @effort.drop_finder()
 }
 
 fn Search.suggest(edit self, found: Match) -> List<Event> {
@@ -403,24 +394,17 @@ pub fn Search.adjust(
   // limit.
   has_gained = has_gained or changes.added.any(document => @clues.allow(document))
   is_outdated = has_new_meaning or changes.removed.any(document => @clues.allow(document))
-  @is_set_back = false
   if has_gained or (is_outdated and @phase is not :finished) {
+    @phase = :waiting
+
     // A hard search may be an easy one now, if an invoice that it quotes has arrived.
-    @begin_again(counts_as_new: has_gained and has_new_meaning)
+    @effort.end_attempt(counts_as_new: has_gained and has_new_meaning)
+  } else {
+    @effort.keep_attempt()
   }
 
   if @status() != status_before { events.push(:status(@status())) }
   events
-}
-
-fn Search.begin_again(edit self, counts_as_new: Bool) {
-  work = if @steps_taken == 0 { 0 } else { @steps_taken + steps_per_candidate * @candidate_count }
-  @earlier_work = if counts_as_new { 0 } else { max(@earlier_work, work) }
-  @wasted_work += work
-  @is_set_back = not counts_as_new
-  @phase = :waiting
-  @steps_taken = 0
-  @steps_lost = 0
 }
 
 fn allowed_only_by(clues: Clues, other: Clues, documents: [Document]) -> List<Document> {

@@ -1,28 +1,26 @@
 // Which of a desk's searches works next, and which have room to run.
 part of desk
 
+// ## Room to run
+
 // A running search gives up its room once it has done this many times as much as one that's
 // waiting. With less, hard searches would keep throwing each other's work away.
 const max_lead = 16
-
-// Turns are given by each of two orders in turn. `place_in_line` explains them.
-type Order = easiest_first | least_served_first
-
-pub fn Desk.has_work(self) -> Bool { @whose_turn() is not none }
 
 fn Desk.has_room(self) -> Bool {
   @sum_over_searches(search => search.candidates_held()) < @limits.candidates
 }
 
 fn is_small(search: Search, limits: Limits) -> Bool {
-  search.steps_taken > 0 and search.candidate_count * limits.searches <= limits.candidates
+  search.effort.has_begun_attempt()
+    and search.effort.candidate_count * limits.searches <= limits.candidates
 }
 
 fn needs_room(search: Search, limits: Limits) -> Bool {
   not search.is_running() and not is_small(search, limits)
 }
 
-data Occupant { name: SearchName, steps_taken: Int }
+data Occupant { name: SearchName, steps: Int }
 
 // Of the running searches that needed room, the one that has done the most.
 fn Desk.longest_occupant(self) -> Occupant? {
@@ -30,10 +28,10 @@ fn Desk.longest_occupant(self) -> Occupant? {
   for client, folder in @folders {
     for payment_id, search in folder.searches {
       if not search.is_running() or is_small(search, @limits) { continue }
-      if search.steps_taken > (longest?.steps_taken else 0) {
+      if search.effort.attempt_steps > (longest?.steps else 0) {
         longest = Occupant {
           name: SearchName { client, payment_id },
-          steps_taken: search.steps_taken,
+          steps: search.effort.attempt_steps,
         }
       }
     }
@@ -53,34 +51,37 @@ fn Desk.make_room(edit self) {
   search.put_aside()
 }
 
-// The lowest goes next. That's the search that has done the least, so every payment gets its
-// obvious matches before any gets its obscure ones. Work is counted in whole turns, since a change
-// can send all the searches back to the start at once, and then the new and the easy ones have to
-// go first.
-//
-// By that order alone, those that changes keep sending back would take every turn. So the other one
-// puts them last, and counts the work that they've lost.
-fn Desk.place_in_line(self, search: Search) -> (Int, Int, Int) {
+// ## Whose turn it is
+
+// The two orders take every other turn. effort.stet explains them.
+type Order = easiest_first | least_served_first
+
+pub fn Desk.has_work(self) -> Bool { @whose_turn() is not none }
+
+fn Desk.whose_turn(self) -> SearchName? {
   match @order {
-    :easiest_first =>
-      (search.steps_taken / @limits.steps_per_turn, search.earlier_work, search.steps_taken)
-    :least_served_first =>
-      (if search.is_set_back { 1 } else { 0 }, search.wasted_work + search.steps_taken, 0)
+    :easiest_first => @first_in_line(effort => effort.difficulty(@limits.steps_per_turn))
+    :least_served_first => @first_in_line(effort => effort.service())
   }
 }
 
-fn Desk.whose_turn(self) -> SearchName? {
+// Of the searches that can work now, the one with the lowest place.
+fn Desk.first_in_line<Place: Ordered + Copy>(self, place_of: fn(Effort) -> Place) -> SearchName? {
   has_room = @has_room()
-  most_steps = if has_room { 0 } else { @longest_occupant()?.steps_taken else 0 }
-  var chosen: SearchName? = none, first_place = (Int.max_value(), 0, 0)
+  most_steps = if has_room { 0 } else { @longest_occupant()?.steps else 0 }
+  var chosen: SearchName? = none, first_place: Place? = none
   for client, folder in @folders {
     for payment_id, search in folder.searches {
       if search.status() is not :searching { continue }
-      can_work =
-        has_room or not needs_room(search, @limits) or search.steps_taken <= most_steps / max_lead
-      if can_work and @place_in_line(search) < first_place {
+      can_work = has_room
+        or not needs_room(search, @limits)
+        or search.effort.attempt_steps <= most_steps / max_lead
+      if not can_work { continue }
+
+      place = place_of(search.effort)
+      if first_place is not some(lowest) or place < lowest {
         chosen = SearchName { client, payment_id }
-        first_place = @place_in_line(search)
+        first_place = place
       }
     }
   }
@@ -129,7 +130,7 @@ pub fn Desk.work(edit self, state: State) -> List<Notice> {
 
   events = if has_room or not needs_room(search, @limits) {
     search.advance(folder.documents, @limits.steps_per_turn, barred)
-  } else if search.steps_taken == 0 {
+  } else if not search.effort.has_begun_attempt() {
     search.take_first_look(folder.documents, @limits.steps_per_turn, barred)
   } else {
     @make_room()
