@@ -16,8 +16,12 @@ const max_hello_size = 1 << 10
 const max_line_size = 1 << 20
 const max_unread_requests = 4 << 20  // in bytes, for a client that sends many before it reads
 
-// Long enough that a stream of small changes doesn't keep a desk behind.
-const max_time_without_pause = 250ms
+// Catching up lets other connections run once it has taken this long. That's long enough that a
+// stream of small changes doesn't keep a desk behind.
+const max_catch_up_without_pause = 250ms
+
+// The most time that the searches get after one catching up. No other connection runs meanwhile.
+const max_time_for_turns = 250ms
 
 const documents_per_batch = 500  // of a history, which takes about a millisecond
 
@@ -74,7 +78,7 @@ fn catch_up_and_work(edit desk: Desk) -> List<Notice> {
   start = Clock.monotonic()
   var notices = catch_up(edit desk, database.state())
   now = Clock.monotonic()
-  deadline = now + min(now - start, max_time_without_pause)
+  deadline = now + min(now - start, max_time_for_turns)
 
   // Nothing waits from here on, so a search never suggests what's known to have gone.
   state = database.state()
@@ -88,7 +92,7 @@ fn catch_up_and_work(edit desk: Desk) -> List<Notice> {
 fn catch_up(edit desk: Desk, state: State) -> List<Notice> {
   start = Clock.monotonic()
   desk.catch_up(state, () => {
-    if Clock.monotonic() - start > max_time_without_pause and not tasks.yield_now() {
+    if Clock.monotonic() - start > max_catch_up_without_pause and not tasks.yield_now() {
       fail Canceled {}
     }
   }) catch _ {
