@@ -23,7 +23,6 @@ These are in the accountant's words. A confirmation *stands* until it's undone, 
 15. No suggestion is sent with a doubt over its search's `max_doubt`. Within that limit, a new search sends every suggestion that it would have sent on the same books without it, in the same order.
 
 ## Other rules
-- A confirmation needn't be a suggestion. Any open documents of that client will do if they add up, whatever their customers and dates, and its fee may be over the search's `max_fee`. So a payment whose search gave up can be matched by hand.
 - Whatever a request withdraws, settles or undoes on its own connection is sent before its reply. Other connections hear just afterward, so one may briefly show a suggestion that can no longer be confirmed.
 - If another connection changes a book during a long catching up, the next doubts and statuses may not allow for that change yet. The next catching up does. A suggestion's documents are always open and plausible when it's made.
 - Of two identical confirmations, the second gets `already_settled`. If the first has been undone by then, the second gets `not_found`, since the first ended its search.
@@ -31,11 +30,11 @@ These are in the accountant's words. A confirmation *stands* until it's undone, 
 - An undo that's repeated is `ok` even if there'd be no room for it now. A document counts toward the million once for each undone confirmation that has it.
 - While a connection is sent a history, its later requests wait. Its other messages may come between the last `record` and the `ok`.
 - Adding a document again with the same details does nothing, even if it's settled. With other details it's a `conflict`. Removing one that isn't there does nothing.
-- A client's invoices and credit notes share one set of ids. Ids and customers' names are compared byte for byte, but a reference is read without regard to case, punctuation, leading zeros or the script of its digits.
+- A client's invoices and credit notes share one set of ids. Ids are compared byte for byte, but a reference is read without regard to case, punctuation, leading zeros or the script of its digits.
 - A document's own year doesn't count as one of its numbers, unless its id has no other. The same goes for a number that it shares with a quoted id or short form, such as the 26 of `26-1025/26`.
 - If the client has an open document 42, then `1041/42` quotes that, and not 1042. Once it's settled, the 42 may be the end of 1042 again.
 - A date's digits may be of any script, and its marks may be full-width.
 - Dates are taken out from the left, and the ids are read again after each. So an id that runs from one date into another takes neither's numbers, and two dates that share a number (`1/2/27.01.27`) are both dates unless ids take all five.
 - A search that begins again keeps the suggestions that are still good, with the doubt that they were sent with. So a later suggestion may then have a lower doubt than an earlier one.
-- A match that's over `max_doubt` takes no suggestion's place, and never makes a search `too_many`. A suggestion whose doubt has risen over the limit doesn't count as left out while it stands, but it's `outranked` as usual if a match within the limit needs its place.
+- A match that's over `max_doubt` takes no suggestion's place, and never makes a search `too_many`. A suggestion whose doubt has risen over the limit doesn't count as left out while it stands.
 - A `max_doubt` of `null` is a `bad_request`.
