@@ -147,7 +147,7 @@ If a connection drops before a reply, the change may or may not have been saved.
 
     {"type":"search","client":"acme","payment":{"id":"P1","date":"2027-01-05","cents":30000,"max_fee":1000},"max_doubt":5}
 
-With `max_doubt`, a whole number from 0 to 1,000, a search sends only the suggestions whose doubt is at most that. They're numbered with no gaps, and `max_suggestions` still caps how many stand. A match is suggested when a change to the books brings it within the limit, and a suggestion isn't withdrawn just because its doubt has risen. You can still confirm any documents that add up.
+With `max_doubt`, a whole number from 0 to 1,000, a search sends only the suggestions whose doubt is at most that. They're numbered with no gaps, and `max_suggestions` still caps how many stand. A match is suggested when a change to the books brings it within the limit, and a suggestion isn't withdrawn when its doubt rises, unless the search is full and a match within the limit needs its place. You can still confirm any documents that add up.
 
 If the search has sent all that's within the limit and finds another match over it, it's `too_doubtful`, whether it has sent none, one or several. So `unique`, `ambiguous` and `no_match` still mean that nothing was left out. To tell which it is, the search looks past the limit, and may end as `gave_up` as any other may.
 
@@ -247,7 +247,7 @@ A word is *common* if it fits more than three plausible documents, as the 26 of 
 
 ### Unknown and removed ids
 
-An id that the client hasn't added, or has removed, can only be told by its form. `26-1099` doesn't mention 26-1041, since they differ in just one number, which has the same length in both and at least three digits. That isn't tried on ids whose numbers are all of one length, such as 7001-1041, where it would hide a list of numbers. Nor does the form give an id away where its only other number is its year, so `2026-003` mentions 2027-003, which is dated 2027. Any other unknown id, unless it looks like a date, is read as numbers, and mentions the documents that have them.
+An id that the client hasn't added, or has removed, can only be told by its form. `26-1099` doesn't mention 26-1041, since they differ in just one number, which has the same length in both and at least three digits. That isn't tried on ids whose numbers are all of one length, such as 7001-1041, where it would hide a list of numbers. Nor does the form give an id away where its only other number is its year, so `2026-003` mentions a 2027-003 that's dated in 2027. Any other unknown id, unless it looks like a date, is read as numbers, and mentions the documents that have them.
 
 A removed id counts as one that was never added. So between a split's `remove` and its `add`, a search that quotes it may offer a later invoice that only shares one of its numbers. That's withdrawn once the parts are there, so don't confirm in between. An id that's just a number, such as 1043, is no short form of its parts, and goes on mentioning every document with that number.
 
